@@ -1,0 +1,43 @@
+# Notes
+
+## Open questions about the spec
+- **What if several versions tie?** The one that was reported first is chosen, and the page names the others. Two versions always tie.
+- **May an organizer strike out a version?** We took "only its cook can change a version" to rule that out. An organizer can remove a person, but the version that they left stays and still counts.
+- **May an organizer correct an ingredient's name?** Not once a version uses it, since turning "sugar" into "salt" would change that version.
+- **Can the great-grandmother report?** She's the top of the tree, and has no account or version, since the brief says that her recipe is unwritten.
+
+## Rules that must always hold
+1. Only its cook can report, change or withdraw a version. That covers its amounts, its story, the cook's name and whom they learned from, and organizers are no exception.
+2. Nobody is their own teacher, through any chain.
+3. The chosen recipe is always one that somebody submitted, and no other has a smaller total difference in scaled grams. An omitted ingredient counts as zero. Rounding never decides it.
+4. Every version has some of the main ingredient, and uses only ingredients on the list.
+5. Only a recipe's family can see it. A stranger can't tell that it exists.
+6. Only an organizer can change a recipe's details or ingredients, close it, or change someone's role.
+7. Every recipe has an organizer.
+8. While reporting is closed, the chosen recipe doesn't change.
+
+### Who may do what
+| Who | May |
+|-|-|
+| A visitor | Create an account, look at the example, and see the dish and the great-grandmother's name on an invitation that they hold |
+| Anyone who is signed in | Start a recipe, which makes them its organizer. Join one by its invitation link, which shows them the names that are waiting to be claimed |
+| A relative | See the whole recipe, but not its invitation link or anyone's email address. Report, change and withdraw their own version. Add someone who has no account to the tree, and correct those whom they added. Leave |
+| An organizer | All that a relative may, except leave. Change the details and the ingredients, see and replace the link, correct anyone who has no account, change other people's roles, and close and reopen reporting |
+| Someone who was removed | Nothing, even with a new link, until an organizer lets them back in |
+
+Nobody is in charge of the whole site, so no account can see every family.
+
+## Other rules
+- Amounts are in grams, to a tenth, up to 100 kg. A blank and 0 both mean that it's left out.
+- A recipe has 2 to 30 ingredients, and its tree has up to 100 relatives.
+- Two people in a tree can't have the same name, and nor can two ingredients. Case doesn't tell them apart.
+- Someone can have learned from a relative who has no account, or not know whom they learned from.
+- Someone who joins can take over a name that's already in the tree, with its teacher and its students.
+- A version's changes are measured against the nearest teacher up the chain who has a version.
+- Editing a version keeps its place in a tie. Withdrawing it and reporting again doesn't.
+- The main ingredient can only be changed to one that every version has.
+- The party's date is only shown. Reporting stays open after it, until an organizer closes it.
+- Nobody changes their own role. Removing someone also replaces the invitation link.
+- Someone can leave once they've withdrawn their version, and their name stays in the tree.
+- A name can be taken out of the tree if it has no account and nobody learned from it.
+- A recipe can be deleted only while nobody else has joined it.
