@@ -1,0 +1,22 @@
+// What things may be called. A form shows the message that follows each `where`.
+import unicode
+
+pub type PersonName = Text where is_name(it, 60), "Enter a name of up to 60 characters."
+pub type DishName = Text where is_name(it, 80), "Name the dish, in up to 80 characters."
+pub type IngredientName = Text where is_name(it, 40), "Name the ingredient, in up to 40 characters."
+
+fn is_name(text: Str, max_length: Int) -> Bool {
+  not unicode.trim(text).is_empty() and text.char_count() <= max_length
+}
+
+// Whether a reader would take these for the same name, as with "Rosa" and " rosa".
+pub fn is_same_name(a: Str, b: Str) -> Bool { name_key(a) == name_key(b) }
+
+// A page shows a run of spaces as one.
+fn name_key(name: Str) -> Text {
+  unicode.name_key(name.split(' ').list().filter(word => not word.is_empty()).join(" "))
+}
+
+expect is_same_name("Crème fraîche", " CRÈME  FRAÎCHE")
+expect not is_same_name("Rosa", "Rose")
+expect PersonName.of(each("", " ", "\u{a0}", "x".repeat(61))) is none

@@ -1,0 +1,36 @@
+// The recipes that someone belongs to.
+import icons { Icon }
+import ../../src/recipes { Summary }
+import ./layout { Shell }
+
+view HomeScreen() at "/" in Shell {
+  live summaries = await Server.recipes.mine()
+
+  <title>"Your family's recipes"</title>
+  <header>
+    <h1>"Your family's recipes"</h1>
+    <a class="button primary" href="/start"><Icon name={icons.plus}/>"Start a recipe"</a>
+  </header>
+  if @summaries.is_empty() {
+    <div class="empty">
+      <Icon name={icons.cooking_pot}/>
+      <h2>"Nothing on the stove yet"</h2>
+      <p>"Start with the dish that nobody wrote down. If a relative sent you a link, open that."</p>
+    </div>
+  }
+  <ul class="recipe-cards">
+    for summary in @summaries { <RecipeCard summary={summary}/> }
+  </ul>
+}
+
+view RecipeCard(summary: Summary) {
+  <li>
+    <a class="card recipe-card" href="/recipes/{summary.id}">
+      <h2>{summary.details.dish}</h2>
+      <p class="muted">"As {summary.details.grandma} made it"</p>
+      <p class="row">
+        if summary.is_organizer { <span class="badge">"You organize this"</span> }
+      </p>
+    </a>
+  </li>
+}

@@ -1,0 +1,57 @@
+// Starting a recipe, and listing those that someone belongs to.
+import calls
+import server/backend { Tx, User }
+import server/private_rows { Private }
+import ../share/limits { max_ingredients }
+import ../share/names { IngredientName, is_same_name }
+import ./access
+import ./state { Member, Recipe, State }
+
+pub type Details = state.Details
+
+pub data Summary { key id: Text, details: Details, is_organizer: Bool }
+
+// The newest comes first.
+export query mine(user: User, db: State) -> List<Summary> {
+  var summaries = List<Summary>()
+  for viewer in access.viewers(db, user) {
+    summaries.push(Summary {
+      id: viewer.recipe_id(),
+      details: viewer.recipe(db).details,
+      is_organizer: viewer.role == :organizer,
+    })
+  }
+
+  summaries.reversed()
+}
+
+// Makes the user the organizer of a new recipe, and returns its id.
+export mutation start(
+  user: User,
+  edit db: State,
+  edit tx: Tx,
+  details: Details,
+  ingredients: List<IngredientName>,
+  main: Text,
+) -> Text {
+  check_list(ingredients)
+  main_ingredient = ingredients.first_where(name => name == main)
+    else fail calls.invalid("Pick the main ingredient from your list.", field: "main")
+
+  id = tx.new_id()
+  db.recipes.insert(id, Private(id, Recipe { details, ingredients, main: main_ingredient }))
+  db.members.insert((id, user.id), Member { role: :organizer })
+  id
+}
+
+fn check_list(ingredients: [IngredientName]) {
+  if not (2 <= ingredients.size <= max_ingredients) {
+    fail calls.invalid("List from 2 to {max_ingredients} ingredients.", field: "ingredients")
+  }
+
+  for i, name in ingredients {
+    if ingredients[..i].any(earlier => is_same_name(earlier, name)) {
+      fail calls.invalid("“{name}” is on the list twice.", field: "ingredients")
+    }
+  }
+}
