@@ -1,0 +1,162 @@
+// Finds the version that's closest to all the others.
+//
+// Scaling makes fractions, and rounding those could pick the wrong version or hide a tie. So the
+// versions are compared at an amount of the main ingredient that each of theirs divides, where
+// every scaled amount is whole. That amount can outgrow an Int.
+import big { Integer }
+import ../share/grams { Amounts, Batch, Grams, tenths }
+
+// `totals` has each version's difference from all the others, once they're scaled to `common`
+// tenths of a gram of the main ingredient. `center` is the position of the chosen one.
+pub type Comparison { common: Integer, totals: List<Integer>, pub readonly center: Size? }
+
+// ## The brief's rule
+
+spec fn scaled(version: Amounts, ingredient: Str, main: Str, common: Int) -> Int {
+  size = tenths(version, main)
+  if size > 0 { tenths(version, ingredient) * (common / size) } else { 0 }
+}
+
+spec fn difference(a: Amounts, b: Amounts, ingredients: [Text], main: Str, common: Int) -> Int {
+  ingredients.sum(name => (scaled(a, name, main, common) - scaled(b, name, main, common)).abs())
+}
+
+spec fn total_difference(
+  version: Amounts,
+  versions: [Amounts],
+  ingredients: [Text],
+  main: Str,
+  common: Int,
+) -> Int {
+  versions.sum(other => difference(version, other, ingredients, main, common))
+}
+
+// ## Working it out
+
+// Of several versions that tie, the earliest in the list is chosen.
+pub fn compare(versions: [Amounts], ingredients: [Text], main: Str) -> Comparison {
+  require every version in versions { tenths(version, main) > 0 }
+
+  // No scaled amount is rounded.
+  claim result.common.value() > 0
+  claim every version in versions { result.common.value() % tenths(version, main) == 0 }
+  claim result.totals.size == versions.size
+  claim every i, version in versions {
+    result.totals[i].value()
+      == total_difference(version, versions, ingredients, main, result.common.value())
+  }
+
+  // The chosen version is one of those that were given, and none has a smaller total.
+  claim (result.center is none) == versions.is_empty()
+  claim if result.center is some(chosen) { is_first_smallest(result.totals, chosen) }
+
+  common = common_multiple(versions, main)
+  var totals = List<Integer>()
+  for version in versions {
+    var total = Integer.from_int(0)
+    for at, other in versions {
+      invariant total.value()
+        == total_difference(version, versions[..at], ingredients, main, common.value())
+
+      total = total.add(distance(version, other, ingredients, main, common))
+    }
+
+    totals.push(total)
+  }
+
+  center = first_smallest(totals)
+  Comparison { common, totals, center }
+}
+
+// Families weigh in round numbers, so most amounts already divide it, and it stays small.
+fn common_multiple(versions: [Amounts], main: Str) -> Integer {
+  require every version in versions { tenths(version, main) > 0 }
+  claim result.value() > 0
+  claim every version in versions { result.value() % tenths(version, main) == 0 }
+
+  var common = Integer.from_int(1)
+  for at, version in versions {
+    invariant common.value() > 0
+    invariant every done in versions[..at] { common.value() % tenths(done, main) == 0 }
+
+    size = tenths(version, main)
+    if divide(common, size).remainder.is_zero() { continue }
+
+    prove every done in versions[..at + 1] {
+      (common.value() * size) % tenths(done, main) == 0
+    } by {
+      multiples_divide(common.value(), size, tenths(done, main))
+    }
+
+    common = common.mul_int(size)
+  }
+
+  common
+}
+
+proof fn multiples_divide(number: Int, factor: Int, divisor: Int) {
+  require divisor > 0 and number > 0 and factor > 0
+  claim if number % divisor == 0 or factor == divisor { (number * factor) % divisor == 0 }
+
+  if number % divisor == 0 {
+    prove number * factor == (number / divisor * factor) * divisor
+  }
+}
+
+fn distance(a: Amounts, b: Amounts, ingredients: [Text], main: Str, common: Integer) -> Integer {
+  require tenths(a, main) > 0 and tenths(b, main) > 0
+  claim result.value() == difference(a, b, ingredients, main, common.value())
+
+  a_factor = divide(common, tenths(a, main)).quotient
+  b_factor = divide(common, tenths(b, main)).quotient
+  var sum = Integer.from_int(0)
+  for at, name in ingredients {
+    invariant sum.value() == difference(a, b, ingredients[..at], main, common.value())
+
+    (in_a, in_b) = (a_factor.mul_int(tenths(a, name)), b_factor.mul_int(tenths(b, name)))
+    prove in_a.value() == scaled(a, name, main, common.value())
+    prove in_b.value() == scaled(b, name, main, common.value())
+    sum = sum.add(in_a.sub(in_b).abs())
+  }
+
+  sum
+}
+
+spec fn is_first_smallest(totals: [Integer], at: Int) -> Bool {
+  0 <= at < totals.size and every i, total in totals {
+    totals[at].value() <= total.value() and (i >= at or totals[at].value() < total.value())
+  }
+}
+
+fn first_smallest(totals: [Integer]) -> Size? {
+  claim if result is some(at) { is_first_smallest(totals, at) } else { totals.is_empty() }
+
+  if totals.is_empty() { return none }
+  var best: Size = 0
+  for i, total in totals {
+    if total.compare(totals[best]) < 0 { best = i }
+  }
+
+  best
+}
+
+fn divide(number: Integer, divisor: Int) -> big.Division {
+  require divisor > 0
+  claim result.quotient.value() == number.value() / divisor
+  claim result.remainder.value() == number.value() % divisor
+
+  number.div_rem_truncated(Integer.from_int(divisor)) else never
+}
+
+// ## Reading the result
+
+// A version's total difference in a batch of this size, to the nearest tenth of a gram.
+pub fn Comparison.total_in(self, position: Size, batch: Batch) -> Grams {
+  rounded = @totals[position].mul_int(batch.units).div_rounded(@common, :half_up)
+  Grams.units(rounded?.to_int() else panic("the limits on amounts keep a total within an Int"))
+}
+
+// Counts from 1, and versions that tie exactly share a rank.
+pub fn Comparison.rank_of(self, position: Size) -> Int {
+  1 + @totals.count(total => total.compare(@totals[position]) < 0)
+}
