@@ -20,6 +20,7 @@ h2 { font-size: 1.35rem }
 .brand svg { color: var(--primary-text) }
 .account-link { display: flex; align-items: center; gap: .5rem; color: inherit; text-decoration: none }
 .hint { display: block; margin-top: .35rem; color: var(--muted-foreground) }
+.person { display: inline-flex; align-items: center; gap: .6rem }
 .short-form { width: 100%; max-width: 36rem }
 
 .sign-in { width: 100%; max-width: 24rem; margin-inline: auto }

@@ -3,7 +3,8 @@
 import calls
 import server/backend { User }
 import server/private_rows { Reader }
-import ./state { Recipe, Role, State }
+import ./lineage { Lineage }
+import ./state { Person, Recipe, Role, State }
 
 // A member of one recipe's family. Only this module can make one, so an export can't skip the
 // check.
@@ -40,4 +41,38 @@ pub fn Viewer.recipe_id(self) -> Str { @reader.owner }
 pub fn Viewer.recipe(self, db: State) -> Recipe {
   stored = db.recipes.get(@recipe_id()) else fail no_such_recipe()
   stored.read(@reader) else fail no_such_recipe()
+}
+
+// ## People
+
+// Everyone in the tree, by their id, in the order that they were added.
+pub fn Viewer.people(self, db: State) -> Map<Text, Person> {
+  var people = Map<Text, Person>()
+  for row in db.people.all().under(@recipe_id()) { people[row.key().1] = row.value() }
+  people
+}
+
+pub fn Viewer.lineage(self, db: State) -> Lineage { db.lineages.get(@recipe_id()) else Lineage() }
+
+// Returns none for someone who has no account.
+pub fn Viewer.role_of(self, db: State, person: Person) -> Role? {
+  db.members.get((@recipe_id(), try person.account_id))?.role
+}
+
+// Returns why the viewer may not change this person's name or teacher, or none if they may. The
+// family's list asks this too, so the page offers only what the server would allow.
+pub fn Viewer.correction_refusal(self, person: Person) -> Text? {
+  match person.account_id {
+    some(owner) if owner == @account_id => none
+    some(_) => "Only {person.name} can change that."
+    none if @role == :organizer or person.added_by == @account_id => none
+    none => "Only an organizer, or whoever added {person.name}, can change that."
+  }
+}
+
+pub fn Viewer.person_to_correct(self, db: State, person_id: Str) -> Person {
+  person = db.people.get((@recipe_id(), person_id))
+    else fail calls.not_found("That person is no longer in the tree.")
+  if @correction_refusal(person) is some(reason) { fail calls.forbidden(reason) }
+  person
 }

@@ -1,8 +1,11 @@
+import time
 import server/access_test { Customer }
 import server/scenarios
+import ../share/people { grandma_id }
 import ./account { joined }
+import ./family { add_elder, choose_teacher }
 import ./main { play }
-import ./recipes { start_dumplings }
+import ./recipes { Details }
 
 // This fails if one family can see or change what's another's. It finds each export by itself.
 test "each route keeps families apart" with scenarios {
@@ -17,6 +20,14 @@ test "each route keeps families apart" with scenarios {
 fn set_up_family(name: Str) -> Customer {
   (organizer, signed_out) = (joined(name), joined("old-{name}"))
   expect signed_out.post("/_calls/sign_out", "").status() == 204
-  _ = start_dumplings(organizer)
+  details = Details {
+    dish: "Pie of {name}",
+    grandma: "Oma",
+    party_on: time.Date.parse("2027-06-12"),
+  }
+
+  id = organizer.send(Server.recipes.start(details, ["Flour", "Spice of {name}"], "Flour"))
+  _ = add_elder(organizer, id, "Aunt of {name}", none)
+  choose_teacher(organizer, id, "Aunt of {name}", grandma_id)
   Customer { people: [organizer], refused: [(signed_out, "/_calls/account/my_name")] }
 }

@@ -4,7 +4,9 @@ import ../share/names { PersonName }
 import ./account_mail
 import ./state { database, State }
 
-pub fn name_of(db: State, user_id: Str) -> Text { db.names.get(user_id) else "" }
+pub fn name_of(db: State, user_id: Str) -> PersonName {
+  db.names.get(user_id) else panic("joining saves a name")
+}
 
 export query my_name(user: User, db: State) -> Text { name_of(db, user.id) }
 

@@ -1,4 +1,5 @@
 // Who taught whom. People are known here only by their ids.
+import server/store
 
 // `generation` counts the teachers above a student.
 data Link { teacher: Text, generation: Size }
@@ -7,6 +8,8 @@ data Link { teacher: Text, generation: Size }
 // tested whenever a Lineage is read from the disk, and proved for the code that makes one.
 pub type Lineage { links: Map<Text, Link> = Map() }  // by student
   where has_right_generations(links)
+
+pub Lineage is store.Row
 
 fn has_right_generations(links: Map<Text, Link>) -> Bool {
   every _, link in links { link.generation == generation_in(links, link.teacher) + 1 }
@@ -25,8 +28,14 @@ pub fn Lineage.teacher_of(self, person: Str) -> Str? {
 
 pub fn Lineage.generation_of(self, person: Str) -> Size { generation_in(@links, person) }
 
-// Everyone who has a teacher.
-pub fn Lineage.students(self) -> List<Text> { @links.keys() }
+pub fn Lineage.has_students(self, person: Str) -> Bool {
+  @links.any((_, link) => link.teacher == person)
+}
+
+// Whether `test` holds for everyone who has a teacher.
+pub fn Lineage.all_students(self, test: fn(Text) -> Bool) -> Bool {
+  @links.all((student, _) => test(student))
+}
 
 // Whether `person` is `elder`, or learned from them through any chain.
 pub fn Lineage.descends_from(self, person: Str, elder: Str) -> Bool {

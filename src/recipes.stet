@@ -5,7 +5,9 @@ import server/private_rows { Private }
 import ../share/limits { max_ingredients }
 import ../share/names { IngredientName, is_same_name }
 import ./access
-import ./state { Member, Recipe, State }
+import ./access { Viewer }
+import ./account
+import ./state { Member, Person, Recipe, State }
 
 pub type Details = state.Details
 
@@ -13,16 +15,19 @@ pub data Summary { key id: Text, details: Details, is_organizer: Bool }
 
 // The newest comes first.
 export query mine(user: User, db: State) -> List<Summary> {
-  var summaries = List<Summary>()
-  for viewer in access.viewers(db, user) {
-    summaries.push(Summary {
-      id: viewer.recipe_id(),
-      details: viewer.recipe(db).details,
-      is_organizer: viewer.role == :organizer,
-    })
-  }
+  access.viewers(db, user).map(viewer => summarize(db, viewer)).reversed()
+}
 
-  summaries.reversed()
+export query summary(user: User, db: State, id: Text) -> Summary {
+  summarize(db, access.viewer(db, user, id))
+}
+
+fn summarize(db: State, viewer: Viewer) -> Summary {
+  Summary {
+    id: viewer.recipe_id(),
+    details: viewer.recipe(db).details,
+    is_organizer: viewer.role == :organizer,
+  }
 }
 
 // Makes the user the organizer of a new recipe, and returns its id.
@@ -38,9 +43,11 @@ export mutation start(
   main_ingredient = ingredients.first_where(name => name == main)
     else fail calls.invalid("Pick the main ingredient from your list.", field: "main")
 
-  id = tx.new_id()
+  (id, person_id) = (tx.new_id(), tx.new_id())
   db.recipes.insert(id, Private(id, Recipe { details, ingredients, main: main_ingredient }))
-  db.members.insert((id, user.id), Member { role: :organizer })
+  db.members.insert((id, user.id), Member { role: :organizer, person_id })
+  name = account.name_of(db, user.id)
+  db.people.insert((id, person_id), Person { name, account_id: user.id, added_by: user.id })
   id
 }
 

@@ -8,7 +8,7 @@ pub State is saved_state.Stored {
 
   fn rules(before: State, after: State, edit tx: saved_state.Tx) {
     // A new table won't compile until it's listed here.
-    State { names, recipes, members: _ } = after
+    State { names, recipes, members: _, people, lineages } = after
     user_id = copy tx.user_id
 
     own_name = names.all_changes(before.names, (account_id, _, _) => account_id == user_id)
@@ -21,9 +21,44 @@ pub State is saved_state.Stored {
 
     kept_recipes = tx.keeps_rule("only an organizer changes a recipe", by_organizer)
     proved require kept_recipes
+
+    own_place = people.all_changes(before.people, (_, old_person, new_person) => {
+      is_free_or_theirs(old_person, user_id) and is_free_or_theirs(new_person, user_id)
+    })
+
+    kept_places = tx.keeps_rule("nobody takes or renames someone else's place", own_place)
+    proved require kept_places
+
+    own_teacher = lineages.all_changes(before.lineages, (recipe_id, old_lineage, new_lineage) => {
+      (was, now) = (old_lineage else Lineage(), new_lineage else Lineage())
+      was.all_students(student => before.may_have_teacher(recipe_id, student, was, now, user_id))
+        and now.all_students(
+          student => before.may_have_teacher(recipe_id, student, was, now, user_id)
+        )
+    })
+
+    kept_teachers = tx.keeps_rule("only a cook says whom they learned from", own_teacher)
+    proved require kept_teachers
   }
 }
 
 fn State.is_organizer(self, recipe_id: Str, account_id: Str) -> Bool {
   @members.get((recipe_id, account_id))?.role == :organizer
+}
+
+// Whether a place in the tree has no account, or has this one.
+fn is_free_or_theirs(person: Person?, account_id: Str) -> Bool {
+  (person?.account_id else account_id) == account_id
+}
+
+fn State.may_have_teacher(
+  self,
+  recipe_id: Str,
+  student: Str,
+  was: Lineage,
+  now: Lineage,
+  user_id: Str,
+) -> Bool {
+  was.teacher_of(student) == now.teacher_of(student)
+    or is_free_or_theirs(@people.get((recipe_id, student)), user_id)
 }

@@ -11,6 +11,7 @@ import server/store
 import ../share/grams { Batch }
 import ../share/limits { max_ingredients }
 import ../share/names { DishName, IngredientName, PersonName }
+import ./lineage { Lineage }
 
 // Every version is scaled to `batch` grams of the main ingredient.
 pub data Details { dish: DishName, grandma: PersonName, party_on: time.Date?, batch: Batch = 500 }
@@ -20,8 +21,11 @@ pub data Recipe { details: Details, ingredients: List<IngredientName>, main: Ing
 
 pub type Role = organizer | relative | removed
 
+// Someone in a recipe's tree. `added_by` is the account that put them there.
+pub data Person { name: PersonName, account_id: Text?, added_by: Text }
+
 // An account's part in one recipe.
-pub data Member { role: Role }
+pub data Member { role: Role, person_id: Text }
 
 pub data MemberIndexes { account: store.Index<Text> }
 
@@ -36,6 +40,8 @@ pub type State {
 
   // By recipe and account.
   pub members: store.Table<(Text, Text), Member, store.InMemory, MemberIndexes> = store.Table(),
+  pub people: store.Table<(Text, Text), Person> = store.Table(),  // by recipe and person
+  pub lineages: store.Table<Text, Lineage> = store.Table(),       // by recipe
 }
 
 pub State is store.Tables

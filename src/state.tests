@@ -1,5 +1,6 @@
 // These tests break each rule on purpose. The mutations never do, so nothing else would notice if a
 // rule were weakened or removed.
+import ./lineage { lineage_of }
 
 fn sample_recipe() -> Recipe {
   Recipe {
@@ -9,13 +10,21 @@ fn sample_recipe() -> Recipe {
   }
 }
 
-// Ann organizes the recipe "r", and Bo is a relative.
+// Ann organizes the recipe "r", and Bo is a relative who learned from Rosa, who has no account.
 fn sample_state() -> State {
   var sample = State {}
   sample.recipes.insert("r", Private("r", sample_recipe()))
-  sample.members.insert(("r", "ann"), Member { role: :organizer })
-  sample.members.insert(("r", "bo"), Member { role: :relative })
+  seat(edit sample, "ann", :organizer)
+  seat(edit sample, "bo", :relative)
+  sample.people.put(("r", "rosa"), Person { name: "Rosa", account_id: none, added_by: "ann" })
+  sample.lineages.put("r", lineage_of([("bo", "rosa")]))
   sample
+}
+
+// Their place in the tree has the same id as their account.
+fn seat(edit db: State, id: Str, role: Role) {
+  db.members.put(("r", id), Member { role, person_id: id })
+  db.people.put(("r", id), Person { name: "Someone", account_id: id, added_by: id })
 }
 
 // Returns the name of the rule that stops `user_id` from making this edit, if any does.
@@ -39,4 +48,21 @@ test "only an organizer changes a recipe" {
   expect broken_rule("ann", db => put_recipe(edit db, changed)) is none
   expect broken_rule(each("bo", "mal"), db => put_recipe(edit db, changed))
     == "only an organizer changes a recipe"
+}
+
+test "nobody takes or renames someone else's place" {
+  rule = "nobody takes or renames someone else's place"
+  bo = Person { name: "Bobby", account_id: "bo", added_by: "bo" }
+  expect broken_rule("bo", db => db.people.put(("r", "bo"), bo)) is none
+  expect broken_rule("ann", db => db.people.put(("r", each("bo", "rosa")), bo)) == rule
+  expect broken_rule("ann", db => db.people.put(("r", "bo"), Person { ..bo, account_id: "ann" }))
+    == rule
+}
+
+test "only a cook says whom they learned from" {
+  rule = "only a cook says whom they learned from"
+  changed = each(lineage_of([("bo", "ann")]), lineage_of([]))
+  expect broken_rule("bo", db => db.lineages.put("r", changed)) is none
+  expect broken_rule("ann", db => db.lineages.put("r", changed)) == rule
+  expect broken_rule("bo", db => db.lineages.put("r", lineage_of([("ann", "rosa")]))) == rule
 }

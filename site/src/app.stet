@@ -2,6 +2,7 @@
 import calls { CallError }
 import ./layout { VisitorShell }
 import ./account_screen
+import ./family_screen
 import ./home_screen
 import ./reset_screens
 import ./sign_in { SignInForm }

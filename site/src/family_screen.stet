@@ -1,0 +1,111 @@
+// Everyone in a recipe's tree.
+import avatar { Avatar }
+import calls
+import fields
+import icons { Icon }
+import extra/data_table
+import widgets/dialog
+import widgets/menus
+import ../../share/people { grandma_id }
+import ../../src/family { Family, Relative }
+import ./recipe_layout { RecipeLayout }
+import ./relative_forms { AddRelativeDialog, CorrectRelativeDialog }
+
+data Row { id: Text, name: Text, teacher: Text, standing: Text }
+
+Row is fields.Fields
+
+view FamilyScreen(id: Text) at "/recipes/{id}/family" in RecipeLayout {
+  live family = await Server.family.list(id)
+  live rows = @family.relatives.map(relative => row_for(@family, relative))
+  live columns = [
+    data_table.column("name", "Relative"),
+    data_table.column("teacher", "Teacher", cell_class: "teacher"),
+    data_table.column("standing", "Role", cell_class: "standing"),
+    data_table.actions_column("Changes"),
+  ]
+
+  live table =
+    data_table.table(@rows, row => row.id, @columns, default_sort: "name", is_paged: false)
+  var is_adding = false
+  var editing_id: Text? = none
+
+  <section class="card stack">
+    <header class="row">
+      <h2>"Everyone in the tree"</h2>
+      <button class="end" on.click={@is_adding = true}>
+        <Icon name={icons.user_plus}/>"Add someone"
+      </button>
+    </header>
+    <data_table.Table table={@table} label="Everyone in the tree">
+      view cell(row, field) {
+        relative = @family.relatives.first_where(it => it.id == row.id) else return
+        match field {
+          "name" => <NameCell relative={relative}/>
+          "actions" => <RelativeMenu id={id} relative={relative} on.edit={@editing_id = row.id}/>
+          else => "{@table.cell_text(row, field)}"
+        }
+      }
+    </data_table.Table>
+  </section>
+  if @is_adding {
+    <AddRelativeDialog id={id} family={@family} on.add={} on.close={@is_adding = false}/>
+  }
+  if @family.relatives.first_where(it => it.id == @editing_id) is some(relative) {
+    <CorrectRelativeDialog
+      key={relative.id}
+      id={id}
+      family={@family}
+      relative={relative}
+      on.close={@editing_id = none}
+    />
+  }
+}
+
+fn row_for(family: Family, relative: Relative) -> Row {
+  standing = match relative.role {
+    some(:organizer) => "Organizer"
+    some(:relative) => "Relative"
+    some(:removed) => "Removed"
+    none => "No account"
+  }
+
+  teacher = teacher_name(family, relative.entry.teacher_id)
+  Row { id: relative.id, name: relative.entry.name, teacher, standing }
+}
+
+fn teacher_name(family: Family, teacher_id: Text?) -> Text {
+  if teacher_id == grandma_id { return family.grandma }
+  family.relatives.first_where(it => it.id == teacher_id)?.entry.name else "Not known"
+}
+
+view NameCell(relative: Relative) {
+  <span class="person">
+    <Avatar name={relative.entry.name}/>
+    <span class="person-name">{relative.entry.name}</span>
+    if relative.is_me { <span class="badge">"You"</span> }
+  </span>
+}
+
+view RelativeMenu(id: Text, relative: Relative, on.edit) {
+  live name: Text = relative.entry.name
+  live decision = calls.deciding_on(@name)
+
+  action erase() {
+    skip if running
+
+    if await dialog.confirm("Erase {@name} from the tree?", accept: "Erase", is_destructive: true) {
+      await Server.family.erase(id, relative.id, @decision.seen)
+    }
+  }
+
+  if relative.may_correct {
+    <menus.Menu class="ghost icon" aria-label="Change {@name}">
+      view label() { <Icon name={icons.ellipsis}/> }
+      <menus.MenuItem on.click={on.edit()}>"Edit name or teacher"</menus.MenuItem>
+      if relative.role is none {
+        <menus.MenuItem on.click={erase()}>"Erase from the tree"</menus.MenuItem>
+      }
+    </menus.Menu>
+  }
+}

@@ -1,0 +1,129 @@
+// The people in a recipe's tree, and whom each learned from. Some have no account, such as an aunt
+// who has died or a cousin who hasn't joined yet.
+import calls { Edit, Seen }
+import unicode
+import server/backend { Tx, User }
+import ../share/limits { max_relatives }
+import ../share/names { PersonName, is_same_name }
+import ../share/people { grandma_id }
+import ./access
+import ./access { Viewer }
+import ./state { Person, State }
+
+// What a form says of someone. `teacher_id` is none if nobody knows whom they learned from.
+pub data Entry { name: PersonName, teacher_id: Text? }
+
+// `role` is none for someone who has no account.
+pub data Relative { key id: Text, entry: Entry, role: state.Role?, is_me: Bool, may_correct: Bool }
+
+pub data Family { grandma: Text, relatives: List<Relative> }
+
+export query list(user: User, db: State, id: Text) -> Family {
+  family_of(db, access.viewer(db, user, id))
+}
+
+pub fn family_of(db: State, viewer: Viewer) -> Family {
+  lineage = viewer.lineage(db)
+  relatives = viewer.people(db).map((person_id, person) => Relative {
+    id: person_id,
+    entry: Entry { name: person.name, teacher_id: lineage.teacher_of(person_id) },
+    role: viewer.role_of(db, person),
+    is_me: person.account_id == viewer.account_id,
+    may_correct: viewer.correction_refusal(person) is none,
+  })
+
+  Family { grandma: viewer.recipe(db).details.grandma, relatives }
+}
+
+// Adds someone who has no account, and returns their id.
+export mutation add(user: User, edit db: State, edit tx: Tx, id: Text, entry: Entry) -> Text {
+  viewer = access.viewer(db, user, id)
+  person_id = tx.new_id()
+  add_person(edit db, id, person_id, Person {
+    name: entry.name,
+    account_id: none,
+    added_by: user.id,
+  })
+
+  set_teacher(edit db, viewer, person_id, entry.teacher_id)
+  person_id
+}
+
+export mutation correct(
+  user: User,
+  edit db: State,
+  id: Text,
+  person_id: Text,
+  change: Edit<Entry>,
+) -> Entry {
+  viewer = access.viewer(db, user, id)
+  person = viewer.person_to_correct(db, person_id)
+  entry =
+    change.over(Entry { name: person.name, teacher_id: viewer.lineage(db).teacher_of(person_id) })
+  check_name_is_free(db, id, person_id, entry.name)
+  set_teacher(edit db, viewer, person_id, entry.teacher_id)
+  db.people.put((id, person_id), Person { ..person, name: entry.name })
+  entry
+}
+
+// Takes a name that was added by mistake out of the tree.
+export mutation erase(
+  user: User,
+  edit db: State,
+  id: Text,
+  person_id: Text,
+  seen_name: Seen<Text>,
+) {
+  viewer = access.viewer(db, user, id)
+  person = viewer.person_to_correct(db, person_id)
+  seen_name.check_unchanged(person.name)
+  if person.account_id is not none {
+    fail calls.invalid("{person.name} has joined, so they stay in the tree.")
+  }
+
+  if viewer.lineage(db).has_students(person_id) {
+    fail calls.invalid("Someone learned from {person.name}, so they stay in the tree.")
+  }
+
+  set_teacher(edit db, viewer, person_id, none)
+  db.people.remove((id, person_id))
+}
+
+pub fn add_person(edit db: State, recipe_id: Str, person_id: Str, take person: Person) {
+  if db.people.count_under(recipe_id) >= max_relatives {
+    fail calls.invalid("This tree is full. It has room for {max_relatives} relatives.")
+  }
+
+  check_name_is_free(db, recipe_id, person_id, person.name)
+  db.people.insert((recipe_id, person_id), person)
+}
+
+// People pick their teacher by name, so two with the same one would be mixed up.
+fn check_name_is_free(db: State, recipe_id: Str, person_id: Str, name: Str) {
+  for row in db.people.all().under(recipe_id) {
+    if row.key().1 != person_id and is_same_name(row.value().name, name) {
+      fail calls.invalid(
+        "Someone called {unicode.trim(name)} is already in the tree. Add a surname or a nickname.",
+        field: "name",
+      )
+    }
+  }
+}
+
+pub fn set_teacher(edit db: State, viewer: Viewer, student_id: Str, teacher_id: Str?) {
+  recipe_id = viewer.recipe_id()
+  if teacher_id is some(chosen)
+      and chosen != grandma_id
+      and not db.people.has((recipe_id, chosen)) {
+    fail calls.invalid(
+      "That teacher is no longer in the tree. Choose another.",
+      field: "teacher_id",
+    )
+  }
+
+  changed = viewer.lineage(db).with_teacher(student_id, teacher_id)
+    else fail calls.invalid(own_teacher, field: "teacher_id")
+  db.lineages.put(recipe_id, changed)
+}
+
+const own_teacher = "Nobody can be their own teacher, even through other people. Choose someone from further up the tree."
