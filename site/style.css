@@ -22,6 +22,16 @@ h2 { font-size: 1.35rem }
 .hint { display: block; margin-top: .35rem; color: var(--muted-foreground) }
 .person { display: inline-flex; align-items: center; gap: .6rem }
 .short-form { width: 100%; max-width: 36rem }
+.eyebrow { color: var(--primary-text); font-size: .8rem; font-weight: 600; letter-spacing: .08em; text-transform: uppercase }
+.lead { color: var(--muted-foreground); font-size: 1.15rem }
+
+/* A few words of welcome, beside a form. */
+.doorway { display: grid; gap: 2rem 4rem; align-items: center; padding-block: 1rem }
+.doorway h1 { font-size: clamp(2rem, 5vw, 3.2rem); line-height: 1.1 }
+
+@media (min-width: 52rem) {
+  .doorway { grid-template-columns: 1fr 24rem; padding-block: 3rem }
+}
 
 .sign-in { width: 100%; max-width: 24rem; margin-inline: auto }
 .signed-out { visibility: hidden }

@@ -1,10 +1,11 @@
 // Who may see and do what. Queries and mutations get their rows from these functions, and don't
 // test the user themselves.
 import calls
+import sha256
 import server/backend { User }
 import server/private_rows { Reader }
 import ./lineage { Lineage }
-import ./state { Person, Recipe, Role, State }
+import ./state { Details, Person, Recipe, Role, State }
 
 // A member of one recipe's family. Only this module can make one, so an export can't skip the
 // check.
@@ -19,6 +20,12 @@ pub fn viewer(db: State, user: User, recipe_id: Str) -> Viewer {
   member = db.members.get((recipe_id, user.id)) else fail no_such_recipe()
   if member.role == :removed { fail no_such_recipe() }
   Viewer { reader: private_rows.read_as(recipe_id), account_id: user.id, role: member.role }
+}
+
+pub fn organizer(db: State, user: User, recipe_id: Str) -> Viewer {
+  member = viewer(db, user, recipe_id)
+  if member.role != :organizer { fail calls.forbidden("Only an organizer can do that.") }
+  member
 }
 
 // A stranger gets the same answer whether or not the recipe exists.
@@ -41,6 +48,29 @@ pub fn Viewer.recipe_id(self) -> Str { @reader.owner }
 pub fn Viewer.recipe(self, db: State) -> Recipe {
   stored = db.recipes.get(@recipe_id()) else fail no_such_recipe()
   stored.read(@reader) else fail no_such_recipe()
+}
+
+// ## Invitations
+
+// The link's holder gets only the details, and no Viewer, which could read much more.
+pub fn invited_to(db: State, recipe_id: Str, code: Str) -> Details {
+  if db.recipes.get(recipe_id) is some(stored)
+      and stored.read(private_rows.read_as(recipe_id)) is some(recipe)
+      and sha256.constant_time_eq(recipe.invitation_code, code) {
+    return recipe.details
+  }
+
+  fail calls.not_found("That invitation link doesn't work. Ask the organizer for a new one.")
+}
+
+pub fn check_may_join(db: State, user: User, recipe_id: Str, code: Str) {
+  _ = invited_to(db, recipe_id, code)
+  member = db.members.get((recipe_id, user.id)) else return
+  if member.role == :removed {
+    fail calls.forbidden("Only an organizer can let you back in.")
+  }
+
+  fail calls.invalid("You've already joined this recipe.")
 }
 
 // ## People

@@ -1,9 +1,11 @@
+import calls { Seen }
 import time
 import server/access_test { Customer }
 import server/scenarios
 import ../share/people { grandma_id }
 import ./account { joined }
 import ./family { add_elder, choose_teacher }
+import ./invitations { Unclaimed, code_of, invited }
 import ./main { play }
 import ./recipes { Details }
 
@@ -13,6 +15,11 @@ test "each route keeps families apart" with scenarios {
   access_test.run(play, set_up_family, [
     :shared("/_calls/account/join"),
     :shared("/_calls/reset/*"),
+
+    // An invitation works for whoever has its code.
+    :shared_input("POST /_calls/invitations/open", "code"),
+    :shared_input("POST /_calls/invitations/accept", "code"),
+    :shared_input("POST /_calls/invitations/accept_as", "code"),
   ])
 }
 
@@ -29,5 +36,12 @@ fn set_up_family(name: Str) -> Customer {
   id = organizer.send(Server.recipes.start(details, ["Flour", "Spice of {name}"], "Flour"))
   _ = add_elder(organizer, id, "Aunt of {name}", none)
   choose_teacher(organizer, id, "Aunt of {name}", grandma_id)
-  Customer { people: [organizer], refused: [(signed_out, "/_calls/account/my_name")] }
+  relative = invited(organizer, id, "cousin-{name}")
+  place = Unclaimed { id: add_elder(organizer, id, "niece-{name}", none), name: "niece-{name}" }
+  niece = joined("niece-{name}")
+  niece.send(Server.invitations.accept_as(id, code_of(organizer, id), Seen.of(place)))
+  Customer {
+    people: [organizer, relative, niece],
+    refused: [(signed_out, "/_calls/account/my_name")],
+  }
 }

@@ -32,15 +32,15 @@ pub fn signed_in(name: Str) -> TestClient {
   as_user(name).with_login(anonymous().post_call(signing_in))
 }
 
+// The tab has to be showing the form that creates an account.
 pub fn join_by_form(tab: BrowserTab, name: Str) {
-  tab.click("Create an account")
   tab.type("Email", "{name}@example.com")
   tab.type("Name", name)
   tab.type("Password", "a-password")
   since = checkpoint()
-  tab.click("Join")
+  tab.click("Create my account")
   tab.type("Code", mailed_code(name, since))
-  tab.click("Join")
+  tab.click("Create my account")
 }
 
 pub fn sign_in_by_form(tab: BrowserTab, name: Str, password: Str) {

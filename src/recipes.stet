@@ -44,7 +44,8 @@ export mutation start(
     else fail calls.invalid("Pick the main ingredient from your list.", field: "main")
 
   (id, person_id) = (tx.new_id(), tx.new_id())
-  db.recipes.insert(id, Private(id, Recipe { details, ingredients, main: main_ingredient }))
+  recipe = Recipe { details, ingredients, main: main_ingredient, invitation_code: tx.new_id() }
+  db.recipes.insert(id, Private(id, recipe))
   db.members.insert((id, user.id), Member { role: :organizer, person_id })
   name = account.name_of(db, user.id)
   db.people.insert((id, person_id), Person { name, account_id: user.id, added_by: user.id })

@@ -16,8 +16,12 @@ import ./lineage { Lineage }
 // Every version is scaled to `batch` grams of the main ingredient.
 pub data Details { dish: DishName, grandma: PersonName, party_on: time.Date?, batch: Batch = 500 }
 
-pub data Recipe { details: Details, ingredients: List<IngredientName>, main: IngredientName }
-  where 2 <= ingredients.size <= max_ingredients and ingredients.has(main)
+pub data Recipe {
+  details: Details,
+  ingredients: List<IngredientName>,
+  main: IngredientName,
+  invitation_code: Text,
+} where 2 <= ingredients.size <= max_ingredients and ingredients.has(main)
 
 pub type Role = organizer | relative | removed
 

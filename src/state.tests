@@ -7,6 +7,7 @@ fn sample_recipe() -> Recipe {
     details: Details { dish: "Dumplings", grandma: "Oma", party_on: none },
     ingredients: ["Flour", "Water", "Salt"],
     main: "Flour",
+    invitation_code: "secret",
   }
 }
 

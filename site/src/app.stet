@@ -4,6 +4,7 @@ import ./layout { VisitorShell }
 import ./account_screen
 import ./family_screen
 import ./home_screen
+import ./join_screen
 import ./reset_screens
 import ./sign_in { SignInForm }
 import ./start_screen

@@ -6,8 +6,11 @@ import icons { Icon }
 import extra/data_table
 import widgets/dialog
 import widgets/menus
+import ../../share/limits { max_relatives }
 import ../../share/people { grandma_id }
 import ../../src/family { Family, Relative }
+import ../../src/invitations
+import ./invitation_card { InvitationCard }
 import ./recipe_layout { RecipeLayout }
 import ./relative_forms { AddRelativeDialog, CorrectRelativeDialog }
 
@@ -17,6 +20,7 @@ Row is fields.Fields
 
 view FamilyScreen(id: Text) at "/recipes/{id}/family" in RecipeLayout {
   live family = await Server.family.list(id)
+  live code = await Server.invitations.code(id)
   live rows = @family.relatives.map(relative => row_for(@family, relative))
   live columns = [
     data_table.column("name", "Relative"),
@@ -25,11 +29,19 @@ view FamilyScreen(id: Text) at "/recipes/{id}/family" in RecipeLayout {
     data_table.actions_column("Changes"),
   ]
 
-  live table =
-    data_table.table(@rows, row => row.id, @columns, default_sort: "name", is_paged: false)
+  var query = data_table.Query { page_size: max_relatives }
+  live table = data_table.table(
+    @rows,
+    row => row.id,
+    @columns,
+    @query,
+    default_sort: "name",
+    on.query: @query = value,
+  )
   var is_adding = false
   var editing_id: Text? = none
 
+  if @code is some(code) { <InvitationCard id={id} code={code}/> }
   <section class="card stack">
     <header class="row">
       <h2>"Everyone in the tree"</h2>

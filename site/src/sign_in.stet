@@ -4,8 +4,8 @@ import ../../share/names { PersonName }
 import ../../src/account
 import ./layout { Field }
 
-pub view SignInForm() {
-  var is_joining = false
+pub view SignInForm(is_new: Bool = false) {
+  var is_joining = is_new
 
   <div class="card stack sign-in">
     <h2>
@@ -70,7 +70,7 @@ view JoinForm() {
         <Field label="Code" name="code" required autocomplete="one-time-code" autofocus/>
       }
     </fieldset>
-    <button class="primary">"Join"</button>
+    <button class="primary">"Create my account"</button>
   </form>
 }
 

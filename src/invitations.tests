@@ -1,0 +1,115 @@
+import calls { Edit }
+import tasks
+import test_tabs { css, open_tab }
+import server/scenarios { TestClient, anonymous }
+import ../share/people { grandma_id }
+import ./account { join_by_form, joined }
+import ./family { add_elder, relative_named }
+import ./main { play }
+import ./recipes { start_dumplings }
+
+with scenarios
+
+pub fn code_of(organizer: TestClient, id: Str) -> Text {
+  organizer.send(Server.invitations.code(id)) else panic("they aren't an organizer")
+}
+
+// Has someone make an account and join the recipe.
+pub fn invited(organizer: TestClient, id: Str, name: PersonName) -> TestClient {
+  relative = joined(name)
+  relative.send(Server.invitations.accept(id, code_of(organizer, id), name))
+  relative
+}
+
+test "a relative follows the organizer's link, makes an account and joins" with test_tabs {
+  play(() => {
+    ann = joined("Ann")
+    id = start_dumplings(ann)
+    organizer = ann.open_tab("/recipes/{id}/family")
+    organizer.click("Copy link")
+    path = "/join/{id}/{code_of(ann, id)}"
+    expect organizer.copied()?.ends_with(path) == true
+
+    tab = open_tab(path)
+    expect tab.is_visible("How did Oma really make it?")
+    join_by_form(tab, "Bo")
+    expect tab.value("Your name in the tree") == "Bo"
+    tab.type("Your name in the tree", "Cousin Bo")
+    tab.click("Join the family")
+    tab.visit("/recipes/{id}/family")
+    expect tab.texts(css(".person-name")) == ["Ann", "Cousin Bo"]
+    expect not tab.is_visible("Copy link")
+  })
+}
+
+test "someone who is already in the tree takes their place, with its teacher" with test_tabs {
+  play(() => {
+    (ann, rosa) = (joined("Ann"), joined("Rosa"))
+    id = start_dumplings(ann)
+    _ = add_elder(ann, id, "Aunt Rosa", grandma_id)
+    rosa.open_tab("/join/{id}/{code_of(ann, id)}").click("I'm Aunt Rosa")
+
+    place = relative_named(rosa, id, "Aunt Rosa")
+    expect place.is_me and place.entry.teacher_id == grandma_id
+    expect not relative_named(ann, id, "Aunt Rosa").may_correct
+  })
+}
+
+test "of three people who claim one name at once, just one gets it" {
+  play(() => {
+    simulate(only: [], () => {
+      ann = joined("Ann")
+      id = start_dumplings(ann)
+      place = Unclaimed { id: add_elder(ann, id, "Rosa", none), name: "Rosa" }
+      claiming = Server.invitations.accept_as(id, code_of(ann, id), Seen.of(place))
+      rivals = ["Bo", "Cy", "Di"].map(name => joined(name))
+      replies = tasks.map_index(rivals.size, i => rivals[i].post_call(claiming))
+      expect replies.count(reply => reply.contains("Someone has already joined as Rosa.")) == 2
+      expect rivals.sum(rival => rival.send(Server.recipes.mine()).size) == 1
+    })
+  })
+}
+
+test "a link that has been replaced lets nobody in, and only an organizer can replace it" {
+  play(() => {
+    ann = joined("Ann")
+    id = start_dumplings(ann)
+    (bo, cy, old_code) = (invited(ann, id, "Bo"), joined("Cy"), code_of(ann, id))
+    expect bo.send(Server.invitations.code(id)) is none
+    expect bo.send(Server.invitations.replace_code(id)) fails e and e.kind is :forbidden
+
+    ann.send(Server.invitations.replace_code(id))
+    for code in [old_code, ""] {
+      expect anonymous().send(Server.invitations.open(id, code)) fails e and e.kind is :not_found
+      expect cy.send(Server.invitations.accept(id, code, "Cy")) fails e and e.kind is :not_found
+    }
+
+    expect bo.send(Server.recipes.mine()).size == 1
+  })
+}
+
+test "nobody joins twice, so an organizer who opens their own link stays one" {
+  play(() => {
+    ann = joined("Ann")
+    id = start_dumplings(ann)
+    expect ann.send(Server.invitations.open(id, code_of(ann, id))).guest == :member
+    expect ann.send(Server.invitations.accept(id, code_of(ann, id), "Annie")) fails e
+      and e.message == "You've already joined this recipe."
+  })
+}
+
+test "a relative can correct only themselves and those whom they added" {
+  play(() => {
+    ann = joined("Ann")
+    id = start_dumplings(ann)
+    bo = invited(ann, id, "Bo")
+    _ = (add_elder(ann, id, "Rosa", none), add_elder(bo, id, "Karl", none))
+    for (member, allowed) in [(ann, "Ann Rosa Karl"), (bo, "Bo Karl")] {
+      for relative in member.send(Server.family.list(id)).relatives {
+        change = Server.family.correct(id, relative.id, Edit.of(relative.entry, relative.entry))
+        expect relative.may_correct == allowed.contains(relative.entry.name)
+        expect relative.may_correct != (member.send(change) fails _)
+      }
+    }
+  })
+}
