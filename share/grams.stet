@@ -16,3 +16,14 @@ pub fn tenths(amounts: Amounts, ingredient: Str) -> Int {
 
   amounts.get(ingredient)?.units else 0
 }
+
+// What `amount` comes to if `main` is scaled to `batch`, to the nearest tenth of a gram. This is
+// only for showing, since versions are compared with no rounding.
+pub fn scale(amount: Grams, main: Grams, batch: Grams) -> Grams {
+  require main > 0
+
+  amount.mul_div(batch.units, main.units, :half_up) else panic("amounts are limited to 100 kg")
+}
+
+expect scale(100, 300, 500) == 166.7
+expect scale(100_000, 0.1, 100_000) == 100_000_000_000

@@ -5,11 +5,16 @@ import sha256
 import server/backend { User }
 import server/private_rows { Reader }
 import ./lineage { Lineage }
-import ./state { Details, Person, Recipe, Role, State }
+import ./state { Details, Person, Recipe, Role, State, Version }
 
 // A member of one recipe's family. Only this module can make one, so an export can't skip the
 // check.
-pub check Viewer { reader: Reader, pub readonly account_id: Text, pub readonly role: Role }
+pub check Viewer {
+  reader: Reader,
+  pub readonly account_id: Text,
+  pub readonly person_id: Text,
+  pub readonly role: Role,
+}
 
 pub fn viewer(db: State, user: User, recipe_id: Str) -> Viewer {
   claim succeeds == (db.members.row((recipe_id, user.id)) is some(row) and row.role != :removed)
@@ -19,7 +24,12 @@ pub fn viewer(db: State, user: User, recipe_id: Str) -> Viewer {
 
   member = db.members.get((recipe_id, user.id)) else fail no_such_recipe()
   if member.role == :removed { fail no_such_recipe() }
-  Viewer { reader: private_rows.read_as(recipe_id), account_id: user.id, role: member.role }
+  Viewer {
+    reader: private_rows.read_as(recipe_id),
+    account_id: user.id,
+    person_id: member.person_id,
+    role: member.role,
+  }
 }
 
 pub fn organizer(db: State, user: User, recipe_id: Str) -> Viewer {
@@ -105,4 +115,14 @@ pub fn Viewer.person_to_correct(self, db: State, person_id: Str) -> Person {
     else fail calls.not_found("That person is no longer in the tree.")
   if @correction_refusal(person) is some(reason) { fail calls.forbidden(reason) }
   person
+}
+
+// ## Versions
+
+pub fn Viewer.own_version(self, db: State) -> Version? { @version_by(db, @account_id) }
+
+// Everyone in the family may read every version.
+pub fn Viewer.version_by(self, db: State, account_id: Str) -> Version? {
+  stored = try db.versions.get((@recipe_id(), account_id))
+  stored.read(@reader)
 }

@@ -8,6 +8,7 @@ import ./family { add_elder, choose_teacher }
 import ./invitations { Unclaimed, code_of, invited }
 import ./main { play }
 import ./recipes { Details }
+import ./versions { report }
 
 // This fails if one family can see or change what's another's. It finds each export by itself.
 test "each route keeps families apart" with scenarios {
@@ -40,6 +41,7 @@ fn set_up_family(name: Str) -> Customer {
   place = Unclaimed { id: add_elder(organizer, id, "niece-{name}", none), name: "niece-{name}" }
   niece = joined("niece-{name}")
   niece.send(Server.invitations.accept_as(id, code_of(organizer, id), Seen.of(place)))
+  report(relative, id, [500, 7], grandma_id)
   Customer {
     people: [organizer, relative, niece],
     refused: [(signed_out, "/_calls/account/my_name")],

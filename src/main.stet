@@ -17,7 +17,11 @@ import ./routes
 import ./state { database }
 
 // Only these can look inside a private row. This doesn't cover a copy of what they've read.
-claim never uses private_rows.read_as except [access.viewer, access.invited_to]
+claim never uses private_rows.read_as except [
+  access.viewer,
+  access.invited_to,
+  state.State.invariants,
+]
 
 fn main() {
   system.private_file_modes()  // so that this machine's other users can't read what it saves

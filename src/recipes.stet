@@ -11,7 +11,7 @@ import ./state { Member, Person, Recipe, State }
 
 pub type Details = state.Details
 
-pub data Summary { key id: Text, details: Details, is_organizer: Bool }
+pub data Summary { key id: Text, details: Details, is_organizer: Bool, has_my_version: Bool }
 
 // The newest comes first.
 export query mine(user: User, db: State) -> List<Summary> {
@@ -27,6 +27,7 @@ fn summarize(db: State, viewer: Viewer) -> Summary {
     id: viewer.recipe_id(),
     details: viewer.recipe(db).details,
     is_organizer: viewer.role == :organizer,
+    has_my_version: viewer.own_version(db) is not none,
   }
 }
 

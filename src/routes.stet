@@ -8,6 +8,7 @@ import ./invitations
 import ./recipes
 import ./reset
 import ./state { database }
+import ./versions
 
 pub fn config() -> http.Config {
   http.Config {
@@ -22,6 +23,7 @@ pub fn add(edit router: backend.Router) {
   invitations.add_routes(edit router)
   recipes.add_routes(edit router)
   reset.add_routes(edit router)
+  versions.add_routes(edit router)
   backend.add_sign_out(edit router, database)
   router.background(() => account_mail.send_codes(database))
   router.background(() => account_mail.send_links(database))

@@ -8,7 +8,7 @@ pub State is saved_state.Stored {
 
   fn rules(before: State, after: State, edit tx: saved_state.Tx) {
     // A new table won't compile until it's listed here.
-    State { names, recipes, members: _, people, lineages } = after
+    State { names, recipes, members: _, versions, people, lineages } = after
     user_id = copy tx.user_id
 
     own_name = names.all_changes(before.names, (account_id, _, _) => account_id == user_id)
@@ -21,6 +21,10 @@ pub State is saved_state.Stored {
 
     kept_recipes = tx.keeps_rule("only an organizer changes a recipe", by_organizer)
     proved require kept_recipes
+
+    own_version = versions.all_changes(before.versions, (key, _, _) => key.1 == user_id)
+    kept_versions = tx.keeps_rule("only its cook changes a version", own_version)
+    proved require kept_versions
 
     own_place = people.all_changes(before.people, (_, old_person, new_person) => {
       is_free_or_theirs(old_person, user_id) and is_free_or_theirs(new_person, user_id)
@@ -39,6 +43,26 @@ pub State is saved_state.Stored {
 
     kept_teachers = tx.keeps_rule("only a cook says whom they learned from", own_teacher)
     proved require kept_teachers
+  }
+
+  // These are true of all the rows, and a release tests them on the rows that it starts with.
+  fn invariants(before: State, after: State, edit checks: saved_state.Checks) {
+    State { recipes, versions, .. } = after
+
+    new_versions_fit = versions.all_changes(before.versions, (key, _, stored) => {
+      version = stored else return true
+      recipes.get(key.0) is some(recipe) and fits(version, recipe, private_rows.read_as(key.0))
+    })
+
+    checks.guard_rule("a version has the main ingredient, and only listed ones", new_versions_fit)
+
+    old_versions_fit = recipes.all_changes(before.recipes, (recipe_id, _, stored) => {
+      versions.all().under(recipe_id).values().all(version => {
+        stored is some(recipe) and fits(version, recipe, private_rows.read_as(recipe_id))
+      })
+    })
+
+    checks.guard_rule("a change to a recipe leaves its versions whole", old_versions_fit)
   }
 }
 
@@ -61,4 +85,8 @@ fn State.may_have_teacher(
 ) -> Bool {
   was.teacher_of(student) == now.teacher_of(student)
     or is_free_or_theirs(@people.get((recipe_id, student)), user_id)
+}
+
+fn fits(version: Private<Version>, recipe: Private<Recipe>, reader: private_rows.Reader) -> Bool {
+  recipe.read(reader) is some(list) and version.read(reader) is some(it) and list.allows(it.amounts)
 }

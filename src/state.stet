@@ -8,7 +8,7 @@ import server/private_rows
 import server/private_rows { Private }
 import server/saved_state
 import server/store
-import ../share/grams { Batch }
+import ../share/grams { Amounts, Batch, tenths }
 import ../share/limits { max_ingredients }
 import ../share/names { DishName, IngredientName, PersonName }
 import ./lineage { Lineage }
@@ -22,6 +22,18 @@ pub data Recipe {
   main: IngredientName,
   invitation_code: Text,
 } where 2 <= ingredients.size <= max_ingredients and ingredients.has(main)
+
+// Whether a version can have these amounts.
+pub fn Recipe.allows(self, amounts: Amounts) -> Bool {
+  tenths(amounts, @main) > 0
+    and amounts.all((name, _) => @ingredients.any(listed => listed == name))
+}
+
+pub type Story = Text where it.char_count() <= 2_000, "Keep the story to 2,000 characters."
+
+// Ids sort in the order that the versions were first reported, which settles a tie. The cook's
+// teacher is in the recipe's Lineage.
+pub data Version { id: Text, amounts: Amounts, story: Story }
 
 pub type Role = organizer | relative | removed
 
@@ -44,6 +56,8 @@ pub type State {
 
   // By recipe and account.
   pub members: store.Table<(Text, Text), Member, store.InMemory, MemberIndexes> = store.Table(),
+  pub versions: store.Table<(Text, Text), Private<Version>> = store.Table(),
+
   pub people: store.Table<(Text, Text), Person> = store.Table(),  // by recipe and person
   pub lineages: store.Table<Text, Lineage> = store.Table(),       // by recipe
 }

@@ -1,5 +1,6 @@
 // These tests break each rule on purpose. The mutations never do, so nothing else would notice if a
 // rule were weakened or removed.
+import ../share/grams { Amount }
 import ./lineage { lineage_of }
 
 fn sample_recipe() -> Recipe {
@@ -12,6 +13,7 @@ fn sample_recipe() -> Recipe {
 }
 
 // Ann organizes the recipe "r", and Bo is a relative who learned from Rosa, who has no account.
+// Only Bo has a version.
 fn sample_state() -> State {
   var sample = State {}
   sample.recipes.insert("r", Private("r", sample_recipe()))
@@ -19,7 +21,13 @@ fn sample_state() -> State {
   seat(edit sample, "bo", :relative)
   sample.people.put(("r", "rosa"), Person { name: "Rosa", account_id: none, added_by: "ann" })
   sample.lineages.put("r", lineage_of([("bo", "rosa")]))
+  put_version(edit sample, "bo", [("Flour", 500), ("Water", 200)])
   sample
+}
+
+fn put_version(edit db: State, cook: Str, lines: [(Text, Amount)]) {
+  version = Version { id: cook, amounts: Map.of(lines, line => line), story: "" }
+  db.versions.put(("r", cook), Private("r", version))
 }
 
 // Their place in the tree has the same id as their account.
@@ -66,4 +74,30 @@ test "only a cook says whom they learned from" {
   expect broken_rule("bo", db => db.lineages.put("r", changed)) is none
   expect broken_rule("ann", db => db.lineages.put("r", changed)) == rule
   expect broken_rule("bo", db => db.lineages.put("r", lineage_of([("ann", "rosa")]))) == rule
+}
+
+test "only its cook changes a version" {
+  rule = "only its cook changes a version"
+  expect broken_rule("bo", db => put_version(edit db, "bo", [("Flour", 400)])) is none
+  expect broken_rule("ann", db => put_version(edit db, "bo", [("Flour", 400)])) == rule
+  expect broken_rule("bo", db => put_version(edit db, "ann", [("Flour", 400)])) == rule
+  expect broken_rule("ann", db => db.versions.remove(("r", "bo"))) == rule
+}
+
+test "a version has the main ingredient, and only listed ones" {
+  rule = "a version has the main ingredient, and only listed ones"
+  expect broken_rule("bo", db => put_version(edit db, "bo", [("Water", 400)])) == rule
+  expect broken_rule("bo", db => put_version(edit db, "bo", [("Flour", 0)])) == rule
+  expect broken_rule("bo", db => put_version(edit db, "bo", [("Flour", 400), ("Rum", 9)])) == rule
+}
+
+test "a change to a recipe leaves its versions whole" {
+  rule = "a change to a recipe leaves its versions whole"
+  expect broken_rule("ann", db => put_recipe(edit db, Recipe { ..sample_recipe(), main: "Water" }))
+    is none
+  expect broken_rule("ann", db => put_recipe(edit db, Recipe { ..sample_recipe(), main: "Salt" }))
+    == rule
+  renamed = Recipe { ..sample_recipe(), ingredients: ["Flour", "Milk", "Salt"] }
+  expect broken_rule("ann", db => put_recipe(edit db, renamed)) == rule
+  expect broken_rule("ann", db => db.recipes.remove("r")) == rule
 }

@@ -5,6 +5,7 @@ import ./account_screen
 import ./family_screen
 import ./home_screen
 import ./join_screen
+import ./my_version_screen
 import ./reset_screens
 import ./sign_in { SignInForm }
 import ./start_screen

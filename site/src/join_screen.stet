@@ -53,7 +53,7 @@ view Introduction(id: Text, code: Text, name: Text, unclaimed: List<Unclaimed>) 
     <form
       on.submit={
         await Server.invitations.accept(id, code, form)
-        router.replace("/recipes/{id}/family")
+        router.replace("/recipes/{id}/mine")
       }
     >
       <Field label="Your name in the tree" name="name" value={name} required/>
@@ -69,7 +69,7 @@ view ClaimButton(id: Text, code: Text, place: Unclaimed) {
     aria-label="I'm {place.name}"
     on.click={
       await Server.invitations.accept_as(id, code, @decision.seen)
-      router.replace("/recipes/{id}/family")
+      router.replace("/recipes/{id}/mine")
     }
   >
     "I'm {place.name}"

@@ -13,6 +13,12 @@ pub view RecipeLayout(id: Text, children: view()) at "/recipes/{id}" in Shell {
       <h1>{@summary.details.dish}</h1>
       <p>"As {@summary.details.grandma} made it"</p>
     </hgroup>
+    if not is_at("mine") {
+      <a class="button" class.primary={not @summary.has_my_version} href="/recipes/{id}/mine">
+        <Icon name={icons.pencil}/>
+        if @summary.has_my_version { "Edit my version" } else { "Report my version" }
+      </a>
+    }
   </header>
   <nav class="recipe-nav" aria-label="This recipe">
     <a href="/recipes/{id}/family" aria-current={current_if("family")}>
@@ -22,6 +28,8 @@ pub view RecipeLayout(id: Text, children: view()) at "/recipes/{id}" in Shell {
   children()
 }
 
+fn is_at(screen: Str) -> Bool { (router.segments().get(2) else "") == screen }
+
 fn current_if(screen: Str) -> Literal? {
-  if (router.segments().get(2) else "") == screen { "page" } else { none }
+  if is_at(screen) { "page" } else { none }
 }

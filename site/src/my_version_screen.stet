@@ -1,0 +1,134 @@
+// Where a cook reports their version, and changes or withdraws it.
+import calls
+import editing { Draft }
+import router
+import widgets/dialog
+import widgets/toasts
+import ../../share/grams
+import ../../share/grams { Grams }
+import ../../src/family { Family }
+import ../../src/versions { Line, MyVersion }
+import ./recipe_layout { RecipeLayout }
+import ./relative_forms { AddRelativeDialog, TeacherField }
+import ./weights { some_weight, weight }
+
+view MyVersionScreen(id: Text) at "/recipes/{id}/mine" in RecipeLayout {
+  live mine = await Server.versions.mine(id)
+  live family = await Server.family.list(id)
+
+  <VersionForm id={id} mine={@mine} family={@family}/>
+}
+
+view VersionForm(id: Text, mine: MyVersion, family: Family) {
+  var draft = Draft.of(mine.report)
+  var is_adding_teacher = false
+
+  <form
+    class="card version-form"
+    edits={edit @draft}
+    key={id}
+    on.submit={
+      await Server.versions.save(id, form)
+      toasts.show("Your version is in the tree.", kind: :success)
+      router.push("/recipes/{id}/family")
+    }
+  >
+    <hgroup>
+      <h2>"How do you make it?"</h2>
+      <p>"Give the amounts for your usual batch, in grams. Leave blank whatever you don't use."</p>
+    </hgroup>
+    <AmountFields mine={mine} lines={edit @draft.lines}/>
+    <div class="teacher">
+      <TeacherField
+        label="Who taught you?"
+        family={family}
+        student_id={mine.person_id}
+        teacher_id={edit @draft.teacher_id}
+      />
+      <button type="button" class="link" on.click={@is_adding_teacher = true}>
+        "My teacher isn't listed"
+      </button>
+    </div>
+    <label>
+      "The story behind it (optional)"
+      <textarea
+        value={edit @draft.story}
+        rows="3"
+        placeholder="When did you learn it? What did you change, and why?"
+      ></textarea>
+    </label>
+    <footer>
+      if mine.is_reported { <WithdrawButton id={id} mine={mine}/> }
+      <button class="primary">"Save my version"</button>
+    </footer>
+  </form>
+  if @is_adding_teacher {
+    <AddRelativeDialog
+      id={id}
+      family={family}
+      on.add={@draft.teacher_id.set(value)}
+      on.close={@is_adding_teacher = false}
+    />
+  }
+}
+
+view AmountFields(mine: MyVersion, edit lines: Draft<List<Line>>) {
+  live main_grams = @lines.first_where(line => line.ingredient.text() == mine.main)?.grams.value()
+
+  <div class="amounts">
+    <div class="amount column-names" aria-hidden="true">
+      <span>"Ingredient"</span>
+      <span>"Your batch"</span>
+      <span>"Per {weight(mine.batch)} {mine.main}"</span>
+    </div>
+    for i, line in @lines {
+      name = line.ingredient.text()
+      <div class="amount">
+        <span>
+          <label for="amount-{i}">{name}</label>
+          if name == mine.main { <span class="badge primary">"Main"</span> }
+        </span>
+        <div>
+          <span class="input">
+            <input
+              id="amount-{i}"
+              inputmode="decimal"
+              autocomplete="off"
+              value={edit @lines[i].grams}
+            />
+            <span aria-hidden="true">"g"</span>
+          </span>
+        </div>
+        <span class="scaled">
+          {preview(line.grams.value() else 0, @main_grams else 0, mine.batch)}
+        </span>
+      </div>
+    }
+  </div>
+}
+
+fn preview(amount: Grams, main: Grams, batch: Grams) -> Text {
+  if main == 0 { return "" }
+  if amount == 0 { "Left out" } else { some_weight(grams.scale(amount, main, batch)) }
+}
+
+view WithdrawButton(id: Text, mine: MyVersion) {
+  live decision = calls.deciding_on(mine.report)
+
+  action withdraw() {
+    skip if running
+
+    detail = "Your amounts and your story will be deleted. Your name stays in the tree."
+    if await dialog.confirm(
+      "Withdraw your version?",
+      detail,
+      accept: "Withdraw",
+      is_destructive: true,
+    ) {
+      await Server.versions.withdraw(id, @decision.seen)
+      router.push("/recipes/{id}/family")
+    }
+  }
+
+  <button type="button" class="ghost" on.click={withdraw()}>"Withdraw my version"</button>
+}

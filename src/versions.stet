@@ -1,0 +1,95 @@
+// A cook's own version. No export here takes a cook's id, so each can reach only the caller's.
+import calls { Edit, Seen }
+import server/backend { Tx, User }
+import server/private_rows { Private }
+import ../share/grams { Amount, Amounts, Batch }
+import ./access
+import ./access { Viewer }
+import ./family
+import ./state { Recipe, State, Version }
+
+pub type Story = state.Story
+
+// `grams` is none for an ingredient that the cook leaves out.
+pub data Line { key ingredient: Text, grams: Amount? }
+
+// What the form holds. It has a line for each ingredient on the list.
+pub data Report { teacher_id: Text?, lines: List<Line>, story: Story }
+
+pub data MyVersion { report: Report, is_reported: Bool, person_id: Text, main: Text, batch: Batch }
+
+export query mine(user: User, db: State, id: Text) -> MyVersion {
+  viewer = access.viewer(db, user, id)
+  recipe = viewer.recipe(db)
+  MyVersion {
+    report: saved_report(db, viewer),
+    is_reported: viewer.own_version(db) is not none,
+    person_id: viewer.person_id,
+    main: recipe.main,
+    batch: recipe.details.batch,
+  }
+}
+
+fn saved_report(db: State, viewer: Viewer) -> Report {
+  version = viewer.own_version(db)
+  Report {
+    teacher_id: viewer.lineage(db).teacher_of(viewer.person_id),
+    lines: viewer.recipe(db).ingredients
+      .map(name => Line { ingredient: name, grams: version?.amounts.get(name) }),
+    story: version?.story else "",
+  }
+}
+
+// Reports a version, or changes it.
+export mutation save(
+  user: User,
+  edit db: State,
+  edit tx: Tx,
+  id: Text,
+  change: Edit<Report>,
+) -> Report {
+  viewer = access.viewer(db, user, id)
+  report = change.over(saved_report(db, viewer))
+  amounts = amounts_in(report.lines, viewer.recipe(db))
+  family.set_teacher(edit db, viewer, viewer.person_id, report.teacher_id)
+
+  version_id = viewer.own_version(db)?.id else tx.new_id()
+  db.versions.put((id, user.id), Private(id, Version {
+    id: version_id,
+    amounts,
+    story: report.story,
+  }))
+
+  saved_report(db, viewer)
+}
+
+fn amounts_in(lines: [Line], recipe: Recipe) -> Amounts {
+  claim if succeeds { recipe.allows(result) }
+
+  if lines.size != recipe.ingredients.size
+      or recipe.ingredients.any(name => not lines.any(line => line.ingredient == name)) {
+    fail calls.invalid("Give one amount for each ingredient on the list, or leave it blank.")
+  }
+
+  var amounts = Amounts()
+  for line in lines {
+    if line.grams is some(amount) and amount > 0 { amounts[line.ingredient] = amount }
+  }
+
+  if not recipe.allows(amounts) {
+    fail calls.invalid(
+      "Say how much {recipe.main} you use. Every version is scaled by it.",
+      field: "lines[{lines.find_where(line => line.ingredient == recipe.main) else 0}].grams",
+    )
+  }
+
+  amounts
+}
+
+// The cook stays in the tree, with their teacher and their students.
+export mutation withdraw(user: User, edit db: State, id: Text, seen: Seen<Report>) {
+  viewer = access.viewer(db, user, id)
+  if viewer.own_version(db) is none { return }
+  seen.check_unchanged(saved_report(db, viewer))
+  db.versions.remove((id, user.id))
+}
