@@ -27,3 +27,16 @@ pub fn scale(amount: Grams, main: Grams, batch: Grams) -> Grams {
 
 expect scale(100, 300, 500) == 166.7
 expect scale(100_000, 0.1, 100_000) == 100_000_000_000
+
+// How far apart two versions are once they're scaled, to the nearest tenth of a gram. Each pair has
+// the two versions' amounts of one ingredient, in tenths, and `mains` is the main ingredient's.
+pub fn scaled_difference(pairs: [(Int, Int)], mains: (Int, Int), batch: Grams) -> Grams {
+  require mains.0 > 0 and mains.1 > 0
+
+  apart = Grams.units(pairs.sum(((a, b)) => (a * mains.1 - b * mains.0).abs()))
+  apart.mul_div(batch.units, mains.0 * mains.1, :half_up)
+    else panic("amounts are limited to 100 kg")
+}
+
+expect scaled_difference([(1000, 3000), (60, 0)], (3000, 6000), 500) == 93.3
+expect scaled_difference([(1_000_000, 0)], (1, 1_000_000), 100_000) == 100_000_000_000

@@ -3,6 +3,7 @@ import server/backend
 import server/http
 import ./account
 import ./account_mail
+import ./drift
 import ./family
 import ./invitations
 import ./recipes
@@ -19,6 +20,7 @@ pub fn config() -> http.Config {
 // A file's add_routes serves its queries and mutations.
 pub fn add(edit router: backend.Router) {
   account.add_routes(edit router)
+  drift.add_routes(edit router)
   family.add_routes(edit router)
   invitations.add_routes(edit router)
   recipes.add_routes(edit router)
