@@ -10,6 +10,7 @@
   --linen: light-dark(#faf5ec, #1b1716);
   --thread: light-dark(#cdbba0, #6b5d52);
   --gold: light-dark(#8a5a00, #f0c060);
+  --gold-line: light-dark(#d19a1c, #d9a832);
   --gold-soft: light-dark(#fdf1cf, #3a2e14);
 }
 
@@ -21,6 +22,7 @@ h2 { font-size: 1.35rem }
 .account-link { display: flex; align-items: center; gap: .5rem; color: inherit; text-decoration: none }
 .hint { display: block; margin-top: .35rem; color: var(--muted-foreground) }
 .person { display: inline-flex; align-items: center; gap: .6rem }
+.story { margin: 0; font: italic 1.1rem/1.5 var(--font-heading); white-space: pre-line; overflow-wrap: anywhere }
 .short-form { width: 100%; max-width: 36rem }
 .eyebrow { color: var(--primary-text); font-size: .8rem; font-weight: 600; letter-spacing: .08em; text-transform: uppercase }
 .lead { color: var(--muted-foreground); font-size: 1.15rem }

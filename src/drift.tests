@@ -1,4 +1,5 @@
-import server/scenarios { TestClient }
+import test_tabs { css }
+import server/scenarios { TestClient, becomes_true }
 import ../share/people { grandma_id }
 import ./account { joined }
 import ./family { add_elder, relative_named }
@@ -73,5 +74,78 @@ test "a tie goes to whoever reported first, even if they joined later or edit af
     withdraw_version(bo, id)
     report(bo, id, [500, 210])
     expect chosen_name(ann, id) == "Ann"
+  })
+}
+
+// ## The tree
+
+fn card_of(name: Str) -> Text { ".cook:has([aria-label=\"{name}'s version\"])" }
+
+test "the tree hangs each cook from their teacher, and marks each change" with test_tabs {
+  play(() => {
+    kitchen = dumpling_family()
+    tab = kitchen.bo.open_tab("/recipes/{kitchen.id}")
+    expect tab.texts(css(".grandma + .branches .name")) == ["Ann", "Rosa", "Bo", "Cy"]
+    expect tab.texts(css(".branch .branch .branch .branch .name")) == ["Cy"]
+    expect tab.texts(css(".unknown + .branches .name")) == ["Di"]
+    expect tab.texts(css(".to-center > .cook .name")) == ["Ann", "Rosa", "Bo", "Cy"]
+    expect tab.texts(css(".chosen .name")) == ["Cy"]
+    expect tab.texts(css(".note")) == [
+      "The oldest version in this line",
+      "No version reported",
+      "Compared with Ann",
+      "Compared with Bo",
+      "The oldest version in this line",
+    ]
+
+    expect tab.texts(css("{card_of("Bo")} .change")) == ["Water +50 g", "Drops Salt"]
+    expect tab.texts(css("{card_of("Cy")} .change")) == ["Butter −20 g", "Adds Salt, 8 g"]
+    expect tab.texts(css("{card_of("Bo")} .badge")) == ["You"]
+    expect tab.texts(css(".verdict h2, .why")) == [
+      "Cy's version",
+      "Of 4 versions, it's the closest to all the others, with a total difference of 143 g.",
+    ]
+  })
+}
+
+test "one ingredient can be followed down the tree" with test_tabs {
+  play(() => {
+    kitchen = dumpling_family()
+    tab = kitchen.bo.open_tab("/recipes/{kitchen.id}")
+    tab.type("What to show", "Follow Butter")
+    expect tab.texts(css(".followed")) == ["50 g", "50 g", "30 g", "None"]
+    expect tab.texts(css(".change")) == ["Butter −20 g"]
+    expect tab.attribute(css("{card_of("Cy")} .bar > span"), "style")?.contains("60%") == true
+  })
+}
+
+test "a version's sheet has its amounts, and what its total is made of" with test_tabs {
+  play(() => {
+    kitchen = dumpling_family()
+    tab = kitchen.ann.open_tab("/recipes/{kitchen.id}")
+    tab.click("Bo's version")
+    expect tab.is_visible("Oma → Ann → Rosa → Bo")
+    expect tab.texts(css("dialog tbody tr > :nth-child(2)"))
+      == ["2,000 g", "1,000 g", "200 g", "None"]
+    expect tab.texts(css("dialog tbody tr > :nth-child(3)")) == ["500 g", "250 g", "50 g", "None"]
+    expect tab.texts(css(".gaps li > :first-child")) == ["Cy", "Ann", "Di", "Total difference"]
+    expect tab.texts(css(".gaps li > :last-child")) == ["28 g", "55 g", "70 g", "153 g"]
+  })
+}
+
+test "the tree follows the first reports as they come in, and names a tie" with test_tabs {
+  play(() => {
+    ann = joined("Ann")
+    id = start_dumplings(ann)
+    tab = ann.open_tab("/recipes/{id}")
+    expect tab.screen().contains("Nobody has reported a version yet.")
+      and tab.is_visible("Copy link")
+
+    report(invited(ann, id, "Bo"), id, [500, 200], grandma_id)
+    expect becomes_true(5s, () => tab.screen().contains("It's the only one so far."))
+    report(ann, id, [250, 100], relative_named(ann, id, "Bo").id)
+    expect becomes_true(5s, () => tab.is_visible("Just as Bo makes it"))
+    expect tab.texts(css(".verdict h2")) == ["Bo's version"]
+    expect tab.screen().contains("It ties with Ann's, and was reported first.")
   })
 }

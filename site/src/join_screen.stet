@@ -27,7 +27,7 @@ view JoinScreen(id: Text, code: Text) at "/join/{id}/{code}" in VisitorShell {
       />
       :member => <div class="card stack">
         <h2>"You're already in"</h2>
-        <a class="button primary" href="/recipes/{id}/family">"Open the recipe"</a>
+        <a class="button primary" href="/recipes/{id}">"Open the recipe"</a>
       </div>
       :removed => <p class="alert warning">
         "An organizer has removed you from this recipe. Only an organizer can let you back in."

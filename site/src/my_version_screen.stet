@@ -30,7 +30,7 @@ view VersionForm(id: Text, mine: MyVersion, family: Family) {
     on.submit={
       await Server.versions.save(id, form)
       toasts.show("Your version is in the tree.", kind: :success)
-      router.push("/recipes/{id}/family")
+      router.push("/recipes/{id}")
     }
   >
     <hgroup>
@@ -126,7 +126,7 @@ view WithdrawButton(id: Text, mine: MyVersion) {
       is_destructive: true,
     ) {
       await Server.versions.withdraw(id, @decision.seen)
-      router.push("/recipes/{id}/family")
+      router.push("/recipes/{id}")
     }
   }
 

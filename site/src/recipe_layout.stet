@@ -21,6 +21,7 @@ pub view RecipeLayout(id: Text, children: view()) at "/recipes/{id}" in Shell {
     }
   </header>
   <nav class="recipe-nav" aria-label="This recipe">
+    <a href="/recipes/{id}" aria-current={current_if("")}><Icon name={icons.network}/>"Tree"</a>
     <a href="/recipes/{id}/family" aria-current={current_if("family")}>
       <Icon name={icons.users}/>"Family"
     </a>

@@ -1,0 +1,26 @@
+// A recipe's first screen, with the chosen version and the tree.
+import ../../src/drift
+import ../../src/invitations
+import ./cooks
+import ./invitation_card { InvitationCard }
+import ./recipe_layout { RecipeLayout }
+import ./tree { Tree }
+import ./verdict { Verdict }
+
+view TreeScreen(id: Text, edit follow: Text = "") at "/recipes/{id}" in RecipeLayout {
+  live drift = await Server.drift.of_recipe(id)
+  live code = await Server.invitations.code(id)
+
+  if @drift.chosen_id is none {
+    <p class="alert">
+      "Nobody has reported a version yet. As they come in, the one that's closest to all the others will be named here."
+    </p>
+  }
+  <Verdict drift={@drift}/>
+
+  // The link moves to the Family screen once there's something to compare.
+  if cooks.version_count(@drift) < 2 and @code is some(code) {
+    <InvitationCard id={id} code={code}/>
+  }
+  <Tree drift={@drift} following={edit @follow}/>
+}

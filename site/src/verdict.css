@@ -1,0 +1,19 @@
+.verdict {
+  display: flex;
+  flex-wrap: wrap;
+  gap: .75rem 1.25rem;
+  align-items: center;
+  padding: 1.1rem 1.4rem;
+  border: 1px solid var(--gold-line);
+  border-radius: var(--radius);
+  background: var(--gold-soft);
+}
+
+.verdict > div { flex: 1 1 14rem; overflow-wrap: anywhere }
+.verdict > :global(svg) { width: 2.4rem; height: 2.4rem; color: var(--gold-line); fill: currentColor }
+.eyebrow { color: var(--gold) }
+h2 { font-size: 1.7rem }
+
+@media (max-width: 40rem) {
+  .verdict > :global(svg) { display: none }
+}
