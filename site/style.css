@@ -6,6 +6,7 @@
 :root {
   --font-size: 16px;
   --font-heading: "Iowan Old Style", "Palatino Linotype", Palatino, Georgia, "Liberation Serif", serif;
+  --spacing: 4.5px;
   --radius: 10px;
   --linen: light-dark(#faf5ec, #1b1716);
   --thread: light-dark(#cdbba0, #6b5d52);
@@ -16,10 +17,9 @@
 
 body, .shell { background: var(--linen) }
 h1 { font-size: 2rem; overflow-wrap: anywhere }
-h2 { font-size: 1.35rem }
+h2 { font-family: var(--font-heading); font-size: 1.45rem }
 .brand { font-family: var(--font-heading); font-size: 1.1rem }
-.brand svg { color: var(--primary-text) }
-.account-link { display: flex; align-items: center; gap: .5rem; color: inherit; text-decoration: none }
+.account-menu { padding-inline: .25rem }
 .hint { display: block; margin-top: .35rem; color: var(--muted-foreground) }
 .person { display: inline-flex; align-items: center; gap: .6rem }
 .story { margin: 0; font: italic 1.1rem/1.5 var(--font-heading); white-space: pre-line; overflow-wrap: anywhere }
@@ -36,6 +36,7 @@ h2 { font-size: 1.35rem }
 }
 
 .sign-in { width: 100%; max-width: 24rem; margin-inline: auto }
+.sign-in button { width: 100% }
 .signed-out { visibility: hidden }
 .sign-in-again { width: 26rem; border: 0; background: none; box-shadow: none }
 .sign-in-again[open] { display: grid; gap: 1rem }

@@ -15,6 +15,7 @@ test "each route keeps families apart" with scenarios {
   set_time_limit(5m)
   access_test.run(play, set_up_family, [
     :shared("/_calls/account/join"),
+    :shared("/_calls/example/family"),
     :shared("/_calls/reset/*"),
 
     // An invitation works for whoever has its code.

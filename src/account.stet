@@ -10,6 +10,10 @@ pub fn name_of(db: State, user_id: Str) -> PersonName {
 
 export query my_name(user: User, db: State) -> Text { name_of(db, user.id) }
 
+export query name_if_signed_in(user: User?, db: State) -> Text? by anyone {
+  user.map(known => Text(name_of(db, known.id)))
+}
+
 // The page calls this twice: the first call mails a code, and the second brings it. Without that, a
 // stranger could take someone's address. The function that's passed last runs in the transaction
 // that adds the user.

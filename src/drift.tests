@@ -98,6 +98,7 @@ test "the tree hangs each cook from their teacher, and marks each change" with t
       "The oldest version in this line",
     ]
 
+    expect tab.texts(css("{card_of("Di")} .baseline > *")) == ["Water 260 g", "Salt 10 g"]
     expect tab.texts(css("{card_of("Bo")} .change")) == ["Water +50 g", "Drops Salt"]
     expect tab.texts(css("{card_of("Cy")} .change")) == ["Butter −20 g", "Adds Salt, 8 g"]
     expect tab.texts(css("{card_of("Bo")} .badge")) == ["You"]

@@ -1,22 +1,22 @@
 // The page. Each screen is a view with an address, in one of the files that's imported here.
 import calls { CallError }
-import ./layout { VisitorShell }
+import ./layout { Layout }
 import ./account_screen
 import ./family_screen
 import ./home_screen
 import ./join_screen
 import ./my_version_screen
 import ./reset_screens
-import ./sign_in { SignInForm }
 import ./start_screen
 import ./tree_screen
+import ./welcome { Welcome }
 
 // This takes a screen's place if there's no such address, or if a query that the screen awaits is
 // refused.
-view ErrorPage(error: CallError) at else in VisitorShell {
+view ErrorPage(error: CallError) at else in Layout {
   // If a session has just ended, the layout is already offering a sign-in.
   if error.kind is :signed_out and not Server.session_ended {
-    <SignInForm/>
+    <Welcome/>
   } else {
     <div class="empty">
       <h1>{error.message}</h1>

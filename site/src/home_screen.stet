@@ -1,9 +1,9 @@
 // The recipes that someone belongs to.
 import icons { Icon }
 import ../../src/recipes { Summary }
-import ./layout { Shell }
+import ./layout { Layout }
 
-view HomeScreen() at "/" in Shell {
+view HomeScreen() at "/" in Layout {
   live summaries = await Server.recipes.mine()
 
   <title>"Your family's recipes"</title>
@@ -16,6 +16,7 @@ view HomeScreen() at "/" in Shell {
       <Icon name={icons.cooking_pot}/>
       <h2>"Nothing on the stove yet"</h2>
       <p>"Start with the dish that nobody wrote down. If a relative sent you a link, open that."</p>
+      <a href="/example">"See an example family"</a>
     </div>
   }
   <ul class="recipe-cards">

@@ -2,10 +2,10 @@
 import calls
 import router
 import ../../src/invitations { Unclaimed }
-import ./layout { Field, VisitorShell }
+import ./layout { Field, Layout }
 import ./sign_in { SignInForm }
 
-view JoinScreen(id: Text, code: Text) at "/join/{id}/{code}" in VisitorShell {
+view JoinScreen(id: Text, code: Text) at "/join/{id}/{code}" in Layout {
   live invitation = await Server.invitations.open(id, code)
 
   <title>"You're invited: {@invitation.dish}"</title>

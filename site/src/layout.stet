@@ -2,17 +2,31 @@
 import avatar { Avatar }
 import icons { Icon }
 import widgets/dialog
+import widgets/menus
 import widgets/toasts
 import ../../src/account
 import ./sign_in { SignInAgain }
 
 // Goes around every screen.
 pub view Layout(children: view()) {
+  live name = await Server.account.name_if_signed_in()
+
+  // Shows what the rest of the family has done meanwhile.
+  task live { await Server.follow_changes() }
+
   <title>"How Grandma Really Made It"</title>
   if Server.session_ended { <SignInAgain/> }
 
   // An invisible screen keeps its typing and its scroll position.
-  <div class.signed-out={Server.session_ended}>children()</div>
+  <div class="shell" class.signed-out={Server.session_ended}>
+    <header>
+      <a class="brand" href="/"><Icon name={icons.cooking_pot}/>"How Grandma Really Made It"</a>
+      <div class="row">
+        if @name is some(name) { <AccountMenu name={name}/> }
+      </div>
+    </header>
+    <main class="flow">children()</main>
+  </div>
   <dialog.ConfirmDialog/>
   <toasts.ToastList/>
 
@@ -20,38 +34,16 @@ pub view Layout(children: view()) {
   if Server.session_ended { <title>"Sign in again"</title> }
 }
 
-// Goes around the screens that need an account.
-pub view Shell(children: view()) in Layout {
-  live name = await Server.account.my_name()
-
-  // Shows what the rest of the family has done meanwhile.
-  task live { await Server.follow_changes() }
-
-  <div class="shell">
-    <header>
-      <Brand/>
-      <div class="row end">
-        <a class="account-link" href="/account" aria-label="Your account">
-          <Avatar name={@name}/>
-          <span class="wide-only">{@name}</span>
-        </a>
-        <button class="ghost" on.click={Server.sign_out("/")}>"Sign out"</button>
-      </div>
-    </header>
-    <main class="flow">children()</main>
-  </div>
-}
-
-// Goes around the screens that anyone may see.
-pub view VisitorShell(children: view()) in Layout {
-  <div class="shell">
-    <header><Brand/></header>
-    <main class="flow">children()</main>
-  </div>
-}
-
-view Brand() {
-  <a class="brand" href="/"><Icon name={icons.cooking_pot}/>"How Grandma Really Made It"</a>
+view AccountMenu(name: Text) {
+  <menus.Menu class="ghost account-menu" aria-label="Menu for {name}">
+    view label() {
+      <Avatar name={name}/>
+      <span class="wide-only">{name}</span>
+    }
+    <menus.MenuLink href="/">"Your recipes"</menus.MenuLink>
+    <menus.MenuLink href="/account">"Change your password"</menus.MenuLink>
+    <menus.MenuItem on.click={Server.sign_out("/")}>"Sign out"</menus.MenuItem>
+  </menus.Menu>
 }
 
 // An input, its label and a hint. If what's typed is refused, Stet puts the reason after the label,

@@ -2,9 +2,9 @@
 import icons { Icon }
 import router
 import ../../src/recipes
-import ./layout { Shell }
+import ./layout { Layout }
 
-pub view RecipeLayout(id: Text, children: view()) at "/recipes/{id}" in Shell {
+pub view RecipeLayout(id: Text, children: view()) at "/recipes/{id}" in Layout {
   live summary = await Server.recipes.summary(id)
 
   <title>{@summary.details.dish}</title>

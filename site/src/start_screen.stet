@@ -1,16 +1,20 @@
 // Where an organizer starts a recipe.
 import router
 import widgets/combobox
+import ../../src/account
 import ../../src/recipes
-import ./layout { Field, Shell }
+import ./layout { Field, Layout }
 
-view StartScreen() at "/start" in Shell {
+view StartScreen() at "/start" in Layout {
+  live name = await Server.account.my_name()
   var ingredients = List<combobox.Option>()
 
   <title>"Start a recipe"</title>
   <hgroup>
     <h1>"Start a recipe"</h1>
-    <p>"You list what goes in. Your relatives say how much."</p>
+    <p>
+      "You'll be its organizer, {@name}. You list what goes in, and your relatives say how much."
+    </p>
   </hgroup>
 
   // allow(unchecked-edit): The form makes a new recipe, so it replaces nothing.

@@ -1,6 +1,6 @@
 /* A branch hangs from a trunk on its left, and joins its card `--joint` below the card's top. */
 .tree { --joint: 1.6rem; --twig: 1.1rem; --space: .7rem; overflow-x: auto; padding: 2px 2px 1rem }
-.tree-heading { display: flex; flex-wrap: wrap; gap: .75rem 2rem; align-items: end; justify-content: space-between }
+.tree-heading { margin-top: 2rem; display: flex; flex-wrap: wrap; gap: .75rem 2rem; align-items: end; justify-content: space-between }
 .tree-heading select { width: auto; max-width: 100% }
 
 .root { display: flex; gap: .75rem; align-items: center; width: fit-content; border-radius: var(--radius) }
@@ -28,7 +28,7 @@
   display: grid;
   flex: none;
   gap: .35rem;
-  width: 14.5rem;
+  width: 15.2rem;
   padding: .65rem .75rem .75rem;
   border: 1px solid var(--thread);
   border-radius: var(--radius);
@@ -42,6 +42,7 @@
 .who { display: flex; flex-wrap: wrap; gap: .2rem .45rem; align-items: center }
 .name { position: static; max-width: 10rem; font: 600 1.1rem/1.2 var(--font-heading); text-align: start; overflow-wrap: anywhere }
 .note { color: var(--muted-foreground); overflow-wrap: anywhere }
+.baseline { display: flex; flex-wrap: wrap; gap: 0 .7rem; font-size: .8rem; overflow-wrap: anywhere }
 .followed { display: grid; grid-template-columns: 1fr 4.5rem; gap: .5rem; align-items: center; text-align: end }
 
 /* The whole card opens the version. */

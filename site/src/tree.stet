@@ -77,7 +77,7 @@ view CookCard(drift: Drift, cook: Cook, followed: Text?, on.open) {
     </div>
     match (cook.version, followed) {
       (none, _) => <small class="note">"No version reported"</small>
-      (some(version), none) => <EveryChange version={version}/>
+      (some(version), none) => <EveryChange version={version} main={drift.main}/>
       (some(version), some(name)) => <OneIngredient
         drift={drift}
         version={version}
@@ -87,9 +87,16 @@ view CookCard(drift: Drift, cook: Cook, followed: Text?, on.open) {
   </div>
 }
 
-view EveryChange(version: ScaledVersion) {
+view EveryChange(version: ScaledVersion, main: Text) {
   match version.inheritance {
-    none => <small class="note">"The oldest version in this line"</small>
+    none => {
+      <small class="note">"The oldest version in this line"</small>
+      <p class="baseline">
+        for portion in version.portions if portion.reported > 0 and portion.ingredient != main {
+          <span>"{portion.ingredient} " <strong>{cooks.portion_text(portion)}</strong></span>
+        }
+      </p>
+    }
     some(it) if it.changes.is_empty() => <small class="note">"Just as {it.since} makes it"</small>
     some(it) => {
       <small class="note">"Compared with {it.since}"</small>

@@ -9,10 +9,11 @@
   background: var(--gold-soft);
 }
 
-.verdict > div { flex: 1 1 14rem; overflow-wrap: anywhere }
+.verdict > div { display: grid; gap: .15rem; flex: 1 1 14rem; overflow-wrap: anywhere }
 .verdict > :global(svg) { width: 2.4rem; height: 2.4rem; color: var(--gold-line); fill: currentColor }
 .eyebrow { color: var(--gold) }
-h2 { font-size: 1.7rem }
+h2 { font-size: 1.8rem }
+h2, p { margin: 0 }
 
 @media (max-width: 40rem) {
   .verdict > :global(svg) { display: none }
