@@ -150,3 +150,44 @@ test "the tree follows the first reports as they come in, and names a tie" with 
     expect tab.screen().contains("It ties with Ann's, and was reported first.")
   })
 }
+
+// ## The comparison
+
+test "the comparison ranks the scaled versions, and shows each ingredient's range" with test_tabs {
+  play(() => {
+    kitchen = dumpling_family()
+    tab = kitchen.di.open_tab("/recipes/{kitchen.id}")
+    tab.click("Compare")
+    expect tab.texts(css("thead th")) == ["Cook", "Total difference", "Water", "Butter", "Salt"]
+    expect tab.texts(css("tbody .link")) == ["Cy", "Bo", "Di", "Ann"]
+    expect tab.texts(css(".rank")) == ["1", "2", "3", "4"]
+    expect tab.texts(css(".total")) == ["143 g", "153 g", "227 g", "243 g"]
+    expect tab.texts(css("tbody .amount")).join(" | ")
+      == "250 g | 30 g | 8 g | 250 g | 50 g | None | 260 g | None | 10 g | 200 g | 50 g | 5 g"
+
+    expect tab.texts(css(".spreads strong")) == ["Water", "Butter", "Salt"]
+    expect tab.texts(css(".range"))
+      == ["From 200 g to 260 g", "Up to 50 g, used by 3 of 4", "Up to 10 g, used by 3 of 4"]
+    chosen_salt = css(".spreads li:last-child .dot.chosen")
+    expect tab.attribute(chosen_salt, "title")?.starts_with("Cy: 8") == true
+    expect tab.attribute(chosen_salt, "style")?.contains("80%") == true
+  })
+}
+
+test "the comparison copes with no versions, with one, and with a tie" with test_tabs {
+  play(() => {
+    ann = joined("Ann")
+    id = start_dumplings(ann)
+    tab = ann.open_tab("/recipes/{id}/compare")
+    expect tab.is_visible("There's nothing to compare until someone reports a version.")
+
+    report(invited(ann, id, "Bo"), id, [500, 0, 40])
+    tab.reload()
+    expect tab.texts(css(".range")) == ["Nobody uses it", "Everyone uses 40 g", "Nobody uses it"]
+
+    report(ann, id, [500, 0, 40, 3])
+    tab.reload()
+    expect tab.texts(css("tbody .link")) == ["Bo", "Ann"] and tab.texts(css(".rank")) == ["1", "1"]
+    expect tab.texts(css(".spreads strong")) == ["Salt", "Water", "Butter"]
+  })
+}

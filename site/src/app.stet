@@ -2,6 +2,7 @@
 import calls { CallError }
 import ./layout { Layout }
 import ./account_screen
+import ./compare_screen
 import ./family_screen
 import ./home_screen
 import ./join_screen

@@ -22,6 +22,9 @@ pub view RecipeLayout(id: Text, children: view()) at "/recipes/{id}" in Layout {
   </header>
   <nav class="recipe-nav" aria-label="This recipe">
     <a href="/recipes/{id}" aria-current={current_if("")}><Icon name={icons.network}/>"Tree"</a>
+    <a href="/recipes/{id}/compare" aria-current={current_if("compare")}>
+      <Icon name={icons.scale}/>"Compare"
+    </a>
     <a href="/recipes/{id}/family" aria-current={current_if("family")}>
       <Icon name={icons.users}/>"Family"
     </a>

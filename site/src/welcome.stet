@@ -2,7 +2,9 @@
 import icons { Icon }
 import ../../src/example
 import ./layout { Layout }
+import ./ranking { Ranking }
 import ./sign_in { SignInForm }
+import ./spreads { Spreads }
 import ./tree { Tree }
 import ./verdict { Verdict }
 
@@ -39,4 +41,6 @@ view ExampleScreen(edit follow: Text = "") at "/example" in Layout {
   </header>
   <Verdict drift={@drift}/>
   <Tree drift={@drift} following={edit @follow}/>
+  <Ranking drift={@drift}/>
+  <Spreads drift={@drift}/>
 }

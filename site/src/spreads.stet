@@ -1,0 +1,76 @@
+// For each ingredient, a line with a dot for each cook's scaled amount.
+import ../../share/grams { Grams }
+import ../../src/drift { Drift, Portion }
+import ./cooks
+import ./marks { percent }
+import ./weights { weight }
+
+data Dot { key cook_id: Text, cook_name: Text, portion: Portion }
+
+// The dots go from the least to the most.
+data Spread { key ingredient: Text, dots: List<Dot> }
+
+fn Spread.least(self) -> Grams { @dots.first()?.portion.scaled else 0 }
+fn Spread.most(self) -> Grams { @dots.last()?.portion.scaled else 0 }
+
+// The widest disagreement comes first.
+fn spreads_of(drift: Drift) -> List<Spread> {
+  drift.ingredients
+    .filter(name => name != drift.main)
+    .map(name => Spread { ingredient: name, dots: dots_for(drift, name) })
+    .sorted_by(spread => spread.least() - spread.most())
+}
+
+fn dots_for(drift: Drift, ingredient: Str) -> List<Dot> {
+  drift.cooks
+    .filter_map(cook => Dot {
+      cook_id: cook.id,
+      cook_name: cook.name,
+      portion: cooks.portion_of(try cook.version, ingredient),
+    })
+    .sorted_by(dot => dot.portion.scaled)
+}
+
+pub view Spreads(drift: Drift) {
+  live spreads = spreads_of(drift)
+
+  <section class="card stack">
+    <hgroup>
+      <h2>"Where the family disagrees"</h2>
+      <p>
+        "Each dot is a cook, and the gold ring marks the chosen version. Each line starts at zero."
+      </p>
+    </hgroup>
+    <ul class="spreads">
+      for spread in @spreads { <SpreadRow spread={spread} chosen_id={drift.chosen_id}/> }
+    </ul>
+  </section>
+}
+
+view SpreadRow(spread: Spread, chosen_id: Text?) {
+  <li>
+    <strong>{spread.ingredient}</strong>
+    <span class="track" aria-hidden="true">
+      for dot in spread.dots {
+        <span
+          class="dot"
+          class.chosen={dot.cook_id == chosen_id}
+          style.left="{percent(dot.portion.scaled, spread.most())}%"
+          title="{dot.cook_name}: {cooks.portion_text(dot.portion)}"
+        ></span>
+      }
+    </span>
+    <span class="range">{range_text(spread)}</span>
+  </li>
+}
+
+fn range_text(spread: Spread) -> Text {
+  users = spread.dots.count(dot => dot.portion.reported > 0)
+  if users == 0 { return "Nobody uses it" }
+  if users < spread.dots.size {
+    return "Up to {weight(spread.most())}, used by {users} of {spread.dots.size}"
+  }
+
+  if spread.least() == spread.most() { return "Everyone uses {weight(spread.most())}" }
+  "From {weight(spread.least())} to {weight(spread.most())}"
+}
