@@ -3,7 +3,7 @@
 import calls
 import sha256
 import server/backend { User }
-import server/private_rows { Reader }
+import server/private_rows { Private, Reader }
 import ./lineage { Lineage }
 import ./state { Details, Person, Recipe, Role, State, Version }
 
@@ -58,6 +58,20 @@ pub fn Viewer.recipe_id(self) -> Str { @reader.owner }
 pub fn Viewer.recipe(self, db: State) -> Recipe {
   stored = db.recipes.get(@recipe_id()) else fail no_such_recipe()
   stored.read(@reader) else fail no_such_recipe()
+}
+
+pub fn Viewer.save_recipe(self, edit db: State, take recipe: Recipe) {
+  db.recipes.put(@recipe_id(), Private(@recipe_id(), recipe))
+}
+
+// The recipe, for a change that could move its center.
+pub fn Viewer.open_recipe(self, db: State) -> Recipe {
+  recipe = @recipe(db)
+  if recipe.is_closed {
+    fail calls.invalid("Reporting is closed for the party. An organizer can reopen it.")
+  }
+
+  recipe
 }
 
 // ## Invitations

@@ -7,6 +7,7 @@ import ./account { joined }
 import ./family { add_elder, choose_teacher }
 import ./invitations { Unclaimed, code_of, invited }
 import ./main { play }
+import ./party { closing }
 import ./recipes { Details }
 import ./versions { report }
 
@@ -43,6 +44,8 @@ fn set_up_family(name: Str) -> Customer {
   niece = joined("niece-{name}")
   niece.send(Server.invitations.accept_as(id, code_of(organizer, id), Seen.of(place)))
   report(relative, id, [500, 7], grandma_id)
+  organizer.send(closing(organizer, id))
+  organizer.send(Server.party.reopen(id))
   Customer {
     people: [organizer, relative, niece],
     refused: [(signed_out, "/_calls/account/my_name")],

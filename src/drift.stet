@@ -4,6 +4,7 @@ import server/backend { User }
 import ../share/grams
 import ../share/grams { Grams, tenths }
 import ./access
+import ./access { Viewer }
 import ./center { Comparison }
 import ./changes
 import ./changes { Change }
@@ -40,7 +41,10 @@ pub data Drift {
 pub data Source { id: Text, name: Text, version: Version? }
 
 export query of_recipe(user: User, db: State, id: Text) -> Drift {
-  viewer = access.viewer(db, user, id)
+  seen_by(db, access.viewer(db, user, id))
+}
+
+pub fn seen_by(db: State, viewer: Viewer) -> Drift {
   sources = viewer.people(db).map((person_id, person) => Source {
     id: person_id,
     name: person.name,
@@ -100,11 +104,20 @@ fn Survey.portion(self, version: Version, ingredient: Str) -> Portion {
 }
 
 // Looks up the chain from `person_id`, past any teachers who have no version.
-fn Survey.inheritance(self, person_id: Str, version: Version) -> Inheritance? {
-  teacher_id = try @lineage.teacher_of(person_id)
-  teacher = @submissions.first_where(it => it.cook_id == teacher_id)
-    else return @inheritance(teacher_id, version)
+fn Survey.nearest_reporter(self, person_id: Str) -> read Submission? {
+  from self
 
+  var current = person_id
+  while @lineage.teacher_of(current) is some(teacher_id) {
+    if @submissions.first_where(it => it.cook_id == teacher_id) is some(found) { return found }
+    current = teacher_id
+  }
+
+  none
+}
+
+fn Survey.inheritance(self, cook_id: Str, version: Version) -> Inheritance? {
+  teacher = try @nearest_reporter(cook_id)
   Recipe { ingredients, main, details, .. } = @recipe
   Inheritance {
     since: teacher.cook_name,

@@ -112,6 +112,7 @@ fn check_name_is_free(db: State, recipe_id: Str, person_id: Str, name: Str) {
 
 pub fn set_teacher(edit db: State, viewer: Viewer, student_id: Str, teacher_id: Str?) {
   recipe_id = viewer.recipe_id()
+  _ = viewer.person_to_correct(db, student_id)
   if teacher_id is some(chosen)
       and chosen != grandma_id
       and not db.people.has((recipe_id, chosen)) {

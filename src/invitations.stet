@@ -1,7 +1,6 @@
 // Joining a recipe by its link, which has the recipe's id and a secret code.
 import calls { Seen }
 import server/backend { Tx, User }
-import server/private_rows { Private }
 import ../share/names { PersonName }
 import ./access
 import ./account
@@ -23,8 +22,8 @@ export query code(user: User, db: State, id: Text) -> Text? {
 
 // The old link stops working. Those who have joined by it stay.
 export mutation replace_code(user: User, edit db: State, edit tx: Tx, id: Text) {
-  recipe = access.organizer(db, user, id).recipe(db)
-  db.recipes.put(id, Private(id, Recipe { ..recipe, invitation_code: tx.new_id() }))
+  viewer = access.organizer(db, user, id)
+  viewer.save_recipe(edit db, Recipe { ..viewer.recipe(db), invitation_code: tx.new_id() })
 }
 
 export query open(user: User?, db: State, id: Text, code: Text) -> Invitation by anyone {

@@ -20,6 +20,7 @@ import ./state { database }
 claim never uses private_rows.read_as except [
   access.viewer,
   access.invited_to,
+  state.State.rules,
   state.State.invariants,
 ]
 

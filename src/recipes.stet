@@ -11,7 +11,13 @@ import ./state { Member, Person, Recipe, State }
 
 pub type Details = state.Details
 
-pub data Summary { key id: Text, details: Details, is_organizer: Bool, has_my_version: Bool }
+pub data Summary {
+  key id: Text,
+  details: Details,
+  is_organizer: Bool,
+  has_my_version: Bool,
+  is_closed: Bool,
+}
 
 // The newest comes first.
 export query mine(user: User, db: State) -> List<Summary> {
@@ -23,9 +29,11 @@ export query summary(user: User, db: State, id: Text) -> Summary {
 }
 
 fn summarize(db: State, viewer: Viewer) -> Summary {
+  recipe = viewer.recipe(db)
   Summary {
     id: viewer.recipe_id(),
-    details: viewer.recipe(db).details,
+    details: recipe.details,
+    is_closed: recipe.is_closed,
     is_organizer: viewer.role == :organizer,
     has_my_version: viewer.own_version(db) is not none,
   }

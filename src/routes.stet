@@ -7,6 +7,7 @@ import ./drift
 import ./example
 import ./family
 import ./invitations
+import ./party
 import ./recipes
 import ./reset
 import ./state { database }
@@ -25,6 +26,7 @@ pub fn add(edit router: backend.Router) {
   example.add_routes(edit router)
   family.add_routes(edit router)
   invitations.add_routes(edit router)
+  party.add_routes(edit router)
   recipes.add_routes(edit router)
   reset.add_routes(edit router)
   versions.add_routes(edit router)

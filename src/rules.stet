@@ -26,6 +26,19 @@ pub State is saved_state.Stored {
     kept_versions = tx.keeps_rule("only its cook changes a version", own_version)
     proved require kept_versions
 
+    // The choice depends only on the versions and on which ingredient is the main one.
+    while_open = versions.all_changes(before.versions, (key, _, _) => {
+      contents(before.recipes.get(key.0), private_rows.read_as(key.0))?.is_closed == false
+    })
+      and recipes.all_changes(before.recipes, (recipe_id, old_recipe, new_recipe) => {
+        reader = private_rows.read_as(recipe_id)
+        (was, now) = (contents(old_recipe, reader), contents(new_recipe, reader))
+        was?.is_closed != true or now?.main == was?.main
+      })
+
+    kept_choice = tx.keeps_rule("a closed recipe's choice doesn't change", while_open)
+    proved require kept_choice
+
     own_place = people.all_changes(before.people, (_, old_person, new_person) => {
       is_free_or_theirs(old_person, user_id) and is_free_or_theirs(new_person, user_id)
     })
@@ -85,6 +98,10 @@ fn State.may_have_teacher(
 ) -> Bool {
   was.teacher_of(student) == now.teacher_of(student)
     or is_free_or_theirs(@people.get((recipe_id, student)), user_id)
+}
+
+fn contents(stored: Private<Recipe>?, reader: private_rows.Reader) -> Recipe? {
+  (try stored).read(reader)
 }
 
 fn fits(version: Private<Version>, recipe: Private<Recipe>, reader: private_rows.Reader) -> Bool {

@@ -21,6 +21,7 @@ pub data Recipe {
   ingredients: List<IngredientName>,
   main: IngredientName,
   invitation_code: Text,
+  is_closed: Bool = false,
 } where 2 <= ingredients.size <= max_ingredients and ingredients.has(main)
 
 // Whether a version can have these amounts.

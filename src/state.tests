@@ -101,3 +101,16 @@ test "a change to a recipe leaves its versions whole" {
   expect broken_rule("ann", db => put_recipe(edit db, renamed)) == rule
   expect broken_rule("ann", db => db.recipes.remove("r")) == rule
 }
+
+test "a closed recipe's choice doesn't change" {
+  rule = "a closed recipe's choice doesn't change"
+  recipe = Recipe { ..sample_recipe(), is_closed: true }
+  var closed = sample_state()
+  put_recipe(edit closed, recipe)
+
+  expect broken_rule("ann", closed, db => put_recipe(edit db, sample_recipe())) is none
+  expect broken_rule("ann", closed, db => put_version(edit db, "ann", [("Flour", 400)])) == rule
+  expect broken_rule("bo", closed, db => db.versions.remove(("r", "bo"))) == rule
+  expect broken_rule("ann", closed, db => put_recipe(edit db, Recipe { ..recipe, main: "Water" }))
+    == rule
+}

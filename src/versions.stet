@@ -16,7 +16,14 @@ pub data Line { key ingredient: Text, grams: Amount? }
 // What the form holds. It has a line for each ingredient on the list.
 pub data Report { teacher_id: Text?, lines: List<Line>, story: Story }
 
-pub data MyVersion { report: Report, is_reported: Bool, person_id: Text, main: Text, batch: Batch }
+pub data MyVersion {
+  report: Report,
+  is_reported: Bool,
+  is_closed: Bool,
+  person_id: Text,
+  main: Text,
+  batch: Batch,
+}
 
 export query mine(user: User, db: State, id: Text) -> MyVersion {
   viewer = access.viewer(db, user, id)
@@ -24,6 +31,7 @@ export query mine(user: User, db: State, id: Text) -> MyVersion {
   MyVersion {
     report: saved_report(db, viewer),
     is_reported: viewer.own_version(db) is not none,
+    is_closed: recipe.is_closed,
     person_id: viewer.person_id,
     main: recipe.main,
     batch: recipe.details.batch,
@@ -49,8 +57,9 @@ export mutation save(
   change: Edit<Report>,
 ) -> Report {
   viewer = access.viewer(db, user, id)
+  recipe = viewer.open_recipe(db)
   report = change.over(saved_report(db, viewer))
-  amounts = amounts_in(report.lines, viewer.recipe(db))
+  amounts = amounts_in(report.lines, recipe)
   family.set_teacher(edit db, viewer, viewer.person_id, report.teacher_id)
 
   version_id = viewer.own_version(db)?.id else tx.new_id()
@@ -90,6 +99,7 @@ fn amounts_in(lines: [Line], recipe: Recipe) -> Amounts {
 export mutation withdraw(user: User, edit db: State, id: Text, seen: Seen<Report>) {
   viewer = access.viewer(db, user, id)
   if viewer.own_version(db) is none { return }
+  _ = viewer.open_recipe(db)
   seen.check_unchanged(saved_report(db, viewer))
   db.versions.remove((id, user.id))
 }

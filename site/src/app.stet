@@ -7,6 +7,7 @@ import ./family_screen
 import ./home_screen
 import ./join_screen
 import ./my_version_screen
+import ./party_screen
 import ./reset_screens
 import ./start_screen
 import ./tree_screen

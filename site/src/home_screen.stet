@@ -31,6 +31,11 @@ view RecipeCard(summary: Summary) {
       <p class="muted">"As {summary.details.grandma} made it"</p>
       <p class="row">
         if summary.is_organizer { <span class="badge">"You organize this"</span> }
+        if summary.is_closed {
+          <span class="badge success">"Recipe chosen"</span>
+        } else if not summary.has_my_version {
+          <span class="badge warning">"Waiting for your version"</span>
+        }
       </p>
     </a>
   </li>

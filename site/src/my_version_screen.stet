@@ -37,6 +37,11 @@ view VersionForm(id: Text, mine: MyVersion, family: Family) {
       <h2>"How do you make it?"</h2>
       <p>"Give the amounts for your usual batch, in grams. Leave blank whatever you don't use."</p>
     </hgroup>
+    if mine.is_closed {
+      <p class="alert warning">
+        "Reporting is closed for the party, so this can't be saved unless an organizer reopens it."
+      </p>
+    }
     <AmountFields mine={mine} lines={edit @draft.lines}/>
     <div class="teacher">
       <TeacherField
@@ -58,8 +63,8 @@ view VersionForm(id: Text, mine: MyVersion, family: Family) {
       ></textarea>
     </label>
     <footer>
-      if mine.is_reported { <WithdrawButton id={id} mine={mine}/> }
-      <button class="primary">"Save my version"</button>
+      if mine.is_reported and not mine.is_closed { <WithdrawButton id={id} mine={mine}/> }
+      <button class="primary" disabled={mine.is_closed}>"Save my version"</button>
     </footer>
   </form>
   if @is_adding_teacher {

@@ -13,7 +13,9 @@ pub view RecipeLayout(id: Text, children: view()) at "/recipes/{id}" in Layout {
       <h1>{@summary.details.dish}</h1>
       <p>"As {@summary.details.grandma} made it"</p>
     </hgroup>
-    if not is_at("mine") {
+    if @summary.is_closed {
+      <span class="badge"><Icon name={icons.lock}/>"Reporting is closed"</span>
+    } else if not is_at("mine") {
       <a class="button" class.primary={not @summary.has_my_version} href="/recipes/{id}/mine">
         <Icon name={icons.pencil}/>
         if @summary.has_my_version { "Edit my version" } else { "Report my version" }
@@ -24,6 +26,9 @@ pub view RecipeLayout(id: Text, children: view()) at "/recipes/{id}" in Layout {
     <a href="/recipes/{id}" aria-current={current_if("")}><Icon name={icons.network}/>"Tree"</a>
     <a href="/recipes/{id}/compare" aria-current={current_if("compare")}>
       <Icon name={icons.scale}/>"Compare"
+    </a>
+    <a href="/recipes/{id}/party" aria-current={current_if("party")}>
+      <Icon name={icons.cake}/>"Party"
     </a>
     <a href="/recipes/{id}/family" aria-current={current_if("family")}>
       <Icon name={icons.users}/>"Family"

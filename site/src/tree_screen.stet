@@ -16,7 +16,9 @@ view TreeScreen(id: Text, edit follow: Text = "") at "/recipes/{id}" in RecipeLa
       "Nobody has reported a version yet. As they come in, the one that's closest to all the others will be named here."
     </p>
   }
-  <Verdict drift={@drift}/>
+  <Verdict drift={@drift}>
+    <a class="button" href="/recipes/{id}/party">"See the party recipe"</a>
+  </Verdict>
 
   // The link moves to the Family screen once there's something to compare.
   if cooks.version_count(@drift) < 2 and @code is some(code) {
