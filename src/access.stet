@@ -140,3 +140,7 @@ pub fn Viewer.version_by(self, db: State, account_id: Str) -> Version? {
   stored = try db.versions.get((@recipe_id(), account_id))
   stored.read(@reader)
 }
+
+pub fn Viewer.versions(self, db: State) -> List<Version> {
+  db.versions.all().under(@recipe_id()).values().filter_map(stored => copy stored.read(@reader))
+}

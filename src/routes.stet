@@ -6,6 +6,7 @@ import ./account_mail
 import ./drift
 import ./example
 import ./family
+import ./ingredients
 import ./invitations
 import ./party
 import ./recipes
@@ -25,6 +26,7 @@ pub fn add(edit router: backend.Router) {
   drift.add_routes(edit router)
   example.add_routes(edit router)
   family.add_routes(edit router)
+  ingredients.add_routes(edit router)
   invitations.add_routes(edit router)
   party.add_routes(edit router)
   recipes.add_routes(edit router)

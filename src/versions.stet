@@ -14,7 +14,7 @@ pub type Story = state.Story
 pub data Line { key ingredient: Text, grams: Amount? }
 
 // What the form holds. It has a line for each ingredient on the list.
-pub data Report { teacher_id: Text?, lines: List<Line>, story: Story }
+pub data Report { teacher_id: Text?, amounts: List<Line>, story: Story }
 
 pub data MyVersion {
   report: Report,
@@ -42,7 +42,7 @@ fn saved_report(db: State, viewer: Viewer) -> Report {
   version = viewer.own_version(db)
   Report {
     teacher_id: viewer.lineage(db).teacher_of(viewer.person_id),
-    lines: viewer.recipe(db).ingredients
+    amounts: viewer.recipe(db).ingredients
       .map(name => Line { ingredient: name, grams: version?.amounts.get(name) }),
     story: version?.story else "",
   }
@@ -59,7 +59,7 @@ export mutation save(
   viewer = access.viewer(db, user, id)
   recipe = viewer.open_recipe(db)
   report = change.over(saved_report(db, viewer))
-  amounts = amounts_in(report.lines, recipe)
+  amounts = amounts_in(report.amounts, recipe)
   family.set_teacher(edit db, viewer, viewer.person_id, report.teacher_id)
 
   version_id = viewer.own_version(db)?.id else tx.new_id()
@@ -72,27 +72,31 @@ export mutation save(
   saved_report(db, viewer)
 }
 
+// The list may have changed under the form, so a line can be missing, or be for an ingredient that
+// has gone.
 fn amounts_in(lines: [Line], recipe: Recipe) -> Amounts {
-  claim if succeeds { recipe.allows(result) }
-
-  if lines.size != recipe.ingredients.size
-      or recipe.ingredients.any(name => not lines.any(line => line.ingredient == name)) {
-    fail calls.invalid("Give one amount for each ingredient on the list, or leave it blank.")
-  }
-
   var amounts = Amounts()
-  for line in lines {
-    if line.grams is some(amount) and amount > 0 { amounts[line.ingredient] = amount }
+  for i, line in lines {
+    (name, amount) = (line.ingredient, line.grams else 0)
+    if amount == 0 { continue }
+    if not recipe.ingredients.any(listed => listed == name) {
+      fail refusal_at(i, "{name} isn't on the list of ingredients, so leave it blank.")
+    }
+
+    if amounts.has(name) { fail refusal_at(i, "Give just one amount for {name}.") }
+    amounts[name] = amount
   }
 
-  if not recipe.allows(amounts) {
-    fail calls.invalid(
-      "Say how much {recipe.main} you use. Every version is scaled by it.",
-      field: "lines[{lines.find_where(line => line.ingredient == recipe.main) else 0}].grams",
-    )
+  if not amounts.has(recipe.main) {
+    position = lines.find_where(line => line.ingredient == recipe.main) else 0
+    fail refusal_at(position, "Say how much {recipe.main} you use. Every version is scaled by it.")
   }
 
   amounts
+}
+
+fn refusal_at(position: Int, message: Str) -> calls.CallError {
+  calls.invalid(message, field: "amounts[{position}].grams")
 }
 
 // The cook stays in the tree, with their teacher and their students.

@@ -20,7 +20,7 @@ pub fn reporting(
 ) -> calls.ExportCall<Report> {
   was = report_of(cook, id)
   var now = Report { ..was, teacher_id }
-  for i, amount in amounts { now.lines[i].grams = amount }
+  for i, amount in amounts { now.amounts[i].grams = amount }
   Server.versions.save(id, Edit.of(was, now))
 }
 
@@ -33,7 +33,7 @@ pub fn withdraw_version(cook: TestClient, id: Str) {
 }
 
 fn amounts_of(cook: TestClient, id: Str) -> List<Amount?> {
-  report_of(cook, id).lines.map(line => line.grams)
+  report_of(cook, id).amounts.map(line => line.grams)
 }
 
 test "a cook reports a version, sees it scaled, changes it and withdraws it" with test_tabs {
@@ -86,10 +86,14 @@ test "a version can't have an ingredient that isn't listed, or one twice" {
     id = start_dumplings(ann)
     was = report_of(ann, id)
     var now = copy was
-    now.lines[0].grams = 500
-    now.lines[1] = Line { ingredient: each("Rum", "Flour"), grams: 20 }
-    expect ann.send(Server.versions.save(id, Edit.of(was, now))) fails e
-      and e.message.starts_with("Give one amount for each ingredient")
+    now.amounts[0].grams = 500
+    (ingredient, reason) = each(
+      ("Rum", "Rum isn't on the list of ingredients, so leave it blank."),
+      ("Flour", "Give just one amount for Flour."),
+    )
+
+    now.amounts[1] = Line { ingredient, grams: 20 }
+    expect ann.send(Server.versions.save(id, Edit.of(was, now))) fails e and e.message == reason
   })
 }
 

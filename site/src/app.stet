@@ -9,6 +9,7 @@ import ./join_screen
 import ./my_version_screen
 import ./party_screen
 import ./reset_screens
+import ./settings_screen
 import ./start_screen
 import ./tree_screen
 import ./welcome { Welcome }

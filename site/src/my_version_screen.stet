@@ -42,7 +42,6 @@ view VersionForm(id: Text, mine: MyVersion, family: Family) {
         "Reporting is closed for the party, so this can't be saved unless an organizer reopens it."
       </p>
     }
-    <AmountFields mine={mine} lines={edit @draft.lines}/>
     <div class="teacher">
       <TeacherField
         label="Who taught you?"
@@ -54,6 +53,7 @@ view VersionForm(id: Text, mine: MyVersion, family: Family) {
         "My teacher isn't listed"
       </button>
     </div>
+    <AmountFields mine={mine} lines={edit @draft.amounts}/>
     <label>
       "The story behind it (optional)"
       <textarea

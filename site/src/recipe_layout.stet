@@ -33,6 +33,11 @@ pub view RecipeLayout(id: Text, children: view()) at "/recipes/{id}" in Layout {
     <a href="/recipes/{id}/family" aria-current={current_if("family")}>
       <Icon name={icons.users}/>"Family"
     </a>
+    if @summary.is_organizer {
+      <a href="/recipes/{id}/settings" aria-current={current_if("settings")}>
+        <Icon name={icons.settings}/>"Settings"
+      </a>
+    }
   </nav>
   children()
 }

@@ -1,0 +1,97 @@
+// The organizer's list of ingredients. A version names its ingredients, so one that's in use can't
+// be taken off the list or renamed, which would change what that cook reported.
+import calls
+import server/backend { User }
+import ../share/grams { tenths }
+import ../share/limits { max_ingredients }
+import ../share/names { IngredientName, is_same_name }
+import ./access
+import ./state { Recipe, State }
+
+// `users` is how many versions have it.
+pub data Ingredient {
+  key name: Text,
+  is_main: Bool,
+  users: Int,
+  may_remove: Bool,
+  may_be_main: Bool,
+}
+
+export query list(user: User, db: State, id: Text) -> List<Ingredient> {
+  viewer = access.organizer(db, user, id)
+  (recipe, versions) = (viewer.recipe(db), viewer.versions(db))
+  recipe.ingredients.map(name => {
+    users = versions.count(version => tenths(version.amounts, name) > 0)
+    is_main = name == recipe.main
+    Ingredient {
+      name,
+      is_main,
+      users,
+      may_remove: users == 0 and not is_main and recipe.ingredients.size > 2,
+      may_be_main: users == versions.size and not is_main and not recipe.is_closed,
+    }
+  })
+}
+
+// The versions that are already in count it as zero, until their cooks say otherwise.
+export mutation add(user: User, edit db: State, id: Text, name: IngredientName) {
+  viewer = access.organizer(db, user, id)
+  recipe = viewer.recipe(db)
+  check_can_list(recipe, name)
+  viewer.save_recipe(edit db, Recipe { ..recipe, ingredients: recipe.ingredients + [name] })
+}
+
+fn check_can_list(recipe: Recipe, name: Str) {
+  if recipe.ingredients.first_where(listed => is_same_name(listed, name)) is some(listed) {
+    fail calls.invalid("{listed} is already on the list.", field: "name")
+  }
+
+  if recipe.ingredients.size >= max_ingredients {
+    fail calls.invalid("The list is full. It has room for {max_ingredients} ingredients.")
+  }
+}
+
+export mutation remove(user: User, edit db: State, id: Text, name: Text) {
+  viewer = access.organizer(db, user, id)
+  recipe = viewer.recipe(db)
+  if name == recipe.main {
+    fail calls.invalid("{name} is the main ingredient, so it has to stay.")
+  }
+
+  if viewer.versions(db).any(version => version.amounts.has(name)) {
+    fail calls.invalid("Someone's version has {name} in it, so it has to stay.")
+  }
+
+  ingredients = recipe.ingredients.filter(listed => listed != name)
+  if ingredients.size < 2 {
+    fail calls.invalid("A recipe needs at least two ingredients.")
+  }
+
+  viewer.save_recipe(edit db, Recipe { ..recipe, ingredients })
+}
+
+export mutation make_main(user: User, edit db: State, id: Text, name: Text) {
+  viewer = access.organizer(db, user, id)
+  recipe = viewer.open_recipe(db)
+  main = listed_as(recipe, name)
+  if viewer.versions(db).any(version => tenths(version.amounts, name) == 0) {
+    fail calls.invalid("Someone's version has no {name}, so it couldn't be scaled by that.")
+  }
+
+  viewer.save_recipe(edit db, Recipe { ..recipe, main })
+}
+
+// Puts an ingredient just before another, or else last.
+export mutation move(user: User, edit db: State, id: Text, name: Text, before: Text?) {
+  viewer = access.organizer(db, user, id)
+  recipe = viewer.recipe(db)
+  var ingredients = recipe.ingredients.filter(listed => listed != name)
+  position = ingredients.find_where(listed => listed == before) else ingredients.size
+  ingredients.insert(position, listed_as(recipe, name))
+  viewer.save_recipe(edit db, Recipe { ..recipe, ingredients })
+}
+
+fn listed_as(recipe: Recipe, name: Str) -> IngredientName {
+  recipe.ingredients.first_where(listed => listed == name)
+    else fail calls.invalid("That ingredient is no longer on the list.")
+}
