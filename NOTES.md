@@ -40,4 +40,4 @@ Nobody is in charge of the whole site, so no account can see every family.
 - Nobody changes their own role. Removing someone also replaces the invitation link.
 - Someone can leave once they've withdrawn their version, and their name stays in the tree.
 - A name can be taken out of the tree if it has no account and nobody learned from it.
-- A recipe can be deleted only while nobody else has joined it.
+- A recipe can be deleted only while its reporting is open and nobody else has joined it.

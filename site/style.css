@@ -23,6 +23,7 @@ h2 { font-family: var(--font-heading); font-size: 1.45rem }
 .hint { display: block; margin-top: .35rem; color: var(--muted-foreground) }
 .person { display: inline-flex; align-items: center; gap: .6rem }
 .story { margin: 0; font: italic 1.1rem/1.5 var(--font-heading); white-space: pre-line; overflow-wrap: anywhere }
+.party-date { display: inline-flex; gap: .4rem; align-items: center; color: var(--primary-text) }
 .short-form { width: 100%; max-width: 36rem }
 .eyebrow { color: var(--primary-text); font-size: .8rem; font-weight: 600; letter-spacing: .08em; text-transform: uppercase }
 .lead { color: var(--muted-foreground); font-size: 1.15rem }

@@ -108,6 +108,14 @@ pub fn Viewer.people(self, db: State) -> Map<Text, Person> {
 
 pub fn Viewer.lineage(self, db: State) -> Lineage { db.lineages.get(@recipe_id()) else Lineage() }
 
+// Whether no other account has a place in the tree.
+pub fn Viewer.is_alone(self, db: State) -> Bool {
+  db.people.all()
+    .under(@recipe_id())
+    .values()
+    .all(person => (person.account_id else @account_id) == @account_id)
+}
+
 // Returns none for someone who has no account.
 pub fn Viewer.role_of(self, db: State, person: Person) -> Role? {
   db.members.get((@recipe_id(), try person.account_id))?.role

@@ -1,5 +1,5 @@
-// Starting a recipe, and listing those that someone belongs to.
-import calls
+// Starting, listing, changing and deleting recipes.
+import calls { Edit }
 import server/backend { Tx, User }
 import server/private_rows { Private }
 import ../share/limits { max_ingredients }
@@ -17,6 +17,7 @@ pub data Summary {
   is_organizer: Bool,
   has_my_version: Bool,
   is_closed: Bool,
+  may_delete: Bool,
 }
 
 // The newest comes first.
@@ -35,6 +36,7 @@ fn summarize(db: State, viewer: Viewer) -> Summary {
     details: recipe.details,
     is_closed: recipe.is_closed,
     is_organizer: viewer.role == :organizer,
+    may_delete: viewer.role == :organizer and not recipe.is_closed and viewer.is_alone(db),
     has_my_version: viewer.own_version(db) is not none,
   }
 }
@@ -71,4 +73,32 @@ fn check_list(ingredients: [IngredientName]) {
       fail calls.invalid("“{name}” is on the list twice.", field: "ingredients")
     }
   }
+}
+
+export mutation change_details(
+  user: User,
+  edit db: State,
+  id: Text,
+  change: Edit<Details>,
+) -> Details {
+  viewer = access.organizer(db, user, id)
+  recipe = viewer.recipe(db)
+  details = change.over(recipe.details)
+  viewer.save_recipe(edit db, Recipe { ..recipe, details })
+  details
+}
+
+// Once anyone else has joined, the recipe is the family's, and it stays.
+export mutation delete(user: User, edit db: State, id: Text) {
+  viewer = access.organizer(db, user, id)
+  if not viewer.is_alone(db) {
+    fail calls.invalid("Other people have joined this recipe, so it can't be deleted.")
+  }
+
+  _ = viewer.open_recipe(db)
+  db.versions.remove((id, user.id))
+  for key in db.people.all().under(id).keys() { db.people.remove(key) }
+  db.lineages.remove(id)
+  db.members.remove((id, user.id))
+  db.recipes.remove(id)
 }

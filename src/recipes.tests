@@ -1,7 +1,12 @@
 import test_tabs { css }
+import time
 import server/scenarios { TestClient }
 import ./account { joined }
+import ./drift { Kitchen, dumpling_family }
+import ./family { add_elder }
+import ./invitations { invited }
 import ./main { play }
+import ./versions { report }
 
 with scenarios
 
@@ -40,5 +45,61 @@ test "a new recipe needs two different ingredients, one of which is the main one
     expect ann.send(Server.recipes.start(dumplings(), ["Flour", "Salt"], "Rice")) fails e
       and e.message == "Pick the main ingredient from your list."
     expect ann.send(Server.recipes.mine()).is_empty()
+  })
+}
+
+test "an organizer changes the details, and the family sees them" with test_tabs {
+  play(() => {
+    Kitchen { id, ann, bo, .. } = dumpling_family()
+    tab = ann.open_tab("/recipes/{id}/settings")
+    tab.type("The dish", "Pierogi")
+    tab.type("Grams of Flour to scale every version to", "1000")
+    tab.type("Date of the party (optional)", "2027-03-11")
+    tab.click("Save the details")
+
+    theirs = bo.open_tab("/recipes/{id}/compare")
+    expect theirs.texts(css("h1")) == ["Pierogi"]
+    expect theirs.texts(css(".party-date")) == ["The party is on March 11, 2027, in 10 days"]
+    expect theirs.texts(css(".total")) == ["286 g", "306 g", "454 g", "486 g"]
+
+    details = bo.send(Server.recipes.summary(id)).details
+    expect bo.send(Server.recipes.change_details(id, Edit.of(details, dumplings()))) fails e
+      and e.kind is :forbidden
+    expect ann.send(Server.recipes.change_details(id, Edit.of(dumplings(), dumplings()))) fails e
+      and e.code == "changed_elsewhere"
+  })
+}
+
+test "a party that has passed is shown as past, and versions can still be reported" with test_tabs {
+  play(() => {
+    (day, words) = each(
+      ("2027-03-02", "The party is tomorrow"),
+      ("2027-03-01", "The party is today"),
+      ("2027-02-28", "The party was on February 28, 2027"),
+    )
+
+    ann = joined("Ann")
+    details = Details { ..dumplings(), party_on: time.Date.parse(day) }
+    id = ann.send(Server.recipes.start(details, ["Flour", "Water"], "Flour"))
+    expect ann.open_tab("/").texts(css(".party-date")) == [words]
+    report(ann, id, [500, 200])
+  })
+}
+
+test "a recipe can be deleted only while nobody else has joined" with test_tabs {
+  play(() => {
+    ann = joined("Ann")
+    (id, shared_id) = (start_dumplings(ann), start_dumplings(ann))
+    report(ann, id, [500, 200], add_elder(ann, id, "Rosa", none))
+    tab = ann.open_tab("/recipes/{id}/settings")
+    tab.click("Delete this recipe")
+    tab.click("Delete")
+    expect tab.address() == "/" and tab.count(css(".recipe-card")) == 1
+
+    bo = invited(ann, shared_id, "Bo")
+    expect not ann.open_tab("/recipes/{shared_id}/settings").is_visible("Delete this recipe")
+    expect ann.send(Server.recipes.delete(shared_id)) fails e
+      and e.message.starts_with("Other people")
+    expect bo.send(Server.recipes.delete(shared_id)) fails e and e.kind is :forbidden
   })
 }

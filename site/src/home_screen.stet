@@ -2,6 +2,7 @@
 import icons { Icon }
 import ../../src/recipes { Summary }
 import ./layout { Layout }
+import ./party_date { PartyDate }
 
 view HomeScreen() at "/" in Layout {
   live summaries = await Server.recipes.mine()
@@ -29,6 +30,7 @@ view RecipeCard(summary: Summary) {
     <a class="card recipe-card" href="/recipes/{summary.id}">
       <h2>{summary.details.dish}</h2>
       <p class="muted">"As {summary.details.grandma} made it"</p>
+      <PartyDate day={summary.details.party_on}/>
       <p class="row">
         if summary.is_organizer { <span class="badge">"You organize this"</span> }
         if summary.is_closed {

@@ -1,3 +1,5 @@
+.subtitle { display: flex; flex-wrap: wrap; gap: .2rem 1.25rem; max-width: none }
+
 .recipe-nav {
   display: flex;
   gap: .25rem;

@@ -3,6 +3,7 @@ import icons { Icon }
 import router
 import ../../src/recipes
 import ./layout { Layout }
+import ./party_date { PartyDate }
 
 pub view RecipeLayout(id: Text, children: view()) at "/recipes/{id}" in Layout {
   live summary = await Server.recipes.summary(id)
@@ -11,7 +12,10 @@ pub view RecipeLayout(id: Text, children: view()) at "/recipes/{id}" in Layout {
   <header class="recipe-heading">
     <hgroup>
       <h1>{@summary.details.dish}</h1>
-      <p>"As {@summary.details.grandma} made it"</p>
+      <p class="subtitle">
+        <span>"As {@summary.details.grandma} made it"</span>
+        <PartyDate day={@summary.details.party_on}/>
+      </p>
     </hgroup>
     if @summary.is_closed {
       <span class="badge"><Icon name={icons.lock}/>"Reporting is closed"</span>

@@ -1,12 +1,72 @@
 // What only an organizer can change. For anyone else, the list of ingredients is refused.
+import editing { Draft }
+import router
+import widgets/dialog
+import widgets/toasts
 import ../../src/ingredients
+import ../../src/recipes { Summary }
 import ./ingredient_editor { IngredientEditor }
+import ./layout { Field }
 import ./recipe_layout { RecipeLayout }
 
 view SettingsScreen(id: Text) at "/recipes/{id}/settings" in RecipeLayout {
-  live ingredients = await Server.ingredients.list(id)
+  live listed = await Server.ingredients.list(id)
+  live summary = await Server.recipes.summary(id)
+  live main = @listed.first_where(ingredient => ingredient.is_main)?.name else ""
 
   <div class="settings">
-    <IngredientEditor id={id} ingredients={@ingredients}/>
+    <IngredientEditor id={id} ingredients={@listed}/>
+    <div class="stack">
+      <DetailsForm key={id} summary={@summary} main={@main}/>
+      if @summary.may_delete { <DeleteButton summary={@summary}/> }
+    </div>
+  </div>
+}
+
+view DetailsForm(summary: Summary, main: Text) {
+  var draft = Draft.of(summary.details)
+
+  <form
+    class="card"
+    edits={edit @draft}
+    key={summary.id}
+    on.submit={
+      await Server.recipes.change_details(summary.id, form)
+      toasts.show("The details are saved.", kind: :success)
+    }
+  >
+    <h2>"Details"</h2>
+    <Field label="The dish" value={edit @draft.dish} required/>
+    <Field label="Whose recipe was it?" value={edit @draft.grandma} required/>
+    <Field label="Date of the party (optional)" type="date" value={edit @draft.party_on}/>
+    <Field
+      label="Grams of {main} to scale every version to"
+      hint="This changes the figures, but never which version is chosen."
+      inputmode="decimal"
+      value={edit @draft.batch}
+      required
+    />
+    <footer><button>"Save the details"</button></footer>
+  </form>
+}
+
+view DeleteButton(summary: Summary) {
+  action delete() {
+    skip if running
+
+    question = "Delete {summary.details.dish}?"
+    if await dialog.confirm(
+      question,
+      "This can't be undone.",
+      accept: "Delete",
+      is_destructive: true,
+    ) {
+      await Server.recipes.delete(summary.id)
+      router.replace("/")
+    }
+  }
+
+  <div class="row">
+    <button class="ghost danger end" on.click={delete()}>"Delete this recipe"</button>
   </div>
 }
