@@ -5,7 +5,7 @@ import sha256
 import server/backend { User }
 import server/private_rows { Private, Reader }
 import ./lineage { Lineage }
-import ./state { Details, Person, Recipe, Role, State, Version }
+import ./state { Details, Member, Person, Recipe, Role, State, Version }
 
 // A member of one recipe's family. Only this module can make one, so an export can't skip the
 // check.
@@ -139,12 +139,42 @@ pub fn Viewer.person_to_correct(self, db: State, person_id: Str) -> Person {
   person
 }
 
+// ## Roles
+
+pub fn Viewer.may_set_role(self, person: Person) -> Bool {
+  @role == :organizer and person.account_id is some(other) and other != @account_id
+}
+
+// The account and the membership of someone whose role the viewer may change.
+pub fn Viewer.other_member(self, db: State, person_id: Str) -> (Text, Member) {
+  not_joined = calls.not_found("That person hasn't joined this recipe, or has left it.")
+  person = db.people.get((@recipe_id(), person_id)) else fail not_joined
+  account_id = person.account_id else fail not_joined
+  if not @may_set_role(person) {
+    fail calls.forbidden("Only another organizer can change your role.")
+  }
+
+  (account_id, db.members.get((@recipe_id(), account_id)) else fail not_joined)
+}
+
+pub fn Viewer.check_may_leave(self) {
+  if @role == :organizer {
+    fail calls.forbidden(
+      "An organizer can't leave. Ask another organizer to make you a relative first."
+    )
+  }
+}
+
 // ## Versions
 
 pub fn Viewer.own_version(self, db: State) -> Version? { @version_by(db, @account_id) }
 
 // Everyone in the family may read every version.
-pub fn Viewer.version_by(self, db: State, account_id: Str) -> Version? {
+pub fn Viewer.version_of(self, db: State, person: Person) -> Version? {
+  @version_by(db, try person.account_id)
+}
+
+fn Viewer.version_by(self, db: State, account_id: Str) -> Version? {
   stored = try db.versions.get((@recipe_id(), account_id))
   stored.read(@reader)
 }

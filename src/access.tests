@@ -7,6 +7,7 @@ import ./account { joined }
 import ./family { add_elder, choose_teacher }
 import ./invitations { Unclaimed, code_of, invited }
 import ./main { play }
+import ./membership { giving_role }
 import ./party { closing }
 import ./recipes { Details }
 import ./versions { report }
@@ -23,6 +24,12 @@ test "each route keeps families apart" with scenarios {
     :shared_input("POST /_calls/invitations/open", "code"),
     :shared_input("POST /_calls/invitations/accept", "code"),
     :shared_input("POST /_calls/invitations/accept_as", "code"),
+
+    // Someone who is removed from one recipe can still be invited to the organizer's others.
+    // membership.tests shows that they can't get back into that one.
+    :outlives_removal("POST /_calls/invitations/open"),
+    :outlives_removal("POST /_calls/invitations/accept"),
+    :outlives_removal("POST /_calls/invitations/accept_as"),
   ])
 }
 
@@ -46,7 +53,11 @@ fn set_up_family(name: Str) -> Customer {
   report(relative, id, [500, 7], grandma_id)
   organizer.send(closing(organizer, id))
   organizer.send(Server.party.reopen(id))
+  leaver = invited(organizer, id, "left-{name}")
+  organizer.send(giving_role(organizer, id, "left-{name}", :organizer))
+  removal = organizer.new_call(giving_role(organizer, id, "left-{name}", :removed))
   Customer {
+    leavers: [(leaver, removal)],
     people: [organizer, relative, niece],
     refused: [(signed_out, "/_calls/account/my_name")],
   }

@@ -48,7 +48,7 @@ pub fn seen_by(db: State, viewer: Viewer) -> Drift {
   sources = viewer.people(db).map((person_id, person) => Source {
     id: person_id,
     name: person.name,
-    version: if person.account_id is some(cook) { viewer.version_by(db, cook) } else { none },
+    version: viewer.version_of(db, person),
   })
 
   survey(viewer.recipe(db), sources, viewer.lineage(db), my_id: viewer.person_id)

@@ -14,7 +14,15 @@ import ./state { Person, State }
 pub data Entry { name: PersonName, teacher_id: Text? }
 
 // `role` is none for someone who has no account.
-pub data Relative { key id: Text, entry: Entry, role: state.Role?, is_me: Bool, may_correct: Bool }
+pub data Relative {
+  key id: Text,
+  entry: Entry,
+  role: state.Role?,
+  is_me: Bool,
+  has_version: Bool,
+  may_correct: Bool,
+  may_set_role: Bool,
+}
 
 pub data Family { grandma: Text, relatives: List<Relative> }
 
@@ -29,6 +37,8 @@ pub fn family_of(db: State, viewer: Viewer) -> Family {
     entry: Entry { name: person.name, teacher_id: lineage.teacher_of(person_id) },
     role: viewer.role_of(db, person),
     is_me: person.account_id == viewer.account_id,
+    has_version: viewer.version_of(db, person) is not none,
+    may_set_role: viewer.may_set_role(person),
     may_correct: viewer.correction_refusal(person) is none,
   })
 

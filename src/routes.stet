@@ -8,6 +8,7 @@ import ./example
 import ./family
 import ./ingredients
 import ./invitations
+import ./membership
 import ./party
 import ./recipes
 import ./reset
@@ -28,6 +29,7 @@ pub fn add(edit router: backend.Router) {
   family.add_routes(edit router)
   ingredients.add_routes(edit router)
   invitations.add_routes(edit router)
+  membership.add_routes(edit router)
   party.add_routes(edit router)
   recipes.add_routes(edit router)
   reset.add_routes(edit router)

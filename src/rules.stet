@@ -8,7 +8,7 @@ pub State is saved_state.Stored {
 
   fn rules(before: State, after: State, edit tx: saved_state.Tx) {
     // A new table won't compile until it's listed here.
-    State { names, recipes, members: _, versions, people, lineages } = after
+    State { names, recipes, members: memberships, versions, people, lineages } = after
     user_id = copy tx.user_id
 
     own_name = names.all_changes(before.names, (account_id, _, _) => account_id == user_id)
@@ -21,6 +21,40 @@ pub State is saved_state.Stored {
 
     kept_recipes = tx.keeps_rule("only an organizer changes a recipe", by_organizer)
     proved require kept_recipes
+
+    fair_roles = memberships.all_changes(before.members, (key, was, now) => {
+      if key.1 == user_id {
+        is_own_move(was?.role, now?.role, before.recipes.has(key.0) and recipes.has(key.0))
+      } else {
+        was is not none and before.is_organizer(key.0, user_id)
+      }
+    })
+
+    kept_roles = tx.keeps_rule("only another organizer changes someone's role", fair_roles)
+    proved require kept_roles
+
+    // Whoever starts a recipe, or takes the job from an organizer, is an organizer afterward.
+    organized = recipes.all_changes(before.recipes, (recipe_id, old_recipe, _) => {
+      old_recipe is not none or after.is_organizer(recipe_id, user_id)
+    })
+      and memberships.all_changes(before.members, (key, was, _) => {
+        was?.role != :organizer or not recipes.has(key.0) or after.is_organizer(key.0, user_id)
+      })
+
+    kept_organizers = tx.keeps_rule("every recipe has an organizer", organized)
+    proved require kept_organizers
+
+    by_family = versions.all_changes(
+      before.versions,
+      (key, _, _) => before.is_family(key.0, user_id),
+    )
+      and lineages.all_changes(before.lineages, (id, _, _) => before.is_family(id, user_id))
+      and people.all_changes(before.people, (key, _, _) => {
+        before.is_family(key.0, user_id) or after.is_family(key.0, user_id)
+      })
+
+    kept_family = tx.keeps_rule("only the family changes a tree or its versions", by_family)
+    proved require kept_family
 
     own_version = versions.all_changes(before.versions, (key, _, _) => key.1 == user_id)
     kept_versions = tx.keeps_rule("only its cook changes a version", own_version)
@@ -81,6 +115,19 @@ pub State is saved_state.Stored {
 
 fn State.is_organizer(self, recipe_id: Str, account_id: Str) -> Bool {
   @members.get((recipe_id, account_id))?.role == :organizer
+}
+
+fn State.is_family(self, recipe_id: Str, account_id: Str) -> Bool {
+  @members.get((recipe_id, account_id))?.role is some(:organizer | :relative)
+}
+
+// What people may do to their own role. `is_lasting` is false if the recipe is being started or
+// deleted.
+table is_own_move(was: Role?, now: Role?, is_lasting: Bool) -> Bool {
+  none            | some(:relative) | _     => true
+  some(:relative) | none            | _     => true
+  _               | _               | false => true
+  _               | _               | true  => false
 }
 
 // Whether a place in the tree has no account, or has this one.

@@ -114,3 +114,36 @@ test "a closed recipe's choice doesn't change" {
   expect broken_rule("ann", closed, db => put_recipe(edit db, Recipe { ..recipe, main: "Water" }))
     == rule
 }
+
+fn set_role(edit db: State, id: Str, role: Role) {
+  db.members.put(("r", id), Member { role, person_id: id })
+}
+
+test "only another organizer changes someone's role" {
+  rule = "only another organizer changes someone's role"
+  expect broken_rule("ann", db => set_role(edit db, "bo", each(:organizer, :removed))) is none
+  expect broken_rule("cy", db => set_role(edit db, "cy", :relative)) is none
+  expect broken_rule(each("bo", "cy"), db => set_role(edit db, "bo", :organizer)) == rule
+  expect broken_rule(each("ann", "cy"), db => set_role(edit db, "cy", :organizer)) == rule
+  expect broken_rule(each("ann", "bo"), db => db.members.remove(("r", "ann"))) == rule
+
+  var removed = sample_state()
+  set_role(edit removed, "bo", :removed)
+  expect broken_rule("bo", removed, db => set_role(edit db, "bo", :relative)) == rule
+  expect broken_rule("bo", removed, db => db.members.remove(("r", "bo"))) == rule
+}
+
+test "every recipe has an organizer" {
+  expect broken_rule("ann", State {}, db => put_recipe(edit db, sample_recipe()))
+    == "every recipe has an organizer"
+}
+
+test "only the family changes a tree or its versions" {
+  rule = "only the family changes a tree or its versions"
+  var removed = sample_state()
+  set_role(edit removed, "bo", :removed)
+  who = each("bo", "mal")
+  expect broken_rule(who, removed, db => put_version(edit db, who, [("Flour", 400)])) == rule
+  expect broken_rule(who, removed, db => db.people.remove(("r", "rosa"))) == rule
+  expect broken_rule(who, removed, db => db.lineages.remove("r")) == rule
+}

@@ -1,11 +1,8 @@
 // Everyone in a recipe's tree.
 import avatar { Avatar }
-import calls
 import fields
 import icons { Icon }
 import extra/data_table
-import widgets/dialog
-import widgets/menus
 import ../../share/limits { max_relatives }
 import ../../share/people { grandma_id }
 import ../../src/family { Family, Relative }
@@ -13,8 +10,9 @@ import ../../src/invitations
 import ./invitation_card { InvitationCard }
 import ./recipe_layout { RecipeLayout }
 import ./relative_forms { AddRelativeDialog, CorrectRelativeDialog }
+import ./relative_menu { RelativeMenu }
 
-data Row { id: Text, name: Text, teacher: Text, standing: Text }
+data Row { id: Text, name: Text, teacher: Text, standing: Text, version: Text }
 
 Row is fields.Fields
 
@@ -25,6 +23,7 @@ view FamilyScreen(id: Text) at "/recipes/{id}/family" in RecipeLayout {
   live columns = [
     data_table.column("name", "Relative"),
     data_table.column("teacher", "Teacher", cell_class: "teacher"),
+    data_table.column("version", "Version", cell_class: "version"),
     data_table.column("standing", "Role", cell_class: "standing"),
     data_table.actions_column("Changes"),
   ]
@@ -82,8 +81,16 @@ fn row_for(family: Family, relative: Relative) -> Row {
     none => "No account"
   }
 
+  version = if relative.has_version {
+    "Reported"
+  } else if relative.role is none {
+    "None"
+  } else {
+    "Not yet"
+  }
+
   teacher = teacher_name(family, relative.entry.teacher_id)
-  Row { id: relative.id, name: relative.entry.name, teacher, standing }
+  Row { id: relative.id, name: relative.entry.name, teacher, standing, version }
 }
 
 fn teacher_name(family: Family, teacher_id: Text?) -> Text {
@@ -97,27 +104,4 @@ view NameCell(relative: Relative) {
     <span class="person-name">{relative.entry.name}</span>
     if relative.is_me { <span class="badge">"You"</span> }
   </span>
-}
-
-view RelativeMenu(id: Text, relative: Relative, on.edit) {
-  live name: Text = relative.entry.name
-  live decision = calls.deciding_on(@name)
-
-  action erase() {
-    skip if running
-
-    if await dialog.confirm("Erase {@name} from the tree?", accept: "Erase", is_destructive: true) {
-      await Server.family.erase(id, relative.id, @decision.seen)
-    }
-  }
-
-  if relative.may_correct {
-    <menus.Menu class="ghost icon" aria-label="Change {@name}">
-      view label() { <Icon name={icons.ellipsis}/> }
-      <menus.MenuItem on.click={on.edit()}>"Edit name or teacher"</menus.MenuItem>
-      if relative.role is none {
-        <menus.MenuItem on.click={erase()}>"Erase from the tree"</menus.MenuItem>
-      }
-    </menus.Menu>
-  }
 }

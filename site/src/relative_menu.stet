@@ -1,0 +1,72 @@
+// What can be done to one row of the family's list.
+import calls
+import icons { Icon }
+import router
+import widgets/dialog
+import widgets/menus { Menu, MenuItem }
+import ../../src/family { Relative }
+import ../../src/membership { Role }
+
+pub view RelativeMenu(id: Text, relative: Relative, on.edit) {
+  live name: Text = relative.entry.name
+  live name_decision = calls.deciding_on(@name)
+  live role_decision = calls.deciding_on(relative.role)
+
+  action erase() {
+    skip if running
+
+    if await dialog.confirm("Erase {@name} from the tree?", accept: "Erase", is_destructive: true) {
+      await Server.family.erase(id, relative.id, @name_decision.seen)
+    }
+  }
+
+  action give(role: Role) {
+    skip if running
+
+    if role == :removed and not await confirm_removal(@name) { return }
+    await Server.membership.set_role(id, relative.id, @role_decision.seen, role)
+  }
+
+  action leave() {
+    skip if running
+
+    detail = "Your name stays in the tree. You'll need an invitation link to come back."
+    if await dialog.confirm("Leave this recipe?", detail, accept: "Leave", is_destructive: true) {
+      await Server.membership.leave(id)
+      router.replace("/")
+    }
+  }
+
+  if not relative.may_correct and not relative.may_set_role { return }
+  <Menu class="ghost icon" aria-label="Change {@name}">
+    view label() { <Icon name={icons.ellipsis}/> }
+    if relative.may_correct {
+      <MenuItem on.click={on.edit()}>"Edit name or teacher"</MenuItem>
+      if relative.role is none {
+        <MenuItem on.click={erase()}>"Erase from the tree"</MenuItem>
+      }
+      if relative.role == :relative {
+        <MenuItem on.click={leave()}>"Leave this recipe"</MenuItem>
+      }
+    }
+    if relative.may_set_role and relative.role is some(role) {
+      match role {
+        :organizer => <MenuItem on.click={give(:relative)}>"Make a relative"</MenuItem>
+        :relative => <MenuItem on.click={give(:organizer)}>"Make an organizer"</MenuItem>
+        :removed => <MenuItem on.click={give(:relative)}>"Let back in"</MenuItem>
+      }
+      if role != :removed {
+        <MenuItem on.click={give(:removed)}>"Remove from the recipe"</MenuItem>
+      }
+    }
+  </Menu>
+}
+
+fn confirm_removal(name: Str) -> Bool {
+  await dialog.confirm(
+    "Remove {name}?",
+    "They'll no longer see this recipe, and the invitation link will be replaced. If they reported a version, it stays and still counts.",
+    accept: "Remove",
+    is_destructive: true,
+  )
+}

@@ -1,0 +1,42 @@
+// Changing who belongs to a recipe. Nobody changes their own role, so an organizer is always left.
+import calls { Seen }
+import server/backend { Tx, User }
+import ./access
+import ./state { Member, Person, Recipe, State }
+
+pub type Role = state.Role
+
+// Someone who is removed can no longer see the recipe. Their version stays, since only its cook may
+// change it.
+export mutation set_role(
+  user: User,
+  edit db: State,
+  edit tx: Tx,
+  id: Text,
+  person_id: Text,
+  seen_role: Seen<Role?>,
+  role: Role,
+) {
+  viewer = access.organizer(db, user, id)
+  (account_id, member) = viewer.other_member(db, person_id)
+  seen_role.check_unchanged(member.role)
+  db.members.put((id, account_id), Member { ..member, role })
+
+  // Otherwise they could come back by the old link, with a new account.
+  if role == :removed {
+    viewer.save_recipe(edit db, Recipe { ..viewer.recipe(db), invitation_code: tx.new_id() })
+  }
+}
+
+// Their name stays in the tree, since others may have learned from them.
+export mutation leave(user: User, edit db: State, id: Text) {
+  viewer = access.viewer(db, user, id)
+  viewer.check_may_leave()
+  if viewer.own_version(db) is not none {
+    fail calls.invalid("Withdraw your version first. Once you've left, nobody could change it.")
+  }
+
+  person = viewer.person_to_correct(db, viewer.person_id)
+  db.people.put((id, viewer.person_id), Person { ..person, account_id: none })
+  db.members.remove((id, user.id))
+}
