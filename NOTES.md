@@ -21,7 +21,7 @@
 |-|-|
 | A visitor | Create an account, look at the example, and see the dish and the great-grandmother's name on an invitation that they hold |
 | Anyone who is signed in | Start a recipe, which makes them its organizer. Join one by its invitation link, which shows them the names that are waiting to be claimed |
-| A relative | See the whole recipe, but not its invitation link or anyone's email address. Report, change and withdraw their own version. Add someone who has no account to the tree, and correct those whom they added. Leave |
+| A relative | See the whole recipe, but not its invitation link or anyone's email address. Report, change and withdraw their own version. Add someone who has no account to the tree, and correct those whom they added. Ask for a missing ingredient. Leave |
 | An organizer | All that a relative may, except leave. Change the details and the ingredients, see and replace the link, correct anyone who has no account, change other people's roles, and close and reopen reporting |
 | Someone who was removed | Nothing, even with a new link, until an organizer lets them back in |
 
@@ -36,6 +36,7 @@ Nobody is in charge of the whole site, so no account can see every family.
 - A version's changes are measured against the nearest teacher up the chain who has a version.
 - Editing a version keeps its place in a tie. Withdrawing it and reporting again doesn't.
 - The main ingredient can only be changed to one that every version has.
+- Up to 30 requests for ingredients can be waiting, and the whole family sees them. An added ingredient counts as zero in the versions that are already in.
 - The party's date is only shown. Reporting stays open after it, until an organizer closes it.
 - Nobody changes their own role. Removing someone also replaces the invitation link.
 - Someone can leave once they've withdrawn their version, and their name stays in the tree.

@@ -5,7 +5,7 @@ import sha256
 import server/backend { User }
 import server/private_rows { Private, Reader }
 import ./lineage { Lineage }
-import ./state { Details, Member, Person, Recipe, Role, State, Version }
+import ./state { Details, Member, Person, Recipe, Request, Role, State, Version }
 
 // A member of one recipe's family. Only this module can make one, so an export can't skip the
 // check.
@@ -72,6 +72,10 @@ pub fn Viewer.open_recipe(self, db: State) -> Recipe {
   }
 
   recipe
+}
+
+pub fn Viewer.requests(self, db: State) -> List<Request> {
+  db.requests.all().under(@recipe_id()).values()
 }
 
 // ## Invitations

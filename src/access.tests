@@ -11,6 +11,7 @@ import ./membership { giving_role }
 import ./party { closing }
 import ./recipes { Details }
 import ./versions { report }
+import ./requests
 
 // This fails if one family can see or change what's another's. It finds each export by itself.
 test "each route keeps families apart" with scenarios {
@@ -53,6 +54,7 @@ fn set_up_family(name: Str) -> Customer {
   report(relative, id, [500, 7], grandma_id)
   organizer.send(closing(organizer, id))
   organizer.send(Server.party.reopen(id))
+  relative.send(Server.requests.ask(id, "Secret of {name}"))
   leaver = invited(organizer, id, "left-{name}")
   organizer.send(giving_role(organizer, id, "left-{name}", :organizer))
   removal = organizer.new_call(giving_role(organizer, id, "left-{name}", :removed))

@@ -39,9 +39,12 @@ export mutation add(user: User, edit db: State, id: Text, name: IngredientName) 
   recipe = viewer.recipe(db)
   check_can_list(recipe, name)
   viewer.save_recipe(edit db, Recipe { ..recipe, ingredients: recipe.ingredients + [name] })
+  for request in viewer.requests(db) {
+    if is_same_name(request.ingredient, name) { db.requests.remove((id, request.ingredient)) }
+  }
 }
 
-fn check_can_list(recipe: Recipe, name: Str) {
+pub fn check_can_list(recipe: Recipe, name: Str) {
   if recipe.ingredients.first_where(listed => is_same_name(listed, name)) is some(listed) {
     fail calls.invalid("{listed} is already on the list.", field: "name")
   }

@@ -98,6 +98,7 @@ export mutation delete(user: User, edit db: State, id: Text) {
   _ = viewer.open_recipe(db)
   db.versions.remove((id, user.id))
   for key in db.people.all().under(id).keys() { db.people.remove(key) }
+  for key in db.requests.all().under(id).keys() { db.requests.remove(key) }
   db.lineages.remove(id)
   db.members.remove((id, user.id))
   db.recipes.remove(id)

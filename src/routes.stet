@@ -11,6 +11,7 @@ import ./invitations
 import ./membership
 import ./party
 import ./recipes
+import ./requests
 import ./reset
 import ./state { database }
 import ./versions
@@ -32,6 +33,7 @@ pub fn add(edit router: backend.Router) {
   membership.add_routes(edit router)
   party.add_routes(edit router)
   recipes.add_routes(edit router)
+  requests.add_routes(edit router)
   reset.add_routes(edit router)
   versions.add_routes(edit router)
   backend.add_sign_out(edit router, database)

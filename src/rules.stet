@@ -8,7 +8,7 @@ pub State is saved_state.Stored {
 
   fn rules(before: State, after: State, edit tx: saved_state.Tx) {
     // A new table won't compile until it's listed here.
-    State { names, recipes, members: memberships, versions, people, lineages } = after
+    State { names, recipes, members: memberships, versions, people, requests, lineages } = after
     user_id = copy tx.user_id
 
     own_name = names.all_changes(before.names, (account_id, _, _) => account_id == user_id)
@@ -48,6 +48,7 @@ pub State is saved_state.Stored {
       before.versions,
       (key, _, _) => before.is_family(key.0, user_id),
     )
+      and requests.all_changes(before.requests, (key, _, _) => before.is_family(key.0, user_id))
       and lineages.all_changes(before.lineages, (id, _, _) => before.is_family(id, user_id))
       and people.all_changes(before.people, (key, _, _) => {
         before.is_family(key.0, user_id) or after.is_family(key.0, user_id)

@@ -36,6 +36,9 @@ pub type Story = Text where it.char_count() <= 2_000, "Keep the story to 2,000 c
 // teacher is in the recipe's Lineage.
 pub data Version { id: Text, amounts: Amounts, story: Story }
 
+// An ingredient that a cook would like on the list.
+pub data Request { ingredient: IngredientName, person_id: Text }
+
 pub type Role = organizer | relative | removed
 
 // Someone in a recipe's tree. `added_by` is the account that put them there.
@@ -59,8 +62,9 @@ pub type State {
   pub members: store.Table<(Text, Text), Member, store.InMemory, MemberIndexes> = store.Table(),
   pub versions: store.Table<(Text, Text), Private<Version>> = store.Table(),
 
-  pub people: store.Table<(Text, Text), Person> = store.Table(),  // by recipe and person
-  pub lineages: store.Table<Text, Lineage> = store.Table(),       // by recipe
+  pub people: store.Table<(Text, Text), Person> = store.Table(),     // by recipe and person
+  pub requests: store.Table<(Text, Text), Request> = store.Table(),  // by recipe and ingredient
+  pub lineages: store.Table<Text, Lineage> = store.Table(),          // by recipe
 }
 
 pub State is store.Tables

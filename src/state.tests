@@ -146,4 +146,6 @@ test "only the family changes a tree or its versions" {
   expect broken_rule(who, removed, db => put_version(edit db, who, [("Flour", 400)])) == rule
   expect broken_rule(who, removed, db => db.people.remove(("r", "rosa"))) == rule
   expect broken_rule(who, removed, db => db.lineages.remove("r")) == rule
+  request = Request { ingredient: "Rum", person_id: who }
+  expect broken_rule(who, removed, db => db.requests.put(("r", "Rum"), request)) == rule
 }

@@ -20,6 +20,7 @@ pub data MyVersion {
   report: Report,
   is_reported: Bool,
   is_closed: Bool,
+  is_organizer: Bool,
   person_id: Text,
   main: Text,
   batch: Batch,
@@ -32,6 +33,7 @@ export query mine(user: User, db: State, id: Text) -> MyVersion {
     report: saved_report(db, viewer),
     is_reported: viewer.own_version(db) is not none,
     is_closed: recipe.is_closed,
+    is_organizer: viewer.role == :organizer,
     person_id: viewer.person_id,
     main: recipe.main,
     batch: recipe.details.batch,

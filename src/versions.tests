@@ -127,3 +127,18 @@ test "an organizer can't change a cook's version or their teacher" {
     expect report_of(bo, id) == as_reported
   })
 }
+
+test "a cook adds a teacher who isn't listed, without losing what they've typed" with test_tabs {
+  play(() => {
+    ann = joined("Ann")
+    id = start_dumplings(ann)
+    tab = ann.open_tab("/recipes/{id}/mine")
+    tab.type("Flour", "300")
+    tab.click("My teacher isn't listed")
+    tab.type("Name", "Rosa")
+    tab.click("Add to the tree")
+    tab.click("Save my version")
+    expect report_of(ann, id).teacher_id == relative_named(ann, id, "Rosa").id
+    expect amounts_of(ann, id) == [300, none, none, none]
+  })
+}

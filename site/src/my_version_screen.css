@@ -1,6 +1,6 @@
 .version-form { width: 100%; max-width: 42rem; margin-inline: auto; gap: 1.5rem }
-.teacher { display: grid; gap: .4rem }
-.teacher .link { justify-self: start }
+.with-link { display: grid; gap: .4rem }
+.with-link .link { justify-self: start }
 
 .amount {
   display: grid;

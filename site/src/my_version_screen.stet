@@ -7,7 +7,9 @@ import widgets/toasts
 import ../../share/grams
 import ../../share/grams { Grams }
 import ../../src/family { Family }
+import ../../src/requests { Request }
 import ../../src/versions { Line, MyVersion }
+import ./ingredient_requests { AskDialog, WaitingNote }
 import ./recipe_layout { RecipeLayout }
 import ./relative_forms { AddRelativeDialog, TeacherField }
 import ./weights { some_weight, weight }
@@ -15,13 +17,15 @@ import ./weights { some_weight, weight }
 view MyVersionScreen(id: Text) at "/recipes/{id}/mine" in RecipeLayout {
   live mine = await Server.versions.mine(id)
   live family = await Server.family.list(id)
+  live waiting = await Server.requests.list(id)
 
-  <VersionForm id={id} mine={@mine} family={@family}/>
+  <VersionForm id={id} mine={@mine} family={@family} waiting={@waiting}/>
 }
 
-view VersionForm(id: Text, mine: MyVersion, family: Family) {
+view VersionForm(id: Text, mine: MyVersion, family: Family, waiting: List<Request>) {
   var draft = Draft.of(mine.report)
   var is_adding_teacher = false
+  var is_asking = false
 
   <form
     class="card version-form"
@@ -42,7 +46,7 @@ view VersionForm(id: Text, mine: MyVersion, family: Family) {
         "Reporting is closed for the party, so this can't be saved unless an organizer reopens it."
       </p>
     }
-    <div class="teacher">
+    <div class="with-link">
       <TeacherField
         label="Who taught you?"
         family={family}
@@ -53,7 +57,13 @@ view VersionForm(id: Text, mine: MyVersion, family: Family) {
         "My teacher isn't listed"
       </button>
     </div>
-    <AmountFields mine={mine} lines={edit @draft.amounts}/>
+    <div class="with-link">
+      <AmountFields mine={mine} lines={edit @draft.amounts}/>
+      <button type="button" class="link" on.click={@is_asking = true}>
+        "An ingredient is missing"
+      </button>
+      <WaitingNote waiting={waiting}/>
+    </div>
     <label>
       "The story behind it (optional)"
       <textarea
@@ -67,6 +77,9 @@ view VersionForm(id: Text, mine: MyVersion, family: Family) {
       <button class="primary" disabled={mine.is_closed}>"Save my version"</button>
     </footer>
   </form>
+  if @is_asking {
+    <AskDialog id={id} is_organizer={mine.is_organizer} on.close={@is_asking = false}/>
+  }
   if @is_adding_teacher {
     <AddRelativeDialog
       id={id}

@@ -2,11 +2,13 @@
 import icons { Icon }
 import router
 import ../../src/recipes
+import ../../src/requests
 import ./layout { Layout }
 import ./party_date { PartyDate }
 
 pub view RecipeLayout(id: Text, children: view()) at "/recipes/{id}" in Layout {
   live summary = await Server.recipes.summary(id)
+  live waiting = await Server.requests.list(id)
 
   <title>{@summary.details.dish}</title>
   <header class="recipe-heading">
@@ -40,6 +42,11 @@ pub view RecipeLayout(id: Text, children: view()) at "/recipes/{id}" in Layout {
     if @summary.is_organizer {
       <a href="/recipes/{id}/settings" aria-current={current_if("settings")}>
         <Icon name={icons.settings}/>"Settings"
+        if not @waiting.is_empty() {
+          <span class="badge warning" title="Ingredients that cooks have asked for">
+            "{@waiting.size}"
+          </span>
+        }
       </a>
     }
   </nav>

@@ -5,15 +5,19 @@ import widgets/dialog
 import widgets/toasts
 import ../../src/ingredients
 import ../../src/recipes { Summary }
+import ../../src/requests
 import ./ingredient_editor { IngredientEditor }
+import ./ingredient_requests { RequestList }
 import ./layout { Field }
 import ./recipe_layout { RecipeLayout }
 
 view SettingsScreen(id: Text) at "/recipes/{id}/settings" in RecipeLayout {
   live listed = await Server.ingredients.list(id)
   live summary = await Server.recipes.summary(id)
+  live waiting = await Server.requests.list(id)
   live main = @listed.first_where(ingredient => ingredient.is_main)?.name else ""
 
+  <RequestList id={id} waiting={@waiting}/>
   <div class="settings">
     <IngredientEditor id={id} ingredients={@listed}/>
     <div class="stack">
