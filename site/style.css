@@ -8,6 +8,7 @@
   --font-heading: "Iowan Old Style", "Palatino Linotype", Palatino, Georgia, "Liberation Serif", serif;
   --spacing: 4.5px;
   --radius: 10px;
+  --secondary: light-dark(#f0e7d9, #332c28);
   --linen: light-dark(#faf5ec, #1b1716);
   --thread: light-dark(#cdbba0, #6b5d52);
   --gold: light-dark(#8a5a00, #f0c060);
@@ -24,7 +25,9 @@ h2 { font-family: var(--font-heading); font-size: 1.45rem }
 .person { display: inline-flex; align-items: center; gap: .6rem }
 .story { margin: 0; font: italic 1.1rem/1.5 var(--font-heading); white-space: pre-line; overflow-wrap: anywhere }
 .party-date { display: inline-flex; gap: .4rem; align-items: center; color: var(--primary-text) }
-.short-form { width: 100%; max-width: 36rem }
+.flow > section.card { margin-top: 1.25rem }
+.flow:has(> .short-form) > * { width: 100%; max-width: 36rem; margin-inline: auto }
+.empty h1 { max-width: 34rem; font-size: 1.5rem }
 .eyebrow { color: var(--primary-text); font-size: .8rem; font-weight: 600; letter-spacing: .08em; text-transform: uppercase }
 .lead { color: var(--muted-foreground); font-size: 1.15rem }
 
@@ -33,7 +36,7 @@ h2 { font-family: var(--font-heading); font-size: 1.45rem }
 .doorway h1 { font-size: clamp(2rem, 5vw, 3.2rem); line-height: 1.1 }
 
 @media (min-width: 52rem) {
-  .doorway { grid-template-columns: 1fr 24rem; padding-block: 3rem }
+  .doorway { grid-template-columns: 1fr 24rem; padding-block: 1.5rem }
 }
 
 .sign-in { width: 100%; max-width: 24rem; margin-inline: auto }
@@ -44,3 +47,8 @@ h2 { font-family: var(--font-heading); font-size: 1.45rem }
 .sign-in-again > .row { order: -1 }
 .sign-in-again::backdrop { background: var(--background) }
 fieldset[name=code] { display: contents }
+
+@media print {
+  body, .shell { background: none }
+  .shell > header { display: none }
+}

@@ -186,3 +186,5 @@ fn Viewer.version_by(self, db: State, account_id: Str) -> Version? {
 pub fn Viewer.versions(self, db: State) -> List<Version> {
   db.versions.all().under(@recipe_id()).values().filter_map(stored => copy stored.read(@reader))
 }
+
+pub fn Viewer.version_count(self, db: State) -> Int { db.versions.count_under(@recipe_id()) }

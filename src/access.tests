@@ -1,7 +1,8 @@
 import calls { Seen }
 import time
 import server/access_test { Customer }
-import server/scenarios
+import server/scenarios { anonymous }
+import server/two_worlds
 import ../share/people { grandma_id }
 import ./account { joined }
 import ./family { add_elder, choose_teacher }
@@ -9,9 +10,10 @@ import ./invitations { Unclaimed, code_of, invited }
 import ./main { play }
 import ./membership { giving_role }
 import ./party { closing }
-import ./recipes { Details }
-import ./versions { report }
+import ./recipes { Details, start_dumplings }
+import ./versions { report, reporting }
 import ./requests
+import ./drift
 
 // This fails if one family can see or change what's another's. It finds each export by itself.
 test "each route keeps families apart" with scenarios {
@@ -34,6 +36,41 @@ test "each route keeps families apart" with scenarios {
   ])
 }
 
+// This plays a scene twice, changing only a cook's amounts, and fails if any route then sends an
+// outsider something different.
+test "nobody outside the family can tell what's in a version" with scenarios {
+  set_time_limit(5m)
+  two_worlds.run(play, worlds => {
+    ann = joined("Ann")
+    id = start_dumplings(ann)
+    (removed, stranger) = (invited(ann, id, "Bo"), joined("Mal"))
+    ann.send(giving_role(ann, id, "Bo", :removed))
+    (plain, rich) = (reporting(ann, id, [500, 200]), reporting(ann, id, [400, 150, 80]))
+    _ = worlds.secretly_either(
+      owner: ann,
+      outsiders: [removed, stranger, anonymous()],
+      () => ann.post_call(plain),
+      () => ann.post_call(rich),
+    )
+  })
+}
+
+test "a stranger gets the same answer for a real recipe as for a made-up one" with scenarios {
+  play(() => {
+    (id, stranger) = (start_dumplings(joined("Ann")), joined("Mal"))
+    for asked in [id, "made-up"] {
+      expect stranger.send(Server.drift.of_recipe(asked)) fails e
+        and e.kind is :not_found
+        and e.message == no_such_recipe().message
+      expect stranger.send(Server.party.reopen(asked)) fails e
+        and e.kind is :not_found
+        and e.message == no_such_recipe().message
+      expect stranger.send(Server.invitations.open(asked, "guess")) fails e
+        and e.message == "That invitation link doesn't work. Ask the organizer for a new one."
+    }
+  })
+}
+
 // This is called for each of two families, on one server.
 fn set_up_family(name: Str) -> Customer {
   (organizer, signed_out) = (joined(name), joined("old-{name}"))
@@ -51,12 +88,13 @@ fn set_up_family(name: Str) -> Customer {
   place = Unclaimed { id: add_elder(organizer, id, "niece-{name}", none), name: "niece-{name}" }
   niece = joined("niece-{name}")
   niece.send(Server.invitations.accept_as(id, code_of(organizer, id), Seen.of(place)))
-  report(relative, id, [500, 7], grandma_id)
-  organizer.send(closing(organizer, id))
-  organizer.send(Server.party.reopen(id))
   relative.send(Server.requests.ask(id, "Secret of {name}"))
   leaver = invited(organizer, id, "left-{name}")
   organizer.send(giving_role(organizer, id, "left-{name}", :organizer))
+  report(relative, id, [500, 7], grandma_id)
+  organizer.send(closing(organizer, id))
+  organizer.send(Server.party.reopen(id))
+
   removal = organizer.new_call(giving_role(organizer, id, "left-{name}", :removed))
   Customer {
     leavers: [(leaver, removal)],

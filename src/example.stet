@@ -38,6 +38,12 @@ const cooks: List<Cook> = [
   },
   Cook { name: "Lena", teacher: "Martin", amounts: [750, 210, 45, 45, 37.5, 0, 3, 0] },
   Cook {
+    name: "Emil",
+    teacher: "Lena",
+    amounts: [250, 70, 25, 15, 12.5, 0, 1, 0],
+    story: "I am nine. More butter is better.",
+  },
+  Cook {
     name: "Jonas",
     teacher: "Martin",
     amounts: [500, 160, 30, 0, 25, 0, 4, 0],

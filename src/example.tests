@@ -6,7 +6,7 @@ test "a visitor can look at the example without an account" with scenarios, test
   play(() => {
     tab = open_tab("/")
     tab.click("See an example family")
-    expect tab.count(css(".cook")) == 10
+    expect tab.count(css(".cook")) == 11
     expect tab.texts(css(".verdict h2")) == ["Martin's version"]
   })
 }

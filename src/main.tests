@@ -1,7 +1,17 @@
 // Scenes run the real main on a simulated network, disk and clock.
+import tasks
+import test_tabs { css }
 import server/scenarios
-import ./account { joined }         // so that stet eval has it
-import ./drift { dumpling_family }  // and these
+import server/scenarios { becomes_true, kill, start, wait }
+import ../share/people { grandma_id }
+import ./account { joined }
+import ./drift { Kitchen, chosen_name, dumpling_family }
+import ./family { relative_named }
+import ./invitations { invited }
+import ./party { closing }
+import ./recipes { Details, dumplings, start_dumplings }
+import ./versions { report, report_of, reporting }
+import ./ingredients
 
 // Starts the server and runs a scene.
 pub fn play(scene: fn()) {
@@ -12,4 +22,148 @@ pub fn play(scene: fn()) {
   ]
 
   scenarios.run(main, settings: settings, scene)
+}
+
+// ## What happens between people, and when things break
+
+test "three cooks name each other in a ring at once, and one of them is refused" with scenarios {
+  play(() => {
+    ann = joined("Ann")
+    id = start_dumplings(ann)
+    cooks = [invited(ann, id, "Bo"), invited(ann, id, "Cy"), invited(ann, id, "Di")]
+    teachers = ["Cy", "Di", "Bo"].map(name => copy relative_named(ann, id, name).id)
+    reports = List.filled_by(3, i => reporting(cooks[i], id, [500, 200], teachers[i]))
+
+    replies = simulate(only: [], () => tasks.map_index(3, i => cooks[i].post_call(reports[i])))
+    expect replies.count(reply => reply.status() == 200) == 2
+    expect replies.count(reply => reply.contains("Nobody can be their own teacher")) == 1
+  })
+}
+
+test "a cook whose form is behind is told that their teacher has become their student"
+    with scenarios, test_tabs {
+  play(() => {
+    ann = joined("Ann")
+    id = start_dumplings(ann)
+    bo = invited(ann, id, "Bo")
+    tab = ann.open_tab("/recipes/{id}/mine")
+    tab.type("Who taught you?", "Bo")
+    tab.type("Flour", "500")
+
+    tab.set_network(:late_request(3s))
+    tab.click("Save my version")
+    report(bo, id, [500, 200], relative_named(ann, id, "Ann").id)
+    wait(20s)
+    expect tab.screen().contains("Nobody can be their own teacher")
+    expect tab.is_disabled(css("option", text: "Bo (a student)"))
+    expect not ann.send(Server.versions.mine(id)).is_reported
+    expect tab.value("Flour") == "500"
+  })
+}
+
+test "a report that races the closing either stops it or is refused" with scenarios {
+  play(() => {
+    Kitchen { id, ann, cy, .. } = dumpling_family()
+    (close, change) = (closing(ann, id), reporting(cy, id, [250, 900]))
+    statuses = simulate(only: [], () => tasks.map_index(2, i => {
+      if i == 0 { ann.post_call(close).status() } else { cy.post_call(change).status() }
+    }))
+
+    expect statuses.count(status => status == 200) == 1
+    expect ann.send(Server.recipes.summary(id)).is_closed == (chosen_name(ann, id) == "Cy")
+  })
+}
+
+test "an ingredient that's removed just as a cook uses it ends up in both places or neither"
+    with scenarios {
+  play(() => {
+    ann = joined("Ann")
+    id = start_dumplings(ann)
+    bo = invited(ann, id, "Bo")
+    (remove, use) = (Server.ingredients.remove(id, "Water"), reporting(bo, id, [500, 200]))
+    statuses = simulate(only: [], () => tasks.map_index(2, i => {
+      if i == 0 { ann.post_call(remove).status() } else { bo.post_call(use).status() }
+    }))
+
+    drift = ann.send(Server.drift.of_recipe(id))
+    expect statuses.count(status => status == 200) == 1 and statuses.all(status => status < 500)
+    expect drift.ingredients.any(name => name == "Water") == (drift.chosen_id is not none)
+  })
+}
+
+test "an edit from one device doesn't overwrite another's until the cook says so"
+    with scenarios, test_tabs {
+  play(() => {
+    Kitchen { id, bo, .. } = dumpling_family()
+    (laptop, phone) =
+      (bo.open_tab("/recipes/{id}/mine"), bo.open_tab("/recipes/{id}/mine", browser: "phone"))
+    laptop.type("Water", "900")
+    phone.type("Water", "800")
+    laptop.click("Save my version")
+    phone.click("Save my version")
+    expect report_of(bo, id).amounts[1].grams == 900
+
+    phone.click("Keep mine")
+    phone.click("Save my version")
+    expect report_of(bo, id).amounts[1].grams == 800
+  })
+}
+
+test "a recipe is started once, whatever the network does" with scenarios, test_tabs {
+  play(() => {
+    ann = joined("Ann")
+    tab = ann.open_tab("/start")
+    tab.type("The dish", "Pierogi")
+    tab.type("Whose recipe was it?", "Babcia")
+    tab.paste("Ingredients", "Flour, Egg,")
+    tab.type("Main ingredient", "Flour")
+    tab.set_network(each(:lost_request(1), :lost_reply(1), :repeat(5s)))
+    tab.click("Start the recipe")
+    wait(45s)
+
+    started = ann.send(Server.recipes.mine())
+    expect started.size == 1 and tab.address() == "/recipes/{started[0].id}"
+  })
+}
+
+test "a version and its teacher are saved together, even if the server crashes or its disk fails"
+    with scenarios {
+  play(() => {
+    ann = joined("Ann")
+    id = start_dumplings(ann)
+    (same_call, saving) =
+      (ann.with_header("idempotency-key", "first"), reporting(ann, id, [500, 200], grandma_id))
+    _ = simulate(() => same_call.post_call(saving))
+
+    mine = ann.send(Server.versions.mine(id))
+    expect mine.is_reported == (mine.report.teacher_id == grandma_id)
+    expect same_call.send(saving).teacher_id == grandma_id
+  })
+}
+
+test "the tree, the choice and the closing all last through a restart" with scenarios {
+  play(() => {
+    Kitchen { id, ann, bo, .. } = dumpling_family()
+    ann.send(closing(ann, id))
+    before = bo.send(Server.drift.of_recipe(id))
+    kill()
+    start([])
+    expect bo.send(Server.drift.of_recipe(id)) == before
+    expect bo.send(Server.recipes.summary(id)).is_closed
+  })
+}
+
+test "the most lopsided amounts that anyone can enter are shown in full" with scenarios, test_tabs {
+  play(() => {
+    ann = joined("Ann")
+    details = Details { ..dumplings(), batch: 100_000 }
+    id = ann.send(Server.recipes.start(details, ["Flour", "Water"], "Flour"))
+    report(ann, id, [0.1, 100_000])
+    report(invited(ann, id, "Bo"), id, [100_000, 0.1], relative_named(ann, id, "Ann").id)
+
+    tab = ann.open_tab("/recipes/{id}")
+    expect tab.texts(css(".change")) == ["Water −99,999,999,999.9 g"]
+    tab.click("Bo's version")
+    expect tab.texts(css(".gaps li > :last-child")) == ["99,999,999,999.9 g", "99,999,999,999.9 g"]
+  })
 }

@@ -6,7 +6,7 @@ import ./drift { Kitchen, chosen_name, dumpling_family }
 import ./family { relative_named }
 import ./invitations { Unclaimed, code_of }
 import ./main { play }
-import ./versions { report, withdraw_version }
+import ./versions { reporting, withdraw_version }
 import ./recipes
 
 with scenarios
@@ -99,5 +99,16 @@ test "a relative leaves once they've withdrawn, and their students keep their te
 
     place = relative_named(ann, id, "Bo")
     expect place.role is none and relative_named(ann, id, "Cy").entry.teacher_id == place.id
+  })
+}
+
+test "an organizer who has been removed can no longer give roles or report" {
+  play(() => {
+    Kitchen { id, ann, bo, .. } = dumpling_family()
+    ann.send(giving_role(ann, id, "Bo", :organizer))
+    (promoting, changing) = (giving_role(bo, id, "Cy", :organizer), reporting(bo, id, [500, 1]))
+    ann.send(giving_role(ann, id, "Bo", :removed))
+    expect bo.send(promoting) fails e and e.kind is :not_found
+    expect bo.send(changing) fails e and e.kind is :not_found
   })
 }

@@ -15,6 +15,7 @@ pub data Summary {
   key id: Text,
   details: Details,
   is_organizer: Bool,
+  version_count: Int,
   has_my_version: Bool,
   is_closed: Bool,
   may_delete: Bool,
@@ -37,6 +38,7 @@ fn summarize(db: State, viewer: Viewer) -> Summary {
     is_closed: recipe.is_closed,
     is_organizer: viewer.role == :organizer,
     may_delete: viewer.role == :organizer and not recipe.is_closed and viewer.is_alone(db),
+    version_count: viewer.version_count(db),
     has_my_version: viewer.own_version(db) is not none,
   }
 }

@@ -6,6 +6,7 @@ import ./drift { Kitchen, dumpling_family }
 import ./family { add_elder }
 import ./invitations { invited }
 import ./main { play }
+import ./party { closing }
 import ./versions { report }
 
 with scenarios
@@ -59,7 +60,7 @@ test "an organizer changes the details, and the family sees them" with test_tabs
 
     theirs = bo.open_tab("/recipes/{id}/compare")
     expect theirs.texts(css("h1")) == ["Pierogi"]
-    expect theirs.texts(css(".party-date")) == ["The party is on March 11, 2027, in 10 days"]
+    expect theirs.texts(css(".party-date")) == ["Party in 10 days, on Mar 11, 2027"]
     expect theirs.texts(css(".total")) == ["286 g", "306 g", "454 g", "486 g"]
 
     details = bo.send(Server.recipes.summary(id)).details
@@ -75,7 +76,7 @@ test "a party that has passed is shown as past, and versions can still be report
     (day, words) = each(
       ("2027-03-02", "The party is tomorrow"),
       ("2027-03-01", "The party is today"),
-      ("2027-02-28", "The party was on February 28, 2027"),
+      ("2027-02-28", "The party was on Feb 28, 2027"),
     )
 
     ann = joined("Ann")
@@ -101,5 +102,18 @@ test "a recipe can be deleted only while nobody else has joined" with test_tabs 
     expect ann.send(Server.recipes.delete(shared_id)) fails e
       and e.message.starts_with("Other people")
     expect bo.send(Server.recipes.delete(shared_id)) fails e and e.kind is :forbidden
+  })
+}
+
+test "each recipe's card says how far it has got, with the newest first" with test_tabs {
+  play(() => {
+    Kitchen { id, ann, bo, .. } = dumpling_family()
+    ann.send(closing(ann, id))
+    _ = start_dumplings(bo)
+    tab = bo.open_tab("/")
+    expect tab.texts(css(".recipe-card .muted"))
+      == ["As Oma made it · 0 versions", "As Oma made it · 4 versions"]
+    expect tab.texts(css(".recipe-card .badge"))
+      == ["You organize this", "Waiting for your version", "Recipe chosen"]
   })
 }

@@ -42,12 +42,12 @@ view FamilyScreen(id: Text) at "/recipes/{id}/family" in RecipeLayout {
 
   if @code is some(code) { <InvitationCard id={id} code={code}/> }
   <section class="card stack">
-    <header class="row">
-      <h2>"Everyone in the tree"</h2>
+    <div class="row">
+      <h2>"In the tree"</h2>
       <button class="end" on.click={@is_adding = true}>
         <Icon name={icons.user_plus}/>"Add someone"
       </button>
-    </header>
+    </div>
     <data_table.Table table={@table} label="Everyone in the tree">
       view cell(row, field) {
         relative = @family.relatives.first_where(it => it.id == row.id) else return

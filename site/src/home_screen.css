@@ -17,5 +17,6 @@
   overflow-wrap: anywhere;
 }
 
+.recipe-card > * { margin: 0 }
 .recipe-card:hover { background: var(--selected) }
 .recipe-card .row { --gap: .4rem; margin-top: .4rem }

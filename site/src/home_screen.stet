@@ -3,6 +3,7 @@ import icons { Icon }
 import ../../src/recipes { Summary }
 import ./layout { Layout }
 import ./party_date { PartyDate }
+import ./plate { Plate }
 
 view HomeScreen() at "/" in Layout {
   live summaries = await Server.recipes.mine()
@@ -14,7 +15,7 @@ view HomeScreen() at "/" in Layout {
   </header>
   if @summaries.is_empty() {
     <div class="empty">
-      <Icon name={icons.cooking_pot}/>
+      <Plate/>
       <h2>"Nothing on the stove yet"</h2>
       <p>"Start with the dish that nobody wrote down. If a relative sent you a link, open that."</p>
       <a href="/example">"See an example family"</a>
@@ -29,7 +30,9 @@ view RecipeCard(summary: Summary) {
   <li>
     <a class="card recipe-card" href="/recipes/{summary.id}">
       <h2>{summary.details.dish}</h2>
-      <p class="muted">"As {summary.details.grandma} made it"</p>
+      <p class="muted">
+        "As {summary.details.grandma} made it · {summary.version_count.with_noun("version", "versions")}"
+      </p>
       <PartyDate day={summary.details.party_on}/>
       <p class="row">
         if summary.is_organizer { <span class="badge">"You organize this"</span> }

@@ -74,7 +74,7 @@ view IngredientRow(id: Text, ingredient: Ingredient) {
     if ingredient.is_main { <span class="badge primary">"Main"</span> }
     if ingredient.may_be_main {
       <button
-        class="ghost small"
+        class="small"
         aria-label="Make {@name} the main ingredient"
         on.click={await Server.ingredients.make_main(id, @name)}
       >

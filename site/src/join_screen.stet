@@ -3,6 +3,7 @@ import calls
 import router
 import ../../src/invitations { Unclaimed }
 import ./layout { Field, Layout }
+import ./plate { Plate }
 import ./sign_in { SignInForm }
 
 view JoinScreen(id: Text, code: Text) at "/join/{id}/{code}" in Layout {
@@ -11,6 +12,7 @@ view JoinScreen(id: Text, code: Text) at "/join/{id}/{code}" in Layout {
   <title>"You're invited: {@invitation.dish}"</title>
   <div class="doorway">
     <div class="stack">
+      <Plate/>
       <p class="eyebrow">"You're invited · {@invitation.dish}"</p>
       <h1>"How did {@invitation.grandma} really make it?"</h1>
       <p class="lead">

@@ -15,7 +15,7 @@ fn describe(party: time.Date, today: time.Date) -> Text {
   match party.day_number() - today.day_number() {
     0 => "The party is today"
     1 => "The party is tomorrow"
-    days if days < 0 => "The party was on {locale.date(party, :long)}"
-    days => "The party is on {locale.date(party, :long)}, in {days.with_commas()} days"
+    days if days < 0 => "The party was on {locale.date(party)}"
+    days => "Party in {days.with_commas()} days, on {locale.date(party)}"
   }
 }

@@ -13,6 +13,7 @@ h3 { display: flex; gap: .5rem; align-items: center }
   overflow-wrap: anywhere;
 }
 
+.index-card p { max-width: none }
 .index-card h2 { margin: .5rem 0 0; font-size: clamp(2rem, 5vw, 2.8rem); line-height: 1.1 }
 .byline { margin: .25rem 0 0; color: var(--muted-foreground); font: italic 1.25rem var(--font-heading) }
 dl { display: grid; grid-template-columns: 1fr; gap: .55rem; max-width: 26rem; margin: 2rem auto; font: 1.3rem var(--font-heading) }

@@ -3,6 +3,7 @@
 .chosen { --bar: var(--gold-line) }
 
 @media (max-width: 40rem) {
+  .person .link { width: max-content; max-width: 6.5rem; text-align: start; white-space: normal; overflow-wrap: anywhere }
   .total { display: inline }
   .total :global(.bar), .person :global(.center-badge) { display: none }
 }

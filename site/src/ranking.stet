@@ -45,6 +45,7 @@ pub view Ranking(drift: Drift) {
       }
     </data_table.Table>
     <small class="muted">
+      <span class="narrow-only">"Swipe the table sideways for more ingredients. "</span>
       "Figures are rounded to a tenth of a gram, but the order is worked out exactly."
     </small>
   </section>

@@ -25,9 +25,10 @@
 
 @media (max-width: 40rem) {
   .recipe-nav { gap: 0 }
-  .recipe-nav a { flex: 1; flex-direction: column; gap: .15rem; padding: .4rem .2rem; font-size: .8rem }
+  .recipe-nav .badge { position: absolute; top: 0; right: 0 }
+  .recipe-nav a { position: relative; flex: 1; flex-direction: column; gap: .15rem; padding: .4rem .2rem; font-size: .8rem }
 }
 
 @media print {
-  .recipe-heading { display: none }
+  .recipe-heading, .recipe-nav { display: none }
 }

@@ -1,5 +1,5 @@
 /* A branch hangs from a trunk on its left, and joins its card `--joint` below the card's top. */
-.tree { --joint: 1.6rem; --twig: 1.1rem; --space: .7rem; overflow-x: auto; padding: 2px 2px 1rem }
+.tree { --joint: 1.6rem; --twig: 1.1rem; --space: .7rem; container-type: inline-size; overflow-x: auto; padding: 2px 2px 1rem }
 .tree-heading { margin-top: 2rem; display: flex; flex-wrap: wrap; gap: .75rem 2rem; align-items: end; justify-content: space-between }
 .tree-heading select { width: auto; max-width: 100% }
 
@@ -28,7 +28,7 @@
   display: grid;
   flex: none;
   gap: .35rem;
-  width: 15.2rem;
+  width: clamp(10.5rem, (100cqw - 1.5rem) / var(--generations) - 2 * var(--twig), 18rem);
   padding: .65rem .75rem .75rem;
   border: 1px solid var(--thread);
   border-radius: var(--radius);
@@ -40,7 +40,7 @@
 .silent { border-style: dashed; background: none }
 .silent :global(.avatar) { filter: grayscale(1) }
 .who { display: flex; flex-wrap: wrap; gap: .2rem .45rem; align-items: center }
-.name { position: static; max-width: 10rem; font: 600 1.1rem/1.2 var(--font-heading); text-align: start; overflow-wrap: anywhere }
+.name { position: static; max-width: calc(100% - 2.8rem); font: 600 1.1rem/1.2 var(--font-heading); text-align: start; overflow-wrap: anywhere }
 .note { color: var(--muted-foreground); overflow-wrap: anywhere }
 .baseline { display: flex; flex-wrap: wrap; gap: 0 .7rem; font-size: .8rem; overflow-wrap: anywhere }
 .followed { display: grid; grid-template-columns: 1fr 4.5rem; gap: .5rem; align-items: center; text-align: end }
@@ -49,17 +49,17 @@
 button.name::after { content: ""; position: absolute; inset: 0 }
 
 /* Given room, each generation is a column, and a first student is level with their teacher. */
-@media (min-width: 44.01rem) {
+@media (min-width: 56.01rem) {
   .branch > .branches::before { top: calc(var(--joint) - 2px); right: 100%; width: var(--twig); border-top-width: 2px }
   .branch > .branches > .branch:first-child { padding-top: 0 }
   .branch > .branches > .branch:first-child::before { height: var(--joint); border-left-width: 0; border-radius: 0; z-index: 3 }
   .branch > .branches > .branch:first-child::after { top: calc(var(--joint) - 2px) }
 }
 
-/* On a phone, students are indented under their teacher. */
-@media (max-width: 44rem) {
+/* On a narrow screen, students are indented under their teacher. */
+@media (max-width: 56rem) {
   .tree { --twig: .7rem }
   .root + .branches { margin-left: var(--twig) }
   .branch { display: block }
-  .cook { width: auto; min-width: 13rem }
+  .cook { width: auto; min-width: 13rem; max-width: 30rem }
 }

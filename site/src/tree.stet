@@ -11,6 +11,7 @@ import ./version_sheet { VersionSheet }
 pub view Tree(drift: Drift, edit following: Text) {
   live followed = drift.ingredients.first_where(name => name == @following and name != drift.main)
   live self_taught = cooks.students_of(drift, none)
+  live generations = drift.cooks.map(cook => cooks.line_of(drift, cook.id).size).max() else 1
   var open_id: Text? = none
 
   <header class="tree-heading">
@@ -25,7 +26,13 @@ pub view Tree(drift: Drift, edit following: Text) {
       }
     </select>
   </header>
-  <div class="tree" role="group" aria-label="Who taught whom" tabindex="0">
+  <div
+    class="tree"
+    role="group"
+    aria-label="Who taught whom"
+    tabindex="0"
+    style.--generations={@generations}
+  >
     <div class="root grandma">
       <Icon name={icons.cooking_pot}/>
       <div><strong>{drift.details.grandma}</strong><small>"Never wrote it down"</small></div>

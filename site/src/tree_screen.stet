@@ -11,11 +11,6 @@ view TreeScreen(id: Text, edit follow: Text = "") at "/recipes/{id}" in RecipeLa
   live drift = await Server.drift.of_recipe(id)
   live code = await Server.invitations.code(id)
 
-  if @drift.chosen_id is none {
-    <p class="alert">
-      "Nobody has reported a version yet. As they come in, the one that's closest to all the others will be named here."
-    </p>
-  }
   <Verdict drift={@drift}>
     <a class="button" href="/recipes/{id}/party">"See the party recipe"</a>
   </Verdict>

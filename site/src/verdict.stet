@@ -4,21 +4,26 @@ import ../../src/drift { Drift }
 import ./cooks
 import ./weights { weight }
 
-// `children` is for a button.
+// `children` is for a button, which is only drawn once there's a version.
 pub view Verdict(drift: Drift, children: view()) {
-  chosen = cooks.with_id(drift, drift.chosen_id) else return
-
-  <div class="verdict">
+  <div class="verdict" class.undecided={drift.chosen_id is none}>
     <Icon name={icons.star}/>
-    <div>
-      <p class="eyebrow">"At the family's center"</p>
-      <h2>"{chosen.name}'s version"</h2>
-      <p class="why">
-        {reason(cooks.version_count(drift), weight(chosen.version?.total else 0))}
-        if cooks.tie_text(drift) is some(tie) { " {tie}" }
-      </p>
-    </div>
-    children()
+    if cooks.with_id(drift, drift.chosen_id) is some(chosen) and chosen.version is some(version) {
+      <div>
+        <p class="eyebrow">"At the family's center"</p>
+        <h2>"{chosen.name}'s version"</h2>
+        <p class="why">
+          {reason(cooks.version_count(drift), weight(version.total))}
+          if cooks.tie_text(drift) is some(tie) { " {tie}" }
+        </p>
+      </div>
+      children()
+    } else {
+      <div>
+        <h2>"Nobody has reported a version yet."</h2>
+        <p>"As they come in, the one that's closest to all the others will be named here."</p>
+      </div>
+    }
   </div>
 }
 

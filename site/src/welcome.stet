@@ -2,6 +2,7 @@
 import icons { Icon }
 import ../../src/example
 import ./layout { Layout }
+import ./plate { Plate }
 import ./ranking { Ranking }
 import ./sign_in { SignInForm }
 import ./spreads { Spreads }
@@ -11,6 +12,7 @@ import ./verdict { Verdict }
 pub view Welcome() {
   <div class="doorway">
     <div class="stack">
+      <Plate/>
       <h1>"She never wrote it down. But she taught all of you."</h1>
       <p class="lead">
         "Gather everyone's version of the family recipe, see how it drifted from cook to cook, and find the one to make for the party."
