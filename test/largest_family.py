@@ -1,0 +1,117 @@
+#!/usr/bin/env python3
+"""Runs the largest family that the app allows through the built server: 100 cooks in one chain,
+each with 30 awkward amounts. The answer is checked against Python's exact fractions."""
+import json
+import os
+import random
+import re
+import subprocess
+import tempfile
+import time
+import urllib.request
+import uuid
+from fractions import Fraction
+
+COOKS = 100
+INGREDIENTS = [f"Ingredient {number}" for number in range(30)]
+BATCH = 500
+
+
+class Person:
+    def __init__(self, name):
+        self.name = name
+        self.cookie = ""
+
+    def call(self, export, **arguments):
+        request = urllib.request.Request(
+            f"{os.environ['URL']}/_calls/{export}",
+            json.dumps(arguments).encode(),
+            {
+                "content-type": "application/json",
+                "idempotency-key": str(uuid.uuid4()),
+                "cookie": self.cookie,
+            },
+        )
+        with urllib.request.urlopen(request, timeout=60) as reply:
+            if cookies := reply.headers.get_all("set-cookie"):
+                self.cookie = "; ".join(cookie.split(";")[0] for cookie in cookies)
+            return json.loads(reply.read() or "null")
+
+    def join(self, code=None):
+        email = f"{self.name}@example.com"
+        self.call("account/join", name=self.name, email=email, password="a-password", code=code)
+
+
+def wait_for(log_path, pattern):
+    for _ in range(600):
+        with open(log_path) as log:
+            if found := re.search(pattern, log.read(), re.DOTALL):
+                return found
+        time.sleep(0.1)
+    raise TimeoutError(f"the server never logged {pattern}")
+
+
+def sign_up(log_path):
+    cooks = [Person(f"cook{number}") for number in range(COOKS)]
+    for cook in cooks:
+        cook.join()
+    for cook in cooks:
+        cook.join(wait_for(log_path, rf"{cook.name}@example\.com.*?\b(\w{{4}}-\w{{4}}-\w{{4}})\b")[1])
+    return cooks
+
+
+def report_all(cooks, versions):
+    """Each cook learns from the one before. Returns the recipe's id."""
+    details = {"dish": "Dumplings", "grandma": "Oma", "batch": BATCH}
+    organizer = cooks[0]
+    recipe = organizer.call("recipes/start", details=details, ingredients=INGREDIENTS, main=INGREDIENTS[0])
+    code = organizer.call("invitations/code", id=recipe)
+    teacher = "grandma"
+    for cook, tenths in zip(cooks, versions):
+        if cook is not organizer:
+            cook.call("invitations/accept", id=recipe, code=code, name=cook.name)
+        mine = cook.call("versions/mine", id=recipe)
+        amounts = [{"ingredient": name, "grams": t / 10} for name, t in zip(INGREDIENTS, tenths)]
+        report = {"teacher_id": teacher, "amounts": amounts, "story": "é" * 2000}
+        cook.call("versions/save", id=recipe, change={"was": mine["report"], "now": report})
+        teacher = mine["person_id"]
+    return recipe
+
+
+def exact_totals(versions):
+    def difference(a, b):
+        return Fraction(BATCH * sum(abs(x * b[0] - y * a[0]) for x, y in zip(a, b)), a[0] * b[0])
+
+    return [sum(difference(version, other) for other in versions) for version in versions]
+
+
+def check(log_path):
+    wait_for(log_path, r"ready \d+")
+    draw = random.Random(100)
+    versions = [
+        [draw.randint(500_000, 1_000_000)] + [draw.choice([0, draw.randint(1, 1_000_000)]) for _ in INGREDIENTS[1:]]
+        for _ in range(COOKS)
+    ]
+    cooks = sign_up(log_path)
+    recipe = report_all(cooks, versions)
+
+    began = time.monotonic()
+    drift = cooks[-1].call("drift/of_recipe", id=recipe)
+    print(f"{COOKS} versions were compared in {time.monotonic() - began:.2f} s")
+
+    totals = exact_totals(versions)
+    assert drift["chosen_id"] == drift["cooks"][totals.index(min(totals))]["id"]
+    assert len(drift["cooks"]) == COOKS
+    for cook, total in zip(drift["cooks"], totals):
+        assert round(cook["version"]["total"] * 10) == int(total * 10 + Fraction(1, 2)), cook["name"]
+        assert cook["version"]["rank"] == 1 + sum(other < total for other in totals), cook["name"]
+
+
+with tempfile.TemporaryDirectory() as folder, open(f"{folder}/log", "w") as log:
+    settings = {**os.environ, "SMTP": "log", "DATA": f"{folder}/data"}
+    server = subprocess.Popen([os.environ["PROGRAM"]], env=settings, stdout=log, stderr=log)
+    try:
+        check(log.name)
+    finally:
+        server.terminate()
+        server.wait()
