@@ -80,25 +80,51 @@ pub fn Viewer.requests(self, db: State) -> List<Request> {
 
 // ## Invitations
 
-// The link's holder gets only the details, and no Viewer, which could read much more.
-pub fn invited_to(db: State, recipe_id: Str, code: Str) -> Details {
+// Someone who holds a recipe's link. They get no Viewer, which could read much more.
+pub check Invitee { recipe_id: Text, pub readonly details: Details }
+
+pub fn invitee(db: State, recipe_id: Str, code: Str) -> Invitee {
   if db.recipes.get(recipe_id) is some(stored)
       and stored.read(private_rows.read_as(recipe_id)) is some(recipe)
       and sha256.constant_time_eq(recipe.invitation_code, code) {
-    return recipe.details
+    return Invitee { recipe_id, details: recipe.details }
   }
 
   fail calls.not_found("That invitation link doesn't work. Ask the organizer for a new one.")
 }
 
-pub fn check_may_join(db: State, user: User, recipe_id: Str, code: Str) {
-  _ = invited_to(db, recipe_id, code)
-  member = db.members.get((recipe_id, user.id)) else return
-  if member.role == :removed {
+// Returns none if they haven't joined.
+pub fn Invitee.role(self, db: State, user: User) -> Role? {
+  db.members.get((@recipe_id, user.id))?.role
+}
+
+// The names in the tree that have no account, by their ids.
+pub fn Invitee.unclaimed(self, db: State) -> Map<Text, Text> {
+  var names = Map<Text, Text>()
+  for row in db.people.all().under(@recipe_id) {
+    if row.value().account_id is none { names[row.key().1] = row.value().name }
+  }
+
+  names
+}
+
+pub fn Invitee.check_may_join(self, db: State, user: User) {
+  role = @role(db, user) else return
+  if role == :removed {
     fail calls.forbidden("Only an organizer can let you back in.")
   }
 
   fail calls.invalid("You've already joined this recipe.")
+}
+
+pub fn Invitee.person_to_claim(self, db: State, person_id: Str) -> Person {
+  person = db.people.get((@recipe_id, person_id))
+    else fail calls.not_found("That name is no longer in the tree.")
+  if person.account_id is not none {
+    fail calls.invalid("Someone has already joined as {person.name}.")
+  }
+
+  person
 }
 
 // ## People

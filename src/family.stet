@@ -27,10 +27,7 @@ pub data Relative {
 pub data Family { grandma: Text, relatives: List<Relative> }
 
 export query list(user: User, db: State, id: Text) -> Family {
-  family_of(db, access.viewer(db, user, id))
-}
-
-pub fn family_of(db: State, viewer: Viewer) -> Family {
+  viewer = access.viewer(db, user, id)
   lineage = viewer.lineage(db)
   relatives = viewer.people(db).map((person_id, person) => Relative {
     id: person_id,

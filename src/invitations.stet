@@ -27,25 +27,20 @@ export mutation replace_code(user: User, edit db: State, edit tx: Tx, id: Text) 
 }
 
 export query open(user: User?, db: State, id: Text, code: Text) -> Invitation by anyone {
-  details = access.invited_to(db, id, code)
-  guest: Guest = if user is some(known) { guest_for(db, known, id) } else { :visitor }
-  Invitation { dish: details.dish, grandma: details.grandma, guest }
+  invitee = access.invitee(db, id, code)
+  guest: Guest = if user is some(known) { guest_for(db, invitee, known) } else { :visitor }
+  Invitation { dish: invitee.details.dish, grandma: invitee.details.grandma, guest }
 }
 
-fn guest_for(db: State, user: User, recipe_id: Str) -> Guest {
-  if db.members.get((recipe_id, user.id)) is some(member) {
-    return if member.role == :removed { :removed } else { :member }
-  }
-
-  var unclaimed = List<Unclaimed>()
-  for row in db.people.all().under(recipe_id) {
-    person = row.value()
-    if person.account_id is none {
-      unclaimed.push(Unclaimed { id: row.key().1, name: person.name })
+fn guest_for(db: State, invitee: access.Invitee, user: User) -> Guest {
+  match invitee.role(db, user) {
+    some(:removed) => :removed
+    some(_) => :member
+    none => {
+      unclaimed = invitee.unclaimed(db).map((person_id, name) => Unclaimed { id: person_id, name })
+      :newcomer(account.name_of(db, user.id), unclaimed)
     }
   }
-
-  :newcomer(account.name_of(db, user.id), unclaimed)
 }
 
 export mutation accept(
@@ -56,7 +51,7 @@ export mutation accept(
   code: Text,
   name: PersonName,
 ) {
-  access.check_may_join(db, user, id, code)
+  access.invitee(db, id, code).check_may_join(db, user)
   person_id = tx.new_id()
   family.add_person(edit db, id, person_id, Person { name, account_id: user.id, added_by: user.id })
   db.members.insert((id, user.id), Member { role: :relative, person_id })
@@ -64,14 +59,10 @@ export mutation accept(
 
 // Joins as someone who is already in the tree, with their teacher and their students.
 export mutation accept_as(user: User, edit db: State, id: Text, code: Text, seen: Seen<Unclaimed>) {
-  access.check_may_join(db, user, id, code)
+  invitee = access.invitee(db, id, code)
+  invitee.check_may_join(db, user)
   person_id = seen.value.id
-  person =
-    db.people.get((id, person_id)) else fail calls.not_found("That name is no longer in the tree.")
-  if person.account_id is not none {
-    fail calls.invalid("Someone has already joined as {person.name}.")
-  }
-
+  person = invitee.person_to_claim(db, person_id)
   seen.check_unchanged(Unclaimed { id: person_id, name: person.name })
   db.people.put((id, person_id), Person { ..person, account_id: user.id })
   db.members.insert((id, user.id), Member { role: :relative, person_id })

@@ -113,3 +113,27 @@ test "a relative can correct only themselves and those whom they added" {
     }
   })
 }
+
+test "an organizer replaces the link, and the old one then says so" with test_tabs {
+  play(() => {
+    ann = joined("Ann")
+    id = start_dumplings(ann)
+    (tab, old_path) = (ann.open_tab("/recipes/{id}/family"), "/join/{id}/{code_of(ann, id)}")
+    tab.click("Replace link")
+    tab.click("Replace")
+    expect tab.value("Invitation link").ends_with(code_of(ann, id))
+    expect open_tab(old_path).screen().contains("That invitation link doesn't work.")
+  })
+}
+
+test "the link offers just the names that have no account, and only to someone who is signed in" {
+  play(() => {
+    ann = joined("Ann")
+    id = start_dumplings(ann)
+    rosa = Unclaimed { id: add_elder(ann, id, "Rosa", none), name: "Rosa" }
+    opening = Server.invitations.open(id, code_of(ann, id))
+    expect joined("Bo").send(opening).guest == :newcomer("Bo", [rosa])
+    expect anonymous().send(opening)
+      == Invitation { dish: "Dumplings", grandma: "Oma", guest: :visitor }
+  })
+}

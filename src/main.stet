@@ -19,7 +19,7 @@ import ./state { database }
 // Only these can look inside a private row. This doesn't cover a copy of what they've read.
 claim never uses private_rows.read_as except [
   access.viewer,
-  access.invited_to,
+  access.invitee,
   state.State.rules,
   state.State.invariants,
 ]
