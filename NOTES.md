@@ -34,6 +34,7 @@ Nobody is in charge of the whole site, so no account can see every family.
 - Someone can have learned from a relative who has no account, or not know whom they learned from.
 - Someone who joins can take over a name that's already in the tree, with its teacher and its students.
 - A version's changes are measured against the nearest teacher up the chain who has a version.
+- The tree shows five generations at a time, and a longer line continues further down.
 - Editing a version keeps its place in a tie. Withdrawing it and reporting again doesn't.
 - The main ingredient can only be changed to one that every version has.
 - Up to 30 requests for ingredients can be waiting, and the whole family sees them. An added ingredient counts as zero in the versions that are already in.

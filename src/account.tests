@@ -4,6 +4,7 @@ import server/scenarios {
   Checkpoint, Reply, TestClient, anonymous, as_user, becomes_true, checkpoint, last_as_reply,
 }
 import ./main { play }
+import ./recipes { start_dumplings }
 
 // `Server.FILE.NAME(…)` makes the call that the page would. A client's `send` sends it and returns
 // the result, or fails as it would on the page. `post_call` returns the whole reply.
@@ -69,5 +70,15 @@ test "nobody joins without the code that was mailed to their address" with scena
     _ = post_join("ann", none)
     expect post_join("bo", mailed_code("ann", since)).contains("That code is wrong")
     expect anonymous().send(Server.account.sign_in("bo@example.com", "a-password")) fails _
+  })
+}
+
+test "signing out clears every tab" with scenarios, test_tabs {
+  play(() => {
+    ann = joined("Ann")
+    (tab, other) = (ann.open_tab("/recipes/{start_dumplings(ann)}"), ann.open_tab("/"))
+    other.click("Menu for Ann")
+    other.click("Sign out")
+    expect tab.is_visible("Sign in") and not tab.screen().contains("Dumplings")
   })
 }

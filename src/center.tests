@@ -58,9 +58,13 @@ test "the largest family, with the most awkward amounts, is compared" {
 type Small = Int where 0 <= it <= 12
 data Drawn { flour: Small, water: Small, salt: Small }
 
+fn Drawn.times(self, factor: Int) -> Amounts {
+  mix(whole((@flour + 1) * factor), whole(@water * factor), whole(@salt * factor))
+}
+
 // Any amount of flour from 1 to 13 divides 360,360, so the model needs no big numbers.
 test "it agrees with a plain model" (drawn: List<Drawn>) {
-  versions = drawn.map(it => mix(whole(it.flour + 1), whole(it.water), whole(it.salt)))
+  versions = drawn.map(it => it.times(1))
   totals = drawn.map(a => drawn.sum(b => {
     (a_factor, b_factor) = (360_360 / (a.flour + 1), 360_360 / (b.flour + 1))
     (a.water * a_factor - b.water * b_factor).abs() + (a.salt * a_factor - b.salt * b_factor).abs()
@@ -72,3 +76,26 @@ test "it agrees with a plain model" (drawn: List<Drawn>) {
 }
 
 fn whole(count: Int) -> Amount { Amount.of(Grams(count)) else never }
+
+// ## What would be unfair
+
+test "cooking a larger batch gains nobody anything" (
+  drawn: List<Drawn>,
+  cook: Small,
+  factor: Small,
+) {
+  usual = drawn.map(it => it.times(1))
+  var enlarged = copy usual
+  if cook < drawn.size { enlarged[cook] = drawn[cook].times(factor + 2) }
+  expect compared(enlarged).center == compared(usual).center
+}
+
+test "a version that most of the family shares is never beaten" (
+  shared: Drawn,
+  others: List<Drawn>,
+) {
+  versions = others.map(it => it.times(1)) + List.filled(others.size + 1, shared.times(1))
+  chosen = others.get(compared(versions).center else never) else shared
+  expect chosen.water * (shared.flour + 1) == shared.water * (chosen.flour + 1)
+  expect chosen.salt * (shared.flour + 1) == shared.salt * (chosen.flour + 1)
+}

@@ -65,6 +65,13 @@ type Survey {
 }
 
 pub fn survey(recipe: Recipe, sources: [Source], lineage: Lineage, my_id: Str = "") -> Drift {
+  // The family never gets a recipe that nobody submitted, or no recipe when somebody did.
+  claim if result.chosen_id is some(chosen) {
+    any source in sources { source.id == chosen and source.version is not none }
+  } else {
+    every source in sources { source.version is none }
+  }
+
   submissions = sources
     .filter_map(it => Submission { cook_id: it.id, cook_name: it.name, version: try it.version })
     .sorted_by(it => it.version.id[..])

@@ -191,3 +191,24 @@ test "the comparison copes with no versions, with one, and with a tie" with test
     expect tab.texts(css(".spreads strong")) == ["Salt", "Water", "Butter"]
   })
 }
+
+test "the deepest tree that a family can make is drawn" with test_tabs {
+  set_time_limit(2m)
+  play(() => {
+    ann = joined("Ann")
+    id = start_dumplings(ann)
+    var teacher_id: Text = grandma_id
+    for number in 1..100 {
+      teacher_id = add_elder(ann, id, "Elder {number}", teacher_id)
+    }
+
+    report(ann, id, [500, 200], teacher_id)
+    tab = ann.open_tab("/recipes/{id}")
+    expect tab.count(css(".to-center")) == 100 and tab.count(css(".continued")) == 19
+    expect tab.texts(css(".continued"))[0] == "Taught by Elder 5"
+    expect tab.texts(css(".continued + .branches > .branch > .cook .name"))[0] == "Elder 6"
+
+    tab.click("Edit my version")
+    expect tab.value("Who taught you?") == teacher_id
+  })
+}

@@ -15,8 +15,13 @@ pub fn students_of(drift: Drift, teacher_id: Text?) -> List<Cook> {
 
 // The cook and then each teacher above them, as far as anyone knows. It leaves out Grandma.
 pub fn line_of(drift: Drift, id: Text?) -> List<Cook> {
-  cook = with_id(drift, id) else return []
-  [cook] + line_of(drift, cook.teacher_id)
+  var line = List<Cook>(), next_id = copy id
+  while with_id(drift, next_id) is some(cook) {
+    next_id = cook.teacher_id
+    line.push(cook)
+  }
+
+  line
 }
 
 // The same line as names, from the oldest to the cook, as in "Oma → Rosa → Mia".

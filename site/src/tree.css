@@ -8,7 +8,7 @@
 .grandma strong { display: block; font: 600 1.3rem/1.2 var(--font-heading); overflow-wrap: anywhere }
 .grandma small { color: inherit }
 .grandma :global(svg) { width: 1.9rem; height: 1.9rem }
-.unknown { margin-top: 1.5rem; padding: .45rem 1rem; border: 1px dashed var(--thread); color: var(--muted-foreground) }
+.unknown, .continued { margin-top: 1.5rem; padding: .45rem 1rem; border: 1px dashed var(--thread); color: var(--muted-foreground) }
 
 .branches { position: relative; margin: 0 0 0 var(--twig); padding: 0; list-style: none }
 .root + .branches { margin-left: 1.5rem }

@@ -7,11 +7,15 @@ import ./cooks
 import ./marks { Bar, CenterBadge, ChangeList }
 import ./version_sheet { VersionSheet }
 
+// A longer line goes on in a section of its own. That keeps the tree within the window, and keeps a
+// very long line from nesting more views than a browser's stack can hold.
+const max_columns = 5
+
 // `following` is the one ingredient to show, or "" for every change.
 pub view Tree(drift: Drift, edit following: Text) {
   live followed = drift.ingredients.first_where(name => name == @following and name != drift.main)
-  live self_taught = cooks.students_of(drift, none)
-  live generations = drift.cooks.map(cook => cooks.line_of(drift, cook.id).size).max() else 1
+  live sections = sections_of(drift)
+  live deepest = drift.cooks.map(cook => cooks.line_of(drift, cook.id).size).max() else 1
   var open_id: Text? = none
 
   <header class="tree-heading">
@@ -31,21 +35,17 @@ pub view Tree(drift: Drift, edit following: Text) {
     role="group"
     aria-label="Who taught whom"
     tabindex="0"
-    style.--generations={@generations}
+    style.--generations={min(@deepest, max_columns)}
   >
-    <div class="root grandma">
-      <Icon name={icons.cooking_pot}/>
-      <div><strong>{drift.details.grandma}</strong><small>"Never wrote it down"</small></div>
-    </div>
-    <Branches
-      drift={drift}
-      teacher_id={grandma_id}
-      followed={@followed}
-      on.open={@open_id = value}
-    />
-    if not @self_taught.is_empty() {
-      <div class="root unknown"><Icon name={icons.sprout}/>"Teacher not known, or self-taught"</div>
-      <Branches drift={drift} teacher_id={none} followed={@followed} on.open={@open_id = value}/>
+    for teacher_id in @sections key teacher_id else "" {
+      <Root drift={drift} teacher_id={teacher_id}/>
+      <Branches
+        drift={drift}
+        teacher_id={teacher_id}
+        column={1}
+        followed={@followed}
+        on.open={@open_id = value}
+      />
     }
   </div>
   if cooks.with_id(drift, @open_id) is some(cook) and cook.version is some(version) {
@@ -53,7 +53,32 @@ pub view Tree(drift: Drift, edit following: Text) {
   }
 }
 
-view Branches(drift: Drift, teacher_id: Text?, followed: Text?, on.open: Text) {
+// The teacher that each part of the drawing hangs from. None stands for those who aren't known.
+fn sections_of(drift: Drift) -> List<Text?> {
+  var teachers: List<Text?> = [some(grandma_id), none]
+  for cook in drift.cooks {
+    if cooks.line_of(drift, cook.id).size % max_columns == 0 { teachers.push(cook.id) }
+  }
+
+  teachers.filter(id => id == grandma_id or not cooks.students_of(drift, id).is_empty())
+}
+
+view Root(drift: Drift, teacher_id: Text?) {
+  if teacher_id == grandma_id {
+    <div class="root grandma">
+      <Icon name={icons.cooking_pot}/>
+      <div><strong>{drift.details.grandma}</strong><small>"Never wrote it down"</small></div>
+    </div>
+  } else if cooks.with_id(drift, teacher_id) is some(teacher) {
+    <div class="root continued">
+      <Icon name={icons.corner_down_right}/>"Taught by {teacher.name}"
+    </div>
+  } else {
+    <div class="root unknown"><Icon name={icons.sprout}/>"Teacher not known, or self-taught"</div>
+  }
+}
+
+view Branches(drift: Drift, teacher_id: Text?, column: Int, followed: Text?, on.open: Text) {
   live students = cooks.students_of(drift, teacher_id)
   live chosen_line = cooks.line_of(drift, drift.chosen_id)
 
@@ -61,14 +86,26 @@ view Branches(drift: Drift, teacher_id: Text?, followed: Text?, on.open: Text) {
   <ul class="branches">
     for cook in @students {
       <li class="branch" class.to-center={@chosen_line.any(it => it.id == cook.id)}>
-        <CookCard drift={drift} cook={cook} followed={followed} on.open={on.open(cook.id)}/>
-        <Branches drift={drift} teacher_id={cook.id} followed={followed} on.open={on.open(value)}/>
+        <CookCard drift={drift} cook={cook} followed={followed} on.open={on.open(cook.id)}>
+          if column == max_columns and not cooks.students_of(drift, cook.id).is_empty() {
+            <small class="note">"Their students are further down"</small>
+          }
+        </CookCard>
+        if column < max_columns {
+          <Branches
+            drift={drift}
+            teacher_id={cook.id}
+            column={column + 1}
+            followed={followed}
+            on.open={on.open(value)}
+          />
+        }
       </li>
     }
   </ul>
 }
 
-view CookCard(drift: Drift, cook: Cook, followed: Text?, on.open) {
+view CookCard(drift: Drift, cook: Cook, followed: Text?, children: view(), on.open) {
   <div class="cook" class.chosen={cook.id == drift.chosen_id} class.silent={cook.version is none}>
     <div class="who">
       <Avatar name={cook.name}/>
@@ -91,6 +128,7 @@ view CookCard(drift: Drift, cook: Cook, followed: Text?, on.open) {
         ingredient={name}
       />
     }
+    children()
   </div>
 }
 
