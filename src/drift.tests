@@ -1,4 +1,4 @@
-import test_tabs { css }
+import test_tabs { BrowserTab, css }
 import server/scenarios { TestClient, becomes_true }
 import ../share/people { grandma_id }
 import ./account { joined }
@@ -81,6 +81,11 @@ test "a tie goes to whoever reported first, even if they joined later or edit af
 
 fn card_of(name: Str) -> Text { ".cook:has([aria-label=\"{name}'s version\"])" }
 
+// Whether the bar inside `selector` is this full.
+fn has_width(tab: BrowserTab, selector: Str, percent: Int) -> Bool {
+  tab.attribute(css("{selector} .bar > span"), "style")?.contains("{percent}%") == true
+}
+
 test "the tree hangs each cook from their teacher, and marks each change" with test_tabs {
   play(() => {
     kitchen = dumpling_family()
@@ -109,6 +114,22 @@ test "the tree hangs each cook from their teacher, and marks each change" with t
   })
 }
 
+test "a change that's too small to weigh is marked in words" with test_tabs {
+  play(() => {
+    ann = joined("Ann")
+    id = start_dumplings(ann)
+    report(ann, id, [10_000, 100, 100, 0])
+    report(
+      invited(ann, id, "Bo"),
+      id,
+      [10_000, 100.1, 99.9, 0.1],
+      relative_named(ann, id, "Ann").id,
+    )
+    expect ann.open_tab("/recipes/{id}").texts(css(".change"))
+      == ["Water, a touch more", "Butter, a touch less", "Adds Salt, under 0.1 g"]
+  })
+}
+
 test "one ingredient can be followed down the tree" with test_tabs {
   play(() => {
     kitchen = dumpling_family()
@@ -116,7 +137,7 @@ test "one ingredient can be followed down the tree" with test_tabs {
     tab.type("What to show", "Follow Butter")
     expect tab.texts(css(".followed")) == ["50 g", "50 g", "30 g", "None"]
     expect tab.texts(css(".change")) == ["Butter −20 g"]
-    expect tab.attribute(css("{card_of("Cy")} .bar > span"), "style")?.contains("60%") == true
+    expect has_width(tab, card_of("Cy"), 60)
   })
 }
 
@@ -125,6 +146,7 @@ test "a version's sheet has its amounts, and what its total is made of" with tes
     kitchen = dumpling_family()
     tab = kitchen.ann.open_tab("/recipes/{kitchen.id}")
     tab.click("Bo's version")
+    expect has_width(tab, ".gaps li:first-child", 40) and tab.count(css(".story")) == 0
     expect tab.is_visible("Oma → Ann → Rosa → Bo")
     expect tab.texts(css("dialog tbody tr > :nth-child(2)"))
       == ["2,000 g", "1,000 g", "200 g", "None"]
@@ -161,6 +183,7 @@ test "the comparison ranks the scaled versions, and shows each ingredient's rang
     expect tab.texts(css("thead th")) == ["Cook", "Total difference", "Water", "Butter", "Salt"]
     expect tab.texts(css("tbody .link")) == ["Cy", "Bo", "Di", "Ann"]
     expect tab.texts(css(".rank")) == ["1", "2", "3", "4"]
+    expect has_width(tab, ".total.chosen", 59)
     expect tab.texts(css(".total")) == ["143 g", "153 g", "227 g", "243 g"]
     expect tab.texts(css("tbody .amount")).join(" | ")
       == "250 g | 30 g | 8 g | 250 g | 50 g | None | 260 g | None | 10 g | 200 g | 50 g | 5 g"

@@ -1,8 +1,10 @@
 import test_tabs { css }
 import server/scenarios { TestClient }
 import ./account { joined }
+import ./drift { Kitchen, dumpling_family }
 import ./main { play }
 import ./recipes { start_dumplings }
+import ./versions { withdraw_version }
 
 with scenarios
 
@@ -85,5 +87,17 @@ test "a name is used once, and a tree has room for 100" {
     expect add_elder(ann, id, " ANN", none) fails e and e.message.contains("already in the tree")
     for number in 2..=100 { _ = add_elder(ann, id, "Cousin {number}", none) }
     expect add_elder(ann, id, "Bo", none) fails e and e.message.starts_with("This tree is full.")
+  })
+}
+
+test "the list says who has still to report" with test_tabs {
+  play(() => {
+    Kitchen { id, bo, di, .. } = dumpling_family()
+    withdraw_version(di, id)
+    tab = bo.open_tab("/recipes/{id}/family")
+    expect tab.texts(css(".person-name")) == ["Ann", "Bo", "Cy", "Di", "Rosa"]
+    expect tab.texts(css("td.teacher")) == ["Oma", "Rosa", "Bo", "Not known", "Ann"]
+    expect tab.texts(css("td.version")) == ["Reported", "Reported", "Reported", "Not yet", "None"]
+    expect tab.count(css("tbody button")) == 1 and tab.is_visible("Change Bo")
   })
 }

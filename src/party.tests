@@ -78,3 +78,17 @@ test "only an organizer closes or reopens, and not on a choice that they haven't
     expect bo.send(Server.party.reopen(id)) fails e and e.kind is :forbidden
   })
 }
+
+test "a cook's story is on their version's sheet, and on the card if they're chosen"
+    with test_tabs {
+  play(() => {
+    Kitchen { id, ann, cy, .. } = dumpling_family()
+    story = "The dough should feel like an <earlobe>."
+    form = cy.open_tab("/recipes/{id}/mine")
+    form.type("The story behind it (optional)", story)
+    form.click("Save my version")
+    form.click("Cy's version")
+    expect form.texts(css(".story")) == [story]
+    expect ann.open_tab("/recipes/{id}/party").texts(css(".story")) == [story]
+  })
+}
