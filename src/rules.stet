@@ -7,58 +7,31 @@ pub State is saved_state.Stored {
   keeps_jobs = true
 
   fn rules(before: State, after: State, edit tx: saved_state.Tx) {
-    // A new table won't compile until it's listed here.
-    State { names, recipes, members: memberships, versions, people, requests, lineages } = after
-    user_id = copy tx.user_id
+    // A new table won't compile until it's listed here. Give it a rule too.
+    State { names: _, recipes, members: _, versions, people: _, requests: _, lineages: _ } = after
+    change = Change { before, after, user_id: copy tx.user_id }
 
-    own_name = names.all_changes(before.names, (account_id, _, _) => account_id == user_id)
-    kept_names = tx.keeps_rule("nobody names someone else's account", own_name)
+    kept_names = tx.keeps_rule("nobody names someone else's account", change.names_are_own())
     proved require kept_names
 
-    by_organizer = recipes.all_changes(before.recipes, (recipe_id, old_recipe, _) => {
-      old_recipe is none or before.is_organizer(recipe_id, user_id)
-    })
-
-    kept_recipes = tx.keeps_rule("only an organizer changes a recipe", by_organizer)
+    kept_recipes =
+      tx.keeps_rule("only an organizer changes a recipe", change.recipes_are_by_organizers())
     proved require kept_recipes
 
-    fair_roles = memberships.all_changes(before.members, (key, was, now) => {
-      if key.1 == user_id {
-        is_own_move(was?.role, now?.role, before.recipes.has(key.0) and recipes.has(key.0))
-      } else {
-        was is not none and before.is_organizer(key.0, user_id)
-      }
-    })
-
-    kept_roles = tx.keeps_rule("only another organizer changes someone's role", fair_roles)
+    kept_roles =
+      tx.keeps_rule("only another organizer changes someone's role", change.roles_are_fair())
     proved require kept_roles
 
-    // Whoever starts a recipe, or takes the job from an organizer, is an organizer afterward.
-    organized = recipes.all_changes(before.recipes, (recipe_id, old_recipe, _) => {
-      old_recipe is not none or after.is_organizer(recipe_id, user_id)
-    })
-      and memberships.all_changes(before.members, (key, was, _) => {
-        was?.role != :organizer or not recipes.has(key.0) or after.is_organizer(key.0, user_id)
-      })
-
-    kept_organizers = tx.keeps_rule("every recipe has an organizer", organized)
+    kept_organizers = tx.keeps_rule("every recipe has an organizer", change.organizers_remain())
     proved require kept_organizers
 
-    by_family = versions.all_changes(
-      before.versions,
-      (key, _, _) => before.is_family(key.0, user_id),
+    kept_family = tx.keeps_rule(
+      "only the family changes a tree or its versions",
+      change.changes_are_by_family(),
     )
-      and requests.all_changes(before.requests, (key, _, _) => before.is_family(key.0, user_id))
-      and lineages.all_changes(before.lineages, (id, _, _) => before.is_family(id, user_id))
-      and people.all_changes(before.people, (key, _, _) => {
-        before.is_family(key.0, user_id) or after.is_family(key.0, user_id)
-      })
-
-    kept_family = tx.keeps_rule("only the family changes a tree or its versions", by_family)
     proved require kept_family
 
-    own_version = versions.all_changes(before.versions, (key, _, _) => key.1 == user_id)
-    kept_versions = tx.keeps_rule("only its cook changes a version", own_version)
+    kept_versions = tx.keeps_rule("only its cook changes a version", change.versions_are_own())
     proved require kept_versions
 
     // The choice depends only on the versions and on which ingredient is the main one.
@@ -74,22 +47,12 @@ pub State is saved_state.Stored {
     kept_choice = tx.keeps_rule("a closed recipe's choice doesn't change", while_open)
     proved require kept_choice
 
-    own_place = people.all_changes(before.people, (_, old_person, new_person) => {
-      is_free_or_theirs(old_person, user_id) and is_free_or_theirs(new_person, user_id)
-    })
-
-    kept_places = tx.keeps_rule("nobody takes or renames someone else's place", own_place)
+    kept_places =
+      tx.keeps_rule("nobody takes or renames someone else's place", change.places_are_own())
     proved require kept_places
 
-    own_teacher = lineages.all_changes(before.lineages, (recipe_id, old_lineage, new_lineage) => {
-      (was, now) = (old_lineage else Lineage(), new_lineage else Lineage())
-      was.all_students(student => before.may_have_teacher(recipe_id, student, was, now, user_id))
-        and now.all_students(
-          student => before.may_have_teacher(recipe_id, student, was, now, user_id)
-        )
-    })
-
-    kept_teachers = tx.keeps_rule("only a cook says whom they learned from", own_teacher)
+    kept_teachers =
+      tx.keeps_rule("only a cook says whom they learned from", change.teachers_are_own())
     proved require kept_teachers
   }
 
@@ -114,6 +77,82 @@ pub State is saved_state.Stored {
   }
 }
 
+// One change to the saved data, and the account that it's made for.
+type Change { before: read State, after: read State, user_id: Text }
+
+fn Change.names_are_own(self) -> Bool {
+  @after.names.all_changes(@before.names, (account_id, _, _) => account_id == @user_id)
+}
+
+fn Change.recipes_are_by_organizers(self) -> Bool {
+  @after.recipes.all_changes(@before.recipes, (recipe_id, was, _) => {
+    was is none or @before.is_organizer(recipe_id, @user_id)
+  })
+}
+
+fn Change.roles_are_fair(self) -> Bool {
+  @after.members.all_changes(@before.members, (key, was, now) => {
+    if key.1 == @user_id {
+      is_own_move(was?.role, now?.role, @before.recipes.has(key.0) and @after.recipes.has(key.0))
+    } else {
+      was is not none and @before.is_organizer(key.0, @user_id)
+    }
+  })
+}
+
+// Whoever starts a recipe, or takes the job from an organizer, is an organizer afterward.
+fn Change.organizers_remain(self) -> Bool {
+  new_ones_have_one = @after.recipes.all_changes(@before.recipes, (recipe_id, was, _) => {
+    was is not none or @after.is_organizer(recipe_id, @user_id)
+  })
+
+  old_ones_keep_one = @after.members.all_changes(@before.members, (key, was, _) => {
+    was?.role != :organizer or not @after.recipes.has(key.0) or @after.is_organizer(key.0, @user_id)
+  })
+
+  new_ones_have_one and old_ones_keep_one
+}
+
+// Someone who is joining adds their place in the same change that makes them family.
+fn Change.changes_are_by_family(self) -> Bool {
+  @after.versions.all_changes(@before.versions, (key, _, _) => @was_family(key.0))
+    and @after.requests.all_changes(@before.requests, (key, _, _) => @was_family(key.0))
+    and @after.lineages.all_changes(@before.lineages, (recipe_id, _, _) => @was_family(recipe_id))
+    and @after.people.all_changes(@before.people, (key, _, _) => {
+      @was_family(key.0) or @after.is_family(key.0, @user_id)
+    })
+}
+
+fn Change.was_family(self, recipe_id: Str) -> Bool { @before.is_family(recipe_id, @user_id) }
+
+fn Change.versions_are_own(self) -> Bool {
+  @after.versions.all_changes(@before.versions, (key, _, _) => key.1 == @user_id)
+}
+
+fn Change.places_are_own(self) -> Bool {
+  @after.people.all_changes(@before.people, (_, was, now) => @may_change(was) and @may_change(now))
+}
+
+fn Change.teachers_are_own(self) -> Bool {
+  @after.lineages.all_changes(@before.lineages, (recipe_id, old_lineage, new_lineage) => {
+    (was, now) = (old_lineage else Lineage(), new_lineage else Lineage())
+    @may_reassign(recipe_id, was, now) and @may_reassign(recipe_id, now, was)
+  })
+}
+
+// Whether the user may change each student in `one` whose teacher is different in `other`.
+fn Change.may_reassign(self, recipe_id: Str, one: Lineage, other: Lineage) -> Bool {
+  one.all_students(student => {
+    one.teacher_of(student) == other.teacher_of(student)
+      or @may_change(@before.people.get((recipe_id, student)))
+  })
+}
+
+// Whether a place in the tree has no account, or has the user's.
+fn Change.may_change(self, person: Person?) -> Bool {
+  (person?.account_id else @user_id) == @user_id
+}
+
 fn State.is_organizer(self, recipe_id: Str, account_id: Str) -> Bool {
   @members.get((recipe_id, account_id))?.role == :organizer
 }
@@ -129,23 +168,6 @@ table is_own_move(was: Role?, now: Role?, is_lasting: Bool) -> Bool {
   some(:relative) | none            | _     => true
   _               | _               | false => true
   _               | _               | true  => false
-}
-
-// Whether a place in the tree has no account, or has this one.
-fn is_free_or_theirs(person: Person?, account_id: Str) -> Bool {
-  (person?.account_id else account_id) == account_id
-}
-
-fn State.may_have_teacher(
-  self,
-  recipe_id: Str,
-  student: Str,
-  was: Lineage,
-  now: Lineage,
-  user_id: Str,
-) -> Bool {
-  was.teacher_of(student) == now.teacher_of(student)
-    or is_free_or_theirs(@people.get((recipe_id, student)), user_id)
 }
 
 fn contents(stored: Private<Recipe>?, reader: private_rows.Reader) -> Recipe? {
