@@ -192,8 +192,10 @@ test "the comparison ranks the scaled versions, and shows each ingredient's rang
     expect tab.texts(css(".range"))
       == ["From 200 g to 260 g", "Up to 50 g, used by 3 of 4", "Up to 10 g, used by 3 of 4"]
     chosen_salt = css(".spreads li:last-child .dot.chosen")
-    expect tab.attribute(chosen_salt, "title")?.starts_with("Cy: 8") == true
     expect tab.attribute(chosen_salt, "style")?.contains("80%") == true
+    expect tab.attribute(chosen_salt, "data-tip") == "Cy: 8\u{a0}g"
+    expect tab.attribute(css(".spreads li:first-child .dot.chosen"), "data-tip")
+      == "Bo and Cy: 250\u{a0}g"
   })
 }
 

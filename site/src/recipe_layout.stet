@@ -43,7 +43,7 @@ pub view RecipeLayout(id: Text, children: view()) at "/recipes/{id}" in Layout {
       <a href="/recipes/{id}/settings" aria-current={current_if("settings")}>
         <Icon name={icons.settings}/>"Settings"
         if not @waiting.is_empty() {
-          <span class="badge warning" title="Ingredients that cooks have asked for">
+          <span class="badge warning" data-tip="Ingredients that cooks have asked for">
             "{@waiting.size}"
           </span>
         }

@@ -12,7 +12,7 @@ li { display: grid; grid-template-columns: 9rem 1fr 15rem; gap: .2rem 1.5rem; al
 
 /* Dots are faint, so that a pile of them looks darker. */
 .dot { position: absolute; top: 50%; width: .9rem; height: .9rem; border-radius: 50%; background: var(--chart-1); opacity: .45; translate: -50% -50% }
-.chosen { z-index: 1; width: 1.45rem; height: 1.45rem; border: 4px solid var(--gold-line); background: none; opacity: 1; pointer-events: none }
+.chosen { z-index: 1; width: 1.45rem; height: 1.45rem; border: 4px solid var(--gold-line); background: none; opacity: 1 }
 
 @media (max-width: 48rem) {
   li { grid-template-columns: auto auto; justify-content: space-between }

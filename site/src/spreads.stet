@@ -1,4 +1,5 @@
 // For each ingredient, a line with a dot for each cook's scaled amount.
+import locale
 import ../../share/grams { Grams }
 import ../../src/drift { Drift, Portion }
 import ./cooks
@@ -56,12 +57,19 @@ view SpreadRow(spread: Spread, chosen_id: Text?) {
           class="dot"
           class.chosen={dot.cook_id == chosen_id}
           style.left="{percent(dot.portion.scaled, spread.most())}%"
-          title="{dot.cook_name}: {cooks.portion_text(dot.portion)}"
+          data-tip={tip_for(spread, dot)}
         ></span>
       }
     </span>
     <span class="range">{range_text(spread)}</span>
   </li>
+}
+
+// Dots for the same amount cover each other, so the top one names them all.
+fn tip_for(spread: Spread, dot: Dot) -> Text {
+  amount = cooks.portion_text(dot.portion)
+  alike = spread.dots.filter(other => cooks.portion_text(other.portion) == amount)
+  "{locale.list(alike.map(other => copy other.cook_name))}: {amount}"
 }
 
 fn range_text(spread: Spread) -> Text {
