@@ -9,7 +9,7 @@ A family pieces together a recipe that their great-grandmother never wrote down.
 It needs no settings or data. Create an account with the code that `stet run` prints in place of a mail, and start a recipe. /example shows a made-up family. NOTES.md has the rules, who may do what, and the open questions.
 
 ## What's proved
-- **The choice.** It's always a version that somebody submitted, and there is one whenever anybody has reported. Of the versions that are compared, none has a smaller total difference, with omitted ingredients as zero and no rounding. Fetching the family's versions, ordering them for a tie, and turning the totals into ranks and grams are only tested.
+- **The choice.** It's always a version that somebody submitted, and there is one whenever anybody has reported. Of the versions that are compared, none has a smaller total difference, with omitted ingredients as zero and no rounding. Fetching the family's versions and ingredients, ordering the versions for a tie, and turning the totals into ranks and grams are only tested.
 - **Teachers.** A saved tree never makes anyone their own teacher, through any chain. The function that changes a teacher refuses exactly when that would happen, and changes nobody else's.
 - **Versions.** No mutation lets anyone but its cook add, change or remove a version, or change a cook's name or teacher.
 - **Roles.** No mutation lets anyone but an organizer change a recipe or someone else's role, leaves a recipe with no organizer, or lets someone outside the family change its tree. That joining takes the right link is only tested.
@@ -21,7 +21,7 @@ These proofs take Stet's store on trust. That each mutation saves what was asked
 Every version has the main ingredient and only listed ones, and no change to the list breaks that. This isn't proved, but a change that broke it wouldn't be saved.
 
 ## What's only tested
-- That families are kept apart. Recipes and versions are private rows, and the tests try every route as an outsider.
+- That families are kept apart. Recipes and versions are private rows, and the tests try each of a recipe's routes as an outsider.
 - The changes that the tree marks, and everything else on the page, which the tests read back against figures that were worked out by hand.
 - People acting at once, screens that are out of date, lost replies, crashes and restarts.
 - The largest family, of 100 cooks with 30 ingredients, which test/largest_family.py checks against exact fractions.

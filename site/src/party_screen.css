@@ -2,7 +2,7 @@
 h3 { display: flex; gap: .5rem; align-items: center }
 
 .index-card {
-  padding: clamp(1.5rem, 5vw, 3.5rem);
+  padding: clamp(2rem, 5vw, 3.5rem);
   border: 1px solid var(--thread);
   border-radius: 4px;
   outline: 1px solid var(--gold-line);
