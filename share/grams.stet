@@ -17,10 +17,16 @@ pub fn tenths(amounts: Amounts, ingredient: Str) -> Int {
   amounts.get(ingredient)?.units else 0
 }
 
+// Whether `shown` is `numerator / denominator` tenths of a gram, to the nearest one. A half goes up.
+pub spec fn is_nearest(shown: Grams, numerator: Int, denominator: Int) -> Bool {
+  -denominator < 2 * (shown.units * denominator - numerator) <= denominator
+}
+
 // What `amount` comes to if `main` is scaled to `batch`, to the nearest tenth of a gram. This is
 // only for showing, since versions are compared with no rounding.
 pub fn scale(amount: Grams, main: Grams, batch: Grams) -> Grams {
   require main > 0
+  claim if amount >= 0 and batch >= 0 { is_nearest(result, amount.units * batch.units, main.units) }
 
   amount.mul_div(batch.units, main.units, :half_up) else panic("amounts are limited to 100 kg")
 }
@@ -32,6 +38,8 @@ expect scale(100_000, 0.1, 100_000) == 100_000_000_000
 // the two versions' amounts of one ingredient, in tenths, and `mains` is the main ingredient's.
 pub fn scaled_difference(pairs: [(Int, Int)], mains: (Int, Int), batch: Grams) -> Grams {
   require mains.0 > 0 and mains.1 > 0
+  spec exact = pairs.sum(((a, b)) => (a * mains.1 - b * mains.0).abs())
+  claim if batch >= 0 { is_nearest(result, exact * batch.units, mains.0 * mains.1) }
 
   apart = Grams.units(pairs.sum(((a, b)) => (a * mains.1 - b * mains.0).abs()))
   apart.mul_div(batch.units, mains.0 * mains.1, :half_up)

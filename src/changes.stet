@@ -7,6 +7,45 @@ pub type ChangeKind = added | dropped | more | less
 // `grams` is the size of the change. It's rounded, so a very small change has 0.
 pub data Change { key ingredient: Text, kind: ChangeKind, grams: Grams }
 
+// ## The brief's rule
+
+// How much more of an ingredient the student uses, once each version is multiplied by the other's
+// amount of the main one. Both then have the same amount of that, and nothing is rounded.
+spec fn increase(teacher: Amounts, student: Amounts, ingredient: Str, main: Str) -> Int {
+  tenths(student, ingredient) * tenths(teacher, main)
+    - tenths(teacher, ingredient) * tenths(student, main)
+}
+
+spec fn Change.is_right(self, teacher: Amounts, student: Amounts, main: Str, batch: Batch) -> Bool {
+  (was, now) = (tenths(teacher, @ingredient), tenths(student, @ingredient))
+  more = increase(teacher, student, @ingredient, main)
+  has_right_kind = match @kind {
+    :added => was == 0 and now > 0
+    :dropped => was > 0 and now == 0
+    :more => was > 0 and more > 0
+    :less => now > 0 and more < 0
+  }
+
+  common = tenths(teacher, main) * tenths(student, main)
+  has_right_kind and grams.is_nearest(@grams, more.abs() * batch.units, common)
+}
+
+// Whether `changes` has just the ingredients that differ, in order, each with its kind and size.
+pub spec fn marks_each_change(
+  changes: [Change],
+  teacher: Amounts,
+  student: Amounts,
+  ingredients: [Text],
+  main: Str,
+  batch: Batch,
+) -> Bool {
+  changes.map(change => change.ingredient)
+      == ingredients.filter(name => increase(teacher, student, name, main) != 0)
+    and every change in changes { change.is_right(teacher, student, main, batch) }
+}
+
+// ## Working it out
+
 pub fn between(
   teacher: Amounts,
   student: Amounts,
@@ -14,6 +53,9 @@ pub fn between(
   main: Str,
   batch: Batch,
 ) -> List<Change> {
+  require tenths(teacher, main) > 0 and tenths(student, main) > 0
+  claim marks_each_change(result, teacher, student, ingredients, main, batch)
+
   (teacher_main, student_main) = (tenths(teacher, main), tenths(student, main))
   ingredients.filter_map(name => {
     (was, now) = (tenths(teacher, name), tenths(student, name))
@@ -33,4 +75,23 @@ fn kind_of(was: Int, was_main: Int, now: Int, now_main: Int) -> ChangeKind? {
   if was == 0 { return :added }
   if now == 0 { return :dropped }
   if now * was_main > was * now_main { :more } else { :less }
+}
+
+// ## What would be unfair
+
+// A student who cooks the same recipe in another quantity is never said to have changed it.
+pub proof fn another_quantity_is_no_change(
+  teacher: Amounts,
+  student: Amounts,
+  ingredients: [Text],
+  main: Str,
+  batch: Batch,
+  ratio: (Int, Int),
+) {
+  require tenths(teacher, main) > 0 and tenths(student, main) > 0 and ratio.0 > 0
+  require every name: Text {
+    tenths(student, name) * ratio.0 == tenths(teacher, name) * ratio.1
+  }
+
+  claim between(teacher, student, ingredients, main, batch).is_empty()
 }

@@ -17,3 +17,12 @@ test "each kind of change is found, in scaled grams" {
 test "a change that's too small to weigh is still marked" {
   expect changes(mix(1000, 0, 1), mix(1001, 0, 1)) == ["salt less 0.0"]
 }
+
+test "the same amount is a change if it's in a different batch" {
+  expect changes(mix(500, 200), mix(1000, 200)) == ["water less 100.0"]
+}
+
+test "half a tenth of a gram is rounded up, whichever way the change goes" {
+  expect changes(mix(1000, 0.1), mix(1000, 0.2)) == ["water more 0.1"]
+  expect changes(mix(1000, 0.2), mix(1000, 0.1)) == ["water less 0.1"]
+}
