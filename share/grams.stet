@@ -17,7 +17,8 @@ pub fn tenths(amounts: Amounts, ingredient: Str) -> Int {
   amounts.get(ingredient)?.units else 0
 }
 
-// Whether `shown` is `numerator / denominator` tenths of a gram, to the nearest one. A half goes up.
+// Whether `shown` is `numerator / denominator` tenths of a gram, to the nearest one. A half goes
+// up.
 pub spec fn is_nearest(shown: Grams, numerator: Int, denominator: Int) -> Bool {
   -denominator < 2 * (shown.units * denominator - numerator) <= denominator
 }

@@ -4,11 +4,12 @@
 // versions are compared at an amount of the main ingredient that each of theirs divides, where
 // every scaled amount is whole. That amount can outgrow an Int.
 import big { Integer }
-import ../share/grams { Amounts, Batch, Grams, tenths }
+import ../share/grams { Amounts, Batch, Grams, is_nearest, tenths }
 
 // `totals` has each version's difference from all the others, once they're scaled to `common`
 // tenths of a gram of the main ingredient. `center` is the position of the chosen one.
 pub type Comparison { common: Integer, totals: List<Integer>, pub readonly center: Size? }
+  claim @common.value() > 0 and every total in @totals { total.value() >= 0 }
 
 // ## The brief's rule
 
@@ -17,11 +18,11 @@ spec fn scaled(version: Amounts, ingredient: Str, main: Str, common: Int) -> Int
   if size > 0 { tenths(version, ingredient) * (common / size) } else { 0 }
 }
 
-spec fn difference(a: Amounts, b: Amounts, ingredients: [Text], main: Str, common: Int) -> Int {
+pub spec fn difference(a: Amounts, b: Amounts, ingredients: [Text], main: Str, common: Int) -> Int {
   ingredients.sum(name => (scaled(a, name, main, common) - scaled(b, name, main, common)).abs())
 }
 
-spec fn total_difference(
+pub spec fn total_difference(
   version: Amounts,
   versions: [Amounts],
   ingredients: [Text],
@@ -31,14 +32,23 @@ spec fn total_difference(
   versions.sum(other => difference(version, other, ingredients, main, common))
 }
 
+// An amount of the main ingredient, in tenths of a gram, that may be larger than any Int.
+pub spec data Scale { common: Int }
+
+// Whether every version can be scaled to it with no rounding.
+pub spec fn Scale.suits(self, versions: [Amounts], main: Str) -> Bool {
+  @common > 0 and every version in versions {
+    tenths(version, main) > 0 and @common % tenths(version, main) == 0
+  }
+}
+
 // ## Working it out
 
 // Of several versions that tie, the earliest in the list is chosen.
 pub fn compare(versions: [Amounts], ingredients: [Text], main: Str) -> Comparison {
-  require every version in versions { tenths(version, main) > 0 }
+  proved require every version in versions { tenths(version, main) > 0 }
 
   // No scaled amount is rounded.
-  claim result.common.value() > 0
   claim every version in versions { result.common.value() % tenths(version, main) == 0 }
   claim result.totals.size == versions.size
   claim every i, version in versions {
@@ -48,7 +58,7 @@ pub fn compare(versions: [Amounts], ingredients: [Text], main: Str) -> Compariso
 
   // The chosen version is one of those that were given, and none has a smaller total.
   claim (result.center is none) == versions.is_empty()
-  claim if result.center is some(chosen) { is_first_smallest(result.totals, chosen) }
+  claim if result.center is some(chosen) { is_first_smallest(result.exact_totals(), chosen) }
 
   common = common_multiple(versions, main)
   var totals = List<Integer>()
@@ -70,7 +80,7 @@ pub fn compare(versions: [Amounts], ingredients: [Text], main: Str) -> Compariso
 
 // Families weigh in round numbers, so most amounts already divide it, and it stays small.
 fn common_multiple(versions: [Amounts], main: Str) -> Integer {
-  require every version in versions { tenths(version, main) > 0 }
+  proved require every version in versions { tenths(version, main) > 0 }
   claim result.value() > 0
   claim every version in versions { result.value() % tenths(version, main) == 0 }
 
@@ -104,7 +114,7 @@ proof fn multiples_divide(number: Int, factor: Int, divisor: Int) {
 }
 
 fn distance(a: Amounts, b: Amounts, ingredients: [Text], main: Str, common: Integer) -> Integer {
-  require tenths(a, main) > 0 and tenths(b, main) > 0
+  proved require tenths(a, main) > 0 and tenths(b, main) > 0
   claim result.value() == difference(a, b, ingredients, main, common.value())
 
   a_factor = divide(common, tenths(a, main)).quotient
@@ -122,14 +132,17 @@ fn distance(a: Amounts, b: Amounts, ingredients: [Text], main: Str, common: Inte
   sum
 }
 
-spec fn is_first_smallest(totals: [Integer], at: Int) -> Bool {
-  0 <= at < totals.size and every i, total in totals {
-    totals[at].value() <= total.value() and (i >= at or totals[at].value() < total.value())
-  }
+spec fn is_first_smallest(totals: [Int], at: Int) -> Bool {
+  0 <= at < totals.size
+    and every i, total in totals { totals[at] <= total and (i >= at or totals[at] < total) }
 }
 
 fn first_smallest(totals: [Integer]) -> Size? {
-  claim if result is some(at) { is_first_smallest(totals, at) } else { totals.is_empty() }
+  claim if result is some(at) {
+    is_first_smallest(totals.map(it => it.value()), at)
+  } else {
+    totals.is_empty()
+  }
 
   if totals.is_empty() { return none }
   var best: Size = 0
@@ -150,13 +163,46 @@ fn divide(number: Integer, divisor: Int) -> big.Division {
 
 // ## Reading the result
 
+pub proof fn order_does_not_matter(
+  a: [Amounts],
+  b: [Amounts],
+  version: Amounts,
+  ingredients: [Text],
+  main: Str,
+  common: Int,
+) {
+  require is_permutation(a, b)
+  claim total_difference(version, a, ingredients, main, common)
+    == total_difference(version, b, ingredients, main, common)
+}
+
+// What `compare` claims, for a caller that keeps its answer.
+pub spec fn Comparison.is_of(self, versions: [Amounts], ingredients: [Text], main: Str) -> Bool {
+  @scale().suits(versions, main)
+    and @exact_totals()
+      == versions.map(it => total_difference(it, versions, ingredients, main, @common.value()))
+    and if @center is some(chosen) {
+      is_first_smallest(@exact_totals(), chosen)
+    } else {
+      versions.is_empty()
+    }
+}
+
+pub spec fn Comparison.scale(self) -> Scale { Scale { common: @common.value() } }
+
+pub spec fn Comparison.exact_totals(self) -> [Int] { @totals.map(total => total.value()) }
+
 // A version's total difference in a batch of this size, to the nearest tenth of a gram.
 pub fn Comparison.total_in(self, position: Size, batch: Batch) -> Grams {
+  claim is_nearest(result, @exact_totals()[position] * batch.units, @common.value())
+
   rounded = @totals[position].mul_int(batch.units).div_rounded(@common, :half_up)
   Grams.units(rounded?.to_int() else panic("the limits on amounts keep a total within an Int"))
 }
 
 // Counts from 1, and versions that tie exactly share a rank.
 pub fn Comparison.rank_of(self, position: Size) -> Int {
+  claim result == 1 + @exact_totals().count(total => total < @exact_totals()[position])
+
   1 + @totals.count(total => total.compare(@totals[position]) < 0)
 }

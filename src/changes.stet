@@ -53,7 +53,7 @@ pub fn between(
   main: Str,
   batch: Batch,
 ) -> List<Change> {
-  require tenths(teacher, main) > 0 and tenths(student, main) > 0
+  proved require tenths(teacher, main) > 0 and tenths(student, main) > 0
   claim marks_each_change(result, teacher, student, ingredients, main, batch)
 
   (teacher_main, student_main) = (tenths(teacher, main), tenths(student, main))
