@@ -3,26 +3,26 @@
 import calls
 import sha256
 import server/backend { User }
-import server/private_rows { Private, Reader }
+import server/private_rows { Reader }
 import ./lineage { Lineage }
 import ./state { Details, Member, Person, Recipe, Request, Role, State, Version }
 
 // A member of one recipe's family. Only this module can make one, so an export can't skip the
 // check.
 pub check Viewer {
-  reader: Reader,
+  pub readonly reader: Reader,
   pub readonly account_id: Text,
   pub readonly person_id: Text,
   pub readonly role: Role,
 }
 
 pub fn viewer(db: State, user: User, recipe_id: Str) -> Viewer {
-  claim succeeds == (db.members.row((recipe_id, user.id)) is some(row) and row.role != :removed)
+  claim succeeds == (db.member_row(recipe_id, user.id) is some(row) and row.role != :removed)
   claim if succeeds {
     result.reader.owner == recipe_id and result.account_id == user.id
   }
 
-  member = db.members.get((recipe_id, user.id)) else fail no_such_recipe()
+  member = db.own_membership(user, recipe_id) else fail no_such_recipe()
   if member.role == :removed { fail no_such_recipe() }
   Viewer {
     reader: private_rows.read_as(recipe_id),
@@ -46,8 +46,8 @@ fn no_such_recipe() -> calls.CallError {
 // A Viewer for each recipe that the user belongs to, with the oldest recipe first.
 pub fn viewers(db: State, user: User) -> List<Viewer> {
   var found = List<Viewer>()
-  for row in db.members.all_with_key(it => it.account, user.id) {
-    if row.value().role != :removed { found.push(viewer(db, user, row.key().0)) }
+  for (recipe_id, member) in db.own_memberships(user) {
+    if member.role != :removed { found.push(viewer(db, user, recipe_id)) }
   }
 
   found
@@ -55,13 +55,10 @@ pub fn viewers(db: State, user: User) -> List<Viewer> {
 
 pub fn Viewer.recipe_id(self) -> Str { @reader.owner }
 
-pub fn Viewer.recipe(self, db: State) -> Recipe {
-  stored = db.recipes.get(@recipe_id()) else fail no_such_recipe()
-  stored.read(@reader) else fail no_such_recipe()
-}
+pub fn Viewer.recipe(self, db: State) -> Recipe { db.recipe(@reader) else fail no_such_recipe() }
 
 pub fn Viewer.save_recipe(self, edit db: State, take recipe: Recipe) {
-  db.recipes.put(@recipe_id(), Private(@recipe_id(), recipe))
+  db.put_recipe(@reader, recipe)
 }
 
 // The recipe, for a change that could move its center.
@@ -74,52 +71,57 @@ pub fn Viewer.open_recipe(self, db: State) -> Recipe {
   recipe
 }
 
-pub fn Viewer.requests(self, db: State) -> List<Request> {
-  db.requests.all().under(@recipe_id()).values()
-}
+pub fn Viewer.requests(self, db: State) -> List<Request> { db.requests_in(@reader) }
 
 // ## Invitations
 
-// Someone who holds a recipe's link. They get no Viewer, which could read much more.
-pub check Invitee { recipe_id: Text, pub readonly details: Details }
+// Someone who holds a recipe's link. Their Reader stays in this module, since it could read much
+// more.
+pub check Invitee { reader: Reader, pub readonly details: Details }
+
+pub spec fn is_link(db: State, recipe_id: Str, code: Str) -> Bool {
+  db.recipe_row(recipe_id) is some(recipe) and recipe.invitation_code == code
+}
 
 pub fn invitee(db: State, recipe_id: Str, code: Str) -> Invitee {
-  if db.recipes.get(recipe_id) is some(stored)
-      and stored.read(private_rows.read_as(recipe_id)) is some(recipe)
-      and sha256.constant_time_eq(recipe.invitation_code, code) {
-    return Invitee { recipe_id, details: recipe.details }
+  claim succeeds == is_link(db, recipe_id, code)
+  claim if succeeds { result.reader.owner == recipe_id }
+
+  reader = private_rows.read_as(recipe_id)
+  if db.recipe(reader) is some(recipe) and sha256.constant_time_eq(recipe.invitation_code, code) {
+    return Invitee { reader, details: recipe.details }
   }
 
   fail calls.not_found("That invitation link doesn't work. Ask the organizer for a new one.")
 }
 
 // Returns none if they haven't joined.
-pub fn Invitee.role(self, db: State, user: User) -> Role? {
-  db.members.get((@recipe_id, user.id))?.role
-}
+pub fn Invitee.role(self, db: State, user: User) -> Role? { db.member(@reader, user.id)?.role }
 
 // The names in the tree that have no account, by their ids.
 pub fn Invitee.unclaimed(self, db: State) -> Map<Text, Text> {
   var names = Map<Text, Text>()
-  for row in db.people.all().under(@recipe_id) {
-    if row.value().account_id is none { names[row.key().1] = row.value().name }
+  for person_id, person in db.people_in(@reader) {
+    if person.account_id is none { names[person_id] = person.name }
   }
 
   names
 }
 
-pub fn Invitee.check_may_join(self, db: State, user: User) {
-  role = @role(db, user) else return
-  if role == :removed {
-    fail calls.forbidden("Only an organizer can let you back in.")
+// Makes the user a relative. The caller then has to give them their place in the tree.
+pub fn Invitee.join(self, edit db: State, user: User, person_id: Str) -> Viewer {
+  match @role(db, user) {
+    some(:removed) => fail calls.forbidden("Only an organizer can let you back in.")
+    some(_) => fail calls.invalid("You've already joined this recipe.")
+    none => db.put_member(@reader, user.id, Member { role: :relative, person_id })
   }
 
-  fail calls.invalid("You've already joined this recipe.")
+  viewer(db, user, @reader.owner)
 }
 
 pub fn Invitee.person_to_claim(self, db: State, person_id: Str) -> Person {
-  person = db.people.get((@recipe_id, person_id))
-    else fail calls.not_found("That name is no longer in the tree.")
+  person =
+    db.person(@reader, person_id) else fail calls.not_found("That name is no longer in the tree.")
   if person.account_id is not none {
     fail calls.invalid("Someone has already joined as {person.name}.")
   }
@@ -130,25 +132,18 @@ pub fn Invitee.person_to_claim(self, db: State, person_id: Str) -> Person {
 // ## People
 
 // Everyone in the tree, by their id, in the order that they were added.
-pub fn Viewer.people(self, db: State) -> Map<Text, Person> {
-  var people = Map<Text, Person>()
-  for row in db.people.all().under(@recipe_id()) { people[row.key().1] = row.value() }
-  people
-}
+pub fn Viewer.people(self, db: State) -> Map<Text, Person> { db.people_in(@reader) }
 
-pub fn Viewer.lineage(self, db: State) -> Lineage { db.lineages.get(@recipe_id()) else Lineage() }
+pub fn Viewer.lineage(self, db: State) -> Lineage { db.lineage(@reader) }
 
 // Whether no other account has a place in the tree.
 pub fn Viewer.is_alone(self, db: State) -> Bool {
-  db.people.all()
-    .under(@recipe_id())
-    .values()
-    .all(person => (person.account_id else @account_id) == @account_id)
+  @people(db).all((_, person) => (person.account_id else @account_id) == @account_id)
 }
 
 // Returns none for someone who has no account.
 pub fn Viewer.role_of(self, db: State, person: Person) -> Role? {
-  db.members.get((@recipe_id(), try person.account_id))?.role
+  db.member(@reader, try person.account_id)?.role
 }
 
 // Returns why the viewer may not change this person's name or teacher, or none if they may. The
@@ -163,8 +158,8 @@ pub fn Viewer.correction_refusal(self, person: Person) -> Text? {
 }
 
 pub fn Viewer.person_to_correct(self, db: State, person_id: Str) -> Person {
-  person = db.people.get((@recipe_id(), person_id))
-    else fail calls.not_found("That person is no longer in the tree.")
+  person =
+    db.person(@reader, person_id) else fail calls.not_found("That person is no longer in the tree.")
   if @correction_refusal(person) is some(reason) { fail calls.forbidden(reason) }
   person
 }
@@ -178,13 +173,13 @@ pub fn Viewer.may_set_role(self, person: Person) -> Bool {
 // The account and the membership of someone whose role the viewer may change.
 pub fn Viewer.other_member(self, db: State, person_id: Str) -> (Text, Member) {
   not_joined = calls.not_found("That person hasn't joined this recipe, or has left it.")
-  person = db.people.get((@recipe_id(), person_id)) else fail not_joined
+  person = db.person(@reader, person_id) else fail not_joined
   account_id = person.account_id else fail not_joined
   if not @may_set_role(person) {
     fail calls.forbidden("Only another organizer can change your role.")
   }
 
-  (account_id, db.members.get((@recipe_id(), account_id)) else fail not_joined)
+  (account_id, db.member(@reader, account_id) else fail not_joined)
 }
 
 pub fn Viewer.check_may_leave(self) {
@@ -197,20 +192,13 @@ pub fn Viewer.check_may_leave(self) {
 
 // ## Versions
 
-pub fn Viewer.own_version(self, db: State) -> Version? { @version_by(db, @account_id) }
+pub fn Viewer.own_version(self, db: State) -> Version? { db.version(@reader, @account_id) }
 
 // Everyone in the family may read every version.
 pub fn Viewer.version_of(self, db: State, person: Person) -> Version? {
-  @version_by(db, try person.account_id)
+  db.version(@reader, try person.account_id)
 }
 
-fn Viewer.version_by(self, db: State, account_id: Str) -> Version? {
-  stored = try db.versions.get((@recipe_id(), account_id))
-  stored.read(@reader)
-}
+pub fn Viewer.versions(self, db: State) -> List<Version> { db.versions_in(@reader) }
 
-pub fn Viewer.versions(self, db: State) -> List<Version> {
-  db.versions.all().under(@recipe_id()).values().filter_map(stored => copy stored.read(@reader))
-}
-
-pub fn Viewer.version_count(self, db: State) -> Int { db.versions.count_under(@recipe_id()) }
+pub fn Viewer.version_count(self, db: State) -> Int { db.version_count(@reader) }

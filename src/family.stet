@@ -46,7 +46,7 @@ export query list(user: User, db: State, id: Text) -> Family {
 export mutation add(user: User, edit db: State, edit tx: Tx, id: Text, entry: Entry) -> Text {
   viewer = access.viewer(db, user, id)
   person_id = tx.new_id()
-  add_person(edit db, id, person_id, Person {
+  add_person(edit db, viewer, person_id, Person {
     name: entry.name,
     account_id: none,
     added_by: user.id,
@@ -67,9 +67,9 @@ export mutation correct(
   person = viewer.person_to_correct(db, person_id)
   entry =
     change.over(Entry { name: person.name, teacher_id: viewer.lineage(db).teacher_of(person_id) })
-  check_name_is_free(db, id, person_id, entry.name)
+  check_name_is_free(viewer.people(db), person_id, entry.name)
   set_teacher(edit db, viewer, person_id, entry.teacher_id)
-  db.people.put((id, person_id), Person { ..person, name: entry.name })
+  db.put_person(viewer.reader, person_id, Person { ..person, name: entry.name })
   entry
 }
 
@@ -93,22 +93,23 @@ export mutation erase(
   }
 
   set_teacher(edit db, viewer, person_id, none)
-  db.people.remove((id, person_id))
+  db.remove_person(viewer.reader, person_id)
 }
 
-pub fn add_person(edit db: State, recipe_id: Str, person_id: Str, take person: Person) {
-  if db.people.count_under(recipe_id) >= max_relatives {
+pub fn add_person(edit db: State, viewer: Viewer, person_id: Str, take person: Person) {
+  people = viewer.people(db)
+  if people.size >= max_relatives {
     fail calls.invalid("This tree is full. It has room for {max_relatives} relatives.")
   }
 
-  check_name_is_free(db, recipe_id, person_id, person.name)
-  db.people.insert((recipe_id, person_id), person)
+  check_name_is_free(people, person_id, person.name)
+  db.insert_person(viewer.reader, person_id, person)
 }
 
 // People pick their teacher by name, so two with the same one would be mixed up.
-fn check_name_is_free(db: State, recipe_id: Str, person_id: Str, name: Str) {
-  for row in db.people.all().under(recipe_id) {
-    if row.key().1 != person_id and is_same_name(row.value().name, name) {
+fn check_name_is_free(people: Map<Text, Person>, person_id: Str, name: Str) {
+  for other_id, other in people {
+    if other_id != person_id and is_same_name(other.name, name) {
       fail calls.invalid(
         "Someone called {unicode.trim(name)} is already in the tree. Add a surname or a nickname.",
         field: "name",
@@ -118,11 +119,10 @@ fn check_name_is_free(db: State, recipe_id: Str, person_id: Str, name: Str) {
 }
 
 pub fn set_teacher(edit db: State, viewer: Viewer, student_id: Str, teacher_id: Str?) {
-  recipe_id = viewer.recipe_id()
   _ = viewer.person_to_correct(db, student_id)
   if teacher_id is some(chosen)
       and chosen != grandma_id
-      and not db.people.has((recipe_id, chosen)) {
+      and db.person(viewer.reader, chosen) is none {
     fail calls.invalid(
       "That teacher is no longer in the tree. Choose another.",
       field: "teacher_id",
@@ -131,7 +131,7 @@ pub fn set_teacher(edit db: State, viewer: Viewer, student_id: Str, teacher_id: 
 
   changed = viewer.lineage(db).with_teacher(student_id, teacher_id)
     else fail calls.invalid(own_teacher, field: "teacher_id")
-  db.lineages.put(recipe_id, changed)
+  db.put_lineage(viewer.reader, changed)
 }
 
 const own_teacher = "Nobody can be their own teacher, even through other people. Choose someone from further up the tree."

@@ -40,7 +40,9 @@ export mutation add(user: User, edit db: State, id: Text, name: IngredientName) 
   check_can_list(recipe, name)
   viewer.save_recipe(edit db, Recipe { ..recipe, ingredients: recipe.ingredients + [name] })
   for request in viewer.requests(db) {
-    if is_same_name(request.ingredient, name) { db.requests.remove((id, request.ingredient)) }
+    if is_same_name(request.ingredient, name) {
+      db.remove_request(viewer.reader, request.ingredient)
+    }
   }
 }
 

@@ -5,7 +5,7 @@ import ../share/names { PersonName }
 import ./access
 import ./account
 import ./family
-import ./state { Member, Person, Recipe, State }
+import ./state { Person, Recipe, State }
 
 // A name that a relative has put in the tree, and that nobody has claimed.
 pub data Unclaimed { key id: Text, name: Text }
@@ -51,19 +51,26 @@ export mutation accept(
   code: Text,
   name: PersonName,
 ) {
-  access.invitee(db, id, code).check_may_join(db, user)
+  claim if succeeds { access.is_link(old db, id, code) }
+
+  invitee = access.invitee(db, id, code)
   person_id = tx.new_id()
-  family.add_person(edit db, id, person_id, Person { name, account_id: user.id, added_by: user.id })
-  db.members.insert((id, user.id), Member { role: :relative, person_id })
+  viewer = invitee.join(edit db, user, person_id)
+  family.add_person(edit db, viewer, person_id, Person {
+    name,
+    account_id: user.id,
+    added_by: user.id,
+  })
 }
 
 // Joins as someone who is already in the tree, with their teacher and their students.
 export mutation accept_as(user: User, edit db: State, id: Text, code: Text, seen: Seen<Unclaimed>) {
+  claim if succeeds { access.is_link(old db, id, code) }
+
   invitee = access.invitee(db, id, code)
-  invitee.check_may_join(db, user)
   person_id = seen.value.id
+  viewer = invitee.join(edit db, user, person_id)
   person = invitee.person_to_claim(db, person_id)
   seen.check_unchanged(Unclaimed { id: person_id, name: person.name })
-  db.people.put((id, person_id), Person { ..person, account_id: user.id })
-  db.members.insert((id, user.id), Member { role: :relative, person_id })
+  db.put_person(viewer.reader, person_id, Person { ..person, account_id: user.id })
 }

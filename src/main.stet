@@ -16,7 +16,8 @@ import ./access
 import ./routes
 import ./state { database }
 
-// Only these can look inside a private row. This doesn't cover a copy of what they've read.
+// Only these can make a Reader, without which no code can read or change a family's rows. This
+// doesn't cover a copy of what they've read.
 claim never uses private_rows.read_as except [
   access.viewer,
   access.invitee,

@@ -20,7 +20,7 @@ export mutation set_role(
   viewer = access.organizer(db, user, id)
   (account_id, member) = viewer.other_member(db, person_id)
   seen_role.check_unchanged(member.role)
-  db.members.put((id, account_id), Member { ..member, role })
+  db.put_member(viewer.reader, account_id, Member { ..member, role })
 
   // Otherwise they could come back by the old link, with a new account.
   if role == :removed {
@@ -37,6 +37,6 @@ export mutation leave(user: User, edit db: State, id: Text) {
   }
 
   person = viewer.person_to_correct(db, viewer.person_id)
-  db.people.put((id, viewer.person_id), Person { ..person, account_id: none })
-  db.members.remove((id, user.id))
+  db.put_person(viewer.reader, viewer.person_id, Person { ..person, account_id: none })
+  db.remove_member(viewer.reader, user.id)
 }

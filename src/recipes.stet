@@ -1,13 +1,12 @@
 // Starting, listing, changing and deleting recipes.
 import calls { Edit }
 import server/backend { Tx, User }
-import server/private_rows { Private }
 import ../share/limits { max_ingredients }
 import ../share/names { IngredientName, is_same_name }
 import ./access
 import ./access { Viewer }
 import ./account
-import ./state { Member, Person, Recipe, State }
+import ./state { Person, Recipe, State }
 
 pub type Details = state.Details
 
@@ -58,10 +57,15 @@ export mutation start(
 
   (id, person_id) = (tx.new_id(), tx.new_id())
   recipe = Recipe { details, ingredients, main: main_ingredient, invitation_code: tx.new_id() }
-  db.recipes.insert(id, Private(id, recipe))
-  db.members.insert((id, user.id), Member { role: :organizer, person_id })
+  db.start_recipe(user, id, recipe, person_id)
+  viewer = access.viewer(db, user, id)
   name = account.name_of(db, user.id)
-  db.people.insert((id, person_id), Person { name, account_id: user.id, added_by: user.id })
+  db.insert_person(viewer.reader, person_id, Person {
+    name,
+    account_id: user.id,
+    added_by: user.id,
+  })
+
   id
 }
 
@@ -98,10 +102,7 @@ export mutation delete(user: User, edit db: State, id: Text) {
   }
 
   _ = viewer.open_recipe(db)
-  db.versions.remove((id, user.id))
-  for key in db.people.all().under(id).keys() { db.people.remove(key) }
-  for key in db.requests.all().under(id).keys() { db.requests.remove(key) }
-  db.lineages.remove(id)
-  db.members.remove((id, user.id))
-  db.recipes.remove(id)
+  db.remove_version(viewer.reader, user.id)
+  db.remove_member(viewer.reader, user.id)
+  db.remove_recipe(viewer.reader)
 }

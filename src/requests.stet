@@ -28,10 +28,10 @@ export mutation ask(user: User, edit db: State, id: Text, name: IngredientName) 
     fail calls.invalid("Too many ingredients are waiting. Ask an organizer to go through them.")
   }
 
-  db.requests.insert((id, name), state.Request { ingredient: name, person_id: viewer.person_id })
+  db.insert_request(viewer.reader, state.Request { ingredient: name, person_id: viewer.person_id })
 }
 
 export mutation decline(user: User, edit db: State, id: Text, name: Text) {
-  _ = access.organizer(db, user, id)
-  db.requests.remove((id, name))
+  viewer = access.organizer(db, user, id)
+  db.remove_request(viewer.reader, name)
 }

@@ -170,10 +170,6 @@ table is_own_move(was: Role?, now: Role?, is_lasting: Bool) -> Bool {
   _               | _               | true  => false
 }
 
-fn contents(stored: Private<Recipe>?, reader: private_rows.Reader) -> Recipe? {
-  (try stored).read(reader)
-}
-
-fn fits(version: Private<Version>, recipe: Private<Recipe>, reader: private_rows.Reader) -> Bool {
+fn fits(version: Private<Version>, recipe: Private<Recipe>, reader: Reader) -> Bool {
   recipe.read(reader) is some(list) and version.read(reader) is some(it) and list.allows(it.amounts)
 }

@@ -1,11 +1,13 @@
-// What the server saves. rules.stet has the rules that every change follows, and access.stet says
-// who may see and do what.
+// What the server saves. rows.stet reads and writes it, rules.stet has the rules that every change
+// follows, and access.stet says who may see and do what.
+part rows
 part rules
 
 import time
+import server/backend { User }
 import server/members
 import server/private_rows
-import server/private_rows { Private }
+import server/private_rows { Private, Reader }
 import server/saved_state
 import server/store
 import ../share/grams { Amounts, Batch, tenths }
@@ -53,18 +55,18 @@ pub MemberIndexes is store.Indexes<(Text, Text), Member> {
   fn add_keys(edit self, key: (Text, Text), _member: Member) { @account.add(key.1) }
 }
 
-// The owner of each private row is its recipe.
+// A family's tables are private to this module. The owner of each private row is its recipe.
 pub type State {
   pub names: store.Table<Text, PersonName> = store.Table(),  // by account
-  pub recipes: store.Table<Text, Private<Recipe>> = store.Table(),
+  recipes: store.Table<Text, Private<Recipe>> = store.Table(),
 
   // By recipe and account.
-  pub members: store.Table<(Text, Text), Member, store.InMemory, MemberIndexes> = store.Table(),
-  pub versions: store.Table<(Text, Text), Private<Version>> = store.Table(),
+  members: store.Table<(Text, Text), Member, store.InMemory, MemberIndexes> = store.Table(),
+  versions: store.Table<(Text, Text), Private<Version>> = store.Table(),
 
-  pub people: store.Table<(Text, Text), Person> = store.Table(),     // by recipe and person
-  pub requests: store.Table<(Text, Text), Request> = store.Table(),  // by recipe and ingredient
-  pub lineages: store.Table<Text, Lineage> = store.Table(),          // by recipe
+  people: store.Table<(Text, Text), Person> = store.Table(),     // by recipe and person
+  requests: store.Table<(Text, Text), Request> = store.Table(),  // by recipe and ingredient
+  lineages: store.Table<Text, Lineage> = store.Table(),          // by recipe
 }
 
 pub State is store.Tables

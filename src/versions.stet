@@ -1,7 +1,6 @@
 // A cook's own version. No export here takes a cook's id, so each can reach only the caller's.
 import calls { Edit, Seen }
 import server/backend { Tx, User }
-import server/private_rows { Private }
 import ../share/grams { Amount, Amounts, Batch }
 import ./access
 import ./access { Viewer }
@@ -65,12 +64,7 @@ export mutation save(
   family.set_teacher(edit db, viewer, viewer.person_id, report.teacher_id)
 
   version_id = viewer.own_version(db)?.id else tx.new_id()
-  db.versions.put((id, user.id), Private(id, Version {
-    id: version_id,
-    amounts,
-    story: report.story,
-  }))
-
+  db.put_version(viewer.reader, user.id, Version { id: version_id, amounts, story: report.story })
   saved_report(db, viewer)
 }
 
@@ -107,5 +101,5 @@ export mutation withdraw(user: User, edit db: State, id: Text, seen: Seen<Report
   if viewer.own_version(db) is none { return }
   _ = viewer.open_recipe(db)
   seen.check_unchanged(saved_report(db, viewer))
-  db.versions.remove((id, user.id))
+  db.remove_version(viewer.reader, user.id)
 }
