@@ -33,8 +33,8 @@ pub fn State.put_recipe(edit self, reader: Reader, take recipe: Recipe) {
 // Removes the recipe with its tree and its requests, but not its members or their versions.
 pub fn State.remove_recipe(edit self, reader: Reader) {
   id = reader.owner
-  for key in @people.all().under(id).keys() { @people.remove(key) }
-  for key in @requests.all().under(id).keys() { @requests.remove(key) }
+  _ = @people.remove_range(:under(id))
+  _ = @requests.remove_range(:under(id))
   @lineages.remove(id)
   @recipes.remove(id)
 }
@@ -66,7 +66,12 @@ pub fn State.people_in(self, reader: Reader) -> Map<Text, Person> {
   var people = Map<Text, Person>()
   for row in @people.all().under(reader.owner) {
     invariant every id: Text {
-      people.get(id) == if _rest.rows_left().get((reader.owner, id)) is none { @person_row(reader.owner, id) } else { none }
+      people.get(id)
+        == if _rest.rows_left().get((reader.owner, id)) is none {
+          @person_row(reader.owner, id)
+        } else {
+          none
+        }
     }
 
     people[row.key().1] = row.value()
@@ -100,6 +105,12 @@ pub fn State.version(self, reader: Reader, account_id: Str) -> Version? {
 }
 
 pub fn State.versions_in(self, reader: Reader) -> List<Version> {
+  claim every account_id: Text {
+    if @version_row(reader.owner, account_id) is some(version) {
+      any it in result { identical(it, version) }
+    }
+  }
+
   @versions.all().under(reader.owner).values().filter_map(stored => copy stored.read(reader))
 }
 
@@ -143,4 +154,8 @@ pub spec fn State.member_row(self, recipe_id: Str, account_id: Str) -> Member? {
 
 pub spec fn State.person_row(self, recipe_id: Str, person_id: Str) -> Person? {
   @people.row((recipe_id, person_id))
+}
+
+pub spec fn State.version_row(self, recipe_id: Str, account_id: Str) -> Version? {
+  contents(@versions.row((recipe_id, account_id)), private_rows.read_as(recipe_id))
 }

@@ -54,26 +54,17 @@ pub State is saved_state.Stored {
     kept_teachers =
       tx.keeps_rule("only a cook says whom they learned from", change.teachers_are_own())
     proved require kept_teachers
+
+    // Only the tests that break a rule on purpose skip this.
+    if not tx.skips_proof {
+      proved require if before.is_valid() { after.is_valid() }
+    }
   }
 
   // These are true of all the rows, and a release tests them on the rows that it starts with.
   fn invariants(before: State, after: State, edit checks: saved_state.Checks) {
-    State { recipes, versions, .. } = after
-
-    new_versions_fit = versions.all_changes(before.versions, (key, _, stored) => {
-      version = stored else return true
-      recipes.get(key.0) is some(recipe) and fits(version, recipe, private_rows.read_as(key.0))
-    })
-
-    checks.guard_rule("a version has the main ingredient, and only listed ones", new_versions_fit)
-
-    old_versions_fit = recipes.all_changes(before.recipes, (recipe_id, _, stored) => {
-      versions.all().under(recipe_id).values().all(version => {
-        stored is some(recipe) and fits(version, recipe, private_rows.read_as(recipe_id))
-      })
-    })
-
-    checks.guard_rule("a change to a recipe leaves its versions whole", old_versions_fit)
+    guard_invariants(before, after, edit checks)
+    proved require if before.is_valid() and checks.have_passed() { after.is_valid() }
   }
 }
 
@@ -168,8 +159,4 @@ table is_own_move(was: Role?, now: Role?, is_lasting: Bool) -> Bool {
   some(:relative) | none            | _     => true
   _               | _               | false => true
   _               | _               | true  => false
-}
-
-fn fits(version: Private<Version>, recipe: Private<Recipe>, reader: Reader) -> Bool {
-  recipe.read(reader) is some(list) and version.read(reader) is some(it) and list.allows(it.amounts)
 }

@@ -1,5 +1,6 @@
 // What the server saves. rows.stet reads and writes it, rules.stet has the rules that every change
 // follows, and access.stet says who may see and do what.
+part invariants
 part rows
 part rules
 

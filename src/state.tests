@@ -122,7 +122,7 @@ fn set_role(edit db: State, id: Str, role: Role) {
 test "only another organizer changes someone's role" {
   rule = "only another organizer changes someone's role"
   expect broken_rule("ann", db => set_role(edit db, "bo", each(:organizer, :removed))) is none
-  expect broken_rule("cy", db => set_role(edit db, "cy", :relative)) is none
+  expect broken_rule("cy", db => seat(edit db, "cy", :relative)) is none
   expect broken_rule(each("bo", "cy"), db => set_role(edit db, "bo", :organizer)) == rule
   expect broken_rule(each("ann", "cy"), db => set_role(edit db, "cy", :organizer)) == rule
   expect broken_rule(each("ann", "bo"), db => db.members.remove(("r", "ann"))) == rule
@@ -148,4 +148,48 @@ test "only the family changes a tree or its versions" {
   expect broken_rule(who, removed, db => db.lineages.remove("r")) == rule
   request = Request { ingredient: "Rum", person_id: who }
   expect broken_rule(who, removed, db => db.requests.put(("r", "Rum"), request)) == rule
+}
+
+// ## How the rows agree with each other
+
+fn place_for(account_id: Text?) -> Person { Person { name: "Bobby", account_id, added_by: "bo" } }
+
+test "a member has exactly one place in the tree" {
+  rule = "a member has exactly one place in the tree"
+  expect broken_rule("cy", db => set_role(edit db, "cy", :relative)) == rule
+  elsewhere = Member { role: :organizer, person_id: each("ann", "rosa", "nobody") }
+  expect broken_rule("ann", db => db.members.put(("r", "bo"), elsewhere)) == rule
+}
+
+test "a member who leaves gives up their place" {
+  var withdrawn = sample_state()
+  withdrawn.versions.remove(("r", "bo"))
+  expect broken_rule("bo", withdrawn, db => db.members.remove(("r", "bo")))
+    == "a member has exactly one place in the tree"
+  expect broken_rule("bo", withdrawn, db => leave(edit db, "bo")) is none
+}
+
+fn leave(edit db: State, id: Str) {
+  db.members.remove(("r", id))
+  db.people.put(("r", id), place_for(none))
+}
+
+test "no change to the tree frees or doubles a member's place" {
+  rule = "no change to the tree frees or doubles a member's place"
+  expect broken_rule("bo", db => db.people.put(("r", "bo"), place_for(none))) == rule
+  expect broken_rule("bo", db => db.people.put(("r", each("rosa", "new")), place_for("bo"))) == rule
+  expect broken_rule("ann", db => db.people.remove(("r", "ann"))) == rule
+}
+
+test "a cook stays a member" {
+  expect broken_rule("bo", db => leave(edit db, "bo")) == "a cook stays a member"
+}
+
+test "only a member has a version" {
+  var withdrawn = sample_state()
+  withdrawn.versions.remove(("r", "bo"))
+  expect broken_rule("bo", withdrawn, db => {
+    put_version(edit db, "bo", [("Flour", 400)])
+    leave(edit db, "bo")
+  }) == "only a member has a version"
 }

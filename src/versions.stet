@@ -71,8 +71,14 @@ export mutation save(
 // The list may have changed under the form, so a line can be missing, or be for an ingredient that
 // has gone.
 fn amounts_in(lines: [Line], recipe: Recipe) -> Amounts {
+  claim if succeeds { recipe.allows(result) }
+
   var amounts = Amounts()
   for i, line in lines {
+    invariant every name, amount in amounts {
+      amount > 0 and recipe.ingredients.any(listed => listed == name)
+    }
+
     (name, amount) = (line.ingredient, line.grams else 0)
     if amount == 0 { continue }
     if not recipe.ingredients.any(listed => listed == name) {
