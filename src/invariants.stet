@@ -4,7 +4,9 @@ part of state
 
 // ## What has to be true
 
-pub spec fn State.is_valid(self) -> Bool { @has_whole_versions() and @has_one_place_each() }
+pub spec fn State.is_valid(self) -> Bool {
+  @has_whole_versions() and @has_one_place_each() and @has_every_teacher()
+}
 
 pub proof fn new_state_is_valid() { claim State {}.is_valid() }
 
@@ -34,12 +36,23 @@ spec fn State.has_one_place_each(self) -> Bool {
     }
 }
 
+// The drawing starts from the great-grandmother and from those whose teacher isn't known, so it
+// would leave out a cook whose teacher was missing.
+spec fn State.has_every_teacher(self) -> Bool {
+  every key: (Text, Text) {
+    if @lineages.row(key.0) is some(lineage) and lineage.teacher_of(key.1) is some(teacher_id) {
+      @people.row(key) is not none
+        and (teacher_id == grandma_id or @person_row(key.0, teacher_id) is not none)
+    }
+  }
+}
+
 // ## The guards, which look only at what a change has touched
 
 fn guard_invariants(before: State, after: State, edit checks: saved_state.Checks) {
   claim if is_start(before, after) and checks.have_passed() { after.is_valid() }
 
-  State { recipes, members, versions, people, .. } = after
+  State { recipes, members, versions, people, lineages, .. } = after
 
   new_versions_fit = versions.all_changes(before.versions, (key, _, _) => after.version_fits(key))
   checks.guard_rule("a version has the main ingredient, and only listed ones", new_versions_fit)
@@ -70,22 +83,34 @@ fn guard_invariants(before: State, after: State, edit checks: saved_state.Checks
 
   checks.guard_rule("no change to the tree frees or doubles a member's place", places_match)
 
+  teachers_are_in_tree = lineages.all_changes(before.lineages, (id, _, _) => after.has_teachers(id))
+  checks.guard_rule("every teacher and student is in the tree", teachers_are_in_tree)
+
+  teachers_stay =
+    people.all_changes(before.people, (key, _, now) => now is not none or after.has_teachers(key.0))
+  checks.guard_rule("a teacher or a student stays in the tree", teachers_stay)
+
   spec has_started = is_start(before, after) and checks.have_passed()
   prove if has_started {
     every key: (Text, Text) {
-      after.version_fits(key) and after.has_place(key) and after.has_holder(key)
+      after.version_fits(key)
+        and after.has_place(key)
+        and after.has_holder(key)
+        and after.has_teachers(key.0)
     }
   }
 }
 
 // A release tests the rows that it starts with as one change to an empty State.
 spec fn is_start(before: State, after: State) -> Bool {
-  before.members.is_new()
+  before.members.size() == 0
     and after.members.has_same_origin(before.members)
-    and before.people.is_new()
+    and before.people.size() == 0
     and after.people.has_same_origin(before.people)
-    and before.versions.is_new()
+    and before.versions.size() == 0
     and after.versions.has_same_origin(before.versions)
+    and before.lineages.size() == 0
+    and after.lineages.has_same_origin(before.lineages)
 }
 
 // Each of these is true of a row that isn't there.
@@ -106,4 +131,13 @@ fn State.has_place(self, key: (Text, Text)) -> Bool {
 fn State.has_holder(self, key: (Text, Text)) -> Bool {
   account_id = @people.get(key)?.account_id else return true
   @members.get((key.0, account_id))?.person_id == key.1
+}
+
+fn State.has_teachers(self, recipe_id: Str) -> Bool {
+  lineage = @lineages.get(recipe_id) else return true
+  lineage.all_students(student => {
+    @people.has((recipe_id, student))
+      and lineage.teacher_of(student) is some(teacher_id)
+      and (teacher_id == grandma_id or @people.has((recipe_id, teacher_id)))
+  })
 }

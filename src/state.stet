@@ -14,6 +14,7 @@ import server/store
 import ../share/grams { Amounts, Batch, tenths }
 import ../share/limits { max_ingredients }
 import ../share/names { DishName, IngredientName, PersonName }
+import ../share/people { grandma_id }
 import ./lineage { Lineage }
 
 // Every version is scaled to `batch` grams of the main ingredient.

@@ -193,3 +193,18 @@ test "only a member has a version" {
     leave(edit db, "bo")
   }) == "only a member has a version"
 }
+
+test "every teacher and student is in the tree" {
+  rule = "every teacher and student is in the tree"
+  expect broken_rule("bo", db => db.lineages.put("r", lineage_of([("bo", grandma_id)]))) is none
+  expect broken_rule("bo", db => db.lineages.put("r", lineage_of([("bo", "nobody")]))) == rule
+  stray = lineage_of([("bo", "rosa"), (each("nobody", grandma_id), "ann")])
+  expect broken_rule("bo", db => db.lineages.put("r", stray)) == rule
+}
+
+test "a teacher or a student stays in the tree" {
+  var taught = sample_state()
+  taught.lineages.put("r", lineage_of([each(("bo", "rosa"), ("rosa", "bo"))]))
+  expect broken_rule("ann", taught, db => db.people.remove(("r", "rosa")))
+    == "a teacher or a student stays in the tree"
+}
