@@ -10,7 +10,11 @@ fn is_name(text: Str, max_length: Int) -> Bool {
 }
 
 // Whether a reader would take these for the same name, as with "Rosa" and " rosa".
-pub fn is_same_name(a: Str, b: Str) -> Bool { name_key(a) == name_key(b) }
+pub fn is_same_name(a: Str, b: Str) -> Bool {
+  claim if a == b { result }
+
+  name_key(a) == name_key(b)
+}
 
 // A page shows a run of spaces as one.
 fn name_key(name: Str) -> Text {

@@ -37,13 +37,19 @@ export query list(user: User, db: State, id: Text) -> List<Ingredient> {
 export mutation add(user: User, edit db: State, id: Text, name: IngredientName) {
   viewer = access.organizer(db, user, id)
   recipe = viewer.recipe(db)
-  check_can_list(recipe, name)
-  viewer.save_recipe(edit db, Recipe { ..recipe, ingredients: recipe.ingredients + [name] })
+  viewer.save_recipe(edit db, with_added(recipe, name))
   for request in viewer.requests(db) {
     if is_same_name(request.ingredient, name) {
       db.remove_request(viewer.reader, request.ingredient)
     }
   }
+}
+
+fn with_added(recipe: Recipe, name: IngredientName) -> Recipe {
+  claim if succeeds { is_relisted(result, recipe, none) }
+
+  check_can_list(recipe, name)
+  Recipe { ..recipe, ingredients: recipe.ingredients + [name] }
 }
 
 pub fn check_can_list(recipe: Recipe, name: Str) {
@@ -67,12 +73,18 @@ export mutation remove(user: User, edit db: State, id: Text, name: Text) {
     fail calls.invalid("Someone's version has {name} in it, so it has to stay.")
   }
 
+  viewer.save_recipe(edit db, without(recipe, name))
+}
+
+fn without(recipe: Recipe, name: Str) -> Recipe {
+  claim if succeeds { is_relisted(result, recipe, name) }
+
   ingredients = recipe.ingredients.filter(listed => listed != name)
   if ingredients.size < 2 {
     fail calls.invalid("A recipe needs at least two ingredients.")
   }
 
-  viewer.save_recipe(edit db, Recipe { ..recipe, ingredients })
+  Recipe { ..recipe, ingredients }
 }
 
 export mutation make_main(user: User, edit db: State, id: Text, name: Text) {
@@ -89,14 +101,29 @@ export mutation make_main(user: User, edit db: State, id: Text, name: Text) {
 // Puts an ingredient just before another, or else last.
 export mutation move(user: User, edit db: State, id: Text, name: Text, before: Text?) {
   viewer = access.organizer(db, user, id)
-  recipe = viewer.recipe(db)
+  viewer.save_recipe(edit db, with_moved(viewer.recipe(db), name, before))
+}
+
+fn with_moved(recipe: Recipe, name: Str, before: Str?) -> Recipe {
+  claim if succeeds { is_relisted(result, recipe, none) }
+
   var ingredients = recipe.ingredients.filter(listed => listed != name)
   position = ingredients.find_where(listed => listed == before) else ingredients.size
   ingredients.insert(position, listed_as(recipe, name))
-  viewer.save_recipe(edit db, Recipe { ..recipe, ingredients })
+  Recipe { ..recipe, ingredients }
 }
 
 fn listed_as(recipe: Recipe, name: Str) -> IngredientName {
   recipe.ingredients.first_where(listed => listed == name)
     else fail calls.invalid("That ingredient is no longer on the list.")
+}
+
+// Only the list has changed. It has lost nothing but `removed`, and has gained no repeat.
+spec fn is_relisted(now: Recipe, was: Recipe, removed: Str?) -> Bool {
+  now.details == was.details
+    and now.main == was.main
+    and now.invitation_code == was.invitation_code
+    and now.is_closed == was.is_closed
+    and (every name in was.ingredients { name == removed or now.ingredients.has(name) })
+    and if was.lists_each_once() { now.lists_each_once() }
 }

@@ -32,6 +32,8 @@ export mutation reopen(user: User, edit db: State, id: Text) {
 }
 
 fn set_closed(edit db: State, viewer: Viewer, is_closed: Bool) {
+  claim if (old db).is_valid() { db.is_valid() }
+
   recipe = viewer.recipe(db)
   if recipe.is_closed != is_closed { viewer.save_recipe(edit db, Recipe { ..recipe, is_closed }) }
 }

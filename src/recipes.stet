@@ -70,6 +70,8 @@ export mutation start(
 }
 
 fn check_list(ingredients: [IngredientName]) {
+  claim if succeeds { ingredients.all_distinct(name => name) }
+
   if not (2 <= ingredients.size <= max_ingredients) {
     fail calls.invalid("List from 2 to {max_ingredients} ingredients.", field: "ingredients")
   }

@@ -1,5 +1,6 @@
 // What the server saves. rows.stet reads and writes it, rules.stet has the rules that every change
 // follows, and access.stet says who may see and do what.
+part guards
 part invariants
 part rows
 part rules
@@ -13,7 +14,7 @@ import server/saved_state
 import server/store
 import ../share/grams { Amounts, Batch, tenths }
 import ../share/limits { max_ingredients }
-import ../share/names { DishName, IngredientName, PersonName }
+import ../share/names { DishName, IngredientName, PersonName, is_same_name }
 import ../share/people { grandma_id }
 import ./lineage { Lineage }
 
@@ -27,6 +28,9 @@ pub data Recipe {
   invitation_code: Text,
   is_closed: Bool = false,
 } where 2 <= ingredients.size <= max_ingredients and ingredients.has(main)
+
+// An ingredient that was listed twice would count double.
+pub spec fn Recipe.lists_each_once(self) -> Bool { @ingredients.all_distinct(name => name) }
 
 // Whether a version can have these amounts.
 pub fn Recipe.allows(self, amounts: Amounts) -> Bool {

@@ -33,7 +33,11 @@ fn put_version(edit db: State, cook: Str, lines: [(Text, Amount)]) {
 // Their place in the tree has the same id as their account.
 fn seat(edit db: State, id: Str, role: Role) {
   db.members.put(("r", id), Member { role, person_id: id })
-  db.people.put(("r", id), Person { name: "Someone", account_id: id, added_by: id })
+  db.people.put(("r", id), Person {
+    name: PersonName.of(id) else never,
+    account_id: id,
+    added_by: id,
+  })
 }
 
 // Returns the name of the rule that stops `user_id` from making this edit, if any does.
@@ -175,14 +179,14 @@ fn leave(edit db: State, id: Str) {
 }
 
 test "no change to the tree frees or doubles a member's place" {
-  rule = "no change to the tree frees or doubles a member's place"
+  rule = "a member has exactly one place in the tree"
   expect broken_rule("bo", db => db.people.put(("r", "bo"), place_for(none))) == rule
   expect broken_rule("bo", db => db.people.put(("r", each("rosa", "new")), place_for("bo"))) == rule
   expect broken_rule("ann", db => db.people.remove(("r", "ann"))) == rule
 }
 
 test "a cook stays a member" {
-  expect broken_rule("bo", db => leave(edit db, "bo")) == "a cook stays a member"
+  expect broken_rule("bo", db => leave(edit db, "bo")) == "every cook is a member"
 }
 
 test "only a member has a version" {
@@ -191,7 +195,7 @@ test "only a member has a version" {
   expect broken_rule("bo", withdrawn, db => {
     put_version(edit db, "bo", [("Flour", 400)])
     leave(edit db, "bo")
-  }) == "only a member has a version"
+  }) == "every cook is a member"
 }
 
 test "every teacher and student is in the tree" {
@@ -206,5 +210,56 @@ test "a teacher or a student stays in the tree" {
   var taught = sample_state()
   taught.lineages.put("r", lineage_of([each(("bo", "rosa"), ("rosa", "bo"))]))
   expect broken_rule("ann", taught, db => db.people.remove(("r", "rosa")))
-    == "a teacher or a student stays in the tree"
+    == "every teacher and student is in the tree"
+}
+
+test "an ingredient is listed only once" {
+  twice = Recipe { ..sample_recipe(), ingredients: ["Flour", "Water", "Water"] }
+  expect broken_rule("ann", db => put_recipe(edit db, twice)) == "an ingredient is listed only once"
+  alike = Recipe { ..sample_recipe(), ingredients: ["Flour", "Water", " FLOUR"] }
+  expect broken_rule("ann", db => put_recipe(edit db, alike))
+    == "two ingredients don't have the same name"
+}
+
+test "two people in a tree don't have the same name" {
+  rule = "two people in a tree don't have the same name"
+  namesake = Person { name: each("Rosa", "ROSA "), account_id: none, added_by: "bo" }
+  expect broken_rule("bo", db => db.people.put(("r", "rosa"), namesake)) is none
+  expect broken_rule("bo", db => db.people.put(("r", "new"), namesake)) == rule
+  expect broken_rule("bo", db => db.people.put(("r", "bo"), Person {
+    ..namesake,
+    account_id: "bo",
+  })) == rule
+}
+
+type Leftover = person | request | lineage
+
+fn leave_behind(edit db: State, leftover: Leftover) {
+  match leftover {
+    :person => db.people.put(("r", "rosa"), place_for(none))
+    :request => db.requests.put(("r", "Rum"), Request { ingredient: "Rum", person_id: "ann" })
+    :lineage => db.lineages.put("r", Lineage())
+  }
+}
+
+test "nothing is left of a deleted recipe" {
+  leftover = each(Leftover.all)
+  var alone = State {}
+  put_recipe(edit alone, sample_recipe())
+  seat(edit alone, "ann", :organizer)
+  expect broken_rule("ann", alone, db => delete_recipe(edit db)) is none
+  expect broken_rule("ann", alone, db => {
+    delete_recipe(edit db)
+    leave_behind(edit db, leftover)
+  }) == "nothing is left of a deleted recipe"
+
+  leave_behind(edit alone, leftover)
+  expect broken_rule("ann", alone, db => delete_recipe(edit db))
+    == "nothing is left of a deleted recipe"
+}
+
+fn delete_recipe(edit db: State) {
+  db.recipes.remove("r")
+  db.members.remove(("r", "ann"))
+  db.people.remove(("r", "ann"))
 }
