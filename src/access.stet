@@ -16,8 +16,12 @@ pub check Viewer {
   pub readonly role: Role,
 }
 
+pub spec fn is_family(db: State, user: User, recipe_id: Str) -> Bool {
+  db.member_row(recipe_id, user.id) is some(row) and row.role != :removed
+}
+
 pub fn viewer(db: State, user: User, recipe_id: Str) -> Viewer {
-  claim succeeds == (db.member_row(recipe_id, user.id) is some(row) and row.role != :removed)
+  claim succeeds == is_family(db, user, recipe_id)
   claim if succeeds {
     result.reader.owner == recipe_id and result.account_id == user.id
   }

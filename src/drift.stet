@@ -43,17 +43,32 @@ pub data Drift {
 pub data Source { id: Text, name: Text, version: Version? }
 
 export query of_recipe(user: User, db: State, id: Text) -> Drift {
+  claim if db.is_valid() { succeeds == access.is_family(db, user, id) }
+  claim if db.is_valid() and succeeds { result.is_survey_of_saved(db, id) }
+
   seen_by(db, access.viewer(db, user, id))
 }
 
 pub fn seen_by(db: State, viewer: Viewer) -> Drift {
-  sources = viewer.people(db).map((person_id, person) => Source {
+  claim succeeds == (db.recipe_row(viewer.recipe_id()) is not none)
+  claim if db.is_valid() and succeeds { result.is_survey_of_saved(db, viewer.recipe_id()) }
+
+  survey(viewer.recipe(db), sources_in(db, viewer), viewer.lineage(db), my_id: viewer.person_id)
+}
+
+fn sources_in(db: State, viewer: Viewer) -> List<Source> {
+  spec id = viewer.recipe_id()
+  claim are_the_tree(result, db, id)
+  claim if db.is_valid() { have_each_version_once(result, db, id) }
+
+  // So the test at the top of `survey` can't fail.
+  claim if db.is_valid() and db.recipe_row(id) is some(recipe) { can_compare(result, recipe) }
+
+  viewer.people(db).map((person_id, person) => Source {
     id: person_id,
     name: person.name,
     version: viewer.version_of(db, person),
   })
-
-  survey(viewer.recipe(db), sources, viewer.lineage(db), my_id: viewer.person_id)
 }
 
 data Submission { cook_id: Text, version: Version }

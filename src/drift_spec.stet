@@ -2,6 +2,44 @@
 // to meet it.
 part of drift
 
+// ## What's saved
+
+spec fn Drift.is_survey_of_saved(self, db: State, id: Str) -> Bool {
+  db.recipe_row(id) is some(recipe) and any sources: List<Source> {
+    are_the_tree(sources, db, id)
+      and have_each_version_once(sources, db, id)
+      and @is_survey_of(recipe, sources, db.lineage_row(id))
+  }
+}
+
+// These are the people in the tree, once each, with the versions that their accounts have saved.
+spec fn are_the_tree(sources: [Source], db: State, id: Str) -> Bool {
+  sources.all_distinct(source => source.id)
+    and (every person_id: Text {
+      db.person_row(id, person_id) is none or any it in sources { it.id == person_id }
+    })
+    and every source in sources {
+      db.person_row(id, source.id) is some(person)
+        and source.name == person.name
+        and if person.account_id is some(cook) {
+          identical(source.version, db.version_row(id, cook))
+        } else {
+          source.version is none
+        }
+    }
+}
+
+// No saved version is left out of the comparison, and none is counted twice.
+spec fn have_each_version_once(sources: [Source], db: State, id: Str) -> Bool {
+  every cook: Text {
+    if db.version_row(id, cook) is not none {
+      sources.count(source => db.person_row(id, source.id)?.account_id == cook) == 1
+    }
+  }
+}
+
+// ## The survey
+
 // The brief lets the versions be compared at any amount of the main ingredient.
 spec fn Drift.is_survey_of(self, recipe: Recipe, sources: [Source], lineage: Lineage) -> Bool {
   any scale: Scale {

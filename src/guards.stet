@@ -15,7 +15,10 @@ fn guard_invariants(before: State, after: State, edit checks: saved_state.Checks
   checks.guard_rule("every cook is a member", edits.cooks_are_members())
   checks.guard_rule("a member has exactly one place in the tree", edits.places_match())
   checks.guard_rule("every teacher and student is in the tree", edits.teachers_are_in_tree())
-  checks.guard_rule("an ingredient is listed only once", edits.lists_have_no_repeats())
+  checks.guard_rule(
+    "a recipe is its own family's, and lists an ingredient only once",
+    edits.recipes_are_whole(),
+  )
   checks.guard_rule("two ingredients don't have the same name", edits.ingredient_names_differ())
   checks.guard_rule("two people in a tree don't have the same name", edits.person_names_differ())
   checks.guard_rule("nothing is left of a deleted recipe", edits.nothing_is_left_over())
@@ -114,13 +117,14 @@ fn State.has_teachers(self, recipe_id: Str) -> Bool {
   })
 }
 
-// ## Names
+// ## Lists and names
 
-fn Edits.lists_have_no_repeats(self) -> Bool {
-  claim if result and @is_start() { @after.lists_have_no_repeats() }
+fn Edits.recipes_are_whole(self) -> Bool {
+  claim if result and @is_start() { @after.recipes_are_whole() }
 
   @after.recipes.all_changes(@before.recipes, (recipe_id, _, now) => {
-    contents(now, private_rows.read_as(recipe_id)) is not some(recipe) or recipe.has_no_repeat()
+    now is none
+      or (contents(now, private_rows.read_as(recipe_id)) is some(it) and it.has_no_repeat())
   })
 }
 

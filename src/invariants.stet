@@ -7,7 +7,7 @@ pub spec fn State.is_valid(self) -> Bool {
     and @cooks_are_members()
     and @places_match()
     and @teachers_are_in_tree()
-    and @lists_have_no_repeats()
+    and @recipes_are_whole()
     and @nothing_is_left_over()
 }
 
@@ -50,9 +50,10 @@ spec fn State.teachers_are_in_tree(self) -> Bool {
   }
 }
 
-spec fn State.lists_have_no_repeats(self) -> Bool {
+// Every recipe can be read by its own family, and lists each ingredient once.
+spec fn State.recipes_are_whole(self) -> Bool {
   every id: Text {
-    if @recipe_row(id) is some(recipe) { recipe.lists_each_once() }
+    @recipes.row(id) is none or (@recipe_row(id) is some(it) and it.lists_each_once())
   }
 }
 

@@ -159,3 +159,7 @@ pub spec fn State.person_row(self, recipe_id: Str, person_id: Str) -> Person? {
 pub spec fn State.version_row(self, recipe_id: Str, account_id: Str) -> Version? {
   contents(@versions.row((recipe_id, account_id)), private_rows.read_as(recipe_id))
 }
+
+pub spec fn State.lineage_row(self, recipe_id: Str) -> Lineage {
+  @lineages.row(recipe_id) else Lineage()
+}

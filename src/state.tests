@@ -215,7 +215,8 @@ test "a teacher or a student stays in the tree" {
 
 test "an ingredient is listed only once" {
   twice = Recipe { ..sample_recipe(), ingredients: ["Flour", "Water", "Water"] }
-  expect broken_rule("ann", db => put_recipe(edit db, twice)) == "an ingredient is listed only once"
+  expect broken_rule("ann", db => put_recipe(edit db, twice))
+    == "a recipe is its own family's, and lists an ingredient only once"
   alike = Recipe { ..sample_recipe(), ingredients: ["Flour", "Water", " FLOUR"] }
   expect broken_rule("ann", db => put_recipe(edit db, alike))
     == "two ingredients don't have the same name"
@@ -262,4 +263,11 @@ fn delete_recipe(edit db: State) {
   db.recipes.remove("r")
   db.members.remove(("r", "ann"))
   db.people.remove(("r", "ann"))
+}
+
+test "a recipe isn't saved as another family's" {
+  var withdrawn = sample_state()
+  withdrawn.versions.remove(("r", "bo"))
+  expect broken_rule("ann", withdrawn, db => db.recipes.put("r", Private("other", sample_recipe())))
+    == "a recipe is its own family's, and lists an ingredient only once"
 }
