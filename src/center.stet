@@ -13,7 +13,7 @@ pub type Comparison { common: Integer, totals: List<Integer>, pub readonly cente
 
 // ## The brief's rule
 
-spec fn scaled(version: Amounts, ingredient: Str, main: Str, common: Int) -> Int {
+pub spec fn scaled(version: Amounts, ingredient: Str, main: Str, common: Int) -> Int {
   size = tenths(version, main)
   if size > 0 { tenths(version, ingredient) * (common / size) } else { 0 }
 }
@@ -205,4 +205,72 @@ pub fn Comparison.rank_of(self, position: Size) -> Int {
   claim result == 1 + @exact_totals().count(total => total < @exact_totals()[position])
 
   1 + @totals.count(total => total.compare(@totals[position]) < 0)
+}
+
+// ## Why any common amount will do
+
+pub proof fn totals_scale(
+  version: Amounts,
+  versions: [Amounts],
+  ingredients: [Text],
+  main: Str,
+  common: Int,
+  factor: Int,
+) {
+  require Scale { common }.suits(versions, main),
+    versions.any(it => identical(it, version)),
+    factor > 0
+  claim total_difference(version, versions, ingredients, main, common * factor)
+    == total_difference(version, versions, ingredients, main, common) * factor
+
+  prove every other in versions {
+    difference(version, other, ingredients, main, common * factor)
+      == factor * difference(version, other, ingredients, main, common)
+  } by {
+    differences_scale(version, other, ingredients, main, common, factor)
+  }
+
+  sum_scaled(
+    versions,
+    factor,
+    other => difference(version, other, ingredients, main, common),
+    other => difference(version, other, ingredients, main, common * factor),
+  )
+}
+
+proof fn differences_scale(
+  a: Amounts,
+  b: Amounts,
+  ingredients: [Text],
+  main: Str,
+  common: Int,
+  factor: Int,
+) {
+  require Scale { common }.suits([a, b], main), factor > 0
+  claim difference(a, b, ingredients, main, common * factor)
+    == factor * difference(a, b, ingredients, main, common)
+
+  prove every name in ingredients {
+    (scaled(a, name, main, common * factor) - scaled(b, name, main, common * factor)).abs()
+      == factor * (scaled(a, name, main, common) - scaled(b, name, main, common)).abs()
+  } by {
+    amounts_scale(a, name, main, common, factor)
+    amounts_scale(b, name, main, common, factor)
+  }
+
+  sum_scaled(
+    ingredients,
+    factor,
+    name => (scaled(a, name, main, common) - scaled(b, name, main, common)).abs(),
+    name => (scaled(a, name, main, common * factor) - scaled(b, name, main, common * factor)).abs(),
+  )
+}
+
+proof fn amounts_scale(version: Amounts, name: Str, main: Str, common: Int, factor: Int) {
+  require Scale { common }.suits([version], main), factor > 0
+  claim scaled(version, name, main, common * factor) == factor * scaled(version, name, main, common)
+
+  size = tenths(version, main)
+  prove common * factor == (common / size * factor) * size
+  prove common * factor / size == common / size * factor
 }

@@ -1,5 +1,6 @@
 // How a recipe has drifted: every version scaled, what each cook changed, and which version is at
 // the center. The tree, the comparison and the party's recipe are all drawn from this.
+part closed_choice
 part drift_spec
 
 import server/backend { User }

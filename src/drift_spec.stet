@@ -5,11 +5,14 @@ part of drift
 // ## What's saved
 
 spec fn Drift.is_survey_of_saved(self, db: State, id: Str) -> Bool {
-  db.recipe_row(id) is some(recipe) and any sources: List<Source> {
-    are_the_tree(sources, db, id)
-      and have_each_version_once(sources, db, id)
-      and @is_survey_of(recipe, sources, db.lineage_row(id))
-  }
+  any contest: Contest { contest.is_saved_in(db, id) and contest.is_shown_by(self) }
+}
+
+spec fn Contest.is_saved_in(self, db: State, id: Str) -> Bool {
+  identical(db.recipe_row(id), some(@recipe))
+    and identical(db.lineage_row(id), @lineage)
+    and are_the_tree(@sources, db, id)
+    and have_each_version_once(@sources, db, id)
 }
 
 // These are the people in the tree, once each, with the versions that their accounts have saved.

@@ -8,7 +8,8 @@ pub State is saved_state.Stored {
 
   fn rules(before: State, after: State, edit tx: saved_state.Tx) {
     // A new table won't compile until it's listed here. Give it a rule too.
-    State { names: _, recipes, members: _, versions, people: _, requests: _, lineages: _ } = after
+    State { names: _, recipes: _, members: _, versions: _, people: _, requests: _, lineages: _ } =
+      after
     change = Change { before, after, user_id: copy tx.user_id }
 
     kept_names = tx.keeps_rule("nobody names someone else's account", change.names_are_own())
@@ -34,17 +35,8 @@ pub State is saved_state.Stored {
     kept_versions = tx.keeps_rule("only its cook changes a version", change.versions_are_own())
     proved require kept_versions
 
-    // The choice depends only on the versions and on which ingredient is the main one.
-    while_open = versions.all_changes(before.versions, (key, _, _) => {
-      contents(before.recipes.get(key.0), private_rows.read_as(key.0))?.is_closed == false
-    })
-      and recipes.all_changes(before.recipes, (recipe_id, old_recipe, new_recipe) => {
-        reader = private_rows.read_as(recipe_id)
-        (was, now) = (contents(old_recipe, reader), contents(new_recipe, reader))
-        was?.is_closed != true or now?.main == was?.main
-      })
-
-    kept_choice = tx.keeps_rule("a closed recipe's choice doesn't change", while_open)
+    kept_choice =
+      tx.keeps_rule("a closed recipe's choice doesn't change", change.leaves_closed_choices())
     proved require kept_choice
 
     kept_places =
@@ -58,6 +50,7 @@ pub State is saved_state.Stored {
     // Only the tests that break a rule on purpose skip this.
     if not tx.skips_proof {
       proved require if before.is_valid() { after.is_valid() }
+      proved require if before.is_valid() { after.holds_closed_recipes_still(before) }
     }
   }
 
@@ -118,6 +111,33 @@ fn Change.was_family(self, recipe_id: Str) -> Bool { @before.is_family(recipe_id
 
 fn Change.versions_are_own(self) -> Bool {
   @after.versions.all_changes(@before.versions, (key, _, _) => key.1 == @user_id)
+}
+
+// A closed recipe keeps its versions and its main ingredient. In a valid State, nothing else can
+// move its choice, as closed_choice.stet proves.
+fn Change.leaves_closed_choices(self) -> Bool {
+  @after.versions.all_changes(@before.versions, (key, _, _) => @was_open(key.0))
+    and @after.recipes.all_changes(@before.recipes, (recipe_id, old_recipe, new_recipe) => {
+      reader = private_rows.read_as(recipe_id)
+      (was, now) = (contents(old_recipe, reader), contents(new_recipe, reader))
+      was?.is_closed != true or now?.main == was?.main
+    })
+}
+
+fn Change.was_open(self, recipe_id: Str) -> Bool {
+  @before.recipe(private_rows.read_as(recipe_id))?.is_closed == false
+}
+
+// Each closed recipe has the same main ingredient, and the same version at each place in its tree.
+pub spec fn State.holds_closed_recipes_still(self, before: State) -> Bool {
+  every place: (Text, Text) {
+    if before.recipe_row(place.0) is some(was) and was.is_closed {
+      (old_cook, cook) = (before.people.row(place)?.account_id, @people.row(place)?.account_id)
+      old_version = if old_cook is some(it) { before.versions.row((place.0, it)) } else { none }
+      version = if cook is some(it) { @versions.row((place.0, it)) } else { none }
+      @recipe_row(place.0)?.main == was.main and identical(version, old_version)
+    }
+  }
 }
 
 fn Change.places_are_own(self) -> Bool {

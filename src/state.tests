@@ -119,6 +119,19 @@ test "a closed recipe's choice doesn't change" {
     == rule
 }
 
+test "nobody can free, double or move the place of a closed recipe's cook" {
+  var closed = sample_state()
+  put_recipe(edit closed, Recipe { ..sample_recipe(), is_closed: true })
+  who = each("ann", "bo")
+  expect broken_rule(who, closed, db => db.people.put(("r", "bo"), place_for(none))) is not none
+  expect broken_rule(who, closed, db => db.people.put(("r", "rosa"), place_for("bo"))) is not none
+  expect broken_rule(who, closed, db => {
+    db.people.put(("r", "bo"), Person { ..place_for(none), name: "Rosa" })
+    db.people.put(("r", "rosa"), place_for("bo"))
+    db.members.put(("r", "bo"), Member { role: :relative, person_id: "rosa" })
+  }) is not none
+}
+
 fn set_role(edit db: State, id: Str, role: Role) {
   db.members.put(("r", id), Member { role, person_id: id })
 }
