@@ -5,7 +5,7 @@ import server/scenarios { anonymous }
 import server/two_worlds
 import ../share/people { grandma_id }
 import ./account { joined }
-import ./family { add_elder, choose_teacher }
+import ./family { Entry, add_elder, choose_teacher }
 import ./invitations { Unclaimed, code_of, invited }
 import ./main { play }
 import ./membership { giving_role }
@@ -14,6 +14,7 @@ import ./recipes { Details, start_dumplings }
 import ./versions { report, reporting }
 import ./requests
 import ./drift
+import ./ingredients
 
 // This fails if one family can see or change what's another's. It finds each export by itself.
 test "each route keeps families apart" with scenarios {
@@ -36,7 +37,7 @@ test "each route keeps families apart" with scenarios {
   ])
 }
 
-// This plays a scene twice, changing only a cook's amounts, and fails if any route then sends an
+// The next three play a scene twice, changing only a secret, and fail if any route then sends an
 // outsider something different.
 test "nobody outside the family can tell what's in a version" with scenarios {
   set_time_limit(5m)
@@ -51,6 +52,61 @@ test "nobody outside the family can tell what's in a version" with scenarios {
       outsiders: [removed, stranger, anonymous()],
       () => ann.post_call(plain),
       () => ann.post_call(rich),
+    )
+  })
+}
+
+// Outsiders try every id that the secret's owner is sent, and a link shows the unclaimed names to
+// whoever has it. So the owner here is a relative, who is never sent the link that's in force.
+test "nobody outside the family can tell its names, teachers, requests or ingredients"
+    with scenarios {
+  set_time_limit(10m)
+  two_worlds.run(play, worlds => {
+    (ann, neighbor) = (joined("Ann"), joined("Mal"))
+    id = start_dumplings(ann)
+    (removed, relative) = (invited(ann, id, "Bo"), invited(ann, id, "Cy"))
+    ann.send(giving_role(ann, id, "Bo", :removed))
+
+    // The neighbor has a recipe of their own, so their calls get past the first refusal.
+    own_id = start_dumplings(neighbor)
+    _ = worlds.secretly_either(
+      owner: relative,
+      outsiders: [removed, neighbor, anonymous()],
+      () => {
+        choose_teacher(relative, id, "Cy", add_elder(relative, id, "Rosa", grandma_id))
+        relative.send(Server.requests.ask(id, "Rum"))
+        ann.post_call(Server.ingredients.add(id, "Nutmeg"))
+      },
+      () => {
+        for name in ["Karl", "Otto"] { _ = add_elder(relative, id, name, none) }
+        ann.post_call(Server.ingredients.add(id, "Quark"))
+      },
+    )
+
+    // A name that's taken in one family is still free in another.
+    _ = neighbor.post_call(Server.family.add(own_id, Entry { name: "Rosa", teacher_id: none }))
+    _ = neighbor.post_call(Server.requests.ask(own_id, "Rum"))
+    _ = neighbor.post_call(Server.ingredients.add(own_id, "Nutmeg"))
+  })
+}
+
+// For the same reason the owner here is a bystander, with a secret of their own.
+test "only an organizer can tell what the invitation link is" with scenarios {
+  set_time_limit(10m)
+  two_worlds.run(play, worlds => {
+    (ann, bystander) = (joined("Ann"), joined("Di"))
+    (id, other_id) = (start_dumplings(ann), start_dumplings(bystander))
+    (relative, removed) = (invited(ann, id, "Bo"), invited(ann, id, "Cy"))
+    report(relative, id, [500, 200])
+    ann.send(giving_role(ann, id, "Cy", :removed))
+    _ = worlds.secretly_either(
+      owner: bystander,
+      outsiders: [relative, removed, anonymous()],
+      () => {
+        for _ in 0..2 { ann.send(Server.invitations.replace_code(id)) }
+        bystander.post_call(Server.requests.ask(other_id, "Rum"))
+      },
+      () => bystander.post_call(Server.requests.ask(other_id, "Gin")),
     )
   })
 }

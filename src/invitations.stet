@@ -16,6 +16,10 @@ pub data Invitation { dish: Text, grandma: Text, guest: Guest }
 
 // Returns none unless the user is an organizer.
 export query code(user: User, db: State, id: Text) -> Text? {
+  claim if succeeds {
+    (result is not none) == (db.member_row(id, user.id)?.role == :organizer)
+  }
+
   viewer = access.viewer(db, user, id)
   if viewer.role == :organizer { viewer.recipe(db).invitation_code } else { none }
 }
