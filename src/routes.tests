@@ -1,0 +1,237 @@
+// The server against a plain model of NOTES.md. A server that refused everything would keep every
+// saved rule, so this also expects each fair request to be accepted, and to do what it says.
+import calls { Edit, Seen }
+import server/scenarios { TestClient, kill, start }
+import ../share/grams { Amount, Grams }
+import ../share/names { IngredientName }
+import ../share/people { grandma_id }
+import ./account { joined }
+import ./drift { Drift }
+import ./invitations { Unclaimed, code_of, invited }
+import ./main { play }
+import ./membership { Role, giving_role }
+import ./party { closing }
+import ./recipes { Details, dumplings }
+import ./versions { Line, Report, report_of, withdraw_version }
+
+type Cook = ann | bo | cy | di
+type Food = flour | water | salt | rum
+type Teacher = unknown | grandma | cook(Cook)
+
+// In hundreds of grams. Each divides the batch of 600 g, so the model has no fractions.
+type Hundreds = Int where 0 <= it <= 3
+data Mix { flour: Hundreds, water: Hundreds, salt: Hundreds, rum: Hundreds = 0 }
+
+type Action =
+  | report(Mix, Teacher)
+  | withdraw
+  | add(Food)
+  | remove(Food)
+  | make_main(Food)
+  | move_last(Food)
+  | close
+  | reopen
+  | set_role(Cook, Role)
+  | leave
+  | come_back
+
+type Steps = List<(Cook, Action)> where it.size <= 16
+
+// ## The model
+
+// A cook who has left has no role, and the versions are in the order that they were first reported.
+type Model {
+  roles: List<Role?> = [:organizer, :organizer, :relative, :relative],
+  teachers: List<Teacher> = [:unknown, :unknown, :unknown, :unknown],
+  foods: List<Food> = [:flour, :water, :salt],
+  main: Food = :flour,
+  versions: Map<Cook, Mix> = Map(),
+  is_closed: Bool = false,
+}
+
+fn Mix.of(self, food: Food) -> Int { [@flour, @water, @salt, @rum][Int(food)] }
+
+fn Model.allows(self, cook: Cook, action: Action) -> Bool {
+  role = @roles[Int(cook)]
+  if role is none or role == :removed { return role is none and action is :come_back }
+  is_organizer = role == :organizer
+  match action {
+    :report(mix, teacher) => not @is_closed and @fits(mix) and not @leads_to(teacher, cook)
+    :withdraw => not @is_closed or not @versions.has(cook)
+    :add(food) => is_organizer and not @foods.has(food)
+    :remove(food) => is_organizer
+      and food != @main
+      and @users_of(food) == 0
+      and @foods.count(it => it != food) >= 2
+    :make_main(food) =>
+      is_organizer and not @is_closed and @foods.has(food) and @users_of(food) == @versions.size
+    :move_last(food) => is_organizer and @foods.has(food)
+    :close => is_organizer and @versions.size > 0
+    :reopen => is_organizer
+    :set_role(other, _) => is_organizer and other != cook and @roles[Int(other)] is not none
+    :leave => not is_organizer and not @versions.has(cook)
+    :come_back => false
+  }
+}
+
+fn Model.fits(self, mix: Mix) -> Bool {
+  mix.of(@main) > 0 and Food.all.all(food => mix.of(food) == 0 or @foods.has(food))
+}
+
+fn Model.users_of(self, food: Food) -> Int { @versions.count((_, mix) => mix.of(food) > 0) }
+
+fn Model.leads_to(self, teacher: Teacher, cook: Cook) -> Bool {
+  teacher is :cook(elder) and (elder == cook or @leads_to(@teachers[Int(elder)], cook))
+}
+
+fn Model.apply(edit self, cook: Cook, action: Action) {
+  match action {
+    :report(mix, teacher) => {
+      @versions[cook] = mix
+      @teachers[Int(cook)] = teacher
+    }
+    :withdraw => @versions.retain((other, _) => other != cook)
+    :add(food) | :move_last(food) => @foods = @foods.filter(it => it != food) + [food]
+    :remove(food) => @foods.retain(it => it != food)
+    :make_main(food) => @main = food
+    :close => @is_closed = true
+    :reopen => @is_closed = false
+    :set_role(other, role) => @roles[Int(other)] = role
+    :leave => @roles[Int(cook)] = none
+    :come_back => @roles[Int(cook)] = :relative
+  }
+}
+
+fn Model.scaled(self, mix: Mix, food: Food) -> Int { 600 * mix.of(food) / mix.of(@main) }
+
+fn Model.total_of(self, mix: Mix) -> Int {
+  @versions.values().sum(other => Food.all.sum(it => (@scaled(mix, it) - @scaled(other, it)).abs()))
+}
+
+fn Model.chosen(self) -> Cook? {
+  totals = @versions.values().map(mix => @total_of(mix))
+  @versions.keys()[try totals.find_where(total => total == totals.min())]
+}
+
+// ## The server
+
+type Family { id: Text, clients: List<TestClient>, places: List<Text> }
+
+fn gather() -> Family {
+  ann = joined("ann")
+  details = Details { ..dumplings(), batch: 600 }
+  id = ann.send(Server.recipes.start(details, ["flour", "water", "salt"], "flour"))
+  clients = [copy ann, invited(ann, id, "bo"), invited(ann, id, "cy"), invited(ann, id, "di")]
+  ann.send(giving_role(ann, id, "bo", :organizer))
+  Family { id, clients, places: ann.send(Server.drift.of_recipe(id)).cooks.map(it => copy it.id) }
+}
+
+fn Family.id_of(self, teacher: Teacher) -> Text? {
+  match teacher {
+    :unknown => none
+    :grandma => grandma_id
+    :cook(cook) => @places[Int(cook)]
+  }
+}
+
+// What a cook's own screens wouldn't tell them comes from the organizer's.
+fn Family.send(self, cook: Cook, action: Action, organizer: TestClient) {
+  (id, client) = (@id, @clients[Int(cook)])
+  match action {
+    :report(mix, teacher) => {
+      amounts =
+        Food.all.map(it => Line { ingredient: it.name, grams: Amount.of(Grams(mix.of(it) * 100)) })
+      now = Report { teacher_id: @id_of(teacher), amounts, story: "" }
+      _ = client.send(Server.versions.save(id, Edit.of(report_of(client, id), now)))
+    }
+    :withdraw => withdraw_version(client, id)
+    :add(food) => client.send(Server.ingredients.add(id, IngredientName.of(food.name) else never))
+    :remove(food) => client.send(Server.ingredients.remove(id, food.name))
+    :make_main(food) => client.send(Server.ingredients.make_main(id, food.name))
+    :move_last(food) => client.send(Server.ingredients.move(id, food.name, none))
+    :close => client.send(closing(organizer, id))
+    :reopen => client.send(Server.party.reopen(id))
+    :set_role(other, role) => client.send(giving_role(organizer, id, other.name, role))
+    :leave => client.send(Server.membership.leave(id))
+    :come_back => {
+      place = Seen.of(Unclaimed { id: @places[Int(cook)], name: cook.name })
+      client.send(Server.invitations.accept_as(id, code_of(organizer, id), place))
+    }
+  }
+}
+
+fn Family.expect_to_match(self, model: Model, drift: Drift) {
+  expect drift.ingredients == model.foods.map(it => Text(it.name)) and drift.main == model.main.name
+  expect drift.chosen_id == model.chosen().map(cook => copy @places[Int(cook)])
+  expect drift.cooks.size == 4
+  for cook in Cook.all {
+    (shown, mix) = (drift.cooks[Int(cook)], model.versions.get(cook))
+    expect shown.teacher_id == @id_of(model.teachers[Int(cook)])
+    expect shown.version?.total == mix.map(it => Grams(model.total_of(it)))
+    expect shown.version?.portions.map(it => it.reported)
+      == mix.map(it => model.foods.map(food => Grams(it.of(food) * 100)))
+  }
+}
+
+fn Family.organizer(self, model: Model) -> TestClient {
+  @clients[model.roles.find_where(role => role == :organizer) else panic("there's no organizer")]
+}
+
+fn play_against_model(steps: [(Cook, Action)]) {
+  play(() => {
+    family = gather()
+    var model = Model {}
+    for (cook, action) in steps {
+      if action is :close and model.versions.size == 0 { continue }  // There's no choice to send.
+      (is_fair, closed_on) =
+        (model.allows(cook, action), if model.is_closed { model.chosen() } else { none })
+      if is_fair {
+        family.send(cook, action, family.organizer(model))
+        model.apply(cook, action)
+      } else {
+        expect family.send(cook, action, family.organizer(model)) fails e
+          and e.kind is (:invalid | :forbidden | :not_found)
+      }
+
+      family.expect_to_match(model, family.organizer(model).send(Server.drift.of_recipe(family.id)))
+      expect closed_on is none or model.chosen() == closed_on
+    }
+
+    kill()
+    start([])
+    family.expect_to_match(model, family.organizer(model).send(Server.drift.of_recipe(family.id)))
+  })
+}
+
+const reports: List<(Cook, Action)> = [
+  (:cy, :report(Mix { flour: 2, water: 1, salt: 0 }, :grandma)),
+  (:ann, :report(Mix { flour: 3, water: 2, salt: 0 }, :cook(:cy))),
+  (:bo, :report(Mix { flour: 1, water: 2, salt: 0 }, :cook(:ann))),
+]
+
+test "the server agrees with a plain model" (has_reports: Bool, steps: Steps) with scenarios {
+  set_time_limit(5m)
+  play_against_model(if has_reports { reports + steps } else { steps })
+}
+
+test "a closed choice outlasts all that a family may still do" with scenarios {
+  play_against_model(
+    reports + [
+      (:bo, :close),
+      (:ann, :add(:rum)),
+      (:ann, :remove(:salt)),
+      (:bo, :move_last(:flour)),
+      (:bo, :make_main(:water)),
+      (:di, :leave),
+      (:di, :come_back),
+      (:di, :report(Mix { flour: 1, water: 2, salt: 0 }, :unknown)),
+      (:bo, :set_role(:ann, :removed)),
+      (:ann, :reopen),
+      (:cy, :withdraw),
+      (:cy, :leave),
+      (:bo, :reopen),
+      (:bo, :make_main(:water)),
+      (:cy, :withdraw),
+    ]
+  )
+}
