@@ -217,6 +217,27 @@ test "the comparison copes with no versions, with one, and with a tie" with test
   })
 }
 
+// How far back each relative's teacher was added. Most of these mean the latest, for long lines.
+type Steps = Int where 0 <= it <= 4
+type Shape = List<Steps> where it.size <= 14
+
+test "everyone is drawn once, whatever the shape of the tree" (shape: Shape) with test_tabs {
+  set_time_limit(2m)
+  play(() => {
+    ann = joined("Ann")
+    id = start_dumplings(ann)
+    var teachers: List<Text?> = [none, some(grandma_id)], names: List<Text> = ["Ann"]
+    for number, steps in shape {
+      teacher_id = teachers[max(teachers.size - max(steps - 1, 1), 0)]
+      teachers.push(add_elder(ann, id, "Elder {number}", teacher_id))
+      names.push("Elder {number}")
+    }
+
+    report(ann, id, [500, 200], teachers[teachers.size / 2])
+    expect ann.open_tab("/recipes/{id}").texts(css(".cook .name")).sorted() == names.sorted()
+  })
+}
+
 test "the deepest tree that a family can make is drawn" with test_tabs {
   set_time_limit(2m)
   play(() => {

@@ -57,6 +57,16 @@ export mutation save(
   id: Text,
   change: Edit<Report>,
 ) -> Report {
+  claim if succeeds {
+    change.over(saved_report(old db, access.viewer(old db, user, id))) returns typed
+      and is_saved(db, id, user, typed)
+  }
+
+  // Editing a version keeps its place in a tie.
+  claim if succeeds and (old db).version_row(id, user.id) is some(was) {
+    db.version_row(id, user.id)?.id == was.id
+  }
+
   viewer = access.viewer(db, user, id)
   recipe = viewer.open_recipe(db)
   report = change.over(saved_report(db, viewer))
@@ -68,16 +78,26 @@ export mutation save(
   saved_report(db, viewer)
 }
 
+spec fn is_saved(db: State, id: Str, user: User, report: Report) -> Bool {
+  db.version_row(id, user.id) is some(version)
+    and are_typed(version.amounts, report.amounts)
+    and version.story == report.story
+    and db.member_row(id, user.id) is some(member)
+    and db.lineage_row(id).teacher_of(member.person_id) == report.teacher_id
+}
+
 // The list may have changed under the form, so a line can be missing, or be for an ingredient that
 // has gone.
 fn amounts_in(lines: [Line], recipe: Recipe) -> Amounts {
-  claim if succeeds { recipe.allows(result) }
+  claim if succeeds { recipe.allows(result) and are_typed(result, lines) }
 
   var amounts = Amounts()
   for i, line in lines {
     invariant every name, amount in amounts {
       amount > 0 and recipe.ingredients.any(listed => listed == name)
     }
+
+    invariant are_typed(amounts, lines[..i])
 
     (name, amount) = (line.ingredient, line.grams else 0)
     if amount == 0 { continue }
@@ -95,6 +115,16 @@ fn amounts_in(lines: [Line], recipe: Recipe) -> Amounts {
   }
 
   amounts
+}
+
+// Whether these are just the amounts in the form. A blank and 0 both leave an ingredient out.
+spec fn are_typed(amounts: Amounts, lines: [Line]) -> Bool {
+  (every line in lines {
+    (line.grams else 0) == 0 or amounts.get(line.ingredient) == line.grams
+  })
+    and every name, amount in amounts {
+      any line in lines { line.ingredient == name and line.grams == amount }
+    }
 }
 
 fn refusal_at(position: Int, message: Str) -> calls.CallError {
