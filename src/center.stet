@@ -163,19 +163,6 @@ fn divide(number: Integer, divisor: Int) -> big.Division {
 
 // ## Reading the result
 
-pub proof fn order_does_not_matter(
-  a: [Amounts],
-  b: [Amounts],
-  version: Amounts,
-  ingredients: [Text],
-  main: Str,
-  common: Int,
-) {
-  require is_permutation(a, b)
-  claim total_difference(version, a, ingredients, main, common)
-    == total_difference(version, b, ingredients, main, common)
-}
-
 // What `compare` claims, for a caller that keeps its answer.
 pub spec fn Comparison.is_of(self, versions: [Amounts], ingredients: [Text], main: Str) -> Bool {
   @scale().suits(versions, main)
@@ -207,7 +194,20 @@ pub fn Comparison.rank_of(self, position: Size) -> Int {
   1 + @totals.count(total => total.compare(@totals[position]) < 0)
 }
 
-// ## Why any common amount will do
+// ## Why any order, and any common amount, will do
+
+pub proof fn order_does_not_matter(
+  a: [Amounts],
+  b: [Amounts],
+  version: Amounts,
+  ingredients: [Text],
+  main: Str,
+  common: Int,
+) {
+  require is_permutation(a, b)
+  claim total_difference(version, a, ingredients, main, common)
+    == total_difference(version, b, ingredients, main, common)
+}
 
 pub proof fn totals_scale(
   version: Amounts,

@@ -2,7 +2,8 @@
 // leave the tree, and unused ingredients may be added, removed or reordered. None of this runs.
 part of drift
 
-// rules.stet proves the first line's conditions of every mutation, and `of_recipe` the second's.
+// rules.stet proves that every mutation meets the first `require`, and `of_recipe` claims the
+// second.
 pub proof fn a_closed_choice_stays(before: State, after: State, id: Text, was: Drift, now: Drift) {
   require before.is_valid(), after.is_valid(), after.holds_closed_recipes_still(before)
   require was.is_survey_of_saved(before, id), now.is_survey_of_saved(after, id)
@@ -19,8 +20,8 @@ pub proof fn a_closed_choice_stays(before: State, after: State, id: Text, was: D
       }
     }
   } by {
-    the_field_stays(before, after, id, earlier, later)
-    same_field_same_center(earlier, later, was.chosen_id, now.chosen_id)
+    the_versions_stay(before, after, id, earlier, later)
+    same_versions_same_center(earlier, later, was.chosen_id, now.chosen_id)
   }
 }
 
@@ -37,11 +38,11 @@ spec fn has_own_ids(db: State, id: Text) -> Bool {
   }
 }
 
-proof fn the_field_stays(before: State, after: State, id: Text, was: Contest, now: Contest) {
+proof fn the_versions_stay(before: State, after: State, id: Text, was: Contest, now: Contest) {
   require before.is_valid(), after.is_valid(), after.holds_closed_recipes_still(before)
   require before.recipe_row(id)?.is_closed == true, has_own_ids(before, id)
   require was.is_saved_in(before, id), now.is_saved_in(after, id), was.is_exact(), now.is_exact()
-  claim was.has_same_field(now) and was.breaks_every_tie()
+  claim was.has_same_versions(now) and was.breaks_every_tie()
 }
 
 spec fn Contest.breaks_every_tie(self) -> Bool {
@@ -52,8 +53,8 @@ spec fn Contest.breaks_every_tie(self) -> Bool {
   }
 }
 
-proof fn same_field_same_center(was: Contest, now: Contest, old_choice: Text?, choice: Text?) {
-  require was.has_same_field(now),
+proof fn same_versions_same_center(was: Contest, now: Contest, old_choice: Text?, choice: Text?) {
+  require was.has_same_versions(now),
     was.breaks_every_tie(),
     was.has_center(old_choice),
     now.has_center(choice)
@@ -71,7 +72,7 @@ proof fn same_field_same_center(was: Contest, now: Contest, old_choice: Text?, c
 }
 
 proof fn order_stays(was: Contest, now: Contest, one: Version, other: Version) {
-  require was.has_same_field(now),
+  require was.has_same_versions(now),
     was.entries().any(it => identical(it, one.amounts)),
     was.entries().any(it => identical(it, other.amounts))
   claim was.is_ahead(one, other) == now.is_ahead(one, other)
@@ -81,7 +82,7 @@ proof fn order_stays(was: Contest, now: Contest, one: Version, other: Version) {
 }
 
 // Both have the same versions at the same places, and their lists differ only in what nobody uses.
-spec fn Contest.has_same_field(self, other: Contest) -> Bool {
+spec fn Contest.has_same_versions(self, other: Contest) -> Bool {
   @recipe.main == other.recipe.main and @is_within(other) and other.is_within(self)
 }
 
@@ -102,7 +103,7 @@ spec fn Contest.is_within(self, other: Contest) -> Bool {
 
 // The two may be compared at different amounts of the main ingredient.
 proof fn totals_are_in_proportion(was: Contest, now: Contest, amounts: Amounts) {
-  require was.has_same_field(now), was.entries().any(it => identical(it, amounts))
+  require was.has_same_versions(now), was.entries().any(it => identical(it, amounts))
   claim was.total_of(amounts) * now.scale.common == now.total_of(amounts) * was.scale.common
 
   (a, b) = (was.scale.common, now.scale.common)
@@ -125,7 +126,7 @@ proof fn totals_are_in_proportion(was: Contest, now: Contest, amounts: Amounts) 
 }
 
 proof fn sums_are_the_same(was: Contest, now: Contest, term: fn(Amounts) -> Int) {
-  require was.has_same_field(now)
+  require was.has_same_versions(now)
   claim was.entries().sum(term) == now.entries().sum(term)
 
   sum_by_place(was.sources, term)

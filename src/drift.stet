@@ -99,7 +99,7 @@ fn can_compare(sources: [Source], recipe: Recipe) -> Bool {
 }
 
 pub fn survey(recipe: Recipe, sources: [Source], lineage: Lineage, my_id: Str = "") -> Drift {
-  require can_compare(sources, recipe)
+  require can_compare(sources, recipe)  // `sources_in` proves this of a valid State.
   claim result.is_survey_of(recipe, sources, lineage)
 
   // The family never gets a recipe that nobody submitted, or no recipe when somebody did.

@@ -136,7 +136,7 @@ fn Recipe.has_no_repeat(self) -> Bool {
   }
 }
 
-// This and the next ignore case and spacing, as a reader would. They're only tested, and no proof
+// This and the next ignore case and spacing, as a reader would. They aren't proved, and no proof
 // rests on them.
 fn Edits.ingredient_names_differ(self) -> Bool {
   @after.recipes.all_changes(@before.recipes, (recipe_id, _, now) => {

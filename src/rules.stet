@@ -47,7 +47,8 @@ pub State is saved_state.Stored {
       tx.keeps_rule("only a cook says whom they learned from", change.teachers_are_own())
     proved require kept_teachers
 
-    // Only the tests that break a rule on purpose skip this.
+    // Every mutation keeps the rows valid, with no help from the guards, and leaves each closed
+    // recipe's versions where they were. Only the tests that break a rule on purpose skip these.
     if not tx.skips_proof {
       proved require if before.is_valid() { after.is_valid() }
       proved require if before.is_valid() { after.holds_closed_recipes_still(before) }
