@@ -8,10 +8,10 @@
 
 ## Rules that must always hold
 1. Only its cook can report, change or withdraw a version. That covers its amounts, its story, the cook's name and whom they learned from, and organizers are no exception.
-2. Nobody is their own teacher, through any chain.
-3. The chosen recipe is always one that somebody submitted, and no other has a smaller total difference in scaled grams. An omitted ingredient counts as zero. Rounding never decides it.
-4. Every version has some of the main ingredient, and uses only ingredients on the list.
-5. Only a recipe's family can see it. A stranger can't tell that it exists.
+2. Nobody is their own teacher, through any chain, and every teacher is the great-grandmother or someone in the tree.
+3. The chosen recipe is always one that somebody submitted, and no other has a smaller total difference in scaled grams. Every saved version counts once, and so does every ingredient. An omitted one counts as zero. Rounding never decides it.
+4. Every version has some of the main ingredient, and uses only ingredients on the list. Its cook has exactly one place in the tree.
+5. Only a recipe's family can see it. A stranger can't tell that it exists, and joining takes its link.
 6. Only an organizer can change a recipe's details or ingredients, close it, or change someone's role.
 7. Every recipe has an organizer.
 8. While reporting is closed, the chosen recipe doesn't change.
@@ -42,4 +42,4 @@ Nobody is in charge of the whole site, so no account can see every family.
 - Nobody changes their own role. Removing someone also replaces the invitation link.
 - Someone can leave once they've withdrawn their version, and their name stays in the tree.
 - A name can be taken out of the tree if it has no account and nobody learned from it.
-- A recipe can be deleted only while its reporting is open and nobody else has joined it.
+- A recipe can be deleted only while its reporting is open and nobody else has joined it. Its tree, its version and its requests go with it.

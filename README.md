@@ -9,25 +9,39 @@ A family pieces together a recipe that their great-grandmother never wrote down.
 It needs no settings or data. Create an account with the code that `stet run` prints in place of a mail, and start a recipe. /example shows a made-up family. NOTES.md has the rules, who may do what, and the open questions.
 
 ## What's proved
-- **The choice.** It's always a version that somebody submitted, and there is one whenever anybody has reported. Of the versions that are compared, none has a smaller total difference, with omitted ingredients as zero and no rounding. Fetching the family's versions and ingredients, ordering the versions for a tie, and turning the totals into ranks and grams are only tested.
-- **Teachers.** A saved tree never makes anyone their own teacher, through any chain. The function that changes a teacher refuses exactly when that would happen, and changes nobody else's.
-- **Versions.** No mutation lets anyone but its cook add, change or remove a version, or change a cook's name or teacher.
-- **Roles.** No mutation lets anyone but an organizer change a recipe or someone else's role, leaves a recipe with no organizer, or lets someone outside the family change its tree. That joining takes the right link is only tested.
-- **Closing.** While reporting is closed, no mutation changes a version or which ingredient is the main one.
+These hold for every mutation, including any that's added later, unless a line names the functions that it's about.
 
-These proofs take Stet's store on trust. That each mutation saves what was asked for is only tested.
+- **The choice.** In the answer that the screens are sent (`drift.of_recipe`), every saved version is compared exactly once. The chosen one is a version that somebody submitted, and there is one whenever anybody has reported. None has a smaller total difference, with omitted ingredients as zero and no rounding, and a tie goes to the one that was reported first. Nobody in the family is refused that answer.
+- **Each cook's card.** In the same answer, everyone in the tree is listed once, with their own name, teacher, amounts and story. Each rank is exact, and each scaled amount and total is right to the nearest tenth of a gram.
+- **The changes.** A card lists just the ingredients that differ from the nearest teacher who has a version, each with the right kind and size. Cooking the same recipe in another quantity is never a change.
+- **Teachers.** A saved tree never makes anyone their own teacher, through any chain, and every teacher is the great-grandmother or someone in the tree. The function that changes a teacher refuses exactly when there would be a loop, and changes nobody else's.
+- **Versions.** Nobody but its cook can add, change or remove a version, or change a cook's name or teacher. Every version has some of the main ingredient and only listed ones, and has exactly one place in the tree. When `versions.save` succeeds, it has saved the amounts, the story and the teacher that were sent.
+- **The list.** No ingredient is on it twice with the same spelling.
+- **Roles.** Nobody but an organizer can change a recipe or someone else's role, nobody outside the family can change its tree, and no recipe is left with no organizer.
+- **Closing.** While reporting is closed, the chosen cook and their version stay the same, whatever happens to the list or the tree.
+- **Deleting.** A deleted recipe leaves no members, people, teachers, versions or requests in the tables.
+- **Privacy.** A Reader for a recipe goes only to a member who hasn't been removed, or to someone with the link that's in force, and both ways of joining take that link. An outsider who names a recipe without its link gets the same refusal whatever is saved, and whether or not the recipe exists. `invitations.code` gives the link only to an organizer.
 
-## What's checked on every change
-Every version has the main ingredient and only listed ones, and no change to the list breaks that. This isn't proved, but a change that broke it wouldn't be saved.
+### Where the proofs stop
+- They take Stet's store on trust. That includes its ids, which are never repeated and sort in the order that they were made. Ties and the closed choice rest on that, and on a first report's being given a new id, which is only tested.
+- They end at what the server sends, so none covers the page. Nor do they cover a call that panics, or how long one takes.
+- The compiler keeps other modules out of a family's tables, so they go through src/rows.stet, which takes a Reader for all but the caller's own memberships and a new recipe. That each function there keeps to its Reader's recipe is only tested.
+- The proof about refusals covers the exports that are listed in src/privacy.stet, so add each new one there.
+
+## What's checked as it runs
+- No two ingredients, and no two people in a tree, have names that differ only in case or spacing. This isn't proved, but a change that broke it wouldn't be saved.
+- The rules in src/rules.stet and src/guards.stet run on every change, even those that are proved. A release also runs those in guards.stet on the rows that it starts with, and it's proved that it can't start on rows that break src/invariants.stet.
+- Each comparison first tests that every version has the main ingredient. It's proved that saved versions pass, and the example's are only tested.
 
 ## What's only tested
-- That families are kept apart. Recipes and versions are private rows, and the tests try each of a recipe's routes as an outsider.
-- The changes that the tree marks, and everything else on the page, which the tests read back against figures that were worked out by hand.
+- That a fair request is accepted, and that mutations other than `versions.save` do what was asked. src/routes.tests plays generated reports, changes to the list and to roles, and closings against a plain model, and scenes cover the rest.
+- That a member of one family learns nothing about another from their own recipe's routes, that no other reply gives a relative the link, and that a link shows only the dish, the great-grandmother and the unclaimed names. src/access.tests tries every route as an outsider, and compares two worlds that differ in amounts, in names, teachers, requests and ingredients, and in the link.
+- Everything on the page, which the tests read back against figures that were worked out by hand. That includes drawing everyone once, in trees of generated shapes.
 - People acting at once, screens that are out of date, lost replies, crashes and restarts.
 - The largest family, of 100 cooks with 30 ingredients, which test/largest_family.py checks against exact fractions.
 
 ## Finding your way
-- src/ is the server. Start with state.stet for the data, rules.stet for what every change must keep true, and access.stet for who may see what. center.stet makes the choice, lineage.stet keeps the tree, and drift.stet puts them together for the screens.
+- src/ is the server. Start with state.stet for the data, rows.stet for the only way to it, rules.stet and invariants.stet for what every change must keep true, and access.stet for who may see what. center.stet makes the choice, lineage.stet keeps the tree, and drift.stet puts them together for the screens, as drift_spec.stet says it must. closed_choice.stet and privacy.stet are only proofs.
 - site/ is the page, which starts in site/src/app.stet. share/ has what both sides use.
 - The page uses Stet's look, data tables, sortable list, dialogs, menus, toasts, tooltips, MultiSelect and icons. It leaves out these:
   - extra/tree_view draws one-line rows to select, where each cook needs a card with their changes, and branches that are always open.
