@@ -1,10 +1,11 @@
+import calls { Seen }
 import test_tabs { css }
 import time
 import server/scenarios { TestClient }
 import ./account { joined }
 import ./drift { Kitchen, dumpling_family }
 import ./family { add_elder }
-import ./invitations { invited }
+import ./invitations { Unclaimed, code_of, invited }
 import ./main { play }
 import ./party { closing }
 import ./versions { report }
@@ -115,5 +116,28 @@ test "each recipe's card says how far it has got, with the newest first" with te
       == ["As Oma made it · 0 versions", "As Oma made it · 4 versions"]
     expect tab.texts(css(".recipe-card .badge"))
       == ["You organize this", "Waiting for your version", "Recipe chosen"]
+  })
+}
+
+test "an account has room for 200 recipes, whether it starts them or joins them" {
+  set_time_limit(2m)
+  play(() => {
+    (ann, bo) = (joined("Ann"), joined("Bo"))
+    ids = List.filled_by(200, _ => start_dumplings(ann))
+    expect ann.send(Server.recipes.mine()).size == 200
+
+    full = "One account can't be in more than 200 recipes."
+    expect start_dumplings(ann) fails e and e.message == full
+
+    // Otherwise several accounts could take turns to start recipes, and hand them all to one.
+    id = start_dumplings(bo)
+    rosa = Seen.of(Unclaimed { id: add_elder(bo, id, "Rosa", none), name: "Rosa" })
+    joining = Server.invitations.accept(id, code_of(bo, id), "Ann")
+    expect ann.send(joining) fails e and e.message == full
+    expect ann.send(Server.invitations.accept_as(id, code_of(bo, id), rosa)) fails e
+      and e.message == full
+
+    ann.send(Server.recipes.delete(ids[0]))
+    ann.send(joining)
   })
 }
