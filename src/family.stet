@@ -97,12 +97,11 @@ export mutation erase(
 }
 
 pub fn add_person(edit db: State, viewer: Viewer, person_id: Str, take person: Person) {
-  people = viewer.people(db)
-  if people.size >= max_relatives {
+  if db.person_count(viewer.reader) >= max_relatives {
     fail calls.invalid("This tree is full. It has room for {max_relatives} relatives.")
   }
 
-  check_name_is_free(people, person_id, person.name)
+  check_name_is_free(viewer.people(db), person_id, person.name)
   db.insert_person(viewer.reader, person_id, person)
 }
 

@@ -38,10 +38,8 @@ export mutation add(user: User, edit db: State, id: Text, name: IngredientName) 
   viewer = access.organizer(db, user, id)
   recipe = viewer.recipe(db)
   viewer.save_recipe(edit db, with_added(recipe, name))
-  for request in viewer.requests(db) {
-    if is_same_name(request.ingredient, name) {
-      db.remove_request(viewer.reader, request.ingredient)
-    }
+  if viewer.requests(db).first_where(it => is_same_name(it.ingredient, name)) is some(request) {
+    db.remove_request(viewer.reader, request.ingredient)
   }
 }
 

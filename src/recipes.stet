@@ -6,6 +6,7 @@ import ../share/names { IngredientName, is_same_name }
 import ./access
 import ./access { Viewer }
 import ./account
+import ./family
 import ./state { Person, Recipe, State }
 
 pub type Details = state.Details
@@ -60,7 +61,7 @@ export mutation start(
   db.start_recipe(user, id, recipe, person_id)
   viewer = access.viewer(db, user, id)
   name = account.name_of(db, user.id)
-  db.insert_person(viewer.reader, person_id, Person {
+  family.add_person(edit db, viewer, person_id, Person {
     name,
     account_id: user.id,
     added_by: user.id,

@@ -80,6 +80,8 @@ pub fn State.people_in(self, reader: Reader) -> Map<Text, Person> {
   people
 }
 
+pub fn State.person_count(self, reader: Reader) -> Int { @people.count_under(reader.owner) }
+
 pub fn State.insert_person(edit self, reader: Reader, person_id: Str, take person: Person) {
   @people.insert((reader.owner, person_id), person)
 }

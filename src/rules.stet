@@ -47,6 +47,10 @@ pub State is saved_state.Stored {
       tx.keeps_rule("only a cook says whom they learned from", change.teachers_are_own())
     proved require kept_teachers
 
+    kept_limits =
+      tx.keeps_rule("no account or recipe grows past its limit", change.stays_within_limits())
+    proved require kept_limits
+
     // Every mutation keeps the rows valid, with no help from the guards, and leaves each closed
     // recipe's versions where they were. Only the tests that break a rule on purpose skip these.
     if not tx.skips_proof {
@@ -163,6 +167,22 @@ fn Change.may_reassign(self, recipe_id: Str, one: Lineage, other: Lineage) -> Bo
 // Whether a place in the tree has no account, or has the user's.
 fn Change.may_change(self, person: Person?) -> Bool {
   (person?.account_id else @user_id) == @user_id
+}
+
+// Every recipe has a member, and its other rows are one for each recipe or member, or have a size
+// in their type. So these bound what an account can store. Only new rows are tested, so that a
+// limit can be lowered.
+fn Change.stays_within_limits(self) -> Bool {
+  State { members, people, requests, .. } = @after
+  members.all_changes(@before.members, (key, was, _) => {
+    was is not none or members.count_by(it => it.account, key.1) <= max_recipes
+  })
+    and people.all_changes(@before.people, (key, was, _) => {
+      was is not none or people.count_under(key.0) <= max_relatives
+    })
+    and requests.all_changes(@before.requests, (key, was, now) => {
+      was is not none or now is none or requests.count_under(key.0) <= max_ingredients
+    })
 }
 
 fn State.is_organizer(self, recipe_id: Str, account_id: Str) -> Bool {

@@ -13,7 +13,7 @@ import server/private_rows { Private, Reader }
 import server/saved_state
 import server/store
 import ../share/grams { Amounts, Batch, tenths }
-import ../share/limits { max_ingredients }
+import ../share/limits { max_ingredients, max_recipes, max_relatives }
 import ../share/names { DishName, IngredientName, PersonName, is_same_name }
 import ../share/people { grandma_id }
 import ./lineage { Lineage }

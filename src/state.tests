@@ -167,6 +167,53 @@ test "only the family changes a tree or its versions" {
   expect broken_rule(who, removed, db => db.requests.put(("r", "Rum"), request)) == rule
 }
 
+// ## Limits
+
+const limit_rule = "no account or recipe grows past its limit"
+
+test "an account is in at most 200 recipes, counting those that it was removed from" {
+  (others, role) = (each(199, 200), each(Role.all))
+  var busy = sample_state()
+  for number in 0..others {
+    busy.members.put(("{number}", "cy"), Member { role, person_id: "cy" })
+  }
+
+  joining = broken_rule("cy", busy, db => seat(edit db, "cy", :relative))
+  expect if others < 200 { joining is none } else { joining == limit_rule }
+}
+
+test "an account that's over the limit keeps the recipes that it has" {
+  var busy = sample_state()
+  for number in 0..300 {
+    busy.members.put(("{number}", "bo"), Member { role: :relative, person_id: "bo" })
+  }
+
+  expect broken_rule("ann", busy, db => set_role(edit db, "bo", :organizer)) is none
+}
+
+test "a tree has at most 100 people" {
+  expect broken_rule("bo", db => add_cousins(edit db, 97)) is none
+  expect broken_rule("bo", db => add_cousins(edit db, 98)) == limit_rule
+}
+
+fn add_cousins(edit db: State, count: Int) {
+  for number in 0..count {
+    db.people.put(("r", "{number}"), Person { ..place_for(none), name: "Cousin {number}" })
+  }
+}
+
+test "a recipe has at most 30 requests" {
+  expect broken_rule("bo", db => ask_for_spices(edit db, 30)) is none
+  expect broken_rule("bo", db => ask_for_spices(edit db, 31)) == limit_rule
+}
+
+fn ask_for_spices(edit db: State, count: Int) {
+  for number in 0..count {
+    name: IngredientName = "Spice {number}"
+    db.requests.put(("r", name), Request { ingredient: name, person_id: "bo" })
+  }
+}
+
 // ## How the rows agree with each other
 
 fn place_for(account_id: Text?) -> Person { Person { name: "Bobby", account_id, added_by: "bo" } }
