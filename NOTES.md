@@ -15,6 +15,7 @@
 6. Only an organizer can change a recipe's details or ingredients, close it, or change someone's role.
 7. Every recipe has an organizer.
 8. While reporting is closed, the chosen recipe doesn't change.
+9. What one account can store is limited. It can be in 200 recipes, counting any that it was removed from, and each has room for 100 relatives and 30 waiting requests.
 
 ### Who may do what
 | Who | May |
@@ -29,7 +30,7 @@ Nobody is in charge of the whole site, so no account can see every family.
 
 ## Other rules
 - Amounts are in grams, to a tenth, up to 100 kg. A blank and 0 both mean that it's left out.
-- A recipe has 2 to 30 ingredients, and its tree has up to 100 relatives.
+- A recipe has 2 to 30 ingredients.
 - Two people in a tree can't have the same name, and nor can two ingredients. Case doesn't tell them apart.
 - Someone can have learned from a relative who has no account, or not know whom they learned from.
 - Someone who joins can take over a name that's already in the tree, with its teacher and its students.
@@ -37,7 +38,7 @@ Nobody is in charge of the whole site, so no account can see every family.
 - The tree shows five generations at a time, and a longer line continues further down.
 - Editing a version keeps its place in a tie. Withdrawing it and reporting again doesn't.
 - The main ingredient can only be changed to one that every version has.
-- Up to 30 requests for ingredients can be waiting, and the whole family sees them. An added ingredient counts as zero in the versions that are already in.
+- The whole family sees the requests for ingredients that are waiting. An added ingredient counts as zero in the versions that are already in.
 - The party's date is only shown. Reporting stays open after it, until an organizer closes it.
 - Nobody changes their own role. Removing someone also replaces the invitation link.
 - Someone can leave once they've withdrawn their version, and their name stays in the tree.

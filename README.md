@@ -20,6 +20,7 @@ These hold for every mutation, including any that's added later, unless a line n
 - **Roles.** Nobody but an organizer can change a recipe or someone else's role, nobody outside the family can change its tree, and no recipe is left with no organizer.
 - **Closing.** While reporting is closed, the chosen cook and their version stay the same, whatever happens to the list or the tree.
 - **Deleting.** A deleted recipe leaves no members, people, teachers, versions or requests in the tables.
+- **Limits.** No change takes an account past 200 recipes, a tree past 100 people or a recipe past 30 requests. Nothing but the server library's rate of sign-ups limits the number of accounts.
 - **Privacy.** A Reader for a recipe goes only to a member who hasn't been removed, or to someone with the link that's in force, and both ways of joining take that link. An outsider who names a recipe without its link gets the same refusal whatever is saved, and whether or not the recipe exists. `invitations.code` gives the link only to an organizer.
 
 ### Where the proofs stop

@@ -4,6 +4,7 @@ import calls
 import sha256
 import server/backend { User }
 import server/private_rows { Reader }
+import ../share/limits { max_recipes }
 import ./lineage { Lineage }
 import ./state { Details, Member, Person, Recipe, Request, Role, State, Version }
 
@@ -55,6 +56,13 @@ pub fn viewers(db: State, user: User) -> List<Viewer> {
   }
 
   found
+}
+
+// A recipe that the user was removed from still counts, since an organizer can let them back in.
+pub fn check_has_room_for_recipe(db: State, user: User) {
+  if db.own_membership_count(user) >= max_recipes {
+    fail calls.invalid("One account can't be in more than {max_recipes} recipes.")
+  }
 }
 
 pub fn Viewer.recipe_id(self) -> Str { @reader.owner }
@@ -117,9 +125,10 @@ pub fn Invitee.join(self, edit db: State, user: User, person_id: Str) -> Viewer 
   match @role(db, user) {
     some(:removed) => fail calls.forbidden("Only an organizer can let you back in.")
     some(_) => fail calls.invalid("You've already joined this recipe.")
-    none => db.put_member(@reader, user.id, Member { role: :relative, person_id })
+    none => check_has_room_for_recipe(db, user)
   }
 
+  db.put_member(@reader, user.id, Member { role: :relative, person_id })
   viewer(db, user, @reader.owner)
 }
 

@@ -52,6 +52,7 @@ export mutation start(
   ingredients: List<IngredientName>,
   main: Text,
 ) -> Text {
+  access.check_has_room_for_recipe(db, user)
   check_list(ingredients)
   main_ingredient = ingredients.first_where(name => name == main)
     else fail calls.invalid("Pick the main ingredient from your list.", field: "main")

@@ -14,6 +14,10 @@ pub fn State.own_memberships(self, user: User) -> List<(Text, Member)> {
   @members.all_with_key(it => it.account, user.id).map(row => (row.key().0, row.value()))
 }
 
+pub fn State.own_membership_count(self, user: User) -> Int {
+  @members.count_by(it => it.account, user.id)
+}
+
 // The id has to be new, so this lets nobody into a recipe that's already there.
 pub fn State.start_recipe(edit self, user: User, id: Str, take recipe: Recipe, person_id: Str) {
   @recipes.insert(id, Private(id, recipe))
