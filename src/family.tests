@@ -2,6 +2,7 @@ import test_tabs { css }
 import server/scenarios { TestClient }
 import ./account { joined }
 import ./drift { Kitchen, dumpling_family }
+import ./ingredients
 import ./main { play }
 import ./recipes { start_dumplings }
 import ./versions { withdraw_version }
@@ -87,6 +88,21 @@ test "a name is used once, and a tree has room for 100" {
     expect add_elder(ann, id, " ANN", none) fails e and e.message.contains("already in the tree")
     for number in 2..=100 { _ = add_elder(ann, id, "Cousin {number}", none) }
     expect add_elder(ann, id, "Bo", none) fails e and e.message.starts_with("This tree is full.")
+  })
+}
+
+test "nobody can take a name that reads just like a relative's, or list an ingredient again" {
+  play(() => {
+    ann = joined("Ann")
+    id = start_dumplings(ann)
+    _ = add_elder(ann, id, "Aunt Rosa", none)
+    ann.send(Server.ingredients.add(id, "Plum jam"))
+
+    gap = each("\u{a0}", "\t", " \u{200b}")
+    expect add_elder(ann, id, "Aunt{gap}Rosa", none) fails e
+      and e.message.contains("already in the tree")
+    expect ann.send(Server.ingredients.add(id, "Plum{gap}jam")) fails e
+      and e.message == "Plum jam is already on the list."
   })
 }
 
