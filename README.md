@@ -30,7 +30,7 @@ These hold for every mutation, including any that's added later, unless a line n
 - The proof about refusals covers the exports that are listed in src/privacy.stet, so add each new one there.
 
 ## What's checked as it runs
-- No two ingredients, and no two people in a tree, have names that differ only in case or spacing. This isn't proved, but a change that broke it wouldn't be saved.
+- No ingredient or relative is given a name that `is_same_name` takes for another's in that recipe. This isn't proved, but a change that broke it wouldn't be saved. Which names count as the same is only tested.
 - The rules in src/rules.stet and src/guards.stet run on every change, even those that are proved. A release also runs those in guards.stet on the rows that it starts with, and it's proved that it can't start on rows that break src/invariants.stet.
 - Each comparison first tests that every version has the main ingredient. It's proved that saved versions pass, and the example's are only tested.
 

@@ -67,7 +67,7 @@ export mutation correct(
   person = viewer.person_to_correct(db, person_id)
   entry =
     change.over(Entry { name: person.name, teacher_id: viewer.lineage(db).teacher_of(person_id) })
-  check_name_is_free(viewer.people(db), person_id, entry.name)
+  if entry.name != person.name { check_name_is_free(viewer.people(db), person_id, entry.name) }
   set_teacher(edit db, viewer, person_id, entry.teacher_id)
   db.put_person(viewer.reader, person_id, Person { ..person, name: entry.name })
   entry

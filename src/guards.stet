@@ -19,8 +19,6 @@ fn guard_invariants(before: State, after: State, edit checks: saved_state.Checks
     "a recipe is its own family's, and lists an ingredient only once",
     edits.recipes_are_whole(),
   )
-  checks.guard_rule("two ingredients don't have the same name", edits.ingredient_names_differ())
-  checks.guard_rule("two people in a tree don't have the same name", edits.person_names_differ())
   checks.guard_rule("nothing is left of a deleted recipe", edits.nothing_is_left_over())
 }
 
@@ -117,7 +115,7 @@ fn State.has_teachers(self, recipe_id: Str) -> Bool {
   })
 }
 
-// ## Lists and names
+// ## The list
 
 fn Edits.recipes_are_whole(self) -> Bool {
   claim if result and @is_start() { @after.recipes_are_whole() }
@@ -134,23 +132,6 @@ fn Recipe.has_no_repeat(self) -> Bool {
   every i, name in @ingredients {
     every earlier in 0..i { @ingredients[earlier] != name }
   }
-}
-
-// This and the next ignore case and spacing, as a reader would. They aren't proved, and no proof
-// rests on them.
-fn Edits.ingredient_names_differ(self) -> Bool {
-  @after.recipes.all_changes(@before.recipes, (recipe_id, _, now) => {
-    listed = contents(now, private_rows.read_as(recipe_id))?.ingredients else return true
-    every i, name in listed { not listed[..i].any(earlier => is_same_name(earlier, name)) }
-  })
-}
-
-fn Edits.person_names_differ(self) -> Bool {
-  @after.people.all_changes(@before.people, (key, _, now) => {
-    person = now else return true
-    @after.people_in(private_rows.read_as(key.0))
-      .all((id, other) => id == key.1 or not is_same_name(person.name, other.name))
-  })
 }
 
 // ## Deleting

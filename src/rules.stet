@@ -51,6 +51,9 @@ pub State is saved_state.Stored {
       tx.keeps_rule("no account or recipe grows past its limit", change.stays_within_limits())
     proved require kept_limits
 
+    tx.guard_rule("two ingredients don't have the same name", change.ingredient_names_are_free())
+    tx.guard_rule("two people in a tree don't have the same name", change.person_names_are_free())
+
     // Every mutation keeps the rows valid, with no help from the guards, and leaves each closed
     // recipe's versions where they were. Only the tests that break a rule on purpose skip these.
     if not tx.skips_proof {
@@ -183,6 +186,26 @@ fn Change.stays_within_limits(self) -> Bool {
     and requests.all_changes(@before.requests, (key, was, now) => {
       was is not none or now is none or requests.count_under(key.0) <= max_ingredients
     })
+}
+
+// This and the next test a name only as it's given. What counts as the same name can grow, as with
+// a new version of Unicode, and a family that already has such a pair has to be able to carry on.
+fn Change.ingredient_names_are_free(self) -> Bool {
+  @after.recipes.all_changes(@before.recipes, (recipe_id, was, now) => {
+    reader = private_rows.read_as(recipe_id)
+    listed = contents(now, reader)?.ingredients else return true
+    old_list = contents(was, reader)?.ingredients else []
+    listed.all(name => old_list.has(name) or listed.count(other => is_same_name(name, other)) == 1)
+  })
+}
+
+fn Change.person_names_are_free(self) -> Bool {
+  @after.people.all_changes(@before.people, (key, was, now) => {
+    person = now else return true
+    was?.name == person.name
+      or @after.people_in(private_rows.read_as(key.0))
+        .all((id, other) => id == key.1 or not is_same_name(person.name, other.name))
+  })
 }
 
 fn State.is_organizer(self, recipe_id: Str, account_id: Str) -> Bool {

@@ -293,6 +293,23 @@ test "two people in a tree don't have the same name" {
   })) == rule
 }
 
+test "a family that already has two names alike can carry on" {
+  recipe = Recipe { ..sample_recipe(), ingredients: ["Flour", "Water", "WATER"] }
+  namesake = Person { name: "ROSA", account_id: none, added_by: "bo" }
+  var doubled = sample_state()
+  put_recipe(edit doubled, recipe)
+  doubled.people.put(("r", "twin"), namesake)
+
+  expect broken_rule("ann", doubled, db => {
+    put_recipe(edit db, Recipe { ..recipe, ingredients: recipe.ingredients + ["Egg"] })
+  }) is none
+
+  expect broken_rule("cy", doubled, db => {
+    db.members.put(("r", "cy"), Member { role: :relative, person_id: "twin" })
+    db.people.put(("r", "twin"), Person { ..namesake, account_id: "cy" })
+  }) is none
+}
+
 type Leftover = person | request | lineage
 
 fn leave_behind(edit db: State, leftover: Leftover) {
