@@ -31,7 +31,7 @@ Nobody is in charge of the whole site, so no account can see every family.
 ## Other rules
 - Amounts are in grams, to a tenth, up to 100 kg. A blank and 0 both mean that it's left out.
 - A recipe has 2 to 30 ingredients.
-- Two people in a tree can't have the same name, and nor can two ingredients. Case doesn't tell them apart.
+- Two relatives in a tree can't have the same name, and nor can two ingredients. Case, spacing and invisible characters don't tell them apart. Accents do, and so do letters of another alphabet that look alike. A relative may share the great-grandmother's name.
 - Someone can have learned from a relative who has no account, or not know whom they learned from.
 - Someone who joins can take over a name that's already in the tree, with its teacher and its students.
 - A version's changes are measured against the nearest teacher up the chain who has a version.

@@ -16,9 +16,14 @@ pub fn is_same_name(a: Str, b: Str) -> Bool {
   name_key(a) == name_key(b)
 }
 
-// A page shows a run of spaces as one.
+// A reader can't tell one run of spaces from another, or see such things as a soft hyphen.
 fn name_key(name: Str) -> Text {
-  unicode.name_key(name.split(' ').list().filter(word => not word.is_empty()).join(" "))
+  var visible = ""
+  for char in name.chars {
+    if not unicode.is_default_ignorable(char) { visible.push_char(char) }
+  }
+
+  unicode.name_key(unicode.words(visible).join(" "))
 }
 
 expect is_same_name("Crème fraîche", " CRÈME  FRAÎCHE")
