@@ -37,6 +37,16 @@ test "someone starts a recipe, which only they then see" with test_tabs {
   })
 }
 
+test "the ingredients of a recipe that's being started last through a reload" with test_tabs {
+  play(() => {
+    tab = joined("Ann").open_tab("/start")
+    tab.type("The dish", "Plum dumplings")
+    tab.paste("Ingredients", "Plums, Flour, Butter,")
+    tab.reload()
+    expect tab.texts(css("option")) == ["Choose…", "Plums", "Flour", "Butter"]
+  })
+}
+
 test "a new recipe needs two different ingredients, one of which is the main one" {
   play(() => {
     ann = joined("Ann")
