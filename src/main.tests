@@ -1,8 +1,8 @@
 // Scenes run the real main on a simulated network, disk and clock.
 import tasks
-import test_tabs { css }
+import test_tabs { BrowserTab, css }
 import server/scenarios
-import server/scenarios { becomes_true, kill, start, wait }
+import server/scenarios { TestClient, becomes_true, kill, start, wait }
 import ../share/people { grandma_id }
 import ./account { joined }
 import ./drift { Kitchen, chosen_name, dumpling_family }
@@ -166,4 +166,109 @@ test "the most lopsided amounts that anyone can enter are shown in full" with sc
     tab.click("Bo's version")
     expect tab.texts(css(".gaps li > :last-child")) == ["99,999,999,999.9 g", "99,999,999,999.9 g"]
   })
+}
+
+// ## Forms that are left half done
+
+// Add each form here that's a screen's own, and not a dialog's.
+type Form = new_recipe | first_version | changed_version | details
+type Interruption = reload | back | link | closed_tab
+
+test "a form that's interrupted comes back with all that was entered, and can then be saved"
+    with scenarios, test_tabs {
+  set_time_limit(2m)
+  (form, interruption) = (each(Form.all), each(Interruption.all))
+  play(() => {
+    ann = joined("Ann")
+    id = start_dumplings(ann)
+    if form == :changed_version { report(ann, id, [500, 200, 30, 4]) }
+
+    tab = ann.open_tab("/")
+    go_to(form, tab)
+    fill_in(form, tab)
+    wait(2s)
+    resumed = interrupt(interruption, form, tab, ann)
+    wait(2s)
+    save_and_read_back(form, resumed, ann, id)
+  })
+}
+
+// This starts from the list of recipes.
+fn go_to(form: Form, tab: BrowserTab) {
+  if form != :new_recipe { tab.click(css(".recipe-card")) }
+  tab.click(match form {
+    :new_recipe => "Start a recipe"
+    :first_version => "Report my version"
+    :changed_version => "Edit my version"
+    :details => "Settings"
+  })
+}
+
+fn fill_in(form: Form, tab: BrowserTab) {
+  match form {
+    :new_recipe => {
+      tab.type("The dish", "Pierogi")
+      tab.type("Whose recipe was it?", "Babcia")
+      tab.paste("Ingredients", "Egg, Flour, Quark,")
+      tab.type("Main ingredient", "Flour")
+    }
+    :first_version | :changed_version => {
+      tab.type("Flour", "300")
+      tab.type("Water", "")
+      tab.type("Butter", "20")
+      tab.type("Salt", "1.5")
+      tab.type("The story behind it (optional)", "Cold hands.")
+      tab.click("My teacher isn't listed")
+      tab.type("Name", "Rosa")
+      tab.click("Add to the tree")
+    }
+    :details => {
+      tab.type("The dish", "Pierogi")
+      tab.type("Whose recipe was it?", "Babcia")
+    }
+  }
+}
+
+fn interrupt(how: Interruption, form: Form, tab: BrowserTab, owner: TestClient) -> BrowserTab {
+  match how {
+    :reload => tab.reload()
+    :back => {
+      tab.click("How Grandma Really Made It")
+      tab.back()
+    }
+    :link => {
+      tab.click("How Grandma Really Made It")
+      go_to(form, tab)
+    }
+    :closed_tab => {
+      address = tab.address()
+      tab.close()
+      return owner.open_tab(address)
+    }
+  }
+
+  tab
+}
+
+fn save_and_read_back(form: Form, tab: BrowserTab, cook: TestClient, id: Str) {
+  renamed = Details { ..dumplings(), dish: "Pierogi", grandma: "Babcia" }
+  match form {
+    :new_recipe => {
+      tab.click("Start the recipe")
+      started = cook.send(Server.drift.of_recipe(cook.send(Server.recipes.mine())[0].id))
+      expect started.details == renamed
+      expect started.ingredients == ["Egg", "Flour", "Quark"] and started.main == "Flour"
+    }
+    :first_version | :changed_version => {
+      tab.click("Save my version")
+      saved = report_of(cook, id)
+      expect saved.amounts.map(line => line.grams) == [300, none, 20, 1.5]
+      expect saved.story == "Cold hands."
+        and saved.teacher_id == relative_named(cook, id, "Rosa").id
+    }
+    :details => {
+      tab.click("Save the details")
+      expect cook.send(Server.recipes.summary(id)).details == renamed
+    }
+  }
 }
