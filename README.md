@@ -38,13 +38,13 @@ These hold for every mutation, including any that's added later, unless a line n
 - That a fair request is accepted, and that mutations other than `versions.save` do what was asked. src/routes.tests plays generated reports, changes to the list and to roles, and closings against a plain model, and scenes cover the rest.
 - That a member of one family learns nothing about another from their own recipe's routes, that no other reply gives a relative the link, and that a link shows only the dish, the great-grandmother and the unclaimed names. src/access.tests tries every route as an outsider, and compares two worlds that differ in amounts, in names, teachers, requests and ingredients, and in the link.
 - Everything on the page, which the tests read back against figures that were worked out by hand. That includes drawing everyone once, in trees of generated shapes.
-- People acting at once, screens that are out of date, lost replies, crashes and restarts.
+- People acting at once, screens that are out of date, forms that are interrupted, lost replies, crashes and restarts.
 - The largest family, of 100 cooks with 30 ingredients, which test/largest_family.py checks against exact fractions.
 
 ## Finding your way
 - src/ is the server. Start with state.stet for the data, rows.stet for the only way to it, rules.stet and invariants.stet for what every change must keep true, and access.stet for who may see what. center.stet makes the choice, lineage.stet keeps the tree, and drift.stet puts them together for the screens, as drift_spec.stet says it must. closed_choice.stet and privacy.stet are only proofs.
 - site/ is the page, which starts in site/src/app.stet. share/ has what both sides use.
-- The page uses Stet's look, data tables, sortable list, dialogs, menus, toasts, tooltips, MultiSelect and icons. It leaves out these:
+- The page uses Stet's look, data tables, sortable list, dialogs, menus, toasts, tooltips, MultiSelect, drafts and icons. It leaves out these:
   - extra/tree_view draws one-line rows to select, where each cook needs a card with their changes, and branches that are always open.
   - extra/zoomable shrinks a picture to fit, which would make the changes unreadable on a phone. The tree reflows instead.
   - widgets/tabs switches panels within a screen, and a recipe's screens have addresses, so they're links.

@@ -10,7 +10,7 @@ import ./invitations { Unclaimed, code_of, invited }
 import ./main { play }
 import ./membership { giving_role }
 import ./party { closing }
-import ./recipes { Details, start_dumplings }
+import ./recipes { Details, start_dumplings, starting }
 import ./versions { report, reporting }
 import ./requests
 import ./drift
@@ -137,7 +137,7 @@ fn set_up_family(name: Str) -> Customer {
     party_on: time.Date.parse("2027-06-12"),
   }
 
-  id = organizer.send(Server.recipes.start(details, ["Flour", "Spice of {name}"], "Flour"))
+  id = organizer.send(starting(details, ["Flour", "Spice of {name}"], "Flour"))
   _ = add_elder(organizer, id, "Aunt of {name}", none)
   choose_teacher(organizer, id, "Aunt of {name}", grandma_id)
   relative = invited(organizer, id, "cousin-{name}")

@@ -4,12 +4,12 @@ import test_tabs { BrowserTab, css }
 import server/scenarios
 import server/scenarios { TestClient, becomes_true, kill, start, wait }
 import ../share/people { grandma_id }
-import ./account { joined }
+import ./account { joined, sign_in_by_form }
 import ./drift { Kitchen, chosen_name, dumpling_family }
 import ./family { relative_named }
 import ./invitations { invited }
 import ./party { closing }
-import ./recipes { Details, dumplings, start_dumplings }
+import ./recipes { Details, dumplings, start_dumplings, starting }
 import ./versions { report, report_of, reporting }
 import ./ingredients
 
@@ -157,7 +157,7 @@ test "the most lopsided amounts that anyone can enter are shown in full" with sc
   play(() => {
     ann = joined("Ann")
     details = Details { ..dumplings(), batch: 100_000 }
-    id = ann.send(Server.recipes.start(details, ["Flour", "Water"], "Flour"))
+    id = ann.send(starting(details, ["Flour", "Water"], "Flour"))
     report(ann, id, [0.1, 100_000])
     report(invited(ann, id, "Bo"), id, [100_000, 0.1], relative_named(ann, id, "Ann").id)
 
@@ -190,6 +190,30 @@ test "a form that's interrupted comes back with all that was entered, and can th
     resumed = interrupt(interruption, form, tab, ann)
     wait(2s)
     save_and_read_back(form, resumed, ann, id)
+  })
+}
+
+test "nothing that was half done is left after withdrawing or signing out"
+    with scenarios, test_tabs {
+  play(() => {
+    ann = joined("Ann")
+    id = start_dumplings(ann)
+    report(ann, id, [500, 200])
+    tab = ann.open_tab("/recipes/{id}/mine")
+    tab.type("The story behind it (optional)", "Cold hands.")
+    if each(true, false) {
+      tab.click("Withdraw my version")
+      tab.click("Withdraw")
+    } else {
+      tab.click("Menu for Ann")
+      tab.click("Sign out")
+      sign_in_by_form(tab, "Ann", "a-password")
+    }
+
+    tab.visit("/recipes/{id}/mine")
+    wait(2s)
+    expect tab.value("The story behind it (optional)") == ""
+    expect not tab.screen().contains("Cold hands.")
   })
 }
 

@@ -43,15 +43,12 @@ fn summarize(db: State, viewer: Viewer) -> Summary {
   }
 }
 
+// What the form for a new recipe holds.
+pub data NewRecipe { details: Details, ingredients: List<IngredientName>, main: Text }
+
 // Makes the user the organizer of a new recipe, and returns its id.
-export mutation start(
-  user: User,
-  edit db: State,
-  edit tx: Tx,
-  details: Details,
-  ingredients: List<IngredientName>,
-  main: Text,
-) -> Text {
+export mutation start(user: User, edit db: State, edit tx: Tx, new_recipe: NewRecipe) -> Text {
+  NewRecipe { details, ingredients, main } = new_recipe
   access.check_has_room_for_recipe(db, user)
   check_list(ingredients)
   main_ingredient = ingredients.first_where(name => name == main)

@@ -16,9 +16,17 @@ pub fn dumplings() -> Details {
   Details { dish: "Dumplings", grandma: "Oma", party_on: none }
 }
 
+pub fn starting(
+  details: Details,
+  ingredients: List<IngredientName>,
+  main: Str,
+) -> calls.ExportCall<Text> {
+  Server.recipes.start(NewRecipe { details, ingredients, main })
+}
+
 // Returns the id of a recipe whose main ingredient is flour, which is scaled to 500 g.
 pub fn start_dumplings(organizer: TestClient) -> Text {
-  organizer.send(Server.recipes.start(dumplings(), ["Flour", "Water", "Butter", "Salt"], "Flour"))
+  organizer.send(starting(dumplings(), ["Flour", "Water", "Butter", "Salt"], "Flour"))
 }
 
 test "someone starts a recipe, which only they then see" with test_tabs {
@@ -50,11 +58,11 @@ test "the ingredients of a recipe that's being started last through a reload" wi
 test "a new recipe needs two different ingredients, one of which is the main one" {
   play(() => {
     ann = joined("Ann")
-    expect ann.send(Server.recipes.start(dumplings(), ["Flour"], "Flour")) fails e
+    expect ann.send(starting(dumplings(), ["Flour"], "Flour")) fails e
       and e.message == "List from 2 to 30 ingredients."
-    expect ann.send(Server.recipes.start(dumplings(), ["Flour", "flour "], "Flour")) fails e
+    expect ann.send(starting(dumplings(), ["Flour", "flour "], "Flour")) fails e
       and e.message == "“flour ” is on the list twice."
-    expect ann.send(Server.recipes.start(dumplings(), ["Flour", "Salt"], "Rice")) fails e
+    expect ann.send(starting(dumplings(), ["Flour", "Salt"], "Rice")) fails e
       and e.message == "Pick the main ingredient from your list."
     expect ann.send(Server.recipes.mine()).is_empty()
   })
@@ -92,7 +100,7 @@ test "a party that has passed is shown as past, and versions can still be report
 
     ann = joined("Ann")
     details = Details { ..dumplings(), party_on: time.Date.parse(day) }
-    id = ann.send(Server.recipes.start(details, ["Flour", "Water"], "Flour"))
+    id = ann.send(starting(details, ["Flour", "Water"], "Flour"))
     expect ann.open_tab("/").texts(css(".party-date")) == [words]
     report(ann, id, [500, 200])
   })

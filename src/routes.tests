@@ -11,7 +11,7 @@ import ./invitations { Unclaimed, code_of, invited }
 import ./main { play }
 import ./membership { Role, giving_role }
 import ./party { closing }
-import ./recipes { Details, dumplings }
+import ./recipes { Details, dumplings, starting }
 import ./versions { Line, Report, report_of, withdraw_version }
 
 type Cook = ann | bo | cy | di
@@ -120,7 +120,7 @@ type Family { id: Text, clients: List<TestClient>, places: List<Text> }
 fn gather() -> Family {
   ann = joined("ann")
   details = Details { ..dumplings(), batch: 600 }
-  id = ann.send(Server.recipes.start(details, ["flour", "water", "salt"], "flour"))
+  id = ann.send(starting(details, ["flour", "water", "salt"], "flour"))
   clients = [copy ann, invited(ann, id, "bo"), invited(ann, id, "cy"), invited(ann, id, "di")]
   ann.send(giving_role(ann, id, "bo", :organizer))
   Family { id, clients, places: ann.send(Server.drift.of_recipe(id)).cooks.map(it => copy it.id) }

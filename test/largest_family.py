@@ -64,7 +64,8 @@ def report_all(cooks, versions):
     """Each cook learns from the one before. Returns the recipe's id."""
     details = {"dish": "Dumplings", "grandma": "Oma", "batch": BATCH}
     organizer = cooks[0]
-    recipe = organizer.call("recipes/start", details=details, ingredients=INGREDIENTS, main=INGREDIENTS[0])
+    new_recipe = {"details": details, "ingredients": INGREDIENTS, "main": INGREDIENTS[0]}
+    recipe = organizer.call("recipes/start", new_recipe=new_recipe)
     code = organizer.call("invitations/code", id=recipe)
     teacher = "grandma"
     for cook, tenths in zip(cooks, versions):

@@ -1,5 +1,6 @@
 // The page. Each screen is a view with an address, in one of the files that's imported here.
 import calls { CallError }
+import site
 import ./layout { Layout }
 import ./account_screen
 import ./compare_screen
@@ -13,6 +14,9 @@ import ./settings_screen
 import ./start_screen
 import ./tree_screen
 import ./welcome { Welcome }
+
+// Relatives often share a device, so signing out leaves no half-done form on it.
+const config = site.Config { erase_unsent_at_sign_out: true }
 
 // This takes a screen's place if there's no such address, or if a query that the screen awaits is
 // refused.

@@ -1,5 +1,6 @@
 // What the screens share.
 import avatar { Avatar }
+import drafts
 import icons { Icon }
 import widgets/dialog
 import widgets/menus
@@ -26,7 +27,10 @@ pub view Layout(children: view()) {
         if @name is some(name) { <AccountMenu name={name}/> }
       </div>
     </header>
-    <main class="flow">children()</main>
+    <main class="flow">
+      children()
+      <drafts.UnsavedDrafts/>
+    </main>
   </div>
   <dialog.ConfirmDialog/>
   <toasts.ToastList/>

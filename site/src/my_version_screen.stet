@@ -1,5 +1,6 @@
 // Where a cook reports their version, and changes or withdraws it.
 import calls
+import drafts
 import editing { Draft }
 import router
 import widgets/dialog
@@ -26,6 +27,7 @@ view VersionForm(id: Text, mine: MyVersion, family: Family, waiting: List<Reques
   var draft = Draft.of(mine.report)
   var is_adding_teacher = false
   var is_asking = false
+  live decision = calls.deciding_on(mine.report)
 
   <form
     class="card version-form"
@@ -72,8 +74,23 @@ view VersionForm(id: Text, mine: MyVersion, family: Family, waiting: List<Reques
         placeholder="When did you learn it? What did you change, and why?"
       ></textarea>
     </label>
+    <drafts.Autosave name="version"/>
     <footer>
-      if mine.is_reported and not mine.is_closed { <WithdrawButton id={id} mine={mine}/> }
+      if mine.is_reported and not mine.is_closed {
+        <button
+          type="button"
+          class="ghost"
+          on.click={
+            if await confirm_withdrawal() {
+              await Server.versions.withdraw(id, @decision.seen)
+              form.reset()
+              router.push("/recipes/{id}")
+            }
+          }
+        >
+          "Withdraw my version"
+        </button>
+      }
       <button class="primary" disabled={mine.is_closed}>"Save my version"</button>
     </footer>
   </form>
@@ -130,23 +147,11 @@ fn preview(amount: Grams, main: Grams, batch: Grams) -> Text {
   if amount == 0 { "Left out" } else { some_weight(grams.scale(amount, main, batch)) }
 }
 
-view WithdrawButton(id: Text, mine: MyVersion) {
-  live decision = calls.deciding_on(mine.report)
-
-  action withdraw() {
-    skip if running
-
-    detail = "Your amounts and your story will be deleted. Your name stays in the tree."
-    if await dialog.confirm(
-      "Withdraw your version?",
-      detail,
-      accept: "Withdraw",
-      is_destructive: true,
-    ) {
-      await Server.versions.withdraw(id, @decision.seen)
-      router.push("/recipes/{id}")
-    }
-  }
-
-  <button type="button" class="ghost" on.click={withdraw()}>"Withdraw my version"</button>
+fn confirm_withdrawal() -> Bool {
+  await dialog.confirm(
+    "Withdraw your version?",
+    "Your amounts and your story will be deleted. Your name stays in the tree.",
+    accept: "Withdraw",
+    is_destructive: true,
+  )
 }

@@ -1,4 +1,5 @@
 // What only an organizer can change. For anyone else, the list of ingredients is refused.
+import drafts
 import editing { Draft }
 import router
 import widgets/dialog
@@ -50,6 +51,7 @@ view DetailsForm(summary: Summary, main: Text) {
       value={edit @draft.batch}
       required
     />
+    <drafts.Autosave name="details"/>
     <footer><button>"Save the details"</button></footer>
   </form>
 }

@@ -1,13 +1,16 @@
 // Where an organizer starts a recipe.
+import drafts
+import editing { Draft }
 import router
 import widgets/combobox
+import ../../share/names { IngredientName }
 import ../../src/account
-import ../../src/recipes
+import ../../src/recipes { NewRecipe }
 import ./layout { Field, Layout }
 
 view StartScreen() at "/start" in Layout {
   live name = await Server.account.my_name()
-  var ingredients = List<combobox.Option>()
+  var draft = Draft<NewRecipe>.blank()
 
   <title>"Start a recipe"</title>
   <hgroup>
@@ -16,45 +19,37 @@ view StartScreen() at "/start" in Layout {
       "You'll be its organizer, {@name}. You list what goes in, and your relatives say how much."
     </p>
   </hgroup>
-
-  // allow(unchecked-edit): The form makes a new recipe, so it replaces nothing.
   <form
     class="card short-form"
+    edits={edit @draft}
+    key={1}
     on.submit={
       id = await Server.recipes.start(form)
       router.push("/recipes/{id}")
     }
   >
-    <Field label="The dish" name="dish" placeholder="Plum dumplings" required autofocus/>
+    <Field
+      label="The dish"
+      value={edit @draft.details.dish}
+      placeholder="Plum dumplings"
+      required
+      autofocus
+    />
     <Field
       label="Whose recipe was it?"
       hint="The name that the family knows her by."
-      name="grandma"
+      value={edit @draft.details.grandma}
       placeholder="Oma Resi"
       required
     />
-    <div>
-      <label for="ingredients">"Ingredients"</label>
-      <combobox.MultiSelect
-        id="ingredients"
-        name="ingredients"
-        allows_custom={true}
-        options={[]}
-        no_options=""
-        chosen={@ingredients}
-        on.change={@ingredients = value}
-      />
-      <small class="hint">
-        "Put a comma after each. List anything that someone might use. You can add more later."
-      </small>
-    </div>
+    <IngredientsField names={edit @draft.ingredients} main={edit @draft.main}/>
     <div>
       <label>
         "Main ingredient"
-        <select name="main" required>
+        <select value={edit @draft.main} required>
           <option value="">"Choose…"</option>
-          for option in @ingredients key option.value {
-            <option value={option.value}>{option.label}</option>
+          for ingredient in @draft.ingredients key ingredient.text() {
+            <option value={ingredient.text()}>{ingredient.text()}</option>
           }
         </select>
       </label>
@@ -62,7 +57,32 @@ view StartScreen() at "/start" in Layout {
         "Pick one that everybody uses. Each version is scaled to the same amount of it."
       </small>
     </div>
-    <Field label="Date of the party (optional)" name="party_on" type="date"/>
+    <Field label="Date of the party (optional)" value={edit @draft.details.party_on} type="date"/>
+    <drafts.Autosave name="new recipe"/>
     <footer><button class="primary">"Start the recipe"</button></footer>
   </form>
+}
+
+view IngredientsField(edit names: Draft<List<IngredientName>>, edit main: Draft<Text>) {
+  fn replace_names(chosen: [combobox.Option]) {
+    @names.set([])
+    for option in chosen { editing.enter(edit @names.add(), option.value) }
+    if not chosen.any(option => option.value == @main.text()) { @main.set("") }
+  }
+
+  <div>
+    <label for="ingredients">"Ingredients"</label>
+    <combobox.MultiSelect
+      id="ingredients"
+      form-part={edit @names}
+      allows_custom={true}
+      options={[]}
+      no_options=""
+      chosen={@names.map(name => combobox.Option { value: name.text(), label: name.text() })}
+      on.change={replace_names(value)}
+    />
+    <small class="hint">
+      "Put a comma after each. List anything that someone might use. You can add more later."
+    </small>
+  </div>
 }
