@@ -217,6 +217,17 @@ test "the comparison copes with no versions, with one, and with a tie" with test
   })
 }
 
+test "a pinch that scales to less than a tenth of a gram isn't called 0 g" with test_tabs {
+  play(() => {
+    ann = joined("Ann")
+    id = start_dumplings(ann)
+    report(ann, id, [2000, 0.1, 0.1, 0.1])
+    report(invited(ann, id, "Bo"), id, [2000, 40, 0.1, 0])
+    expect ann.open_tab("/recipes/{id}/compare").texts(css(".range"))
+      == ["From under 0.1 g to 10 g", "Everyone uses under 0.1 g", "Under 0.1 g, used by 1 of 2"]
+  })
+}
+
 // How far back each relative's teacher was added. Most of these mean the latest, for long lines.
 type Steps = Int where 0 <= it <= 4
 type Shape = List<Steps> where it.size <= 14
