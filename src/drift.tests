@@ -1,5 +1,6 @@
 import test_tabs { BrowserTab, css }
 import server/scenarios { TestClient, becomes_true }
+import ../share/grams { Amount }
 import ../share/people { grandma_id }
 import ./account { joined }
 import ./family { add_elder, relative_named }
@@ -226,6 +227,34 @@ test "a pinch that scales to less than a tenth of a gram isn't called 0 g" with 
     expect ann.open_tab("/recipes/{id}/compare").texts(css(".range"))
       == ["From under 0.1 g to 10 g", "Everyone uses under 0.1 g", "Under 0.1 g, used by 1 of 2"]
   })
+}
+
+// With 2 kg of flour, these scale to nothing, to less than a tenth of a gram, and to 10 g.
+const pinches: List<Amount> = [0, 0.1, 40]
+
+test "no screen gives an ingredient's amount, or a change to it, as 0 g" with test_tabs {
+  (taught, learned) = (each(pinches), each(pinches))
+  play(() => {
+    ann = joined("Ann")
+    id = start_dumplings(ann)
+    report(ann, id, [2000, taught, 200])
+    bo = invited(ann, id, "Bo")
+
+    // Their butter differs, so that no total is 0 g.
+    report(bo, id, [2000, learned, 400], relative_named(ann, id, "Ann").id)
+    tab = bo.open_tab("/recipes/{id}")
+    tab.click("Bo's version")
+    expect not says_zero_grams(tab)
+    for screen in ["", "?follow=Water", "/compare", "/party", "/mine"] {
+      tab.visit("/recipes/{id}{screen}")
+      expect not says_zero_grams(tab)
+    }
+  })
+}
+
+fn says_zero_grams(tab: BrowserTab) -> Bool {
+  before_each = tab.screen().replace("\u{a0}", " ").split_text("0 g").list()
+  before_each[..before_each.size - 1].any(text => text.bytes.last()?.is_digit() != true)
 }
 
 // How far back each relative's teacher was added. Most of these mean the latest, for long lines.
