@@ -4,7 +4,7 @@ import ../../share/grams { Grams }
 import ../../src/drift { Drift, Portion }
 import ./cooks
 import ./marks { percent }
-import ./weights { weight }
+import ./weights { some_weight, weight }
 
 data Dot { key cook_id: Text, cook_name: Text, portion: Portion }
 
@@ -76,9 +76,10 @@ fn range_text(spread: Spread) -> Text {
   users = spread.dots.count(dot => dot.portion.reported > 0)
   if users == 0 { return "Nobody uses it" }
   if users < spread.dots.size {
-    return "Up to {weight(spread.most())}, used by {users} of {spread.dots.size}"
+    limit = if spread.most() == 0 { "Under {weight(0.1)}" } else { "Up to {weight(spread.most())}" }
+    return "{limit}, used by {users} of {spread.dots.size}"
   }
 
-  if spread.least() == spread.most() { return "Everyone uses {weight(spread.most())}" }
-  "From {weight(spread.least())} to {weight(spread.most())}"
+  if spread.least() == spread.most() { return "Everyone uses {some_weight(spread.most())}" }
+  "From {some_weight(spread.least())} to {weight(spread.most())}"
 }
