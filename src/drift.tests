@@ -3,7 +3,7 @@ import server/scenarios { TestClient, becomes_true }
 import ../share/grams { Amount }
 import ../share/people { grandma_id }
 import ./account { joined }
-import ./family { add_elder, relative_named }
+import ./family { add_elder, choose_teacher, relative_named }
 import ./invitations { invited }
 import ./main { play }
 import ./recipes { start_dumplings }
@@ -275,6 +275,26 @@ test "everyone is drawn once, whatever the shape of the tree" (shape: Shape) wit
 
     report(ann, id, [500, 200], teachers[teachers.size / 2])
     expect ann.open_tab("/recipes/{id}").texts(css(".cook .name")).sorted() == names.sorted()
+  })
+}
+
+// Elder 1 learned from Grandma, and each of the others from the one before. `numbers` is the order
+// that they're added in. Returns their names as they're drawn, from the top.
+fn drawn_line(numbers: [Int]) -> List<Text> {
+  ann = joined("Ann")
+  id = start_dumplings(ann)
+  var places = Map<Int, Text>()
+  for number in numbers { places[number] = add_elder(ann, id, "Elder {number}", none) }
+  for number in numbers {
+    choose_teacher(ann, id, "Elder {number}", places.get(number - 1) else grandma_id)
+  }
+
+  ann.open_tab("/recipes/{id}").texts(css(".cook .name")).filter(name => name != "Ann")
+}
+
+test "a long line that was filled in from the youngest continues further down" with test_tabs {
+  play(() => {
+    expect drawn_line(List.filled_by(11, i => 11 - i)) == List.filled_by(11, i => "Elder {i + 1}")
   })
 }
 
