@@ -1,3 +1,4 @@
+import random
 import test_tabs { BrowserTab, css }
 import server/scenarios { TestClient, becomes_true }
 import ../share/grams { Amount }
@@ -295,6 +296,15 @@ fn drawn_line(numbers: [Int]) -> List<Text> {
 test "a long line that was filled in from the youngest continues further down" with test_tabs {
   play(() => {
     expect drawn_line(List.filled_by(11, i => 11 - i)) == List.filled_by(11, i => "Elder {i + 1}")
+  })
+}
+
+test "a teacher is drawn above their students, whoever was added first" (seed: u64) with test_tabs {
+  set_time_limit(2m)
+  var numbers = List.filled_by(16, i => i + 1), rng = random.new(seed)
+  rng.shuffle(edit numbers)
+  play(() => {
+    expect drawn_line(numbers) == numbers.sorted().map(number => "Elder {number}")
   })
 }
 
