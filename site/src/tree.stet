@@ -53,11 +53,13 @@ pub view Tree(drift: Drift, edit following: Text) {
   }
 }
 
-// The teacher that each part of the drawing hangs from. None stands for those who aren't known.
+// The teacher that each part of the drawing hangs from, with older generations first. None stands
+// for those who aren't known.
 fn sections_of(drift: Drift) -> List<Text?> {
   var teachers: List<Text?> = [some(grandma_id), none]
-  for cook in drift.cooks {
-    if cooks.line_of(drift, cook.id).size % max_columns == 0 { teachers.push(cook.id) }
+  generations = drift.cooks.map(cook => (cooks.line_of(drift, cook.id).size, copy cook.id))
+  for (generation, id) in generations.sorted_by(it => it.0) {
+    if generation % max_columns == 0 { teachers.push(id) }
   }
 
   teachers.filter(id => id == grandma_id or not cooks.students_of(drift, id).is_empty())
