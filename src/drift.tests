@@ -1,6 +1,6 @@
 import random
 import test_tabs { BrowserTab, css }
-import server/scenarios { TestClient, becomes_true }
+import server/scenarios { TestClient, becomes_true, wait }
 import ../share/grams { Amount }
 import ../share/people { grandma_id }
 import ./account { joined }
@@ -9,6 +9,7 @@ import ./invitations { invited }
 import ./main { play }
 import ./recipes { start_dumplings }
 import ./versions { report, withdraw_version }
+import ./ingredients
 
 with scenarios
 
@@ -155,6 +156,22 @@ test "a version's sheet has its amounts, and what its total is made of" with tes
     expect tab.texts(css("dialog tbody tr > :nth-child(3)")) == ["500 g", "250 g", "50 g", "None"]
     expect tab.texts(css(".gaps li > :first-child")) == ["Cy", "Ann", "Di", "Total difference"]
     expect tab.texts(css(".gaps li > :last-child")) == ["28 g", "55 g", "70 g", "153 g"]
+  })
+}
+
+test "the screens follow the list as ingredients come and go" with test_tabs {
+  play(() => {
+    Kitchen { id, ann, bo, .. } = dumpling_family()
+    ann.send(Server.ingredients.add(id, "Rum"))
+    tab = bo.open_tab("/recipes/{id}{each("?follow=Rum", "/compare")}")
+    tab.click(css("button.name, button.link", text: "Cy"))
+
+    ann.send(Server.ingredients.remove(id, "Rum"))
+    ann.send(Server.ingredients.add(id, "Egg"))
+    wait(3s)
+    expect tab.texts(css("dialog tbody tr > :first-child"))
+      == ["Flour", "Water", "Butter", "Salt", "Egg"]
+    expect tab.texts(css(".gaps li > :last-child")) == ["28 g", "42 g", "73 g", "143 g"]
   })
 }
 

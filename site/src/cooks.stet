@@ -45,7 +45,7 @@ pub fn basis(drift: Drift) -> Text { "{weight(drift.details.batch)} {drift.main}
 
 pub fn portion_of(version: ScaledVersion, ingredient: Str) -> Portion {
   version.portions.first_where(it => it.ingredient == ingredient)
-    else Portion { ingredient, reported: 0, scaled: 0 }
+    else panic("a version has a portion for each listed ingredient")
 }
 
 pub fn portion_text(portion: Portion) -> Text {
