@@ -1,6 +1,6 @@
 import random
 import test_tabs { BrowserTab, css }
-import server/scenarios { TestClient, becomes_true, wait }
+import server/scenarios { TestClient, becomes_true, kill, move_clock, start, wait }
 import ../share/grams { Amount }
 import ../share/people { grandma_id }
 import ./account { joined }
@@ -77,6 +77,22 @@ test "a tie goes to whoever reported first, even if they joined later or edit af
     withdraw_version(bo, id)
     report(bo, id, [500, 210])
     expect chosen_name(ann, id) == "Ann"
+  })
+}
+
+// The proof of a tie's winner trusts ids to sort in the order that they were made.
+test "a tie goes to whoever reported first, even if the server restarts with its clock set back" {
+  play(() => {
+    ann = joined("Ann")
+    id = start_dumplings(ann)
+    bo = invited(ann, id, "Bo")
+    report(bo, id, [500, 200])
+
+    kill()
+    move_clock(-1h)
+    start([])
+    report(ann, id, [500, 300])
+    expect chosen_name(ann, id) == "Bo"
   })
 }
 
