@@ -4,8 +4,10 @@ import test_tabs { css, open_tab }
 import server/scenarios { TestClient, anonymous }
 import ../share/people { grandma_id }
 import ./account { join_by_form, joined }
+import ./drift { Kitchen, dumpling_family }
 import ./family { add_elder, relative_named }
 import ./main { play }
+import ./membership { giving_role }
 import ./recipes { start_dumplings }
 
 with scenarios
@@ -135,5 +137,29 @@ test "the link offers just the names that have no account, and only to someone w
     expect joined("Bo").send(opening).guest == :newcomer("Bo", [rosa])
     expect anonymous().send(opening)
       == Invitation { dish: "Dumplings", grandma: "Oma", guest: :visitor }
+  })
+}
+
+type NewLink = started | replaced | after_removal
+
+// Two worlds can't tell if a link is made from something that's the same in both, such as an id.
+test "a new link isn't anything that a relative has been sent" with test_tabs {
+  occasion = each(NewLink.all)
+  play(() => {
+    Kitchen { id, ann, bo, .. } = dumpling_family()
+    first_code = code_of(ann, id)
+    tab = bo.open_tab("/recipes/{id}")
+    for screen in ["Compare", "Party", "Family", "Edit my version"] { tab.click(screen) }
+    sent = tab.received_text()
+    expect sent.contains(relative_named(ann, id, "Ann").id)
+
+    match occasion {
+      :started => {}
+      :replaced => ann.send(Server.invitations.replace_code(id))
+      :after_removal => ann.send(giving_role(ann, id, "Bo", :removed))
+    }
+
+    code = code_of(ann, id)
+    expect not sent.contains(code) and (code == first_code) == (occasion == :started)
   })
 }
