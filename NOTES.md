@@ -5,6 +5,10 @@
 - **May an organizer strike out a version?** We took "only its cook can change a version" to rule that out. An organizer can remove a person, but the version that they left stays and still counts.
 - **May an organizer correct an ingredient's name?** Not once a version uses it, since turning "sugar" into "salt" would change that version.
 - **Can the great-grandmother report?** She's the top of the tree, and has no account or version, since the brief says that her recipe is unwritten.
+- **May someone rename a cook's teacher?** Today they may. A version names a place in the tree, and if Rosa has no account, an organizer or whoever added her can rename her to Karl. Her students then read as Karl's, though they changed nothing. The alternative is to fix a name once a cook has learned from them, as an ingredient's is, and then a typo would stay.
+- **Should taking a name in the tree need an organizer's consent?** Today anyone with the link can take any name that has no account, with one press, even a dead aunt's. They can then rename it and change its teacher. They can give it back by leaving, but an organizer can't take it back, and removing them leaves it theirs for good. The alternatives are to have an organizer confirm it, or to free the name of a removed person who has no version.
+- **Should closing freeze the whole party card?** Today it freezes the chosen cook, the amounts and the story. On the Family screen a cook can still change their name and teacher, which the version's own form refuses, and an organizer can change the details and the batch. So the card's byline, its "Handed down" line and its figures can differ from a copy that was printed. The alternative is to refuse those until reporting is reopened.
+- **Is 200 recipes enough for one account?** The spec gives no limit, but with none, one account could fill the server. It's `max_recipes` in share/limits.stet.
 
 ## Rules that must always hold
 1. Only its cook can report, change or withdraw a version. That covers its amounts, its story, the cook's name and whom they learned from, and organizers are no exception.
@@ -14,7 +18,7 @@
 5. Only a recipe's family can see it. A stranger can't tell that it exists, and joining takes its link.
 6. Only an organizer can change a recipe's details or ingredients, close it, or change someone's role.
 7. Every recipe has an organizer.
-8. While reporting is closed, the chosen recipe doesn't change.
+8. While reporting is closed, the same cook stays chosen, with the same amounts and story.
 9. What one account can store is limited. It can be in 200 recipes, counting any that it was removed from, and each has room for 100 relatives and 30 waiting requests.
 
 ### Who may do what

@@ -15,10 +15,10 @@ These hold for every mutation, including any that's added later, unless a line n
 - **Each cook's card.** In the same answer, everyone in the tree is listed once, with their own name, teacher, amounts and story. Each rank is exact, and each scaled amount and total is right to the nearest tenth of a gram.
 - **The changes.** A card lists just the ingredients that differ from the nearest teacher who has a version, each with the right kind and size. Cooking the same recipe in another quantity is never a change.
 - **Teachers.** A saved tree never makes anyone their own teacher, through any chain, and every teacher is the great-grandmother or someone in the tree. The function that changes a teacher refuses exactly when there would be a loop, and changes nobody else's.
-- **Versions.** Nobody but its cook can add, change or remove a version, or change a cook's name or teacher. Every version has some of the main ingredient and only listed ones, and has exactly one place in the tree. When `versions.save` succeeds, it has saved the amounts, the story and the teacher that were sent.
+- **Versions.** Nobody but its cook can add, change or remove a version, or change a cook's name or which person taught them. That person's name isn't covered. Every version has some of the main ingredient and only listed ones, and has exactly one place in the tree. When `versions.save` succeeds, it has saved the amounts, the story and the teacher that were sent.
 - **The list.** No ingredient is on it twice with the same spelling.
 - **Roles.** Nobody but an organizer can change a recipe or someone else's role, nobody outside the family can change its tree, and no recipe is left with no organizer.
-- **Closing.** While reporting is closed, the chosen cook and their version stay the same, whatever happens to the list or the tree.
+- **Closing.** While reporting is closed, the same cook stays chosen, with the same amounts and story, whatever happens to the list or the tree. Names, teachers and the size of the batch can still change.
 - **Deleting.** A deleted recipe leaves no members, people, teachers, versions or requests in the tables.
 - **Limits.** No change takes an account past 200 recipes, a tree past 100 people or a recipe past 30 requests. Nothing but the server library's rate of sign-ups limits the number of accounts.
 - **Privacy.** A Reader for a recipe goes only to a member who hasn't been removed, or to someone with the link that's in force, and both ways of joining take that link. An outsider who names a recipe without its link gets the same refusal whatever is saved, and whether or not the recipe exists. `invitations.code` gives the link only to an organizer.
@@ -27,6 +27,7 @@ These hold for every mutation, including any that's added later, unless a line n
 - They take Stet's store on trust. That includes its ids, which are never repeated and sort in the order that they were made. Ties and the closed choice rest on that, and on a first report's being given a new id, which is only tested.
 - They end at what the server sends, so none covers the page. Nor do they cover a call that panics, or how long one takes.
 - The compiler keeps other modules out of a family's tables, so they go through src/rows.stet, which takes a Reader for all but the caller's own memberships and a new recipe. That each function there keeps to its Reader's recipe is only tested.
+- The claims read the rows through a few short functions that the code uses too, so a slip there would change both: `contents` in src/rows.stet, `Lineage.teacher_of`, `Recipe.allows` and `saved_report`.
 - The proof about refusals covers the exports that are listed in src/privacy.stet, so add each new one there.
 
 ## What's checked as it runs
@@ -36,6 +37,8 @@ These hold for every mutation, including any that's added later, unless a line n
 
 ## What's only tested
 - That a fair request is accepted, and that mutations other than `versions.save` do what was asked. src/routes.tests plays generated reports, changes to the list and to roles, and closings against a plain model, and scenes cover the rest.
+- That a link can't be worked out from what a relative is sent, and that replacing it or removing someone ends the old one.
+- That only an organizer declines a request, and that only an organizer or whoever added them corrects someone who has no account.
 - That a member of one family learns nothing about another from their own recipe's routes, that no other reply gives a relative the link, and that a link shows only the dish, the great-grandmother and the unclaimed names. src/access.tests tries every route as an outsider, and compares two worlds that differ in amounts, in names, teachers, requests and ingredients, and in the link.
 - Everything on the page, which the tests read back against figures that were worked out by hand. That includes drawing everyone once, in trees of generated shapes.
 - People acting at once, screens that are out of date, forms that are interrupted, lost replies, crashes and restarts.
