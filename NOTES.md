@@ -43,7 +43,7 @@ Nobody is in charge of the whole site, so no account can see every family.
 - Editing a version keeps its place in a tie. Withdrawing it and reporting again doesn't.
 - The main ingredient can only be changed to one that every version has.
 - The whole family sees the requests for ingredients that are waiting. An added ingredient counts as zero in the versions that are already in.
-- A new recipe, a version or a change of details that's left half done stays on that device until it's saved or discarded, or its author signs out.
+- A new recipe, a version or a change of details that's left half done stays on that device until it's saved or discarded, or its author signs out or comes back after their session has ended.
 - The party's date is only shown. Reporting stays open after it, until an organizer closes it.
 - Nobody changes their own role. Removing someone also replaces the invitation link.
 - Someone can leave once they've withdrawn their version, and their name stays in the tree.

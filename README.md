@@ -37,7 +37,7 @@ These hold for every mutation, including any that's added later, unless a line n
 
 ## What's only tested
 - That a fair request is accepted, and that mutations other than `versions.save` do what was asked. src/routes.tests plays generated reports, changes to the list and to roles, and closings against a plain model, and scenes cover the rest.
-- That a link can't be worked out from what a relative is sent, and that replacing it or removing someone ends the old one.
+- That a new link isn't a copy of anything that a relative has been sent, and that replacing it or removing someone ends the old one.
 - That only an organizer declines a request, and that only an organizer or whoever added them corrects someone who has no account.
 - That a member of one family learns nothing about another from their own recipe's routes, that no other reply gives a relative the link, and that a link shows only the dish, the great-grandmother and the unclaimed names. src/access.tests tries every route as an outsider, and compares two worlds that differ in amounts, in names, teachers, requests and ingredients, and in the link.
 - Everything on the page, which the tests read back against figures that were worked out by hand. That includes drawing everyone once, in trees of generated shapes.
