@@ -195,6 +195,23 @@ pub fn Viewer.other_member(self, db: State, person_id: Str) -> (Text, Member) {
   (account_id, db.member(@reader, account_id) else fail not_joined)
 }
 
+// The account and the place of someone who was removed and has no version.
+pub fn Viewer.person_to_free(self, db: State, person_id: Str) -> (Text, Person) {
+  (account_id, member) = @other_member(db, person_id)
+  person = db.person(@reader, person_id) else never
+  if member.role != :removed {
+    fail calls.invalid("{person.name} is in the family, so their name can't be freed.")
+  }
+
+  if @version_of(db, person) is not none {
+    fail calls.invalid(
+      "{person.name} has a version, so their name can't be freed. If you let them back in, they can withdraw it while reporting is open."
+    )
+  }
+
+  (account_id, person)
+}
+
 pub fn Viewer.check_may_leave(self) {
   if @role == :organizer {
     fail calls.forbidden(

@@ -8,7 +8,7 @@ import ./account { joined }
 import ./family { Entry, add_elder, choose_teacher }
 import ./invitations { Unclaimed, code_of, invited }
 import ./main { play }
-import ./membership { giving_role }
+import ./membership { freeing, giving_role }
 import ./party { closing }
 import ./recipes { Details, start_dumplings, starting }
 import ./versions { report, reporting }
@@ -150,6 +150,9 @@ fn set_up_family(name: Str) -> Customer {
   report(relative, id, [500, 7], grandma_id)
   organizer.send(closing(organizer, id))
   organizer.send(Server.party.reopen(id))
+  _ = invited(organizer, id, "freed-{name}")
+  organizer.send(giving_role(organizer, id, "freed-{name}", :removed))
+  organizer.send(freeing(organizer, id, "freed-{name}"))
 
   removal = organizer.new_call(giving_role(organizer, id, "left-{name}", :removed))
   Customer {

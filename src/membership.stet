@@ -40,3 +40,18 @@ export mutation leave(user: User, edit db: State, id: Text) {
   db.put_person(viewer.reader, viewer.person_id, Person { ..person, account_id: none })
   db.remove_member(viewer.reader, user.id)
 }
+
+// Makes it as if someone who was removed had left, so that their name can be corrected or taken.
+export mutation free_name(
+  user: User,
+  edit db: State,
+  id: Text,
+  person_id: Text,
+  seen_name: Seen<Text>,
+) {
+  viewer = access.organizer(db, user, id)
+  (account_id, person) = viewer.person_to_free(db, person_id)
+  seen_name.check_unchanged(person.name)
+  db.put_person(viewer.reader, person_id, Person { ..person, account_id: none })
+  db.remove_member(viewer.reader, account_id)
+}

@@ -1,13 +1,15 @@
+import calls { Edit }
 import tasks
 import test_tabs { css }
 import server/scenarios { TestClient, becomes_true, wait }
+import ../share/people { grandma_id }
 import ./account { joined }
 import ./drift { Kitchen, chosen_name, dumpling_family }
-import ./family { relative_named }
-import ./invitations { Unclaimed, code_of }
+import ./family { Entry, add_elder, relative_named }
+import ./invitations { Unclaimed, code_of, invited }
 import ./main { play }
-import ./versions { reporting, withdraw_version }
-import ./recipes
+import ./versions { report, reporting, withdraw_version }
+import ./recipes { dumplings, starting }
 
 with scenarios
 
@@ -110,5 +112,124 @@ test "an organizer who has been removed can no longer give roles or report" {
     ann.send(giving_role(ann, id, "Bo", :removed))
     expect bo.send(promoting) fails e and e.kind is :not_found
     expect bo.send(changing) fails e and e.kind is :not_found
+  })
+}
+
+// ## Freeing a name
+
+pub fn freeing(member: TestClient, id: Str, name: Str) -> calls.ExportCall<()> {
+  Server.membership.free_name(id, relative_named(member, id, name).id, Seen.of(Text(name)))
+}
+
+// Ann is the organizer. She and Bo learned from Rosa, who had no account. Di has joined as Rosa,
+// and hasn't yet changed anything.
+//
+//          Water   Total
+//     Ann    200     150
+//     Bo     250     100
+//     Cy     300     150
+fn family_with_impostor() -> Kitchen {
+  ann = joined("Ann")
+  id = ann.send(starting(dumplings(), ["Flour", "Water"], "Flour"))
+  (bo, cy, di) = (invited(ann, id, "Bo"), invited(ann, id, "Cy"), joined("Di"))
+  rosa = Unclaimed { id: add_elder(ann, id, "Rosa", grandma_id), name: "Rosa" }
+  report(ann, id, [500, 200], rosa.id)
+  report(bo, id, [500, 250], rosa.id)
+  report(cy, id, [500, 300], grandma_id)
+  di.send(Server.invitations.accept_as(id, code_of(ann, id), Seen.of(rosa)))
+  Kitchen { id, ann, bo, cy, di }
+}
+
+fn rename_rosa(di: TestClient, id: Str) {
+  rosa = relative_named(di, id, "Rosa")
+  change = Edit.of(rosa.entry, Entry { name: "Nobody", teacher_id: none })
+  _ = di.send(Server.family.correct(id, rosa.id, change))
+}
+
+// Di has since renamed Rosa "Nobody" and cleared her teacher, and Ann has removed him.
+pub fn family_without_rosa() -> Kitchen {
+  kitchen = family_with_impostor()
+  rename_rosa(kitchen.di, kitchen.id)
+  kitchen.ann.send(giving_role(kitchen.ann, kitchen.id, "Nobody", :removed))
+  kitchen
+}
+
+test "someone whose name was freed is a stranger, who can join by the current link" {
+  play(() => {
+    Kitchen { id, ann, di, .. } = family_with_impostor()
+    first_code = code_of(ann, id)
+    rename_rosa(di, id)
+    ann.send(giving_role(ann, id, "Nobody", :removed))
+    letting_back = giving_role(ann, id, "Nobody", :relative)
+    ann.send(freeing(ann, id, "Nobody"))
+
+    asking = Server.drift.of_recipe(id)
+    expect di.send(asking) fails his
+      and joined("Mal").send(asking) fails theirs
+      and (his.kind, his.message) == (theirs.kind, theirs.message)
+    expect di.send(Server.recipes.mine()).is_empty()
+    expect ann.send(letting_back) fails e and e.kind is :not_found
+    expect di.send(Server.invitations.accept(id, first_code, "Di")) fails e and e.kind is :not_found
+
+    di.send(Server.invitations.accept(id, code_of(ann, id), "Di"))
+    place = relative_named(di, id, "Di")
+    expect place.is_me and place.role == :relative and place.entry.teacher_id is none
+    expect di.send(Server.family.list(id)).relatives.all(it => it.entry.teacher_id != place.id)
+    expect not relative_named(di, id, "Nobody").may_correct
+  })
+}
+
+test "a relative can't free a name, and someone who was removed is refused as a stranger is" {
+  play(() => {
+    Kitchen { id, ann, bo, di, .. } = family_without_rosa()
+    (before, call) = (ann.send(Server.family.list(id)), freeing(ann, id, "Nobody"))
+    expect bo.send(call) fails e and e.message == "Only an organizer can do that."
+    expect di.send(call) fails his
+      and joined("Mal").send(call) fails theirs
+      and (his.kind, his.message) == (theirs.kind, theirs.message)
+    expect ann.send(Server.family.list(id)) == before
+  })
+}
+
+test "a name isn't freed if it has changed since it was shown" {
+  play(() => {
+    Kitchen { id, ann, di, .. } = family_with_impostor()
+    out_of_date = freeing(ann, id, "Rosa")
+    rename_rosa(di, id)
+    ann.send(giving_role(ann, id, "Nobody", :removed))
+    expect ann.send(out_of_date) fails e and e.code == "changed_elsewhere"
+    expect relative_named(ann, id, "Nobody").role == :removed
+  })
+}
+
+test "a freed name that nobody learned from can be erased" {
+  play(() => {
+    Kitchen { id, ann, .. } = family_without_rosa()
+    _ = invited(ann, id, "Ed")
+    ann.send(giving_role(ann, id, "Ed", :removed))
+    ann.send(freeing(ann, id, "Ed"))
+    ann.send(Server.family.erase(id, relative_named(ann, id, "Ed").id, Seen.of("Ed")))
+    expect ann.send(Server.family.list(id)).relatives.map(it => Text(it.entry.name))
+      == ["Ann", "Bo", "Cy", "Nobody"]
+  })
+}
+
+test "when one organizer frees a name just as another lets them back in, only one does" {
+  play(() => {
+    Kitchen { id, ann, cy, di, .. } = family_without_rosa()
+    ann.send(giving_role(ann, id, "Cy", :organizer))
+    rivals = [
+      (copy ann, freeing(ann, id, "Nobody")),
+      (copy cy, giving_role(cy, id, "Nobody", :relative)),
+    ]
+    statuses = simulate(only: [], () => {
+      tasks.map_index(2, i => rivals[i].0.post_call(rivals[i].1).status())
+    })
+
+    is_back = statuses[1] == 200
+    expect statuses.count(status => status == 200) == 1 and statuses.all(status => status < 500)
+    expect relative_named(ann, id, "Nobody").role
+      == if is_back { some(Role.relative) } else { none }
+    expect di.send(Server.recipes.mine()).is_empty() != is_back
   })
 }

@@ -30,6 +30,7 @@ pub type MemberCall =
   | replace_code
   | set_role(Text, Seen<Role?>, Role)
   | leave
+  | free_name(Text, Seen<Text>)
   | close(Seen<Choice>)
   | reopen
   | see_summary
@@ -61,6 +62,7 @@ fn send(call: MemberCall, user: User, edit db: State, edit tx: Tx, id: Text) {
     :set_role(person_id, seen, role) =>
       membership.set_role(user, edit db, edit tx, id, person_id, seen, role)
     :leave => membership.leave(user, edit db, id)
+    :free_name(person_id, seen) => membership.free_name(user, edit db, id, person_id, seen)
     :close(seen) => party.close(user, edit db, id, seen)
     :reopen => party.reopen(user, edit db, id)
     :see_summary => { _ = recipes.summary(user, db, id) }

@@ -7,6 +7,7 @@ import ./drift { Kitchen, dumpling_family }
 import ./family { add_elder }
 import ./invitations { Unclaimed, code_of, invited }
 import ./main { play }
+import ./membership { freeing, giving_role }
 import ./party { closing }
 import ./versions { report }
 
@@ -157,5 +158,11 @@ test "an account has room for 200 recipes, whether it starts them or joins them"
 
     ann.send(Server.recipes.delete(ids[0]))
     ann.send(joining)
+
+    // A recipe that she's removed from counts until her name there is freed.
+    bo.send(giving_role(bo, id, "Ann", :removed))
+    expect start_dumplings(ann) fails e and e.message == full
+    bo.send(freeing(bo, id, "Ann"))
+    _ = start_dumplings(ann)
   })
 }

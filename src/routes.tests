@@ -9,7 +9,7 @@ import ./account { joined }
 import ./drift { Drift }
 import ./invitations { Unclaimed, code_of, invited }
 import ./main { play }
-import ./membership { Role, giving_role }
+import ./membership { Role, freeing, giving_role }
 import ./party { closing }
 import ./recipes { Details, dumplings, starting }
 import ./versions { Line, Report, report_of, withdraw_version }
@@ -33,13 +33,15 @@ type Action =
   | reopen
   | set_role(Cook, Role)
   | leave
+  | free_name(Cook)
   | come_back
 
 type Steps = List<(Cook, Action)> where it.size <= 16
 
 // ## The model
 
-// A cook who has left has no role, and the versions are in the order that they were first reported.
+// A cook who has left, or whose name was freed, has no role. The versions are in the order that
+// they were first reported.
 type Model {
   roles: List<Role?> = [:organizer, :organizer, :relative, :relative],
   teachers: List<Teacher> = [:unknown, :unknown, :unknown, :unknown],
@@ -70,6 +72,8 @@ fn Model.allows(self, cook: Cook, action: Action) -> Bool {
     :reopen => is_organizer
     :set_role(other, _) => is_organizer and other != cook and @roles[Int(other)] is not none
     :leave => not is_organizer and not @versions.has(cook)
+    :free_name(other) =>
+      is_organizer and @roles[Int(other)] == :removed and not @versions.has(other)
     :come_back => false
   }
 }
@@ -98,6 +102,7 @@ fn Model.apply(edit self, cook: Cook, action: Action) {
     :reopen => @is_closed = false
     :set_role(other, role) => @roles[Int(other)] = role
     :leave => @roles[Int(cook)] = none
+    :free_name(other) => @roles[Int(other)] = none
     :come_back => @roles[Int(cook)] = :relative
   }
 }
@@ -153,6 +158,7 @@ fn Family.send(self, cook: Cook, action: Action, organizer: TestClient) {
     :reopen => client.send(Server.party.reopen(id))
     :set_role(other, role) => client.send(giving_role(organizer, id, other.name, role))
     :leave => client.send(Server.membership.leave(id))
+    :free_name(other) => client.send(freeing(organizer, id, other.name))
     :come_back => {
       place = Seen.of(Unclaimed { id: @places[Int(cook)], name: cook.name })
       client.send(Server.invitations.accept_as(id, code_of(organizer, id), place))
@@ -194,6 +200,8 @@ fn play_against_model(steps: [(Cook, Action)]) {
       }
 
       family.expect_to_match(model, family.organizer(model).send(Server.drift.of_recipe(family.id)))
+      listed = family.organizer(model).send(Server.family.list(family.id)).relatives
+      expect listed.map(it => it.role) == model.roles
       expect closed_on is none or model.chosen() == closed_on
     }
 
@@ -234,4 +242,17 @@ test "a closed choice outlasts all that a family may still do" with scenarios {
       (:cy, :withdraw),
     ]
   )
+}
+
+// Generated steps seldom remove someone and then try to free that same person's name.
+test "a name is freed just when the model says, whoever asks and whoever's it is" with scenarios {
+  set_time_limit(2m)
+  (target, closing_steps) = (each(Cook.bo, Cook.cy, Cook.di), each(0, 1))
+  var steps = reports + [(:bo, :withdraw)] + List.filled(closing_steps, (Cook.ann, Action.close))
+  for role in [Role.relative, Role.organizer, Role.removed] {
+    steps.push((:ann, :set_role(target, role)))
+    for asker in reverse Cook.all { steps.push((asker, :free_name(target))) }
+  }
+
+  play_against_model(steps + [(:ann, :set_role(target, :relative)), (target, :come_back)])
 }

@@ -149,7 +149,20 @@ pub spec fn State.holds_closed_recipes_still(self, before: State) -> Bool {
 }
 
 fn Change.places_are_own(self) -> Bool {
-  @after.people.all_changes(@before.people, (_, was, now) => @may_change(was) and @may_change(now))
+  @after.people.all_changes(@before.people, (key, was, now) => {
+    (@may_change(was) and @may_change(now)) or @frees_fairly(key.0, was, now)
+  })
+}
+
+// An organizer may take a removed account off its place, if it has no version. The place keeps its
+// name, and `teachers_are_own` still holds its teacher.
+fn Change.frees_fairly(self, recipe_id: Str, was: Person?, now: Person?) -> Bool {
+  person = was else return false
+  account_id = person.account_id else return false
+  @before.is_organizer(recipe_id, @user_id)
+    and @before.members.get((recipe_id, account_id))?.role == :removed
+    and @before.version(private_rows.read_as(recipe_id), account_id) is none
+    and now == Person { ..person, account_id: none }
 }
 
 fn Change.teachers_are_own(self) -> Bool {

@@ -72,6 +72,55 @@ test "nobody takes or renames someone else's place" {
     == rule
 }
 
+fn free_bo(edit db: State) {
+  db.members.remove(("r", "bo"))
+  db.people.put(("r", "bo"), Person { name: "bo", account_id: none, added_by: "bo" })
+}
+
+test "only an organizer frees a name, and only of someone who was removed and has no version" {
+  (who, role, has_version) = (each("ann", "cy", "mal"), each(Role.all), each(true, false))
+  var before = sample_state()
+  seat(edit before, "cy", :relative)
+  set_role(edit before, "bo", role)
+  if not has_version { before.versions.remove(("r", "bo")) }
+
+  is_fair = who == "ann" and role == :removed and not has_version
+  expect (broken_rule(who, before, db => free_bo(edit db)) is none) == is_fair
+  if not is_fair {
+    expect broken_rule(who, before, db => {
+      db.people.put(("r", "bo"), Person { name: "bo", account_id: none, added_by: "bo" })
+    })
+      is some(
+        "nobody takes or renames someone else's place"
+          | "only the family changes a tree or its versions"
+      )
+  }
+}
+
+test "freeing a name doesn't rename it, erase it, hand it on or change its teacher" {
+  rule = "nobody takes or renames someone else's place"
+  var removed = sample_state()
+  set_role(edit removed, "bo", :removed)
+  removed.versions.remove(("r", "bo"))
+  handed_on = Person { name: "bo", account_id: "ann", added_by: "bo" }
+  for place in [place_for(none), handed_on] {
+    expect broken_rule("ann", removed, db => {
+      free_bo(edit db)
+      db.people.put(("r", "bo"), place)
+    }) == rule
+  }
+
+  expect broken_rule("ann", removed, db => {
+    free_bo(edit db)
+    db.people.remove(("r", "bo"))
+  }) == rule
+
+  expect broken_rule("ann", removed, db => {
+    free_bo(edit db)
+    db.lineages.put("r", lineage_of([]))
+  }) == "only a cook says whom they learned from"
+}
+
 test "only a cook says whom they learned from" {
   rule = "only a cook says whom they learned from"
   changed = each(lineage_of([("bo", "ann")]), lineage_of([]))
