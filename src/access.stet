@@ -200,7 +200,7 @@ pub fn Viewer.person_to_free(self, db: State, person_id: Str) -> (Text, Person) 
   (account_id, member) = @other_member(db, person_id)
   person = db.person(@reader, person_id) else never
   if member.role != :removed {
-    fail calls.invalid("{person.name} is in the family, so their name can't be freed.")
+    fail calls.invalid("That person is in the family now, so their name can't be freed.")
   }
 
   if @version_of(db, person) is not none {

@@ -1,6 +1,6 @@
 import calls { Edit }
 import tasks
-import test_tabs { css }
+import test_tabs { BrowserTab, css }
 import server/scenarios { TestClient, becomes_true, wait }
 import ../share/people { grandma_id }
 import ./account { joined }
@@ -8,6 +8,7 @@ import ./drift { Kitchen, chosen_name, dumpling_family }
 import ./family { Entry, add_elder, relative_named }
 import ./invitations { Unclaimed, code_of, invited }
 import ./main { play }
+import ./party { closing }
 import ./versions { report, reporting, withdraw_version }
 import ./recipes { dumplings, starting }
 
@@ -231,5 +232,137 @@ test "when one organizer frees a name just as another lets them back in, only on
     expect relative_named(ann, id, "Nobody").role
       == if is_back { some(Role.relative) } else { none }
     expect di.send(Server.recipes.mine()).is_empty() != is_back
+  })
+}
+
+// ## Freeing a name on the Family screen
+
+fn ask_to_free(tab: BrowserTab, name: Str) {
+  tab.click("Change {name}")
+  tab.click("Free this name")
+}
+
+fn expect_bo_to_be_chosen(member: TestClient, id: Str) {
+  drift = member.send(Server.drift.of_recipe(id))
+  expect drift.cooks.map(cook => cook.version?.total) == [150, 100, 150, none]
+  expect chosen_name(member, id) == "Bo"
+}
+
+test "an organizer frees a name and corrects it, and its real owner takes it" with test_tabs {
+  play(() => {
+    Kitchen { id, ann, .. } = family_without_rosa()
+    (tab, code) = (ann.open_tab("/recipes/{id}/family"), code_of(ann, id))
+    ask_to_free(tab, "Nobody")
+    expect tab.screen().contains("could then join again if they had the current link")
+    tab.click("Cancel")
+    expect relative_named(ann, id, "Nobody").role == :removed
+
+    ask_to_free(tab, "Nobody")
+    tab.click("Free the name")
+    expect tab.texts(css(".person-name")) == ["Ann", "Bo", "Cy", "Nobody"]
+    expect tab.texts(css("td.standing")) == ["Organizer", "Relative", "Relative", "No account"]
+    expect tab.texts(css("td.teacher")) == ["Nobody", "Nobody", "Oma", "Not known"]
+    expect_bo_to_be_chosen(ann, id)
+    expect code_of(ann, id) == code
+
+    tab.click("Change Nobody")
+    expect tab.texts(css("[role=menuitem]")) == ["Edit name or teacher", "Erase from the tree"]
+    tab.click("Edit name or teacher")
+    tab.type("Name", "Rosa")
+    tab.type("Learned from", "Oma herself")
+    tab.click("Save")
+
+    hers = joined("Rosa").open_tab("/join/{id}/{code}")
+    hers.click("I'm Rosa")
+    hers.click("Family")
+    expect hers.texts(css("td.standing")) == ["Organizer", "Relative", "Relative", "Relative"]
+    expect hers.texts(css("td.teacher")) == ["Rosa", "Rosa", "Oma", "Oma"]
+  })
+}
+
+test "an organizer who watched the renaming can remove that person and free the name"
+    with test_tabs {
+  play(() => {
+    Kitchen { id, ann, di, .. } = family_with_impostor()
+    tab = ann.open_tab("/recipes/{id}/family")
+    rename_rosa(di, id)
+    expect becomes_true(5s, () => tab.is_visible("Change Nobody"))
+    tab.click("Change Nobody")
+    expect not tab.is_visible("Free this name")
+    tab.click("Remove from the recipe")
+    tab.click("Remove")
+    ask_to_free(tab, "Nobody")
+    tab.click("Free the name")
+    expect relative_named(ann, id, "Nobody").role is none
+  })
+}
+
+test "a relative isn't offered to free a name" with test_tabs {
+  play(() => {
+    Kitchen { id, bo, .. } = family_without_rosa()
+    tab = bo.open_tab("/recipes/{id}/family")
+    expect tab.count(css("tbody button")) == 1
+    tab.click("Change Bo")
+    expect tab.is_visible("Leave this recipe") and not tab.is_visible("Free this name")
+  })
+}
+
+test "a yes is refused if the person was let back in while the question was open" with test_tabs {
+  has_screen_caught_up = each(true, false)
+  play(() => {
+    Kitchen { id, ann, cy, di, .. } = family_without_rosa()
+    ann.send(giving_role(ann, id, "Cy", :organizer))
+    tab = ann.open_tab("/recipes/{id}/family")
+    ask_to_free(tab, "Nobody")
+    if not has_screen_caught_up { tab.set_network(:offline) }
+    cy.send(giving_role(cy, id, "Nobody", :relative))
+    wait(3s)
+    expect tab.texts(css("td.standing"))[3]
+      == if has_screen_caught_up { "Relative" } else { "Removed" }
+
+    tab.set_network(:ok)
+    tab.click("Free the name")
+    expect tab.screen().contains("That person is in the family now, so their name can't be freed.")
+    place = relative_named(di, id, "Nobody")
+    expect place.is_me and place.role == :relative
+  })
+}
+
+test "a removed cook's name isn't freed until they've withdrawn, and the organizer is told so"
+    with test_tabs {
+  play(() => {
+    Kitchen { id, ann, bo, .. } = family_without_rosa()
+    ann.send(giving_role(ann, id, "Bo", :removed))
+    tab = ann.open_tab("/recipes/{id}/family")
+    ask_to_free(tab, "Bo")
+    tab.click("Free the name")
+    expect tab.screen().contains("Bo has a version, so their name can't be freed.")
+    expect tab.screen().contains("If you let them back in, they can withdraw it")
+    expect tab.texts(css("td.standing")) == ["Organizer", "Removed", "Relative", "Removed"]
+    expect_bo_to_be_chosen(ann, id)
+
+    ann.send(giving_role(ann, id, "Bo", :relative))
+    withdraw_version(bo, id)
+    ann.send(giving_role(ann, id, "Bo", :removed))
+    ann.send(freeing(ann, id, "Bo"))
+  })
+}
+
+test "a name is freed while reporting is closed, and the party's card holds" with test_tabs {
+  play(() => {
+    Kitchen { id, ann, .. } = family_without_rosa()
+    ann.send(closing(ann, id))
+    tab = ann.open_tab("/recipes/{id}/family")
+    ask_to_free(tab, "Nobody")
+    tab.click("Free the name")
+    tab.click("Change Nobody")
+    tab.click("Erase from the tree")
+    tab.click("Erase")
+    expect tab.screen().contains("Someone learned from Nobody, so they stay in the tree.")
+
+    tab.click("Party")
+    expect tab.is_visible("Reporting is closed")
+    expect tab.texts(css(".index-card dd")) == ["500 g", "250 g"]
+    expect_bo_to_be_chosen(ann, id)
   })
 }

@@ -27,6 +27,16 @@ pub view RelativeMenu(id: Text, relative: Relative, on.edit) {
     await Server.membership.set_role(id, relative.id, @role_decision.seen, role)
   }
 
+  action free_name() {
+    skip if running
+
+    // The question shows the name, so a renaming from before it was asked needn't stop them.
+    asked_about = copy @name
+    if await confirm_freeing(asked_about) {
+      await Server.membership.free_name(id, relative.id, calls.Seen.of(asked_about))
+    }
+  }
+
   action leave() {
     skip if running
 
@@ -55,7 +65,10 @@ pub view RelativeMenu(id: Text, relative: Relative, on.edit) {
         :relative => <MenuItem on.click={give(:organizer)}>"Make an organizer"</MenuItem>
         :removed => <MenuItem on.click={give(:relative)}>"Let back in"</MenuItem>
       }
-      if role != :removed {
+      // This is offered even if they have a version, since the refusal says what to do about that.
+      if role == :removed {
+        <MenuItem on.click={free_name()}>"Free this name"</MenuItem>
+      } else {
         <MenuItem on.click={give(:removed)}>"Remove from the recipe"</MenuItem>
       }
     }
@@ -67,6 +80,15 @@ fn confirm_removal(name: Str) -> Bool {
     "Remove {name}?",
     "They'll no longer see this recipe, and the invitation link will be replaced. If they reported a version, it stays and still counts.",
     accept: "Remove",
+    is_destructive: true,
+  )
+}
+
+fn confirm_freeing(name: Str) -> Bool {
+  await dialog.confirm(
+    "Free the name {name}?",
+    "It stays in the tree with no account, so you can correct it and someone who joins can take it. The person who was removed could then join again if they had the current link.",
+    accept: "Free the name",
     is_destructive: true,
   )
 }
