@@ -16,6 +16,17 @@ pub fn is_same_name(a: Str, b: Str) -> Bool {
   name_key(a) == name_key(b)
 }
 
+// For each name that's the same as an earlier one, the position of the first such, and its own.
+pub fn repeats(names: [Text]) -> List<(Int, Int)> {
+  var firsts = Map<Text, Int>(), found = List<(Int, Int)>()
+  for position, name in names {
+    first = copy firsts.get_or_insert(name_key(name), position)
+    if first != position { found.push((first, position)) }
+  }
+
+  found
+}
+
 // A reader can't tell one run of spaces from another, or see such things as a soft hyphen.
 fn name_key(name: Str) -> Text {
   var visible = ""

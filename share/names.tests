@@ -50,3 +50,15 @@ test "two names are the same just when they have the same words" (a: Words, b: W
   expect is_same_name(name, written(a, edit rng))
   expect is_same_name(name, written(b, edit rng)) == (a == b)
 }
+
+expect repeats(["Rosa", "Bo", "ROSA", "Rose", " rosa", "bo"]) == [(0, 2), (0, 4), (1, 5)]
+
+test "every name that repeats an earlier one is found" (names: List<Words>, seed: u64) {
+  var rng = random.new(seed), texts = List<Text>(), expected = List<(Int, Int)>()
+  for position, words in names + names.reversed() {
+    texts.push(written(words, edit rng))
+    if names.find(words) is some(first) and first < position { expected.push((first, position)) }
+  }
+
+  expect repeats(texts) == expected
+}

@@ -24,6 +24,7 @@ claim never uses private_rows.read_as except [
   access.invitee,
   state.State.rules,
   state.State.invariants,
+  state.State.log_namesakes,
 ]
 
 fn main() {
@@ -33,6 +34,8 @@ fn main() {
   routes.config().validate(host)  // so that a bad setting stops it before it upgrades the data
   var page = built_page.load()
   with saved_state.Store = database.open(state.store_options) {
+    database.state().log_namesakes()
+
     // After a deploy, a returning visitor then downloads only what has changed in the scripts.
     earlier_pages.remember(edit page, database.upload_folder().path)
 

@@ -148,7 +148,7 @@ fn rename_rosa(di: TestClient, id: Str) {
 }
 
 // Di has since renamed Rosa "Nobody" and cleared her teacher, and Ann has removed him.
-pub fn family_without_rosa() -> Kitchen {
+fn family_without_rosa() -> Kitchen {
   kitchen = family_with_impostor()
   rename_rosa(kitchen.di, kitchen.id)
   kitchen.ann.send(giving_role(kitchen.ann, kitchen.id, "Nobody", :removed))

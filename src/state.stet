@@ -2,6 +2,7 @@
 // follows, and access.stet says who may see and do what.
 part guards
 part invariants
+part namesakes
 part rows
 part rules
 
@@ -14,7 +15,7 @@ import server/saved_state
 import server/store
 import ../share/grams { Amounts, Batch, tenths }
 import ../share/limits { max_ingredients, max_recipes, max_relatives }
-import ../share/names { DishName, IngredientName, PersonName, is_same_name }
+import ../share/names { DishName, IngredientName, PersonName, is_same_name, repeats }
 import ../share/people { grandma_id }
 import ./lineage { Lineage }
 

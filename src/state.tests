@@ -1,7 +1,16 @@
 // These tests break each rule on purpose. The mutations never do, so nothing else would notice if a
 // rule were weakened or removed.
+import server/rules
+import server/scenarios { checkpoint, main_host, send_sigterm, start }
 import ../share/grams { Amount }
+import ./account { signed_in }
+import ./drift { chosen_name }
+import ./family { relative_named }
 import ./lineage { lineage_of }
+import ./main { play }
+import ./membership { freeing }
+import ./party { closing }
+import ./recipes
 
 fn sample_recipe() -> Recipe {
   Recipe {
@@ -396,4 +405,117 @@ test "a recipe isn't saved as another family's" {
   withdrawn.versions.remove(("r", "bo"))
   expect broken_rule("ann", withdrawn, db => db.recipes.put("r", Private("other", sample_recipe())))
     == "a recipe is its own family's, and lists an ingredient only once"
+}
+
+// ## Starting on rows that another release saved
+
+// The same tables with no rules, as an upgrade or an earlier release might have written them.
+type Unruled {
+  names: store.Table<Text, PersonName> = store.Table(),
+  recipes: store.Table<Text, Private<Recipe>> = store.Table(),
+  members: store.Table<(Text, Text), Member, store.InMemory, MemberIndexes> = store.Table(),
+  versions: store.Table<(Text, Text), Private<Version>> = store.Table(),
+  people: store.Table<(Text, Text), Person> = store.Table(),
+  requests: store.Table<(Text, Text), Request> = store.Table(),
+  lineages: store.Table<Text, Lineage> = store.Table(),
+}
+
+Unruled is store.Tables
+
+Unruled is saved_state.Stored {
+  keeps_members = true
+  keeps_jobs = true
+
+  fn rules(_before: Unruled, _after: Unruled, edit _tx: saved_state.Tx) {}
+}
+
+// The rows of `family_without_rosa` in membership.tests, as the recipe "r", with more names. Each
+// of those people's ids is "added-" and their position.
+fn rows_with(ann_id: Str, people: [PersonName], ingredients: List<IngredientName>) -> State {
+  var rows = State {}
+  put_recipe(edit rows, Recipe { ..sample_recipe(), ingredients: ["Flour", "Water"] + ingredients })
+  rows.members.put(("r", ann_id), Member { role: :organizer, person_id: "Ann" })
+  rows.people.put(("r", "Ann"), Person { name: "Ann", account_id: ann_id, added_by: ann_id })
+  seat(edit rows, "Bo", :relative)
+  seat(edit rows, "Cy", :relative)
+  seat(edit rows, "Nobody", :removed)
+  rows.lineages.put("r", lineage_of([("Ann", "Nobody"), ("Bo", "Nobody"), ("Cy", grandma_id)]))
+  put_version(edit rows, ann_id, [("Flour", 500), ("Water", 200)])
+  put_version(edit rows, "Bo", [("Flour", 500), ("Water", 250)])
+  put_version(edit rows, "Cy", [("Flour", 500), ("Water", 300)])
+  for i, name in people {
+    rows.people.put(("r", "added-{i}"), Person { ..place_for(none), name })
+  }
+
+  // Another family's Cy, Flour and Water are no namesakes of these.
+  rows.recipes.put("other", Private("other", sample_recipe()))
+  rows.people.put(("other", "Cy"), Person { ..place_for(none), name: "Cy" })
+  rows
+}
+
+// Stops the server, saves those rows in a new folder with an account for Ann, and restarts on that.
+fn restart_with(people: [PersonName] = [], ingredients: List<IngredientName> = []) -> List<Text> {
+  send_sigterm()
+  main_host().run_function(() => {
+    unruled = saved_state.Database<Unruled>.new()
+    with saved_state.Store = unruled.open_in("upgraded", store_options) {
+      password = members.hash_password("a-password", unruled)
+      unruled.change(rules.no_caller(), (db, tx) => {
+        ann_id = members.add_account(edit tx, "ann@example.com", password, unruled).to_member().id
+        rows = rows_with(ann_id, people, ingredients)
+        for row in rows.recipes.all() { db.recipes.put(row.key(), row.value()) }
+        for row in rows.members.all() { db.members.put(row.key(), row.value()) }
+        for row in rows.versions.all() { db.versions.put(row.key(), row.value()) }
+        for row in rows.people.all() { db.people.put(row.key(), row.value()) }
+        for row in rows.lineages.all() { db.lineages.put(row.key(), row.value()) }
+      })
+
+      unruled.close()
+    }
+  })
+
+  restart()
+}
+
+// Returns what the start logged about names.
+fn restart() -> List<Text> {
+  since = checkpoint()
+  start(["DATA=upgraded"])
+  since.log_lines().filter(line => line.contains("the same name"))
+}
+
+test "a start logs no names if they all differ" with scenarios {
+  play(() => {
+    expect restart_with(people: ["Cyrus"], ingredients: ["Rose water"]).is_empty()
+  })
+}
+
+test "a start logs which recipe has two relatives with the same name" with scenarios {
+  name: PersonName = each("CY", " Cy ")
+  play(() => {
+    expect restart_with(people: [name])
+      == ["recipe r has two relatives with the same name, Cy and added-0"]
+  })
+}
+
+test "every start logs which recipe has two ingredients with the same name" with scenarios {
+  play(() => {
+    line = "recipe r has two ingredients with the same name, numbers 2 and 3"
+    expect restart_with(ingredients: ["WATER"]) == [line]
+    expect restart() == [line]
+  })
+}
+
+test "a family whose names an earlier release let differ by a no-break space carries on"
+    with scenarios {
+  play(() => {
+    logged = restart_with(["Uncle Joe", "Uncle\u{a0}Joe"], ["Plum jam", "Plum\u{a0}jam"])
+    expect logged.size == 2
+
+    ann = signed_in("Ann")
+    ann.send(freeing(ann, "r", "Nobody"))
+    ann.send(closing(ann, "r"))
+    expect relative_named(ann, "r", "Nobody").role is none
+    expect ann.send(Server.recipes.summary("r")).is_closed and chosen_name(ann, "r") == "Bo"
+  })
 }
