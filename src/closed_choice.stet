@@ -1,5 +1,6 @@
 // Proves that a closed recipe's choice can't move. While it's closed, people may still join or
-// leave the tree, and unused ingredients may be added, removed or reordered. None of this runs.
+// leave the tree, and unused ingredients may be added, removed or reordered. Nor can freeing
+// a name move any recipe's choice. None of this runs.
 part of drift
 
 // rules.stet proves that every mutation meets the first `require`, and `of_recipe` claims the
@@ -8,6 +9,16 @@ pub proof fn a_closed_choice_stays(before: State, after: State, id: Text, was: D
   require before.is_valid(), after.is_valid(), after.holds_closed_recipes_still(before)
   require was.is_survey_of_saved(before, id), now.is_survey_of_saved(after, id)
   require before.recipe_row(id)?.is_closed == true, has_own_ids(before, id)
+  claim now.chosen_id == was.chosen_id
+
+  a_choice_stays(before, after, id, was, now)
+}
+
+// `membership.free_name` claims to hold its recipe still too, even while it's open.
+pub proof fn a_choice_stays(before: State, after: State, id: Text, was: Drift, now: Drift) {
+  require before.is_valid(), after.is_valid(), after.holds_recipe_still(before, id)
+  require was.is_survey_of_saved(before, id), now.is_survey_of_saved(after, id)
+  require has_own_ids(before, id)
   claim now.chosen_id == was.chosen_id
 
   prove every earlier: Contest {
@@ -39,8 +50,8 @@ spec fn has_own_ids(db: State, id: Text) -> Bool {
 }
 
 proof fn the_versions_stay(before: State, after: State, id: Text, was: Contest, now: Contest) {
-  require before.is_valid(), after.is_valid(), after.holds_closed_recipes_still(before)
-  require before.recipe_row(id)?.is_closed == true, has_own_ids(before, id)
+  require before.is_valid(), after.is_valid(), after.holds_recipe_still(before, id)
+  require has_own_ids(before, id)
   require was.is_saved_in(before, id), now.is_saved_in(after, id), was.is_exact(), now.is_exact()
   claim was.has_same_versions(now) and was.breaks_every_tie()
 }

@@ -49,6 +49,20 @@ export mutation free_name(
   person_id: Text,
   seen_name: Seen<Text>,
 ) {
+  claim if succeeds {
+    (old db).member_row(id, user.id)?.role == :organizer
+      and (old db).person_row(id, person_id) is some(was)
+      and was.account_id is some(freed)
+      and (old db).member_row(id, freed)?.role == :removed
+      and (old db).version_row(id, freed) is none
+      and db.member_row(id, freed) is none
+      and db.person_row(id, person_id) == Person { ..was, account_id: none }
+      and db.differs_only_at(old db, id, person_id, freed)
+  }
+
+  // So the same cook is chosen, as `a_choice_stays` in closed_choice.stet proves.
+  claim if (old db).is_valid() { db.holds_recipe_still(old db, id) }
+
   viewer = access.organizer(db, user, id)
   (account_id, person) = viewer.person_to_free(db, person_id)
   seen_name.check_unchanged(person.name)

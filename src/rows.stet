@@ -1,6 +1,6 @@
 // The only way to a family's rows from outside this module. Each function takes a Reader, and
 // reaches just the rows of the recipe that it's for, so without one no code can even count them.
-// access.stet says who gets a Reader.
+// access.stet says who gets a Reader. The one other way is namesakes.stet, which returns nothing.
 part of state
 
 // ## What needs no Reader
@@ -168,4 +168,17 @@ pub spec fn State.version_row(self, recipe_id: Str, account_id: Str) -> Version?
 
 pub spec fn State.lineage_row(self, recipe_id: Str) -> Lineage {
   @lineages.row(recipe_id) else Lineage()
+}
+
+// Nothing has changed but one place in a tree, and one account's membership of that recipe.
+pub spec fn State.differs_only_at(
+  self,
+  before: State,
+  recipe_id: Text,
+  person_id: Text,
+  account_id: Text,
+) -> Bool {
+  identical(self, State { ..before, people: @people, members: @members })
+    and @people.differs_only_at(before.people, (recipe_id, person_id))
+    and @members.differs_only_at(before.members, (recipe_id, account_id))
 }

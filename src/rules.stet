@@ -140,12 +140,21 @@ fn Change.was_open(self, recipe_id: Str) -> Bool {
 pub spec fn State.holds_closed_recipes_still(self, before: State) -> Bool {
   every place: (Text, Text) {
     if before.recipe_row(place.0) is some(was) and was.is_closed {
-      (old_cook, cook) = (before.people.row(place)?.account_id, @people.row(place)?.account_id)
-      old_version = if old_cook is some(it) { before.versions.row((place.0, it)) } else { none }
-      version = if cook is some(it) { @versions.row((place.0, it)) } else { none }
-      @recipe_row(place.0)?.main == was.main and identical(version, old_version)
+      @holds_place_still(before, place)
     }
   }
+}
+
+// The same, for one recipe, whether or not it's closed.
+pub spec fn State.holds_recipe_still(self, before: State, recipe_id: Text) -> Bool {
+  every person_id: Text { @holds_place_still(before, (recipe_id, person_id)) }
+}
+
+spec fn State.holds_place_still(self, before: State, place: (Text, Text)) -> Bool {
+  (old_cook, cook) = (before.people.row(place)?.account_id, @people.row(place)?.account_id)
+  old_version = if old_cook is some(it) { before.versions.row((place.0, it)) } else { none }
+  version = if cook is some(it) { @versions.row((place.0, it)) } else { none }
+  @recipe_row(place.0)?.main == before.recipe_row(place.0)?.main and identical(version, old_version)
 }
 
 fn Change.places_are_own(self) -> Bool {

@@ -30,9 +30,9 @@ pub view RelativeMenu(id: Text, relative: Relative, on.edit) {
   action free_name() {
     skip if running
 
-    // The question shows the name, so a renaming from before it was asked needn't stop them.
     asked_about = copy @name
     if await confirm_freeing(asked_about) {
+      // allow(unchecked-edit): The question showed this name, so an earlier renaming needn't stop them.
       await Server.membership.free_name(id, relative.id, calls.Seen.of(asked_about))
     }
   }
