@@ -6,7 +6,9 @@ A family pieces together a recipe that their great-grandmother never wrote down.
     stet test           # runs the tests; add --scripts to run the built server too
     stet prove          # proves the claims
 
-It needs no settings or data. Create an account with the code that `stet run` prints in place of a mail, and start a recipe. /example shows a made-up family. NOTES.md has the rules, who may do what, and the open questions.
+It needs no settings or data. Create an account with the code that `stet run` prints in place of a mail, and start a recipe. /example shows a made-up family. NOTES.md has the rules, and who may do what.
+
+If the wrong person takes a name in the tree, an organizer removes them on the Family screen, and then chooses "Free this name". **A name can't be freed while that person has a version,** since only its cook may withdraw one. They can do that if they're let back in while reporting is open. If they won't, the name stays theirs.
 
 ## What's proved
 These hold for every mutation, including any that's added later, unless a line names the functions that it's about.
@@ -18,13 +20,14 @@ These hold for every mutation, including any that's added later, unless a line n
 - **Versions.** Nobody but its cook can add, change or remove a version, or change a cook's name or which person taught them. That person's name isn't covered. Every version has some of the main ingredient and only listed ones, and has exactly one place in the tree. When `versions.save` succeeds, it has saved the amounts, the story and the teacher that were sent.
 - **The list.** No ingredient is on it twice with the same spelling.
 - **Roles.** Nobody but an organizer can change a recipe or someone else's role, nobody outside the family can change its tree, and no recipe is left with no organizer.
+- **Freeing a name.** Nobody but an organizer can take someone else's account off a name, and only if that person was removed and has no version. When `membership.free_name` succeeds, the name has no account, the account is no longer a member, and no other row of the app's has changed. So every version, every teacher and the link are as they were, and the same cook is chosen.
 - **Closing.** While reporting is closed, the same cook stays chosen, with the same amounts and story, whatever happens to the list or the tree. Names, teachers and the size of the batch can still change.
 - **Deleting.** A deleted recipe leaves no members, people, teachers, versions or requests in the tables.
 - **Limits.** No change takes an account past 200 recipes, a tree past 100 people or a recipe past 30 requests. Nothing but the server library's rate of sign-ups limits the number of accounts.
-- **Privacy.** A Reader for a recipe goes only to a member who hasn't been removed, or to someone with the link that's in force, and both ways of joining take that link. An outsider who names a recipe without its link gets the same refusal whatever is saved, and whether or not the recipe exists. `invitations.code` gives the link only to an organizer.
+- **Privacy.** A Reader for a recipe goes only to a member who hasn't been removed, or to someone with the link that's in force, and both ways of joining take that link. The rules and a start's check of names read every recipe, and return no rows. An outsider who names a recipe without its link gets the same refusal whatever is saved, and whether or not the recipe exists. `invitations.code` gives the link only to an organizer.
 
 ### Where the proofs stop
-- They take Stet's store on trust. That includes its ids, which are never repeated and sort in the order that they were made. Ties and the closed choice rest on that, and on a first report's being given a new id, which is only tested.
+- They take Stet's store on trust. That includes its ids, which are never repeated and sort in the order that they were made. Ties, and a choice that stays through closing or freeing, rest on that, and on a first report's being given a new id, which is only tested.
 - They end at what the server sends, so none covers the page. Nor do they cover a call that panics, or how long one takes.
 - The compiler keeps other modules out of a family's tables, so they go through src/rows.stet, which takes a Reader for all but the caller's own memberships and a new recipe. That each function there keeps to its Reader's recipe is only tested.
 - The claims read the rows through a few short functions that the code uses too, so a slip there would change both: `contents` in src/rows.stet, `Lineage.teacher_of`, `Recipe.allows` and `saved_report`.
@@ -32,20 +35,22 @@ These hold for every mutation, including any that's added later, unless a line n
 
 ## What's checked as it runs
 - No ingredient or relative is given a name that `is_same_name` takes for another's in that recipe. This isn't proved, but a change that broke it wouldn't be saved. Which names count as the same is only tested.
+- Every start looks through all the saved names, and logs a line such as `recipe ID has two relatives with the same name` for each one that repeats another. It still starts, since earlier releases allowed some such pairs.
 - The rules in src/rules.stet and src/guards.stet run on every change, even those that are proved. A release also runs those in guards.stet on the rows that it starts with, and it's proved that it can't start on rows that break src/invariants.stet.
 - Each comparison first tests that every version has the main ingredient. It's proved that saved versions pass, and the example's are only tested.
 
 ## What's only tested
-- That a fair request is accepted, and that mutations other than `versions.save` do what was asked. src/routes.tests plays generated reports, changes to the list and to roles, and closings against a plain model, and scenes cover the rest.
+- That a fair request is accepted, and that mutations other than `versions.save` and `membership.free_name` do what was asked. src/routes.tests plays generated reports, changes to the list and to roles, freed names and closings against a plain model, and scenes cover the rest.
 - That a new link isn't a copy of anything that a relative has been sent, and that replacing it or removing someone ends the old one.
 - That only an organizer declines a request, and that only an organizer or whoever added them corrects someone who has no account.
 - That a member of one family learns nothing about another from their own recipe's routes, that no other reply gives a relative the link, and that a link shows only the dish, the great-grandmother and the unclaimed names. src/access.tests tries every route as an outsider, and compares two worlds that differ in amounts, in names, teachers, requests and ingredients, and in the link.
+- That a start finds each repeated name and logs only ids, and that a family with such a pair can carry on.
 - Everything on the page, which the tests read back against figures that were worked out by hand. That includes drawing everyone once, in trees of generated shapes.
 - People acting at once, screens that are out of date, forms that are interrupted, lost replies, crashes and restarts.
 - The largest family, of 100 cooks with 30 ingredients, which test/largest_family.py checks against exact fractions.
 
 ## Finding your way
-- src/ is the server. Start with state.stet for the data, rows.stet for the only way to it, rules.stet and invariants.stet for what every change must keep true, and access.stet for who may see what. center.stet makes the choice, lineage.stet keeps the tree, and drift.stet puts them together for the screens, as drift_spec.stet says it must. closed_choice.stet and privacy.stet are only proofs.
+- src/ is the server. Start with state.stet for the data, rows.stet for the only way to it, rules.stet and invariants.stet for what every change must keep true, and access.stet for who may see what. center.stet makes the choice, lineage.stet keeps the tree, and drift.stet puts them together for the screens, as drift_spec.stet says it must. namesakes.stet is a start's check of names. closed_choice.stet and privacy.stet are only proofs.
 - site/ is the page, which starts in site/src/app.stet. share/ has what both sides use.
 - The page uses Stet's look, data tables, sortable list, dialogs, menus, toasts, tooltips, MultiSelect, drafts and icons. It leaves out these:
   - extra/tree_view draws one-line rows to select, where each cook needs a card with their changes, and branches that are always open.
@@ -54,7 +59,7 @@ These hold for every mutation, including any that's added later, unless a line n
   - extra/diff_view compares text, and these changes are amounts.
 
 ## Putting it online
-For a hosting service, run `stet release --verify --target x86_64-linux-gnu` and then `stet deploy docker`, which adds a Dockerfile and out/backup. Ship everything in out/, and give it these settings. `stet doc DEPLOY BACKUPS` has the rest. After changing a saved type, run `stet accept` first.
+For a hosting service, run `stet release --verify --target x86_64-linux-gnu` and then `stet deploy docker`, which adds a Dockerfile and out/backup. Ship everything in out/, and give it these settings. `stet doc DEPLOY BACKUPS` has the rest. After changing a saved type, run `stet accept` first, and after an upgrade of the saved data, search the log for "the same name".
 - HOST=0.0.0.0 serves other machines, and PORT is 8080 by default. HOSTS lists the names that people call it by, separated by commas, such as recipes.example.com. The server refuses any other, apart from an address or a local name such as localhost.
 - STET_BEHIND_PROXY=https says that a proxy in front of it handles TLS. With no proxy, as on a local network, set it to `none`. Passwords and cookies then travel unencrypted. An invitation's code is in its path, so keep the proxy's access log private.
 - DATA is the folder that it saves in, which has to be on a disk that lasts. After the first start, set DATA_THERE=1, so that it won't start empty if that disk is missing. Back it up with `out/backup --from FOLDER --to NEW_FOLDER`, and never with cp.

@@ -1,6 +1,7 @@
 #!/usr/bin/env python3
 """Runs the largest family that the app allows through the built server: 100 cooks in one chain,
-each with 30 awkward amounts. The answer is checked against Python's exact fractions."""
+each with 30 awkward amounts. The answer is checked against Python's exact fractions, and then a
+name in the middle of the chain is freed."""
 import json
 import os
 import random
@@ -86,6 +87,23 @@ def exact_totals(versions):
     return [sum(difference(version, other) for other in versions) for version in versions]
 
 
+def check_freeing(organizer, cook, recipe):
+    mine = cook.call("versions/mine", id=recipe)
+    place = {"id": recipe, "person_id": mine["person_id"]}
+    cook.call("versions/withdraw", id=recipe, seen=mine["report"])
+    organizer.call("membership/set_role", **place, seen_role="relative", role="removed")
+    before = organizer.call("drift/of_recipe", id=recipe)
+
+    began = time.monotonic()
+    organizer.call("membership/free_name", **place, seen_name=cook.name)
+    print(f"a name was freed in {time.monotonic() - began:.2f} s")
+
+    after = organizer.call("drift/of_recipe", id=recipe)
+    assert after == before
+    relatives = organizer.call("family/list", id=recipe)["relatives"]
+    assert [it["id"] for it in relatives if it.get("role") is None] == [mine["person_id"]]
+
+
 def check(log_path):
     wait_for(log_path, r"ready \d+")
     draw = random.Random(100)
@@ -106,6 +124,8 @@ def check(log_path):
     for cook, total in zip(drift["cooks"], totals):
         assert round(cook["version"]["total"] * 10) == int(total * 10 + Fraction(1, 2)), cook["name"]
         assert cook["version"]["rank"] == 1 + sum(other < total for other in totals), cook["name"]
+
+    check_freeing(cooks[0], cooks[COOKS // 2], recipe)
 
 
 with tempfile.TemporaryDirectory() as folder, open(f"{folder}/log", "w") as log:
