@@ -166,3 +166,18 @@ test "an account has room for 200 recipes, whether it starts them or joins them"
     _ = start_dumplings(ann)
   })
 }
+
+test "the details show a whole batch with no decimal, before and after saving" with test_tabs {
+  (typed, shown) = each(("2000", "2000"), ("2000.0", "2000"), ("20.5", "20.5"))
+  play(() => {
+    ann = joined("Ann")
+    tab = ann.open_tab("/recipes/{start_dumplings(ann)}/settings")
+    field = "Grams of Flour to scale every version to"
+    expect tab.value(field) == "500"
+    tab.type(field, typed)
+    if each(true, false) { tab.press("enter") } else { tab.click("Save the details") }
+    expect tab.is_visible("The details are saved.") and tab.value(field) == shown
+    tab.reload()
+    expect tab.value(field) == shown
+  })
+}

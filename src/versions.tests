@@ -1,5 +1,5 @@
 import test_tabs { css }
-import server/scenarios { TestClient }
+import server/scenarios { TestClient, wait }
 import ../share/people { grandma_id }
 import ./account { joined }
 import ./family { choose_teacher, relative_named }
@@ -77,6 +77,37 @@ test "a mistake in an amount is explained, and what was typed stays" with test_t
     tab.click("Save my version")
     expect tab.is_visible("Say how much Flour you use. Every version is scaled by it.")
     expect tab.value("Water") == "120" and not ann.send(Server.versions.mine(id)).is_reported
+  })
+}
+
+test "an entry that isn't an amount doesn't preview as left out" with test_tabs {
+  play(() => {
+    ann = joined("Ann")
+    tab = ann.open_tab("/recipes/{start_dumplings(ann)}/mine")
+    tab.type("Flour", "500")
+    tab.type("Water", each("200 g", "-5", "100001"))
+    tab.type("Butter", "0")
+    expect tab.texts(css(".scaled")) == ["500 g", "Check this", "Left out", "Left out"]
+  })
+}
+
+test "the form shows a saved whole amount with no decimal, and that isn't an edit" with test_tabs {
+  play(() => {
+    ann = joined("Ann")
+    id = start_dumplings(ann)
+    report(ann, id, [2000, 100, 0, 1.5])
+    tab = ann.open_tab("/recipes/{id}/mine")
+    expect ["Flour", "Water", "Butter", "Salt"].map(name => tab.value(name))
+      == ["2000", "100", "", "1.5"]
+
+    // If it were, this change from elsewhere would stop the next save.
+    report(ann, id, [3000, 100, 0, 1.5])
+    wait(5s)
+    expect tab.value("Flour") == "3000" and tab.stored_keys(:unsent).is_empty()
+    tab.type("Water", "2,000.0")
+    expect tab.value("Water") == "2,000.0"
+    tab.click("Save my version")
+    expect amounts_of(ann, id) == [3000, 2000, none, 1.5]
   })
 }
 

@@ -6,10 +6,11 @@ import router
 import widgets/dialog
 import widgets/toasts
 import ../../share/grams
-import ../../share/grams { Grams }
+import ../../share/grams { Amount, Grams }
 import ../../src/family { Family }
 import ../../src/requests { Request }
 import ../../src/versions { Line, MyVersion }
+import ./grams_input { AmountInput }
 import ./ingredient_requests { AskDialog, WaitingNote }
 import ./recipe_layout { RecipeLayout }
 import ./relative_forms { AddRelativeDialog, TeacherField }
@@ -125,25 +126,20 @@ view AmountFields(mine: MyVersion, edit lines: Draft<List<Line>>) {
         </span>
         <div>
           <span class="input">
-            <input
-              id="amount-{i}"
-              inputmode="decimal"
-              autocomplete="off"
-              value={edit @lines[i].grams}
-            />
+            <AmountInput id="amount-{i}" autocomplete="off" amount={edit @lines[i].grams}/>
             <span aria-hidden="true">"g"</span>
           </span>
         </div>
-        <span class="scaled">
-          {preview(line.grams.value() else 0, @main_grams else 0, mine.batch)}
-        </span>
+        <span class="scaled">{preview(line.grams, @main_grams else 0, mine.batch)}</span>
       </div>
     }
   </div>
 }
 
-fn preview(amount: Grams, main: Grams, batch: Grams) -> Text {
+fn preview(entry: Draft<Amount?>, main: Grams, batch: Grams) -> Text {
+  if entry.value() is none and not entry.text().is_blank() { return "Check this" }
   if main == 0 { return "" }
+  amount = entry.value() else 0
   if amount == 0 { "Left out" } else { some_weight(grams.scale(amount, main, batch)) }
 }
 

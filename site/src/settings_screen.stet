@@ -7,6 +7,7 @@ import widgets/toasts
 import ../../src/ingredients
 import ../../src/recipes { Summary }
 import ../../src/requests
+import ./grams_input { BatchInput }
 import ./ingredient_editor { IngredientEditor }
 import ./ingredient_requests { RequestList }
 import ./layout { Field }
@@ -44,13 +45,13 @@ view DetailsForm(summary: Summary, main: Text) {
     <Field label="The dish" value={edit @draft.dish} required/>
     <Field label="Whose recipe was it?" value={edit @draft.grandma} required/>
     <Field label="Date of the party (optional)" type="date" value={edit @draft.party_on}/>
-    <Field
-      label="Grams of {main} to scale every version to"
-      hint="This changes the figures, but never which version is chosen."
-      inputmode="decimal"
-      value={edit @draft.batch}
-      required
-    />
+    <div>
+      <label>
+        "Grams of {main} to scale every version to"
+        <BatchInput batch={edit @draft.batch} required/>
+      </label>
+      <small class="hint">"This changes the figures, but never which version is chosen."</small>
+    </div>
     <drafts.Autosave name="details"/>
     <footer><button>"Save the details"</button></footer>
   </form>
