@@ -42,6 +42,46 @@ test "a large batch is scaled from what the cook reported, with no rounding on t
   })
 }
 
+const flour_field = "Flour for the party, in grams"
+
+test "an entry that isn't an amount for the party has a message for as long as it's there"
+    with test_tabs {
+  entry = each("3 kg", "0", "-1", "100001", "20.55")
+  play(() => {
+    kitchen = dumpling_family()
+    tab = kitchen.bo.open_tab("/recipes/{kitchen.id}/party?batch=2000")
+    expect tab.value(flour_field) == "2000" and tab.count(css(".field-error")) == 0
+
+    tab.type(flour_field, entry)
+    tab.click("Print the card")
+    wait(1m)
+    expect tab.value(flour_field) == entry
+    expect tab.texts(css(".field-error"))
+      == ["Enter just a number, from 1 to 100,000 grams, with at most one decimal place."]
+    expect tab.texts(css(".index-card dd")) == ["500 g", "250 g", "30 g", "8 g"]
+
+    tab.type(flour_field, each("", "1,000"))
+    expect tab.count(css(".field-error")) == 0
+  })
+}
+
+test "the amount for the party is kept in the address, and follows it" with test_tabs {
+  play(() => {
+    kitchen = dumpling_family()
+    tab = kitchen.bo.open_tab("/recipes/{kitchen.id}/party")
+    tab.type(flour_field, "1000.0")
+    expect tab.value(flour_field) == "1000.0"
+    tab.type(flour_field, "1000")
+    tab.reload()
+    expect tab.value(flour_field) == "1000" and tab.texts(css(".index-card dd"))[0] == "1,000 g"
+
+    tab.click("Party")
+    expect tab.value(flour_field) == "" and tab.texts(css(".index-card dd"))[0] == "500 g"
+    tab.back()
+    expect tab.value(flour_field) == "1000" and tab.texts(css(".index-card dd"))[0] == "1,000 g"
+  })
+}
+
 test "while reporting is closed, no version is added, changed or withdrawn" with test_tabs {
   play(() => {
     Kitchen { id, ann, cy, .. } = dumpling_family()

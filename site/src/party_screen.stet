@@ -1,13 +1,15 @@
 // The chosen recipe as a card to print and cook from.
 import calls
+import editing { Draft }
 import icons { Icon }
 import locale
 import ../../share/grams
-import ../../share/grams { Batch }
+import ../../share/grams { Batch, Grams }
 import ../../src/drift { Cook, Drift, ScaledVersion }
 import ../../src/party { Choice }
 import ../../src/recipes
 import ./cooks
+import ./grams_input { BatchInput }
 import ./recipe_layout { RecipeLayout }
 import ./weights { some_weight }
 
@@ -21,14 +23,7 @@ view PartyScreen(id: Text, edit batch: Batch? = none) at "/recipes/{id}/party" i
       <IndexCard drift={@drift} cook={cook} version={version} batch={@batch else @usual_batch}/>
       <aside class="stack">
         <div class="card stack">
-          <label>
-            "{@drift.main} for the party, in grams"
-            <input
-              inputmode="decimal"
-              placeholder={locale.number(@usual_batch)}
-              value={edit @batch}
-            />
-          </label>
+          <BatchField main={@drift.main} usual={@usual_batch} batch={edit @batch}/>
           <button on.click={Window.print()}><Icon name={icons.printer}/>"Print the card"</button>
         </div>
         <Reporting
@@ -40,6 +35,40 @@ view PartyScreen(id: Text, edit batch: Batch? = none) at "/recipes/{id}/party" i
   } else {
     <p class="empty">"The party's recipe will be here once someone reports a version."</p>
   }
+}
+
+// This has a draft, since a field that's tied to `batch` would drop an entry that doesn't fit.
+view BatchField(main: Str, usual: Grams, edit batch: Batch?) {
+  var entry = draft_of(@batch)
+  live is_wrong = @entry.value() is none and not @entry.text().is_blank()
+
+  task follow_address {
+    restart on @batch
+
+    if @batch != @entry.value() { @entry = draft_of(@batch) }
+  }
+
+  <div>
+    <label>
+      "{main} for the party, in grams"
+      <BatchInput
+        batch={edit @entry}
+        placeholder={locale.number(usual)}
+        aria-invalid={@is_wrong}
+        aria-describedby={if @is_wrong { "batch-problem" }}
+        on.input={@batch = @entry.value()}
+      />
+    </label>
+    if @is_wrong {
+      <small id="batch-problem" class="field-error" role="alert">
+        "Enter just a number, from 1 to 100,000 grams, with at most one decimal place."
+      </small>
+    }
+  </div>
+}
+
+fn draft_of(batch: Batch?) -> Draft<Batch> {
+  if batch is some(amount) { Draft.of(amount) } else { Draft<Batch>.blank() }
 }
 
 view IndexCard(drift: Drift, cook: Cook, version: ScaledVersion, batch: Batch) {
