@@ -4,3 +4,6 @@ pub const max_relatives = 100
 
 // Anyone can make an account, so without this one person could fill the server.
 pub const max_recipes = 200
+
+pub const max_steps = 20
+pub const max_step_length = 500

@@ -6,12 +6,14 @@ part drift_spec
 import server/backend { User }
 import ../share/grams
 import ../share/grams { Amounts, Grams, tenths }
+import ../share/servings { Headcount }
 import ./access
 import ./access { Viewer }
 import ./center { Comparison, Scale }
 import ./changes
 import ./changes { Change }
 import ./lineage { Lineage }
+import ./method
 import ./state { Details, Recipe, State, Version }
 
 // `reported` is 0 for an ingredient that's left out.
@@ -24,6 +26,8 @@ pub data Inheritance { since: Text, changes: List<Change> }
 pub data ScaledVersion {
   portions: List<Portion>,
   story: Text,
+  steps: method.Steps,
+  servings: Headcount?,
   total: Grams,
   rank: Int,
   inheritance: Inheritance?,
@@ -184,6 +188,8 @@ fn Survey.version_at(self, position: Size) -> ScaledVersion {
   ScaledVersion {
     portions: @recipe.ingredients.map(name => portion(@recipe, version, name)),
     story: version.story,
+    steps: version.steps,
+    servings: version.servings,
     total: @comparison.total_in(position, @recipe.details.batch),
     rank: @comparison.rank_of(position),
     inheritance: @inheritance(cook_id, version),

@@ -116,6 +116,8 @@ spec fn Contest.shows(self, shown: ScaledVersion, cook_id: Str, version: Version
   opaque
   total = @total_of(version.amounts)
   shown.story == version.story
+    and shown.steps == version.steps
+    and shown.servings == version.servings
     and are_portions_of(shown.portions, version.amounts, @recipe)
     and grams.is_nearest(shown.total, total * @recipe.details.batch.units, @scale.common)
     and shown.rank == 1 + @entries().count(other => @total_of(other) < total)

@@ -242,6 +242,8 @@ fn fill_in(form: Form, tab: BrowserTab) {
       tab.type("Butter", "20")
       tab.type("Salt", "1.5")
       tab.type("The story behind it (optional)", "Cold hands.")
+      tab.type("How many people does your batch serve? (optional)", "6")
+      tab.type("The method (optional)", "Knead.\nBoil.")
       tab.click("My teacher isn't listed")
       tab.type("Name", "Rosa")
       tab.click("Add to the tree")
@@ -287,6 +289,7 @@ fn save_and_read_back(form: Form, tab: BrowserTab, cook: TestClient, id: Str) {
       tab.click("Save my version")
       saved = report_of(cook, id)
       expect saved.amounts.map(line => line.grams) == [300, none, 20, 1.5]
+      expect saved.method == "Knead.\nBoil." and saved.servings == 6
       expect saved.story == "Cold hands."
         and saved.teacher_id == relative_named(cook, id, "Rosa").id
     }

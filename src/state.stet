@@ -17,7 +17,9 @@ import ../share/grams { Amounts, Batch, tenths }
 import ../share/limits { max_ingredients, max_recipes, max_relatives }
 import ../share/names { DishName, IngredientName, PersonName, is_same_name, repeats }
 import ../share/people { grandma_id }
+import ../share/servings { Headcount }
 import ./lineage { Lineage }
+import ./method { Steps }
 
 // Every version is scaled to `batch` grams of the main ingredient.
 pub data Details { dish: DishName, grandma: PersonName, party_on: time.Date?, batch: Batch = 500 }
@@ -42,8 +44,14 @@ pub fn Recipe.allows(self, amounts: Amounts) -> Bool {
 pub type Story = Text where it.char_count() <= 2_000, "Keep the story to 2,000 characters."
 
 // Ids sort in the order that the versions were first reported, which settles a tie. The cook's
-// teacher is in the recipe's Lineage.
-pub data Version { id: Text, amounts: Amounts, story: Story }
+// teacher is in the recipe's Lineage. `servings` is how many people these amounts feed.
+pub data Version {
+  id: Text,
+  amounts: Amounts,
+  story: Story,
+  steps: Steps = [],
+  servings: Headcount? = none,
+}
 
 // An ingredient that a cook would like on the list.
 pub data Request { ingredient: IngredientName, person_id: Text }

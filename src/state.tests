@@ -146,6 +146,19 @@ test "only its cook changes a version" {
   expect broken_rule("ann", db => db.versions.remove(("r", "bo"))) == rule
 }
 
+test "only its cook changes a method or servings, and not while reporting is closed" {
+  var db = sample_state()
+  was = db.version(private_rows.read_as("r"), "bo") else never
+  changed = Private("r", each(Version { ..was, steps: ["Boil."] }, Version { ..was, servings: 4 }))
+  expect broken_rule("bo", db, it => it.versions.put(("r", "bo"), changed)) is none
+  expect broken_rule("ann", db, it => it.versions.put(("r", "bo"), changed))
+    == "only its cook changes a version"
+
+  put_recipe(edit db, Recipe { ..sample_recipe(), is_closed: true })
+  expect broken_rule("bo", db, it => it.versions.put(("r", "bo"), changed))
+    == "a closed recipe's choice doesn't change"
+}
+
 test "a version has the main ingredient, and only listed ones" {
   rule = "a version has the main ingredient, and only listed ones"
   expect broken_rule("bo", db => put_version(edit db, "bo", [("Water", 400)])) == rule

@@ -2,9 +2,11 @@
 import calls { Edit, Seen }
 import server/backend { Tx, User }
 import ../share/grams { Amount, Amounts, Batch }
+import ../share/servings { Headcount }
 import ./access
 import ./access { Viewer }
 import ./family
+import ./method
 import ./state { Recipe, State, Version }
 
 pub type Story = state.Story
@@ -12,8 +14,15 @@ pub type Story = state.Story
 // `grams` is none for an ingredient that the cook leaves out.
 pub data Line { key ingredient: Text, grams: Amount? }
 
-// What the form holds. It has a line for each ingredient on the list.
-pub data Report { teacher_id: Text?, amounts: List<Line>, story: Story }
+// What the form holds. It has a line for each ingredient on the list, and `method` has one for
+// each step.
+pub data Report {
+  teacher_id: Text?,
+  amounts: List<Line>,
+  story: Story,
+  method: Text = "",
+  servings: Headcount? = none,
+}
 
 pub data MyVersion {
   report: Report,
@@ -46,6 +55,8 @@ fn saved_report(db: State, viewer: Viewer) -> Report {
     amounts: viewer.recipe(db).ingredients
       .map(name => Line { ingredient: name, grams: version?.amounts.get(name) }),
     story: version?.story else "",
+    method: method.text_of(version?.steps else []),
+    servings: version?.servings,
   }
 }
 
@@ -71,10 +82,18 @@ export mutation save(
   recipe = viewer.open_recipe(db)
   report = change.over(saved_report(db, viewer))
   amounts = amounts_in(report.amounts, recipe)
+  steps = method.steps_in(report.method)
   family.set_teacher(edit db, viewer, viewer.person_id, report.teacher_id)
 
   version_id = viewer.own_version(db)?.id else tx.new_id()
-  db.put_version(viewer.reader, user.id, Version { id: version_id, amounts, story: report.story })
+  db.put_version(viewer.reader, user.id, Version {
+    id: version_id,
+    amounts,
+    story: report.story,
+    steps,
+    servings: report.servings,
+  })
+
   saved_report(db, viewer)
 }
 
@@ -82,6 +101,8 @@ spec fn is_saved(db: State, id: Str, user: User, report: Report) -> Bool {
   db.version_row(id, user.id) is some(version)
     and are_typed(version.amounts, report.amounts)
     and version.story == report.story
+    and (method.steps_in(report.method) returns steps and version.steps == steps)
+    and version.servings == report.servings
     and db.member_row(id, user.id) is some(member)
     and db.lineage_row(id).teacher_of(member.person_id) == report.teacher_id
 }

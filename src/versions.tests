@@ -2,9 +2,11 @@ import test_tabs { css }
 import server/scenarios { TestClient, wait }
 import ../share/people { grandma_id }
 import ./account { joined }
+import ./drift { Kitchen, dumpling_family }
 import ./family { choose_teacher, relative_named }
 import ./invitations { invited }
 import ./main { play }
+import ./party { closing }
 import ./recipes { start_dumplings }
 
 with scenarios
@@ -26,6 +28,13 @@ pub fn reporting(
 
 pub fn report(cook: TestClient, id: Str, amounts: [Amount], teacher_id: Text? = none) {
   _ = cook.send(reporting(cook, id, amounts, teacher_id))
+}
+
+// Changes the servings, the method or both, and leaves the rest of the version.
+pub fn describe(cook: TestClient, id: Str, servings: Headcount?, steps: Text? = none) {
+  was = report_of(cook, id)
+  now = Report { ..was, servings, method: steps else was.method }
+  _ = cook.send(Server.versions.save(id, Edit.of(was, now)))
 }
 
 pub fn withdraw_version(cook: TestClient, id: Str) {
@@ -171,5 +180,77 @@ test "a cook adds a teacher who isn't listed, without losing what they've typed"
     tab.click("Save my version")
     expect report_of(ann, id).teacher_id == relative_named(ann, id, "Rosa").id
     expect amounts_of(ann, id) == [300, none, none, none]
+  })
+}
+
+// ## The method and the servings
+
+const servings_field = "How many people does your batch serve? (optional)"
+const method_field = "The method (optional)"
+
+test "the family sees a method and servings with their version, until they're cleared"
+    with test_tabs {
+  play(() => {
+    Kitchen { id, ann, bo, .. } = dumpling_family()
+    form = bo.open_tab("/recipes/{id}/mine")
+    expect form.value(servings_field) == "" and form.value(method_field) == ""
+    form.type(servings_field, "1000")
+    form.type(method_field, "Knead.\n\nBoil.")
+    form.click("Save my version")
+
+    tab = ann.open_tab("/recipes/{id}")
+    tab.click("Cy's version")
+    expect tab.count(css(".steps, .servings")) == 0
+    tab.click("Close")
+    tab.click("Bo's version")
+    expect tab.texts(css("ol.steps li")) == ["Knead.", "Boil."]
+    expect tab.texts(css(".servings")) == ["As reported, it serves 1,000."]
+
+    form.click("Edit my version")
+    expect form.value(method_field) == "Knead.\nBoil."
+    form.type(servings_field, "")
+    form.type(method_field, "")
+    form.click("Save my version")
+    wait(5s)
+    expect tab.count(css(".steps, .servings")) == 0
+  })
+}
+
+test "servings or a method that don't fit are explained, and nothing is saved" with test_tabs {
+  (field, entry, reason) = each(
+    (servings_field, Text("0"), "Enter a whole number from 1 to 1,000."),
+    (servings_field, Text("1,001"), "Enter a whole number from 1 to 1,000."),
+    (servings_field, Text("2.5"), "Enter a whole number."),
+    (method_field, "Stir.\n".repeat(21), "Keep the method to 20 steps."),
+    (method_field, "x".repeat(501), "Keep step 1 to 500 characters."),
+  )
+
+  play(() => {
+    ann = joined("Ann")
+    id = start_dumplings(ann)
+    tab = ann.open_tab("/recipes/{id}/mine")
+    tab.type("Flour", "500")
+    tab.paste(field, entry)
+    tab.click("Save my version")
+    expect tab.texts(css(".field-error")) == [reason]
+    expect tab.value(field) == entry and not ann.send(Server.versions.mine(id)).is_reported
+  })
+}
+
+test "a method and servings are held by closing, and go when their version is withdrawn" {
+  play(() => {
+    Kitchen { id, ann, bo, .. } = dumpling_family()
+    describe(bo, id, 6, steps: "Knead.")
+    saved = report_of(bo, id)
+    ann.send(closing(ann, id))
+    expect describe(bo, id, 6, steps: "Boil.") fails e
+      and e.message.starts_with("Reporting is closed")
+    expect describe(bo, id, 7) fails e and e.message.starts_with("Reporting is closed")
+    expect report_of(bo, id) == saved
+
+    ann.send(Server.party.reopen(id))
+    withdraw_version(bo, id)
+    report(bo, id, [500])
+    expect report_of(bo, id).method == "" and report_of(bo, id).servings is none
   })
 }

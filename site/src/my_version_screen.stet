@@ -7,11 +7,13 @@ import widgets/dialog
 import widgets/toasts
 import ../../share/grams
 import ../../share/grams { Amount, Grams }
+import ../../share/limits { max_step_length, max_steps }
 import ../../src/family { Family }
 import ../../src/requests { Request }
 import ../../src/versions { Line, MyVersion }
 import ./grams_input { AmountInput }
 import ./ingredient_requests { AskDialog, WaitingNote }
+import ./layout { Field }
 import ./recipe_layout { RecipeLayout }
 import ./relative_forms { AddRelativeDialog, TeacherField }
 import ./weights { some_weight, weight }
@@ -66,6 +68,22 @@ view VersionForm(id: Text, mine: MyVersion, family: Family, waiting: List<Reques
         "An ingredient is missing"
       </button>
       <WaitingNote waiting={waiting}/>
+    </div>
+    <Field
+      label="How many people does your batch serve? (optional)"
+      hint="The party's card is scaled for its guests by this."
+      inputmode="numeric"
+      autocomplete="off"
+      value={edit @draft.servings}
+    />
+    <div>
+      <label>
+        "The method (optional)"
+        <textarea value={edit @draft.method} rows="4"></textarea>
+      </label>
+      <small class="hint">
+        "Put each step on its own line, and they'll be numbered for you. There's room for {max_steps} steps of {max_step_length} characters."
+      </small>
     </div>
     <label>
       "The story behind it (optional)"
@@ -146,7 +164,7 @@ fn preview(entry: Draft<Amount?>, main: Grams, batch: Grams) -> Text {
 fn confirm_withdrawal() -> Bool {
   await dialog.confirm(
     "Withdraw your version?",
-    "Your amounts and your story will be deleted. Your name stays in the tree.",
+    "Your amounts, servings, method and story will be deleted. Your name stays in the tree.",
     accept: "Withdraw",
     is_destructive: true,
   )

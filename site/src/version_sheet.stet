@@ -1,6 +1,7 @@
 // One cook's version in full, in a sheet at the side of the window.
 import fields
 import icons { Icon }
+import locale
 import extra/data_table
 import widgets/dialog
 import ../../share/grams { Grams }
@@ -8,6 +9,7 @@ import ../../share/limits { max_ingredients }
 import ../../src/drift { Cook, Drift, Portion, ScaledVersion }
 import ./cooks
 import ./marks { Bar, CenterBadge, ChangeList }
+import ./step_list { StepList }
 import ./weights { weight }
 
 pub view VersionSheet(drift: Drift, cook: Cook, version: ScaledVersion, on.close) {
@@ -30,6 +32,13 @@ pub view VersionSheet(drift: Drift, cook: Cook, version: ScaledVersion, on.close
       </header>
       if not version.story.is_blank() { <blockquote class="story">{version.story}</blockquote> }
       <PortionTable version={version}/>
+      if version.servings is some(servings) {
+        <p class="servings">"As reported, it serves {locale.number(servings)}."</p>
+      }
+      if not version.steps.is_empty() {
+        <h3>"Method"</h3>
+        <StepList steps={version.steps}/>
+      }
       if version.inheritance is some(it) and not it.changes.is_empty() {
         <h3>"Compared with {it.since}"</h3>
         <ChangeList changes={it.changes}/>

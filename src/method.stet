@@ -1,0 +1,26 @@
+// How a version is made. A form has it as one text, with a step on each line.
+import calls
+import unicode
+import ../share/limits { max_step_length, max_steps }
+
+pub type Step = Text where 1 <= it.char_count() <= max_step_length
+pub type Steps = List<Step> where it.size <= max_steps
+
+pub fn text_of(steps: [Step]) -> Text { steps.join("\n") }
+
+// Blank lines are dropped before anything is counted.
+pub fn steps_in(text: Str) -> Steps {
+  var steps = List<Step>()
+  for line in text.lines() {
+    words = unicode.trim(line)
+    if words.is_empty() { continue }
+    if steps.size == max_steps { fail refusal("Keep the method to {max_steps} steps.") }
+    step = Step.of(words)
+      else fail refusal("Keep step {steps.size + 1} to {max_step_length} characters.")
+    steps.push(step)
+  }
+
+  steps
+}
+
+fn refusal(message: Str) -> calls.CallError { calls.invalid(message, field: "method") }
