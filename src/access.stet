@@ -6,6 +6,7 @@ import server/backend { User }
 import server/private_rows { Reader }
 import ../share/limits { max_recipes }
 import ./lineage { Lineage }
+import ./plan { Plan }
 import ./state { Details, Member, Person, Recipe, Request, Role, State, Version }
 
 // A member of one recipe's family. Only this module can make one, so an export can't skip the
@@ -232,3 +233,22 @@ pub fn Viewer.version_of(self, db: State, person: Person) -> Version? {
 pub fn Viewer.versions(self, db: State) -> List<Version> { db.versions_in(@reader) }
 
 pub fn Viewer.version_count(self, db: State) -> Int { db.version_count(@reader) }
+
+// ## The party
+
+pub fn Viewer.plan(self, db: State) -> Plan { db.plan(@reader) }
+
+pub fn Viewer.may_cancel_offer(self, person: Person) -> Bool {
+  @role == :organizer or person.account_id == @account_id
+}
+
+// The account of someone whose offer the viewer may cancel, or none if they've left.
+pub fn Viewer.cook_to_cancel(self, db: State, person_id: Str) -> Text? {
+  person =
+    db.person(@reader, person_id) else fail calls.not_found("That person is no longer in the tree.")
+  if not @may_cancel_offer(person) {
+    fail calls.forbidden("Only {person.name} or an organizer can cancel that offer.")
+  }
+
+  person.account_id
+}

@@ -5,6 +5,7 @@ import server/scenarios { anonymous }
 import server/two_worlds
 import ../share/people { grandma_id }
 import ./account { joined }
+import ./cooking { cancelling, offer_to_cook, plan_for }
 import ./family { Entry, add_elder, choose_teacher }
 import ./invitations { Unclaimed, code_of, invited }
 import ./main { play }
@@ -58,7 +59,7 @@ test "nobody outside the family can tell what's in a version" with scenarios {
 
 // Outsiders try every id that the secret's owner is sent, and a link shows the unclaimed names to
 // whoever has it. So the owner here is a relative, who is never sent the link that's in force.
-test "nobody outside the family can tell its names, teachers, requests or ingredients"
+test "nobody outside the family can tell its names, teachers, requests, ingredients or offers"
     with scenarios {
   set_time_limit(10m)
   two_worlds.run(play, worlds => {
@@ -75,6 +76,8 @@ test "nobody outside the family can tell its names, teachers, requests or ingred
       () => {
         choose_teacher(relative, id, "Cy", add_elder(relative, id, "Rosa", grandma_id))
         relative.send(Server.requests.ask(id, "Rum"))
+        plan_for(ann, id, 40)
+        offer_to_cook(relative, id, 25)
         ann.post_call(Server.ingredients.add(id, "Nutmeg"))
       },
       () => {
@@ -148,6 +151,10 @@ fn set_up_family(name: Str) -> Customer {
   leaver = invited(organizer, id, "left-{name}")
   organizer.send(giving_role(organizer, id, "left-{name}", :organizer))
   report(relative, id, [500, 7], grandma_id)
+  plan_for(organizer, id, 40)
+  offer_to_cook(niece, id, 10)
+  organizer.send(cancelling(organizer, id, "niece-{name}"))
+  offer_to_cook(relative, id, 25)
   organizer.send(closing(organizer, id))
   organizer.send(Server.party.reopen(id))
   _ = invited(organizer, id, "freed-{name}")

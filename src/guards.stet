@@ -15,6 +15,7 @@ fn guard_invariants(before: State, after: State, edit checks: saved_state.Checks
   checks.guard_rule("every cook is a member", edits.cooks_are_members())
   checks.guard_rule("a member has exactly one place in the tree", edits.places_match())
   checks.guard_rule("every teacher and student is in the tree", edits.teachers_are_in_tree())
+  checks.guard_rule("every offer is by someone in the family", edits.offers_are_by_family())
   checks.guard_rule(
     "a recipe is its own family's, and lists an ingredient only once",
     edits.recipes_are_whole(),
@@ -37,6 +38,8 @@ spec fn Edits.is_start(self) -> Bool {
     and @after.requests.has_same_origin(@before.requests)
     and @before.lineages.size() == 0
     and @after.lineages.has_same_origin(@before.lineages)
+    and @before.plans.size() == 0
+    and @after.plans.has_same_origin(@before.plans)
 }
 
 // ## Versions
@@ -115,6 +118,19 @@ fn State.has_teachers(self, recipe_id: Str) -> Bool {
   })
 }
 
+// ## The party
+
+fn Edits.offers_are_by_family(self) -> Bool {
+  claim if result and @is_start() { @after.offers_are_by_family() }
+
+  @after.plans.all_changes(@before.plans, (recipe_id, _, now) => {
+    now is not some(it) or it.all_cooks(cook => @after.is_family(recipe_id, cook))
+  })
+    and @after.members.all_changes(@before.members, (key, _, _) => {
+      @after.is_family(key.0, key.1) or @after.plans.get(key.0)?.offer_of(key.1) is none
+    })
+}
+
 // ## The list
 
 fn Edits.recipes_are_whole(self) -> Bool {
@@ -139,12 +155,15 @@ fn Recipe.has_no_repeat(self) -> Bool {
 fn Edits.nothing_is_left_over(self) -> Bool {
   claim if result and @is_start() { @after.nothing_is_left_over() }
 
-  State { recipes, people, requests, lineages, .. } = @after
+  State { recipes, people, requests, lineages, plans, .. } = @after
   people.all_changes(@before.people, (key, _, now) => now is none or recipes.has(key.0))
     and requests.all_changes(@before.requests, (key, _, now) => now is none or recipes.has(key.0))
     and lineages.all_changes(@before.lineages, (id, _, now) => now is none or recipes.has(id))
+    and plans.all_changes(@before.plans, (id, _, now) => now is none or recipes.has(id))
     and recipes.all_changes(@before.recipes, (id, _, now) => {
       now is not none
-        or (people.count_under(id) + requests.count_under(id) == 0 and not lineages.has(id))
+        or (people.count_under(id) + requests.count_under(id) == 0
+          and not lineages.has(id)
+          and not plans.has(id))
     })
 }

@@ -7,6 +7,7 @@ pub spec fn State.is_valid(self) -> Bool {
     and @cooks_are_members()
     and @places_match()
     and @teachers_are_in_tree()
+    and @offers_are_by_family()
     and @recipes_are_whole()
     and @nothing_is_left_over()
 }
@@ -50,6 +51,15 @@ spec fn State.teachers_are_in_tree(self) -> Bool {
   }
 }
 
+// Nobody who has left or been removed has an offer to cook.
+spec fn State.offers_are_by_family(self) -> Bool {
+  every key: (Text, Text) {
+    if @plans.row(key.0) is some(it) and it.offer_of(key.1) is not none {
+      @members.row(key)?.role is some(:organizer | :relative)
+    }
+  }
+}
+
 // Every recipe can be read by its own family, and lists each ingredient once.
 spec fn State.recipes_are_whole(self) -> Bool {
   every id: Text {
@@ -61,7 +71,10 @@ spec fn State.recipes_are_whole(self) -> Bool {
 spec fn State.nothing_is_left_over(self) -> Bool {
   every key: (Text, Text) {
     if @recipes.row(key.0) is none {
-      @people.row(key) is none and @requests.row(key) is none and @lineages.row(key.0) is none
+      @people.row(key) is none
+        and @requests.row(key) is none
+        and @lineages.row(key.0) is none
+        and @plans.row(key.0) is none
     }
   }
 }

@@ -6,8 +6,8 @@ import ./state { Member, Person, Recipe, State }
 
 pub type Role = state.Role
 
-// Someone who is removed can no longer see the recipe. Their version stays, since only its cook may
-// change it.
+// Someone who is removed can no longer see the recipe, and their offer to cook ends. Their version
+// stays, since only its cook may change it.
 export mutation set_role(
   user: User,
   edit db: State,
@@ -22,8 +22,10 @@ export mutation set_role(
   seen_role.check_unchanged(member.role)
   db.put_member(viewer.reader, account_id, Member { ..member, role })
 
-  // Otherwise they could come back by the old link, with a new account.
   if role == :removed {
+    db.end_offer(viewer.reader, account_id)
+
+    // Otherwise they could come back by the old link, with a new account.
     viewer.save_recipe(edit db, Recipe { ..viewer.recipe(db), invitation_code: tx.new_id() })
   }
 }
@@ -39,6 +41,7 @@ export mutation leave(user: User, edit db: State, id: Text) {
   person = viewer.person_to_correct(db, viewer.person_id)
   db.put_person(viewer.reader, viewer.person_id, Person { ..person, account_id: none })
   db.remove_member(viewer.reader, user.id)
+  db.end_offer(viewer.reader, user.id)
 }
 
 // Makes it as if someone who was removed had left, so that their name can be corrected or taken.

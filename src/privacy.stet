@@ -3,6 +3,8 @@
 import calls { Edit, Seen }
 import server/backend { Tx, User }
 import ../share/names { IngredientName, PersonName }
+import ../share/servings { Headcount }
+import ./cooking { OfferSize }
 import ./drift
 import ./family { Entry }
 import ./ingredients
@@ -16,6 +18,10 @@ import ./versions { Report }
 
 // Every export that takes a recipe's id, with its other arguments. Add a case for each new one.
 pub type MemberCall =
+  | see_cooking
+  | set_guests(Edit<Headcount?>)
+  | offer(Edit<OfferSize?>)
+  | cancel_offer(Text, Seen<Headcount>)
   | see_drift
   | see_family
   | add_person(Entry)
@@ -45,6 +51,10 @@ pub type MemberCall =
 
 fn send(call: MemberCall, user: User, edit db: State, edit tx: Tx, id: Text) {
   match call {
+    :see_cooking => { _ = cooking.of_party(user, db, id) }
+    :set_guests(change) => { _ = cooking.set_guests(user, edit db, id, change) }
+    :offer(change) => { _ = cooking.offer(user, edit db, id, change) }
+    :cancel_offer(person_id, seen) => cooking.cancel_offer(user, edit db, id, person_id, seen)
     :see_drift => { _ = drift.of_recipe(user, db, id) }
     :see_family => { _ = family.list(user, db, id) }
     :add_person(entry) => { _ = family.add(user, edit db, edit tx, id, entry) }

@@ -3,6 +3,7 @@ import server/backend
 import server/http
 import ./account
 import ./account_mail
+import ./cooking
 import ./drift
 import ./example
 import ./family
@@ -25,6 +26,7 @@ pub fn config() -> http.Config {
 // A file's add_routes serves its queries and mutations.
 pub fn add(edit router: backend.Router) {
   account.add_routes(edit router)
+  cooking.add_routes(edit router)
   drift.add_routes(edit router)
   example.add_routes(edit router)
   family.add_routes(edit router)

@@ -34,12 +34,14 @@ pub fn State.put_recipe(edit self, reader: Reader, take recipe: Recipe) {
   @recipes.put(reader.owner, Private(reader.owner, recipe))
 }
 
-// Removes the recipe with its tree and its requests, but not its members or their versions.
+// Removes the recipe with its tree, its requests and its plan, but not its members or their
+// versions.
 pub fn State.remove_recipe(edit self, reader: Reader) {
   id = reader.owner
   _ = @people.remove_range(:under(id))
   _ = @requests.remove_range(:under(id))
   @lineages.remove(id)
+  @plans.remove(id)
   @recipes.remove(id)
 }
 
@@ -142,6 +144,20 @@ pub fn State.insert_request(edit self, reader: Reader, take request: Request) {
 
 pub fn State.remove_request(edit self, reader: Reader, ingredient: Str) {
   @requests.remove((reader.owner, ingredient))
+}
+
+// ## The party
+
+pub fn State.plan(self, reader: Reader) -> Plan { @plans.get(reader.owner) else Plan() }
+
+pub fn State.put_plan(edit self, reader: Reader, take planned: Plan) {
+  @plans.put(reader.owner, planned)
+}
+
+// This changes nothing if the account has no offer.
+pub fn State.end_offer(edit self, reader: Reader, account_id: Str) {
+  saved = @plan(reader)
+  if saved.offer_of(account_id) is not none { @put_plan(reader, saved.without_offer(account_id)) }
 }
 
 fn contents<T: Copy + Owned>(stored: Private<T>?, reader: Reader) -> T? {

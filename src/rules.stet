@@ -8,8 +8,17 @@ pub State is saved_state.Stored {
 
   fn rules(before: State, after: State, edit tx: saved_state.Tx) {
     // A new table won't compile until it's listed here. Give it a rule too.
-    State { names: _, recipes: _, members: _, versions: _, people: _, requests: _, lineages: _ } =
-      after
+    State {
+      names: _,
+      recipes: _,
+      members: _,
+      versions: _,
+      people: _,
+      requests: _,
+      lineages: _,
+      plans: _,
+    } = after
+
     change = Change { before, after, user_id: copy tx.user_id }
 
     kept_names = tx.keeps_rule("nobody names someone else's account", change.names_are_own())
@@ -46,6 +55,16 @@ pub State is saved_state.Stored {
     kept_teachers =
       tx.keeps_rule("only a cook says whom they learned from", change.teachers_are_own())
     proved require kept_teachers
+
+    kept_guests =
+      tx.keeps_rule("only an organizer sets the guests", change.guests_are_by_organizers())
+    proved require kept_guests
+
+    kept_offers = tx.keeps_rule(
+      "an offer is its cook's, and only an organizer cancels another's",
+      change.offers_are_own(),
+    )
+    proved require kept_offers
 
     kept_limits =
       tx.keeps_rule("no account or recipe grows past its limit", change.stays_within_limits())
@@ -192,6 +211,24 @@ fn Change.may_reassign(self, recipe_id: Str, one: Lineage, other: Lineage) -> Bo
 // Whether a place in the tree has no account, or has the user's.
 fn Change.may_change(self, person: Person?) -> Bool {
   (person?.account_id else @user_id) == @user_id
+}
+
+fn Change.guests_are_by_organizers(self) -> Bool {
+  @after.plans.all_changes(@before.plans, (recipe_id, was, now) => {
+    was?.guests == now?.guests or @before.is_organizer(recipe_id, @user_id)
+  })
+}
+
+fn Change.offers_are_own(self) -> Bool {
+  @after.plans.all_changes(@before.plans, (recipe_id, old_plan, new_plan) => {
+    (was, now) = (old_plan else Plan(), new_plan else Plan())
+    now.all_cooks(cook => cook == @user_id or now.offer_of(cook) == was.offer_of(cook))
+      and was.all_cooks(cook => {
+        cook == @user_id
+          or now.offer_of(cook) is not none
+          or @before.is_organizer(recipe_id, @user_id)
+      })
+  })
 }
 
 // Every recipe has a member, and its other rows are one for each recipe or member, or have a size

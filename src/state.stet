@@ -20,6 +20,7 @@ import ../share/people { grandma_id }
 import ../share/servings { Headcount }
 import ./lineage { Lineage }
 import ./method { Steps }
+import ./plan { Plan }
 
 // Every version is scaled to `batch` grams of the main ingredient.
 pub data Details { dish: DishName, grandma: PersonName, party_on: time.Date?, batch: Batch = 500 }
@@ -82,6 +83,7 @@ pub type State {
   people: store.Table<(Text, Text), Person> = store.Table(),     // by recipe and person
   requests: store.Table<(Text, Text), Request> = store.Table(),  // by recipe and ingredient
   lineages: store.Table<Text, Lineage> = store.Table(),          // by recipe
+  plans: store.Table<Text, Plan> = store.Table(),                // by recipe
 }
 
 pub State is store.Tables

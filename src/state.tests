@@ -10,6 +10,7 @@ import ./lineage { lineage_of }
 import ./main { play }
 import ./membership { freeing }
 import ./party { closing }
+import ./plan { plan_of }
 import ./recipes
 
 fn sample_recipe() -> Recipe {
@@ -238,6 +239,50 @@ test "only the family changes a tree or its versions" {
   expect broken_rule(who, removed, db => db.requests.put(("r", "Rum"), request)) == rule
 }
 
+// ## The party
+
+// Ann has set 40 guests, and Bo, who has no version, has offered to cook for 25.
+fn planned_state() -> State {
+  var planned = sample_state()
+  planned.versions.remove(("r", "bo"))
+  seat(edit planned, "cy", :relative)
+  planned.plans.put("r", plan_of(40, [("bo", 25)]))
+  planned
+}
+
+fn broken_by_plan(user_id: Str, planned: Plan) -> Text? {
+  broken_rule(user_id, planned_state(), db => db.plans.put("r", planned))
+}
+
+test "only an organizer sets the guests" {
+  rule = "only an organizer sets the guests"
+  changed = each(plan_of(30, [("bo", 25)]), Plan())
+  expect broken_by_plan("ann", changed) is none
+  expect broken_by_plan(each("bo", "mal"), changed) == rule
+  expect broken_rule("bo", planned_state(), db => db.plans.remove("r")) == rule
+  expect broken_rule("bo", db => db.plans.put("r", plan_of(40))) == rule
+}
+
+test "an offer is its cook's, and only an organizer cancels another's" {
+  rule = "an offer is its cook's, and only an organizer cancels another's"
+  (who, changed) = (each("ann", "bo", "cy", "mal"), plan_of(40, [("bo", each(24, 26))]))
+  expect broken_by_plan(who, changed) == if who == "bo" { none } else { some(rule) }
+  expect broken_by_plan(who, plan_of(40, [("bo", 25), ("cy", 5)]))
+    == if who == "cy" { none } else { some(rule) }
+  expect broken_by_plan(who, plan_of(40)) == if who is "ann" | "bo" { none } else { some(rule) }
+}
+
+test "every offer is by someone in the family" {
+  rule = "every offer is by someone in the family"
+  expect broken_by_plan("mal", plan_of(40, [("bo", 25), ("mal", 5)])) == rule
+  expect broken_rule("ann", planned_state(), db => set_role(edit db, "bo", :removed)) == rule
+  expect broken_rule("bo", planned_state(), db => leave(edit db, "bo")) == rule
+  expect broken_rule("bo", planned_state(), db => {
+    leave(edit db, "bo")
+    db.plans.put("r", plan_of(40))
+  }) is none
+}
+
 // ## Limits
 
 const limit_rule = "no account or recipe grows past its limit"
@@ -381,13 +426,14 @@ test "a family that already has two names alike can carry on" {
   }) is none
 }
 
-type Leftover = person | request | lineage
+type Leftover = person | request | lineage | plan
 
 fn leave_behind(edit db: State, leftover: Leftover) {
   match leftover {
     :person => db.people.put(("r", "rosa"), place_for(none))
     :request => db.requests.put(("r", "Rum"), Request { ingredient: "Rum", person_id: "ann" })
     :lineage => db.lineages.put("r", Lineage())
+    :plan => db.plans.put("r", plan_of(40))
   }
 }
 

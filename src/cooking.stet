@@ -1,0 +1,113 @@
+// The party's guests, and who cooks for them. None of it needs a version, or reporting to be open.
+import calls { Edit, Seen }
+import server/backend { User }
+import ../share/servings { Headcount, left_text }
+import ./access
+import ./plan { Plan }
+import ./state { State }
+
+// This has no upper limit, so that an offer that's too large is always told how many are left.
+pub type OfferSize = Int where it >= 1, "Offer to cook for at least one guest."
+
+pub data Offer {
+  key person_id: Text,
+  name: Text,
+  guests: Headcount,
+  is_mine: Bool,
+  may_cancel: Bool,
+}
+
+// `left` is how many guests nobody has offered to cook for.
+pub data Cooking { guests: Headcount?, left: Int, offers: List<Offer>, may_set_guests: Bool }
+
+// The offers are in the order that their people were added to the tree.
+export query of_party(user: User, db: State, id: Text) -> Cooking {
+  viewer = access.viewer(db, user, id)
+  saved = viewer.plan(db)
+  var offers = List<Offer>()
+  for person_id, person in viewer.people(db) {
+    account_id = person.account_id else continue
+    offers.push(Offer {
+      person_id,
+      name: person.name,
+      guests: saved.offer_of(account_id) else continue,
+      is_mine: account_id == viewer.account_id,
+      may_cancel: viewer.may_cancel_offer(person),
+    })
+  }
+
+  Cooking {
+    guests: saved.guests,
+    left: saved.left(),
+    offers,
+    may_set_guests: viewer.role == :organizer,
+  }
+}
+
+// None clears them.
+export mutation set_guests(
+  user: User,
+  edit db: State,
+  id: Text,
+  change: Edit<Headcount?>,
+) -> Headcount? {
+  viewer = access.organizer(db, user, id)
+  saved = viewer.plan(db)
+  guests = change.over(saved.guests)
+  changed = saved.with_guests(guests) else {
+    limit = if guests is none { "be cleared" } else { "go below {saved.offered().with_commas()}" }
+    fail calls.invalid(
+      "The guests can't {limit} until an offer is changed or cancelled. {left_text(saved.left())}"
+    )
+  }
+
+  db.put_plan(viewer.reader, changed)
+  guests
+}
+
+// Makes or changes the user's own offer. None takes it back.
+export mutation offer(
+  user: User,
+  edit db: State,
+  id: Text,
+  change: Edit<OfferSize?>,
+) -> OfferSize? {
+  viewer = access.viewer(db, user, id)
+  saved = viewer.plan(db)
+  own: OfferSize? = saved.offer_of(user.id)
+  guests = change.over(own) else {
+    db.end_offer(viewer.reader, user.id)
+    return none
+  }
+
+  changed = saved.with_offer(user.id, guests) else fail calls.invalid(too_many(saved, own))
+  db.put_plan(viewer.reader, changed)
+  guests
+}
+
+// Cancelling an offer that has already ended changes nothing.
+export mutation cancel_offer(
+  user: User,
+  edit db: State,
+  id: Text,
+  person_id: Text,
+  seen_guests: Seen<Headcount>,
+) {
+  viewer = access.viewer(db, user, id)
+  account_id = viewer.cook_to_cancel(db, person_id) else return
+  guests = viewer.plan(db).offer_of(account_id) else return
+  seen_guests.check_unchanged(guests)
+  db.end_offer(viewer.reader, account_id)
+}
+
+fn too_many(saved: Plan, own: Int?) -> Text {
+  if saved.guests is none {
+    return "Nobody can offer to cook until an organizer sets the guests."
+  }
+
+  if own is some(guests) {
+    "That's too many. {left_text(saved.left())} With your {guests.with_commas()}, you can cook for up to {(guests + saved.left()).with_commas()}."
+  } else {
+    "That's too many. {left_text(saved.left())}"
+  }
+}

@@ -1,0 +1,190 @@
+import tasks
+import server/scenarios { TestClient }
+import ./account { joined }
+import ./drift { Kitchen }
+import ./family { relative_named }
+import ./invitations { Unclaimed, code_of, invited }
+import ./main { play }
+import ./membership { giving_role }
+import ./recipes { dumplings, start_dumplings, starting }
+import ./versions { describe, report }
+
+with scenarios
+
+pub fn cooking_of(member: TestClient, id: Str) -> Cooking {
+  member.send(Server.cooking.of_party(id))
+}
+
+pub fn planning(member: TestClient, id: Str, guests: Headcount?) -> calls.ExportCall<Headcount?> {
+  Server.cooking.set_guests(id, Edit.of(cooking_of(member, id).guests, guests))
+}
+
+pub fn plan_for(member: TestClient, id: Str, guests: Headcount?) {
+  _ = member.send(planning(member, id, guests))
+}
+
+pub fn offering(cook: TestClient, id: Str, guests: OfferSize?) -> calls.ExportCall<OfferSize?> {
+  was: OfferSize? = cooking_of(cook, id).offers.first_where(it => it.is_mine)?.guests
+  Server.cooking.offer(id, Edit.of(was, guests))
+}
+
+pub fn offer_to_cook(cook: TestClient, id: Str, guests: OfferSize?) {
+  _ = cook.send(offering(cook, id, guests))
+}
+
+pub fn cancelling(member: TestClient, id: Str, name: Str) -> calls.ExportCall<()> {
+  shown = cooking_of(member, id).offers.first_where(it => it.name == name)?.guests else 1
+  Server.cooking.cancel_offer(id, relative_named(member, id, name).id, Seen.of(shown))
+}
+
+fn offers_in(member: TestClient, id: Str) -> List<Text> {
+  cooking_of(member, id).offers.map(it => "{it.name} {it.guests}")
+}
+
+// Ann is the organizer, and has set 40 guests. Di has no version. Only Bo gave any steps, and his
+// version is chosen.
+//
+//          Flour  Water  Salt  Serves  Total
+//     Ann    500    200     5       4  157.5
+//     Bo   1,000    500    15       6  110
+//     Cy     300    180     -       2  162.5
+pub fn party_family() -> Kitchen {
+  ann = joined("Ann")
+  id = ann.send(starting(dumplings(), ["Flour", "Water", "Salt"], "Flour"))
+  (bo, cy, di) = (invited(ann, id, "Bo"), invited(ann, id, "Cy"), invited(ann, id, "Di"))
+  report(ann, id, [500, 200, 5])
+  report(bo, id, [1000, 500, 15])
+  report(cy, id, [300, 180])
+  describe(ann, id, 4)
+  describe(bo, id, 6, steps: "Knead.\nRest for an hour.\nBoil until they float.")
+  describe(cy, id, 2)
+  plan_for(ann, id, 40)
+  Kitchen { id, ann, bo, cy, di }
+}
+
+// Bo has also offered to cook for 25 and Di for 10, which leaves 5.
+pub fn family_with_offers() -> Kitchen {
+  kitchen = party_family()
+  offer_to_cook(kitchen.bo, kitchen.id, 25)
+  offer_to_cook(kitchen.di, kitchen.id, 10)
+  kitchen
+}
+
+test "an offer for more than are left is refused, and says how many are" {
+  play(() => {
+    Kitchen { id, bo, cy, .. } = family_with_offers()
+    expect offer_to_cook(cy, id, each(6, 1001, Int.max_value())) fails e
+      and e.message == "That's too many. 5 guests are left."
+    expect offer_to_cook(bo, id, 31) fails e
+      and e.message
+        == "That's too many. 5 guests are left. With your 25, you can cook for up to 30."
+    expect offers_in(cy, id) == ["Bo 25", "Di 10"] and cooking_of(cy, id).left == 5
+  })
+}
+
+test "when two people offer for the last guests at once, exactly one has them" {
+  play(() => {
+    Kitchen { id, bo, cy, .. } = family_with_offers()
+    rivals = [(copy cy, offering(cy, id, 5)), (copy bo, offering(bo, id, 30))]
+    replies = simulate(only: [], () => tasks.map_index(2, i => rivals[i].0.post_call(rivals[i].1)))
+    expect replies.count(reply => reply.status() == 200) == 1
+    expect replies.count(reply => reply.contains("No guests are left.")) == 1
+    expect cooking_of(cy, id).left == 0
+    expect offers_in(cy, id).join(", ")
+      == if replies[0].status() == 200 { "Bo 25, Cy 5, Di 10" } else { "Bo 30, Di 10" }
+  })
+}
+
+test "an offer that races fewer guests and its cook's removal leaves a plan that adds up" {
+  play(() => {
+    Kitchen { id, ann, bo, cy, .. } = family_with_offers()
+    ann.send(giving_role(ann, id, "Bo", :organizer))
+    (offered, lowering) = (offering(cy, id, 5), planning(bo, id, 35))
+    removing = giving_role(ann, id, "Cy", :removed)
+    statuses = simulate(only: [], () => tasks.map_index(3, i => match i {
+      0 => cy.post_call(offered).status()
+      1 => bo.post_call(lowering).status()
+      else => ann.post_call(removing).status()
+    }))
+
+    expect statuses.all(status => status < 500) and statuses[2] == 200
+    expect statuses[0] == 200 or statuses[1] == 200
+    expect offers_in(ann, id) == ["Bo 25", "Di 10"]
+    expect cooking_of(ann, id).left == if statuses[1] == 200 { 0 } else { 5 }
+  })
+}
+
+test "the guests aren't lowered below the offers, or cleared while there are any" {
+  play(() => {
+    Kitchen { id, ann, .. } = family_with_offers()
+    until = "until an offer is changed or cancelled. 5 guests are left."
+    expect plan_for(ann, id, 34) fails e and e.message == "The guests can't go below 35 {until}"
+    expect plan_for(ann, id, none) fails e and e.message == "The guests can't be cleared {until}"
+    plan_for(ann, id, 35)
+    expect cooking_of(ann, id).left == 0
+
+    ann.send(cancelling(ann, id, "Di"))
+    expect cooking_of(ann, id).left == 10 and offers_in(ann, id) == ["Bo 25"]
+  })
+}
+
+test "a relative doesn't set the guests or cancel another's offer, and a stranger learns nothing" {
+  play(() => {
+    Kitchen { id, ann, bo, .. } = family_with_offers()
+    (before, stranger) = (cooking_of(ann, id), joined("Mal"))
+    expect plan_for(bo, id, 50) fails e and e.kind is :forbidden
+    expect bo.send(cancelling(bo, id, "Di")) fails e and e.kind is :forbidden
+
+    di_id = relative_named(ann, id, "Di").id
+    expect cooking_of(stranger, "made-up") fails unknown and [id, "made-up"].all(asked => {
+      replies = [
+        stranger.post_call(Server.cooking.set_guests(asked, Edit<Headcount?>.of(40, 50))),
+        stranger.post_call(Server.cooking.offer(asked, Edit<OfferSize?>.of(none, 1))),
+        stranger.post_call(Server.cooking.cancel_offer(asked, di_id, Seen<Headcount>.of(10))),
+      ]
+      replies.all(reply => reply.status() == 404 and reply.contains(unknown.message))
+    })
+
+    expect cooking_of(ann, id) == before
+  })
+}
+
+test "an offer isn't cancelled, nor are the guests set, by someone who hasn't seen a change" {
+  play(() => {
+    Kitchen { id, ann, di, .. } = family_with_offers()
+    (late_cancel, late_guests) = (cancelling(ann, id, "Di"), planning(ann, id, 45))
+    offer_to_cook(di, id, 12)
+    plan_for(ann, id, 50)
+    expect ann.send(late_cancel) fails e and e.code == "changed_elsewhere"
+    expect ann.send(late_guests) fails e and e.code == "changed_elsewhere"
+    expect cooking_of(ann, id).left == 13
+  })
+}
+
+test "an offer ends when its person is removed or leaves, and nobody gets it back" {
+  play(() => {
+    Kitchen { id, ann, di, .. } = family_with_offers()
+    ann.send(giving_role(ann, id, "Di", :removed))
+    expect cooking_of(ann, id).left == 15
+    ann.send(giving_role(ann, id, "Di", :relative))
+    expect cooking_of(di, id).left == 15 and offers_in(di, id) == ["Bo 25"]
+
+    offer_to_cook(di, id, 10)
+    di.send(Server.membership.leave(id))
+    successor = if each(true, false) { joined("Ed") } else { copy di }
+    place = Unclaimed { id: relative_named(ann, id, "Di").id, name: "Di" }
+    successor.send(Server.invitations.accept_as(id, code_of(ann, id), Seen.of(place)))
+    expect cooking_of(successor, id).left == 15 and offers_in(successor, id) == ["Bo 25"]
+  })
+}
+
+test "a recipe that has guests and its organizer's offer can be deleted" {
+  play(() => {
+    ann = joined("Ann")
+    id = start_dumplings(ann)
+    plan_for(ann, id, 40)
+    offer_to_cook(ann, id, 40)
+    ann.send(Server.recipes.delete(id))
+    expect ann.send(Server.recipes.mine()).is_empty()
+  })
+}
