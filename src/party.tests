@@ -1,11 +1,13 @@
-import test_tabs { css }
-import server/scenarios { TestClient, wait }
+import test_tabs { BrowserTab, css }
+import server/scenarios { TestClient, kill, start, wait }
+import ../share/grams { Grams }
 import ./account { joined }
+import ./cooking { cooking_of, party_family, plan_for }
 import ./drift { Kitchen, chosen_name, dumpling_family }
 import ./invitations { invited }
 import ./main { play }
-import ./recipes { start_dumplings }
-import ./versions { report, withdraw_version }
+import ./recipes { dumplings, start_dumplings, starting }
+import ./versions { describe, report, withdraw_version }
 
 with scenarios
 
@@ -130,5 +132,105 @@ test "a cook's story is on their version's sheet, and on the card if they're cho
     form.click("Cy's version")
     expect form.texts(css(".story")) == [story]
     expect ann.open_tab("/recipes/{id}/party").texts(css(".story")) == [story]
+  })
+}
+
+// ## The card for the guests
+
+pub const bo_steps: List<Text> = ["Knead.", "Rest for an hour.", "Boil until they float."]
+pub const estimated = "This is an estimate, from how many the other versions serve."
+pub const may_change = "Reporting is still open, so this recipe may still change."
+
+// The card's amounts, after whom it's for if it says.
+pub fn card_on(tab: BrowserTab) -> List<Text> {
+  tab.texts(css(".guests, .estimate, .index-card dd"))
+}
+
+pub fn steps_on(tab: BrowserTab) -> List<Text> { tab.texts(css(".index-card ol > li")) }
+
+pub fn totals_in(member: TestClient, id: Str) -> List<Grams> {
+  member.send(Server.drift.of_recipe(id)).cooks.filter_map(cook => cook.version?.total)
+}
+
+test "the card is scaled for the guests, unless a viewer types an amount" with test_tabs {
+  play(() => {
+    Kitchen { id, ann, di, .. } = party_family()
+    if each(false, true) {
+      kill()
+      start([])
+    }
+
+    (his, hers) = (di.open_tab("/recipes/{id}/party"), ann.open_tab("/recipes/{id}/party"))
+    for_all: List<Text> = ["For 40 guests", "6,666.7 g", "3,333.3 g", "100 g"]
+    expect card_on(his) == for_all and steps_on(his) == bo_steps
+    expect his.attribute(flour_field, "placeholder") == "6,666.7"
+    expect his.count(css(".missing")) == 0 and his.is_visible(may_change)
+
+    his.type(flour_field, "2000")
+    wait(5s)
+    expect card_on(his) == ["2,000 g", "1,000 g", "30 g"] and card_on(hers) == for_all
+    his.type(flour_field, "3 kg")
+    expect card_on(his) == for_all and his.count(css(".field-error")) == 1
+
+    plan_for(ann, id, none)
+    wait(5s)
+    expect card_on(hers) == ["500 g", "250 g", "7.5 g"] and steps_on(hers) == bo_steps
+    expect hers.texts(css(".missing"))
+      == ["The card can't be scaled for the guests yet, since no guests are set."]
+  })
+}
+
+test "if the chosen version gives no servings, the card is estimated from those that do"
+    with test_tabs {
+  play(() => {
+    Kitchen { id, ann, bo, cy, di } = party_family()
+    tab = cy.open_tab("/recipes/{id}/party")
+    describe(bo, id, none)
+    wait(5s)
+    expect card_on(tab) == ["For 40 guests", estimated, "6,000 g", "3,000 g", "90 g"]
+    expect totals_in(ann, id) == [157.5, 110, 162.5]
+
+    report(di, id, [1000, 500, 15])
+    describe(di, id, 10, steps: "Fry.")
+    wait(5s)
+    expect chosen_name(ann, id) == "Bo" and steps_on(tab) == bo_steps
+    expect card_on(tab) == ["For 40 guests", estimated, "5,000 g", "2,500 g", "75 g"]
+
+    for cook in [copy ann, copy cy, copy di] { describe(cook, id, none) }
+    wait(5s)
+    expect card_on(tab) == ["500 g", "250 g", "7.5 g"] and cooking_of(cy, id).guests == 40
+    expect tab.texts(css(".missing"))
+      == ["The card can't be scaled for the guests yet, since no version gives servings."]
+  })
+}
+
+test "a card may exceed 100 kg" with test_tabs {
+  play(() => {
+    Kitchen { id, ann, bo, .. } = party_family()
+    report(bo, id, [100_000, 50_000, 1_500])
+    describe(bo, id, 1, steps: "Knead.\n\nBoil.")
+    plan_for(ann, id, 1000)
+    tab = ann.open_tab("/recipes/{id}/party")
+    expect totals_in(ann, id) == [157.5, 110, 162.5] and steps_on(tab) == ["Knead.", "Boil."]
+    expect card_on(tab) == ["For 1,000 guests", "100,000,000 g", "50,000,000 g", "1,500,000 g"]
+  })
+}
+
+test "the largest and smallest amounts that a card can have are shown in full" with test_tabs {
+  play(() => {
+    ann = joined("Ann")
+    id = ann.send(starting(dumplings(), ["Flour", "Water"], "Flour"))
+    bo = invited(ann, id, "Bo")
+    report(ann, id, [0.1, 99_999.9])
+    report(bo, id, [99_999.9, 1])
+    describe(bo, id, 1)
+    plan_for(ann, id, 999)
+    tab = ann.open_tab("/recipes/{id}/party")
+    expect card_on(tab) == ["For 999 guests", estimated, "99,899,900.1 g", "99,899,800,200,099.9 g"]
+
+    describe(ann, id, 1000)
+    plan_for(ann, id, 1)
+    wait(5s)
+    expect card_on(tab) == ["For 1 guest", "under 0.1 g", "100 g"]
   })
 }

@@ -3,6 +3,8 @@ import locale
 import ../../share/grams
 import ../../share/grams { Grams }
 import ../../share/people { grandma_id }
+import ../../share/servings
+import ../../share/servings { Helping, Yield }
 import ../../src/drift { Cook, Drift, Portion, ScaledVersion }
 import ./weights { some_weight, weight }
 
@@ -55,6 +57,21 @@ pub fn portion_text(portion: Portion) -> Text {
 // The most that anyone uses, once it's scaled.
 pub fn most_of(drift: Drift, ingredient: Str) -> Grams {
   drift.cooks.filter_map(cook => portion_of(try cook.version, ingredient).scaled).max() else 0
+}
+
+pub fn guests_text(guests: Int) -> Text {
+  if guests == 1 { "1 guest" } else { "{locale.number(guests)} guests" }
+}
+
+// What one guest needs, or none if no version gives servings.
+pub fn helping(drift: Drift) -> Helping? {
+  chosen = try with_id(drift, drift.chosen_id)
+  servings.helping(yield_of(drift, chosen), drift.cooks.filter_map(cook => yield_of(drift, cook)))
+}
+
+fn yield_of(drift: Drift, cook: Cook) -> Yield? {
+  version = try cook.version
+  Yield { main: portion_of(version, drift.main).reported, servings: try version.servings }
 }
 
 pub fn difference(drift: Drift, a: ScaledVersion, b: ScaledVersion) -> Grams {

@@ -1,29 +1,37 @@
-// The chosen recipe as a card to print and cook from.
+// The card to cook from, and who cooks for how many of the guests.
 import calls
 import editing { Draft }
 import icons { Icon }
 import locale
-import ../../share/grams
 import ../../share/grams { Batch, Grams }
-import ../../src/drift { Cook, Drift, ScaledVersion }
+import ../../src/cooking
+import ../../src/drift
 import ../../src/party { Choice }
 import ../../src/recipes
 import ./cooks
 import ./grams_input { BatchInput }
+import ./index_card { CardSize, IndexCard }
 import ./recipe_layout { RecipeLayout }
-import ./weights { some_weight }
 
 view PartyScreen(id: Text, edit batch: Batch? = none) at "/recipes/{id}/party" in RecipeLayout {
   live drift = await Server.drift.of_recipe(id)
   live summary = await Server.recipes.summary(id)
-  live usual_batch = @drift.details.batch
+  live party = await Server.cooking.of_party(id)
+  live helping = cooks.helping(@drift)
+  live planned: CardSize = if @party.guests is some(guests) and @helping is some(each_guest) {
+    :guests(guests, each_guest)
+  } else {
+    :batch(@drift.details.batch)
+  }
 
   if cooks.with_id(@drift, @drift.chosen_id) is some(cook) and cook.version is some(version) {
+    main = cooks.portion_of(version, @drift.main).reported
     <div class="party">
-      <IndexCard drift={@drift} cook={cook} version={version} batch={@batch else @usual_batch}/>
+      <IndexCard drift={@drift} cook={cook} version={version} size={if @batch is some(typed) { :batch(typed) } else { @planned }} is_closed={@summary.is_closed}/>
       <aside class="stack">
         <div class="card stack">
-          <BatchField main={@drift.main} usual={@usual_batch} batch={edit @batch}/>
+          <WhatsMissing has_guests={@party.guests is not none} has_servings={@helping is not none}/>
+          <BatchField main={@drift.main} planned={@planned.scale(main, main)} batch={edit @batch}/>
           <button on.click={Window.print()}><Icon name={icons.printer}/>"Print the card"</button>
         </div>
         <Reporting
@@ -37,8 +45,19 @@ view PartyScreen(id: Text, edit batch: Batch? = none) at "/recipes/{id}/party" i
   }
 }
 
+view WhatsMissing(has_guests: Bool, has_servings: Bool) {
+  if has_guests and has_servings { return }
+  <p class="alert missing">
+    "The card can't be scaled for the guests yet, since "
+    if not has_guests { "no guests are set" }
+    if not has_guests and not has_servings { " and " }
+    if not has_servings { "no version gives servings" }
+    "."
+  </p>
+}
+
 // This has a draft, since a field that's tied to `batch` would drop an entry that doesn't fit.
-view BatchField(main: Str, usual: Grams, edit batch: Batch?) {
+view BatchField(main: Str, planned: Grams, edit batch: Batch?) {
   var entry = draft_of(@batch)
   live is_wrong = @entry.value() is none and not @entry.text().is_blank()
 
@@ -53,7 +72,7 @@ view BatchField(main: Str, usual: Grams, edit batch: Batch?) {
       "{main} for the party, in grams"
       <BatchInput
         batch={edit @entry}
-        placeholder={locale.number(usual)}
+        placeholder={locale.number(planned)}
         aria-invalid={@is_wrong}
         aria-describedby={if @is_wrong { "batch-problem" }}
         on.input={@batch = @entry.value()}
@@ -69,30 +88,6 @@ view BatchField(main: Str, usual: Grams, edit batch: Batch?) {
 
 fn draft_of(batch: Batch?) -> Draft<Batch> {
   if batch is some(amount) { Draft.of(amount) } else { Draft<Batch>.blank() }
-}
-
-view IndexCard(drift: Drift, cook: Cook, version: ScaledVersion, batch: Batch) {
-  live main = cooks.portion_of(version, drift.main).reported
-
-  <article class="index-card">
-    <p class="eyebrow">"How {drift.details.grandma} really made it"</p>
-    <h2>{drift.details.dish}</h2>
-    <p class="byline">"in {cook.name}'s version"</p>
-    <dl>
-      for portion in version.portions if portion.reported > 0 {
-        <div>
-          <dt>{portion.ingredient}</dt>
-          <dd>{some_weight(grams.scale(portion.reported, @main, batch))}</dd>
-        </div>
-      }
-    </dl>
-    if not version.story.is_blank() { <blockquote class="story">{version.story}</blockquote> }
-    if cook.teacher_id is not none {
-      <p class="handed-down">
-        <small>"Handed down"</small><span>{cooks.line_text(drift, cook.id)}</span>
-      </p>
-    }
-  </article>
 }
 
 view Reporting(summary: recipes.Summary, choice: Choice) {
