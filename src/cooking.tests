@@ -1,5 +1,6 @@
 import tasks
-import server/scenarios { TestClient }
+import test_tabs { BrowserTab, css }
+import server/scenarios { TestClient, wait }
 import ./account { joined }
 import ./drift { Kitchen }
 import ./family { relative_named }
@@ -186,5 +187,79 @@ test "a recipe that has guests and its organizer's offer can be deleted" {
     offer_to_cook(ann, id, 40)
     ann.send(Server.recipes.delete(id))
     expect ann.send(Server.recipes.mine()).is_empty()
+  })
+}
+
+// ## On the Party screen
+
+const guests_field = "Number of guests"
+const offer_field = "How many guests can you cook for?"
+
+fn who_cooks(tab: BrowserTab) -> List<Text> { tab.texts(css(".tally, .offers li > div")) }
+
+test "guests are set, and offers made, changed and ended, before any version is in" with test_tabs {
+  play(() => {
+    ann = joined("Ann")
+    id = start_dumplings(ann)
+    (hers, his) =
+      (ann.open_tab("/recipes/{id}/party"), invited(ann, id, "Bo").open_tab("/recipes/{id}/party"))
+    expect not his.is_visible(guests_field) and not his.is_visible(offer_field)
+
+    hers.type(guests_field, "40")
+    hers.click("Save the guests")
+    expect who_cooks(hers) == ["The party has 40 guests. 40 guests are left."]
+    hers.type(offer_field, "12")
+    hers.click("Offer to cook")
+    hers.type(offer_field, "14")
+    hers.click("Change my offer")
+    wait(5s)
+    his.type(offer_field, "10")
+    his.click("Offer to cook")
+    his.type(offer_field, "25")
+    his.click("Change my offer")
+    expect who_cooks(his)
+      == ["The party has 40 guests. 1 guest is left.", "Ann 14 guests", "Bo 25 guests"]
+    expect his.count(css(".offers button")) == 1
+
+    wait(5s)
+    hers.click("Take back my offer")
+    expect hers.value(offer_field) == "" and offers_in(ann, id) == ["Bo 25"]
+
+    // Bo changed his offer while her screen was open, so her first press is stopped.
+    hers.click("Cancel Bo's offer")
+    expect hers.screen().contains("this has changed since you opened it")
+    wait(1s)
+    hers.click("Cancel Bo's offer")
+    wait(5s)
+    expect who_cooks(his) == ["The party has 40 guests. 40 guests are left."]
+    expect his.value(offer_field) == "" and his.is_visible("Offer to cook")
+
+    hers.type(guests_field, "")
+    hers.click("Save the guests")
+    expect cooking_of(ann, id).guests is none and not hers.is_visible(offer_field)
+    expect offer_to_cook(ann, id, 1) fails e
+      and e.message == "Nobody can offer to cook until an organizer sets the guests."
+  })
+}
+
+test "guests or an offer that don't fit are explained, and nothing is saved" with test_tabs {
+  (field, entry, reason) = each(
+    (guests_field, "0", "Enter a whole number from 1 to 1,000."),
+    (guests_field, "1,001", "Enter a whole number from 1 to 1,000."),
+    (guests_field, "2.5", "Enter a whole number."),
+    (guests_field, "34", "The guests can't go below 35"),
+    (guests_field, "", "The guests can't be cleared"),
+    (offer_field, "0", "Offer to cook for at least one guest."),
+    (offer_field, "2.5", "Enter a whole number."),
+    (offer_field, "6", "That's too many. 5 guests are left."),
+  )
+
+  play(() => {
+    Kitchen { id, ann, .. } = family_with_offers()
+    (before, tab) = (cooking_of(ann, id), ann.open_tab("/recipes/{id}/party"))
+    tab.type(field, entry)
+    tab.press_in(field, "enter")
+    expect tab.texts(css(".field-error, .form-error")) is [message] and message.starts_with(reason)
+    expect tab.value(field) == entry and cooking_of(ann, id) == before
   })
 }

@@ -5,6 +5,7 @@ import server/scenarios
 import server/scenarios { TestClient, becomes_true, kill, start, wait }
 import ../share/people { grandma_id }
 import ./account { joined, sign_in_by_form }
+import ./cooking { cooking_of, plan_for }
 import ./drift { Kitchen, chosen_name, dumpling_family }
 import ./family { relative_named }
 import ./invitations { invited }
@@ -171,7 +172,7 @@ test "the most lopsided amounts that anyone can enter are shown in full" with sc
 // ## Forms that are left half done
 
 // Add each form here that's a screen's own, and not a dialog's.
-type Form = new_recipe | first_version | changed_version | details
+type Form = new_recipe | first_version | changed_version | details | guests | offer
 type Interruption = reload | back | link | closed_tab
 
 test "a form that's interrupted comes back with all that was entered, and can then be saved"
@@ -182,6 +183,7 @@ test "a form that's interrupted comes back with all that was entered, and can th
     ann = joined("Ann")
     id = start_dumplings(ann)
     if form == :changed_version { report(ann, id, [500, 200, 30, 4]) }
+    if form == :offer { plan_for(ann, id, 40) }
 
     tab = ann.open_tab("/")
     go_to(form, tab)
@@ -225,6 +227,7 @@ fn go_to(form: Form, tab: BrowserTab) {
     :first_version => "Report my version"
     :changed_version => "Edit my version"
     :details => "Settings"
+    :guests | :offer => "Party"
   })
 }
 
@@ -252,6 +255,8 @@ fn fill_in(form: Form, tab: BrowserTab) {
       tab.type("The dish", "Pierogi")
       tab.type("Whose recipe was it?", "Babcia")
     }
+    :guests => tab.type("Number of guests", "60")
+    :offer => tab.type("How many guests can you cook for?", "25")
   }
 }
 
@@ -296,6 +301,14 @@ fn save_and_read_back(form: Form, tab: BrowserTab, cook: TestClient, id: Str) {
     :details => {
       tab.click("Save the details")
       expect cook.send(Server.recipes.summary(id)).details == renamed
+    }
+    :guests => {
+      tab.click("Save the guests")
+      expect cooking_of(cook, id).guests == 60
+    }
+    :offer => {
+      tab.click("Offer to cook")
+      expect cooking_of(cook, id).left == 15
     }
   }
 }

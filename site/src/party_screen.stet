@@ -12,6 +12,7 @@ import ./cooks
 import ./grams_input { BatchInput }
 import ./index_card { CardSize, IndexCard }
 import ./recipe_layout { RecipeLayout }
+import ./who_cooks { WhoCooks }
 
 view PartyScreen(id: Text, edit batch: Batch? = none) at "/recipes/{id}/party" in RecipeLayout {
   live drift = await Server.drift.of_recipe(id)
@@ -24,25 +25,35 @@ view PartyScreen(id: Text, edit batch: Batch? = none) at "/recipes/{id}/party" i
     :batch(@drift.details.batch)
   }
 
-  if cooks.with_id(@drift, @drift.chosen_id) is some(cook) and cook.version is some(version) {
-    main = cooks.portion_of(version, @drift.main).reported
-    <div class="party">
-      <IndexCard drift={@drift} cook={cook} version={version} size={if @batch is some(typed) { :batch(typed) } else { @planned }} is_closed={@summary.is_closed}/>
-      <aside class="stack">
+  live chosen = cooks.with_id(@drift, @drift.chosen_id)
+
+  <div class="party">
+    if @chosen is some(cook) and cook.version is some(version) {
+      <IndexCard
+        drift={@drift}
+        cook={cook}
+        version={version}
+        size={if @batch is some(typed) { :batch(typed) } else { @planned }}
+        is_closed={@summary.is_closed}
+      />
+    } else {
+      <p class="empty">"The party's recipe will be here once someone reports a version."</p>
+    }
+    <aside class="stack">
+      if @chosen?.version is some(version) {
+        main = cooks.portion_of(version, @drift.main).reported
         <div class="card stack">
           <WhatsMissing has_guests={@party.guests is not none} has_servings={@helping is not none}/>
           <BatchField main={@drift.main} planned={@planned.scale(main, main)} batch={edit @batch}/>
           <button on.click={Window.print()}><Icon name={icons.printer}/>"Print the card"</button>
         </div>
-        <Reporting
-          summary={@summary}
-          choice={Choice { cook_id: cook.id, portions: version.portions }}
-        />
-      </aside>
-    </div>
-  } else {
-    <p class="empty">"The party's recipe will be here once someone reports a version."</p>
-  }
+      }
+      <WhoCooks id={id} party={@party}/>
+      if @chosen is some(cook) and cook.version is some(version) {
+        <Reporting summary={@summary} choice={Choice { cook_id: cook.id, portions: version.portions }}/>
+      }
+    </aside>
+  </div>
 }
 
 view WhatsMissing(has_guests: Bool, has_servings: Bool) {
