@@ -2,10 +2,11 @@ import test_tabs { BrowserTab, css }
 import server/scenarios { TestClient, kill, start, wait }
 import ../share/grams { Grams }
 import ./account { joined }
-import ./cooking { cooking_of, party_family, plan_for }
+import ./cooking { cooking_of, family_with_offers, offer_to_cook, party_family, plan_for }
 import ./drift { Kitchen, chosen_name, dumpling_family }
 import ./invitations { invited }
 import ./main { play }
+import ./membership { giving_role }
 import ./recipes { dumplings, start_dumplings, starting }
 import ./versions { describe, report, withdraw_version }
 
@@ -137,18 +138,16 @@ test "a cook's story is on their version's sheet, and on the card if they're cho
 
 // ## The card for the guests
 
-pub const bo_steps: List<Text> = ["Knead.", "Rest for an hour.", "Boil until they float."]
-pub const estimated = "This is an estimate, from how many the other versions serve."
-pub const may_change = "Reporting is still open, so this recipe may still change."
+const bo_steps: List<Text> = ["Knead.", "Rest for an hour.", "Boil until they float."]
+const estimated = "This is an estimate, from how many the other versions serve."
+const may_change = "Reporting is still open, so this recipe may still change."
 
 // The card's amounts, after whom it's for if it says.
-pub fn card_on(tab: BrowserTab) -> List<Text> {
-  tab.texts(css(".guests, .estimate, .index-card dd"))
-}
+fn card_on(tab: BrowserTab) -> List<Text> { tab.texts(css(".guests, .estimate, .index-card dd")) }
 
-pub fn steps_on(tab: BrowserTab) -> List<Text> { tab.texts(css(".index-card ol > li")) }
+fn steps_on(tab: BrowserTab) -> List<Text> { tab.texts(css(".index-card ol > li")) }
 
-pub fn totals_in(member: TestClient, id: Str) -> List<Grams> {
+fn totals_in(member: TestClient, id: Str) -> List<Grams> {
   member.send(Server.drift.of_recipe(id)).cooks.filter_map(cook => cook.version?.total)
 }
 
@@ -232,5 +231,107 @@ test "the largest and smallest amounts that a card can have are shown in full" w
     plan_for(ann, id, 1)
     wait(5s)
     expect card_on(tab) == ["For 1 guest", "under 0.1 g", "100 g"]
+  })
+}
+
+// ## A cook's own card
+
+fn own_card_tab(cook: TestClient, id: Str) -> BrowserTab {
+  tab = cook.open_tab("/recipes/{id}/party")
+  tab.click("My card")
+  tab
+}
+
+test "each cook's own card is for their guests, and prints alone" with test_tabs {
+  play(() => {
+    Kitchen { id, bo, cy, di, .. } = family_with_offers()
+    expect not cy.open_tab("/recipes/{id}/party").is_visible("My card")
+
+    (bos, dis) = (own_card_tab(bo, id), own_card_tab(di, id))
+    for tab in [copy bos, copy dis] {
+      tab.set_printing(true)
+      expect tab.count(css(".index-card")) == 1
+      expect steps_on(tab) == bo_steps and tab.is_visible(may_change)
+      expect ["My card", "Who cooks", "Print"].all(words => not tab.screen().contains(words))
+    }
+
+    expect card_on(bos) == ["Bo cooks for 25 guests", "4,166.7 g", "2,083.3 g", "62.5 g"]
+    expect card_on(dis) == ["Di cooks for 10 guests", "1,666.7 g", "833.3 g", "25 g"]
+
+    dis.set_printing(false)
+    dis.click("The whole party's card")
+    dis.set_printing(true)
+    expect card_on(dis) == ["For 40 guests", "6,666.7 g", "3,333.3 g", "100 g"]
+  })
+}
+
+test "an amount that's typed for the party leaves a cook's own card alone" with test_tabs {
+  play(() => {
+    kitchen = family_with_offers()
+    tab = own_card_tab(kitchen.di, kitchen.id)
+    tab.type(flour_field, "2000")
+    expect card_on(tab) == ["2,000 g", "1,000 g", "30 g"]
+    tab.click("My card")
+    expect card_on(tab) == ["Di cooks for 10 guests", "1,666.7 g", "833.3 g", "25 g"]
+
+    tab.click("Take back my offer")
+    expect card_on(tab) == ["2,000 g", "1,000 g", "30 g"] and not tab.is_visible("My card")
+  })
+}
+
+test "a cook's own card is an estimate too, and they're told if no version gives servings"
+    with test_tabs {
+  play(() => {
+    Kitchen { id, ann, bo, cy, di } = family_with_offers()
+    tab = own_card_tab(di, id)
+    describe(bo, id, none)
+    ann.send(giving_role(ann, id, "Bo", :removed))
+    wait(5s)
+    expect card_on(tab) == ["Di cooks for 10 guests", estimated, "1,500 g", "750 g", "22.5 g"]
+    expect tab.count(css(".no-own-card")) == 0
+
+    for cook in [copy ann, copy cy] { describe(cook, id, none) }
+    wait(5s)
+    expect card_on(tab) == ["500 g", "250 g", "7.5 g"] and not tab.is_visible("My card")
+    expect tab.is_visible("You'll have your own card once a version gives servings. None does yet.")
+  })
+}
+
+test "when the choice moves, the offers stay and the cards follow it" with test_tabs {
+  play(() => {
+    Kitchen { id, ann, di, .. } = party_family()
+    offer_to_cook(di, id, 10)
+    tab = own_card_tab(di, id)
+    report(ann, id, [500, 260, 5])
+    wait(5s)
+    expect totals_in(ann, id) == [57.5, 70, 102.5] and tab.is_visible("in Ann's version")
+    expect card_on(tab) == ["Di cooks for 10 guests", "1,250 g", "650 g", "12.5 g"]
+    expect steps_on(tab).is_empty()
+
+    tab.click("The whole party's card")
+    expect card_on(tab) == ["For 40 guests", "5,000 g", "2,600 g", "50 g"]
+    expect steps_on(tab).is_empty()
+  })
+}
+
+test "guests and offers work while reporting is closed, and no card says that it may change"
+    with test_tabs {
+  play(() => {
+    Kitchen { id, ann, cy, di, .. } = party_family()
+    offer_to_cook(di, id, 10)
+    ann.send(closing(ann, id))
+    plan_for(ann, id, 60)
+    offer_to_cook(cy, id, 20)
+    tab = cy.open_tab("/recipes/{id}/party")
+    expect card_on(tab) == ["For 60 guests", "10,000 g", "5,000 g", "150 g"]
+    expect tab.is_visible("The party has 60 guests. 30 guests are left.")
+    expect not tab.screen().contains("may still change")
+    tab.click("My card")
+    expect not tab.screen().contains("may still change")
+
+    for role in [state.Role.removed, :relative] {
+      ann.send(giving_role(ann, id, "Di", role))
+      expect cooking_of(ann, id).left == 40
+    }
   })
 }

@@ -16,7 +16,7 @@
 .guests { margin: 1.25rem 0 0; font: 600 1.25rem var(--font-heading) }
 .estimate, .may-change { margin: .25rem 0 0; color: var(--muted-foreground); font-size: .9rem }
 .may-change { margin-top: 2rem }
-.method { max-width: 32rem; margin: 2rem auto; font: 1.1rem/1.5 var(--font-heading) }
+.method { max-width: 26rem; margin: 2rem auto; font: 1.1rem/1.5 var(--font-heading) }
 dl { display: grid; grid-template-columns: 1fr; gap: .55rem; max-width: 26rem; margin: 2rem auto; font: 1.3rem var(--font-heading) }
 dl > div { display: flex; gap: .5rem; align-items: baseline }
 dl > div::before { content: ""; flex: 1; order: 1; border-bottom: 2px dotted var(--thread) }

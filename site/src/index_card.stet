@@ -19,7 +19,8 @@ pub fn CardSize.scale(self, amount: Grams, main: Grams) -> Grams {
   }
 }
 
-pub view IndexCard(drift: Drift, cook: Cook, version: ScaledVersion, size: CardSize, is_closed: Bool) {
+// `cooked_by` is the name on someone's own card, and `cook` is whose version it is.
+pub view IndexCard(drift: Drift, cook: Cook, version: ScaledVersion, size: CardSize, is_closed: Bool, cooked_by: Text? = none) {
   live main = cooks.portion_of(version, drift.main).reported
 
   <article class="index-card">
@@ -27,7 +28,10 @@ pub view IndexCard(drift: Drift, cook: Cook, version: ScaledVersion, size: CardS
     <h2>{drift.details.dish}</h2>
     <p class="byline">"in {cook.name}'s version"</p>
     if size is :guests(guests, helping) {
-      <p class="guests">"For {cooks.guests_text(guests)}"</p>
+      <p class="guests">
+        if cooked_by is some(name) { "{name} cooks for " } else { "For " }
+        {cooks.guests_text(guests)}
+      </p>
       if helping.is_estimate {
         <p class="estimate">"This is an estimate, from how many the other versions serve."</p>
       }

@@ -7,5 +7,5 @@ h3 { display: flex; gap: .5rem; align-items: center }
 
 @media print {
   .party { display: block }
-  aside { display: none }
+  aside, .card-tabs { display: none }
 }

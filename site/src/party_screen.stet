@@ -3,6 +3,7 @@ import calls
 import editing { Draft }
 import icons { Icon }
 import locale
+import widgets/tabs
 import ../../share/grams { Batch, Grams }
 import ../../src/cooking
 import ../../src/drift
@@ -18,6 +19,7 @@ view PartyScreen(id: Text, edit batch: Batch? = none) at "/recipes/{id}/party" i
   live drift = await Server.drift.of_recipe(id)
   live summary = await Server.recipes.summary(id)
   live party = await Server.cooking.of_party(id)
+  live chosen = cooks.with_id(@drift, @drift.chosen_id)
   live helping = cooks.helping(@drift)
   live planned: CardSize = if @party.guests is some(guests) and @helping is some(each_guest) {
     :guests(guests, each_guest)
@@ -25,17 +27,26 @@ view PartyScreen(id: Text, edit batch: Batch? = none) at "/recipes/{id}/party" i
     :batch(@drift.details.batch)
   }
 
-  live chosen = cooks.with_id(@drift, @drift.chosen_id)
+  live size: CardSize = if @batch is some(typed) { :batch(typed) } else { @planned }
+  live my_offer = @party.offers.first_where(it => it.is_mine)
+  var shown = Card.whole_party
 
   <div class="party">
     if @chosen is some(cook) and cook.version is some(version) {
-      <IndexCard
-        drift={@drift}
-        cook={cook}
-        version={version}
-        size={if @batch is some(typed) { :batch(typed) } else { @planned }}
-        is_closed={@summary.is_closed}
-      />
+      if @my_offer is some(offer) and @helping is some(each_guest) {
+        <CardTabs shown={edit @shown}>
+          <IndexCard
+            drift={@drift}
+            cook={cook}
+            version={version}
+            size={if @shown == :own { :guests(offer.guests, each_guest) } else { @size }}
+            cooked_by={if @shown == :own { some(offer.name) } else { none }}
+            is_closed={@summary.is_closed}
+          />
+        </CardTabs>
+      } else {
+        <IndexCard drift={@drift} cook={cook} version={version} size={@size} is_closed={@summary.is_closed}/>
+      }
     } else {
       <p class="empty">"The party's recipe will be here once someone reports a version."</p>
     }
@@ -44,15 +55,35 @@ view PartyScreen(id: Text, edit batch: Batch? = none) at "/recipes/{id}/party" i
         main = cooks.portion_of(version, @drift.main).reported
         <div class="card stack">
           <WhatsMissing has_guests={@party.guests is not none} has_servings={@helping is not none}/>
-          <BatchField main={@drift.main} planned={@planned.scale(main, main)} batch={edit @batch}/>
+          <BatchField
+            main={@drift.main}
+            planned={@planned.scale(main, main)}
+            batch={edit @batch}
+            on.input={@shown = :whole_party}
+          />
           <button on.click={Window.print()}><Icon name={icons.printer}/>"Print the card"</button>
         </div>
       }
-      <WhoCooks id={id} party={@party}/>
+      <WhoCooks id={id} party={@party} has_servings={@helping is not none}/>
       if @chosen is some(cook) and cook.version is some(version) {
         <Reporting summary={@summary} choice={Choice { cook_id: cook.id, portions: version.portions }}/>
       }
     </aside>
+  </div>
+}
+
+table Card    | label: Str {
+  whole_party | "The whole party's card"
+  own         | "My card"
+}
+
+// One card is drawn at a time, so that's all that prints, however the printing is started.
+view CardTabs(edit shown: Card, children: view()) {
+  <div class="stack">
+    <tabs.Tabs id="cards" class="card-tabs" aria-label="Cards" items={Card.all} selected={@shown} on.select={@shown = value}>
+      view label(card) { {card.label} }
+    </tabs.Tabs>
+    <tabs.Panel id="cards">children()</tabs.Panel>
   </div>
 }
 
@@ -68,7 +99,7 @@ view WhatsMissing(has_guests: Bool, has_servings: Bool) {
 }
 
 // This has a draft, since a field that's tied to `batch` would drop an entry that doesn't fit.
-view BatchField(main: Str, planned: Grams, edit batch: Batch?) {
+view BatchField(main: Str, planned: Grams, edit batch: Batch?, on.input) {
   var entry = draft_of(@batch)
   live is_wrong = @entry.value() is none and not @entry.text().is_blank()
 
@@ -86,7 +117,10 @@ view BatchField(main: Str, planned: Grams, edit batch: Batch?) {
         placeholder={locale.number(planned)}
         aria-invalid={@is_wrong}
         aria-describedby={if @is_wrong { "batch-problem" }}
-        on.input={@batch = @entry.value()}
+        on.input={
+          @batch = @entry.value()
+          on.input()
+        }
       />
     </label>
     if @is_wrong {

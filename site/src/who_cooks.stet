@@ -9,7 +9,9 @@ import ../../src/cooking { Cooking, Offer, OfferSize }
 import ./cooks { guests_text }
 import ./layout { Field }
 
-pub view WhoCooks(id: Text, party: Cooking) {
+pub view WhoCooks(id: Text, party: Cooking, has_servings: Bool) {
+  live mine = party.offers.first_where(it => it.is_mine)
+
   <div class="card stack">
     <h3><Icon name={icons.chef_hat}/>"Who cooks"</h3>
     if party.may_set_guests { <GuestsForm id={id} guests={party.guests}/> }
@@ -22,7 +24,10 @@ pub view WhoCooks(id: Text, party: Cooking) {
           for offer in party.offers { <OfferRow id={id} offer={offer}/> }
         </ul>
       }
-      <OfferForm id={id} guests={party.offers.first_where(it => it.is_mine)?.guests}/>
+      <OfferForm id={id} guests={@mine?.guests}/>
+      if @mine is not none and not has_servings {
+        <p class="alert no-own-card">"You'll have your own card once a version gives servings. None does yet."</p>
+      }
     } else {
       <p class="muted">"No guests are set. Once an organizer sets them, anyone can offer to cook."</p>
     }
