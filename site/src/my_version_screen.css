@@ -12,7 +12,7 @@
 }
 
 .amount > :first-child { display: flex; flex-wrap: wrap; gap: 0 .5rem; align-items: center; overflow-wrap: anywhere }
-.amount > :last-child, .amount input { text-align: end; font-variant-numeric: tabular-nums }
+.amount > :last-child, .amount :global(input) { text-align: end; font-variant-numeric: tabular-nums }
 .column-names { align-items: end; border-bottom-style: solid; color: var(--muted-foreground); font-size: .8rem }
 .scaled { color: var(--muted-foreground) }
 
