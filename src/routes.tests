@@ -6,13 +6,14 @@ import ../share/grams { Amount, Grams }
 import ../share/names { IngredientName }
 import ../share/people { grandma_id }
 import ./account { joined }
+import ./cooking { cancelling, cooking_of, offer_to_cook, plan_for }
 import ./drift { Drift }
 import ./invitations { Unclaimed, code_of, invited }
 import ./main { play }
 import ./membership { Role, freeing, giving_role }
 import ./party { closing }
 import ./recipes { Details, dumplings, starting }
-import ./versions { Line, Report, report_of, withdraw_version }
+import ./versions { Line, Report, describe, report_of, withdraw_version }
 
 type Cook = ann | bo | cy | di
 type Food = flour | water | salt | rum
@@ -21,6 +22,9 @@ type Teacher = unknown | grandma | cook(Cook)
 // In hundreds of grams. Each divides the batch of 600 g, so the model has no fractions.
 type Hundreds = Int where 0 <= it <= 3
 data Mix { flour: Hundreds, water: Hundreds, salt: Hundreds, rum: Hundreds = 0 }
+
+// Few enough that offers often run out of guests.
+type Few = Int where 1 <= it <= 6
 
 type Action =
   | report(Mix, Teacher)
@@ -35,6 +39,10 @@ type Action =
   | leave
   | free_name(Cook)
   | come_back
+  | describe(Few?)
+  | set_guests(Few?)
+  | offer(Few?)
+  | cancel_offer(Cook)
 
 type Steps = List<(Cook, Action)> where it.size <= 16
 
@@ -49,6 +57,9 @@ type Model {
   main: Food = :flour,
   versions: Map<Cook, Mix> = Map(),
   is_closed: Bool = false,
+  servings: List<Int?> = [none, none, none, none],
+  guests: Int? = none,
+  offers: List<Int> = [0, 0, 0, 0],
 }
 
 fn Mix.of(self, food: Food) -> Int { [@flour, @water, @salt, @rum][Int(food)] }
@@ -75,6 +86,10 @@ fn Model.allows(self, cook: Cook, action: Action) -> Bool {
     :free_name(other) =>
       is_organizer and @roles[Int(other)] == :removed and not @versions.has(other)
     :come_back => false
+    :describe(_) => not @is_closed and @versions.has(cook)
+    :set_guests(guests) => is_organizer and @offers.sum() <= (guests else 0)
+    :offer(guests) => @offers.sum() - @offers[Int(cook)] + (guests else 0) <= (@guests else 0)
+    :cancel_offer(other) => is_organizer or other == cook
   }
 }
 
@@ -93,6 +108,7 @@ fn Model.apply(edit self, cook: Cook, action: Action) {
     :report(mix, teacher) => {
       @versions[cook] = mix
       @teachers[Int(cook)] = teacher
+      @servings[Int(cook)] = none
     }
     :withdraw => @versions.retain((other, _) => other != cook)
     :add(food) | :move_last(food) => @foods = @foods.filter(it => it != food) + [food]
@@ -104,6 +120,14 @@ fn Model.apply(edit self, cook: Cook, action: Action) {
     :leave => @roles[Int(cook)] = none
     :free_name(other) => @roles[Int(other)] = none
     :come_back => @roles[Int(cook)] = :relative
+    :describe(servings) => @servings[Int(cook)] = servings
+    :set_guests(guests) => @guests = guests
+    :offer(guests) => @offers[Int(cook)] = guests else 0
+    :cancel_offer(other) => @offers[Int(other)] = 0
+  }
+
+  for i, role in @roles {
+    if role is none or role == :removed { @offers[i] = 0 }
   }
 }
 
@@ -163,6 +187,10 @@ fn Family.send(self, cook: Cook, action: Action, organizer: TestClient) {
       place = Seen.of(Unclaimed { id: @places[Int(cook)], name: cook.name })
       client.send(Server.invitations.accept_as(id, code_of(organizer, id), place))
     }
+    :describe(servings) => describe(client, id, servings, steps: "Stir, says {cook.name}.")
+    :set_guests(guests) => plan_for(client, id, guests)
+    :offer(guests) => offer_to_cook(client, id, guests)
+    :cancel_offer(other) => client.send(cancelling(organizer, id, other.name))
   }
 }
 
@@ -176,7 +204,13 @@ fn Family.expect_to_match(self, model: Model, drift: Drift) {
     expect shown.version?.total == mix.map(it => Grams(model.total_of(it)))
     expect shown.version?.portions.map(it => it.reported)
       == mix.map(it => model.foods.map(food => Grams(it.of(food) * 100)))
+    expect mix is none or shown.version?.servings == model.servings[Int(cook)]
   }
+
+  party = cooking_of(@organizer(model), @id)
+  expect party.guests == model.guests and party.left == (model.guests else 0) - model.offers.sum()
+  expect party.offers.map(it => (copy it.name, Int(it.guests)))
+    == Cook.all.map(it => (Text(it.name), model.offers[Int(it)])).filter(it => it.1 > 0)
 }
 
 fn Family.organizer(self, model: Model) -> TestClient {
@@ -220,6 +254,19 @@ const reports: List<(Cook, Action)> = [
 test "the server agrees with a plain model" (has_reports: Bool, steps: Steps) with scenarios {
   set_time_limit(5m)
   play_against_model(if has_reports { reports + steps } else { steps })
+}
+
+const offers: List<(Cook, Action)> = [
+  (:ann, :set_guests(6)),
+  (:bo, :offer(1)),
+  (:cy, :offer(2)),
+  (:di, :offer(2)),
+]
+
+test "the server agrees with the model once there are offers to cook" (steps: Steps)
+    with scenarios {
+  set_time_limit(5m)
+  play_against_model(reports + offers + steps)
 }
 
 test "a closed choice outlasts all that a family may still do" with scenarios {
