@@ -139,15 +139,15 @@ test "a cook's story is on their version's sheet, and on the card if they're cho
 // ## The card for the guests
 
 const bo_steps: List<Text> = ["Knead.", "Rest for an hour.", "Boil until they float."]
-const estimated = "This is an estimate, from how many the other versions serve."
+pub const estimated = "This is an estimate, from how many the other versions serve."
 const may_change = "Reporting is still open, so this recipe may still change."
 
 // The card's amounts, after whom it's for if it says.
-fn card_on(tab: BrowserTab) -> List<Text> { tab.texts(css(".guests, .estimate, .index-card dd")) }
+pub fn card_on(tab: BrowserTab) -> List<Text> { tab.texts(css(".guests, .estimate, .index-card dd")) }
 
 fn steps_on(tab: BrowserTab) -> List<Text> { tab.texts(css(".index-card ol > li")) }
 
-fn totals_in(member: TestClient, id: Str) -> List<Grams> {
+pub fn totals_in(member: TestClient, id: Str) -> List<Grams> {
   member.send(Server.drift.of_recipe(id)).cooks.filter_map(cook => cook.version?.total)
 }
 

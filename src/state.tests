@@ -1,17 +1,20 @@
 // These tests break each rule on purpose. The mutations never do, so nothing else would notice if a
 // rule were weakened or removed.
+import test_tabs { css }
 import server/rules
-import server/scenarios { checkpoint, main_host, send_sigterm, start }
+import server/scenarios { checkpoint, main_host, send_sigterm, start, wait }
 import ../share/grams { Amount }
 import ./account { signed_in }
+import ./cooking { cooking_of, plan_for }
 import ./drift { chosen_name }
 import ./family { relative_named }
 import ./lineage { lineage_of }
 import ./main { play }
 import ./membership { freeing }
-import ./party { closing }
+import ./party { card_on, closing, estimated, totals_in }
 import ./plan { plan_of }
 import ./recipes
+import ./versions { describe, report_of }
 
 fn sample_recipe() -> Recipe {
   Recipe {
@@ -468,12 +471,16 @@ test "a recipe isn't saved as another family's" {
 
 // ## Starting on rows that another release saved
 
-// The same tables with no rules, as an upgrade or an earlier release might have written them.
+// A version as it was saved before there were methods and servings.
+data EarlierVersion { id: Text, amounts: Amounts, story: Story }
+
+// The tables of that time with no rules, as an upgrade or an earlier release might have written
+// them.
 type Unruled {
   names: store.Table<Text, PersonName> = store.Table(),
   recipes: store.Table<Text, Private<Recipe>> = store.Table(),
   members: store.Table<(Text, Text), Member, store.InMemory, MemberIndexes> = store.Table(),
-  versions: store.Table<(Text, Text), Private<Version>> = store.Table(),
+  versions: store.Table<(Text, Text), Private<EarlierVersion>> = store.Table(),
   people: store.Table<(Text, Text), Person> = store.Table(),
   requests: store.Table<(Text, Text), Request> = store.Table(),
   lineages: store.Table<Text, Lineage> = store.Table(),
@@ -512,19 +519,36 @@ fn rows_with(ann_id: Str, people: [PersonName], ingredients: List<IngredientName
   rows
 }
 
-// Stops the server, saves those rows in a new folder with an account for Ann, and restarts on that.
 fn restart_with(people: [PersonName] = [], ingredients: List<IngredientName> = []) -> List<Text> {
+  restart_on(["ann"], ids => rows_with(ids[0], people, ingredients))
+}
+
+// Stops the server, saves these accounts and rows in a new folder, and restarts on that.
+// `rows_for` is given the accounts' ids.
+fn restart_on(accounts: [Str], rows_for: fn([Text]) -> State) -> List<Text> {
   send_sigterm()
   main_host().run_function(() => {
     unruled = saved_state.Database<Unruled>.new()
     with saved_state.Store = unruled.open_in("upgraded", store_options) {
       password = members.hash_password("a-password", unruled)
       unruled.change(rules.no_caller(), (db, tx) => {
-        ann_id = members.add_account(edit tx, "ann@example.com", password, unruled).to_member().id
-        rows = rows_with(ann_id, people, ingredients)
+        var ids = List<Text>()
+        for name in accounts {
+          ids.push(
+            members.add_account(edit tx, "{name}@example.com", password, unruled).to_member().id
+          )
+        }
+
+        rows = rows_for(ids)
+        for row in rows.names.all() { db.names.put(row.key(), row.value()) }
         for row in rows.recipes.all() { db.recipes.put(row.key(), row.value()) }
         for row in rows.members.all() { db.members.put(row.key(), row.value()) }
-        for row in rows.versions.all() { db.versions.put(row.key(), row.value()) }
+        for row in rows.versions.all() {
+          Version { id, amounts, story, .. } =
+            rows.version(private_rows.read_as("r"), row.key().1) else never
+          db.versions.put(row.key(), Private("r", EarlierVersion { id, amounts, story }))
+        }
+
         for row in rows.people.all() { db.people.put(row.key(), row.value()) }
         for row in rows.lineages.all() { db.lineages.put(row.key(), row.value()) }
       })
@@ -576,5 +600,47 @@ test "a family whose names an earlier release let differ by a no-break space car
     ann.send(closing(ann, "r"))
     expect relative_named(ann, "r", "Nobody").role is none
     expect ann.send(Server.recipes.summary("r")).is_closed and chosen_name(ann, "r") == "Bo"
+  })
+}
+
+// The amounts of `party_family` in cooking.tests.
+fn party_rows(account_ids: [Text]) -> State {
+  var rows = State {}
+  put_recipe(edit rows, sample_recipe())
+  names: List<PersonName> = ["Ann", "Bo", "Cy", "Di"]
+  for i, name in names {
+    role: Role = if i == 0 { :organizer } else { :relative }
+    rows.names.put(account_ids[i], name)
+    rows.members.put(("r", account_ids[i]), Member { role, person_id: name })
+    rows.people.put(("r", name), Person {
+      name,
+      account_id: account_ids[i],
+      added_by: account_ids[i],
+    })
+  }
+
+  put_version(edit rows, account_ids[0], [("Flour", 500), ("Water", 200), ("Salt", 5)])
+  put_version(edit rows, account_ids[1], [("Flour", 1000), ("Water", 500), ("Salt", 15)])
+  put_version(edit rows, account_ids[2], [("Flour", 300), ("Water", 180)])
+  rows
+}
+
+test "a family that was saved before there were guests, servings or steps carries on"
+    with scenarios, test_tabs {
+  play(() => {
+    _ = restart_on(["ann", "bo", "cy", "di"], ids => party_rows(ids))
+    (ann, bo, cy) = (signed_in("Ann"), signed_in("Bo"), signed_in("Cy"))
+    expect totals_in(ann, "r") == [157.5, 110, 162.5] and cooking_of(ann, "r").guests is none
+    expect report_of(bo, "r").method == "" and report_of(bo, "r").servings is none
+    expect bo.open_tab("/recipes/r/mine").value("Flour") == "1000"
+
+    tab = ann.open_tab("/recipes/r/party")
+    expect card_on(tab) == ["500 g", "250 g", "7.5 g"]
+    expect tab.has_text(css(".missing"), "no guests are set and no version gives servings.")
+
+    describe(cy, "r", 2)
+    plan_for(ann, "r", 40)
+    wait(5s)
+    expect card_on(tab) == ["For 40 guests", estimated, "6,000 g", "3,000 g", "90 g"]
   })
 }
