@@ -1,7 +1,8 @@
 #!/usr/bin/env python3
 """Runs the largest family that the app allows through the built server: 100 cooks in one chain,
-each with 30 awkward amounts. The answer is checked against Python's exact fractions, and then a
-name in the middle of the chain is freed."""
+each with 30 awkward amounts and the longest method. The answer is checked against Python's exact
+fractions. Then they all offer at once to cook for 1,000 guests, and a name in the middle of the
+chain is freed."""
 import json
 import os
 import random
@@ -9,13 +10,16 @@ import re
 import subprocess
 import tempfile
 import time
+import urllib.error
 import urllib.request
 import uuid
+from concurrent.futures import ThreadPoolExecutor
 from fractions import Fraction
 
 COOKS = 100
 INGREDIENTS = [f"Ingredient {number}" for number in range(30)]
 BATCH = 500
+STEPS = ["🥟" * 500] * 20
 
 
 class Person:
@@ -75,7 +79,9 @@ def report_all(cooks, versions):
         mine = cook.call("versions/mine", id=recipe)
         amounts = [{"ingredient": name, "grams": t / 10} for name, t in zip(INGREDIENTS, tenths)]
         report = {"teacher_id": teacher, "amounts": amounts, "story": "é" * 2000}
-        cook.call("versions/save", id=recipe, change={"was": mine["report"], "now": report})
+        report |= {"method": "\n".join(STEPS), "servings": 1000}
+        saved = cook.call("versions/save", id=recipe, change={"was": mine["report"], "now": report})
+        cook.call("versions/save", id=recipe, change={"was": saved, "now": report})
         teacher = mine["person_id"]
     return recipe
 
@@ -85,6 +91,29 @@ def exact_totals(versions):
         return Fraction(BATCH * sum(abs(x * b[0] - y * a[0]) for x, y in zip(a, b)), a[0] * b[0])
 
     return [sum(difference(version, other) for other in versions) for version in versions]
+
+
+def check_offers(cooks, recipe):
+    """There are guests for 90 offers of 11, and then the rest offer one each."""
+
+    def offer(cook, guests):
+        try:
+            return cook.call("cooking/offer", id=recipe, change={"was": None, "now": guests}) == guests
+        except urllib.error.HTTPError as refusal:
+            assert "10 guests are left." in refusal.read().decode()
+            return False
+
+    cooks[0].call("cooking/set_guests", id=recipe, change={"was": None, "now": 1000})
+    began = time.monotonic()
+    with ThreadPoolExecutor(10) as pool:
+        accepted = list(pool.map(lambda cook: offer(cook, 11), cooks))
+    print(f"{COOKS} offers were answered in {time.monotonic() - began:.2f} s")
+
+    assert sum(accepted) == 90
+    assert all(offer(cook, 1) for cook, has_offer in zip(cooks, accepted) if not has_offer)
+    party = cooks[-1].call("cooking/of_party", id=recipe)
+    assert [it["guests"] for it in party["offers"]] == [11 if it else 1 for it in accepted]
+    assert party["left"] == 0
 
 
 def check_freeing(organizer, cook, recipe):
@@ -124,8 +153,12 @@ def check(log_path):
     for cook, total in zip(drift["cooks"], totals):
         assert round(cook["version"]["total"] * 10) == int(total * 10 + Fraction(1, 2)), cook["name"]
         assert cook["version"]["rank"] == 1 + sum(other < total for other in totals), cook["name"]
+        assert cook["version"]["steps"] == STEPS, cook["name"]
 
+    check_offers(cooks, recipe)
+    assert cooks[-1].call("drift/of_recipe", id=recipe) == drift
     check_freeing(cooks[0], cooks[COOKS // 2], recipe)
+    assert len(cooks[0].call("cooking/of_party", id=recipe)["offers"]) == COOKS - 1
 
 
 with tempfile.TemporaryDirectory() as folder, open(f"{folder}/log", "w") as log:
