@@ -54,6 +54,24 @@ pub fn for_guests(amount: Grams, main: Grams, basis: Yield, guests: Headcount) -
     is_nearest(result, amount.units * basis.main.units * guests, main.units * basis.servings)
   }
 
+  // Cooking for as many as a version serves takes just what its cook reported.
+  claim if amount >= 0 and basis.main == main and basis.servings == guests { result == amount }
+
   amount.mul_div(basis.main.units * guests, main.units * basis.servings, :half_up)
     else panic("amounts are limited to 100 kg")
+}
+
+// Sharing out the guests doesn't leave the party short, by more than the last digit that's shown.
+pub proof fn shares_add_up(
+  amount: Grams,
+  main: Grams,
+  basis: Yield,
+  a: Headcount,
+  b: Headcount,
+  both: Headcount,
+) {
+  require 0 <= amount <= 100_000, 0 < main <= 100_000, both == a + b
+
+  spec shared = for_guests(amount, main, basis, a) + for_guests(amount, main, basis, b)
+  claim (shared.units - for_guests(amount, main, basis, both).units).abs() <= 1
 }

@@ -14,7 +14,8 @@ pub proof fn a_closed_choice_stays(before: State, after: State, id: Text, was: D
   a_choice_stays(before, after, id, was, now)
 }
 
-// `membership.free_name` claims to hold its recipe still too, even while it's open.
+// `membership.free_name` and the mutations in cooking.stet claim to hold their recipe still too,
+// even while it's open.
 pub proof fn a_choice_stays(before: State, after: State, id: Text, was: Drift, now: Drift) {
   require before.is_valid(), after.is_valid(), after.holds_recipe_still(before, id)
   require was.is_survey_of_saved(before, id), now.is_survey_of_saved(after, id)

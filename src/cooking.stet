@@ -1,4 +1,6 @@
 // The party's guests, and who cooks for them. None of it needs a version, or reporting to be open.
+// Each mutation claims to hold its recipe still, so the same cook stays chosen, as `a_choice_stays`
+// in closed_choice.stet proves.
 import calls { Edit, Seen }
 import server/backend { User }
 import ../share/servings { Headcount, left_text }
@@ -51,6 +53,14 @@ export mutation set_guests(
   id: Text,
   change: Edit<Headcount?>,
 ) -> Headcount? {
+  claim db.differs_only_in_plan(old db, id) and db.holds_recipe_still(old db, id)
+  claim if succeeds {
+    (was, now) = ((old db).plan_row(id), db.plan_row(id))
+    change.over(was.guests) returns typed
+      and now.guests == typed
+      and every cook: Text { now.offer_of(cook) == was.offer_of(cook) }
+  }
+
   viewer = access.organizer(db, user, id)
   saved = viewer.plan(db)
   guests = change.over(saved.guests)
@@ -72,6 +82,14 @@ export mutation offer(
   id: Text,
   change: Edit<OfferSize?>,
 ) -> OfferSize? {
+  claim db.differs_only_in_plan(old db, id) and db.holds_recipe_still(old db, id)
+  claim if succeeds {
+    (was, now) = ((old db).plan_row(id), db.plan_row(id))
+    change.over(was.offer_of(user.id)) returns typed
+      and now.offer_of(user.id) == typed
+      and now.differs_only_for(was, user.id)
+  }
+
   viewer = access.viewer(db, user, id)
   saved = viewer.plan(db)
   own: OfferSize? = saved.offer_of(user.id)
@@ -93,6 +111,12 @@ export mutation cancel_offer(
   person_id: Text,
   seen_guests: Seen<Headcount>,
 ) {
+  claim db.differs_only_in_plan(old db, id) and db.holds_recipe_still(old db, id)
+  claim if succeeds and db.person_row(id, person_id)?.account_id is some(cook) {
+    db.plan_row(id).offer_of(cook) is none
+      and db.plan_row(id).differs_only_for((old db).plan_row(id), cook)
+  }
+
   viewer = access.viewer(db, user, id)
   account_id = viewer.cook_to_cancel(db, person_id) else return
   guests = viewer.plan(db).offer_of(account_id) else return

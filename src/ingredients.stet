@@ -2,7 +2,7 @@
 // be taken off the list or renamed, which would change what that cook reported.
 import calls
 import server/backend { User }
-import ../share/grams { tenths }
+import ../share/grams { Amounts, tenths }
 import ../share/limits { max_ingredients }
 import ../share/names { IngredientName, is_same_name }
 import ./access
@@ -76,6 +76,9 @@ export mutation remove(user: User, edit db: State, id: Text, name: Text) {
 
 fn without(recipe: Recipe, name: Str) -> Recipe {
   claim if succeeds { is_relisted(result, recipe, name) }
+  claim every amounts: Amounts {
+    if succeeds and recipe.allows(amounts) and not amounts.has(name) { result.allows(amounts) }
+  }
 
   ingredients = recipe.ingredients.filter(listed => listed != name)
   if ingredients.size < 2 {

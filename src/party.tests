@@ -143,7 +143,9 @@ pub const estimated = "This is an estimate, from how many the other versions ser
 const may_change = "Reporting is still open, so this recipe may still change."
 
 // The card's amounts, after whom it's for if it says.
-pub fn card_on(tab: BrowserTab) -> List<Text> { tab.texts(css(".guests, .estimate, .index-card dd")) }
+pub fn card_on(tab: BrowserTab) -> List<Text> {
+  tab.texts(css(".guests, .estimate, .index-card dd"))
+}
 
 fn steps_on(tab: BrowserTab) -> List<Text> { tab.texts(css(".index-card ol > li")) }
 

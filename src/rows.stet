@@ -186,6 +186,14 @@ pub spec fn State.lineage_row(self, recipe_id: Str) -> Lineage {
   @lineages.row(recipe_id) else Lineage()
 }
 
+pub spec fn State.plan_row(self, recipe_id: Str) -> Plan { @plans.row(recipe_id) else Plan() }
+
+// Nothing has changed but one recipe's guests and offers.
+pub spec fn State.differs_only_in_plan(self, before: State, recipe_id: Text) -> Bool {
+  identical(self, State { ..before, plans: @plans })
+    and @plans.differs_only_at(before.plans, recipe_id)
+}
+
 // Nothing has changed but one place in a tree, and one account's membership of that recipe.
 pub spec fn State.differs_only_at(
   self,

@@ -20,7 +20,14 @@ pub fn CardSize.scale(self, amount: Grams, main: Grams) -> Grams {
 }
 
 // `cooked_by` is the name on someone's own card, and `cook` is whose version it is.
-pub view IndexCard(drift: Drift, cook: Cook, version: ScaledVersion, size: CardSize, is_closed: Bool, cooked_by: Text? = none) {
+pub view IndexCard(
+  drift: Drift,
+  cook: Cook,
+  version: ScaledVersion,
+  size: CardSize,
+  is_closed: Bool,
+  cooked_by: Text? = none,
+) {
   live main = cooks.portion_of(version, drift.main).reported
 
   <article class="index-card">
@@ -44,7 +51,9 @@ pub view IndexCard(drift: Drift, cook: Cook, version: ScaledVersion, size: CardS
         </div>
       }
     </dl>
-    if not version.steps.is_empty() { <div class="method"><StepList steps={version.steps}/></div> }
+    if not version.steps.is_empty() {
+      <div class="method"><StepList steps={version.steps}/></div>
+    }
     if not version.story.is_blank() { <blockquote class="story">{version.story}</blockquote> }
     if cook.teacher_id is not none {
       <p class="handed-down">

@@ -45,7 +45,13 @@ view PartyScreen(id: Text, edit batch: Batch? = none) at "/recipes/{id}/party" i
           />
         </CardTabs>
       } else {
-        <IndexCard drift={@drift} cook={cook} version={version} size={@size} is_closed={@summary.is_closed}/>
+        <IndexCard
+          drift={@drift}
+          cook={cook}
+          version={version}
+          size={@size}
+          is_closed={@summary.is_closed}
+        />
       }
     } else {
       <p class="empty">"The party's recipe will be here once someone reports a version."</p>
@@ -66,7 +72,10 @@ view PartyScreen(id: Text, edit batch: Batch? = none) at "/recipes/{id}/party" i
       }
       <WhoCooks id={id} party={@party} has_servings={@helping is not none}/>
       if @chosen is some(cook) and cook.version is some(version) {
-        <Reporting summary={@summary} choice={Choice { cook_id: cook.id, portions: version.portions }}/>
+        <Reporting
+          summary={@summary}
+          choice={Choice { cook_id: cook.id, portions: version.portions }}
+        />
       }
     </aside>
   </div>
@@ -80,7 +89,14 @@ table Card    | label: Str {
 // One card is drawn at a time, so that's all that prints, however the printing is started.
 view CardTabs(edit shown: Card, children: view()) {
   <div class="stack">
-    <tabs.Tabs id="cards" class="card-tabs" aria-label="Cards" items={Card.all} selected={@shown} on.select={@shown = value}>
+    <tabs.Tabs
+      id="cards"
+      class="card-tabs"
+      aria-label="Cards"
+      items={Card.all}
+      selected={@shown}
+      on.select={@shown = value}
+    >
       view label(card) { {card.label} }
     </tabs.Tabs>
     <tabs.Panel id="cards">children()</tabs.Panel>

@@ -16,7 +16,9 @@ pub view WhoCooks(id: Text, party: Cooking, has_servings: Bool) {
     <h3><Icon name={icons.chef_hat}/>"Who cooks"</h3>
     if party.may_set_guests { <GuestsForm id={id} guests={party.guests}/> }
     if party.guests is some(guests) {
-      <p class="tally" role="status">"The party has {guests_text(guests)}. {left_text(party.left)}"</p>
+      <p class="tally" role="status">
+        "The party has {guests_text(guests)}. {left_text(party.left)}"
+      </p>
       if party.offers.is_empty() {
         <p class="muted">"Nobody has offered to cook yet."</p>
       } else {
@@ -26,10 +28,14 @@ pub view WhoCooks(id: Text, party: Cooking, has_servings: Bool) {
       }
       <OfferForm id={id} guests={@mine?.guests}/>
       if @mine is not none and not has_servings {
-        <p class="alert no-own-card">"You'll have your own card once a version gives servings. None does yet."</p>
+        <p class="alert no-own-card">
+          "You'll have your own card once a version gives servings. None does yet."
+        </p>
       }
     } else {
-      <p class="muted">"No guests are set. Once an organizer sets them, anyone can offer to cook."</p>
+      <p class="muted">
+        "No guests are set. Once an organizer sets them, anyone can offer to cook."
+      </p>
     }
   </div>
 }
@@ -69,7 +75,9 @@ view OfferForm(id: Text, guests: OfferSize?) {
       required
     />
     <drafts.Autosave name="offer"/>
-    <button>if guests is none { "Offer to cook" } else { "Change my offer" }</button>
+    <button>
+      if guests is none { "Offer to cook" } else { "Change my offer" }
+    </button>
   </form>
 }
 
@@ -81,7 +89,9 @@ view OfferRow(id: Text, offer: Offer) {
     if offer.may_cancel {
       <button
         class="ghost small"
-        aria-label={if offer.is_mine { "Take back my offer" } else { "Cancel {offer.name}'s offer" }}
+        aria-label={
+          if offer.is_mine { "Take back my offer" } else { "Cancel {offer.name}'s offer" }
+        }
         on.click={await Server.cooking.cancel_offer(id, offer.person_id, @decision.seen)}
       >
         if offer.is_mine { "Take back" } else { "Cancel" }
