@@ -50,5 +50,5 @@ fieldset[name=code] { display: contents }
 
 @media print {
   body, .shell { background: none }
-  .shell > header { display: none }
+  .shell > header, .flow:has(> .party) > :not(.party) { display: none }
 }

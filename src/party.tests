@@ -267,6 +267,21 @@ test "each cook's own card is for their guests, and prints alone" with test_tabs
   })
 }
 
+test "an offer that was left half done isn't printed under the card" with test_tabs {
+  play(() => {
+    Kitchen { id, ann, di, .. } = party_family()
+    tab = di.open_tab("/recipes/{id}/party")
+    tab.type("How many guests can you cook for?", "9")
+    wait(2s)
+    plan_for(ann, id, none)
+    tab.reload()
+    wait(2s)
+    expect tab.screen().contains("it hasn't been saved")
+    tab.set_printing(true)
+    expect steps_on(tab) == bo_steps and not tab.screen().contains("it hasn't been saved")
+  })
+}
+
 test "an amount that's typed for the party leaves a cook's own card alone" with test_tabs {
   play(() => {
     kitchen = family_with_offers()
