@@ -1,30 +1,33 @@
 # Notes
 
 ## Open questions about the spec
-There are none.
+- **What if the list no longer fits a withdrawn version?** It holds nothing up, so an organizer can remove an ingredient that it uses, or pick a main one that it lacks. It can't then come back both exactly (rule 16) and whole (rule 4). For now, putting it back is refused with the reason, and it stays kept in case the list changes back. Should its cook be able to open it in the form and adjust it instead?
 
 ## Rules that must always hold
-1. Only its cook can report, change or withdraw a version. That covers its amounts, its story, its method, its servings, the cook's name and whom they learned from, and organizers are no exception, so they can't strike one out.
+1. Only its cook can report, change, withdraw or put back a version. That covers its amounts, its story, its method, its servings, the cook's name and whom they learned from, and organizers are no exception, so they can't strike one out.
 2. Nobody is their own teacher, through any chain, and every teacher is the great-grandmother or someone in the tree.
-3. The chosen recipe is always one that somebody submitted, and no other has a smaller total difference in scaled grams. Every saved version counts once, and so does every ingredient. An omitted one counts as zero. Rounding never decides it.
+3. The chosen recipe is always one that somebody submitted, and no other has a smaller total difference in scaled grams. Every saved version that isn't withdrawn counts once, and so does every ingredient. An omitted one counts as zero. Rounding never decides it.
 4. Every version has some of the main ingredient, and uses only ingredients on the list. Its cook has exactly one place in the tree.
 5. Only a recipe's family can see it. A stranger can't tell that it exists, and joining takes its link.
 6. Only an organizer can change a recipe's details or ingredients, close it, or change someone's role.
 7. Every recipe has an organizer.
 8. While reporting is closed, the same cook stays chosen, and no version's amounts, story, method or servings change.
 9. What one account can store is limited. It can be in 200 recipes, counting any that it was removed from until its name there is freed, and each has room for 100 relatives and 30 waiting requests.
-10. Freeing a name never changes a version, whom anyone learned from, or the chosen recipe.
+10. Freeing a name never changes a version that counts, whom anyone learned from, or the chosen recipe.
 11. Only an organizer can free a name, and never that of someone who is still in the family or who has a version.
 12. The offers to cook never add up to more than the guests, even when people act at once, and each belongs to someone who is in the family.
 13. Methods, servings, guests and offers never change a total or which version is chosen.
 14. Only an organizer sets or clears the guests. Nobody makes or changes another person's offer, and only an organizer can cancel one.
+15. Nobody but its cook can see a withdrawn version, or tell that it's kept.
+16. A version that's put back is exactly the one that was withdrawn.
+17. While it's withdrawn, a version has no effect on any total, card or choice, and holds nothing up. Where another rule says "version", it means one that isn't withdrawn.
 
 ### Who may do what
 | Who | May |
 |-|-|
 | A visitor | Create an account, look at the example, and see the dish and the great-grandmother's name on an invitation that they hold |
 | Anyone who is signed in | Start a recipe, which makes them its organizer. Join one by its invitation link, which shows them the names that are waiting to be claimed |
-| A relative | See the whole recipe, but not its invitation link or anyone's email address. Report, change and withdraw their own version. Add someone who has no account to the tree, and correct those whom they added. Ask for a missing ingredient. Make, change and take back their own offer to cook. Leave |
+| A relative | See the whole recipe, but not its invitation link or anyone's email address. Report, change, withdraw and put back their own version. Add someone who has no account to the tree, and correct those whom they added. Ask for a missing ingredient. Make, change and take back their own offer to cook. Leave |
 | An organizer | All that a relative may, except leave. Change the details and the ingredients, see and replace the link, correct anyone who has no account, change other people's roles, free a removed person's name, set and clear the guests, cancel anyone's offer, and close and reopen reporting |
 | Someone who was removed | Nothing, even with a new link, until an organizer lets them back in or frees their name |
 
@@ -34,6 +37,7 @@ Nobody is in charge of the whole site, so no account can see every family.
 - Amounts are in grams, to a tenth, up to 100 kg. A blank and 0 both mean that it's left out. The version form doesn't preview anything else that isn't an amount as left out.
 - A form shows a saved whole amount with no decimal, as in "2000".
 - A version may have a method of up to 20 steps, each of up to 500 characters. It's typed with one step on each line. Blank lines, and the spaces round a step, are dropped before anything is counted.
+- A step that begins with its own number, as the second does with "2." or "2)", is shown without it, and is saved as it was typed. Any other number stays, and so does one with a digit straight after its point, as in "2.5 hours".
 - A version may say how many people its reported batch serves. That and the party's guests are whole numbers from 1 to 1,000.
 - A recipe has 2 to 30 ingredients.
 - Two relatives in a tree can't have the same name, and nor can two ingredients. Case, spacing and invisible characters don't tell them apart. Accents do, and so do letters of another alphabet that look alike. A relative may share the great-grandmother's name.
@@ -44,7 +48,12 @@ Nobody is in charge of the whole site, so no account can see every family.
 - Someone who joins can take over a name that has no account, with its teacher and its students. That needs nobody's consent.
 - A version's changes are measured against the nearest teacher up the chain who has a version.
 - The tree shows five generations at a time, and a longer line continues further down.
-- A tie goes to the version that was reported first, and the page names the others. Editing a version keeps its place in a tie. Withdrawing it and reporting again doesn't.
+- A tie goes to the version that was reported first, and the page names the others. Editing a version keeps its place in a tie, and so does putting it back. Withdrawing it and reporting again doesn't.
+- The last version that a cook withdrew from a recipe is kept, even while they're removed. It's deleted for good when they save a new version or leave, when their name is freed, or when the recipe is deleted.
+- Withdrawing asks first, and says that the family will no longer see the version, and that it's kept for its cook.
+- "Put back my version" is on the screen where a cook reports, whenever one is kept for them. It leaves their teacher as it is now, and discards whatever is half typed in that form.
+- Putting back is refused while reporting is closed, if the version lacks the main ingredient, or if it uses one that's no longer listed with the same spelling. The refusal says which, and the version stays kept.
+- A press on a screen that's out of date changes nothing and says why, whether there's nothing to put back or the cook has withdrawn again since.
 - An ingredient that a version uses can't be renamed.
 - The main ingredient can only be changed to one that every version has.
 - The whole family sees the requests for ingredients that are waiting. An added ingredient counts as zero in the versions that are already in.
