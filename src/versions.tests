@@ -2,6 +2,7 @@ import test_tabs { css }
 import server/scenarios { TestClient, wait }
 import ../share/people { grandma_id }
 import ./account { joined }
+import ./cooking { party_family }
 import ./drift { Kitchen, dumpling_family }
 import ./family { choose_teacher, relative_named }
 import ./invitations { invited }
@@ -213,6 +214,22 @@ test "the family sees a method and servings with their version, until they're cl
     form.click("Save my version")
     wait(5s)
     expect tab.count(css(".steps, .servings")) == 0
+  })
+}
+
+test "a pasted step's number is shown once, and is saved as it was typed" with test_tabs {
+  play(() => {
+    Kitchen { id, ann, bo, .. } = party_family()
+    pasted = "1. Knead.\n2) Rest.\n3.5 hours later, boil."
+    form = bo.open_tab("/recipes/{id}/mine")
+    form.type(method_field, pasted)
+    form.click("Save my version")
+
+    shown: List<Text> = ["Knead.", "Rest.", "3.5 hours later, boil."]
+    expect ann.open_tab("/recipes/{id}/party").texts(css(".index-card ol li")) == shown
+    form.click("Bo's version")
+    expect form.texts(css(".version-sheet ol li")) == shown
+    expect bo.open_tab("/recipes/{id}/mine").value(method_field) == pasted
   })
 }
 
