@@ -13,6 +13,10 @@ fn guard_invariants(before: State, after: State, edit checks: saved_state.Checks
   )
   checks.guard_rule("a change to a recipe leaves its versions whole", edits.old_versions_fit())
   checks.guard_rule("every cook is a member", edits.cooks_are_members())
+  checks.guard_rule(
+    "a withdrawn version is kept only for a member who has no other",
+    edits.withdrawals_are_by_members(),
+  )
   checks.guard_rule("a member has exactly one place in the tree", edits.places_match())
   checks.guard_rule("every teacher and student is in the tree", edits.teachers_are_in_tree())
   checks.guard_rule("every offer is by someone in the family", edits.offers_are_by_family())
@@ -32,6 +36,8 @@ spec fn Edits.is_start(self) -> Bool {
     and @after.members.has_same_origin(@before.members)
     and @before.versions.size() == 0
     and @after.versions.has_same_origin(@before.versions)
+    and @before.withdrawals.size() == 0
+    and @after.withdrawals.has_same_origin(@before.withdrawals)
     and @before.people.size() == 0
     and @after.people.has_same_origin(@before.people)
     and @before.requests.size() == 0
@@ -70,6 +76,20 @@ fn Edits.cooks_are_members(self) -> Bool {
       @before.members,
       (key, _, now) => now is not none or not versions.has(key),
     )
+}
+
+fn Edits.withdrawals_are_by_members(self) -> Bool {
+  claim if result and @is_start() { @after.withdrawals_are_by_members() }
+
+  State { members, versions, withdrawals, .. } = @after
+  withdrawals.all_changes(@before.withdrawals, (key, _, _) => @after.may_keep_withdrawal(key))
+    and members.all_changes(@before.members, (key, _, _) => @after.may_keep_withdrawal(key))
+    and versions.all_changes(@before.versions, (key, _, _) => @after.may_keep_withdrawal(key))
+}
+
+// This is true of an account that has none.
+fn State.may_keep_withdrawal(self, key: (Text, Text)) -> Bool {
+  not @withdrawals.has(key) or (@members.has(key) and not @versions.has(key))
 }
 
 // ## The tree

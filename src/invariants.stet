@@ -5,6 +5,7 @@ part of state
 pub spec fn State.is_valid(self) -> Bool {
   @versions_are_whole()
     and @cooks_are_members()
+    and @withdrawals_are_by_members()
     and @places_match()
     and @teachers_are_in_tree()
     and @offers_are_by_family()
@@ -28,6 +29,13 @@ spec fn State.versions_are_whole(self) -> Bool {
 
 spec fn State.cooks_are_members(self) -> Bool {
   every key: (Text, Text) { @versions.row(key) is none or @members.row(key) is not none }
+}
+
+// A withdrawn version is kept only for a member, and only while they have no other.
+spec fn State.withdrawals_are_by_members(self) -> Bool {
+  every key: (Text, Text) {
+    @withdrawals.row(key) is none or (@members.row(key) is not none and @versions.row(key) is none)
+  }
 }
 
 // Every member has exactly one place in the tree, and nobody else has any.
@@ -67,7 +75,8 @@ spec fn State.recipes_are_whole(self) -> Bool {
   }
 }
 
-// A deleted recipe leaves nothing. That covers its members and versions, since they need a place.
+// A deleted recipe leaves nothing. That covers its members, versions and withdrawals, since they
+// need a place.
 spec fn State.nothing_is_left_over(self) -> Bool {
   every key: (Text, Text) {
     if @recipes.row(key.0) is none {

@@ -83,7 +83,7 @@ fn send(call: MemberCall, user: User, edit db: State, edit tx: Tx, id: Text) {
     :decline(name) => requests.decline(user, edit db, id, name)
     :see_version => { _ = versions.mine(user, db, id) }
     :save_version(change) => { _ = versions.save(user, edit db, edit tx, id, change) }
-    :withdraw(seen) => versions.withdraw(user, edit db, id, seen)
+    :withdraw(seen) => versions.withdraw(user, edit db, edit tx, id, seen)
   }
 }
 

@@ -9,7 +9,7 @@ import ./invitations { Unclaimed, code_of, invited }
 import ./main { play }
 import ./membership { freeing, giving_role }
 import ./party { closing }
-import ./versions { report }
+import ./versions { report, withdraw_version }
 
 with scenarios
 
@@ -112,6 +112,7 @@ test "a recipe can be deleted only while nobody else has joined" with test_tabs 
     ann = joined("Ann")
     (id, shared_id) = (start_dumplings(ann), start_dumplings(ann))
     report(ann, id, [500, 200], add_elder(ann, id, "Rosa", none))
+    if each(false, true) { withdraw_version(ann, id) }
     tab = ann.open_tab("/recipes/{id}/settings")
     tab.click("Delete this recipe")
     tab.click("Delete")

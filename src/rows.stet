@@ -55,8 +55,10 @@ pub fn State.put_member(edit self, reader: Reader, account_id: Str, take member:
   @members.put((reader.owner, account_id), member)
 }
 
+// A version that they had withdrawn goes with them.
 pub fn State.remove_member(edit self, reader: Reader, account_id: Str) {
   @members.remove((reader.owner, account_id))
+  @withdrawals.remove((reader.owner, account_id))
 }
 
 // ## The tree
@@ -124,12 +126,19 @@ pub fn State.versions_in(self, reader: Reader) -> List<Version> {
 
 pub fn State.version_count(self, reader: Reader) -> Int { @versions.count_under(reader.owner) }
 
+// This takes the place of one that they had withdrawn.
 pub fn State.put_version(edit self, reader: Reader, account_id: Str, take version: Version) {
   @versions.put((reader.owner, account_id), Private(reader.owner, version))
+  @withdrawals.remove((reader.owner, account_id))
 }
 
 pub fn State.remove_version(edit self, reader: Reader, account_id: Str) {
   @versions.remove((reader.owner, account_id))
+}
+
+pub fn State.withdraw_version(edit self, reader: Reader, account_id: Str, take kept: Withdrawal) {
+  @remove_version(reader, account_id)
+  @withdrawals.put((reader.owner, account_id), Private(reader.owner, kept))
 }
 
 // ## Requests
@@ -194,7 +203,8 @@ pub spec fn State.differs_only_in_plan(self, before: State, recipe_id: Text) -> 
     and @plans.differs_only_at(before.plans, recipe_id)
 }
 
-// Nothing has changed but one place in a tree, and one account's membership of that recipe.
+// Nothing has changed but one place in a tree, and one account's membership of that recipe and what
+// it had withdrawn from it.
 pub spec fn State.differs_only_at(
   self,
   before: State,
@@ -202,7 +212,8 @@ pub spec fn State.differs_only_at(
   person_id: Text,
   account_id: Text,
 ) -> Bool {
-  identical(self, State { ..before, people: @people, members: @members })
+  identical(self, State { ..before, people: @people, members: @members, withdrawals: @withdrawals })
     and @people.differs_only_at(before.people, (recipe_id, person_id))
     and @members.differs_only_at(before.members, (recipe_id, account_id))
+    and @withdrawals.differs_only_at(before.withdrawals, (recipe_id, account_id))
 }

@@ -13,6 +13,7 @@ pub State is saved_state.Stored {
       recipes: _,
       members: _,
       versions: _,
+      withdrawals: _,
       people: _,
       requests: _,
       lineages: _,
@@ -55,6 +56,12 @@ pub State is saved_state.Stored {
     kept_teachers =
       tx.keeps_rule("only a cook says whom they learned from", change.teachers_are_own())
     proved require kept_teachers
+
+    kept_withdrawals = tx.keeps_rule(
+      "a withdrawn version is kept as it was, until its cook has a version or is no longer a member",
+      change.withdrawals_are_kept(),
+    )
+    proved require kept_withdrawals
 
     kept_guests =
       tx.keeps_rule("only an organizer sets the guests", change.guests_are_by_organizers())
@@ -138,6 +145,21 @@ fn Change.was_family(self, recipe_id: Str) -> Bool { @before.is_family(recipe_id
 
 fn Change.versions_are_own(self) -> Bool {
   @after.versions.all_changes(@before.versions, (key, _, _) => key.1 == @user_id)
+}
+
+// Only its cook's own version becomes a withdrawal. Being removed doesn't end one, but having one's
+// name freed does.
+fn Change.withdrawals_are_kept(self) -> Bool {
+  @after.withdrawals.all_changes(@before.withdrawals, (key, _, now) => {
+    if now is none {
+      return @after.versions.has(key) or not @after.members.has(key)
+    }
+
+    reader = private_rows.read_as(key.0)
+    key.1 == @user_id
+      and contents(now, reader) is some(kept)
+      and @before.version(reader, key.1) == kept.version
+  })
 }
 
 // A closed recipe keeps its versions and its main ingredient. In a valid State, nothing else can

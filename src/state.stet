@@ -54,6 +54,10 @@ pub data Version {
   servings: Headcount? = none,
 }
 
+// The last version that a cook withdrew. `id` is new each time, so that a screen can say which
+// withdrawal it offers to undo.
+pub data Withdrawal { id: Text, version: Version }
+
 // An ingredient that a cook would like on the list.
 pub data Request { ingredient: IngredientName, person_id: Text }
 
@@ -79,6 +83,7 @@ pub type State {
   // By recipe and account.
   members: store.Table<(Text, Text), Member, store.InMemory, MemberIndexes> = store.Table(),
   versions: store.Table<(Text, Text), Private<Version>> = store.Table(),
+  withdrawals: store.Table<(Text, Text), Private<Withdrawal>> = store.Table(),
 
   people: store.Table<(Text, Text), Person> = store.Table(),     // by recipe and person
   requests: store.Table<(Text, Text), Request> = store.Table(),  // by recipe and ingredient

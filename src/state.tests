@@ -242,6 +242,66 @@ test "only the family changes a tree or its versions" {
   expect broken_rule(who, removed, db => db.requests.put(("r", "Rum"), request)) == rule
 }
 
+// ## Withdrawn versions
+
+const keeping_rule =
+  "a withdrawn version is kept as it was, until its cook has a version or is no longer a member"
+
+fn bos_version() -> Version {
+  sample_state().version(private_rows.read_as("r"), "bo") else never
+}
+
+fn keep_for(edit db: State, cook: Str, version: Version) {
+  db.withdrawals.put(("r", cook), Private("r", Withdrawal { id: "w", version }))
+}
+
+fn withdraw_bo(edit db: State, kept: Version = bos_version()) {
+  db.versions.remove(("r", "bo"))
+  keep_for(edit db, "bo", kept)
+}
+
+fn withdrawn_state() -> State {
+  var withdrawn = sample_state()
+  withdraw_bo(edit withdrawn)
+  withdrawn
+}
+
+test "what's kept is just the version that its cook withdrew" {
+  was = bos_version()
+  altered = each(Version { ..was, id: "0" }, Version { ..was, steps: ["Boil."] })
+  expect broken_rule("bo", db => withdraw_bo(edit db)) is none
+  expect broken_rule("bo", db => withdraw_bo(edit db, altered)) == keeping_rule
+  expect broken_rule("ann", db => keep_for(edit db, each("ann", "bo"), was)) == keeping_rule
+  expect broken_rule("bo", withdrawn_state(), db => keep_for(edit db, "bo", altered))
+    == keeping_rule
+}
+
+test "a withdrawn version stays through its cook's removal, and nobody just deletes it" {
+  expect broken_rule("ann", withdrawn_state(), db => set_role(edit db, "bo", :removed)) is none
+  expect broken_rule(each("ann", "bo"), withdrawn_state(), db => db.withdrawals.remove(("r", "bo")))
+    == keeping_rule
+}
+
+test "a withdrawn version goes when its cook saves another or leaves, or their name is freed" {
+  rule = "a withdrawn version is kept only for a member who has no other"
+  expect broken_rule("bo", db => keep_for(edit db, "bo", bos_version())) == rule
+
+  (ending, is_deleted) = (each("saving", "leaving", "freeing"), each(true, false))
+  var before = withdrawn_state()
+  if ending == "freeing" { set_role(edit before, "bo", :removed) }
+  broken = broken_rule(if ending == "freeing" { "ann" } else { "bo" }, before, db => {
+    match ending {
+      "saving" => put_version(edit db, "bo", [("Flour", 400)])
+      "leaving" => leave(edit db, "bo")
+      else => free_bo(edit db)
+    }
+
+    if is_deleted { db.withdrawals.remove(("r", "bo")) }
+  })
+
+  expect broken == if is_deleted { none } else { some(rule) }
+}
+
 // ## The party
 
 // Ann has set 40 guests, and Bo, who has no version, has offered to cook for 25.

@@ -7,7 +7,7 @@ import ./access
 import ./access { Viewer }
 import ./family
 import ./method
-import ./state { Recipe, State, Version }
+import ./state { Recipe, State, Version, Withdrawal }
 
 pub type Story = state.Story
 
@@ -152,11 +152,12 @@ fn refusal_at(position: Int, message: Str) -> calls.CallError {
   calls.invalid(message, field: "amounts[{position}].grams")
 }
 
-// The cook stays in the tree, with their teacher and their students.
-export mutation withdraw(user: User, edit db: State, id: Text, seen: Seen<Report>) {
+// The cook stays in the tree, with their teacher and their students, and the version is kept for
+// them alone.
+export mutation withdraw(user: User, edit db: State, edit tx: Tx, id: Text, seen: Seen<Report>) {
   viewer = access.viewer(db, user, id)
-  if viewer.own_version(db) is none { return }
+  version = viewer.own_version(db) else return
   _ = viewer.open_recipe(db)
   seen.check_unchanged(saved_report(db, viewer))
-  db.remove_version(viewer.reader, user.id)
+  db.withdraw_version(viewer.reader, user.id, Withdrawal { id: tx.new_id(), version })
 }
