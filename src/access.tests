@@ -12,7 +12,7 @@ import ./main { play }
 import ./membership { freeing, giving_role }
 import ./party { closing }
 import ./recipes { Details, start_dumplings, starting }
-import ./versions { report, reporting }
+import ./versions { describe, put_back_version, report, reporting, withdraw_version }
 import ./requests
 import ./drift
 import ./ingredients
@@ -151,6 +151,13 @@ fn set_up_family(name: Str) -> Customer {
   leaver = invited(organizer, id, "left-{name}")
   organizer.send(giving_role(organizer, id, "left-{name}", :organizer))
   report(relative, id, [500, 7], grandma_id)
+  describe(relative, id, 4)
+  organizer.send(Server.ingredients.make_main(id, "Flour"))
+  organizer.send(Server.ingredients.move(id, "Flour", "Spice of {name}"))
+  withdraw_version(relative, id)
+  put_back_version(relative, id)
+  report(niece, id, [500, 9])
+  withdraw_version(niece, id)
   plan_for(organizer, id, 40)
   offer_to_cook(niece, id, 10)
   organizer.send(cancelling(organizer, id, "niece-{name}"))

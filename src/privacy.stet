@@ -48,6 +48,7 @@ pub type MemberCall =
   | see_version
   | save_version(Edit<Report>)
   | withdraw(Seen<Report>)
+  | put_back(Text)
 
 fn send(call: MemberCall, user: User, edit db: State, edit tx: Tx, id: Text) {
   match call {
@@ -84,6 +85,7 @@ fn send(call: MemberCall, user: User, edit db: State, edit tx: Tx, id: Text) {
     :see_version => { _ = versions.mine(user, db, id) }
     :save_version(change) => { _ = versions.save(user, edit db, edit tx, id, change) }
     :withdraw(seen) => versions.withdraw(user, edit db, edit tx, id, seen)
+    :put_back(withdrawal_id) => versions.put_back(user, edit db, id, withdrawal_id)
   }
 }
 

@@ -136,6 +136,11 @@ pub fn State.remove_version(edit self, reader: Reader, account_id: Str) {
   @versions.remove((reader.owner, account_id))
 }
 
+// This takes a User, and not an account's id, so that no code can ask for someone else's.
+pub fn State.own_withdrawal(self, reader: Reader, user: User) -> Withdrawal? {
+  contents(@withdrawals.get((reader.owner, user.id)), reader)
+}
+
 pub fn State.withdraw_version(edit self, reader: Reader, account_id: Str, take kept: Withdrawal) {
   @remove_version(reader, account_id)
   @withdrawals.put((reader.owner, account_id), Private(reader.owner, kept))

@@ -1,7 +1,7 @@
 // A cook's own version. No export here takes a cook's id, so each can reach only the caller's.
 import calls { Edit, Seen }
 import server/backend { Tx, User }
-import ../share/grams { Amount, Amounts, Batch }
+import ../share/grams { Amount, Amounts, Batch, tenths }
 import ../share/servings { Headcount }
 import ./access
 import ./access { Viewer }
@@ -24,9 +24,11 @@ pub data Report {
   servings: Headcount? = none,
 }
 
+// `withdrawal_id` is none unless the cook has a version to put back.
 pub data MyVersion {
   report: Report,
   is_reported: Bool,
+  withdrawal_id: Text?,
   is_closed: Bool,
   is_organizer: Bool,
   person_id: Text,
@@ -40,6 +42,7 @@ export query mine(user: User, db: State, id: Text) -> MyVersion {
   MyVersion {
     report: saved_report(db, viewer),
     is_reported: viewer.own_version(db) is not none,
+    withdrawal_id: db.own_withdrawal(viewer.reader, user)?.id,
     is_closed: recipe.is_closed,
     is_organizer: viewer.role == :organizer,
     person_id: viewer.person_id,
@@ -160,4 +163,40 @@ export mutation withdraw(user: User, edit db: State, edit tx: Tx, id: Text, seen
   _ = viewer.open_recipe(db)
   seen.check_unchanged(saved_report(db, viewer))
   db.withdraw_version(viewer.reader, user.id, Withdrawal { id: tx.new_id(), version })
+}
+
+// The version keeps its id, and so its place in a tie.
+export mutation put_back(user: User, edit db: State, id: Text, withdrawal_id: Text) {
+  viewer = access.viewer(db, user, id)
+  if viewer.own_version(db) is not none {
+    fail calls.invalid("You already have a version in the tree, so there's nothing to put back.")
+  }
+
+  kept = db.own_withdrawal(viewer.reader, user)
+    else fail calls.invalid("You have no withdrawn version to put back.")
+  if kept.id != withdrawal_id {
+    fail calls.invalid(
+      "You've withdrawn a version since this was shown. Press again to put that one back."
+    )
+  }
+
+  check_still_fits(kept.version.amounts, viewer.open_recipe(db))
+  db.put_version(viewer.reader, user.id, kept.version)
+}
+
+// A withdrawn version doesn't hold up a change to the list, and can't be altered to suit one.
+fn check_still_fits(amounts: Amounts, recipe: Recipe) {
+  if tenths(amounts, recipe.main) <= 0 {
+    fail calls.invalid(
+      "Your version has no {recipe.main}, which is now the main ingredient. It can be put back if an organizer picks one that it has."
+    )
+  }
+
+  for name, _ in amounts {
+    if not recipe.ingredients.any(listed => listed == name) {
+      fail calls.invalid(
+        "Your version has “{name}”, which is no longer on the list. It can be put back if an organizer lists that again, spelled the same way."
+      )
+    }
+  }
 }

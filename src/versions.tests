@@ -3,12 +3,14 @@ import server/scenarios { TestClient, wait }
 import ../share/people { grandma_id }
 import ./account { joined }
 import ./cooking { party_family }
-import ./drift { Kitchen, dumpling_family }
+import ./drift { Kitchen, chosen_name, dumpling_family }
 import ./family { choose_teacher, relative_named }
-import ./invitations { invited }
+import ./invitations { Unclaimed, code_of, invited }
 import ./main { play }
-import ./party { closing }
+import ./membership { freeing, giving_role }
+import ./party { closing, totals_in }
 import ./recipes { start_dumplings }
+import ./ingredients
 
 with scenarios
 
@@ -41,6 +43,16 @@ pub fn describe(cook: TestClient, id: Str, servings: Headcount?, steps: Text? = 
 pub fn withdraw_version(cook: TestClient, id: Str) {
   cook.send(Server.versions.withdraw(id, Seen.of(report_of(cook, id))))
 }
+
+pub fn has_withdrawal(cook: TestClient, id: Str) -> Bool {
+  cook.send(Server.versions.mine(id)).withdrawal_id is not none
+}
+
+pub fn putting_back(cook: TestClient, id: Str) -> calls.ExportCall<()> {
+  Server.versions.put_back(id, cook.send(Server.versions.mine(id)).withdrawal_id else "made-up")
+}
+
+pub fn put_back_version(cook: TestClient, id: Str) { cook.send(putting_back(cook, id)) }
 
 fn amounts_of(cook: TestClient, id: Str) -> List<Amount?> {
   report_of(cook, id).amounts.map(line => line.grams)
@@ -269,5 +281,139 @@ test "a method and servings are held by closing, and go when their version is wi
     withdraw_version(bo, id)
     report(bo, id, [500])
     expect report_of(bo, id).method == "" and report_of(bo, id).servings is none
+  })
+}
+
+// ## Putting back a version
+
+const nothing_kept = "You have no withdrawn version to put back."
+
+// `party_family`, where Bo's version also has a story.
+pub fn family_with_story() -> Kitchen {
+  kitchen = party_family()
+  was = report_of(kitchen.bo, kitchen.id)
+  with_story = Edit.of(was, Report { ..was, story: "Sundays." })
+  _ = kitchen.bo.send(Server.versions.save(kitchen.id, with_story))
+  kitchen
+}
+
+fn join_as_bo(newcomer: TestClient, organizer: TestClient, id: Str) {
+  place = Seen.of(Unclaimed { id: relative_named(organizer, id, "Bo").id, name: "Bo" })
+  newcomer.send(Server.invitations.accept_as(id, code_of(organizer, id), place))
+}
+
+test "a version that's put back has its old place in a tie, and one that's typed again goes last" {
+  play(() => {
+    Kitchen { id, ann, bo, di, .. } = family_with_story()
+    report(di, id, [1000, 500, 15])
+    expect totals_in(ann, id) == [210, 110, 220, 110] and chosen_name(ann, id) == "Bo"
+    withdraw_version(bo, id)
+    expect chosen_name(ann, id) == "Di"
+    put_back_version(bo, id)
+    expect chosen_name(ann, id) == "Bo"
+
+    withdraw_version(bo, id)
+    report(bo, id, [1000, 500, 15])
+    expect chosen_name(ann, id) == "Di" and not has_withdrawal(bo, id)
+  })
+}
+
+test "a withdrawn version outlasts its cook's removal, but not the freeing of their name" {
+  play(() => {
+    Kitchen { id, ann, bo, .. } = family_with_story()
+    as_reported = report_of(bo, id)
+    withdraw_version(bo, id)
+    press = putting_back(bo, id)
+    ann.send(giving_role(ann, id, "Bo", :removed))
+    expect bo.send(press) fails e
+      and e.kind is :not_found
+      and e.message.starts_with("That recipe isn't one of yours.")
+
+    ann.send(giving_role(ann, id, "Bo", :relative))
+    bo.send(press)
+    expect report_of(bo, id) == as_reported
+
+    withdraw_version(bo, id)
+    last_press = putting_back(bo, id)
+    ann.send(giving_role(ann, id, "Bo", :removed))
+    ann.send(freeing(ann, id, "Bo"))
+    join_as_bo(bo, ann, id)
+    expect not has_withdrawal(bo, id)
+    expect bo.send(last_press) fails e and e.message == nothing_kept
+  })
+}
+
+test "a cook who leaves takes nothing with them, and leaves nothing for whoever has their name" {
+  play(() => {
+    (kitchen, ed) = (family_with_story(), joined("Ed"))
+    Kitchen { id, ann, bo, .. } = kitchen
+    withdraw_version(bo, id)
+    press = putting_back(bo, id)
+    bo.send(Server.membership.leave(id))
+    join_as_bo(ed, ann, id)
+    bo.send(Server.invitations.accept(id, code_of(ann, id), "Robert"))
+    for cook in [copy ed, copy bo] {
+      expect not has_withdrawal(cook, id)
+      expect cook.send(press) fails e and e.message == nothing_kept
+    }
+  })
+}
+
+test "each recipe keeps its own withdrawn version, and withdrawing twice doesn't lose it" {
+  play(() => {
+    ann = joined("Ann")
+    (id, other_id) = (start_dumplings(ann), start_dumplings(ann))
+    report(ann, id, [500, 200])
+    withdraw_version(ann, id)
+    withdraw_version(ann, id)
+    expect not has_withdrawal(ann, other_id)
+
+    report(ann, other_id, [300, 100])
+    withdraw_version(ann, other_id)
+    ann.send(Server.recipes.delete(other_id))
+    put_back_version(ann, id)
+    expect amounts_of(ann, id) == [500, 200, none, none]
+  })
+}
+
+test "a press that's meant for an earlier withdrawal doesn't undo a later one" {
+  play(() => {
+    Kitchen { id, bo, .. } = family_with_story()
+    withdraw_version(bo, id)
+    late_press = putting_back(bo, id)
+    if each(true, false) { put_back_version(bo, id) } else { report(bo, id, [500, 260, 5]) }
+    withdraw_version(bo, id)
+    expect bo.send(late_press) fails e and e.message.starts_with("You've withdrawn a version since")
+    expect has_withdrawal(bo, id)
+  })
+}
+
+test "a withdrawn version doesn't hold up the list or the closing, and waits until it fits again" {
+  play(() => {
+    Kitchen { id, ann, bo, cy, .. } = family_with_story()
+    (bos, cys) = (report_of(bo, id), report_of(cy, id))
+    withdraw_version(bo, id)
+    withdraw_version(cy, id)
+
+    ann.send(closing(ann, id))
+    expect put_back_version(bo, id) fails e and e.message.starts_with("Reporting is closed")
+    ann.send(Server.party.reopen(id))
+
+    ann.send(Server.ingredients.make_main(id, "Salt"))
+    expect put_back_version(cy, id) fails e
+      and e.message.starts_with("Your version has no Salt, which is now the main ingredient.")
+    ann.send(Server.ingredients.make_main(id, "Flour"))
+
+    withdraw_version(ann, id)
+    ann.send(Server.ingredients.remove(id, "Salt"))
+    ann.send(Server.ingredients.add(id, "salt"))
+    expect put_back_version(bo, id) fails e
+      and e.message.starts_with("Your version has “Salt”, which is no longer on the list.")
+    ann.send(Server.ingredients.remove(id, "salt"))
+    ann.send(Server.ingredients.add(id, "Salt"))
+
+    for cook in [copy cy, copy bo, copy ann] { put_back_version(cook, id) }
+    expect report_of(bo, id) == bos and report_of(cy, id) == cys
+    expect totals_in(ann, id) == [157.5, 110, 162.5]
   })
 }
