@@ -1,14 +1,14 @@
 import test_tabs { css }
-import server/scenarios { TestClient, wait }
+import server/scenarios { TestClient, kill, start, wait }
 import ../share/people { grandma_id }
-import ./account { joined }
+import ./account { joined, signed_in }
 import ./cooking { party_family }
 import ./drift { Kitchen, chosen_name, dumpling_family }
 import ./family { choose_teacher, relative_named }
 import ./invitations { Unclaimed, code_of, invited }
 import ./main { play }
 import ./membership { freeing, giving_role }
-import ./party { closing, totals_in }
+import ./party { card_on, closing, totals_in }
 import ./recipes { start_dumplings }
 import ./ingredients
 
@@ -286,6 +286,7 @@ test "a method and servings are held by closing, and go when their version is wi
 
 // ## Putting back a version
 
+pub const put_back_button = "Put back my version"
 const nothing_kept = "You have no withdrawn version to put back."
 
 // `party_family`, where Bo's version also has a story.
@@ -300,6 +301,119 @@ pub fn family_with_story() -> Kitchen {
 fn join_as_bo(newcomer: TestClient, organizer: TestClient, id: Str) {
   place = Seen.of(Unclaimed { id: relative_named(organizer, id, "Bo").id, name: "Bo" })
   newcomer.send(Server.invitations.accept_as(id, code_of(organizer, id), place))
+}
+
+test "a withdrawn version counts for nothing, until one press on any device brings it all back"
+    with test_tabs {
+  play(() => {
+    Kitchen { id, ann, bo, .. } = family_with_story()
+    (card, laptop) = (ann.open_tab("/recipes/{id}/party"), bo.open_tab("/recipes/{id}/mine"))
+    expect not laptop.is_visible(put_back_button)
+    laptop.click("Withdraw my version")
+    expect laptop.screen().contains("The family will no longer see it. It's kept for you")
+    laptop.click("Withdraw")
+    wait(5s)
+    expect totals_in(ann, id) == [105, 105] and chosen_name(ann, id) == "Ann"
+    expect card_on(card) == ["For 40 guests", "5,000 g", "2,000 g", "50 g"]
+    expect card.count(css(".steps, .story")) == 0
+
+    kill()
+    start([])
+    phone = signed_in("Bo").open_tab("/recipes/{id}/mine", browser: "phone")
+    expect phone.value("Flour") == ""
+    phone.click(put_back_button)
+    card.reload()
+    expect totals_in(ann, id) == [157.5, 110, 162.5]
+    expect card_on(card) == ["For 40 guests", "6,666.7 g", "3,333.3 g", "100 g"]
+    expect card.texts(css(".steps li, .story"))
+      == ["Knead.", "Rest for an hour.", "Boil until they float.", "Sundays."]
+
+    phone.click("Edit my version")
+    expect phone.value("Flour") == "1000" and not phone.is_visible(put_back_button)
+  })
+}
+
+test "a press in a tab that's out of date says why nothing happens" with test_tabs {
+  play(() => {
+    Kitchen { id, ann, bo, .. } = family_with_story()
+    withdraw_version(bo, id)
+    (fresh, stale) =
+      (bo.open_tab("/recipes/{id}/mine"), bo.open_tab("/recipes/{id}/mine", browser: "other"))
+    stale.set_network(:offline)
+    for (name, amount) in [("Flour", "500"), ("Water", "260"), ("Salt", "5")] {
+      fresh.type(name, amount)
+    }
+
+    fresh.click("Save my version")
+    stale.click(put_back_button)
+    stale.set_network(:ok)
+    wait(10s)
+    expect stale.is_visible(
+      "You already have a version in the tree, so there's nothing to put back."
+    )
+    expect stale.value("Water") == "260" and not stale.is_visible(put_back_button)
+
+    stale.click("Withdraw my version")
+    stale.click("Withdraw")
+    stale.click("Report my version")
+    stale.click(put_back_button)
+    expect amounts_of(bo, id) == [500, 260, 5] and report_of(bo, id).method == ""
+    expect totals_in(ann, id) == [165, 105, 150]
+  })
+}
+
+test "a version that's put back has its cook's new teacher, and leaves out a new ingredient"
+    with test_tabs {
+  play(() => {
+    Kitchen { id, ann, bo, .. } = family_with_story()
+    withdraw_version(bo, id)
+    choose_teacher(bo, id, "Bo", relative_named(bo, id, "Cy").id)
+    ann.send(Server.ingredients.add(id, "Egg"))
+
+    tab = bo.open_tab("/recipes/{id}/mine")
+    tab.click(put_back_button)
+    expect amounts_of(bo, id) == [1000, 500, 15, none] and totals_in(ann, id) == [157.5, 110, 162.5]
+    expect tab.texts(css(".branch .branch .name")) == ["Bo"] and tab.is_visible("Compared with Cy")
+    expect tab.texts(css(".change")) == ["Water −50 g", "Adds Salt, 7.5 g"]
+  })
+}
+
+test "what's half typed outlasts a refusal, and isn't laid over a version that's put back"
+    with test_tabs {
+  play(() => {
+    Kitchen { id, ann, cy, .. } = family_with_story()
+    withdraw_version(cy, id)
+    ann.send(Server.ingredients.make_main(id, "Salt"))
+    ann.send(closing(ann, id))
+    tab = cy.open_tab("/recipes/{id}/mine")
+    expect tab.is_disabled(put_back_button)
+
+    ann.send(Server.party.reopen(id))
+    tab.type("Water", "999")
+    wait(5s)
+    tab.click(put_back_button)
+    expect tab.screen().contains("Your version has no Salt") and tab.value("Water") == "999"
+
+    ann.send(Server.ingredients.make_main(id, "Flour"))
+    wait(5s)
+    tab.click(put_back_button)
+    tab.click("Edit my version")
+    wait(2s)
+    expect tab.value("Water") == "180" and tab.stored_keys(:unsent).is_empty()
+  })
+}
+
+test "a press is answered once, whatever the network does" with test_tabs {
+  play(() => {
+    Kitchen { id, bo, .. } = family_with_story()
+    withdraw_version(bo, id)
+    tab = bo.open_tab("/recipes/{id}/mine")
+    tab.set_network(each(:lost_request(1), :lost_reply(1), :repeat(5s)))
+    tab.click(put_back_button)
+    wait(45s)
+    expect tab.address() == "/recipes/{id}" and tab.texts(css(".chosen .name")) == ["Bo"]
+    expect not tab.screen().contains("nothing to put back")
+  })
 }
 
 test "a version that's put back has its old place in a tie, and one that's typed again goes last" {

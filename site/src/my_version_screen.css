@@ -1,6 +1,8 @@
 .version-form { width: 100%; max-width: 42rem; margin-inline: auto; gap: 1.5rem }
 .with-link { display: grid; gap: .4rem }
 .with-link .link { justify-self: start }
+.withdrawn { display: flex; flex-wrap: wrap; gap: .75rem 1rem; align-items: center }
+.withdrawn p { flex: 1 1 16rem; margin: 0 }
 
 .amount {
   display: grid;

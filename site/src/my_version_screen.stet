@@ -1,4 +1,4 @@
-// Where a cook reports their version, and changes or withdraws it.
+// Where a cook reports their version, and changes it, withdraws it or puts it back.
 import calls
 import drafts
 import editing { Draft }
@@ -50,6 +50,23 @@ view VersionForm(id: Text, mine: MyVersion, family: Family, waiting: List<Reques
       <p class="alert warning">
         "Reporting is closed for the party, so this can't be saved unless an organizer reopens it."
       </p>
+    }
+    if mine.withdrawal_id is some(withdrawal_id) {
+      <div class="alert withdrawn">
+        <p>"The version that you withdrew is kept for you. Saving a new one deletes it."</p>
+        <button
+          type="button"
+          disabled={mine.is_closed}
+          on.click={
+            await Server.versions.put_back(id, withdrawal_id)
+            form.reset()
+            toasts.show("Your version is back in the tree.", kind: :success)
+            router.push("/recipes/{id}")
+          }
+        >
+          "Put back my version"
+        </button>
+      </div>
     }
     <div class="with-link">
       <TeacherField
@@ -164,7 +181,7 @@ fn preview(entry: Draft<Amount?>, main: Grams, batch: Grams) -> Text {
 fn confirm_withdrawal() -> Bool {
   await dialog.confirm(
     "Withdraw your version?",
-    "Your amounts, servings, method and story will be deleted. Your name stays in the tree.",
+    "The family will no longer see it. It's kept for you to put back, until you save a new version or leave. Your name stays in the tree.",
     accept: "Withdraw",
     is_destructive: true,
   )
