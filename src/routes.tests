@@ -13,7 +13,9 @@ import ./main { play }
 import ./membership { Role, freeing, giving_role }
 import ./party { closing }
 import ./recipes { Details, dumplings, starting }
-import ./versions { Line, Report, describe, report_of, withdraw_version }
+import ./versions {
+  Line, Report, describe, has_withdrawal, put_back_version, report_of, withdraw_version,
+}
 
 type Cook = ann | bo | cy | di
 type Food = flour | water | salt | rum
@@ -29,6 +31,7 @@ type Few = Int where 1 <= it <= 6
 type Action =
   | report(Mix, Teacher)
   | withdraw
+  | put_back
   | add(Food)
   | remove(Food)
   | make_main(Food)
@@ -48,14 +51,16 @@ type Steps = List<(Cook, Action)> where it.size <= 16
 
 // ## The model
 
-// A cook who has left, or whose name was freed, has no role. The versions are in the order that
-// they were first reported.
+// A cook who has left, or whose name was freed, has no role. `tie_order` is the order that the
+// versions were first reported in, including any that have been withdrawn.
 type Model {
   roles: List<Role?> = [:organizer, :organizer, :relative, :relative],
   teachers: List<Teacher> = [:unknown, :unknown, :unknown, :unknown],
   foods: List<Food> = [:flour, :water, :salt],
   main: Food = :flour,
   versions: Map<Cook, Mix> = Map(),
+  withdrawn: Map<Cook, Mix> = Map(),
+  tie_order: List<Cook> = [],
   is_closed: Bool = false,
   servings: List<Int?> = [none, none, none, none],
   guests: Int? = none,
@@ -71,6 +76,7 @@ fn Model.allows(self, cook: Cook, action: Action) -> Bool {
   match action {
     :report(mix, teacher) => not @is_closed and @fits(mix) and not @leads_to(teacher, cook)
     :withdraw => not @is_closed or not @versions.has(cook)
+    :put_back => not @is_closed and @withdrawn.get(cook) is some(mix) and @fits(mix)
     :add(food) => is_organizer and not @foods.has(food)
     :remove(food) => is_organizer
       and food != @main
@@ -106,11 +112,14 @@ fn Model.leads_to(self, teacher: Teacher, cook: Cook) -> Bool {
 fn Model.apply(edit self, cook: Cook, action: Action) {
   match action {
     :report(mix, teacher) => {
+      if not @versions.has(cook) { @tie_order = @tie_order.filter(it => it != cook) + [cook] }
+      _ = @withdrawn.swap_remove(cook)
       @versions[cook] = mix
       @teachers[Int(cook)] = teacher
       @servings[Int(cook)] = none
     }
-    :withdraw => @versions.retain((other, _) => other != cook)
+    :withdraw => if @versions.swap_remove(cook) is some(mix) { @withdrawn[cook] = mix }
+    :put_back => @versions[cook] = @withdrawn.swap_remove(cook) else never
     :add(food) | :move_last(food) => @foods = @foods.filter(it => it != food) + [food]
     :remove(food) => @foods.retain(it => it != food)
     :make_main(food) => @main = food
@@ -128,6 +137,7 @@ fn Model.apply(edit self, cook: Cook, action: Action) {
 
   for i, role in @roles {
     if role is none or role == :removed { @offers[i] = 0 }
+    if role is none { _ = @withdrawn.swap_remove(Cook.all[i]) }
   }
 }
 
@@ -138,8 +148,8 @@ fn Model.total_of(self, mix: Mix) -> Int {
 }
 
 fn Model.chosen(self) -> Cook? {
-  totals = @versions.values().map(mix => @total_of(mix))
-  @versions.keys()[try totals.find_where(total => total == totals.min())]
+  least = try @versions.values().map(mix => @total_of(mix)).min()
+  @tie_order.first_where(cook => @versions.get(cook) is some(mix) and @total_of(mix) == least)
 }
 
 // ## The server
@@ -174,6 +184,7 @@ fn Family.send(self, cook: Cook, action: Action, organizer: TestClient) {
       _ = client.send(Server.versions.save(id, Edit.of(report_of(client, id), now)))
     }
     :withdraw => withdraw_version(client, id)
+    :put_back => put_back_version(client, id)
     :add(food) => client.send(Server.ingredients.add(id, IngredientName.of(food.name) else never))
     :remove(food) => client.send(Server.ingredients.remove(id, food.name))
     :make_main(food) => client.send(Server.ingredients.make_main(id, food.name))
@@ -205,6 +216,9 @@ fn Family.expect_to_match(self, model: Model, drift: Drift) {
     expect shown.version?.portions.map(it => it.reported)
       == mix.map(it => model.foods.map(food => Grams(it.of(food) * 100)))
     expect mix is none or shown.version?.servings == model.servings[Int(cook)]
+    if model.roles[Int(cook)] is some(:organizer | :relative) {
+      expect has_withdrawal(@clients[Int(cook)], @id) == model.withdrawn.has(cook)
+    }
   }
 
   party = cooking_of(@organizer(model), @id)
@@ -267,6 +281,23 @@ test "the server agrees with the model once there are offers to cook" (steps: St
     with scenarios {
   set_time_limit(5m)
   play_against_model(reports + offers + steps)
+}
+
+// Di ties with Ann, and only Bo's version has salt.
+const withdrawals: List<(Cook, Action)> = [
+  (:di, :report(Mix { flour: 3, water: 2, salt: 0 }, :unknown)),
+  (:bo, :report(Mix { flour: 1, water: 0, salt: 1 }, :unknown)),
+  (:ann, :describe(4)),
+  (:ann, :withdraw),
+  (:bo, :withdraw),
+  (:cy, :withdraw),
+]
+
+test "the server agrees with the model on what can be put back, whatever has happened since" (
+  steps: Steps,
+) with scenarios {
+  set_time_limit(5m)
+  play_against_model(reports + withdrawals + steps + Cook.all.map(cook => (cook, Action.put_back)))
 }
 
 test "a closed choice outlasts all that a family may still do" with scenarios {
