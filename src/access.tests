@@ -12,7 +12,7 @@ import ./main { play }
 import ./membership { freeing, giving_role }
 import ./party { closing }
 import ./recipes { Details, start_dumplings, starting }
-import ./versions { describe, put_back_version, report, reporting, withdraw_version }
+import ./versions { describe, put_back_version, report, report_of, reporting, withdraw_version }
 import ./requests
 import ./drift
 import ./ingredients
@@ -38,7 +38,7 @@ test "each route keeps families apart" with scenarios {
   ])
 }
 
-// The next three play a scene twice, changing only a secret, and fail if any route then sends an
+// The next four play a scene twice, changing only a secret, and fail if any route then sends an
 // outsider something different.
 test "nobody outside the family can tell what's in a version" with scenarios {
   set_time_limit(5m)
@@ -54,6 +54,26 @@ test "nobody outside the family can tell what's in a version" with scenarios {
       () => ann.post_call(plain),
       () => ann.post_call(rich),
     )
+  })
+}
+
+// Bo has no version in either world, and only one keeps what he withdrew. It has an ingredient that
+// Ann's lacks, so it would show if it held up the list.
+test "nobody else can tell that a withdrawn version is kept, even in the family" with scenarios {
+  set_time_limit(10m)
+  two_worlds.run(play, worlds => {
+    ann = joined("Ann")
+    id = start_dumplings(ann)
+    (bo, cy) = (invited(ann, id, "Bo"), invited(ann, id, "Cy"))
+    report(ann, id, [500, 200])
+    _ = worlds.secretly(owner: bo, outsiders: [ann, cy], () => {
+      report(bo, id, [400, 0, 80])
+      bo.post_call(Server.versions.withdraw(id, Seen.of(report_of(bo, id))))
+    })
+
+    for other in [copy ann, copy cy] { _ = other.post_call(Server.versions.put_back(id, "guess")) }
+    _ = ann.post_call(Server.ingredients.remove(id, "Butter"))
+    _ = ann.post_call(Server.ingredients.make_main(id, "Water"))
   })
 }
 

@@ -1,4 +1,5 @@
 // Scenes run the real main on a simulated network, disk and clock.
+import calls { Seen }
 import tasks
 import test_tabs { BrowserTab, css }
 import server/scenarios
@@ -11,7 +12,7 @@ import ./family { relative_named }
 import ./invitations { invited }
 import ./party { closing }
 import ./recipes { Details, dumplings, start_dumplings, starting }
-import ./versions { report, report_of, reporting }
+import ./versions { has_withdrawal, putting_back, report, report_of, reporting, withdraw_version }
 import ./ingredients
 
 // Starts the server and runs a scene.
@@ -92,6 +93,31 @@ test "an ingredient that's removed just as a cook uses it ends up in both places
   })
 }
 
+test "of putting back and a change that it clashes with, at once, exactly one is saved"
+    with scenarios {
+  clash = each("a new version", "the list", "the closing")
+  play(() => {
+    ann = joined("Ann")
+    id = start_dumplings(ann)
+    bo = invited(ann, id, "Bo")
+    report(bo, id, [500, 200])
+    report(ann, id, [500])
+    withdraw_version(bo, id)
+    (press, saving, close) = (putting_back(bo, id), reporting(bo, id, [300]), closing(ann, id))
+    statuses = simulate(only: [], () => tasks.map_index(2, i => match (i, clash) {
+      (0, _) => bo.post_call(press).status()
+      (_, "a new version") => bo.post_call(saving).status()
+      (_, "the list") => ann.post_call(Server.ingredients.remove(id, "Water")).status()
+      else => ann.post_call(close).status()
+    }))
+
+    is_back = report_of(bo, id).amounts[1].grams == 200
+    expect statuses.count(status => status == 200) == 1 and statuses.all(status => status < 500)
+    expect is_back == (statuses[0] == 200)
+    expect has_withdrawal(bo, id) == (not is_back and clash != "a new version")
+  })
+}
+
 test "an edit from one device doesn't overwrite another's until the cook says so"
     with scenarios, test_tabs {
   play(() => {
@@ -139,6 +165,26 @@ test "a version and its teacher are saved together, even if the server crashes o
     mine = ann.send(Server.versions.mine(id))
     expect mine.is_reported == (mine.report.teacher_id == grandma_id)
     expect same_call.send(saving).teacher_id == grandma_id
+  })
+}
+
+test "a version is either in the tree or kept, even if the server crashes or its disk fails"
+    with scenarios {
+  play(() => {
+    ann = joined("Ann")
+    id = start_dumplings(ann)
+    report(ann, id, [500, 200])
+    as_reported = report_of(ann, id)
+    if each(true, false) {
+      _ = simulate(() => ann.post_call(Server.versions.withdraw(id, Seen.of(as_reported))))
+    } else {
+      withdraw_version(ann, id)
+      press = putting_back(ann, id)
+      _ = simulate(() => ann.post_call(press))
+    }
+
+    if has_withdrawal(ann, id) { ann.send(putting_back(ann, id)) }
+    expect report_of(ann, id) == as_reported
   })
 }
 

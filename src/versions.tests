@@ -432,6 +432,35 @@ test "a version that's put back has its old place in a tie, and one that's typed
   })
 }
 
+test "nobody else is offered a withdrawn version, and its request does nothing for them"
+    with test_tabs {
+  play(() => {
+    Kitchen { id, ann, bo, cy, di } = family_with_story()
+    withdraw_version(bo, id)
+    (press, without_bo) = (putting_back(bo, id), ann.send(Server.drift.of_recipe(id)))
+    for other in [copy ann, copy cy, copy di] {
+      expect not other.open_tab("/recipes/{id}/mine").is_visible(put_back_button)
+      expect other.send(press) fails e and e.kind is :invalid
+      sent = [
+        other.post_call(Server.drift.of_recipe(id)),
+        other.post_call(Server.versions.mine(id)),
+        other.post_call(Server.cooking.of_party(id)),
+        other.post_call(Server.family.list(id)),
+      ]
+
+      expect not sent.any(reply => reply.contains("Knead.") or reply.contains("Sundays."))
+    }
+
+    stranger = joined("Mal")
+    expect stranger.send(press) fails real
+      and stranger.send(Server.versions.put_back("made-up", "made-up")) fails made_up
+      and real.kind is :not_found
+      and (made_up.kind, made_up.message) == (real.kind, real.message)
+    expect ann.send(Server.drift.of_recipe(id)) == without_bo and has_withdrawal(bo, id)
+    expect without_bo.cooks[1].name == "Bo" and without_bo.cooks[1].version is none
+  })
+}
+
 test "a withdrawn version outlasts its cook's removal, but not the freeing of their name" {
   play(() => {
     Kitchen { id, ann, bo, .. } = family_with_story()
