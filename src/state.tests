@@ -14,7 +14,7 @@ import ./membership { freeing }
 import ./party { card_on, closing, estimated, totals_in }
 import ./plan { plan_of }
 import ./recipes
-import ./versions { describe, report_of }
+import ./versions { describe, put_back_button, report_of, withdraw_version }
 
 fn sample_recipe() -> Recipe {
   Recipe {
@@ -583,37 +583,44 @@ fn restart_with(people: [PersonName] = [], ingredients: List<IngredientName> = [
   restart_on(["ann"], ids => rows_with(ids[0], people, ingredients))
 }
 
-// Stops the server, saves these accounts and rows in a new folder, and restarts on that.
 // `rows_for` is given the accounts' ids.
 fn restart_on(accounts: [Str], rows_for: fn([Text]) -> State) -> List<Text> {
+  restart_as<Unruled>(accounts, (db, ids) => {
+    rows = rows_for(ids)
+    for row in rows.names.all() { db.names.put(row.key(), row.value()) }
+    for row in rows.recipes.all() { db.recipes.put(row.key(), row.value()) }
+    for row in rows.members.all() { db.members.put(row.key(), row.value()) }
+    for row in rows.versions.all() {
+      Version { id, amounts, story, .. } =
+        rows.version(private_rows.read_as("r"), row.key().1) else never
+      db.versions.put(row.key(), Private("r", EarlierVersion { id, amounts, story }))
+    }
+
+    for row in rows.people.all() { db.people.put(row.key(), row.value()) }
+    for row in rows.lineages.all() { db.lineages.put(row.key(), row.value()) }
+  })
+}
+
+// Stops the server, saves these accounts and the tables that `fill` fills in a new folder, and
+// restarts on that.
+fn restart_as<S: saved_state.Stored>(accounts: [Str], fill: fn(edit S, [Text])) -> List<Text> {
   send_sigterm()
   main_host().run_function(() => {
-    unruled = saved_state.Database<Unruled>.new()
-    with saved_state.Store = unruled.open_in("upgraded", store_options) {
-      password = members.hash_password("a-password", unruled)
-      unruled.change(rules.no_caller(), (db, tx) => {
+    earlier = saved_state.Database<S>.new()
+    with saved_state.Store = earlier.open_in("upgraded", store_options) {
+      password = members.hash_password("a-password", earlier)
+      earlier.change(rules.no_caller(), (db, tx) => {
         var ids = List<Text>()
         for name in accounts {
           ids.push(
-            members.add_account(edit tx, "{name}@example.com", password, unruled).to_member().id
+            members.add_account(edit tx, "{name}@example.com", password, earlier).to_member().id
           )
         }
 
-        rows = rows_for(ids)
-        for row in rows.names.all() { db.names.put(row.key(), row.value()) }
-        for row in rows.recipes.all() { db.recipes.put(row.key(), row.value()) }
-        for row in rows.members.all() { db.members.put(row.key(), row.value()) }
-        for row in rows.versions.all() {
-          Version { id, amounts, story, .. } =
-            rows.version(private_rows.read_as("r"), row.key().1) else never
-          db.versions.put(row.key(), Private("r", EarlierVersion { id, amounts, story }))
-        }
-
-        for row in rows.people.all() { db.people.put(row.key(), row.value()) }
-        for row in rows.lineages.all() { db.lineages.put(row.key(), row.value()) }
+        fill(edit db, ids)
       })
 
-      unruled.close()
+      earlier.close()
     }
   })
 
@@ -702,5 +709,60 @@ test "a family that was saved before there were guests, servings or steps carrie
     plan_for(ann, "r", 40)
     wait(5s)
     expect card_on(tab) == ["For 40 guests", estimated, "6,000 g", "3,000 g", "90 g"]
+  })
+}
+
+// The tables as they were when withdrawing deleted a version.
+type WithoutWithdrawals {
+  names: store.Table<Text, PersonName> = store.Table(),
+  recipes: store.Table<Text, Private<Recipe>> = store.Table(),
+  members: store.Table<(Text, Text), Member, store.InMemory, MemberIndexes> = store.Table(),
+  versions: store.Table<(Text, Text), Private<Version>> = store.Table(),
+  people: store.Table<(Text, Text), Person> = store.Table(),
+  requests: store.Table<(Text, Text), Request> = store.Table(),
+  lineages: store.Table<Text, Lineage> = store.Table(),
+  plans: store.Table<Text, Plan> = store.Table(),
+}
+
+WithoutWithdrawals is store.Tables
+
+WithoutWithdrawals is saved_state.Stored {
+  keeps_members = true
+  keeps_jobs = true
+
+  fn rules(_before: WithoutWithdrawals, _after: WithoutWithdrawals, edit _tx: saved_state.Tx) {}
+}
+
+test "a version that was withdrawn before they were kept is gone, and the rest can be put back"
+    with scenarios, test_tabs {
+  play(() => {
+    _ = restart_as<WithoutWithdrawals>(["ann", "bo", "cy", "di"], (db, ids) => {
+      (rows, reader) = (party_rows(ids), private_rows.read_as("r"))
+      for row in rows.names.all() { db.names.put(row.key(), row.value()) }
+      for row in rows.recipes.all() { db.recipes.put(row.key(), row.value()) }
+      for row in rows.members.all() { db.members.put(row.key(), row.value()) }
+      for row in rows.people.all() { db.people.put(row.key(), row.value()) }
+      db.plans.put("r", plan_of(40))
+
+      // Ann reported before Bo, and Cy has withdrawn.
+      (anns, bos) =
+        (rows.version(reader, ids[0]) else never, rows.version(reader, ids[1]) else never)
+      db.versions.put(("r", ids[0]), Private("r", Version { ..anns, id: "1", servings: 4 }))
+      db.versions.put(("r", ids[1]), Private("r", Version {
+        ..bos,
+        id: "2",
+        servings: 6,
+        steps: ["Knead."],
+      }))
+    })
+
+    (ann, cys_tab) = (signed_in("Ann"), signed_in("Cy").open_tab("/recipes/r/mine"))
+    expect cys_tab.is_visible("Save my version") and not cys_tab.is_visible(put_back_button)
+    expect totals_in(ann, "r") == [52.5, 52.5] and chosen_name(ann, "r") == "Ann"
+
+    withdraw_version(ann, "r")
+    expect chosen_name(ann, "r") == "Bo"
+    ann.open_tab("/recipes/r/mine").click(put_back_button)
+    expect totals_in(ann, "r") == [52.5, 52.5] and chosen_name(ann, "r") == "Ann"
   })
 }
