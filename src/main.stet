@@ -16,6 +16,7 @@ import ./access
 import ./privacy
 import ./routes
 import ./state { database }
+import ./versions
 
 // Only these can make a Reader, without which no code can read or change a family's rows. This
 // doesn't cover a copy of what they've read.
@@ -26,6 +27,9 @@ claim never uses private_rows.read_as except [
   state.State.invariants,
   state.State.log_namesakes,
 ]
+
+// Only these ask for a withdrawn version, so no other reply or refusal can depend on one.
+claim never uses state.State.own_withdrawal except [versions.mine, versions.put_back]
 
 fn main() {
   system.private_file_modes()  // so that this machine's other users can't read what it saves

@@ -196,6 +196,10 @@ pub spec fn State.version_row(self, recipe_id: Str, account_id: Str) -> Version?
   contents(@versions.row((recipe_id, account_id)), private_rows.read_as(recipe_id))
 }
 
+pub spec fn State.withdrawal_row(self, recipe_id: Str, account_id: Str) -> Withdrawal? {
+  contents(@withdrawals.row((recipe_id, account_id)), private_rows.read_as(recipe_id))
+}
+
 pub spec fn State.lineage_row(self, recipe_id: Str) -> Lineage {
   @lineages.row(recipe_id) else Lineage()
 }
@@ -206,6 +210,18 @@ pub spec fn State.plan_row(self, recipe_id: Str) -> Plan { @plans.row(recipe_id)
 pub spec fn State.differs_only_in_plan(self, before: State, recipe_id: Text) -> Bool {
   identical(self, State { ..before, plans: @plans })
     and @plans.differs_only_at(before.plans, recipe_id)
+}
+
+// Nothing has changed but one cook's version, in the tree or withdrawn.
+pub spec fn State.differs_only_in_version(
+  self,
+  before: State,
+  recipe_id: Text,
+  account_id: Text,
+) -> Bool {
+  identical(self, State { ..before, versions: @versions, withdrawals: @withdrawals })
+    and @versions.differs_only_at(before.versions, (recipe_id, account_id))
+    and @withdrawals.differs_only_at(before.withdrawals, (recipe_id, account_id))
 }
 
 // Nothing has changed but one place in a tree, and one account's membership of that recipe and what

@@ -37,6 +37,8 @@ pub data MyVersion {
 }
 
 export query mine(user: User, db: State, id: Text) -> MyVersion {
+  claim if succeeds { result.withdrawal_id == db.withdrawal_row(id, user.id)?.id }
+
   viewer = access.viewer(db, user, id)
   recipe = viewer.recipe(db)
   MyVersion {
@@ -158,6 +160,13 @@ fn refusal_at(position: Int, message: Str) -> calls.CallError {
 // The cook stays in the tree, with their teacher and their students, and the version is kept for
 // them alone.
 export mutation withdraw(user: User, edit db: State, edit tx: Tx, id: Text, seen: Seen<Report>) {
+  claim if succeeds and (old db).version_row(id, user.id) is some(was) {
+    db.version_row(id, user.id) is none
+      and db.withdrawal_row(id, user.id) is some(kept)
+      and identical(kept.version, was)
+      and db.differs_only_in_version(old db, id, user.id)
+  }
+
   viewer = access.viewer(db, user, id)
   version = viewer.own_version(db) else return
   _ = viewer.open_recipe(db)
@@ -167,6 +176,17 @@ export mutation withdraw(user: User, edit db: State, edit tx: Tx, id: Text, seen
 
 // The version keeps its id, and so its place in a tie.
 export mutation put_back(user: User, edit db: State, id: Text, withdrawal_id: Text) {
+  claim if (old db).is_valid() { succeeds == can_put_back(old db, user, id, withdrawal_id) }
+  claim if succeeds {
+    (old db).withdrawal_row(id, user.id) is some(kept)
+      and identical(db.version_row(id, user.id), some(kept.version))
+      and db.withdrawal_row(id, user.id) is none
+      and db.differs_only_in_version(old db, id, user.id)
+  }
+
+  // It never overwrites what the cook has saved since.
+  claim if (old db).version_row(id, user.id) is not none { fails }
+
   viewer = access.viewer(db, user, id)
   if viewer.own_version(db) is not none {
     fail calls.invalid("You already have a version in the tree, so there's nothing to put back.")
@@ -184,8 +204,19 @@ export mutation put_back(user: User, edit db: State, id: Text, withdrawal_id: Te
   db.put_version(viewer.reader, user.id, kept.version)
 }
 
+spec fn can_put_back(db: State, user: User, id: Str, withdrawal_id: Str) -> Bool {
+  access.is_family(db, user, id)
+    and db.withdrawal_row(id, user.id) is some(kept)
+    and kept.id == withdrawal_id
+    and db.recipe_row(id) is some(recipe)
+    and not recipe.is_closed
+    and recipe.allows(kept.version.amounts)
+}
+
 // A withdrawn version doesn't hold up a change to the list, and can't be altered to suit one.
 fn check_still_fits(amounts: Amounts, recipe: Recipe) {
+  claim succeeds == recipe.allows(amounts)
+
   if tenths(amounts, recipe.main) <= 0 {
     fail calls.invalid(
       "Your version has no {recipe.main}, which is now the main ingredient. It can be put back if an organizer picks one that it has."
