@@ -1,8 +1,8 @@
 #!/usr/bin/env python3
 """Runs the largest family that the app allows through the built server: 100 cooks in one chain,
 each with 30 awkward amounts and the longest method. The answer is checked against Python's exact
-fractions. Then they all offer at once to cook for 1,000 guests, and a name in the middle of the
-chain is freed."""
+fractions. Then they all offer at once to cook for 1,000 guests, they all withdraw and put back
+their versions, and a name in the middle of the chain is freed."""
 import json
 import os
 import random
@@ -116,6 +116,22 @@ def check_offers(cooks, recipe):
     assert party["left"] == 0
 
 
+def check_putting_back(cooks, recipe):
+    def withdraw(cook):
+        cook.call("versions/withdraw", id=recipe, seen=cook.call("versions/mine", id=recipe)["report"])
+        return cook.call("versions/mine", id=recipe)["withdrawal_id"]
+
+    def put_back(cook, withdrawal_id):
+        cook.call("versions/put_back", id=recipe, withdrawal_id=withdrawal_id)
+
+    with ThreadPoolExecutor(10) as pool:
+        withdrawals = list(pool.map(withdraw, cooks))
+        assert not any(it.get("version") for it in cooks[0].call("drift/of_recipe", id=recipe)["cooks"])
+        began = time.monotonic()
+        list(pool.map(put_back, cooks, withdrawals))
+    print(f"{COOKS} versions were put back in {time.monotonic() - began:.2f} s")
+
+
 def check_freeing(organizer, cook, recipe):
     mine = cook.call("versions/mine", id=recipe)
     place = {"id": recipe, "person_id": mine["person_id"]}
@@ -156,6 +172,8 @@ def check(log_path):
         assert cook["version"]["steps"] == STEPS, cook["name"]
 
     check_offers(cooks, recipe)
+    assert cooks[-1].call("drift/of_recipe", id=recipe) == drift
+    check_putting_back(cooks, recipe)
     assert cooks[-1].call("drift/of_recipe", id=recipe) == drift
     check_freeing(cooks[0], cooks[COOKS // 2], recipe)
     assert len(cooks[0].call("cooking/of_party", id=recipe)["offers"]) == COOKS - 1
