@@ -66,12 +66,15 @@ test "nobody else can tell that a withdrawn version is kept, even in the family"
     id = start_dumplings(ann)
     (bo, cy) = (invited(ann, id, "Bo"), invited(ann, id, "Cy"))
     report(ann, id, [500, 200])
+    report(cy, id, [500, 250])
+    withdraw_version(cy, id)
     _ = worlds.secretly(owner: bo, outsiders: [ann, cy], () => {
       report(bo, id, [400, 0, 80])
       bo.post_call(Server.versions.withdraw(id, Seen.of(report_of(bo, id))))
     })
 
     for other in [copy ann, copy cy] { _ = other.post_call(Server.versions.put_back(id, "guess")) }
+    put_back_version(cy, id)
     _ = ann.post_call(Server.ingredients.remove(id, "Butter"))
     _ = ann.post_call(Server.ingredients.make_main(id, "Water"))
   })
