@@ -15,30 +15,32 @@ It needs no settings or data. Create an account with the code that `stet run` pr
 If the wrong person takes a name in the tree, an organizer removes them on the Family screen, and then chooses "Free this name". **A name can't be freed while that person has a version,** since only its cook may withdraw one. They can do that if they're let back in while reporting is open. If they won't, the name stays theirs.
 
 ## What's proved
-These hold for every mutation, including any that's added later, unless a line names the functions that it's about. A version means one that isn't withdrawn, unless a line says so.
+The proofs cover what the server saves and sends, and the arithmetic in share/. **Everything on the page is only tested, including the cards that are printed.** A rule about what can change holds for every mutation, even one that's added later. A sentence that names a function is about that function alone. A version means one that isn't withdrawn, unless it says so.
 
-- **The choice.** In the answer that the screens are sent (`drift.of_recipe`), every saved version is compared exactly once. The chosen one is a version that somebody submitted, and there is one whenever anybody has reported. None has a smaller total difference, with omitted ingredients as zero and no rounding, and a tie goes to the one that was reported first. Nobody in the family is refused that answer.
-- **Each cook's card.** In the same answer, everyone in the tree is listed once, with their own name, teacher, amounts, story, steps and servings. Each rank is exact, and each scaled amount and total is right to the nearest tenth of a gram.
-- **The changes.** A card lists just the ingredients that differ from the nearest teacher who has a version, each with the right kind and size. Cooking the same recipe in another quantity is never a change.
-- **Teachers.** A saved tree never makes anyone their own teacher, through any chain, and every teacher is the great-grandmother or someone in the tree. The function that changes a teacher refuses exactly when there would be a loop, and changes nobody else's.
-- **Versions.** Nobody but its cook can add, change or remove a version, or change a cook's name or which person taught them. That person's name isn't covered. Every version has some of the main ingredient and only listed ones, and has exactly one place in the tree. When `versions.save` succeeds, it has saved the amounts, the story, the servings and the teacher that were sent, and the steps that `method.steps_in` finds in the method. Finding those is only tested.
-- **Withdrawing and putting back.** `versions.withdraw` takes the caller's version out of those that are compared, and keeps it exactly. `versions.put_back` restores exactly that, with its place in a tie, and neither changes any other row of the app's. Putting back succeeds just when the caller is in the family, names their own kept withdrawal, reporting is open and the version fits the list. A withdrawn version is kept, unaltered, until its cook has a version again or is no longer a member, and no longer. Being removed doesn't end it.
-- **Who sees a withdrawn version.** Outside the module that stores it, only `versions.mine` and `versions.put_back` can ask for one. The first sends the id of the caller's own. That nobody else can tell that one is kept, from any reply or refusal, is only tested.
-- **The list.** No ingredient is on it twice with the same spelling.
-- **Roles.** Nobody but an organizer can change a recipe or someone else's role, nobody outside the family can change its tree, and no recipe is left with no organizer.
-- **Freeing a name.** Nobody but an organizer can take someone else's account off a name, and only if that person was removed and has no version. When `membership.free_name` succeeds, the name has no account, the account is no longer a member, and no other row of the app's has changed, but for any version that it had withdrawn, which is deleted. So every version, every teacher and the link are as they were, and the same cook is chosen.
-- **Closing.** While reporting is closed, the same cook stays chosen, and no version's amounts, story, method or servings change, whatever happens to the list or the tree. Names, teachers, the size of the batch, the guests and the offers can still change.
-- **Guests and offers.** The saved offers never add up to more than the guests, and each belongs to someone who is in the family. Only an organizer changes the guests. Nobody makes or changes another's offer, and only an organizer ends another's. The functions in src/plan.stet refuse exactly when the offers wouldn't fit. When a mutation in src/cooking.stet succeeds, it has made the change that was asked for, and no other to the app's rows.
-- **Planning doesn't move the choice.** The totals and the choice depend on nothing but the reported amounts, the list, the batch and the order of reporting. Setting the guests or an offer changes none of those, and saving a version with another method or other servings keeps its place in a tie.
-- **Scaling for guests.** Of the servings that `servings.helping` is given, it takes the chosen version's, or else the middle helping, or the larger of the middle two, as an estimate. `servings.for_guests` is right to the nearest tenth of a gram. It gives back what a cook reported for the number that they serve, and two shares of the guests add up to the whole to within a tenth. That the page gives them the right figures, and shows their answers, is only tested.
+- **The choice.** Whenever anybody has reported, one of the submitted versions is chosen. None has a smaller total difference, with omitted ingredients as zero and no rounding, and a tie goes to the one that was reported first. Every version counts exactly once, even if its cook was removed. Everyone in the family can get this answer (`drift.of_recipe`).
+- **The figures.** That answer lists everyone in the tree once, with their own name, teacher, amounts, story, steps and servings. Each rank is exact, and each scaled amount and total is right to the nearest tenth of a gram.
+- **The changes.** It marks just the ingredients in which a cook differs from their nearest teacher who has a version, each with the right kind and size. Cooking the same recipe in another quantity is never a change.
+- **Teachers.** Nobody is their own teacher, through any chain, and every teacher is the great-grandmother or someone in the tree. The test for a loop refuses only a real one, and giving someone a teacher changes nobody else's (`Lineage.with_teacher`).
+- **Versions.** Only its cook can add, change or remove a version, or change their own name or who taught them. Others can still rename a teacher who has no account. Every version has some of the main ingredient, only listed ingredients, and exactly one place in the tree.
+- **Saving.** A version is saved with the amounts, story, servings and teacher that were sent, and with the steps that were found in its method (`versions.save`). Finding the steps is only tested.
+- **Withdrawing and putting back.** A withdrawn version leaves the comparison, and comes back exactly as it was, with its place in a tie. Neither step changes anything else (`versions.withdraw` and `versions.put_back`). Putting back succeeds just when its cook is in the family, asks for the one that's kept, reporting is open, and the version still fits the list.
+- **Keeping a withdrawn version.** It's kept unaltered, even while its cook is removed. It's deleted just when they have a version again or are no longer a member, as when they leave or their name is freed. Outside the module that stores it, only `versions.mine` and `versions.put_back` can ask for one. That nobody else can see it, or tell that it's kept, is only tested.
+- **The list.** No ingredient is on it twice with exactly the same spelling.
+- **Roles.** Only an organizer can change a recipe's details, list or link, close or reopen it, or change someone else's role. Nobody outside the family can change its tree, except by joining. Every recipe has an organizer.
+- **Freeing a name.** Only an organizer can free a name, and only if that person was removed and has no version. That takes their account off the name, ends their membership, deletes any version that they had withdrawn, and changes nothing else. The same cook stays chosen (`membership.free_name`).
+- **Closing.** While reporting is closed, the same cook stays chosen, and no version's amounts, story, method or servings change. Names, teachers, the batch, the guests and the offers can still change, and so can the amounts on the party's card. It isn't proved that what's closed is what the organizer last saw.
+- **Guests and offers.** The offers never add up to more than the guests, and each belongs to someone who is in the family. Only an organizer changes the guests. Nobody makes or changes another's offer, and only an organizer ends another's. The test of whether the offers fit is exact (src/plan.stet), and setting the guests, offering or cancelling makes just the change that was asked for (src/cooking.stet).
+- **Planning doesn't move the choice.** The totals and the choice depend only on the reported amounts, the list and its main ingredient, the batch and the order of reporting. Guests and offers change none of those, and editing a version keeps its place in a tie.
+- **Scaling for guests.** One guest's helping comes from the chosen version's servings. If it gives none, the helping is the middle one of those that are given, or the larger of the middle two, and is marked as an estimate (`servings.helping`). Each amount is right to the nearest tenth of a gram. Cooking for as many as a version serves takes just what its cook reported, and two shares of the guests add up to the whole to within a tenth (`servings.for_guests`). That the page gives these functions the right figures is only tested.
 - **Deleting.** A deleted recipe leaves no members, people, teachers, versions, withdrawn versions, requests, guests or offers in the tables.
 - **Limits.** No change takes an account past 200 recipes, a tree past 100 people or a recipe past 30 requests. Nothing but the server library's rate of sign-ups limits the number of accounts.
-- **Privacy.** A Reader for a recipe goes only to a member who hasn't been removed, or to someone with the link that's in force, and both ways of joining take that link. The rules and a start's check of names read every recipe, and return no rows. An outsider who names a recipe without its link gets the same refusal whatever is saved, and whether or not the recipe exists. `invitations.code` gives the link only to an organizer.
+- **Privacy.** A request is let into a recipe only if it comes from a member who hasn't been removed, or brings the link that's in force. Both ways of joining take that link, and `invitations.code` gives it only to an organizer. An outsider who names a recipe without its link gets the same refusal whatever is saved, and whether or not the recipe exists. That a link shows only the invitation, and that one family's replies say nothing of another, is only tested.
 
 ### Where the proofs stop
-- They take Stet's store on trust. That includes its ids, which are never repeated and sort in the order that they were made. Ties, and a choice that stays through closing or freeing, rest on that, and on a first report's being given a new id, which is only tested.
-- They end at what the server sends, and at the functions in share/, so none covers the page. Nor do they cover a call that panics, or how long one takes.
-- The compiler keeps other modules out of a family's tables, so they go through src/rows.stet, which takes a Reader for all but the caller's own memberships and a new recipe. That each function there keeps to its Reader's recipe is only tested.
+- Most rules say what can't happen. Unless one says when a request succeeds, it's only tested that a fair request is accepted.
+- They take Stet's sign-in and its store on trust. That includes the store's ids, which are never repeated and sort in the order that they were made. Ties, and a choice that stays through closing or freeing, rest on that, and on a first report's being given a new id, which is only tested.
+- They don't cover a call that panics, or how long one takes.
+- The compiler keeps other modules out of a family's tables, so they go through src/rows.stet. That takes a Reader, which is a pass for one recipe, for all but the caller's own memberships and a new recipe. That each function there keeps to its Reader's recipe is only tested. The rules and a start's check of names can read every recipe, but return no rows.
 - The claims read the rows through a few short functions that the code uses too, so a slip there would change both: `contents` in src/rows.stet, `Lineage.teacher_of`, `Plan.offer_of`, `Plan.offered`, `Recipe.allows` and `saved_report`.
 - The proof about refusals covers the exports that are listed in src/privacy.stet, so add each new one there.
 
