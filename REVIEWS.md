@@ -37,3 +37,40 @@ README.md or NOTES.md allows each of these. I tried them, and each could hurt so
 - **Leaving deletes a withdrawn version, and the question doesn't say so.** It says only that the name stays, and that coming back takes a link.
 - **A half-typed version is erased when its author's session runs out.** Di's method was still in her form after 20 days away. After 45 she had to sign in, and it was gone.
 - **A heading in a method brings back the double numbers.** "Dough:", "1. Knead." and "2. Rest." read "1. Dough:", "2. 1. Knead." and "3. 2. Rest."
+
+## 2027-01-09, at 85b91ef
+A second review, of what the first left out. Four more bugs: one gives a role to the wrong person, and three are small. I found no wrong total, choice or amount on a card, and no lost data. The code is unchanged, so the bugs above are still open.
+
+I read the server and the page, and tried the built server over HTTP and in Chromium:
+- Signing up with wrong codes, a taken address and a reload, two people on one device, and a mail relay that refuses or hangs on some addresses.
+- Typed and pasted lists on the Start screen, both ways of joining, double clicks, going back and forward between two recipes, and dialogs and offline screens that others' changes had overtaken.
+- Hebrew, Arabic, invisible and control characters in names, eight more browser languages, and long names on a phone.
+- The cards of 40 random families, against exact fractions.
+- An upgrade from 305888c and a return to it, a second server on the same data, a linked folder, and each data file cut short.
+- Twenty open Party screens in a family of 100 cooks and 30 ingredients. A change reached them all in 0.3 s.
+
+### Bugs, worst first
+All but the second start from `party_family` in src/cooking.tests, where Ann is the organizer and Di has no version.
+
+1. **A change of role that's meant for one person is made to another.**
+   - Input: Ann has the Family screen open, and her connection drops. Di leaves. Ed joins by the link, takes the name Di, and changes it to Ed. Ann's screen still shows Di. She chooses "Make an organizer" for Di, and her connection comes back.
+   - Right: it's refused, since the person she chose has left. Even the name has changed, which NOTES.md says is enough to refuse freeing it. Her "Remove" is refused if her screen stays online through those same changes.
+   - Seen: Ed becomes an organizer, with no warning. He could then read the link and remove Ann, and both worked. In the same way, answering "Remove Di?" removes Ed. It's rare, since the name has to change hands while her screen is behind.
+2. **With Hebrew or Arabic names, the card shows the recipe handed down backward.**
+   - Input: the great-grandmother is סבתא. She taught רחל, who taught דוד, and his version is chosen. Open the Party screen in a browser, since a scene's text looks right.
+   - Right: each arrow under "Handed down" points from teacher to student, as in "Oma → Rosa → Mia".
+   - Seen: the great-grandmother is drawn at the right and the cook at the left, but the arrows still point right. So the card says that he taught his teacher, who taught the great-grandmother. With Arabic names I saw the same in print and on a version's sheet. A Hebrew ingredient also jumbles the tree's marks: "Water +50 g" is drawn as "50+", then the name, then "g".
+3. **A name can be blank.**
+   - Input: Bo chooses "Edit name or teacher", and enters only a zero-width space, U+200B.
+   - Right: "Enter a name of up to 60 characters.", as for a plain space. NOTES.md says that spacing and invisible characters don't tell names apart, so this is the same name as a blank one.
+   - Seen: it's saved, and the party's card reads "in 's version". Nobody else can correct it. Joining under that name is accepted too, as is an ingredient with it.
+4. **A long name runs off the invitation on a phone.**
+   - Input: Ann adds "Great-aunt Rosalinde Schimmelpfennig (Bremen side)", which has 50 of the 60 characters allowed. A signed-in newcomer opens the link on a screen that's 375 px wide.
+   - Right: the name wraps, as long names do on the recipe's own screens.
+   - Seen: her "I'm …" button sticks out of its card, and the page is 472 px wide. The end of the name is off the screen until it's scrolled sideways.
+
+### For the owner to decide
+The documents allow each of these. I tried them, and each could hurt someone.
+- **A new main ingredient keeps the old one's batch.** Ann's version is 500, 200 and 5, and no guests are set. One press on "Make main" beside Salt, with no question, takes the card from 500 g of flour to 50,000 g. A relative's typed 2,000 g of flour likewise becomes 2,000 g of the new main ingredient. Should the batch be converted, or asked for?
+- **A request passes to whoever takes its asker's name.** Bo asks for Lard and leaves. Ed takes his name and changes it to Ed, and is then listed as asking for Lard. An offer doesn't pass on in that way.
+- **The sign-up form offers no way on if the code never comes.** Once it's sent, a mistyped address can't be corrected, and "That code is wrong or has expired." comes with no way to ask for another. A reload starts again, but nothing says so.
