@@ -6,7 +6,7 @@ import ./drift { Kitchen }
 import ./family { relative_named }
 import ./invitations { Unclaimed, code_of, invited }
 import ./main { play }
-import ./membership { giving_role }
+import ./membership { ed_in_place_of_di, giving_role, name_has_passed }
 import ./recipes { dumplings, start_dumplings, starting }
 import ./versions { describe, report }
 
@@ -239,6 +239,27 @@ test "guests are set, and offers made, changed and ended, before any version is 
     expect cooking_of(ann, id).guests is none and not hers.is_visible(offer_field)
     expect offer_to_cook(ann, id, 1) fails e
       and e.message == "Nobody can offer to cook until an organizer sets the guests."
+  })
+}
+
+test "cancelling Di's offer while offline doesn't cancel Ed's, who has taken her name"
+    with test_tabs {
+  play(() => {
+    kitchen = party_family()
+    Kitchen { id, ann, di, .. } = kitchen
+    offer_to_cook(di, id, 10)
+    tab = ann.open_tab("/recipes/{id}/party")
+    tab.set_network(:offline)
+    offer_to_cook(ed_in_place_of_di(kitchen), id, 10)
+
+    tab.click("Cancel Di's offer")
+    tab.set_network(:ok)
+    wait(10s)
+    expect who_cooks(tab) == ["The party has 40 guests. 30 guests are left.", "Di 10 guests"]
+    expect tab.screen().contains(name_has_passed)
+
+    tab.click("Cancel Di's offer")
+    expect offers_in(ann, id).is_empty()
   })
 }
 

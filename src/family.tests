@@ -24,6 +24,12 @@ pub fn choose_teacher(member: TestClient, id: Str, name: Str, teacher_id: Text?)
   _ = member.send(Server.family.correct(id, was.id, change))
 }
 
+pub fn rename(member: TestClient, id: Str, name: Str, new_name: PersonName) {
+  was = relative_named(member, id, name)
+  change = Edit.of(was.entry, Entry { ..was.entry, name: new_name })
+  _ = member.send(Server.family.correct(id, was.id, change))
+}
+
 test "someone who has no account is added, corrected and erased" with test_tabs {
   play(() => {
     ann = joined("Ann")

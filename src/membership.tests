@@ -2,10 +2,12 @@ import calls { Edit }
 import tasks
 import test_tabs { BrowserTab, css }
 import server/scenarios { TestClient, becomes_true, wait }
+import ../share/names { PersonName }
 import ../share/people { grandma_id }
 import ./account { joined }
+import ./cooking { party_family }
 import ./drift { Kitchen, chosen_name, dumpling_family }
-import ./family { Entry, add_elder, relative_named }
+import ./family { Entry, add_elder, relative_named, rename }
 import ./invitations { Unclaimed, code_of, invited }
 import ./main { play }
 import ./party { closing }
@@ -364,5 +366,92 @@ test "a name is freed while reporting is closed, and the party's card holds" wit
     expect tab.is_visible("Reporting is closed")
     expect tab.texts(css(".index-card dd")) == ["500 g", "250 g"]
     expect_bo_to_be_chosen(ann, id)
+  })
+}
+
+// ## A name that passes to someone else
+
+pub const name_has_passed =
+  "Someone else has taken that name since it was shown, so nothing was changed."
+
+pub fn take_name(newcomer: TestClient, organizer: TestClient, id: Str, name: Str) {
+  place = Unclaimed { id: relative_named(organizer, id, name).id, name }
+  newcomer.send(Server.invitations.accept_as(id, code_of(organizer, id), Seen.of(place)))
+}
+
+// Di leaves, and Ed joins under her name. Returns Ed.
+pub fn ed_in_place_of_di(kitchen: Kitchen) -> TestClient {
+  ed = joined("Ed")
+  kitchen.di.send(Server.membership.leave(kitchen.id))
+  take_name(ed, kitchen.ann, kitchen.id, "Di")
+  ed
+}
+
+test "what was chosen for Di while offline isn't done to Ed, who has taken her name"
+    with test_tabs {
+  (eds_name, is_removal) = (each("Ed", "Di"), each(false, true))
+  play(() => {
+    kitchen = party_family()
+    Kitchen { id, ann, .. } = kitchen
+    (tab, code) = (ann.open_tab("/recipes/{id}/family"), code_of(ann, id))
+    tab.set_network(:offline)
+    ed = ed_in_place_of_di(kitchen)
+    rename(ed, id, "Di", PersonName.of(eds_name) else never)
+
+    tab.click("Change Di")
+    tab.click(if is_removal { "Remove from the recipe" } else { "Make an organizer" })
+    if is_removal { tab.click("Remove") }
+    tab.set_network(:ok)
+    wait(10s)
+    expect relative_named(ann, id, eds_name).role == :relative and code_of(ann, id) == code
+    expect ed.send(Server.invitations.code(id)) is none
+    expect tab.screen().contains(name_has_passed)
+
+    tab.click("Change {eds_name}")
+    tab.click("Make an organizer")
+    expect relative_named(ann, id, eds_name).role == :organizer
+  })
+}
+
+test "someone who has only changed their own name still gets the role" with test_tabs {
+  is_offline = each(true, false)
+  play(() => {
+    Kitchen { id, ann, di, .. } = party_family()
+    tab = ann.open_tab("/recipes/{id}/family")
+    tab.click("Change Di")
+    if is_offline { tab.set_network(:offline) }
+    rename(di, id, "Di", "Diana")
+    wait(3s)
+    tab.click("Make an organizer")
+    tab.set_network(:ok)
+    wait(10s)
+    expect relative_named(ann, id, "Diana").role == :organizer
+  })
+}
+
+test "a yes to a question about Di isn't taken for Ed, though the screen has caught up behind it"
+    with test_tabs {
+  is_freeing = each(false, true)
+  play(() => {
+    Kitchen { id, ann, cy, di, .. } = party_family()
+    (ed, role) = (joined("Ed"), if is_freeing { Role.removed } else { Role.relative })
+    if is_freeing { ann.send(giving_role(ann, id, "Di", :removed)) }
+    tab = ann.open_tab("/recipes/{id}/family")
+
+    // A page takes whatever comes with the answer to its own save for something that she has seen.
+    tab.set_network(:offline)
+    tab.click("Change Cy")
+    tab.click("Make an organizer")
+    tab.click("Change Di")
+    tab.click(if is_freeing { "Free this name" } else { "Remove from the recipe" })
+    if is_freeing { ann.send(freeing(ann, id, "Di")) } else { di.send(Server.membership.leave(id)) }
+    take_name(ed, ann, id, "Di")
+    if is_freeing { ann.send(giving_role(ann, id, "Di", :removed)) }
+    tab.set_network(:ok)
+    wait(10s)
+
+    tab.click(if is_freeing { "Free the name" } else { "Remove" })
+    expect relative_named(cy, id, "Di").role == role
+    expect tab.screen().contains(name_has_passed)
   })
 }
