@@ -1,13 +1,13 @@
 import calls { Edit }
 import tasks
 import test_tabs { BrowserTab, css }
-import server/scenarios { TestClient, becomes_true, wait }
+import server/scenarios { Reply, TestClient, becomes_true, wait }
 import ../share/names { PersonName }
 import ../share/people { grandma_id }
 import ./account { joined }
-import ./cooking { party_family }
+import ./cooking { Cooking, cancelling, cooking_of, offer_to_cook, party_family, plan_for }
 import ./drift { Kitchen, chosen_name, dumpling_family }
-import ./family { Entry, add_elder, relative_named, rename }
+import ./family { Entry, Family, add_elder, relative_named, rename }
 import ./invitations { Unclaimed, code_of, invited }
 import ./main { play }
 import ./party { closing }
@@ -454,4 +454,85 @@ test "a yes to a question about Di isn't taken for Ed, though the screen has cau
     expect relative_named(cy, id, "Di").role == role
     expect tab.screen().contains(name_has_passed)
   })
+}
+
+// All that an organizer can do to one person. Add each new one here.
+type Act = promote | demote | remove | let_back_in | free_name | cancel_offer | correct | erase
+
+// What someone has to be, for the organizer to be offered this. None has no account.
+table offered_for(act: Act) -> Role? {
+  :promote or :remove or :cancel_offer => some(:relative)
+  :demote                              => some(:organizer)
+  :let_back_in or :free_name           => some(:removed)
+  :correct or :erase                   => none
+}
+
+// Makes Ann's request from what she's shown now, and sends it once `meanwhile` has happened.
+fn send_late(act: Act, ann: TestClient, id: Str, meanwhile: fn()) -> Reply {
+  shown = relative_named(ann, id, "Di")
+  call = match act {
+    :promote => giving_role(ann, id, "Di", :organizer)
+    :demote | :let_back_in => giving_role(ann, id, "Di", :relative)
+    :remove => giving_role(ann, id, "Di", :removed)
+    :free_name => freeing(ann, id, "Di")
+    :cancel_offer => cancelling(ann, id, "Di")
+    :erase => Server.family.erase(id, shown.id, Seen.of("Di"))
+    :correct => {
+      meanwhile()
+      change = Edit.of(shown.entry, Entry { name: "Diana", teacher_id: grandma_id })
+      return ann.post_call(Server.family.correct(id, shown.id, change))
+    }
+  }
+
+  meanwhile()
+  ann.post_call(call)
+}
+
+// Frees the name Di and gives it to `heir`, who then looks just as anyone before them did.
+fn hand_on(ann: TestClient, id: Str, heir: TestClient, role: Role) {
+  if relative_named(ann, id, "Di").role is not none {
+    ann.send(giving_role(ann, id, "Di", :removed))
+    ann.send(freeing(ann, id, "Di"))
+  }
+
+  take_name(heir, ann, id, "Di")
+  offer_to_cook(heir, id, 10)
+  ann.send(giving_role(ann, id, "Di", role))
+}
+
+type Heir = di | ed | flo
+type Heirs = List<Heir> where it.size <= 3
+
+test "what an organizer does lands on the person who was shown, or on nobody" (heirs: Heirs) {
+  set_time_limit(5m)
+  act = each(Act.all)
+  play(() => {
+    ann = joined("Ann")
+    id = ann.send(starting(dumplings(), ["Flour", "Water"], "Flour"))
+    people = [joined("Di"), joined("Ed"), joined("Flo")]
+    plan_for(ann, id, 40)
+    _ = add_elder(ann, id, "Di", none)
+    if offered_for(act) is some(role) { hand_on(ann, id, people[0], role) }
+
+    var before = all_about(ann, id)
+    reply = send_late(act, ann, id, () => {
+      for heir in heirs {
+        hand_on(ann, id, people[Int(heir)], offered_for(act) else :relative)
+      }
+
+      before = all_about(ann, id)
+    })
+
+    has_account = offered_for(act) is not none
+    if heirs.is_empty() or (has_account and heirs.last() == :di) {
+      expect reply.status() == 200 and all_about(ann, id) != before
+    } else {
+      expect all_about(ann, id) == before
+      expect reply.contains(if has_account { name_has_passed } else { "Only Di can change that." })
+    }
+  })
+}
+
+fn all_about(organizer: TestClient, id: Str) -> (Family, Cooking, Text) {
+  (organizer.send(Server.family.list(id)), cooking_of(organizer, id), code_of(organizer, id))
 }
