@@ -21,6 +21,7 @@
 15. Nobody but its cook can see a withdrawn version, or tell that it's kept.
 16. A version that's put back is exactly the one that was withdrawn.
 17. While it's withdrawn, a version has no effect on any total, card or choice, and holds nothing up. Where another rule says "version", it means one that isn't withdrawn.
+18. What an organizer does to one person never lands on another who has since taken that name.
 
 ### Who may do what
 | Who | May |
@@ -70,6 +71,7 @@ Nobody is in charge of the whole site, so no account can see every family.
 - Cancelling an offer, or taking it back, is refused if it has changed since it was shown.
 - An offer ends when its person leaves or is removed. It doesn't come back with them, or pass to whoever takes their name.
 - Someone with an offer also gets their own card, with their name, scaled in the same way for their guests. If no version gives servings, they're told so instead. The screen shows one card at a time, and that's the one that prints.
+- Changing a role, freeing a name and cancelling an offer are refused, with the reason, if someone else has taken that name since it was shown. So are correcting and erasing a name that has since been taken. Someone who has only changed their own name, or has left and taken it back, is still the same person.
 - Nobody changes their own role. Removing someone also replaces the invitation link, but doesn't free their name.
 - Someone can leave once they've withdrawn their version, and their name stays in the tree.
 - Freeing a removed person's name is as if they had left. The name stays as it reads, with its teacher and its students, and has no account. Their account is then a stranger's: it can't be let back in, and can join by the current link. If it does, it can again correct the names that it added, as can anyone who left and came back.

@@ -27,6 +27,7 @@ The proofs cover what the server saves and sends, and the arithmetic in share/. 
 - **Keeping a withdrawn version.** It's kept unaltered, even while its cook is removed. It's deleted just when they have a version again or are no longer a member, as when they leave or their name is freed. Outside the module that stores it, only `versions.mine` and `versions.put_back` can ask for one. That nobody else can see it, or tell that it's kept, is only tested.
 - **The list.** No ingredient is on it twice with exactly the same spelling.
 - **Roles.** Only an organizer can change a recipe's details, list or link, close or reopen it, or change someone else's role. Nobody outside the family can change its tree, except by joining. Every recipe has an organizer.
+- **The right person.** A request to change a role, free a name or cancel an offer names whom it's for by a hash of their place and their account. It gives no role, frees no name and ends no offer unless that account has the place now (`membership.set_role`, `membership.free_name` and `cooking.cancel_offer`). That takes it on trust that two accounts' hashes differ. That the page names the person whom it showed is only tested.
 - **Freeing a name.** Only an organizer can free a name, and only if that person was removed and has no version. That takes their account off the name, ends their membership, deletes any version that they had withdrawn, and changes nothing else. The same cook stays chosen (`membership.free_name`).
 - **Closing.** While reporting is closed, the same cook stays chosen, and no version's amounts, story, method or servings change. Names, teachers, the batch, the guests and the offers can still change, and so can the amounts on the party's card. It isn't proved that what's closed is what the organizer last saw.
 - **Guests and offers.** The offers never add up to more than the guests, and each belongs to someone who is in the family. Only an organizer changes the guests. Nobody makes or changes another's offer, and only an organizer ends another's. The test of whether the offers fit is exact (src/plan.stet), and setting the guests, offering or cancelling makes just the change that was asked for (src/cooking.stet).
@@ -51,9 +52,10 @@ The proofs cover what the server saves and sends, and the arithmetic in share/. 
 - Each comparison first tests that every version has the main ingredient. It's proved that saved versions pass, and the example's are only tested.
 
 ## What's only tested
-- That a fair request is accepted, and that mutations other than `membership.free_name` and those in src/versions.stet and src/cooking.stet do what was asked. src/routes.tests plays generated reports, withdrawals, putting back, changes to the list and to roles, freed names, closings, servings, guests and offers against a plain model, and scenes cover the rest.
+- That a fair request is accepted, and that mutations other than `membership.set_role`, `membership.free_name` and those in src/versions.stet and src/cooking.stet do what was asked. src/routes.tests plays generated reports, withdrawals, putting back, changes to the list and to roles, freed names, closings, servings, guests and offers against a plain model, and scenes cover the rest.
 - That the list of offers and the number of guests left are sent as they're saved, and what a refusal says.
 - That a new link isn't a copy of anything that a relative has been sent, and that replacing it or removing someone ends the old one.
+- That each thing that an organizer can do to a person is refused, with the reason, once their name has passed to someone else, and is accepted if it has come back to them.
 - That only an organizer declines a request, and that only an organizer or whoever added them corrects someone who has no account.
 - That a member of one family learns nothing about another from their own recipe's routes, that no other reply gives a relative the link, and that a link shows only the dish, the great-grandmother and the unclaimed names. src/access.tests tries every route as an outsider, and compares two worlds that differ in amounts, in names, teachers, requests, ingredients and offers, in the link, and in whether a withdrawn version is kept.
 - That a start finds each repeated name and logs only ids, and that a family with such a pair can carry on.

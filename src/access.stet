@@ -1,6 +1,7 @@
 // Who may see and do what. Queries and mutations get their rows from these functions, and don't
 // test the user themselves.
-import calls
+import calls { Seen }
+import codec
 import sha256
 import server/backend { User }
 import server/private_rows { Reader }
@@ -178,6 +179,36 @@ pub fn Viewer.person_to_correct(self, db: State, person_id: Str) -> Person {
   person
 }
 
+// Who has a place in the tree. Its id alone doesn't say, since a place passes on with its name.
+// `mark` is none if nobody has it.
+pub data Holder { person_id: Text, mark: Text? }
+
+// The mark is a hash, since an account's own id would show who is also in another family.
+pub fn holder_of(person_id: Str, person: Person) -> Holder {
+  mark = person.account_id.map(it => codec.hex(sha256.sha256("{person_id} {it}")))
+  Holder { person_id, mark }
+}
+
+// The account that was shown, or none if it no longer has that place.
+pub spec fn account_shown(db: State, recipe_id: Str, shown: Holder) -> Text? {
+  person = try db.person_row(recipe_id, shown.person_id)
+  if holder_of(shown.person_id, person) == shown { person.account_id } else { none }
+}
+
+// Whatever is done to someone who has an account finds them by this. They may have left since, but
+// nobody else has their place.
+fn Viewer.person_shown(self, db: State, seen: Seen<Holder>) -> Person? {
+  person = try db.person(@reader, seen.value.person_id)
+  if person.account_id is not none {
+    seen.check_unchanged(
+      holder_of(seen.value.person_id, person),
+      message: "Someone else has taken that name since it was shown, so nothing was changed.",
+    )
+  }
+
+  person
+}
+
 // ## Roles
 
 pub fn Viewer.may_set_role(self, person: Person) -> Bool {
@@ -185,9 +216,9 @@ pub fn Viewer.may_set_role(self, person: Person) -> Bool {
 }
 
 // The account and the membership of someone whose role the viewer may change.
-pub fn Viewer.other_member(self, db: State, person_id: Str) -> (Text, Member) {
+pub fn Viewer.other_member(self, db: State, seen: Seen<Holder>) -> (Text, Member) {
   not_joined = calls.not_found("That person hasn't joined this recipe, or has left it.")
-  person = db.person(@reader, person_id) else fail not_joined
+  person = @person_shown(db, seen) else fail not_joined
   account_id = person.account_id else fail not_joined
   if not @may_set_role(person) {
     fail calls.forbidden("Only another organizer can change your role.")
@@ -197,9 +228,9 @@ pub fn Viewer.other_member(self, db: State, person_id: Str) -> (Text, Member) {
 }
 
 // The account and the place of someone who was removed and has no version.
-pub fn Viewer.person_to_free(self, db: State, person_id: Str) -> (Text, Person) {
-  (account_id, member) = @other_member(db, person_id)
-  person = db.person(@reader, person_id) else never
+pub fn Viewer.person_to_free(self, db: State, seen: Seen<Holder>) -> (Text, Person) {
+  (account_id, member) = @other_member(db, seen)
+  person = db.person(@reader, seen.value.person_id) else never
   if member.role != :removed {
     fail calls.invalid("That person is in the family now, so their name can't be freed.")
   }
@@ -243,9 +274,9 @@ pub fn Viewer.may_cancel_offer(self, person: Person) -> Bool {
 }
 
 // The account of someone whose offer the viewer may cancel, or none if they've left.
-pub fn Viewer.cook_to_cancel(self, db: State, person_id: Str) -> Text? {
+pub fn Viewer.cook_to_cancel(self, db: State, seen: Seen<Holder>) -> Text? {
   person =
-    db.person(@reader, person_id) else fail calls.not_found("That person is no longer in the tree.")
+    @person_shown(db, seen) else fail calls.not_found("That person is no longer in the tree.")
   if not @may_cancel_offer(person) {
     fail calls.forbidden("Only {person.name} or an organizer can cancel that offer.")
   }

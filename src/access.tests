@@ -77,6 +77,7 @@ test "nobody else can tell that a withdrawn version is kept, even in the family"
     put_back_version(cy, id)
     _ = ann.post_call(Server.ingredients.remove(id, "Butter"))
     _ = ann.post_call(Server.ingredients.make_main(id, "Water"))
+    for other in [copy ann, copy cy] { _ = other.post_call(freeing(ann, id, "Bo")) }
   })
 }
 
@@ -108,6 +109,8 @@ test "nobody outside the family can tell its names, teachers, requests, ingredie
         ann.post_call(Server.ingredients.add(id, "Quark"))
       },
     )
+
+    for outsider in [copy removed, copy neighbor] { _ = outsider.post_call(freeing(ann, id, "Bo")) }
 
     // A name that's taken in one family is still free in another.
     _ = neighbor.post_call(Server.family.add(own_id, Entry { name: "Rosa", teacher_id: none }))

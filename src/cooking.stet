@@ -5,6 +5,7 @@ import calls { Edit, Seen }
 import server/backend { User }
 import ../share/servings { Headcount, left_text }
 import ./access
+import ./access { Holder }
 import ./plan { Plan }
 import ./state { State }
 
@@ -13,6 +14,7 @@ pub type OfferSize = Int where it >= 1, "Offer to cook for at least one guest."
 
 pub data Offer {
   key person_id: Text,
+  holder: Holder,
   name: Text,
   guests: Headcount,
   is_mine: Bool,
@@ -31,6 +33,7 @@ export query of_party(user: User, db: State, id: Text) -> Cooking {
     account_id = person.account_id else continue
     offers.push(Offer {
       person_id,
+      holder: access.holder_of(person_id, person),
       name: person.name,
       guests: saved.offer_of(account_id) else continue,
       is_mine: account_id == viewer.account_id,
@@ -108,17 +111,20 @@ export mutation cancel_offer(
   user: User,
   edit db: State,
   id: Text,
-  person_id: Text,
+  seen_holder: Seen<Holder>,
   seen_guests: Seen<Headcount>,
 ) {
   claim db.differs_only_in_plan(old db, id) and db.holds_recipe_still(old db, id)
-  claim if succeeds and db.person_row(id, person_id)?.account_id is some(cook) {
+  claim if succeeds and db.person_row(id, seen_holder.value.person_id)?.account_id is some(cook) {
     db.plan_row(id).offer_of(cook) is none
       and db.plan_row(id).differs_only_for((old db).plan_row(id), cook)
   }
 
+  // Nobody's offer ends in place of someone who has gone.
+  claim if access.account_shown(old db, id, seen_holder.value) is none { identical(db, old db) }
+
   viewer = access.viewer(db, user, id)
-  account_id = viewer.cook_to_cancel(db, person_id) else return
+  account_id = viewer.cook_to_cancel(db, seen_holder) else return
   guests = viewer.plan(db).offer_of(account_id) else return
   seen_guests.check_unchanged(guests)
   db.end_offer(viewer.reader, account_id)

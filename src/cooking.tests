@@ -35,7 +35,7 @@ pub fn offer_to_cook(cook: TestClient, id: Str, guests: OfferSize?) {
 
 pub fn cancelling(member: TestClient, id: Str, name: Str) -> calls.ExportCall<()> {
   shown = cooking_of(member, id).offers.first_where(it => it.name == name)?.guests else 1
-  Server.cooking.cancel_offer(id, relative_named(member, id, name).id, Seen.of(shown))
+  Server.cooking.cancel_offer(id, Seen.of(relative_named(member, id, name).holder), Seen.of(shown))
 }
 
 fn offers_in(member: TestClient, id: Str) -> List<Text> {
@@ -136,12 +136,12 @@ test "a relative doesn't set the guests or cancel another's offer, and a strange
     expect plan_for(bo, id, 50) fails e and e.kind is :forbidden
     expect bo.send(cancelling(bo, id, "Di")) fails e and e.kind is :forbidden
 
-    di_id = relative_named(ann, id, "Di").id
+    di = Seen.of(relative_named(ann, id, "Di").holder)
     expect cooking_of(stranger, "made-up") fails unknown and [id, "made-up"].all(asked => {
       replies = [
         stranger.post_call(Server.cooking.set_guests(asked, Edit<Headcount?>.of(40, 50))),
         stranger.post_call(Server.cooking.offer(asked, Edit<OfferSize?>.of(none, 1))),
-        stranger.post_call(Server.cooking.cancel_offer(asked, di_id, Seen<Headcount>.of(10))),
+        stranger.post_call(Server.cooking.cancel_offer(asked, di, Seen<Headcount>.of(10))),
       ]
       replies.all(reply => reply.status() == 404 and reply.contains(unknown.message))
     })

@@ -7,7 +7,7 @@ import ../share/limits { max_relatives }
 import ../share/names { PersonName, is_same_name }
 import ../share/people { grandma_id }
 import ./access
-import ./access { Viewer }
+import ./access { Holder, Viewer }
 import ./state { Person, State }
 
 // What a form says of someone. `teacher_id` is none if nobody knows whom they learned from.
@@ -16,6 +16,7 @@ pub data Entry { name: PersonName, teacher_id: Text? }
 // `role` is none for someone who has no account.
 pub data Relative {
   key id: Text,
+  holder: Holder,
   entry: Entry,
   role: state.Role?,
   is_me: Bool,
@@ -31,6 +32,7 @@ export query list(user: User, db: State, id: Text) -> Family {
   lineage = viewer.lineage(db)
   relatives = viewer.people(db).map((person_id, person) => Relative {
     id: person_id,
+    holder: access.holder_of(person_id, person),
     entry: Entry { name: person.name, teacher_id: lineage.teacher_of(person_id) },
     role: viewer.role_of(db, person),
     is_me: person.account_id == viewer.account_id,

@@ -26,8 +26,13 @@ export query code(user: User, db: State, id: Text) -> Text? {
 
 // The old link stops working. Those who have joined by it stay.
 export mutation replace_code(user: User, edit db: State, edit tx: Tx, id: Text) {
-  viewer = access.organizer(db, user, id)
-  viewer.save_recipe(edit db, Recipe { ..viewer.recipe(db), invitation_code: tx.new_id() })
+  set_code(edit db, access.organizer(db, user, id), tx.new_id())
+}
+
+pub fn set_code(edit db: State, viewer: access.Viewer, invitation_code: Str) {
+  claim if (old db).is_valid() { db.is_valid() }
+
+  viewer.save_recipe(edit db, Recipe { ..viewer.recipe(db), invitation_code })
 }
 
 export query open(user: User?, db: State, id: Text, code: Text) -> Invitation by anyone {

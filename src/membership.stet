@@ -2,7 +2,9 @@
 import calls { Seen }
 import server/backend { Tx, User }
 import ./access
-import ./state { Member, Person, Recipe, State }
+import ./access { Holder }
+import ./invitations
+import ./state { Member, Person, State }
 
 pub type Role = state.Role
 
@@ -13,12 +15,20 @@ export mutation set_role(
   edit db: State,
   edit tx: Tx,
   id: Text,
-  person_id: Text,
+  seen_holder: Seen<Holder>,
   seen_role: Seen<Role?>,
   role: Role,
 ) {
+  claim if succeeds {
+    access.account_shown(old db, id, seen_holder.value) is some(meant)
+      and db.member_row(id, meant)?.role == role
+      and every other: Text {
+        other == meant or db.member_row(id, other) == (old db).member_row(id, other)
+      }
+  }
+
   viewer = access.organizer(db, user, id)
-  (account_id, member) = viewer.other_member(db, person_id)
+  (account_id, member) = viewer.other_member(db, seen_holder)
   seen_role.check_unchanged(member.role)
   db.put_member(viewer.reader, account_id, Member { ..member, role })
 
@@ -26,7 +36,7 @@ export mutation set_role(
     db.end_offer(viewer.reader, account_id)
 
     // Otherwise they could come back by the old link, with a new account.
-    viewer.save_recipe(edit db, Recipe { ..viewer.recipe(db), invitation_code: tx.new_id() })
+    invitations.set_code(edit db, viewer, tx.new_id())
   }
 }
 
@@ -49,26 +59,28 @@ export mutation free_name(
   user: User,
   edit db: State,
   id: Text,
-  person_id: Text,
+  seen_holder: Seen<Holder>,
   seen_name: Seen<Text>,
 ) {
   claim if succeeds {
+    place = seen_holder.value.person_id
     (old db).member_row(id, user.id)?.role == :organizer
-      and (old db).person_row(id, person_id) is some(was)
+      and (old db).person_row(id, place) is some(was)
       and was.account_id is some(freed)
+      and access.account_shown(old db, id, seen_holder.value) == freed
       and (old db).member_row(id, freed)?.role == :removed
       and (old db).version_row(id, freed) is none
       and db.member_row(id, freed) is none
-      and db.person_row(id, person_id) == Person { ..was, account_id: none }
-      and db.differs_only_at(old db, id, person_id, freed)
+      and db.person_row(id, place) == Person { ..was, account_id: none }
+      and db.differs_only_at(old db, id, place, freed)
   }
 
   // So the same cook is chosen, as `a_choice_stays` in closed_choice.stet proves.
   claim if (old db).is_valid() { db.holds_recipe_still(old db, id) }
 
   viewer = access.organizer(db, user, id)
-  (account_id, person) = viewer.person_to_free(db, person_id)
+  (account_id, person) = viewer.person_to_free(db, seen_holder)
   seen_name.check_unchanged(person.name)
-  db.put_person(viewer.reader, person_id, Person { ..person, account_id: none })
+  db.put_person(viewer.reader, seen_holder.value.person_id, Person { ..person, account_id: none })
   db.remove_member(viewer.reader, account_id)
 }

@@ -18,7 +18,7 @@ with scenarios
 
 pub fn giving_role(member: TestClient, id: Str, name: Str, role: Role) -> calls.ExportCall<()> {
   relative = relative_named(member, id, name)
-  Server.membership.set_role(id, relative.id, Seen.of(relative.role), role)
+  Server.membership.set_role(id, Seen.of(relative.holder), Seen.of(relative.role), role)
 }
 
 test "an organizer shares the job, and removes someone and lets them back" with test_tabs {
@@ -121,7 +121,11 @@ test "an organizer who has been removed can no longer give roles or report" {
 // ## Freeing a name
 
 pub fn freeing(member: TestClient, id: Str, name: Str) -> calls.ExportCall<()> {
-  Server.membership.free_name(id, relative_named(member, id, name).id, Seen.of(Text(name)))
+  Server.membership.free_name(
+    id,
+    Seen.of(relative_named(member, id, name).holder),
+    Seen.of(Text(name)),
+  )
 }
 
 // Ann is the organizer. She and Bo learned from Rosa, who had no account. Di has joined as Rosa,

@@ -4,6 +4,7 @@ import calls { Edit, Seen }
 import server/backend { Tx, User }
 import ../share/names { IngredientName, PersonName }
 import ../share/servings { Headcount }
+import ./access { Holder }
 import ./cooking { OfferSize }
 import ./drift
 import ./family { Entry }
@@ -21,7 +22,7 @@ pub type MemberCall =
   | see_cooking
   | set_guests(Edit<Headcount?>)
   | offer(Edit<OfferSize?>)
-  | cancel_offer(Text, Seen<Headcount>)
+  | cancel_offer(Seen<Holder>, Seen<Headcount>)
   | see_drift
   | see_family
   | add_person(Entry)
@@ -34,9 +35,9 @@ pub type MemberCall =
   | move_ingredient(Text, Text?)
   | see_code
   | replace_code
-  | set_role(Text, Seen<Role?>, Role)
+  | set_role(Seen<Holder>, Seen<Role?>, Role)
   | leave
-  | free_name(Text, Seen<Text>)
+  | free_name(Seen<Holder>, Seen<Text>)
   | close(Seen<Choice>)
   | reopen
   | see_summary
@@ -55,7 +56,7 @@ fn send(call: MemberCall, user: User, edit db: State, edit tx: Tx, id: Text) {
     :see_cooking => { _ = cooking.of_party(user, db, id) }
     :set_guests(change) => { _ = cooking.set_guests(user, edit db, id, change) }
     :offer(change) => { _ = cooking.offer(user, edit db, id, change) }
-    :cancel_offer(person_id, seen) => cooking.cancel_offer(user, edit db, id, person_id, seen)
+    :cancel_offer(holder, seen) => cooking.cancel_offer(user, edit db, id, holder, seen)
     :see_drift => { _ = drift.of_recipe(user, db, id) }
     :see_family => { _ = family.list(user, db, id) }
     :add_person(entry) => { _ = family.add(user, edit db, edit tx, id, entry) }
@@ -70,10 +71,10 @@ fn send(call: MemberCall, user: User, edit db: State, edit tx: Tx, id: Text) {
     :move_ingredient(name, before) => ingredients.move(user, edit db, id, name, before)
     :see_code => { _ = invitations.code(user, db, id) }
     :replace_code => invitations.replace_code(user, edit db, edit tx, id)
-    :set_role(person_id, seen, role) =>
-      membership.set_role(user, edit db, edit tx, id, person_id, seen, role)
+    :set_role(holder, seen, role) =>
+      membership.set_role(user, edit db, edit tx, id, holder, seen, role)
     :leave => membership.leave(user, edit db, id)
-    :free_name(person_id, seen) => membership.free_name(user, edit db, id, person_id, seen)
+    :free_name(holder, seen) => membership.free_name(user, edit db, id, holder, seen)
     :close(seen) => party.close(user, edit db, id, seen)
     :reopen => party.reopen(user, edit db, id)
     :see_summary => { _ = recipes.summary(user, db, id) }

@@ -134,7 +134,8 @@ def check_putting_back(cooks, recipe):
 
 def check_freeing(organizer, cook, recipe):
     mine = cook.call("versions/mine", id=recipe)
-    place = {"id": recipe, "person_id": mine["person_id"]}
+    shown = next(it for it in cook.call("family/list", id=recipe)["relatives"] if it["is_me"])
+    place = {"id": recipe, "seen_holder": shown["holder"]}
     cook.call("versions/withdraw", id=recipe, seen=mine["report"])
     organizer.call("membership/set_role", **place, seen_role="relative", role="removed")
     before = organizer.call("drift/of_recipe", id=recipe)

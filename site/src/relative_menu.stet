@@ -10,6 +10,7 @@ import ../../src/membership { Role }
 pub view RelativeMenu(id: Text, relative: Relative, on.edit) {
   live name: Text = relative.entry.name
   live name_decision = calls.deciding_on(@name)
+  live holder_decision = calls.deciding_on(relative.holder)
   live role_decision = calls.deciding_on(relative.role)
 
   action erase() {
@@ -23,17 +24,18 @@ pub view RelativeMenu(id: Text, relative: Relative, on.edit) {
   action give(role: Role) {
     skip if running
 
+    holder = @holder_decision.seen  // The name may pass to someone else while the question is open.
     if role == :removed and not await confirm_removal(@name) { return }
-    await Server.membership.set_role(id, relative.id, @role_decision.seen, role)
+    await Server.membership.set_role(id, holder, @role_decision.seen, role)
   }
 
   action free_name() {
     skip if running
 
-    asked_about = copy @name
+    (holder, asked_about) = (@holder_decision.seen, copy @name)
     if await confirm_freeing(asked_about) {
       // allow(unchecked-edit): The question showed this name, so an earlier renaming needn't stop them.
-      await Server.membership.free_name(id, relative.id, calls.Seen.of(asked_about))
+      await Server.membership.free_name(id, holder, calls.Seen.of(asked_about))
     }
   }
 

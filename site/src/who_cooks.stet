@@ -82,6 +82,7 @@ view OfferForm(id: Text, guests: OfferSize?) {
 }
 
 view OfferRow(id: Text, offer: Offer) {
+  live holder_decision = calls.deciding_on(offer.holder)
   live decision = calls.deciding_on(offer.guests)
 
   <li>
@@ -92,7 +93,7 @@ view OfferRow(id: Text, offer: Offer) {
         aria-label={
           if offer.is_mine { "Take back my offer" } else { "Cancel {offer.name}'s offer" }
         }
-        on.click={await Server.cooking.cancel_offer(id, offer.person_id, @decision.seen)}
+        on.click={await Server.cooking.cancel_offer(id, @holder_decision.seen, @decision.seen)}
       >
         if offer.is_mine { "Take back" } else { "Cancel" }
       </button>
