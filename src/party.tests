@@ -8,7 +8,7 @@ import ./invitations { invited }
 import ./main { play }
 import ./membership { giving_role }
 import ./recipes { dumplings, start_dumplings, starting }
-import ./versions { describe, report, withdraw_version }
+import ./versions { describe, report, tell_story, withdraw_version }
 
 with scenarios
 
@@ -350,5 +350,69 @@ test "guests and offers work while reporting is closed, and no card says that it
       ann.send(giving_role(ann, id, "Di", role))
       expect cooking_of(ann, id).left == 40
     }
+  })
+}
+
+// ## Closing on what the organizer was shown
+
+const just_changed = "The chosen recipe has just changed. Look it over, and then close again."
+
+fn is_closed(member: TestClient, id: Str) -> Bool {
+  member.send(Server.recipes.summary(id)).is_closed
+}
+
+// Ann presses "Close reporting", and `meanwhile` happens before that arrives.
+fn close_slowly(kitchen: Kitchen, meanwhile: fn()) -> BrowserTab {
+  tab = kitchen.ann.open_tab("/recipes/{kitchen.id}/party")
+  tab.set_network(:late_request(3s))
+  tab.click("Close reporting")
+  meanwhile()
+  tab.set_network(:ok)
+  wait(10s)
+  tab
+}
+
+test "reporting doesn't close on servings, a step or a story that the organizer hasn't seen"
+    with test_tabs {
+  changed = each("servings", "step", "story")
+  play(() => {
+    kitchen = party_family()
+    Kitchen { id, ann, bo, .. } = kitchen
+    tab = close_slowly(kitchen, () => match changed {
+      "servings" => describe(bo, id, 60)
+      "step" => describe(bo, id, 6, steps: "Knead.\nRest for an hour.\nFry them.")
+      else => tell_story(bo, id, "Cold hands.")
+    })
+
+    expect not is_closed(ann, id) and tab.screen().contains(just_changed)
+    expect changed != "servings" or card_on(tab) == ["For 40 guests", "666.7 g", "333.3 g", "10 g"]
+    tab.click("Close reporting")
+    expect is_closed(ann, id)
+  })
+}
+
+test "reporting doesn't close on an estimate that another cook has just moved" with test_tabs {
+  play(() => {
+    kitchen = party_family()
+    Kitchen { id, ann, bo, cy, .. } = kitchen
+    describe(bo, id, none)
+    tab = close_slowly(kitchen, () => describe(cy, id, 1))
+    expect not is_closed(ann, id) and tab.screen().contains(just_changed)
+    expect card_on(tab) == ["For 40 guests", estimated, "12,000 g", "6,000 g", "180 g"]
+    tab.click("Close reporting")
+    expect is_closed(ann, id)
+  })
+}
+
+test "another cook's servings and steps, or an offer, don't stop the closing" with test_tabs {
+  is_offer = each(false, true)
+  play(() => {
+    kitchen = party_family()
+    Kitchen { id, ann, cy, di, .. } = kitchen
+    _ = close_slowly(kitchen, () => {
+      if is_offer { offer_to_cook(di, id, 10) } else { describe(cy, id, 1, steps: "Fry them.") }
+    })
+
+    expect is_closed(ann, id)
   })
 }

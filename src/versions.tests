@@ -40,6 +40,11 @@ pub fn describe(cook: TestClient, id: Str, servings: Headcount?, steps: Text? = 
   _ = cook.send(Server.versions.save(id, Edit.of(was, now)))
 }
 
+pub fn tell_story(cook: TestClient, id: Str, story: Story) {
+  was = report_of(cook, id)
+  _ = cook.send(Server.versions.save(id, Edit.of(was, Report { ..was, story })))
+}
+
 pub fn withdraw_version(cook: TestClient, id: Str) {
   cook.send(Server.versions.withdraw(id, Seen.of(report_of(cook, id))))
 }
