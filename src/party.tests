@@ -1,14 +1,18 @@
+import calls { Edit }
 import test_tabs { BrowserTab, css }
 import server/scenarios { TestClient, kill, start, wait }
 import ../share/grams { Grams }
 import ./account { joined }
-import ./cooking { cooking_of, family_with_offers, offer_to_cook, party_family, plan_for }
+import ./cooking {
+  cooking_of, family_with_offers, offer_to_cook, offering, party_family, plan_for, planning,
+}
 import ./drift { Kitchen, chosen_name, dumpling_family }
+import ./family { rename }
 import ./invitations { invited }
 import ./main { play }
 import ./membership { giving_role }
 import ./recipes { dumplings, start_dumplings, starting }
-import ./versions { describe, report, tell_story, withdraw_version }
+import ./versions { Report, describe, report, report_of, tell_story, withdraw_version }
 
 with scenarios
 
@@ -415,4 +419,85 @@ test "another cook's servings and steps, or an offer, don't stop the closing" wi
 
     expect is_closed(ann, id)
   })
+}
+
+type Cook = ann | bo | cy
+type Few = Int where 1 <= it <= 6
+
+// `double` reports twice as much for twice as many, which is the same helping.
+type Revision =
+  | servings(Few?)
+  | steps(Bool)
+  | story(Bool)
+  | water(Few)
+  | double
+  | name
+  | guests(Few?)
+  | offer
+
+type Revisions = List<(Cook, Revision)> where it.size <= 3
+
+fn revise(kitchen: Kitchen, who: Cook, revision: Revision) {
+  Kitchen { id, ann, bo, cy, .. } = kitchen
+  cook = [copy ann, bo, cy][Int(who)]
+  was = report_of(cook, id)
+  var now = copy was
+  match revision {
+    :servings(servings) => now.servings = servings
+    :steps(is_boiled) => now.method = if is_boiled { "Boil." } else { "" }
+    :story(is_told) => now.story = if is_told { "Cold hands." } else { "" }
+    :water(hundreds) => now.amounts[1].grams = Grams(hundreds * 100)
+    :double => {
+      for edit line in now.amounts { line.grams = line.grams.map(it => it * 2) }
+      now.servings = was.servings.map(it => it * 2)
+    }
+    :name => {
+      me = cook.send(Server.drift.of_recipe(id)).cooks[Int(who)]
+      rename(cook, id, me.name, "{me.name}!")
+    }
+    :guests(tens) => _ = ann.post_call(planning(ann, id, tens.map(it => it * 10)))
+    :offer => _ = cook.post_call(offering(cook, id, 1))
+  }
+
+  _ = cook.send(Server.versions.save(id, Edit.of(was, now)))
+}
+
+// What closing would lock in, from the cooks' own forms: who is chosen, all that they reported, and
+// the flour for 480 guests. Every number of servings here divides that.
+fn at_stake(kitchen: Kitchen) -> (Int, Report, Int?) {
+  Kitchen { id, ann, bo, cy, .. } = kitchen
+  drift = ann.send(Server.drift.of_recipe(id))
+  chosen = drift.cooks.find_where(it => it.id == drift.chosen_id) else never
+  reports = [ann, bo, cy].map(cook => report_of(cook, id))
+  needs = reports.map(it => it.servings.map(n => (it.amounts[0].grams else 0).units * 480 / n))
+  given = needs.filter_map(it => it).sorted()
+  (chosen, reports[chosen], needs[chosen] else given.get(given.size / 2))
+}
+
+fn expect_to_close_just_if_unchanged(is_estimate: Bool, revisions: [(Cook, Revision)]) {
+  play(() => {
+    kitchen = party_family()
+    if is_estimate { describe(kitchen.bo, kitchen.id, none) }
+    shown = at_stake(kitchen)
+    tab = close_slowly(kitchen, () => {
+      for (cook, revision) in revisions { revise(kitchen, cook, revision) }
+    })
+
+    is_unchanged = at_stake(kitchen) == shown
+    expect is_closed(kitchen.ann, kitchen.id) == is_unchanged
+    expect tab.screen().contains(just_changed) != is_unchanged
+  })
+}
+
+test "reporting closes just if the recipe is as it was shown, whatever has happened meanwhile" (
+  is_estimate: Bool,
+  revisions: Revisions,
+) with test_tabs {
+  set_time_limit(5m)
+  expect_to_close_just_if_unchanged(is_estimate, revisions)
+}
+
+test "an estimate that's the same helping from other figures doesn't stop the closing"
+    with test_tabs {
+  expect_to_close_just_if_unchanged(true, [(:cy, :double)])
 }
