@@ -22,6 +22,7 @@
 16. A version that's put back is exactly the one that was withdrawn.
 17. While it's withdrawn, a version has no effect on any total, card or choice, and holds nothing up. Where another rule says "version", it means one that isn't withdrawn.
 18. What an organizer does to one person never lands on another who has since taken that name.
+19. Reporting closes only on the recipe that the organizer was shown.
 
 ### Who may do what
 | Who | May |
@@ -60,6 +61,7 @@ Nobody is in charge of the whole site, so no account can see every family.
 - The whole family sees the requests for ingredients that are waiting. An added ingredient counts as zero in the versions that are already in.
 - A new recipe, a version, a change of details, a number of guests or an offer that's left half done stays on that device until it's saved or discarded, or its author signs out or comes back after their session has ended.
 - The party's date is only shown. Reporting stays open after it, until an organizer closes it.
+- Closing is refused, and the organizer is told, if the chosen cook, the list, its main ingredient or the batch has changed since it was shown, or that version's amounts, story, steps or servings, or an estimated helping. That goes for an estimate even if no guests are set. Names, teachers, guests, offers and the rest of another cook's version don't stop it.
 - Closing holds the chosen cook, and each version's amounts, story, method and servings. Names, teachers, the batch, the guests and the offers can still change.
 - Once guests are set, the party's card is scaled for them, and says so. One guest needs the chosen version's reported main ingredient divided by its servings, and the rest keep that version's proportions. Only what's shown is rounded, and a card may exceed 100 kg.
 - If the chosen version gives no servings, one guest needs the middle amount among the versions that do, or the larger of the middle two, and the card says that it's an estimate. A removed cook's version counts in that too.

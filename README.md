@@ -29,10 +29,10 @@ The proofs cover what the server saves and sends, and the arithmetic in share/. 
 - **Roles.** Only an organizer can change a recipe's details, list or link, close or reopen it, or change someone else's role. Nobody outside the family can change its tree, except by joining. Every recipe has an organizer.
 - **The right person.** A request to change a role, free a name or cancel an offer names whom it's for by a hash of their place and their account. It gives no role, frees no name and ends no offer unless that account has the place now (`membership.set_role`, `membership.free_name` and `cooking.cancel_offer`). That takes it on trust that two accounts' hashes differ. That the page names the person whom it showed is only tested.
 - **Freeing a name.** Only an organizer can free a name, and only if that person was removed and has no version. That takes their account off the name, ends their membership, deletes any version that they had withdrawn, and changes nothing else. The same cook stays chosen (`membership.free_name`).
-- **Closing.** While reporting is closed, the same cook stays chosen, and no version's amounts, story, method or servings change. Names, teachers, the batch, the guests and the offers can still change, and so can the amounts on the party's card. It isn't proved that what's closed is what the organizer last saw.
+- **Closing.** While reporting is closed, the same cook stays chosen, and no version's amounts, story, method or servings change. Names, teachers, the batch, the guests and the offers can still change, and so can the amounts on the party's card. A request to close succeeds only if the main ingredient, amounts, story, steps and servings that it brings are just what the cook whom it names has saved (`party.close`). That it also has to bring the chosen cook and the estimated helping, and that the page brings what it showed, is only tested.
 - **Guests and offers.** The offers never add up to more than the guests, and each belongs to someone who is in the family. Only an organizer changes the guests. Nobody makes or changes another's offer, and only an organizer ends another's. The test of whether the offers fit is exact (src/plan.stet), and setting the guests, offering or cancelling makes just the change that was asked for (src/cooking.stet).
 - **Planning doesn't move the choice.** The totals and the choice depend only on the reported amounts, the list and its main ingredient, the batch and the order of reporting. Guests and offers change none of those, and editing a version keeps its place in a tie.
-- **Scaling for guests.** One guest's helping comes from the chosen version's servings. If it gives none, the helping is the middle one of those that are given, or the larger of the middle two, and is marked as an estimate (`servings.helping`). Each amount is right to the nearest tenth of a gram. Cooking for as many as a version serves takes just what its cook reported, and two shares of the guests add up to the whole to within a tenth (`servings.for_guests`). That the page gives these functions the right figures is only tested.
+- **Scaling for guests.** One guest's helping comes from the chosen version's servings. If it gives none, the helping is the middle one of those that are given, or the larger of the middle two, and is marked as an estimate (`servings.helping`). Each amount is right to the nearest tenth of a gram. Cooking for as many as a version serves takes just what its cook reported, and two shares of the guests add up to the whole to within a tenth (`servings.for_guests`). That these functions are given the right figures is only tested.
 - **Deleting.** A deleted recipe leaves no members, people, teachers, versions, withdrawn versions, requests, guests or offers in the tables.
 - **Limits.** No change takes an account past 200 recipes, a tree past 100 people or a recipe past 30 requests. Nothing but the server library's rate of sign-ups limits the number of accounts.
 - **Privacy.** A request is let into a recipe only if it comes from a member who hasn't been removed, or brings the link that's in force. Both ways of joining take that link, and `invitations.code` gives it only to an organizer. An outsider who names a recipe without its link gets the same refusal whatever is saved, and whether or not the recipe exists. That a link shows only the invitation, and that one family's replies say nothing of another, is only tested.
@@ -62,7 +62,7 @@ The proofs cover what the server saves and sends, and the arithmetic in share/. 
 - Everything on the page, which the tests read back against figures that were worked out by hand. That includes drawing everyone once, in trees of generated shapes, showing a step's own number once, and printing one card at a time.
 - That a family which was saved before there were methods, servings or guests, or before withdrawn versions were kept, carries on.
 - People acting at once, screens that are out of date, forms that are interrupted, lost replies, crashes and restarts.
-- The largest family, of 100 cooks with 30 ingredients and the longest methods, which test/largest_family.py checks against exact fractions. They then all offer to cook at once, and all withdraw and put back their versions.
+- The largest family, of 100 cooks with 30 ingredients and the longest methods, which test/largest_family.py checks against exact fractions. They then all offer to cook at once, and all withdraw and put back their versions, and reporting is closed.
 
 ## Finding your way
 - src/ is the server. Start with state.stet for the data, rows.stet for the only way to it, rules.stet and invariants.stet for what every change must keep true, and access.stet for who may see what. center.stet makes the choice, lineage.stet keeps the tree, and drift.stet puts them together for the screens, as drift_spec.stet says it must. plan.stet keeps the guests and the offers, and cooking.stet changes them. namesakes.stet is a start's check of names. closed_choice.stet and privacy.stet are only proofs.

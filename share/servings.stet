@@ -16,6 +16,12 @@ pub fn left_text(left: Int) -> Text {
 // the servings, which is kept as a fraction so that nothing is rounded.
 pub data Yield { main: Grams, servings: Headcount } where 0 < main <= 100_000
 
+// Two batches give a guest the same helping just if these are equal.
+pub fn Yield.in_lowest_terms(self) -> Yield {
+  common = @main.units.gcd(@servings)
+  Yield { main: Grams.units(@main.units / common), servings: @servings / common }
+}
+
 // What one guest needs, and whether that's from versions other than the chosen one.
 pub data Helping { basis: Yield, is_estimate: Bool }
 

@@ -21,3 +21,15 @@ test "only the answer is rounded, however large or small it is" {
   expect for_guests(100_000, 0.1, Yield { main: 100_000, servings: 1 }, 1000) == 100_000_000_000_000
   expect for_guests(0.1, 100_000, Yield { main: 0.1, servings: 1000 }, 1) == 0
 }
+
+type Small = Int where 1 <= it <= 12
+
+test "lowest terms are equal just for the same helping" (a: (Small, Small), b: (Small, Small)) {
+  (one, other) = (
+    Yield { main: Grams.units(a.0), servings: a.1 },
+    Yield { main: Grams.units(b.0), servings: b.1 },
+  )
+  expect (one.in_lowest_terms() == other.in_lowest_terms()) == (a.0 * b.1 == b.0 * a.1)
+  expect Yield { main: one.main * b.0, servings: a.1 * b.0 }.in_lowest_terms()
+    == one.in_lowest_terms()
+}

@@ -6,7 +6,8 @@ part drift_spec
 import server/backend { User }
 import ../share/grams
 import ../share/grams { Amounts, Grams, tenths }
-import ../share/servings { Headcount }
+import ../share/servings
+import ../share/servings { Headcount, Helping, Yield }
 import ./access
 import ./access { Viewer }
 import ./center { Comparison, Scale }
@@ -35,13 +36,15 @@ pub data ScaledVersion {
 
 pub data Cook { key id: Text, name: Text, teacher_id: Text?, is_me: Bool, version: ScaledVersion? }
 
-// `chosen_id` is the cook whose version is at the center, or none if nobody has reported.
+// `chosen_id` is the cook whose version is at the center, or none if nobody has reported. `helping`
+// is none if no version gives servings.
 pub data Drift {
   details: Details,
   ingredients: List<Text>,
   main: Text,
   cooks: List<Cook>,
   chosen_id: Text?,
+  helping: Helping?,
 }
 
 // Someone in the tree, and what they've reported.
@@ -122,7 +125,8 @@ pub fn survey(recipe: Recipe, sources: [Source], lineage: Lineage, my_id: Str = 
   surveyed = Survey { recipe, sources, lineage, submissions, comparison }
   cooks = sources.map(source => surveyed.cook(source, my_id))
   chosen_id = surveyed.chosen_id()
-  drift = Drift { details: recipe.details, ingredients, main: recipe.main, cooks, chosen_id }
+  helping = helping_in(submissions, chosen_id, recipe.main)
+  drift = Drift { details: recipe.details, ingredients, main: recipe.main, cooks, chosen_id, helping }
   prove surveyed.contest().is_shown_by(drift)
   drift
 }
@@ -139,6 +143,16 @@ fn in_order_reported(sources: [Source]) -> List<Submission> {
     sources.filter_map(it => it.version?.amounts),
   )
   sorted
+}
+
+fn helping_in(submissions: [Submission], chosen_id: Text?, main: Str) -> Helping? {
+  chosen = try submissions.first_where(it => it.cook_id == chosen_id)
+  reported = submissions.filter_map(it => yield_of(it.version, main))
+  servings.helping(yield_of(chosen.version, main), reported)
+}
+
+fn yield_of(version: Version, main: Str) -> Yield? {
+  Yield { main: Grams.units(tenths(version.amounts, main)), servings: try version.servings }
 }
 
 fn Survey.chosen_id(self) -> Text? {

@@ -124,7 +124,7 @@ spec fn Contest.shows(self, shown: ScaledVersion, cook_id: Str, version: Version
     and @marks_changes(shown.inheritance, cook_id, version)
 }
 
-spec fn are_portions_of(portions: [Portion], amounts: Amounts, recipe: Recipe) -> Bool {
+pub spec fn are_portions_of(portions: [Portion], amounts: Amounts, recipe: Recipe) -> Bool {
   portions.size == recipe.ingredients.size
     and every i, name in recipe.ingredients { is_portion_of(portions[i], name, amounts, recipe) }
 }

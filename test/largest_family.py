@@ -2,8 +2,9 @@
 """Runs the largest family that the app allows through the built server: 100 cooks in one chain,
 each with 30 awkward amounts and the longest method. The answer is checked against Python's exact
 fractions. Then they all offer at once to cook for 1,000 guests, they all withdraw and put back
-their versions, and a name in the middle of the chain is freed."""
+their versions, reporting is closed and reopened, and a name in the middle of the chain is freed."""
 import json
+import math
 import os
 import random
 import re
@@ -132,6 +133,21 @@ def check_putting_back(cooks, recipe):
     print(f"{COOKS} versions were put back in {time.monotonic() - began:.2f} s")
 
 
+def check_closing(organizer, recipe, drift):
+    version = next(it["version"] for it in drift["cooks"] if it["id"] == drift["chosen_id"])
+    tenths = round(version["portions"][0]["reported"] * 10)
+    common = math.gcd(tenths, version["servings"])
+    seen = {part: version[part] for part in ["portions", "story", "steps", "servings"]}
+    seen |= {"cook_id": drift["chosen_id"], "main": drift["main"]}
+    seen["helping"] = {"main": tenths // common / 10, "servings": version["servings"] // common}
+
+    began = time.monotonic()
+    organizer.call("party/close", id=recipe, seen=seen)
+    print(f"reporting was closed in {time.monotonic() - began:.2f} s")
+    assert organizer.call("recipes/summary", id=recipe)["is_closed"]
+    organizer.call("party/reopen", id=recipe)
+
+
 def check_freeing(organizer, cook, recipe):
     mine = cook.call("versions/mine", id=recipe)
     shown = next(it for it in cook.call("family/list", id=recipe)["relatives"] if it["is_me"])
@@ -176,6 +192,7 @@ def check(log_path):
     assert cooks[-1].call("drift/of_recipe", id=recipe) == drift
     check_putting_back(cooks, recipe)
     assert cooks[-1].call("drift/of_recipe", id=recipe) == drift
+    check_closing(cooks[0], recipe, drift)
     check_freeing(cooks[0], cooks[COOKS // 2], recipe)
     assert len(cooks[0].call("cooking/of_party", id=recipe)["offers"]) == COOKS - 1
 

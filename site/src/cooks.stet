@@ -3,8 +3,6 @@ import locale
 import ../../share/grams
 import ../../share/grams { Grams }
 import ../../share/people { grandma_id }
-import ../../share/servings
-import ../../share/servings { Helping, Yield }
 import ../../src/drift { Cook, Drift, Portion, ScaledVersion }
 import ./weights { some_weight, weight }
 
@@ -61,17 +59,6 @@ pub fn most_of(drift: Drift, ingredient: Str) -> Grams {
 
 pub fn guests_text(guests: Int) -> Text {
   if guests == 1 { "1 guest" } else { "{locale.number(guests)} guests" }
-}
-
-// What one guest needs, or none if no version gives servings.
-pub fn helping(drift: Drift) -> Helping? {
-  chosen = try with_id(drift, drift.chosen_id)
-  servings.helping(yield_of(drift, chosen), drift.cooks.filter_map(cook => yield_of(drift, cook)))
-}
-
-fn yield_of(drift: Drift, cook: Cook) -> Yield? {
-  version = try cook.version
-  Yield { main: portion_of(version, drift.main).reported, servings: try version.servings }
 }
 
 pub fn difference(drift: Drift, a: ScaledVersion, b: ScaledVersion) -> Grams {

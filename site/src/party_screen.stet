@@ -20,7 +20,7 @@ view PartyScreen(id: Text, edit batch: Batch? = none) at "/recipes/{id}/party" i
   live summary = await Server.recipes.summary(id)
   live party = await Server.cooking.of_party(id)
   live chosen = cooks.with_id(@drift, @drift.chosen_id)
-  live helping = cooks.helping(@drift)
+  live helping = @drift.helping
   live planned: CardSize = if @party.guests is some(guests) and @helping is some(each_guest) {
     :guests(guests, each_guest)
   } else {
@@ -72,10 +72,16 @@ view PartyScreen(id: Text, edit batch: Batch? = none) at "/recipes/{id}/party" i
       }
       <WhoCooks id={id} party={@party} has_servings={@helping is not none}/>
       if @chosen is some(cook) and cook.version is some(version) {
-        <Reporting
-          summary={@summary}
-          choice={Choice { cook_id: cook.id, portions: version.portions }}
-        />
+        choice = Choice {
+          cook_id: cook.id,
+          main: @drift.main,
+          portions: version.portions,
+          story: version.story,
+          steps: version.steps,
+          servings: version.servings,
+          helping: @helping?.basis.in_lowest_terms(),
+        }
+        <Reporting summary={@summary} choice={choice}/>
       }
     </aside>
   </div>
