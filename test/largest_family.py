@@ -3,67 +3,19 @@
 each with 30 awkward amounts and the longest method. The answer is checked against Python's exact
 fractions. Then they all offer at once to cook for 1,000 guests, they all withdraw and put back
 their versions, reporting is closed and reopened, and a name in the middle of the chain is freed."""
-import json
 import math
-import os
 import random
-import re
-import subprocess
-import tempfile
 import time
 import urllib.error
-import urllib.request
-import uuid
 from concurrent.futures import ThreadPoolExecutor
 from fractions import Fraction
+
+from built_server import serving, sign_up
 
 COOKS = 100
 INGREDIENTS = [f"Ingredient {number}" for number in range(30)]
 BATCH = 500
 STEPS = ["🥟" * 500] * 20
-
-
-class Person:
-    def __init__(self, name):
-        self.name = name
-        self.cookie = ""
-
-    def call(self, export, **arguments):
-        request = urllib.request.Request(
-            f"{os.environ['URL']}/_calls/{export}",
-            json.dumps(arguments).encode(),
-            {
-                "content-type": "application/json",
-                "idempotency-key": str(uuid.uuid4()),
-                "cookie": self.cookie,
-            },
-        )
-        with urllib.request.urlopen(request, timeout=60) as reply:
-            if cookies := reply.headers.get_all("set-cookie"):
-                self.cookie = "; ".join(cookie.split(";")[0] for cookie in cookies)
-            return json.loads(reply.read() or "null")
-
-    def join(self, code=None):
-        email = f"{self.name}@example.com"
-        self.call("account/join", name=self.name, email=email, password="a-password", code=code)
-
-
-def wait_for(log_path, pattern):
-    for _ in range(600):
-        with open(log_path) as log:
-            if found := re.search(pattern, log.read(), re.DOTALL):
-                return found
-        time.sleep(0.1)
-    raise TimeoutError(f"the server never logged {pattern}")
-
-
-def sign_up(log_path):
-    cooks = [Person(f"cook{number}") for number in range(COOKS)]
-    for cook in cooks:
-        cook.join()
-    for cook in cooks:
-        cook.join(wait_for(log_path, rf"{cook.name}@example\.com.*?\b(\w{{4}}-\w{{4}}-\w{{4}})\b")[1])
-    return cooks
 
 
 def report_all(cooks, versions):
@@ -167,13 +119,12 @@ def check_freeing(organizer, cook, recipe):
 
 
 def check(log_path):
-    wait_for(log_path, r"ready \d+")
     draw = random.Random(100)
     versions = [
         [draw.randint(500_000, 1_000_000)] + [draw.choice([0, draw.randint(1, 1_000_000)]) for _ in INGREDIENTS[1:]]
         for _ in range(COOKS)
     ]
-    cooks = sign_up(log_path)
+    cooks = sign_up(log_path, [f"cook{number}" for number in range(COOKS)])
     recipe = report_all(cooks, versions)
 
     began = time.monotonic()
@@ -197,11 +148,5 @@ def check(log_path):
     assert len(cooks[0].call("cooking/of_party", id=recipe)["offers"]) == COOKS - 1
 
 
-with tempfile.TemporaryDirectory() as folder, open(f"{folder}/log", "w") as log:
-    settings = {**os.environ, "SMTP": "log", "DATA": f"{folder}/data"}
-    server = subprocess.Popen([os.environ["PROGRAM"]], env=settings, stdout=log, stderr=log)
-    try:
-        check(log.name)
-    finally:
-        server.terminate()
-        server.wait()
+with serving() as log_path:
+    check(log_path)
