@@ -11,8 +11,9 @@ import uuid
 
 
 class Person:
-    def __init__(self, name):
+    def __init__(self, name, email):
         self.name = name
+        self.email = email
         self.cookie = ""
 
     def call(self, export, **arguments):
@@ -31,8 +32,7 @@ class Person:
             return json.loads(reply.read() or "null")
 
     def join(self, code=None):
-        email = f"{self.name}@example.com"
-        self.call("account/join", name=self.name, email=email, password="a-password", code=code)
+        self.call("account/join", name=self.name, email=self.email, password="a-password", code=code)
 
 
 def wait_for(log_path, pattern):
@@ -45,11 +45,11 @@ def wait_for(log_path, pattern):
 
 
 def sign_up(log_path, names):
-    cooks = [Person(name) for name in names]
+    cooks = [Person(name, f"cook{number}@example.com") for number, name in enumerate(names)]
     for cook in cooks:
         cook.join()
     for cook in cooks:
-        cook.join(wait_for(log_path, rf"{cook.name}@example\.com.*?\b(\w{{4}}-\w{{4}}-\w{{4}})\b")[1])
+        cook.join(wait_for(log_path, rf"{re.escape(cook.email)}.*?\b(\w{{4}}-\w{{4}}-\w{{4}})\b")[1])
     return cooks
 
 

@@ -2,6 +2,7 @@
 import contextlib
 import json
 import os
+import select
 import shutil
 import subprocess
 import sys
@@ -11,9 +12,8 @@ import time
 
 class Tab:
     def __init__(self, browser):
-        self.browser, self.count, self.unread, self.session = browser, 0, b"", {}
-        target = self.send("Target.createTarget", url="about:blank")
-        self.session = self.send("Target.attachToTarget", flatten=True, **target)
+        self.browser, self.count, self.unread = browser, 0, b""
+        self.target, self.session = None, {}
 
     def send(self, method, **params):
         self.count += 1
@@ -22,7 +22,8 @@ class Tab:
         self.browser.stdin.flush()
         while True:
             while b"\0" not in self.unread:
-                more = self.browser.stdout.read1()
+                assert select.select([self.browser.stdout], [], [], 60)[0], f"{method} got no answer"
+                more = os.read(self.browser.stdout.fileno(), 1 << 20)
                 assert more, "Chromium has stopped"
                 self.unread += more
             text, self.unread = self.unread.split(b"\0", 1)
@@ -37,29 +38,45 @@ class Tab:
         assert "exceptionDetails" not in reply, reply
         return reply["result"].get("value")
 
-    def wait_for(self, selector, text=""):
-        shows = """(selector, text) => [...document.querySelectorAll(selector)]
-            .some(it => it.checkVisibility() && it.textContent.includes(text))"""
-        for _ in range(600):
-            if self.run(shows, selector, text):
-                return
+    def comes_to_show(self, selector, seconds):
+        shows = "selector => [...document.querySelectorAll(selector)].some(it => it.checkVisibility())"
+        deadline = time.monotonic() + seconds
+        while not self.run(shows, selector):
+            if time.monotonic() > deadline:
+                return False
             time.sleep(0.05)
-        raise TimeoutError(f"no {selector} shows {text!r} in {self.run('() => document.body.innerText')}")
+        return True
 
     def visit(self, person, path, selector):
         """Opens a screen as that person, and waits for `selector` to show."""
-        self.run("() => document.body.replaceChildren()")
+        # It's a new tab each time, since leaving a page whose question is open would ask first.
+        self.session = {}
+        if self.target:
+            self.send("Target.closeTarget", **self.target)
+        self.target = self.send("Target.createTarget", url="about:blank")
+        self.session = self.send("Target.attachToTarget", flatten=True, **self.target)
         for cookie in person.cookie.split("; "):
             name, value = cookie.split("=", 1)
             self.send("Network.setCookie", name=name, value=value, url=os.environ["URL"])
         self.send("Page.navigate", url=os.environ["URL"] + path)
-        self.wait_for(selector)
+        assert self.comes_to_show(selector, 60), f"{path} never showed {selector}"
 
-    def click(self, selector, text=""):
-        self.wait_for(selector, text)
-        press = """(selector, text) => [...document.querySelectorAll(selector)]
-            .find(it => it.checkVisibility() && it.textContent.includes(text)).click()"""
-        self.run(press, selector, text)
+    def click(self, selector, text, brings):
+        """Tries until `brings` shows, since the server draws a screen before its script has loaded."""
+        middle = """(selector, text) => {
+            const target = [...document.querySelectorAll(selector)]
+                .find(it => it.checkVisibility() && it.textContent.includes(text))
+            target.scrollIntoView({block: "nearest", behavior: "instant"})
+            const box = target.getBoundingClientRect()
+            return {x: box.x + box.width / 2, y: box.y + box.height / 2}
+        }"""
+        for _ in range(20):
+            point = self.run(middle, selector, text)
+            for step in ["mousePressed", "mouseReleased"]:
+                self.send("Input.dispatchMouseEvent", type=step, button="left", clickCount=1, **point)
+            if self.comes_to_show(brings, 2):
+                return
+        raise TimeoutError(f"pressing {selector} never brought {brings}")
 
 
 @contextlib.contextmanager
