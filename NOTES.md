@@ -43,6 +43,7 @@ Nobody is in charge of the whole site, so no account can see every family.
 - A version may say how many people its reported batch serves. That and the party's guests are whole numbers from 1 to 1,000.
 - A recipe has 2 to 30 ingredients.
 - Two relatives in a tree can't have the same name, and nor can two ingredients. Case, spacing and invisible characters don't tell them apart. Accents do, and so do letters of another alphabet that look alike. A relative may share the great-grandmother's name.
+- On every screen and in print, a name reads in its own direction, which is that of its first letter, and the names and figures round it still run from left to right. It's saved as it was typed.
 - Every start logs each pair of relatives or ingredients in the saved data that have the same name, with the recipe's id. The server still starts, and that family can carry on.
 - The great-grandmother is the top of the tree, and has no account or version.
 - Someone can have learned from a relative who has no account, or not know whom they learned from.

@@ -6,6 +6,7 @@ import sha256
 import server/backend { User }
 import server/private_rows { Reader }
 import ../share/limits { max_recipes }
+import ../share/names { isolated }
 import ./lineage { Lineage }
 import ./plan { Plan }
 import ./state { Details, Member, Person, Recipe, Request, Role, State, Version }
@@ -138,7 +139,7 @@ pub fn Invitee.person_to_claim(self, db: State, person_id: Str) -> Person {
   person =
     db.person(@reader, person_id) else fail calls.not_found("That name is no longer in the tree.")
   if person.account_id is not none {
-    fail calls.invalid("Someone has already joined as {person.name}.")
+    fail calls.invalid("Someone has already joined as {isolated(person.name)}.")
   }
 
   person
@@ -166,9 +167,9 @@ pub fn Viewer.role_of(self, db: State, person: Person) -> Role? {
 pub fn Viewer.correction_refusal(self, person: Person) -> Text? {
   match person.account_id {
     some(owner) if owner == @account_id => none
-    some(_) => "Only {person.name} can change that."
+    some(_) => "Only {isolated(person.name)} can change that."
     none if @role == :organizer or person.added_by == @account_id => none
-    none => "Only an organizer, or whoever added {person.name}, can change that."
+    none => "Only an organizer, or whoever added {isolated(person.name)}, can change that."
   }
 }
 
@@ -237,7 +238,7 @@ pub fn Viewer.person_to_free(self, db: State, seen: Seen<Holder>) -> (Text, Pers
 
   if @version_of(db, person) is not none {
     fail calls.invalid(
-      "{person.name} has a version, so their name can't be freed. If you let them back in, they can withdraw it while reporting is open."
+      "{isolated(person.name)} has a version, so their name can't be freed. If you let them back in, they can withdraw it while reporting is open."
     )
   }
 
@@ -278,7 +279,7 @@ pub fn Viewer.cook_to_cancel(self, db: State, seen: Seen<Holder>) -> Text? {
   person =
     @person_shown(db, seen) else fail calls.not_found("That person is no longer in the tree.")
   if not @may_cancel_offer(person) {
-    fail calls.forbidden("Only {person.name} or an organizer can cancel that offer.")
+    fail calls.forbidden("Only {isolated(person.name)} or an organizer can cancel that offer.")
   }
 
   person.account_id

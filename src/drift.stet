@@ -126,7 +126,15 @@ pub fn survey(recipe: Recipe, sources: [Source], lineage: Lineage, my_id: Str = 
   cooks = sources.map(source => surveyed.cook(source, my_id))
   chosen_id = surveyed.chosen_id()
   helping = helping_in(submissions, chosen_id, recipe.main)
-  drift = Drift { details: recipe.details, ingredients, main: recipe.main, cooks, chosen_id, helping }
+  drift = Drift {
+    details: recipe.details,
+    ingredients,
+    main: recipe.main,
+    cooks,
+    chosen_id,
+    helping,
+  }
+
   prove surveyed.contest().is_shown_by(drift)
   drift
 }

@@ -4,7 +4,7 @@ import calls { Edit, Seen }
 import unicode
 import server/backend { Tx, User }
 import ../share/limits { max_relatives }
-import ../share/names { PersonName, is_same_name }
+import ../share/names { PersonName, is_same_name, isolated }
 import ../share/people { grandma_id }
 import ./access
 import ./access { Holder, Viewer }
@@ -87,11 +87,11 @@ export mutation erase(
   person = viewer.person_to_correct(db, person_id)
   seen_name.check_unchanged(person.name)
   if person.account_id is not none {
-    fail calls.invalid("{person.name} has joined, so they stay in the tree.")
+    fail calls.invalid("{isolated(person.name)} has joined, so they stay in the tree.")
   }
 
   if viewer.lineage(db).has_students(person_id) {
-    fail calls.invalid("Someone learned from {person.name}, so they stay in the tree.")
+    fail calls.invalid("Someone learned from {isolated(person.name)}, so they stay in the tree.")
   }
 
   set_teacher(edit db, viewer, person_id, none)
@@ -112,7 +112,7 @@ fn check_name_is_free(people: Map<Text, Person>, person_id: Str, name: Str) {
   for other_id, other in people {
     if other_id != person_id and is_same_name(other.name, name) {
       fail calls.invalid(
-        "Someone called {unicode.trim(name)} is already in the tree. Add a surname or a nickname.",
+        "Someone called {isolated(unicode.trim(name))} is already in the tree. Add a surname or a nickname.",
         field: "name",
       )
     }

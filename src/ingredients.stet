@@ -4,7 +4,7 @@ import calls
 import server/backend { User }
 import ../share/grams { Amounts, tenths }
 import ../share/limits { max_ingredients }
-import ../share/names { IngredientName, is_same_name }
+import ../share/names { IngredientName, is_same_name, isolated }
 import ./access
 import ./state { Recipe, State }
 
@@ -52,7 +52,7 @@ fn with_added(recipe: Recipe, name: IngredientName) -> Recipe {
 
 pub fn check_can_list(recipe: Recipe, name: Str) {
   if recipe.ingredients.first_where(listed => is_same_name(listed, name)) is some(listed) {
-    fail calls.invalid("{listed} is already on the list.", field: "name")
+    fail calls.invalid("{isolated(listed)} is already on the list.", field: "name")
   }
 
   if recipe.ingredients.size >= max_ingredients {
@@ -64,11 +64,11 @@ export mutation remove(user: User, edit db: State, id: Text, name: Text) {
   viewer = access.organizer(db, user, id)
   recipe = viewer.recipe(db)
   if name == recipe.main {
-    fail calls.invalid("{name} is the main ingredient, so it has to stay.")
+    fail calls.invalid("{isolated(name)} is the main ingredient, so it has to stay.")
   }
 
   if viewer.versions(db).any(version => version.amounts.has(name)) {
-    fail calls.invalid("Someone's version has {name} in it, so it has to stay.")
+    fail calls.invalid("Someone's version has {isolated(name)} in it, so it has to stay.")
   }
 
   viewer.save_recipe(edit db, without(recipe, name))
@@ -93,7 +93,9 @@ export mutation make_main(user: User, edit db: State, id: Text, name: Text) {
   recipe = viewer.open_recipe(db)
   main = listed_as(recipe, name)
   if viewer.versions(db).any(version => tenths(version.amounts, name) == 0) {
-    fail calls.invalid("Someone's version has no {name}, so it couldn't be scaled by that.")
+    fail calls.invalid(
+      "Someone's version has no {isolated(name)}, so it couldn't be scaled by that."
+    )
   }
 
   viewer.save_recipe(edit db, Recipe { ..recipe, main })

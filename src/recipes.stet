@@ -2,7 +2,7 @@
 import calls { Edit }
 import server/backend { Tx, User }
 import ../share/limits { max_ingredients }
-import ../share/names { IngredientName, is_same_name }
+import ../share/names { IngredientName, is_same_name, isolated }
 import ./access
 import ./access { Viewer }
 import ./account
@@ -77,7 +77,7 @@ fn check_list(ingredients: [IngredientName]) {
 
   for i, name in ingredients {
     if ingredients[..i].any(earlier => is_same_name(earlier, name)) {
-      fail calls.invalid("“{name}” is on the list twice.", field: "ingredients")
+      fail calls.invalid("“{isolated(name)}” is on the list twice.", field: "ingredients")
     }
   }
 }

@@ -46,6 +46,27 @@ test "someone starts a recipe, which only they then see" with test_tabs {
   })
 }
 
+test "names that are shown from right to left are saved just as they were typed" with test_tabs {
+  play(() => {
+    ann = joined("Ann")
+    tab = ann.open_tab("/start")
+    tab.type("The dish", "כיסונים")
+    tab.type("Whose recipe was it?", "جدتي")
+    tab.paste("Ingredients", "קמח, מים,")
+    tab.paste("Ingredients", "מים, Salt,")
+    tab.type("Main ingredient", isolated("קמח"))
+    tab.click("Start the recipe")
+    tab.click("Report my version")
+    tab.type(isolated("קמח"), "500")
+    tab.click("Save my version")
+
+    saved = ann.send(Server.drift.of_recipe(ann.send(Server.recipes.mine())[0].id))
+    expect saved.details == Details { dish: "כיסונים", grandma: "جدتي", party_on: none }
+    expect saved.ingredients == ["קמח", "מים", "Salt"] and saved.main == "קמח"
+    expect saved.chosen_id is not none
+  })
+}
+
 test "the ingredients of a recipe that's being started last through a reload" with test_tabs {
   play(() => {
     tab = joined("Ann").open_tab("/start")

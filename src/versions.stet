@@ -2,6 +2,7 @@
 import calls { Edit, Seen }
 import server/backend { Tx, User }
 import ../share/grams { Amount, Amounts, Batch, tenths }
+import ../share/names { isolated }
 import ../share/servings { Headcount }
 import ./access
 import ./access { Viewer }
@@ -128,16 +129,22 @@ fn amounts_in(lines: [Line], recipe: Recipe) -> Amounts {
     (name, amount) = (line.ingredient, line.grams else 0)
     if amount == 0 { continue }
     if not recipe.ingredients.any(listed => listed == name) {
-      fail refusal_at(i, "{name} isn't on the list of ingredients, so leave it blank.")
+      fail refusal_at(i, "{isolated(name)} isn't on the list of ingredients, so leave it blank.")
     }
 
-    if amounts.has(name) { fail refusal_at(i, "Give just one amount for {name}.") }
+    if amounts.has(name) {
+      fail refusal_at(i, "Give just one amount for {isolated(name)}.")
+    }
+
     amounts[name] = amount
   }
 
   if not amounts.has(recipe.main) {
     position = lines.find_where(line => line.ingredient == recipe.main) else 0
-    fail refusal_at(position, "Say how much {recipe.main} you use. Every version is scaled by it.")
+    fail refusal_at(
+      position,
+      "Say how much {isolated(recipe.main)} you use. Every version is scaled by it.",
+    )
   }
 
   amounts
@@ -219,14 +226,14 @@ fn check_still_fits(amounts: Amounts, recipe: Recipe) {
 
   if tenths(amounts, recipe.main) <= 0 {
     fail calls.invalid(
-      "Your version has no {recipe.main}, which is now the main ingredient. It can be put back if an organizer picks one that it has."
+      "Your version has no {isolated(recipe.main)}, which is now the main ingredient. It can be put back if an organizer picks one that it has."
     )
   }
 
   for name, _ in amounts {
     if not recipe.ingredients.any(listed => listed == name) {
       fail calls.invalid(
-        "Your version has “{name}”, which is no longer on the list. It can be put back if an organizer lists that again, spelled the same way."
+        "Your version has “{isolated(name)}”, which is no longer on the list. It can be put back if an organizer lists that again, spelled the same way."
       )
     }
   }

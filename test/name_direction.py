@@ -217,4 +217,8 @@ with open_tab() as tab, serving() as log_path:
     check_every_screen(tab, accounts, newcomer)
     for names in [["סבתא", "רחל", "דוד"], ["جدتي", "ليلى", "سمير"]]:
         check_handing_down(tab, accounts, names, map(leftward, names))
+
+    # Stray marks of direction, as in a pasted name, reach no further than that name.
+    pasted = ["\u2067סבתא", "\u2069\u202eRosa", "דוד"]
+    check_handing_down(tab, accounts, pasted, map(leftward, ["סבתא", "Rosa", "דוד"]))
     check_marks(tab, accounts)

@@ -1,4 +1,5 @@
 // A user's own account.
+import ../../share/names { isolated }
 import ../../src/account
 import ./layout { Field, Layout }
 
@@ -7,7 +8,7 @@ view AccountScreen() at "/account" in Layout {
   var is_changed = false
 
   <title>"Your account"</title>
-  <hgroup><h1>"Your account"</h1><p>"You're signed in as {@name}."</p></hgroup>
+  <hgroup><h1>"Your account"</h1><p>"You're signed in as {isolated(@name)}."</p></hgroup>
   <form
     class="card short-form"
     on.submit={

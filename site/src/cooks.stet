@@ -2,6 +2,7 @@
 import locale
 import ../../share/grams
 import ../../share/grams { Grams }
+import ../../share/names { isolated }
 import ../../share/people { grandma_id }
 import ../../src/drift { Cook, Drift, Portion, ScaledVersion }
 import ./weights { some_weight, weight }
@@ -27,8 +28,12 @@ pub fn line_of(drift: Drift, id: Text?) -> List<Cook> {
 // The same line as names, from the oldest to the cook, as in "Oma → Rosa → Mia".
 pub fn line_text(drift: Drift, id: Text?) -> Text {
   line = line_of(drift, id).reversed()
-  names = line.map(cook => copy cook.name).join(" → ")
-  if line.first()?.teacher_id == grandma_id { "{drift.details.grandma} → {names}" } else { names }
+  names = line.map(cook => isolated(cook.name)).join(" → ")
+  if line.first()?.teacher_id == grandma_id {
+    "{isolated(drift.details.grandma)} → {names}"
+  } else {
+    names
+  }
 }
 
 pub fn version_count(drift: Drift) -> Int { drift.cooks.count(cook => cook.version is not none) }
@@ -37,11 +42,11 @@ pub fn version_count(drift: Drift) -> Int { drift.cooks.count(cook => cook.versi
 pub fn tie_text(drift: Drift) -> Text? {
   tied = drift.cooks.filter(cook => cook.version?.rank == 1 and cook.id != drift.chosen_id)
   if tied.is_empty() { return none }
-  "It ties with {locale.list(tied.map(cook => "{cook.name}'s"))}, and was reported first."
+  "It ties with {locale.list(tied.map(cook => "{isolated(cook.name)}'s"))}, and was reported first."
 }
 
 // What every version is scaled to, as in "500 g Flour".
-pub fn basis(drift: Drift) -> Text { "{weight(drift.details.batch)} {drift.main}" }
+pub fn basis(drift: Drift) -> Text { "{weight(drift.details.batch)} {isolated(drift.main)}" }
 
 pub fn portion_of(version: ScaledVersion, ingredient: Str) -> Portion {
   version.portions.first_where(it => it.ingredient == ingredient)

@@ -4,6 +4,7 @@ import fields
 import icons { Icon }
 import extra/data_table
 import ../../share/limits { max_relatives }
+import ../../share/names { isolated }
 import ../../share/people { grandma_id }
 import ../../src/family { Family, Relative }
 import ../../src/invitations
@@ -53,6 +54,7 @@ view FamilyScreen(id: Text) at "/recipes/{id}/family" in RecipeLayout {
         relative = @family.relatives.first_where(it => it.id == row.id) else return
         match field {
           "name" => <NameCell relative={relative}/>
+          "teacher" => "{isolated(row.teacher)}"
           "actions" => <RelativeMenu id={id} relative={relative} on.edit={@editing_id = row.id}/>
           else => "{@table.cell_text(row, field)}"
         }
@@ -101,7 +103,7 @@ fn teacher_name(family: Family, teacher_id: Text?) -> Text {
 view NameCell(relative: Relative) {
   <span class="person">
     <Avatar name={relative.entry.name}/>
-    <span class="person-name">{relative.entry.name}</span>
+    <span class="person-name">{isolated(relative.entry.name)}</span>
     if relative.is_me { <span class="badge">"You"</span> }
   </span>
 }

@@ -1,5 +1,6 @@
 // The recipes that someone belongs to.
 import icons { Icon }
+import ../../share/names { isolated }
 import ../../src/recipes { Summary }
 import ./layout { Layout }
 import ./party_date { PartyDate }
@@ -29,9 +30,9 @@ view HomeScreen() at "/" in Layout {
 view RecipeCard(summary: Summary) {
   <li>
     <a class="card recipe-card" href="/recipes/{summary.id}">
-      <h2>{summary.details.dish}</h2>
+      <h2>{isolated(summary.details.dish)}</h2>
       <p class="muted">
-        "As {summary.details.grandma} made it · {summary.version_count.with_noun("version", "versions")}"
+        "As {isolated(summary.details.grandma)} made it · {summary.version_count.with_noun("version", "versions")}"
       </p>
       <PartyDate day={summary.details.party_on}/>
       <p class="row">

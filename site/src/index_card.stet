@@ -1,6 +1,7 @@
 // The chosen recipe as a card to print and cook from.
 import ../../share/grams
 import ../../share/grams { Batch, Grams }
+import ../../share/names { isolated }
 import ../../share/servings
 import ../../share/servings { Headcount, Helping }
 import ../../src/drift { Cook, Drift, ScaledVersion }
@@ -31,12 +32,12 @@ pub view IndexCard(
   live main = cooks.portion_of(version, drift.main).reported
 
   <article class="index-card">
-    <p class="eyebrow">"How {drift.details.grandma} really made it"</p>
-    <h2>{drift.details.dish}</h2>
-    <p class="byline">"in {cook.name}'s version"</p>
+    <p class="eyebrow">"How {isolated(drift.details.grandma)} really made it"</p>
+    <h2>{isolated(drift.details.dish)}</h2>
+    <p class="byline">"in {isolated(cook.name)}'s version"</p>
     if size is :guests(guests, helping) {
       <p class="guests">
-        if cooked_by is some(name) { "{name} cooks for " } else { "For " }
+        if cooked_by is some(name) { "{isolated(name)} cooks for " } else { "For " }
         {cooks.guests_text(guests)}
       </p>
       if helping.is_estimate {
@@ -46,7 +47,7 @@ pub view IndexCard(
     <dl>
       for portion in version.portions if portion.reported > 0 {
         <div>
-          <dt>{portion.ingredient}</dt>
+          <dt>{isolated(portion.ingredient)}</dt>
           <dd>{some_weight(size.scale(portion.reported, @main))}</dd>
         </div>
       }

@@ -1,6 +1,7 @@
 // Where an organizer changes the list of ingredients.
 import icons { Icon }
 import extra/sortable { Sortable }
+import ../../share/names { isolated }
 import ../../src/ingredients { Ingredient }
 
 pub view IngredientEditor(id: Text, ingredients: List<Ingredient>) {
@@ -36,6 +37,7 @@ pub view IngredientEditor(id: Text, ingredients: List<Ingredient>) {
       <div>
         <input
           name="name"
+          dir="auto"
           aria-label="Another ingredient"
           placeholder="Another ingredient"
           required
@@ -62,7 +64,7 @@ view IngredientRow(id: Text, ingredient: Ingredient) {
 
   <div class="ingredient">
     <div>
-      <strong>{@name}</strong>
+      <strong>{isolated(@name)}</strong>
       <small class="muted">
         if ingredient.users == 0 {
           "In no version"

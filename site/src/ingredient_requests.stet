@@ -1,6 +1,7 @@
 // Asking for an ingredient that isn't on the list, and answering those who have asked.
 import locale
 import widgets/dialog
+import ../../share/names { isolated }
 import ../../src/ingredients
 import ../../src/requests { Request }
 import ./layout { Field }
@@ -24,7 +25,7 @@ pub view AskDialog(id: Text, is_organizer: Bool, on.close) {
           "An organizer keeps the list. You can save your version now, and fill this in once they've added it."
         </p>
       }
-      <Field label="Ingredient" name="name" required autofocus autocomplete="off"/>
+      <Field label="Ingredient" name="name" dir="auto" required autofocus autocomplete="off"/>
       <footer>
         <button type="button" on.click={on.close()}>"Cancel"</button>
         <button class="primary">
@@ -38,7 +39,7 @@ pub view AskDialog(id: Text, is_organizer: Bool, on.close) {
 pub view WaitingNote(waiting: List<Request>) {
   if waiting.is_empty() { return }
   <small class="muted waiting">
-    "Waiting for an organizer: {locale.list(waiting.map(request => Text(request.ingredient)))}"
+    "Waiting for an organizer: {locale.list(waiting.map(request => isolated(request.ingredient)))}"
   </small>
 }
 
@@ -48,7 +49,7 @@ pub view RequestList(id: Text, waiting: List<Request>) {
     for request in waiting {
       name = request.ingredient
       <li>
-        <p>"{request.asked_by} asks for " <strong>{name}</strong></p>
+        <p>"{isolated(request.asked_by)} asks for " <strong>{isolated(name)}</strong></p>
         <button
           class="ghost"
           aria-label="Decline {name}"

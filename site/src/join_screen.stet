@@ -1,6 +1,7 @@
 // What an invitation link opens.
 import calls
 import router
+import ../../share/names { isolated }
 import ../../src/invitations { Unclaimed }
 import ./layout { Field, Layout }
 import ./plate { Plate }
@@ -9,12 +10,12 @@ import ./sign_in { SignInForm }
 view JoinScreen(id: Text, code: Text) at "/join/{id}/{code}" in Layout {
   live invitation = await Server.invitations.open(id, code)
 
-  <title>"You're invited: {@invitation.dish}"</title>
+  <title>"You're invited: {isolated(@invitation.dish)}"</title>
   <div class="doorway">
     <div class="stack">
       <Plate/>
-      <p class="eyebrow">"You're invited · {@invitation.dish}"</p>
-      <h1>"How did {@invitation.grandma} really make it?"</h1>
+      <p class="eyebrow">"You're invited · {isolated(@invitation.dish)}"</p>
+      <h1>"How did {isolated(@invitation.grandma)} really make it?"</h1>
       <p class="lead">
         "She never wrote it down, so the family is comparing notes. Say how much of each thing you use and who taught you, and see where your version sits in the tree."
       </p>
@@ -58,7 +59,7 @@ view Introduction(id: Text, code: Text, name: Text, unclaimed: List<Unclaimed>) 
         router.replace("/recipes/{id}/mine")
       }
     >
-      <Field label="Your name in the tree" name="name" value={name} required/>
+      <Field label="Your name in the tree" name="name" dir="auto" value={name} required/>
       <button class="primary">"Join the family"</button>
     </form>
   </div>
@@ -74,6 +75,6 @@ view ClaimButton(id: Text, code: Text, place: Unclaimed) {
       router.replace("/recipes/{id}/mine")
     }
   >
-    "I'm {place.name}"
+    "I'm {isolated(place.name)}"
   </button>
 }

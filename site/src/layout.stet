@@ -6,6 +6,7 @@ import widgets/dialog
 import widgets/menus
 import widgets/toasts
 import widgets/tooltips
+import ../../share/names { isolated }
 import ../../src/account
 import ./sign_in { SignInAgain }
 
@@ -44,7 +45,7 @@ view AccountMenu(name: Text) {
   <menus.Menu class="ghost account-menu" aria-label="Menu for {name}">
     view label() {
       <Avatar name={name}/>
-      <span class="wide-only">{name}</span>
+      <span class="wide-only">{isolated(name)}</span>
     }
     <menus.MenuLink href="/">"Your recipes"</menus.MenuLink>
     <menus.MenuLink href="/account">"Change your password"</menus.MenuLink>

@@ -1,6 +1,7 @@
 // The small marks that the tree, the comparison and a version's sheet share.
 import icons { Icon }
 import ../../share/grams { Grams }
+import ../../share/names { isolated }
 import ../../src/changes { Change }
 import ./weights { some_weight, weight }
 
@@ -13,7 +14,7 @@ pub view ChangeList(changes: List<Change>) {
 }
 
 fn change_text(change: Change) -> Text {
-  (name, size) = (change.ingredient, change.grams)
+  (name, size) = (isolated(change.ingredient), change.grams)
   match change.kind {
     :added => "Adds {name}, {some_weight(size)}"
     :dropped => "Drops {name}"

@@ -8,6 +8,7 @@ import widgets/toasts
 import ../../share/grams
 import ../../share/grams { Amount, Grams }
 import ../../share/limits { max_step_length, max_steps }
+import ../../share/names { isolated }
 import ../../src/family { Family }
 import ../../src/requests { Request }
 import ../../src/versions { Line, MyVersion }
@@ -150,13 +151,13 @@ view AmountFields(mine: MyVersion, edit lines: Draft<List<Line>>) {
     <div class="amount column-names" aria-hidden="true">
       <span>"Ingredient"</span>
       <span>"Your batch"</span>
-      <span>"Per {weight(mine.batch)} {mine.main}"</span>
+      <span>"Per {weight(mine.batch)} {isolated(mine.main)}"</span>
     </div>
     for i, line in @lines {
       name = line.ingredient.text()
       <div class="amount">
         <span>
-          <label for="amount-{i}">{name}</label>
+          <label for="amount-{i}">{isolated(name)}</label>
           if name == mine.main { <span class="badge primary">"Main"</span> }
         </span>
         <div>

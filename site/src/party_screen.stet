@@ -5,6 +5,7 @@ import icons { Icon }
 import locale
 import widgets/tabs
 import ../../share/grams { Batch, Grams }
+import ../../share/names { isolated }
 import ../../src/cooking
 import ../../src/drift
 import ../../src/party { Choice }
@@ -133,7 +134,7 @@ view BatchField(main: Str, planned: Grams, edit batch: Batch?, on.input) {
 
   <div>
     <label>
-      "{main} for the party, in grams"
+      "{isolated(main)} for the party, in grams"
       <BatchInput
         batch={edit @entry}
         placeholder={locale.number(planned)}

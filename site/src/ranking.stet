@@ -3,6 +3,7 @@ import fields
 import extra/data_table
 import ../../share/grams { Grams }
 import ../../share/limits { max_relatives }
+import ../../share/names { isolated }
 import ../../src/drift { Drift }
 import ./cooks
 import ./marks { Bar, CenterBadge }
@@ -33,7 +34,7 @@ pub view Ranking(drift: Drift) {
         match field {
           "name" => <span class="person">
             <span class="rank">"{row.rank}"</span>
-            <button class="link" on.click={@open_id = row.id}>{row.name}</button>
+            <button class="link" on.click={@open_id = row.id}>{isolated(row.name)}</button>
             if row.id == drift.chosen_id { <CenterBadge/> }
           </span>
           "total" => <span class="total" class.chosen={row.id == drift.chosen_id}>
@@ -75,7 +76,7 @@ fn columns_for(drift: Drift) -> List<data_table.Column> {
 
   for position, name in drift.ingredients {
     if name == drift.main { continue }
-    columns.push(data_table.column("{position}", name, numeric: true, has_data: false))
+    columns.push(data_table.column("{position}", isolated(name), numeric: true, has_data: false))
   }
 
   columns

@@ -1,6 +1,7 @@
 // The heading and the links that go above each of a recipe's screens.
 import icons { Icon }
 import router
+import ../../share/names { isolated }
 import ../../src/recipes
 import ../../src/requests
 import ./layout { Layout }
@@ -10,12 +11,12 @@ pub view RecipeLayout(id: Text, children: view()) at "/recipes/{id}" in Layout {
   live summary = await Server.recipes.summary(id)
   live waiting = await Server.requests.list(id)
 
-  <title>{@summary.details.dish}</title>
+  <title>{isolated(@summary.details.dish)}</title>
   <header class="recipe-heading">
     <hgroup>
-      <h1>{@summary.details.dish}</h1>
+      <h1>{isolated(@summary.details.dish)}</h1>
       <p class="subtitle">
-        <span>"As {@summary.details.grandma} made it"</span>
+        <span>"As {isolated(@summary.details.grandma)} made it"</span>
         <PartyDate day={@summary.details.party_on}/>
       </p>
     </hgroup>

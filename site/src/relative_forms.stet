@@ -2,6 +2,7 @@
 import editing { Draft }
 import locale
 import widgets/dialog
+import ../../share/names { isolated }
 import ../../share/people { grandma_id }
 import ../../src/family { Entry, Family, Relative }
 import ./layout { Field }
@@ -24,7 +25,14 @@ pub view AddRelativeDialog(id: Text, family: Family, on.add: Text, on.close) {
       <p class="muted">
         "This is for a relative who has passed away, or who hasn't joined. If they join later, they can take this place."
       </p>
-      <Field label="Name" value={edit @draft.name} required autofocus autocomplete="off"/>
+      <Field
+        label="Name"
+        dir="auto"
+        value={edit @draft.name}
+        required
+        autofocus
+        autocomplete="off"
+      />
       <TeacherField label="Learned from" family={family} teacher_id={edit @draft.teacher_id}/>
       <footer>
         <button type="button" on.click={on.close()}>"Cancel"</button>
@@ -46,8 +54,15 @@ pub view CorrectRelativeDialog(id: Text, family: Family, relative: Relative, on.
         on.close()
       }
     >
-      <h2>"Edit {relative.entry.name}"</h2>
-      <Field label="Name" value={edit @draft.name} required autofocus autocomplete="off"/>
+      <h2>"Edit {isolated(relative.entry.name)}"</h2>
+      <Field
+        label="Name"
+        dir="auto"
+        value={edit @draft.name}
+        required
+        autofocus
+        autocomplete="off"
+      />
       <TeacherField
         label="Learned from"
         family={family}
@@ -76,11 +91,15 @@ pub view TeacherField(
       {label}
       <select value={edit @teacher_id}>
         <option value="">"Not known, or self-taught"</option>
-        <option value={grandma_id}>"{family.grandma} herself"</option>
+        <option value={grandma_id}>"{isolated(family.grandma)} herself"</option>
         for other in @others {
           is_student = learned_from(family, other, student_id)
           <option value={other.id} disabled={is_student}>
-            if is_student { "{other.entry.name} (a student)" } else { {other.entry.name} }
+            if is_student {
+              "{isolated(other.entry.name)} (a student)"
+            } else {
+              {isolated(other.entry.name)}
+            }
           </option>
         }
       </select>

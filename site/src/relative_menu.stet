@@ -4,6 +4,7 @@ import icons { Icon }
 import router
 import widgets/dialog
 import widgets/menus { Menu, MenuItem }
+import ../../share/names { isolated }
 import ../../src/family { Relative }
 import ../../src/membership { Role }
 
@@ -16,7 +17,11 @@ pub view RelativeMenu(id: Text, relative: Relative, on.edit) {
   action erase() {
     skip if running
 
-    if await dialog.confirm("Erase {@name} from the tree?", accept: "Erase", is_destructive: true) {
+    if await dialog.confirm(
+      "Erase {isolated(@name)} from the tree?",
+      accept: "Erase",
+      is_destructive: true,
+    ) {
       await Server.family.erase(id, relative.id, @name_decision.seen)
     }
   }
@@ -79,7 +84,7 @@ pub view RelativeMenu(id: Text, relative: Relative, on.edit) {
 
 fn confirm_removal(name: Str) -> Bool {
   await dialog.confirm(
-    "Remove {name}?",
+    "Remove {isolated(name)}?",
     "They'll no longer see this recipe, and the invitation link will be replaced. If they reported a version, it stays and still counts.",
     accept: "Remove",
     is_destructive: true,
@@ -88,7 +93,7 @@ fn confirm_removal(name: Str) -> Bool {
 
 fn confirm_freeing(name: Str) -> Bool {
   await dialog.confirm(
-    "Free the name {name}?",
+    "Free the name {isolated(name)}?",
     "It stays in the tree with no account, so you can correct it and someone who joins can take it. The person who was removed could then join again if they had the current link.",
     accept: "Free the name",
     is_destructive: true,

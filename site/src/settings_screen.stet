@@ -4,6 +4,7 @@ import editing { Draft }
 import router
 import widgets/dialog
 import widgets/toasts
+import ../../share/names { isolated }
 import ../../src/ingredients
 import ../../src/recipes { Summary }
 import ../../src/requests
@@ -42,12 +43,12 @@ view DetailsForm(summary: Summary, main: Text) {
     }
   >
     <h2>"Details"</h2>
-    <Field label="The dish" value={edit @draft.dish} required/>
-    <Field label="Whose recipe was it?" value={edit @draft.grandma} required/>
+    <Field label="The dish" dir="auto" value={edit @draft.dish} required/>
+    <Field label="Whose recipe was it?" dir="auto" value={edit @draft.grandma} required/>
     <Field label="Date of the party (optional)" type="date" value={edit @draft.party_on}/>
     <div>
       <label>
-        "Grams of {main} to scale every version to"
+        "Grams of {isolated(main)} to scale every version to"
         <BatchInput batch={edit @draft.batch} required/>
       </label>
       <small class="hint">"This changes the figures, but never which version is chosen."</small>
@@ -61,7 +62,7 @@ view DeleteButton(summary: Summary) {
   action delete() {
     skip if running
 
-    question = "Delete {summary.details.dish}?"
+    question = "Delete {isolated(summary.details.dish)}?"
     if await dialog.confirm(
       question,
       "This can't be undone.",

@@ -1,6 +1,7 @@
 // For each ingredient, a line with a dot for each cook's scaled amount.
 import locale
 import ../../share/grams { Grams }
+import ../../share/names { isolated }
 import ../../src/drift { Drift, Portion }
 import ./cooks
 import ./marks { percent }
@@ -50,7 +51,7 @@ pub view Spreads(drift: Drift) {
 
 view SpreadRow(spread: Spread, chosen_id: Text?) {
   <li>
-    <strong>{spread.ingredient}</strong>
+    <strong>{isolated(spread.ingredient)}</strong>
     <span class="track" aria-hidden="true">
       for dot in spread.dots {
         <span
@@ -69,7 +70,7 @@ view SpreadRow(spread: Spread, chosen_id: Text?) {
 fn tip_for(spread: Spread, dot: Dot) -> Text {
   amount = cooks.portion_text(dot.portion)
   alike = spread.dots.filter(other => cooks.portion_text(other.portion) == amount)
-  "{locale.list(alike.map(other => copy other.cook_name))}: {amount}"
+  "{locale.list(alike.map(other => isolated(other.cook_name)))}: {amount}"
 }
 
 fn range_text(spread: Spread) -> Text {

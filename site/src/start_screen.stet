@@ -3,7 +3,7 @@ import drafts
 import editing { Draft }
 import router
 import widgets/combobox
-import ../../share/names { IngredientName }
+import ../../share/names { IngredientName, isolated }
 import ../../src/account
 import ../../src/recipes { NewRecipe }
 import ./layout { Field, Layout }
@@ -16,7 +16,7 @@ view StartScreen() at "/start" in Layout {
   <hgroup>
     <h1>"Start a recipe"</h1>
     <p>
-      "You'll be its organizer, {@name}. You list what goes in, and your relatives say how much."
+      "You'll be its organizer, {isolated(@name)}. You list what goes in, and your relatives say how much."
     </p>
   </hgroup>
   <form
@@ -30,6 +30,7 @@ view StartScreen() at "/start" in Layout {
   >
     <Field
       label="The dish"
+      dir="auto"
       value={edit @draft.details.dish}
       placeholder="Plum dumplings"
       required
@@ -38,6 +39,7 @@ view StartScreen() at "/start" in Layout {
     <Field
       label="Whose recipe was it?"
       hint="The name that the family knows her by."
+      dir="auto"
       value={edit @draft.details.grandma}
       placeholder="Oma Resi"
       required
@@ -49,7 +51,7 @@ view StartScreen() at "/start" in Layout {
         <select value={edit @draft.main} required>
           <option value="">"Choose…"</option>
           for ingredient in @draft.ingredients key ingredient.text() {
-            <option value={ingredient.text()}>{ingredient.text()}</option>
+            <option value={ingredient.text()}>{isolated(ingredient.text())}</option>
           }
         </select>
       </label>
@@ -74,11 +76,15 @@ view IngredientsField(edit names: Draft<List<IngredientName>>, edit main: Draft<
     <label for="ingredients">"Ingredients"</label>
     <combobox.MultiSelect
       id="ingredients"
+      dir="auto"
       form-part={edit @names}
       allows_custom={true}
       options={[]}
       no_options=""
-      chosen={@names.map(name => combobox.Option { value: name.text(), label: name.text() })}
+      chosen={@names.map(name => combobox.Option {
+        value: name.text(),
+        label: isolated(name.text()),
+      })}
       on.change={replace_names(value)}
     />
     <small class="hint">

@@ -1,6 +1,7 @@
 // The tree of who taught whom. It's nested lists, whose branches tree.css draws.
 import avatar { Avatar }
 import icons { Icon }
+import ../../share/names { isolated }
 import ../../share/people { grandma_id }
 import ../../src/drift { Cook, Drift, ScaledVersion }
 import ./cooks
@@ -26,7 +27,7 @@ pub view Tree(drift: Drift, edit following: Text) {
     <select aria-label="What to show" value={@followed else ""} on.change={@following = value}>
       <option value="">"Show every change"</option>
       for name in drift.ingredients if name != drift.main {
-        <option value={name}>"Follow {name}"</option>
+        <option value={name}>"Follow {isolated(name)}"</option>
       }
     </select>
   </header>
@@ -69,11 +70,13 @@ view Root(drift: Drift, teacher_id: Text?) {
   if teacher_id == grandma_id {
     <div class="root grandma">
       <Icon name={icons.cooking_pot}/>
-      <div><strong>{drift.details.grandma}</strong><small>"Never wrote it down"</small></div>
+      <div>
+        <strong>{isolated(drift.details.grandma)}</strong><small>"Never wrote it down"</small>
+      </div>
     </div>
   } else if cooks.with_id(drift, teacher_id) is some(teacher) {
     <div class="root continued">
-      <Icon name={icons.corner_down_right}/>"Taught by {teacher.name}"
+      <Icon name={icons.corner_down_right}/>"Taught by {isolated(teacher.name)}"
     </div>
   } else {
     <div class="root unknown"><Icon name={icons.sprout}/>"Teacher not known, or self-taught"</div>
@@ -112,10 +115,10 @@ view CookCard(drift: Drift, cook: Cook, followed: Text?, children: view(), on.op
     <div class="who">
       <Avatar name={cook.name}/>
       if cook.version is none {
-        <span class="name">{cook.name}</span>
+        <span class="name">{isolated(cook.name)}</span>
       } else {
         <button class="plain name" aria-label="{cook.name}'s version" on.click={on.open()}>
-          {cook.name}
+          {isolated(cook.name)}
         </button>
       }
       if cook.is_me { <span class="badge">"You"</span> }
@@ -140,13 +143,17 @@ view EveryChange(version: ScaledVersion, main: Text) {
       <small class="note">"The oldest version in this line"</small>
       <p class="baseline">
         for portion in version.portions if portion.reported > 0 and portion.ingredient != main {
-          <span>"{portion.ingredient} " <strong>{cooks.portion_text(portion)}</strong></span>
+          <span>
+            "{isolated(portion.ingredient)} " <strong>{cooks.portion_text(portion)}</strong>
+          </span>
         }
       </p>
     }
-    some(it) if it.changes.is_empty() => <small class="note">"Just as {it.since} makes it"</small>
+    some(it) if it.changes.is_empty() => <small class="note">
+      "Just as {isolated(it.since)} makes it"
+    </small>
     some(it) => {
-      <small class="note">"Compared with {it.since}"</small>
+      <small class="note">"Compared with {isolated(it.since)}"</small>
       <ChangeList changes={it.changes}/>
     }
   }

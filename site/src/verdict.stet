@@ -1,5 +1,6 @@
 // Says whose version is at the family's center, and why.
 import icons { Icon }
+import ../../share/names { isolated }
 import ../../src/drift { Drift }
 import ./cooks
 import ./weights { weight }
@@ -11,7 +12,7 @@ pub view Verdict(drift: Drift, children: view()) {
     if cooks.with_id(drift, drift.chosen_id) is some(chosen) and chosen.version is some(version) {
       <div>
         <p class="eyebrow">"At the family's center"</p>
-        <h2>"{chosen.name}'s version"</h2>
+        <h2>"{isolated(chosen.name)}'s version"</h2>
         <p class="why">
           {reason(cooks.version_count(drift), weight(version.total))}
           if cooks.tie_text(drift) is some(tie) { " {tie}" }

@@ -6,6 +6,7 @@ import extra/data_table
 import widgets/dialog
 import ../../share/grams { Grams }
 import ../../share/limits { max_ingredients }
+import ../../share/names { isolated }
 import ../../src/drift { Cook, Drift, Portion, ScaledVersion }
 import ./cooks
 import ./marks { Bar, CenterBadge, ChangeList }
@@ -22,7 +23,7 @@ pub view VersionSheet(drift: Drift, cook: Cook, version: ScaledVersion, on.close
     <div class="stack">
       <header>
         <hgroup>
-          <h2>"{cook.name}'s version"</h2>
+          <h2>"{isolated(cook.name)}'s version"</h2>
           <p>{cooks.line_text(drift, cook.id)}</p>
         </hgroup>
         if cook.id == drift.chosen_id { <CenterBadge/> }
@@ -40,7 +41,7 @@ pub view VersionSheet(drift: Drift, cook: Cook, version: ScaledVersion, on.close
         <StepList steps={version.steps}/>
       }
       if version.inheritance is some(it) and not it.changes.is_empty() {
-        <h3>"Compared with {it.since}"</h3>
+        <h3>"Compared with {isolated(it.since)}"</h3>
         <ChangeList changes={it.changes}/>
       }
       <Differences drift={drift} cook={cook} version={version}/>
@@ -54,7 +55,11 @@ PortionRow is fields.Fields
 
 fn row_for(portion: Portion) -> PortionRow {
   reported = if portion.reported == 0 { "None" } else { weight(portion.reported) }
-  PortionRow { ingredient: portion.ingredient, reported, scaled: cooks.portion_text(portion) }
+  PortionRow {
+    ingredient: isolated(portion.ingredient),
+    reported,
+    scaled: cooks.portion_text(portion),
+  }
 }
 
 view PortionTable(version: ScaledVersion) {
@@ -90,7 +95,7 @@ view Differences(drift: Drift, cook: Cook, version: ScaledVersion) {
   <ul class="gaps">
     for gap in @gaps {
       <li>
-        <span>{gap.name}</span>
+        <span>{isolated(gap.name)}</span>
         <Bar grams={gap.grams} most={widest.grams}/>
         <span>{weight(gap.grams)}</span>
       </li>

@@ -4,6 +4,7 @@ import drafts
 import editing { Draft }
 import icons { Icon }
 import widgets/toasts
+import ../../share/names { isolated }
 import ../../share/servings { Headcount, left_text }
 import ../../src/cooking { Cooking, Offer, OfferSize }
 import ./cooks { guests_text }
@@ -86,7 +87,7 @@ view OfferRow(id: Text, offer: Offer) {
   live decision = calls.deciding_on(offer.guests)
 
   <li>
-    <div>{offer.name}<small>{guests_text(offer.guests)}</small></div>
+    <div>{isolated(offer.name)}<small>{guests_text(offer.guests)}</small></div>
     if offer.may_cancel {
       <button
         class="ghost small"
