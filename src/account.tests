@@ -1,8 +1,9 @@
 // Scenes get their users from `joined` and `join_by_form`.
 import test_tabs { BrowserTab, open_tab }
 import server/scenarios {
-  Checkpoint, Reply, TestClient, anonymous, as_user, becomes_true, checkpoint, last_as_reply,
+  Checkpoint, Reply, TestClient, anonymous, as_user, becomes_true, checkpoint, last_as_reply, wait,
 }
+import ./invitations { code_of }
 import ./main { play }
 import ./recipes { start_dumplings }
 
@@ -80,5 +81,60 @@ test "signing out clears every tab" with scenarios, test_tabs {
     other.click("Menu for Ann")
     other.click("Sign out")
     expect tab.is_visible("Sign in") and not tab.screen().contains("Dumplings")
+  })
+}
+
+// ## When the code doesn't come
+
+const wrong_code = "That code is wrong or has expired."
+
+// Opens an invitation, and asks for a code for `mailbox`. Returns the tab and that code.
+fn start_joining(name: Str, mailbox: Str) -> (BrowserTab, Text) {
+  ann = joined("Ann")
+  id = start_dumplings(ann)
+  tab = open_tab("/join/{id}/{code_of(ann, id)}")
+  tab.type("Email", "{mailbox}@example.com")
+  tab.type("Name", name)
+  tab.type("Password", "a-password")
+  code = code_after(tab, "Create my account", mailbox)
+  (tab, code)
+}
+
+fn code_after(tab: BrowserTab, button: Str, mailbox: Str) -> Text {
+  since = checkpoint()
+  tab.click(button)
+  mailed_code(mailbox, since)
+}
+
+fn enter_code(tab: BrowserTab, code: Str) {
+  tab.type("Code", code)
+  tab.click("Create my account")
+}
+
+test "a mistyped address is corrected with no reload, and takes its own code"
+    with scenarios, test_tabs {
+  play(() => {
+    (tab, first_code) = start_joining("Rosa", "rsoa")
+    invitation = tab.address()
+    tab.type("Email", "rosa@example.com")
+    expect tab.value("Name") == "Rosa" and tab.value("Password") == "a-password"
+    enter_code(tab, first_code)
+    expect tab.is_visible(wrong_code)
+
+    enter_code(tab, code_after(tab, "Send a new code", "rosa"))
+    expect tab.address() == invitation and tab.value("Your name in the tree") == "Rosa"
+    expect signed_in("rosa").send(Server.account.my_name()) == "Rosa"
+  })
+}
+
+test "a code that has expired is replaced on the same form" with scenarios, test_tabs {
+  play(() => {
+    (tab, code) = start_joining("Tom", "tom")
+    wait(2h)
+    enter_code(tab, code)
+    expect tab.is_visible(wrong_code)
+
+    enter_code(tab, code_after(tab, "Send a new code", "tom"))
+    expect tab.value("Your name in the tree") == "Tom"
   })
 }
