@@ -138,3 +138,66 @@ test "a code that has expired is replaced on the same form" with scenarios, test
     expect tab.value("Your name in the tree") == "Tom"
   })
 }
+
+// Ann's address already has an account.
+type Mailbox = rosa | rsoa | ann
+type Mishap = retype(Mailbox) | half_an_address | guess | dawdle | ask_again | ask_offline
+type Mishaps = List<Mishap> where it.size <= 3
+
+test "whatever has gone wrong, the same form still leads to an account" (
+  first: Mailbox,
+  mishaps: Mishaps,
+) with scenarios, test_tabs {
+  set_time_limit(5m)
+  play(() => {
+    (tab, _) = start_joining("Rosa", first.name)
+    for mishap in mishaps {
+      match mishap {
+        :retype(mailbox) => tab.type("Email", "{mailbox.name}@example.com")
+        :half_an_address => tab.type("Email", "rosa@")
+        :guess => enter_code(tab, "aaaa-aaaa-aaaa")
+        :dawdle => wait(2h)
+        :ask_again => tab.click("Send a new code")
+        :ask_offline => {
+          tab.set_network(:offline)
+          tab.click("Send a new code")
+          wait(1m)
+          tab.set_network(:ok)
+        }
+      }
+
+      wait(30s)
+    }
+
+    tab.type("Email", "rosa@example.com")
+    enter_code(tab, code_after(tab, "Send a new code", "rosa"))
+    expect tab.value("Your name in the tree") == "Rosa"
+    expect signed_in("rosa").send(Server.account.my_name()) == "Rosa"
+  })
+}
+
+test "asking again mails five codes an hour, and reads the same if the address has an account"
+    with scenarios, test_tabs {
+  play(() => {
+    _ = joined("bo")
+    wait(2h)
+    screens = ["bo", "cy"].map(mailbox => {
+      (tab, since) = (open_tab("/", browser: mailbox), checkpoint())
+      tab.click("Create an account")
+      tab.type("Email", "{mailbox}@example.com")
+      tab.type("Name", "Someone")
+      tab.type("Password", "a-password")
+      var seen = ""
+      for press in 0..8 {
+        tab.click(if press == 0 { "Create my account" } else { "Send a new code" })
+        wait(20s)
+        seen += tab.screen().replace("{mailbox}@", "@")
+      }
+
+      expect since.outgoing_calls("MAIL {mailbox}@example.com").size == 5
+      seen
+    })
+
+    expect screens[0] == screens[1]
+  })
+}
