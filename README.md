@@ -60,6 +60,7 @@ The proofs cover what the server saves and sends, and the arithmetic in share/. 
 - That a member of one family learns nothing about another from their own recipe's routes, that no other reply gives a relative the link, and that a link shows only the dish, the great-grandmother and the unclaimed names. src/access.tests tries every route as an outsider, and compares two worlds that differ in amounts, in names, teachers, requests, ingredients and offers, in the link, and in whether a withdrawn version is kept.
 - That a start finds each repeated name and logs only ids, and that a family with such a pair can carry on.
 - Everything on the page, which the tests read back against figures that were worked out by hand. That includes drawing everyone once, in trees of generated shapes, showing a step's own number once, and printing one card at a time.
+- That the sign-up form still leads to an account after a mistyped address, an expired code or a lost request, that it keeps to the limit on mails, and that it reads the same for an address that has an account.
 - That a Hebrew or Arabic name reads in its own direction and leaves its neighbors in order, which test/name_direction.py measures in Chromium. That leaves out stories and steps, and the notes that Stet's forms write themselves, as when two people's edits clash.
 - That a family which was saved before there were methods, servings or guests, or before withdrawn versions were kept, carries on.
 - People acting at once, screens that are out of date, forms that are interrupted, lost replies, crashes and restarts.

@@ -40,6 +40,7 @@ h2 { font-family: var(--font-heading); font-size: 1.45rem }
 }
 
 .sign-in { width: 100%; max-width: 24rem; margin-inline: auto }
+.sign-in .hint { overflow-wrap: anywhere }
 .sign-in button { width: 100% }
 .signed-out { visibility: hidden }
 .sign-in-again { width: 26rem; border: 0; background: none; box-shadow: none }

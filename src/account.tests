@@ -1,5 +1,5 @@
 // Scenes get their users from `joined` and `join_by_form`.
-import test_tabs { BrowserTab, open_tab }
+import test_tabs { BrowserTab, css, open_tab }
 import server/scenarios {
   Checkpoint, Reply, TestClient, anonymous, as_user, becomes_true, checkpoint, last_as_reply, wait,
 }
@@ -127,6 +127,24 @@ test "a mistyped address is corrected with no reload, and takes its own code"
   })
 }
 
+test "sending the form with no code asks for one only if the address has been corrected"
+    with scenarios, test_tabs {
+  play(() => {
+    (tab, _) = start_joining("Rosa", "rsoa")
+    since = checkpoint()
+    tab.click("Create my account")
+    wait(30s)
+    expect tab.count(css(".field-error")) == 1
+    expect since.outgoing_calls("MAIL rsoa@example.com").is_empty()
+
+    tab.type("Email", "rosa@example.com")
+    code = code_after(tab, "Create my account", "rosa")
+    expect tab.has_text(css(".hint"), "It went to rosa@example.com")
+    enter_code(tab, code)
+    expect tab.value("Your name in the tree") == "Rosa"
+  })
+}
+
 test "a code that has expired is replaced on the same form" with scenarios, test_tabs {
   play(() => {
     (tab, code) = start_joining("Tom", "tom")
@@ -134,7 +152,10 @@ test "a code that has expired is replaced on the same form" with scenarios, test
     enter_code(tab, code)
     expect tab.is_visible(wrong_code)
 
-    enter_code(tab, code_after(tab, "Send a new code", "tom"))
+    new_code = code_after(tab, "Send a new code", "tom")
+    expect tab.is_visible("We've emailed you a new code.")
+    expect tab.value("Code") == "" and not tab.is_visible(wrong_code)
+    enter_code(tab, new_code)
     expect tab.value("Your name in the tree") == "Tom"
   })
 }

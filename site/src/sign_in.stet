@@ -36,20 +36,27 @@ pub view SignInForm(is_new: Bool = false) {
 
 // The server first answers by mailing a code. The form is then sent again with that.
 view JoinForm() {
-  var needs_code = false
+  var codes_asked_for = 0
+  var mailed_to = ""
+  var typed_email = ""
+
+  fn ask_for_code(name: PersonName, email: Text, password: Text) {
+    await Server.account.join(name, email, password, none)
+    @codes_asked_for += 1
+    (@mailed_to, @typed_email) = (email, email)
+  }
 
   action join(name: PersonName, email: Text, password: Text, code: Text?) {
     skip if running
 
+    if code is none { return await ask_for_code(name, email, password) }
     await Server.account.join(name, email, password, code) catch error {
-      if error.kind is :uncertain and code is not none {
+      if error.kind is :uncertain {
         fail calls.invalid("Your account may have been created. If you can't sign in, try again.")
       }
 
       fail error
     }
-
-    if code is none { @needs_code = true }
   }
 
   <form on.submit={join(form)}>
@@ -58,19 +65,38 @@ view JoinForm() {
       name="email"
       type="email"
       required
-      readonly={@needs_code}
       autocomplete="username"
       autofocus
+      on.input={@typed_email = value}
     />
     <Field label="Name" name="name" dir="auto" required autocomplete="name"/>
     <Field label="Password" name="password" type="password" required autocomplete="new-password"/>
     <fieldset name="code">
-      if @needs_code {
-        <p role="status">"We've emailed you a code."</p>
-        <Field label="Code" name="code" required autocomplete="one-time-code" autofocus/>
+      if @codes_asked_for > 0 {
+        <p role="status">
+          if @codes_asked_for == 1 {
+            "We've emailed you a code."
+          } else {
+            "We've emailed you a new code."
+          }
+        </p>
+
+        // Once the address is corrected, sending the form with no code asks for one.
+        <Field
+          key={@codes_asked_for}
+          label="Code"
+          hint="It went to {@mailed_to}, and lasts an hour. If it doesn't come, check your address above and ask for a new one. We send at most five an hour."
+          name="code"
+          required={@typed_email == @mailed_to}
+          autocomplete="one-time-code"
+          autofocus
+        />
       }
     </fieldset>
     <button class="primary">"Create my account"</button>
+    if @codes_asked_for > 0 {
+      <button type="button" on.click={await ask_for_code(form)}>"Send a new code"</button>
+    }
   </form>
 }
 
