@@ -1,8 +1,10 @@
-import test_tabs { css }
+import test_tabs { BrowserTab, css, open_tab }
 import server/scenarios { TestClient }
 import ./account { joined }
+import ./cooking { party_family }
 import ./drift { Kitchen, dumpling_family }
 import ./ingredients
+import ./invitations { code_of }
 import ./main { play }
 import ./recipes { start_dumplings }
 import ./versions { withdraw_version }
@@ -121,5 +123,96 @@ test "the list says who has still to report" with test_tabs {
     expect tab.texts(css("td.teacher")) == ["Oma", "Rosa", "Bo", "Not known", "Ann"]
     expect tab.texts(css("td.version")) == ["Reported", "Reported", "Reported", "Not yet", "None"]
     expect tab.count(css("tbody button")) == 1 and tab.is_visible("Change Bo")
+  })
+}
+
+// ## Blank names
+
+// Everywhere that a name is typed. Add each new one here.
+table Naming     | field: Str              | message: Str {
+  own_name       | "Name"                  | "Enter a name of up to 60 characters."
+  account        | "Name"                  | "Enter a name of up to 60 characters."
+  joining        | "Your name in the tree" | "Enter a name of up to 60 characters."
+  relative       | "Name"                  | "Enter a name of up to 60 characters."
+  ingredient     | "Another ingredient"    | "Name the ingredient, in up to 40 characters."
+  request        | "Ingredient"            | "Name the ingredient, in up to 40 characters."
+  dish           | "The dish"              | "Name the dish, in up to 80 characters."
+  grandma        | "Whose recipe was it?"  | "Enter a name of up to 60 characters."
+  new_dish       | "The dish"              | "Name the dish, in up to 80 characters."
+  new_grandma    | "Whose recipe was it?"  | "Enter a name of up to 60 characters."
+  new_ingredient | "Ingredients"           | "Name the ingredient, in up to 40 characters."
+}
+
+// Opens the form, and fills in the rest of it.
+fn open_form(naming: Naming, kitchen: Kitchen) -> BrowserTab {
+  Kitchen { id, ann, bo, .. } = kitchen
+  tab = match naming {
+    :account => open_tab("/join/{id}/{code_of(ann, id)}")
+    :joining => joined("Ed").open_tab("/join/{id}/{code_of(ann, id)}")
+    :own_name | :relative => bo.open_tab("/recipes/{id}/family")
+    :request => bo.open_tab("/recipes/{id}/mine")
+    :ingredient | :dish | :grandma => ann.open_tab("/recipes/{id}/settings")
+    :new_dish | :new_grandma | :new_ingredient => ann.open_tab("/start")
+  }
+
+  match naming {
+    :own_name => {
+      tab.click("Change Bo")
+      tab.click("Edit name or teacher")
+    }
+    :account => {
+      tab.type("Email", "ed@example.com")
+      tab.type("Password", "a-password")
+    }
+    :relative => tab.click("Add someone")
+    :request => tab.click("An ingredient is missing")
+    :new_dish | :new_grandma | :new_ingredient => {
+      tab.type("The dish", "Pierogi")
+      tab.type("Whose recipe was it?", "Babcia")
+      tab.paste("Ingredients", "Flour, Egg,")
+      tab.type("Main ingredient", "Flour")
+    }
+    else => {}
+  }
+
+  tab
+}
+
+// Returns the messages that the form then shows.
+fn give_name(naming: Naming, tab: BrowserTab, name: Str) -> List<Text> {
+  if naming == :new_ingredient {
+    tab.paste(naming.field, "{name},")
+    tab.click("Start the recipe")
+  } else {
+    tab.type(naming.field, name)
+    tab.press_in(naming.field, "enter")
+  }
+
+  tab.texts(css(".field-error"))
+}
+
+test "a name that's only a zero-width space is refused wherever it's typed" with test_tabs {
+  set_time_limit(2m)
+  naming = each(Naming.all)
+  play(() => {
+    kitchen = party_family()
+    before = kitchen.ann.send(Server.drift.of_recipe(kitchen.id))
+    expect give_name(naming, open_form(naming, kitchen), "\u{200b}") == [naming.message]
+    expect kitchen.ann.send(Server.drift.of_recipe(kitchen.id)) == before
+  })
+}
+
+test "a name of spaces and invisible characters is refused, but one may have them too"
+    with test_tabs {
+  play(() => {
+    kitchen = party_family()
+    tab = open_form(:own_name, kitchen)
+    for blank in ["\u{200b}", " \u{ad}\u{2060}"] {
+      expect give_name(:own_name, tab, blank) == ["Enter a name of up to 60 characters."]
+      expect relative_named(kitchen.bo, kitchen.id, "Bo").is_me
+    }
+
+    expect give_name(:own_name, tab, "Bo\u{200b}").is_empty()
+    expect relative_named(kitchen.bo, kitchen.id, "Bo\u{200b}").is_me
   })
 }

@@ -209,6 +209,14 @@ test "if the chosen version gives no servings, the card is estimated from those 
   })
 }
 
+test "a line of a method that has only an invisible character isn't a step" with test_tabs {
+  play(() => {
+    Kitchen { id, bo, .. } = party_family()
+    describe(bo, id, 6, steps: "Knead.\n\u{200b}\nBoil.")
+    expect steps_on(bo.open_tab("/recipes/{id}/party")) == ["Knead.", "Boil."]
+  })
+}
+
 test "a card may exceed 100 kg" with test_tabs {
   play(() => {
     Kitchen { id, ann, bo, .. } = party_family()

@@ -1,20 +1,23 @@
 // These tests break each rule on purpose. The mutations never do, so nothing else would notice if a
 // rule were weakened or removed.
-import test_tabs { css }
+import calls { Edit }
+import test_tabs { css, in_row }
 import server/rules
 import server/scenarios { checkpoint, main_host, send_sigterm, start, wait }
 import ../share/grams { Amount }
 import ./account { signed_in }
 import ./cooking { cooking_of, plan_for }
 import ./drift { chosen_name }
-import ./family { relative_named }
+import ./family { choose_teacher, relative_named }
 import ./lineage { lineage_of }
 import ./main { play }
 import ./membership { freeing }
 import ./party { card_on, closing, estimated, totals_in }
 import ./plan { plan_of }
-import ./recipes
-import ./versions { describe, put_back_button, report_of, withdraw_version }
+import ./recipes { start_dumplings }
+import ./versions { describe, put_back_button, put_back_version, report_of, withdraw_version }
+import ./requests
+import ./ingredients
 
 fn sample_recipe() -> Recipe {
   Recipe {
@@ -764,5 +767,105 @@ test "a version that was withdrawn before they were kept is gone, and the rest c
     expect chosen_name(ann, "r") == "Bo"
     ann.open_tab("/recipes/r/mine").click(put_back_button)
     expect totals_in(ann, "r") == [52.5, 52.5] and chosen_name(ann, "r") == "Ann"
+  })
+}
+
+const unseen = "\u{200b}"
+
+// `party_family`, as a release that allowed blank names saved it. Those are Bo's name in the tree,
+// Di's account's, a listed ingredient, a request, and Bo's second step.
+fn restart_with_blanks(details: Details = sample_recipe().details) {
+  _ = restart_as<WithoutWithdrawals>(["ann", "bo", "cy", "di"], (db, ids) => {
+    (rows, reader) = (party_rows(ids), private_rows.read_as("r"))
+    for row in rows.names.all() { db.names.put(row.key(), row.value()) }
+    for row in rows.members.all() { db.members.put(row.key(), row.value()) }
+    for row in rows.people.all() { db.people.put(row.key(), row.value()) }
+    db.plans.put("r", plan_of(40))
+
+    ingredients = sample_recipe().ingredients + [unseen]
+    db.recipes.put("r", Private("r", Recipe { ..sample_recipe(), details, ingredients }))
+    db.people.put(("r", "Bo"), Person { name: unseen, account_id: ids[1], added_by: ids[1] })
+    db.names.put(ids[3], unseen)
+    db.requests.put(("r", "\u{ad}"), Request { ingredient: "\u{ad}", person_id: "Cy" })
+    for i, servings in [4, 6, 2] {
+      steps: Steps = if i == 1 { ["Knead.", unseen, "Boil."] } else { [] }
+      saved = rows.version(reader, ids[i]) else never
+      db.versions.put(("r", ids[i]), Private("r", Version { ..saved, servings, steps }))
+    }
+  })
+}
+
+test "a family that already has blank names opens, and carries on" with scenarios, test_tabs {
+  set_time_limit(2m)
+  play(() => {
+    restart_with_blanks()
+    (ann, bo, di) = (signed_in("Ann"), signed_in("Bo"), signed_in("Di"))
+    for member in [copy ann, copy bo, signed_in("Cy"), copy di] {
+      tab = member.open_tab("/account")
+      expect tab.is_visible("Change password")
+      tab.visit("/")
+      tab.click(css(".recipe-card"))
+      for link in ["Compare", "Family", "Party"] { tab.click(link) }
+      expect card_on(tab) == ["For 40 guests", "6,666.7 g", "3,333.3 g", "100 g"]
+    }
+
+    dis = di.open_tab("/recipes/r/mine")
+    dis.type("Flour", "500")
+    dis.click("Save my version")
+    expect di.send(Server.versions.mine("r")).is_reported
+
+    bos = bo.open_tab("/recipes/r/family")
+    bos.click(in_row("You", css("button")))
+    bos.click("Edit name or teacher")
+    bos.type("Name", "Bo")
+    bos.click("Save")
+    expect relative_named(ann, "r", "Bo").has_version
+
+    anns = ann.open_tab("/recipes/r/settings")
+    anns.click(css(".ingredient button.icon"))
+    expect ann.send(Server.drift.of_recipe("r")).ingredients == ["Flour", "Water", "Salt"]
+    anns.click(css(".requests button", text: "Add"))
+    expect anns.screen().contains("Name the ingredient, in up to 40 characters.")
+    anns.click(css(".requests button", text: "Decline"))
+    expect ann.send(Server.requests.list("r")).is_empty()
+  })
+}
+
+test "a blank name or step that's already saved holds nothing else up" with scenarios {
+  play(() => {
+    details = Details { dish: unseen, grandma: unseen, party_on: none }
+    restart_with_blanks(details)
+    (ann, bo) = (signed_in("Ann"), signed_in("Bo"))
+    _ = ann.send(Server.recipes.change_details("r", Edit.of(details, Details {
+      ..details,
+      batch: 1,
+    })))
+
+    ann.send(Server.ingredients.add("r", "Egg"))
+    ann.send(Server.ingredients.move("r", unseen, "Flour"))
+    choose_teacher(bo, "r", unseen, grandma_id)
+    withdraw_version(bo, "r")
+    put_back_version(bo, "r")
+    ann.send(closing(ann, "r"))
+    expect report_of(bo, "r").method == "Knead.\n{unseen}\nBoil."
+  })
+}
+
+test "someone whose account has a blank name gives another to start a recipe"
+    with scenarios, test_tabs {
+  play(() => {
+    restart_with_blanks()
+    di = signed_in("Di")
+    expect start_dumplings(di) fails e and e.message == "Enter a name of up to 60 characters."
+
+    tab = di.open_tab("/start")
+    tab.type("The dish", "Pierogi")
+    tab.type("Whose recipe was it?", "Babcia")
+    tab.paste("Ingredients", "Flour, Egg,")
+    tab.type("Main ingredient", "Flour")
+    tab.type("Your name in the tree", "Di")
+    tab.click("Start the recipe")
+    tab.click("Family")
+    expect tab.texts(css(".person-name")) == ["Di"]
   })
 }
