@@ -9,6 +9,9 @@ fn is_name(text: Str, max_length: Int) -> Bool {
   not unicode.trim(text).is_empty() and text.char_count() <= max_length
 }
 
+// Whether it has only spaces, and the invisible characters that don't tell names apart.
+pub fn looks_blank(text: Str) -> Bool { name_key(text).is_empty() }
+
 // Whether a reader would take these for the same name, as with "Rosa" and " rosa".
 pub fn is_same_name(a: Str, b: Str) -> Bool {
   claim if a == b { result }

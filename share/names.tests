@@ -51,6 +51,15 @@ test "two names are the same just when they have the same words" (a: Words, b: W
   expect is_same_name(name, written(b, edit rng)) == (a == b)
 }
 
+test "a text is blank just when it has only spaces and invisible characters" (words: Words, seed: u64) {
+  var rng = random.new(seed)
+  expect looks_blank(run_of(spaces + unseen, edit rng) + run_of(spaces + unseen, edit rng))
+  expect not looks_blank(written(words, edit rng))
+}
+
+// README.md gives this limit. It's a Braille cell with no dots.
+expect not looks_blank("\u{2800}")
+
 type Piece = latin | hebrew | arabic | digit | override | open | close | new_paragraph
 
 test "a name that's isolated keeps its letters, and nothing in it gets out" (pieces: List<Piece>) {

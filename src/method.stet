@@ -2,6 +2,7 @@
 import calls
 import unicode
 import ../share/limits { max_step_length, max_steps }
+import ../share/names { looks_blank }
 
 pub type Step = Text where 1 <= it.char_count() <= max_step_length
 pub type Steps = List<Step> where it.size <= max_steps
@@ -10,6 +11,8 @@ pub fn text_of(steps: [Step]) -> Text { steps.join("\n") }
 
 // Blank lines are dropped before anything is counted.
 pub fn steps_in(text: Str) -> Steps {
+  claim if succeeds { every step in result { not looks_blank(step) } }
+
   var steps = List<Step>()
   for line in text.lines() {
     words = unicode.trim(line)

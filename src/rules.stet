@@ -77,6 +77,9 @@ pub State is saved_state.Stored {
       tx.keeps_rule("no account or recipe grows past its limit", change.stays_within_limits())
     proved require kept_limits
 
+    kept_blanks = tx.keeps_rule("nothing is given a blank name", change.gives_no_blank_name())
+    proved require kept_blanks
+
     tx.guard_rule("two ingredients don't have the same name", change.ingredient_names_are_free())
     tx.guard_rule("two people in a tree don't have the same name", change.person_names_are_free())
 
@@ -267,6 +270,30 @@ fn Change.stays_within_limits(self) -> Bool {
     and requests.all_changes(@before.requests, (key, was, now) => {
       was is not none or now is none or requests.count_under(key.0) <= max_ingredients
     })
+}
+
+// A blank name that's already saved may stay, since earlier releases allowed some.
+fn Change.gives_no_blank_name(self) -> Bool {
+  State { names, people, requests, recipes, .. } = @after
+  names.all_changes(@before.names, (_, was, now) => is_kept_or_visible(was, now))
+    and people.all_changes(
+      @before.people,
+      (_, was, now) => is_kept_or_visible(was?.name, now?.name),
+    )
+    and requests.all_changes(@before.requests, (_, was, now) => {
+      is_kept_or_visible(was?.ingredient, now?.ingredient)
+    })
+    and recipes.all_changes(@before.recipes, (recipe_id, old_recipe, new_recipe) => {
+      reader = private_rows.read_as(recipe_id)
+      (was, now) = (contents(old_recipe, reader), contents(new_recipe, reader) else return true)
+      is_kept_or_visible(was?.details.dish, now.details.dish)
+        and is_kept_or_visible(was?.details.grandma, now.details.grandma)
+        and now.ingredients.all(name => was?.ingredients.has(name) == true or not looks_blank(name))
+    })
+}
+
+fn is_kept_or_visible(was: Str?, now: Str?) -> Bool {
+  now is not some(name) or was == name or not looks_blank(name)
 }
 
 // This and the next test a name only as it's given. What counts as the same name can grow, as with

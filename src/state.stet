@@ -15,7 +15,7 @@ import server/saved_state
 import server/store
 import ../share/grams { Amounts, Batch, tenths }
 import ../share/limits { max_ingredients, max_recipes, max_relatives }
-import ../share/names { DishName, IngredientName, PersonName, is_same_name, repeats }
+import ../share/names { DishName, IngredientName, PersonName, is_same_name, looks_blank, repeats }
 import ../share/people { grandma_id }
 import ../share/servings { Headcount }
 import ./lineage { Lineage }

@@ -492,6 +492,28 @@ test "a family that already has two names alike can carry on" {
   }) is none
 }
 
+test "nothing is given a blank name" {
+  (rule, recipe) = ("nothing is given a blank name", sample_recipe())
+  expect broken_rule("ann", db => db.names.put("ann", unseen)) == rule
+  expect broken_rule("ann", db => db.people.put(("r", each("rosa", "new")), Person {
+    ..place_for(none),
+    name: unseen,
+  })) == rule
+
+  expect broken_rule("ann", db => db.requests.put(("r", unseen), Request {
+    ingredient: unseen,
+    person_id: "ann",
+  })) == rule
+
+  for changed in [
+    Recipe { ..recipe, details: Details { ..recipe.details, dish: unseen } },
+    Recipe { ..recipe, details: Details { ..recipe.details, grandma: unseen } },
+    Recipe { ..recipe, ingredients: recipe.ingredients + [unseen] },
+  ] {
+    expect broken_rule("ann", db => put_recipe(edit db, changed)) == rule
+  }
+}
+
 type Leftover = person | request | lineage | plan
 
 fn leave_behind(edit db: State, leftover: Leftover) {
