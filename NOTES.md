@@ -23,6 +23,7 @@
 17. While it's withdrawn, a version has no effect on any total, card or choice, and holds nothing up. Where another rule says "version", it means one that isn't withdrawn.
 18. What an organizer does to one person never lands on another who has since taken that name.
 19. Reporting closes only on the recipe that the organizer was shown.
+20. No name is saved that's blank, meaning that it has only spaces and the invisible characters that don't tell names apart. That goes for an account, a relative, an ingredient, a request, the dish and the great-grandmother.
 
 ### Who may do what
 | Who | May |
@@ -39,11 +40,12 @@ Nobody is in charge of the whole site, so no account can see every family.
 - Someone who is creating an account can correct their address or ask for a new code on the same form, which keeps their name and password. A code lasts an hour, and only for the address that it went to. An address is mailed at most five an hour, and the form reads the same past that, and whether or not it has an account.
 - Amounts are in grams, to a tenth, up to 100 kg. A blank and 0 both mean that it's left out. The version form doesn't preview anything else that isn't an amount as left out.
 - A form shows a saved whole amount with no decimal, as in "2000".
-- A version may have a method of up to 20 steps, each of up to 500 characters. It's typed with one step on each line. Blank lines, and the spaces round a step, are dropped before anything is counted.
+- A version may have a method of up to 20 steps, each of up to 500 characters. It's typed with one step on each line. Lines that are blank as a name can be, and the spaces round a step, are dropped before anything is counted.
 - A step that begins with its own number, as the second does with "2." or "2)", is shown without it, and is saved as it was typed. Any other number stays, and so does one with a digit straight after its point, as in "2.5 hours".
 - A version may say how many people its reported batch serves. That and the party's guests are whole numbers from 1 to 1,000.
 - A recipe has 2 to 30 ingredients.
 - Two relatives in a tree can't have the same name, and nor can two ingredients. Case, spacing and invisible characters don't tell them apart. Accents do, and so do letters of another alphabet that look alike. A relative may share the great-grandmother's name.
+- A blank name or step that an earlier release saved stays until it's changed, and holds nothing else up. Such a name can be kept through another edit, or taken over by someone who joins, and such a step goes when its cook next saves. A blank request can only be declined. Someone whose account has a blank name is asked for their name in the tree when they start a recipe.
 - On every screen and in print, a name reads in its own direction, which is that of its first letter, and the names and figures round it still run from left to right. It's saved as it was typed.
 - Every start logs each pair of relatives or ingredients in the saved data that have the same name, with the recipe's id. The server still starts, and that family can carry on.
 - The great-grandmother is the top of the tree, and has no account or version.

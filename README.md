@@ -6,6 +6,8 @@ A version can also give its method, and how many people it serves. On the Party 
 
 A cook who withdraws their version can put it back, from the screen where they report. Until then it counts for nothing, and nobody else can see it. That's refused while reporting is closed, or while the list of ingredients no longer fits it.
 
+A name can't be blank, and a blank line of a method isn't a step. **A text is blank if it has only spaces and the invisible characters that don't tell names apart,** which are those that Unicode calls default ignorable, such as a zero-width space or a soft hyphen. That's the limit of the rule, so any other character that happens to draw nothing, such as the empty Braille cell U+2800, still counts as a name.
+
     stet run --watch    # serves it at http://127.0.0.1:8081, and needs Node 22.15 or later
     stet test           # runs the tests; add --scripts to run the built server too
     stet prove          # proves the claims
@@ -22,10 +24,11 @@ The proofs cover what the server saves and sends, and the arithmetic in share/. 
 - **The changes.** It marks just the ingredients in which a cook differs from their nearest teacher who has a version, each with the right kind and size. Cooking the same recipe in another quantity is never a change.
 - **Teachers.** Nobody is their own teacher, through any chain, and every teacher is the great-grandmother or someone in the tree. The test for a loop refuses only a real one, and giving someone a teacher changes nobody else's (`Lineage.with_teacher`).
 - **Versions.** Only its cook can add, change or remove a version, or change their own name or who taught them. Others can still rename a teacher who has no account. Every version has some of the main ingredient, only listed ingredients, and exactly one place in the tree.
-- **Saving.** A version is saved with the amounts, story, servings and teacher that were sent, and with the steps that were found in its method (`versions.save`). Finding the steps is only tested.
+- **Saving.** A version is saved with the amounts, story, servings and teacher that were sent, and with the steps that were found in its method (`versions.save`). That the right steps are found is only tested.
 - **Withdrawing and putting back.** A withdrawn version leaves the comparison, and comes back exactly as it was, with its place in a tie. Neither step changes anything else (`versions.withdraw` and `versions.put_back`). Putting back succeeds just when its cook is in the family, asks for the one that's kept, reporting is open, and the version still fits the list.
 - **Keeping a withdrawn version.** It's kept unaltered, even while its cook is removed. It's deleted just when they have a version again or are no longer a member, as when they leave or their name is freed. Outside the module that stores it, only `versions.mine` and `versions.put_back` can ask for one. That nobody else can see it, or tell that it's kept, is only tested.
 - **The list.** No ingredient is on it twice with exactly the same spelling.
+- **Blank names.** No account, relative, ingredient, request, dish or great-grandmother is given a name that `looks_blank`, though one that's already saved can stay. No step that's found in a method is blank (`method.steps_in`). Which texts count as blank is only tested.
 - **Roles.** Only an organizer can change a recipe's details, list or link, close or reopen it, or change someone else's role. Nobody outside the family can change its tree, except by joining. Every recipe has an organizer.
 - **The right person.** A request to change a role, free a name or cancel an offer names whom it's for by a hash of their place and their account. It gives no role, frees no name and ends no offer unless that account has the place now (`membership.set_role`, `membership.free_name` and `cooking.cancel_offer`). That takes it on trust that two accounts' hashes differ. That the page names the person whom it showed is only tested.
 - **Freeing a name.** Only an organizer can free a name, and only if that person was removed and has no version. That takes their account off the name, ends their membership, deletes any version that they had withdrawn, and changes nothing else. The same cook stays chosen (`membership.free_name`).
@@ -42,7 +45,7 @@ The proofs cover what the server saves and sends, and the arithmetic in share/. 
 - They take Stet's sign-in and its store on trust. That includes the store's ids, which are never repeated and sort in the order that they were made. Ties, and a choice that stays through closing or freeing, rest on that, and on a first report's being given a new id, which is only tested.
 - They don't cover a call that panics, or how long one takes.
 - The compiler keeps other modules out of a family's tables, so they go through src/rows.stet. That takes a Reader, which is a pass for one recipe, for all but the caller's own memberships and a new recipe. That each function there keeps to its Reader's recipe is only tested. The rules and a start's check of names can read every recipe, but return no rows.
-- The claims read the rows through a few short functions that the code uses too, so a slip there would change both: `contents` in src/rows.stet, `Lineage.teacher_of`, `Plan.offer_of`, `Plan.offered`, `Recipe.allows` and `saved_report`.
+- The claims read the rows through a few short functions that the code uses too, so a slip there would change both: `contents` in src/rows.stet, `Lineage.teacher_of`, `Plan.offer_of`, `Plan.offered`, `Recipe.allows`, `holder_of`, `looks_blank` and `saved_report`.
 - The proof about refusals covers the exports that are listed in src/privacy.stet, so add each new one there.
 
 ## What's checked as it runs
@@ -62,7 +65,7 @@ The proofs cover what the server saves and sends, and the arithmetic in share/. 
 - Everything on the page, which the tests read back against figures that were worked out by hand. That includes drawing everyone once, in trees of generated shapes, showing a step's own number once, and printing one card at a time.
 - That the sign-up form still leads to an account after a mistyped address, an expired code or a lost request, that it keeps to the limit on mails, and that it reads the same for an address that has an account.
 - That a Hebrew or Arabic name reads in its own direction and leaves its neighbors in order, which test/name_direction.py measures in Chromium. That leaves out stories and steps, and the notes that Stet's forms write themselves, as when two people's edits clash.
-- That a family which was saved before there were methods, servings or guests, or before withdrawn versions were kept, carries on.
+- That a family which was saved before there were methods, servings or guests, or before withdrawn versions were kept, or with blank names and steps, carries on.
 - People acting at once, screens that are out of date, forms that are interrupted, lost replies, crashes and restarts.
 - The largest family, of 100 cooks with 30 ingredients and the longest methods, which test/largest_family.py checks against exact fractions. They then all offer to cook at once, and all withdraw and put back their versions, and reporting is closed.
 

@@ -1,9 +1,24 @@
 // What things may be called. A form shows the message that follows each `where`.
+import calls
 import unicode
 
 pub type PersonName = Text where is_name(it, 60), "Enter a name of up to 60 characters."
 pub type DishName = Text where is_name(it, 80), "Name the dish, in up to 80 characters."
 pub type IngredientName = Text where is_name(it, 40), "Name the ingredient, in up to 40 characters."
+
+// Those types take a name of invisible characters, so that one which is already saved still opens.
+// A new one is refused in the same words.
+pub table Named | refusal: Str {
+  person        | "Enter a name of up to 60 characters."
+  dish          | "Name the dish, in up to 80 characters."
+  ingredient    | "Name the ingredient, in up to 40 characters."
+}
+
+pub fn check_not_blank(name: Str, named: Named, field: Str = "name") {
+  claim fails == looks_blank(name)
+
+  if looks_blank(name) { fail calls.invalid(named.refusal, field) }
+}
 
 fn is_name(text: Str, max_length: Int) -> Bool {
   not unicode.trim(text).is_empty() and text.char_count() <= max_length

@@ -51,7 +51,10 @@ test "two names are the same just when they have the same words" (a: Words, b: W
   expect is_same_name(name, written(b, edit rng)) == (a == b)
 }
 
-test "a text is blank just when it has only spaces and invisible characters" (words: Words, seed: u64) {
+test "a text is blank just when it has only spaces and invisible characters" (
+  words: Words,
+  seed: u64,
+) {
   var rng = random.new(seed)
   expect looks_blank(run_of(spaces + unseen, edit rng) + run_of(spaces + unseen, edit rng))
   expect not looks_blank(written(words, edit rng))

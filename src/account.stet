@@ -1,6 +1,6 @@
 // Joining, signing in, and a user's own account.
 import server/backend { Password, Session, User }
-import ../share/names { PersonName }
+import ../share/names { PersonName, check_not_blank }
 import ./account_mail
 import ./state { database, State }
 
@@ -26,6 +26,7 @@ export mutation join(
 ) by anyone {
   safe to repeat
 
+  check_not_blank(name, :person)
   account_mail.check_can_send()
   backend.sign_up_with_code(edit session, email, password, code, database, (draft, user) => {
     draft.state.names.insert(user.id, name)

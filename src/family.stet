@@ -4,7 +4,7 @@ import calls { Edit, Seen }
 import unicode
 import server/backend { Tx, User }
 import ../share/limits { max_relatives }
-import ../share/names { PersonName, is_same_name, isolated }
+import ../share/names { PersonName, check_not_blank, is_same_name, isolated }
 import ../share/people { grandma_id }
 import ./access
 import ./access { Holder, Viewer }
@@ -69,7 +69,7 @@ export mutation correct(
   person = viewer.person_to_correct(db, person_id)
   entry =
     change.over(Entry { name: person.name, teacher_id: viewer.lineage(db).teacher_of(person_id) })
-  if entry.name != person.name { check_name_is_free(viewer.people(db), person_id, entry.name) }
+  if entry.name != person.name { check_new_name(viewer.people(db), person_id, entry.name) }
   set_teacher(edit db, viewer, person_id, entry.teacher_id)
   db.put_person(viewer.reader, person_id, Person { ..person, name: entry.name })
   entry
@@ -103,12 +103,13 @@ pub fn add_person(edit db: State, viewer: Viewer, person_id: Str, take person: P
     fail calls.invalid("This tree is full. It has room for {max_relatives} relatives.")
   }
 
-  check_name_is_free(viewer.people(db), person_id, person.name)
+  check_new_name(viewer.people(db), person_id, person.name)
   db.insert_person(viewer.reader, person_id, person)
 }
 
 // People pick their teacher by name, so two with the same one would be mixed up.
-fn check_name_is_free(people: Map<Text, Person>, person_id: Str, name: Str) {
+fn check_new_name(people: Map<Text, Person>, person_id: Str, name: Str) {
+  check_not_blank(name, :person)
   for other_id, other in people {
     if other_id != person_id and is_same_name(other.name, name) {
       fail calls.invalid(

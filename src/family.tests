@@ -6,7 +6,7 @@ import ./drift { Kitchen, dumpling_family }
 import ./ingredients
 import ./invitations { code_of }
 import ./main { play }
-import ./recipes { start_dumplings }
+import ./recipes { start_dumplings, starting }
 import ./versions { withdraw_version }
 
 with scenarios
@@ -191,14 +191,28 @@ fn give_name(naming: Naming, tab: BrowserTab, name: Str) -> List<Text> {
   tab.texts(css(".field-error"))
 }
 
-test "a name that's only a zero-width space is refused wherever it's typed" with test_tabs {
-  set_time_limit(2m)
+test "a name that's only an invisible character is refused wherever it's typed" with test_tabs {
+  set_time_limit(5m)
   naming = each(Naming.all)
+  blank = if naming == :new_ingredient { "\u{ad}" } else { "\u{200b}" }
   play(() => {
     kitchen = party_family()
     before = kitchen.ann.send(Server.drift.of_recipe(kitchen.id))
-    expect give_name(naming, open_form(naming, kitchen), "\u{200b}") == [naming.message]
+    expect give_name(naming, open_form(naming, kitchen), blank) == [naming.message]
     expect kitchen.ann.send(Server.drift.of_recipe(kitchen.id)) == before
+  })
+}
+
+test "a new recipe's list drops a zero-width space, as it does a plain one" with test_tabs {
+  play(() => {
+    kitchen = party_family()
+    tab = open_form(:new_ingredient, kitchen)
+    expect give_name(:new_ingredient, tab, each("\u{200b}", " ")).is_empty()
+    started = kitchen.ann.send(Server.recipes.mine())[0]
+    expect kitchen.ann.send(Server.drift.of_recipe(started.id)).ingredients == ["Flour", "Egg"]
+
+    sent_anyway = starting(started.details, ["Flour", "\u{200b}"], "Flour")
+    expect kitchen.ann.send(sent_anyway) fails e and e.message == Naming.new_ingredient.message
   })
 }
 

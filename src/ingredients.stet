@@ -4,7 +4,7 @@ import calls
 import server/backend { User }
 import ../share/grams { Amounts, tenths }
 import ../share/limits { max_ingredients }
-import ../share/names { IngredientName, is_same_name, isolated }
+import ../share/names { IngredientName, check_not_blank, is_same_name, isolated }
 import ./access
 import ./state { Recipe, State }
 
@@ -51,6 +51,7 @@ fn with_added(recipe: Recipe, name: IngredientName) -> Recipe {
 }
 
 pub fn check_can_list(recipe: Recipe, name: Str) {
+  check_not_blank(name, :ingredient)
   if recipe.ingredients.first_where(listed => is_same_name(listed, name)) is some(listed) {
     fail calls.invalid("{isolated(listed)} is already on the list.", field: "name")
   }

@@ -31,6 +31,7 @@ export mutation replace_code(user: User, edit db: State, edit tx: Tx, id: Text) 
 
 pub fn set_code(edit db: State, viewer: access.Viewer, invitation_code: Str) {
   claim if (old db).is_valid() { db.is_valid() }
+  claim if succeeds { db.differs_only_in_access(old db, viewer.recipe_id()) }
 
   viewer.save_recipe(edit db, Recipe { ..viewer.recipe(db), invitation_code })
 }

@@ -1,6 +1,6 @@
 test "blank steps are dropped, and the rest keep their order" {
   expect steps_in("Knead.\n\n \u{a0}\t\r\n  Boil. \r\nKnead.\n") == ["Knead.", "Boil.", "Knead."]
-  expect steps_in(each("", "\n", " ")).is_empty()
+  expect steps_in(each("", "\n", " ", " \u{ad} \u{2060}", "\u{200b}".repeat(501))).is_empty()
 }
 
 test "there can be 20 steps of 500 characters, whatever blanks are among them" {

@@ -68,6 +68,7 @@ export mutation reopen(user: User, edit db: State, id: Text) {
 
 fn set_closed(edit db: State, viewer: Viewer, is_closed: Bool) {
   claim if (old db).is_valid() { db.is_valid() }
+  claim if succeeds { db.differs_only_in_access(old db, viewer.recipe_id()) }
 
   recipe = viewer.recipe(db)
   if recipe.is_closed != is_closed { viewer.save_recipe(edit db, Recipe { ..recipe, is_closed }) }

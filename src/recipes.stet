@@ -2,7 +2,9 @@
 import calls { Edit }
 import server/backend { Tx, User }
 import ../share/limits { max_ingredients }
-import ../share/names { IngredientName, is_same_name, isolated }
+import ../share/names {
+  IngredientName, PersonName, check_not_blank, is_same_name, isolated, looks_blank,
+}
 import ./access
 import ./access { Viewer }
 import ./account
@@ -43,13 +45,21 @@ fn summarize(db: State, viewer: Viewer) -> Summary {
   }
 }
 
-// What the form for a new recipe holds.
-pub data NewRecipe { details: Details, ingredients: List<IngredientName>, main: Text }
+// What the form for a new recipe holds. It asks for the organizer's `name` only if their account's
+// is blank, as earlier releases allowed.
+pub data NewRecipe {
+  details: Details,
+  ingredients: List<IngredientName>,
+  main: Text,
+  name: PersonName? = none,
+}
 
 // Makes the user the organizer of a new recipe, and returns its id.
 export mutation start(user: User, edit db: State, edit tx: Tx, new_recipe: NewRecipe) -> Text {
-  NewRecipe { details, ingredients, main } = new_recipe
+  NewRecipe { details, ingredients, main, .. } = new_recipe
   access.check_has_room_for_recipe(db, user)
+  check_not_blank(details.dish, :dish, field: "details.dish")
+  check_not_blank(details.grandma, :person, field: "details.grandma")
   check_list(ingredients)
   main_ingredient = ingredients.first_where(name => name == main)
     else fail calls.invalid("Pick the main ingredient from your list.", field: "main")
@@ -58,7 +68,7 @@ export mutation start(user: User, edit db: State, edit tx: Tx, new_recipe: NewRe
   recipe = Recipe { details, ingredients, main: main_ingredient, invitation_code: tx.new_id() }
   db.start_recipe(user, id, recipe, person_id)
   viewer = access.viewer(db, user, id)
-  name = account.name_of(db, user.id)
+  name = new_recipe.name else account.name_of(db, user.id)
   family.add_person(edit db, viewer, person_id, Person {
     name,
     account_id: user.id,
@@ -70,12 +80,14 @@ export mutation start(user: User, edit db: State, edit tx: Tx, new_recipe: NewRe
 
 fn check_list(ingredients: [IngredientName]) {
   claim if succeeds { ingredients.all_distinct(name => name) }
+  claim if succeeds { ingredients.all(name => not looks_blank(name)) }
 
   if not (2 <= ingredients.size <= max_ingredients) {
     fail calls.invalid("List from 2 to {max_ingredients} ingredients.", field: "ingredients")
   }
 
   for i, name in ingredients {
+    check_not_blank(name, :ingredient, field: "ingredients")
     if ingredients[..i].any(earlier => is_same_name(earlier, name)) {
       fail calls.invalid("“{isolated(name)}” is on the list twice.", field: "ingredients")
     }
@@ -91,6 +103,11 @@ export mutation change_details(
   viewer = access.organizer(db, user, id)
   recipe = viewer.recipe(db)
   details = change.over(recipe.details)
+  if details.dish != recipe.details.dish { check_not_blank(details.dish, :dish, field: "dish") }
+  if details.grandma != recipe.details.grandma {
+    check_not_blank(details.grandma, :person, field: "grandma")
+  }
+
   viewer.save_recipe(edit db, Recipe { ..recipe, details })
   details
 }

@@ -212,6 +212,17 @@ pub spec fn State.differs_only_in_plan(self, before: State, recipe_id: Text) -> 
     and @plans.differs_only_at(before.plans, recipe_id)
 }
 
+// Nothing has changed but whether a recipe is closed, and its link.
+pub spec fn State.differs_only_in_access(self, before: State, recipe_id: Text) -> Bool {
+  identical(self, State { ..before, recipes: @recipes })
+    and @recipes.differs_only_at(before.recipes, recipe_id)
+    and before.recipe_row(recipe_id) is some(was)
+    and @recipe_row(recipe_id) is some(now)
+    and now.details == was.details
+    and now.ingredients == was.ingredients
+    and now.main == was.main
+}
+
 // Nothing has changed but one cook's version, in the tree or withdrawn.
 pub spec fn State.differs_only_in_version(
   self,

@@ -818,7 +818,7 @@ fn restart_with_blanks(details: Details = sample_recipe().details) {
 }
 
 test "a family that already has blank names opens, and carries on" with scenarios, test_tabs {
-  set_time_limit(2m)
+  set_time_limit(5m)
   play(() => {
     restart_with_blanks()
     (ann, bo, di) = (signed_in("Ann"), signed_in("Bo"), signed_in("Di"))

@@ -3,7 +3,7 @@ import drafts
 import editing { Draft }
 import router
 import widgets/combobox
-import ../../share/names { IngredientName, isolated }
+import ../../share/names { IngredientName, isolated, looks_blank }
 import ../../src/account
 import ../../src/recipes { NewRecipe }
 import ./layout { Field, Layout }
@@ -16,7 +16,9 @@ view StartScreen() at "/start" in Layout {
   <hgroup>
     <h1>"Start a recipe"</h1>
     <p>
-      "You'll be its organizer, {isolated(@name)}. You list what goes in, and your relatives say how much."
+      "You'll be its organizer"
+      if not looks_blank(@name) { ", {isolated(@name)}" }
+      ". You list what goes in, and your relatives say how much."
     </p>
   </hgroup>
   <form
@@ -59,6 +61,9 @@ view StartScreen() at "/start" in Layout {
         "Pick one that everybody uses. Each version is scaled to the same amount of it."
       </small>
     </div>
+    if looks_blank(@name) {
+      <Field label="Your name in the tree" dir="auto" value={edit @draft.name} required/>
+    }
     <Field label="Date of the party (optional)" value={edit @draft.details.party_on} type="date"/>
     <drafts.Autosave name="new recipe"/>
     <footer><button class="primary">"Start the recipe"</button></footer>
