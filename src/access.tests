@@ -9,9 +9,9 @@ import ./cooking { cancelling, offer_to_cook, plan_for }
 import ./family { Entry, add_elder, choose_teacher }
 import ./invitations { Unclaimed, code_of, invited }
 import ./main { play }
-import ./membership { freeing, giving_role }
+import ./membership { Role, freeing, giving_role }
 import ./party { closing }
-import ./recipes { Details, start_dumplings, starting }
+import ./recipes { Details, NewRecipe, start_dumplings }
 import ./versions { describe, put_back_version, report, report_of, reporting, withdraw_version }
 import ./requests
 import ./drift
@@ -78,6 +78,10 @@ test "nobody else can tell that a withdrawn version is kept, even in the family"
     _ = ann.post_call(Server.ingredients.remove(id, "Butter"))
     _ = ann.post_call(Server.ingredients.make_main(id, "Water"))
     for other in [copy ann, copy cy] { _ = other.post_call(freeing(ann, id, "Bo")) }
+    for role in [Role.removed, :relative] { ann.send(giving_role(ann, id, "Bo", role)) }
+    _ = invited(ann, id, "Di")
+    ann.send(giving_role(ann, id, "Di", :removed))
+    ann.send(freeing(ann, id, "Di"))
   })
 }
 
@@ -166,7 +170,13 @@ fn set_up_family(name: Str) -> Customer {
     party_on: time.Date.parse("2027-06-12"),
   }
 
-  id = organizer.send(starting(details, ["Flour", "Spice of {name}"], "Flour"))
+  id = organizer.send(Server.recipes.start(NewRecipe {
+    details,
+    ingredients: ["Flour", "Spice of {name}"],
+    main: "Flour",
+    name,
+  }))
+
   _ = add_elder(organizer, id, "Aunt of {name}", none)
   choose_teacher(organizer, id, "Aunt of {name}", grandma_id)
   relative = invited(organizer, id, "cousin-{name}")
