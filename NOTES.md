@@ -1,7 +1,7 @@
 # Notes
 
 ## Open questions about the spec
-- **What if the list no longer fits a withdrawn version?** It holds nothing up, so an organizer can remove an ingredient that it uses, or pick a main one that it lacks. It can't then come back both exactly (rule 16) and whole (rule 4). For now, putting it back is refused with the reason, and it stays kept in case the list changes back. Should its cook be able to open it in the form and adjust it instead?
+None.
 
 ## Rules that must always hold
 1. Only its cook can report, change, withdraw or put back a version. That covers its amounts, its story, its method, its servings, the cook's name and whom they learned from, and organizers are no exception, so they can't strike one out.
@@ -58,7 +58,7 @@ Nobody is in charge of the whole site, so no account can see every family.
 - The last version that a cook withdrew from a recipe is kept, even while they're removed. It's deleted for good when they save a new version or leave, when their name is freed, or when the recipe is deleted.
 - Withdrawing asks first, and says that the family will no longer see the version, and that it's kept for its cook.
 - "Put back my version" is on the screen where a cook reports, whenever one is kept for them. It leaves their teacher as it is now, and discards whatever is half typed in that form.
-- Putting back is refused while reporting is closed, if the version lacks the main ingredient, or if it uses one that's no longer listed with the same spelling. The refusal says which, and the version stays kept.
+- Putting back is refused while reporting is closed, if the version lacks the main ingredient, or if it uses one that's no longer listed with the same spelling. The refusal says which, and the version stays kept. Its cook can't open it to adjust it.
 - A press on a screen that's out of date changes nothing and says why, whether there's nothing to put back or the cook has withdrawn again since.
 - An ingredient that a version uses can't be renamed.
 - The main ingredient can only be changed to one that every version has.
