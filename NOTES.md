@@ -37,7 +37,7 @@ None.
 Nobody is in charge of the whole site, so no account can see every family.
 
 ## Other rules
-- Someone who is creating an account can correct their address or ask for a new code on the same form, which keeps their name and password. A code lasts an hour, and only for the address that it went to. An address is mailed at most five an hour, and the form reads the same past that, and whether or not it has an account.
+- Someone who is creating an account can correct their address or ask for a new code on the same form, which keeps their name and password. A code lasts an hour, and only for the address that it went to. After five in a row, an address is mailed one every 12 minutes at most, and the form reads the same past that, and whether or not it has an account.
 - Amounts are in grams, to a tenth, up to 100 kg. A blank and 0 both mean that it's left out. The version form doesn't preview anything else that isn't an amount as left out.
 - A form shows a saved whole amount with no decimal, as in "2000".
 - A version may have a method of up to 20 steps, each of up to 500 characters. It's typed with one step on each line. Lines that are blank as a name can be, and the spaces round a step, are dropped before anything is counted.

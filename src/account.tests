@@ -197,7 +197,7 @@ test "whatever has gone wrong, the same form still leads to an account" (
   })
 }
 
-test "asking again mails five codes an hour, and reads the same if the address has an account"
+test "asking again stops at five codes, and reads the same if the address has an account"
     with scenarios, test_tabs {
   play(() => {
     _ = joined("bo")
@@ -216,6 +216,8 @@ test "asking again mails five codes an hour, and reads the same if the address h
       }
 
       expect since.outgoing_calls("MAIL {mailbox}@example.com").size == 5
+      wait(12m)
+      _ = code_after(tab, "Send a new code", mailbox)
       seen
     })
 

@@ -85,7 +85,7 @@ view JoinForm() {
         <Field
           key={@codes_asked_for}
           label="Code"
-          hint="It went to {@mailed_to}, and lasts an hour. If it doesn't come, check your address above and ask for a new one. We send at most five an hour."
+          hint="It went to {@mailed_to}, and lasts an hour. If it doesn't come, check your address above and ask for a new one. After five, we send one every 12 minutes at most."
           name="code"
           required={@typed_email == @mailed_to}
           autocomplete="one-time-code"
