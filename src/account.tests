@@ -160,9 +160,27 @@ test "a code that has expired is replaced on the same form" with scenarios, test
   })
 }
 
+const too_long_address = "{"rosa".repeat(70)}@example.com"
+
+test "an address that the browser or the server refuses can be corrected too"
+    with scenarios, test_tabs {
+  broken = each("rosa@", too_long_address)
+  play(() => {
+    (tab, _) = start_joining("Rosa", "rsoa")
+    tab.type("Email", broken)
+    tab.click("Send a new code")
+    expect tab.count(css(".field-error, .form-error")) == 1
+      and tab.is_visible("We've emailed you a code.")
+
+    tab.type("Email", "rosa@example.com")
+    enter_code(tab, code_after(tab, "Send a new code", "rosa"))
+    expect tab.value("Your name in the tree") == "Rosa"
+  })
+}
+
 // Ann's address already has an account.
 type Mailbox = rosa | rsoa | ann
-type Mishap = retype(Mailbox) | half_an_address | guess | dawdle | ask_again | ask_offline
+type Mishap = retype(Mailbox) | broken_address | guess | dawdle | ask_again | ask_offline
 type Mishaps = List<Mishap> where it.size <= 3
 
 test "whatever has gone wrong, the same form still leads to an account" (
@@ -175,7 +193,7 @@ test "whatever has gone wrong, the same form still leads to an account" (
     for mishap in mishaps {
       match mishap {
         :retype(mailbox) => tab.type("Email", "{mailbox.name}@example.com")
-        :half_an_address => tab.type("Email", "rosa@")
+        :broken_address => tab.type("Email", too_long_address)
         :guess => enter_code(tab, "aaaa-aaaa-aaaa")
         :dawdle => wait(2h)
         :ask_again => tab.click("Send a new code")
