@@ -3,8 +3,11 @@ import test_tabs { BrowserTab, css, open_tab }
 import server/scenarios {
   Checkpoint, Reply, TestClient, anonymous, as_user, becomes_true, checkpoint, last_as_reply, wait,
 }
+import ./cooking { party_family }
+import ./drift { Kitchen }
 import ./invitations { code_of }
 import ./main { play }
+import ./party { totals_in }
 import ./recipes { start_dumplings }
 
 // `Server.FILE.NAME(…)` makes the call that the page would. A client's `send` sends it and returns
@@ -62,6 +65,26 @@ test "signing in takes the right password, which its owner can change" with scen
     tab.type("New password", "another-password")
     tab.click("Change password")
     expect tab.is_visible("Your password has been changed.")
+  })
+}
+
+test "what's typed on one device outlasts a change of password on another"
+    with scenarios, test_tabs {
+  play(() => {
+    Kitchen { id, ann, bo, .. } = party_family()
+    laptop = bo.open_tab("/recipes/{id}/mine")
+    laptop.type("Water", "510")
+
+    phone = signed_in("Bo").open_tab("/account", browser: "phone")
+    phone.type("Current password", "a-password")
+    phone.type("New password", "another-password")
+    phone.click("Change password")
+    expect becomes_true(1m, () => laptop.is_visible("Your session has ended."))
+
+    sign_in_by_form(laptop, "Bo", "another-password")
+    expect laptop.value("Water") == "510"
+    laptop.click("Save my version")
+    expect totals_in(ann, id) == [162.5, 110, 157.5]
   })
 }
 

@@ -57,6 +57,31 @@ test "someone who has no account is added, corrected and erased" with test_tabs 
   })
 }
 
+test "editing someone marks their students, and leaves nothing behind in the form for adding"
+    with test_tabs {
+  play(() => {
+    Kitchen { id, ann, bo, cy, .. } = party_family()
+    choose_teacher(bo, id, "Bo", add_elder(ann, id, "Rosa", none))
+    choose_teacher(cy, id, "Cy", relative_named(cy, id, "Bo").id)
+    (tab, teachers) = (ann.open_tab("/recipes/{id}/family"), css("dialog option"))
+    always: List<Text> = ["Not known, or self-taught", "Oma herself"]
+
+    tab.click("Change Rosa")
+    tab.click("Edit name or teacher")
+    expect tab.texts(teachers) == always + ["Ann", "Bo (a student)", "Cy (a student)", "Di"]
+    expect tab.texts(css("dialog option:disabled")) == ["Bo (a student)", "Cy (a student)"]
+    tab.type("Name", "bo")
+    tab.click("Save")
+    expect tab.texts(css(".field-error"))
+      == ["Someone called bo is already in the tree. Add a surname or a nickname."]
+
+    tab.click("Cancel")
+    tab.click("Add someone")
+    expect tab.value("Name") == "" and tab.count(css("dialog option:disabled")) == 0
+    expect tab.texts(teachers) == always + ["Ann", "Bo", "Cy", "Di", "Rosa"]
+  })
+}
+
 test "nobody can be their own teacher, through a chain of any length" {
   play(() => {
     ann = joined("Ann")

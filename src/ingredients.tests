@@ -1,6 +1,7 @@
 import test_tabs { css }
 import server/scenarios { TestClient, wait }
 import ./account { joined }
+import ./cooking { party_family }
 import ./drift { Kitchen, chosen_name, dumpling_family }
 import ./invitations { invited }
 import ./main { play }
@@ -80,6 +81,20 @@ test "a list keeps its main ingredient, and has from 2 to 30" {
     for number in 3..=30 { ann.send(Server.ingredients.add(id, "Spice {number}")) }
     expect ann.send(Server.ingredients.add(id, "Rum")) fails e
       and e.message.starts_with("The list is full.")
+  })
+}
+
+test "an ingredient's name has up to 40 characters" with test_tabs {
+  play(() => {
+    Kitchen { id, ann, .. } = party_family()
+    tab = ann.open_tab("/recipes/{id}/settings")
+    tab.type("Another ingredient", "i".repeat(41))
+    tab.click("Add")
+    expect tab.texts(css(".field-error")) == ["Name the ingredient, in up to 40 characters."]
+
+    tab.type("Another ingredient", "i".repeat(40))
+    tab.click("Add")
+    expect listed(ann, id) == ["Flour", "Water", "Salt", "i".repeat(40)]
   })
 }
 

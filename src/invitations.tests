@@ -4,6 +4,7 @@ import test_tabs { css, open_tab }
 import server/scenarios { TestClient, anonymous }
 import ../share/people { grandma_id }
 import ./account { join_by_form, joined }
+import ./cooking { party_family }
 import ./drift { Kitchen, dumpling_family }
 import ./family { add_elder, relative_named }
 import ./main { play }
@@ -97,6 +98,22 @@ test "nobody joins twice, so an organizer who opens their own link stays one" {
     expect ann.send(Server.invitations.open(id, code_of(ann, id))).guest == :member
     expect ann.send(Server.invitations.accept(id, code_of(ann, id), "Annie")) fails e
       and e.message == "You've already joined this recipe."
+  })
+}
+
+test "the new link takes a relative to the tree, and tells someone who was removed so"
+    with test_tabs {
+  play(() => {
+    Kitchen { id, ann, bo, cy, .. } = party_family()
+    ann.send(giving_role(ann, id, "Cy", :removed))
+    link = "/join/{id}/{code_of(ann, id)}"
+    bos = bo.open_tab(link)
+    expect bos.is_visible("You're already in")
+    bos.click("Open the recipe")
+    expect bos.address() == "/recipes/{id}" and bos.texts(css(".chosen .name")) == ["Bo"]
+    expect cy.open_tab(link).is_visible(
+      "An organizer has removed you from this recipe. Only an organizer can let you back in."
+    )
   })
 }
 

@@ -40,6 +40,23 @@ test "an organizer shares the job, and removes someone and lets them back" with 
   })
 }
 
+test "an organizer who is made a relative loses the link and Settings, with no reload"
+    with test_tabs {
+  play(() => {
+    Kitchen { id, ann, bo, .. } = party_family()
+    ann.send(giving_role(ann, id, "Bo", :organizer))
+    (hers, his) = (ann.open_tab("/recipes/{id}/family"), bo.open_tab("/recipes/{id}/family"))
+    code = code_of(ann, id)
+    expect his.value("Invitation link").ends_with(code) and his.is_visible("Settings")
+
+    hers.click("Change Bo")
+    hers.click("Make a relative")
+    wait(5s)
+    expect not his.is_visible("Invitation link") and not his.is_visible("Settings")
+    expect his.is_visible("In the tree") and code_of(ann, id) == code
+  })
+}
+
 test "someone who was removed can't get back in, but their version still counts" {
   play(() => {
     Kitchen { id, ann, cy, .. } = dumpling_family()

@@ -11,7 +11,8 @@ import ./family { rename }
 import ./invitations { invited }
 import ./main { play }
 import ./membership { giving_role }
-import ./recipes { dumplings, start_dumplings, starting }
+import ./ingredients
+import ./recipes { Details, dumplings, start_dumplings, starting }
 import ./versions { Report, describe, report, report_of, tell_story, withdraw_version }
 
 with scenarios
@@ -427,6 +428,41 @@ test "another cook's servings and steps, or an offer, don't stop the closing" wi
 
     expect is_closed(ann, id)
   })
+}
+
+test "reporting doesn't close on a list, a batch or a main ingredient that has just changed"
+    with test_tabs {
+  changed = each("list", "batch", "main")
+  play(() => {
+    kitchen = party_family()
+    Kitchen { id, ann, .. } = kitchen
+    tab = close_slowly(kitchen, () => match changed {
+      "list" => ann.send(Server.ingredients.add(id, "Egg"))
+      "batch" => change_details(ann, id, Details { ..dumplings(), batch: 1000 })
+      else => ann.send(Server.ingredients.make_main(id, "Water"))
+    })
+
+    expect not is_closed(ann, id) and tab.screen().contains(just_changed)
+    expect card_on(tab) == ["For 40 guests", "6,666.7 g", "3,333.3 g", "100 g"]
+    expect changed != "main" or totals_in(ann, id) == [681.7, 434.2, 610.8]
+    tab.click("Close reporting")
+    expect is_closed(ann, id)
+  })
+}
+
+test "a new name for the dish doesn't stop the closing" with test_tabs {
+  play(() => {
+    kitchen = party_family()
+    Kitchen { id, ann, .. } = kitchen
+    renamed = Details { ..dumplings(), dish: "Pierogi" }
+    tab = close_slowly(kitchen, () => change_details(ann, id, renamed))
+    expect is_closed(ann, id) and tab.is_visible("in Bo's version")
+    expect tab.texts(css(".index-card h2")) == ["Pierogi"]
+  })
+}
+
+fn change_details(organizer: TestClient, id: Str, details: Details) {
+  _ = organizer.send(Server.recipes.change_details(id, Edit.of(dumplings(), details)))
 }
 
 type Cook = ann | bo | cy

@@ -3,6 +3,7 @@ import test_tabs { css }
 import time
 import server/scenarios { TestClient }
 import ./account { joined }
+import ./cooking { party_family }
 import ./drift { Kitchen, dumpling_family }
 import ./family { add_elder }
 import ./invitations { Unclaimed, code_of, invited }
@@ -201,5 +202,24 @@ test "the details show a whole batch with no decimal, before and after saving" w
     expect tab.is_visible("The details are saved.") and tab.value(field) == shown
     tab.reload()
     expect tab.value(field) == shown
+  })
+}
+
+test "the dish has up to 80 characters, and the great-grandmother up to 60" with test_tabs {
+  play(() => {
+    Kitchen { id, ann, .. } = party_family()
+    tab = ann.open_tab("/recipes/{id}/settings")
+    tab.type("The dish", "d".repeat(81))
+    tab.type("Whose recipe was it?", "g".repeat(61))
+    tab.click("Save the details")
+    expect tab.texts(css(".field-error"))
+      == ["Name the dish, in up to 80 characters.", "Enter a name of up to 60 characters."]
+    expect ann.send(Server.recipes.summary(id)).details == dumplings()
+
+    tab.type("The dish", "d".repeat(80))
+    tab.type("Whose recipe was it?", "g".repeat(60))
+    tab.click("Save the details")
+    saved = ann.send(Server.recipes.summary(id)).details
+    expect saved.dish == "d".repeat(80) and saved.grandma == "g".repeat(60)
   })
 }

@@ -201,6 +201,21 @@ test "a cook adds a teacher who isn't listed, without losing what they've typed"
   })
 }
 
+test "a story has up to 2,000 characters, and a longer one stays in its field" with test_tabs {
+  play(() => {
+    Kitchen { id, bo, .. } = party_family()
+    (tab, field) = (bo.open_tab("/recipes/{id}/mine"), "The story behind it (optional)")
+    tab.paste(field, "é".repeat(2_001))
+    tab.click("Save my version")
+    expect tab.texts(css(".field-error")) == ["Keep the story to 2,000 characters."]
+    expect tab.value(field) == "é".repeat(2_001) and report_of(bo, id).story == ""
+
+    tab.type(field, "é".repeat(2_000))
+    tab.click("Save my version")
+    expect report_of(bo, id).story == "é".repeat(2_000)
+  })
+}
+
 // ## The method and the servings
 
 const servings_field = "How many people does your batch serve? (optional)"
