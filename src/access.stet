@@ -5,11 +5,12 @@ import codec
 import sha256
 import server/backend { User }
 import server/private_rows { Reader }
+import ../share/details { Details }
 import ../share/limits { max_recipes }
 import ../share/names { isolated }
 import ./lineage { Lineage }
 import ./plan { Plan }
-import ./state { Details, Member, Person, Recipe, Request, Role, State, Version }
+import ./state { Member, Person, Recipe, Request, Role, State, Version }
 
 // A member of one recipe's family. Only this module can make one, so an export can't skip the
 // check.

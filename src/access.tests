@@ -3,6 +3,7 @@ import time
 import server/access_test { Customer }
 import server/scenarios { anonymous }
 import server/two_worlds
+import ../share/details { Details }
 import ../share/people { grandma_id }
 import ./account { joined }
 import ./cooking { cancelling, offer_to_cook, plan_for }
@@ -11,7 +12,7 @@ import ./invitations { Unclaimed, code_of, invited }
 import ./main { play }
 import ./membership { Role, freeing, giving_role }
 import ./party { closing }
-import ./recipes { Details, NewRecipe, start_dumplings }
+import ./recipes { NewRecipe, start_dumplings }
 import ./versions { describe, put_back_version, report, report_of, reporting, withdraw_version }
 import ./requests
 import ./drift

@@ -1,11 +1,7 @@
 // What a student does differently from their teacher, once both versions are scaled.
 import ../share/grams
 import ../share/grams { Amounts, Batch, Grams, tenths }
-
-pub type ChangeKind = added | dropped | more | less
-
-// `grams` is the size of the change. It's rounded, so a very small change has 0.
-pub data Change { key ingredient: Text, kind: ChangeKind, grams: Grams }
+import ../share/survey { Change, ChangeKind }
 
 // ## The brief's rule
 
@@ -16,10 +12,16 @@ spec fn increase(teacher: Amounts, student: Amounts, ingredient: Str, main: Str)
     - tenths(teacher, ingredient) * tenths(student, main)
 }
 
-spec fn Change.is_right(self, teacher: Amounts, student: Amounts, main: Str, batch: Batch) -> Bool {
-  (was, now) = (tenths(teacher, @ingredient), tenths(student, @ingredient))
-  more = increase(teacher, student, @ingredient, main)
-  has_right_kind = match @kind {
+spec fn is_right(
+  change: Change,
+  teacher: Amounts,
+  student: Amounts,
+  main: Str,
+  batch: Batch,
+) -> Bool {
+  (was, now) = (tenths(teacher, change.ingredient), tenths(student, change.ingredient))
+  more = increase(teacher, student, change.ingredient, main)
+  has_right_kind = match change.kind {
     :added => was == 0 and now > 0
     :dropped => was > 0 and now == 0
     :more => was > 0 and more > 0
@@ -27,7 +29,7 @@ spec fn Change.is_right(self, teacher: Amounts, student: Amounts, main: Str, bat
   }
 
   common = tenths(teacher, main) * tenths(student, main)
-  has_right_kind and grams.is_nearest(@grams, more.abs() * batch.units, common)
+  has_right_kind and grams.is_nearest(change.grams, more.abs() * batch.units, common)
 }
 
 // Whether `changes` has just the ingredients that differ, in order, each with its kind and size.
@@ -41,7 +43,7 @@ pub spec fn marks_each_change(
 ) -> Bool {
   changes.map(change => change.ingredient)
       == ingredients.filter(name => increase(teacher, student, name, main) != 0)
-    and every change in changes { change.is_right(teacher, student, main, batch) }
+    and every change in changes { is_right(change, teacher, student, main, batch) }
 }
 
 // ## Working it out

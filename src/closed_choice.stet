@@ -7,7 +7,7 @@ part of drift
 // second.
 pub proof fn a_closed_choice_stays(before: State, after: State, id: Text, was: Drift, now: Drift) {
   require before.is_valid(), after.is_valid(), after.holds_closed_recipes_still(before)
-  require was.is_survey_of_saved(before, id), now.is_survey_of_saved(after, id)
+  require is_survey_of_saved(was, before, id), is_survey_of_saved(now, after, id)
   require before.recipe_row(id)?.is_closed == true, has_own_ids(before, id)
   claim now.chosen_id == was.chosen_id
 
@@ -18,7 +18,7 @@ pub proof fn a_closed_choice_stays(before: State, after: State, id: Text, was: D
 // even while it's open.
 pub proof fn a_choice_stays(before: State, after: State, id: Text, was: Drift, now: Drift) {
   require before.is_valid(), after.is_valid(), after.holds_recipe_still(before, id)
-  require was.is_survey_of_saved(before, id), now.is_survey_of_saved(after, id)
+  require is_survey_of_saved(was, before, id), is_survey_of_saved(now, after, id)
   require has_own_ids(before, id)
   claim now.chosen_id == was.chosen_id
 

@@ -7,59 +7,28 @@ import server/backend { User }
 import ../share/grams
 import ../share/grams { Amounts, Grams, tenths }
 import ../share/servings
-import ../share/servings { Headcount, Helping, Yield }
+import ../share/servings { Helping, Yield }
+import ../share/survey { Cook, Drift, Inheritance, Portion, ScaledVersion }
 import ./access
 import ./access { Viewer }
 import ./center { Comparison, Scale }
 import ./changes
-import ./changes { Change }
 import ./lineage { Lineage }
-import ./method
-import ./state { Details, Recipe, State, Version }
-
-// `reported` is 0 for an ingredient that's left out.
-pub data Portion { key ingredient: Text, reported: Grams, scaled: Grams }
-
-// `since` names the nearest teacher up the chain who has a version.
-pub data Inheritance { since: Text, changes: List<Change> }
-
-// `total` is its difference from all the others. Versions that tie share a rank, and the best is 1.
-pub data ScaledVersion {
-  portions: List<Portion>,
-  story: Text,
-  steps: method.Steps,
-  servings: Headcount?,
-  total: Grams,
-  rank: Int,
-  inheritance: Inheritance?,
-}
-
-pub data Cook { key id: Text, name: Text, teacher_id: Text?, is_me: Bool, version: ScaledVersion? }
-
-// `chosen_id` is the cook whose version is at the center, or none if nobody has reported. `helping`
-// is none if no version gives servings.
-pub data Drift {
-  details: Details,
-  ingredients: List<Text>,
-  main: Text,
-  cooks: List<Cook>,
-  chosen_id: Text?,
-  helping: Helping?,
-}
+import ./state { Recipe, State, Version }
 
 // Someone in the tree, and what they've reported.
 pub data Source { id: Text, name: Text, version: Version? }
 
 export query of_recipe(user: User, db: State, id: Text) -> Drift {
   claim if db.is_valid() { succeeds == access.is_family(db, user, id) }
-  claim if db.is_valid() and succeeds { result.is_survey_of_saved(db, id) }
+  claim if db.is_valid() and succeeds { is_survey_of_saved(result, db, id) }
 
   seen_by(db, access.viewer(db, user, id))
 }
 
 pub fn seen_by(db: State, viewer: Viewer) -> Drift {
   claim succeeds == (db.recipe_row(viewer.recipe_id()) is not none)
-  claim if db.is_valid() and succeeds { result.is_survey_of_saved(db, viewer.recipe_id()) }
+  claim if db.is_valid() and succeeds { is_survey_of_saved(result, db, viewer.recipe_id()) }
 
   survey(viewer.recipe(db), sources_in(db, viewer), viewer.lineage(db), my_id: viewer.person_id)
 }
@@ -107,7 +76,7 @@ fn can_compare(sources: [Source], recipe: Recipe) -> Bool {
 
 pub fn survey(recipe: Recipe, sources: [Source], lineage: Lineage, my_id: Str = "") -> Drift {
   require can_compare(sources, recipe)  // `sources_in` proves this of a valid State.
-  claim result.is_survey_of(recipe, sources, lineage)
+  claim is_survey_of(result, recipe, sources, lineage)
 
   // The family never gets a recipe that nobody submitted, or no recipe when somebody did.
   claim if result.chosen_id is some(chosen) {

@@ -4,8 +4,8 @@ part of drift
 
 // ## What's saved
 
-spec fn Drift.is_survey_of_saved(self, db: State, id: Str) -> Bool {
-  any contest: Contest { contest.is_saved_in(db, id) and contest.is_shown_by(self) }
+spec fn is_survey_of_saved(drift: Drift, db: State, id: Str) -> Bool {
+  any contest: Contest { contest.is_saved_in(db, id) and contest.is_shown_by(drift) }
 }
 
 spec fn Contest.is_saved_in(self, db: State, id: Str) -> Bool {
@@ -44,9 +44,9 @@ spec fn have_each_version_once(sources: [Source], db: State, id: Str) -> Bool {
 // ## The survey
 
 // The brief lets the versions be compared at any amount of the main ingredient.
-spec fn Drift.is_survey_of(self, recipe: Recipe, sources: [Source], lineage: Lineage) -> Bool {
+spec fn is_survey_of(drift: Drift, recipe: Recipe, sources: [Source], lineage: Lineage) -> Bool {
   any scale: Scale {
-    Contest { recipe, sources, lineage, scale }.is_shown_by(self)
+    Contest { recipe, sources, lineage, scale }.is_shown_by(drift)
   }
 }
 

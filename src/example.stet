@@ -1,10 +1,12 @@
 // A made-up family, so that a visitor can see what they'd get. None of it is saved.
+import ../share/details { Details }
 import ../share/grams { Amount, Amounts }
 import ../share/people { grandma_id }
+import ../share/survey { Drift }
 import ./drift
-import ./drift { Drift, Source }
+import ./drift { Source }
 import ./lineage { Lineage }
-import ./state { Details, Recipe, Story, Version }
+import ./state { Recipe, Story, Version }
 
 const recipe = Recipe {
   details: Details { dish: "Plum dumplings", grandma: "Oma Resi", party_on: none, batch: 1000 },

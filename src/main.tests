@@ -4,6 +4,7 @@ import tasks
 import test_tabs { BrowserTab, css }
 import server/scenarios
 import server/scenarios { TestClient, becomes_true, kill, start, wait }
+import ../share/details { Details }
 import ../share/people { grandma_id }
 import ./account { joined, sign_in_by_form }
 import ./cooking { cooking_of, plan_for }
@@ -11,7 +12,7 @@ import ./drift { Kitchen, chosen_name, dumpling_family }
 import ./family { relative_named }
 import ./invitations { invited }
 import ./party { closing }
-import ./recipes { Details, dumplings, start_dumplings, starting }
+import ./recipes { dumplings, start_dumplings, starting }
 import ./versions { has_withdrawal, putting_back, report, report_of, reporting, withdraw_version }
 import ./ingredients
 

@@ -3,9 +3,7 @@ import calls
 import unicode
 import ../share/limits { max_step_length, max_steps }
 import ../share/names { looks_blank }
-
-pub type Step = Text where 1 <= it.char_count() <= max_step_length
-pub type Steps = List<Step> where it.size <= max_steps
+import ../share/steps { Step, Steps }
 
 pub fn text_of(steps: [Step]) -> Text { steps.join("\n") }
 

@@ -2,11 +2,11 @@
 import calls { Seen }
 import server/backend { User }
 import ../share/servings { Headcount, Yield }
+import ../share/steps { Steps }
+import ../share/survey { Drift, Portion }
 import ./access
 import ./access { Viewer }
 import ./drift
-import ./drift { Drift, Portion }
-import ./method { Steps }
 import ./state { Recipe, State }
 
 // The chosen recipe, as an organizer saw it when they closed the reporting. It leaves out the names

@@ -1,6 +1,7 @@
 import calls { Edit }
 import test_tabs { BrowserTab, css }
 import server/scenarios { TestClient, kill, start, wait }
+import ../share/details { Details }
 import ../share/grams { Grams }
 import ./account { joined }
 import ./cooking {
@@ -12,7 +13,7 @@ import ./invitations { invited }
 import ./main { play }
 import ./membership { giving_role }
 import ./ingredients
-import ./recipes { Details, dumplings, start_dumplings, starting }
+import ./recipes { dumplings, start_dumplings, starting }
 import ./versions { Report, describe, report, report_of, tell_story, withdraw_version }
 
 with scenarios

@@ -2,6 +2,7 @@
 // code. access.tests finds every export by itself, and also tries the ones that name no recipe.
 import calls { Edit, Seen }
 import server/backend { Tx, User }
+import ../share/details { Details }
 import ../share/names { IngredientName, PersonName }
 import ../share/servings { Headcount }
 import ./access { Holder }
@@ -14,7 +15,7 @@ import ./membership
 import ./party { Choice }
 import ./recipes
 import ./requests
-import ./state { Details, Role, State }
+import ./state { Role, State }
 import ./versions { Report }
 
 // Every export that takes a recipe's id, with its other arguments. Add a case for each new one.

@@ -1,6 +1,7 @@
 // Starting, listing, changing and deleting recipes.
 import calls { Edit }
 import server/backend { Tx, User }
+import ../share/details { Details }
 import ../share/limits { max_ingredients }
 import ../share/names {
   IngredientName, PersonName, check_not_blank, is_same_name, isolated, looks_blank,
@@ -10,8 +11,6 @@ import ./access { Viewer }
 import ./account
 import ./family
 import ./state { Person, Recipe, State }
-
-pub type Details = state.Details
 
 pub data Summary {
   key id: Text,

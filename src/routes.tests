@@ -2,17 +2,19 @@
 // saved rule, so this also expects each fair request to be accepted, and to do what it says.
 import calls { Edit, Seen }
 import server/scenarios { TestClient, kill, start }
+import ../share/details { Details }
 import ../share/grams { Amount, Grams }
 import ../share/names { IngredientName }
 import ../share/people { grandma_id }
+import ../share/survey { Drift }
 import ./account { joined }
 import ./cooking { cancelling, cooking_of, offer_to_cook, plan_for }
-import ./drift { Drift }
+import ./drift
 import ./invitations { Unclaimed, code_of, invited }
 import ./main { play }
 import ./membership { Role, freeing, giving_role }
 import ./party { closing }
-import ./recipes { Details, dumplings, starting }
+import ./recipes { dumplings, starting }
 import ./versions {
   Line, Report, describe, has_withdrawal, put_back_version, report_of, withdraw_version,
 }

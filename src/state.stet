@@ -6,24 +6,21 @@ part namesakes
 part rows
 part rules
 
-import time
 import server/backend { User }
 import server/members
 import server/private_rows
 import server/private_rows { Private, Reader }
 import server/saved_state
 import server/store
-import ../share/grams { Amounts, Batch, tenths }
+import ../share/details { Details }
+import ../share/grams { Amounts, tenths }
 import ../share/limits { max_ingredients, max_recipes, max_relatives }
-import ../share/names { DishName, IngredientName, PersonName, is_same_name, looks_blank, repeats }
+import ../share/names { IngredientName, PersonName, is_same_name, looks_blank, repeats }
 import ../share/people { grandma_id }
 import ../share/servings { Headcount }
+import ../share/steps { Steps }
 import ./lineage { Lineage }
-import ./method { Steps }
 import ./plan { Plan }
-
-// Every version is scaled to `batch` grams of the main ingredient.
-pub data Details { dish: DishName, grandma: PersonName, party_on: time.Date?, batch: Batch = 500 }
 
 pub data Recipe {
   details: Details,

@@ -4,7 +4,7 @@ import ../../share/grams
 import ../../share/grams { Grams }
 import ../../share/names { isolated }
 import ../../share/people { grandma_id }
-import ../../src/drift { Cook, Drift, Portion, ScaledVersion }
+import ../../share/survey { Cook, Drift, Portion, ScaledVersion }
 import ./weights { some_weight, weight }
 
 pub fn with_id(drift: Drift, id: Text?) -> Cook? { drift.cooks.first_where(cook => cook.id == id) }

@@ -4,7 +4,7 @@ import ../../share/grams { Batch, Grams }
 import ../../share/names { isolated }
 import ../../share/servings
 import ../../share/servings { Headcount, Helping }
-import ../../src/drift { Cook, Drift, ScaledVersion }
+import ../../share/survey { Cook, Drift, ScaledVersion }
 import ./cooks
 import ./step_list { StepList }
 import ./weights { some_weight }

@@ -2,7 +2,7 @@
 import icons { Icon }
 import ../../share/grams { Grams }
 import ../../share/names { isolated }
-import ../../src/changes { Change }
+import ../../share/survey { Change }
 import ./weights { some_weight, weight }
 
 pub view ChangeList(changes: List<Change>) {

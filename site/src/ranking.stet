@@ -4,7 +4,7 @@ import extra/data_table
 import ../../share/grams { Grams }
 import ../../share/limits { max_relatives }
 import ../../share/names { isolated }
-import ../../src/drift { Drift }
+import ../../share/survey { Drift }
 import ./cooks
 import ./marks { Bar, CenterBadge }
 import ./version_sheet { VersionSheet }

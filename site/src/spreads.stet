@@ -2,7 +2,7 @@
 import locale
 import ../../share/grams { Grams }
 import ../../share/names { isolated }
-import ../../src/drift { Drift, Portion }
+import ../../share/survey { Drift, Portion }
 import ./cooks
 import ./marks { percent }
 import ./weights { some_weight, weight }

@@ -1,6 +1,6 @@
 // A version's method.
 import unicode
-import ../../src/method { Steps }
+import ../../share/steps { Steps }
 
 pub view StepList(steps: Steps) {
   <ol class="steps" aria-label="Method">

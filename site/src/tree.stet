@@ -3,7 +3,7 @@ import avatar { Avatar }
 import icons { Icon }
 import ../../share/names { isolated }
 import ../../share/people { grandma_id }
-import ../../src/drift { Cook, Drift, ScaledVersion }
+import ../../share/survey { Cook, Drift, ScaledVersion }
 import ./cooks
 import ./marks { Bar, CenterBadge, ChangeList }
 import ./version_sheet { VersionSheet }

@@ -1,7 +1,7 @@
 // Says whose version is at the family's center, and why.
 import icons { Icon }
 import ../../share/names { isolated }
-import ../../src/drift { Drift }
+import ../../share/survey { Drift }
 import ./cooks
 import ./weights { weight }
 

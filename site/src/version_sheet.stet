@@ -7,7 +7,7 @@ import widgets/dialog
 import ../../share/grams { Grams }
 import ../../share/limits { max_ingredients }
 import ../../share/names { isolated }
-import ../../src/drift { Cook, Drift, Portion, ScaledVersion }
+import ../../share/survey { Cook, Drift, Portion, ScaledVersion }
 import ./cooks
 import ./marks { Bar, CenterBadge, ChangeList }
 import ./step_list { StepList }
