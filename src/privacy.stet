@@ -2,6 +2,7 @@
 // code. access.tests finds every export by itself, and also tries the ones that name no recipe.
 import calls { Edit, Seen }
 import server/backend { Tx, User }
+import ../share/choice { Choice }
 import ../share/details { Details }
 import ../share/names { IngredientName, PersonName }
 import ../share/servings { Headcount }
@@ -12,7 +13,7 @@ import ./family { Entry }
 import ./ingredients
 import ./invitations { Unclaimed }
 import ./membership
-import ./party { Choice }
+import ./party
 import ./recipes
 import ./requests
 import ./state { Role, State }

@@ -49,7 +49,11 @@ pub fn tie_text(drift: Drift) -> Text? {
 pub fn basis(drift: Drift) -> Text { "{weight(drift.details.batch)} {isolated(drift.main)}" }
 
 pub fn portion_of(version: ScaledVersion, ingredient: Str) -> Portion {
-  version.portions.first_where(it => it.ingredient == ingredient)
+  portion_in(version.portions, ingredient)
+}
+
+pub fn portion_in(portions: [Portion], ingredient: Str) -> Portion {
+  portions.first_where(it => it.ingredient == ingredient)
     else panic("a version has a portion for each listed ingredient")
 }
 

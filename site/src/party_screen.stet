@@ -4,15 +4,16 @@ import editing { Draft }
 import icons { Icon }
 import locale
 import widgets/tabs
+import ../../share/choice { Choice, choice_in }
 import ../../share/grams { Batch, Grams }
 import ../../share/names { isolated }
-import ../../src/cooking
+import ../../share/survey { Drift }
+import ../../src/cooking { Cooking }
 import ../../src/drift
-import ../../src/party { Choice }
+import ../../src/party
 import ../../src/recipes
-import ./cooks
 import ./grams_input { BatchInput }
-import ./index_card { CardSize, IndexCard }
+import ./index_card { Card, CardSize, IndexCard }
 import ./recipe_layout { RecipeLayout }
 import ./who_cooks { WhoCooks }
 
@@ -20,94 +21,84 @@ view PartyScreen(id: Text, edit batch: Batch? = none) at "/recipes/{id}/party" i
   live drift = await Server.drift.of_recipe(id)
   live summary = await Server.recipes.summary(id)
   live party = await Server.cooking.of_party(id)
-  live chosen = cooks.with_id(@drift, @drift.chosen_id)
-  live helping = @drift.helping
-  live planned: CardSize = if @party.guests is some(guests) and @helping is some(each_guest) {
-    :guests(guests, each_guest)
-  } else {
-    :batch(@drift.details.batch)
-  }
+  live choice = choice_in(@drift)
+  live planned = planned_size(@drift, @party)
+  var tab = CardTab.whole_party
 
-  live size: CardSize = if @batch is some(typed) { :batch(typed) } else { @planned }
-  live my_offer = @party.offers.first_where(it => it.is_mine)
-  var shown = Card.whole_party
+  // An amount that's typed in `batch` resizes the party's card, and never the viewer's own.
+  live party_card = Card { size: if @batch is some(typed) { :batch(typed) } else { @planned } }
+  live own_card = own_card_for(@drift, @party)
+  live card = if @tab == :own and @own_card is some(own) { own } else { @party_card }
 
   <div class="party">
-    if @chosen is some(cook) and cook.version is some(version) {
-      if @my_offer is some(offer) and @helping is some(each_guest) {
-        <CardTabs shown={edit @shown}>
-          <IndexCard
-            drift={@drift}
-            cook={cook}
-            version={version}
-            size={if @shown == :own { :guests(offer.guests, each_guest) } else { @size }}
-            cooked_by={if @shown == :own { some(offer.name) } else { none }}
-            is_closed={@summary.is_closed}
-          />
-        </CardTabs>
-      } else {
-        <IndexCard
-          drift={@drift}
-          cook={cook}
-          version={version}
-          size={@size}
-          is_closed={@summary.is_closed}
-        />
-      }
+    if @choice is some(chosen) {
+      <CardTabs has_own_card={@own_card is not none} tab={edit @tab}>
+        <IndexCard drift={@drift} choice={chosen} card={@card} is_closed={@summary.is_closed}/>
+      </CardTabs>
     } else {
       <p class="empty">"The party's recipe will be here once someone reports a version."</p>
     }
     <aside class="stack">
-      if @chosen?.version is some(version) {
-        main = cooks.portion_of(version, @drift.main).reported
+      if @choice is not none {
         <div class="card stack">
-          <WhatsMissing has_guests={@party.guests is not none} has_servings={@helping is not none}/>
+          <WhatsMissing
+            has_guests={@party.guests is not none}
+            has_servings={@drift.helping is not none}
+          />
           <BatchField
             main={@drift.main}
-            planned={@planned.scale(main, main)}
+            planned={@planned.main_grams()}
             batch={edit @batch}
-            on.input={@shown = :whole_party}
+            on.input={@tab = :whole_party}
           />
           <button on.click={Window.print()}><Icon name={icons.printer}/>"Print the card"</button>
         </div>
       }
-      <WhoCooks id={id} party={@party} has_servings={@helping is not none}/>
-      if @chosen is some(cook) and cook.version is some(version) {
-        choice = Choice {
-          cook_id: cook.id,
-          main: @drift.main,
-          portions: version.portions,
-          story: version.story,
-          steps: version.steps,
-          servings: version.servings,
-          helping: @helping?.basis.in_lowest_terms(),
-        }
-        <Reporting summary={@summary} choice={choice}/>
-      }
+      <WhoCooks id={id} party={@party} has_servings={@drift.helping is not none}/>
+      if @choice is some(chosen) { <Reporting summary={@summary} choice={chosen}/> }
     </aside>
   </div>
 }
 
-table Card    | label: Str {
+// For all the guests, or else the usual batch.
+fn planned_size(drift: Drift, party: Cooking) -> CardSize {
+  if party.guests is some(guests) and drift.helping is some(helping) {
+    :guests(guests, helping)
+  } else {
+    :batch(drift.details.batch)
+  }
+}
+
+// Returns none if the viewer has no offer, or if no version gives servings.
+fn own_card_for(drift: Drift, party: Cooking) -> Card? {
+  offer = try party.offers.first_where(it => it.is_mine)
+  Card { size: :guests(offer.guests, try drift.helping), cooked_by: offer.name }
+}
+
+table CardTab | label: Str {
   whole_party | "The whole party's card"
   own         | "My card"
 }
 
 // One card is drawn at a time, so that's all that prints, however the printing is started.
-view CardTabs(edit shown: Card, children: view()) {
-  <div class="stack">
-    <tabs.Tabs
-      id="cards"
-      class="card-tabs"
-      aria-label="Cards"
-      items={Card.all}
-      selected={@shown}
-      on.select={@shown = value}
-    >
-      view label(card) { {card.label} }
-    </tabs.Tabs>
-    <tabs.Panel id="cards">children()</tabs.Panel>
-  </div>
+view CardTabs(has_own_card: Bool, edit tab: CardTab, children: view()) {
+  if has_own_card {
+    <div class="stack">
+      <tabs.Tabs
+        id="cards"
+        class="card-tabs"
+        aria-label="Cards"
+        items={CardTab.all}
+        selected={@tab}
+        on.select={@tab = value}
+      >
+        view label(item) { {item.label} }
+      </tabs.Tabs>
+      <tabs.Panel id="cards">children()</tabs.Panel>
+    </div>
+  } else {
+    children()
+  }
 }
 
 view WhatsMissing(has_guests: Bool, has_servings: Bool) {
