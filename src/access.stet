@@ -1,5 +1,5 @@
-// Who may see and do what. Queries and mutations get their rows from these functions, and don't
-// test the user themselves.
+// Who may see and do what. Each query and mutation gets a Viewer from here, asks it about the user,
+// and passes its Reader to rows.stet for the family's rows.
 import calls { Seen }
 import codec
 import sha256
@@ -8,17 +8,15 @@ import server/private_rows { Reader }
 import ../share/details { Details }
 import ../share/limits { max_recipes }
 import ../share/names { isolated }
-import ./lineage { Lineage }
-import ./plan { Plan }
-import ./state { Member, Person, Recipe, Request, Role, State, Version }
+import ./state { Member, Person, Recipe, Role, State, Version }
 
 // A member of one recipe's family. Only this module can make one, so an export can't skip the
-// check.
+// check. Their account and their role are private, so that what those allow is decided here.
 pub check Viewer {
   pub readonly reader: Reader,
-  pub readonly account_id: Text,
   pub readonly person_id: Text,
-  pub readonly role: Role,
+  account_id: Text,
+  role: Role,
 }
 
 pub spec fn is_family(db: State, user: User, recipe_id: Str) -> Bool {
@@ -43,7 +41,7 @@ pub fn viewer(db: State, user: User, recipe_id: Str) -> Viewer {
 
 pub fn organizer(db: State, user: User, recipe_id: Str) -> Viewer {
   member = viewer(db, user, recipe_id)
-  if member.role != :organizer { fail calls.forbidden("Only an organizer can do that.") }
+  if not member.is_organizer() { fail calls.forbidden("Only an organizer can do that.") }
   member
 }
 
@@ -71,11 +69,9 @@ pub fn check_has_room_for_recipe(db: State, user: User) {
 
 pub fn Viewer.recipe_id(self) -> Str { @reader.owner }
 
-pub fn Viewer.recipe(self, db: State) -> Recipe { db.recipe(@reader) else fail no_such_recipe() }
+pub fn Viewer.is_organizer(self) -> Bool { @role == :organizer }
 
-pub fn Viewer.save_recipe(self, edit db: State, take recipe: Recipe) {
-  db.put_recipe(@reader, recipe)
-}
+pub fn Viewer.recipe(self, db: State) -> Recipe { db.recipe(@reader) else fail no_such_recipe() }
 
 // The recipe, for a change that could move its center.
 pub fn Viewer.open_recipe(self, db: State) -> Recipe {
@@ -87,9 +83,14 @@ pub fn Viewer.open_recipe(self, db: State) -> Recipe {
   recipe
 }
 
-pub fn Viewer.requests(self, db: State) -> List<Request> { db.requests_in(@reader) }
+// Whether `recipes.delete` would go ahead.
+pub fn Viewer.may_delete(self, db: State, recipe: Recipe) -> Bool {
+  @is_organizer() and not recipe.is_closed and @is_alone(db)
+}
 
 // ## Invitations
+
+pub fn Viewer.may_see_link(self) -> Bool { @is_organizer() }
 
 // Someone who holds a recipe's link. Their Reader stays in this module, since it could read much
 // more.
@@ -148,14 +149,11 @@ pub fn Invitee.person_to_claim(self, db: State, person_id: Str) -> Person {
 
 // ## People
 
-// Everyone in the tree, by their id, in the order that they were added.
-pub fn Viewer.people(self, db: State) -> Map<Text, Person> { db.people_in(@reader) }
-
-pub fn Viewer.lineage(self, db: State) -> Lineage { db.lineage(@reader) }
+pub fn Viewer.is_me(self, person: Person) -> Bool { person.account_id == @account_id }
 
 // Whether no other account has a place in the tree.
 pub fn Viewer.is_alone(self, db: State) -> Bool {
-  @people(db).all((_, person) => (person.account_id else @account_id) == @account_id)
+  db.people_in(@reader).all((_, person) => person.account_id is none or @is_me(person))
 }
 
 // Returns none for someone who has no account.
@@ -167,19 +165,20 @@ pub fn Viewer.role_of(self, db: State, person: Person) -> Role? {
 // family's list asks this too, so the page offers only what the server would allow.
 pub fn Viewer.correction_refusal(self, person: Person) -> Text? {
   match person.account_id {
-    some(owner) if owner == @account_id => none
+    some(_) if @is_me(person) => none
     some(_) => "Only {isolated(person.name)} can change that."
-    none if @role == :organizer or person.added_by == @account_id => none
+    none if @is_organizer() or person.added_by == @account_id => none
     none => "Only an organizer, or whoever added {isolated(person.name)}, can change that."
   }
 }
 
 pub fn Viewer.person_to_correct(self, db: State, person_id: Str) -> Person {
-  person =
-    db.person(@reader, person_id) else fail calls.not_found("That person is no longer in the tree.")
+  person = db.person(@reader, person_id) else fail no_such_person()
   if @correction_refusal(person) is some(reason) { fail calls.forbidden(reason) }
   person
 }
+
+fn no_such_person() -> calls.CallError { calls.not_found("That person is no longer in the tree.") }
 
 // Who has a place in the tree. Its id alone doesn't say, since a place passes on with its name.
 // `mark` is none if nobody has it.
@@ -213,12 +212,15 @@ fn Viewer.person_shown(self, db: State, seen: Seen<Holder>) -> Person? {
 
 // ## Roles
 
+// Someone who has an account, with their place in the tree. They may have been removed.
+pub data Joined { account_id: Text, role: Role, person_id: Text, person: Person }
+
 pub fn Viewer.may_set_role(self, person: Person) -> Bool {
-  @role == :organizer and person.account_id is some(other) and other != @account_id
+  @is_organizer() and person.account_id is not none and not @is_me(person)
 }
 
-// The account and the membership of someone whose role the viewer may change.
-pub fn Viewer.other_member(self, db: State, seen: Seen<Holder>) -> (Text, Member) {
+// Someone whose role the viewer may change.
+pub fn Viewer.other_member(self, db: State, seen: Seen<Holder>) -> Joined {
   not_joined = calls.not_found("That person hasn't joined this recipe, or has left it.")
   person = @person_shown(db, seen) else fail not_joined
   account_id = person.account_id else fail not_joined
@@ -226,32 +228,40 @@ pub fn Viewer.other_member(self, db: State, seen: Seen<Holder>) -> (Text, Member
     fail calls.forbidden("Only another organizer can change your role.")
   }
 
-  (account_id, db.member(@reader, account_id) else fail not_joined)
+  member = db.member(@reader, account_id) else fail not_joined
+  Joined { account_id, role: member.role, person_id: seen.value.person_id, person }
 }
 
-// The account and the place of someone who was removed and has no version.
-pub fn Viewer.person_to_free(self, db: State, seen: Seen<Holder>) -> (Text, Person) {
-  (account_id, member) = @other_member(db, seen)
-  person = db.person(@reader, seen.value.person_id) else never
-  if member.role != :removed {
+// Someone who was removed and has no version.
+pub fn Viewer.member_to_free(self, db: State, seen: Seen<Holder>) -> Joined {
+  other = @other_member(db, seen)
+  if other.role != :removed {
     fail calls.invalid("That person is in the family now, so their name can't be freed.")
   }
 
-  if @version_of(db, person) is not none {
+  if @version_of(db, other.person) is not none {
     fail calls.invalid(
-      "{isolated(person.name)} has a version, so their name can't be freed. If you let them back in, they can withdraw it while reporting is open."
+      "{isolated(other.person.name)} has a version, so their name can't be freed. If you let them back in, they can withdraw it while reporting is open."
     )
   }
 
-  (account_id, person)
+  other
 }
 
-pub fn Viewer.check_may_leave(self) {
-  if @role == :organizer {
+// The viewer, if they aren't an organizer and have no version.
+pub fn Viewer.member_to_leave(self, db: State) -> Joined {
+  if @is_organizer() {
     fail calls.forbidden(
       "An organizer can't leave. Ask another organizer to make you a relative first."
     )
   }
+
+  if @own_version(db) is not none {
+    fail calls.invalid("Withdraw your version first. Once you've left, nobody could change it.")
+  }
+
+  person = db.person(@reader, @person_id) else fail no_such_person()
+  Joined { account_id: @account_id, role: @role, person_id: @person_id, person }
 }
 
 // ## Versions
@@ -263,22 +273,15 @@ pub fn Viewer.version_of(self, db: State, person: Person) -> Version? {
   db.version(@reader, try person.account_id)
 }
 
-pub fn Viewer.versions(self, db: State) -> List<Version> { db.versions_in(@reader) }
-
-pub fn Viewer.version_count(self, db: State) -> Int { db.version_count(@reader) }
-
 // ## The party
 
-pub fn Viewer.plan(self, db: State) -> Plan { db.plan(@reader) }
+pub fn Viewer.may_set_guests(self) -> Bool { @is_organizer() }
 
-pub fn Viewer.may_cancel_offer(self, person: Person) -> Bool {
-  @role == :organizer or person.account_id == @account_id
-}
+pub fn Viewer.may_cancel_offer(self, person: Person) -> Bool { @is_organizer() or @is_me(person) }
 
 // The account of someone whose offer the viewer may cancel, or none if they've left.
 pub fn Viewer.cook_to_cancel(self, db: State, seen: Seen<Holder>) -> Text? {
-  person =
-    @person_shown(db, seen) else fail calls.not_found("That person is no longer in the tree.")
+  person = @person_shown(db, seen) else fail no_such_person()
   if not @may_cancel_offer(person) {
     fail calls.forbidden("Only {isolated(person.name)} or an organizer can cancel that offer.")
   }

@@ -27,16 +27,16 @@ pub data Cooking { guests: Headcount?, left: Int, offers: List<Offer>, may_set_g
 // The offers are in the order that their people were added to the tree.
 export query of_party(user: User, db: State, id: Text) -> Cooking {
   viewer = access.viewer(db, user, id)
-  saved = viewer.plan(db)
+  saved = db.plan(viewer.reader)
   var offers = List<Offer>()
-  for person_id, person in viewer.people(db) {
+  for person_id, person in db.people_in(viewer.reader) {
     account_id = person.account_id else continue
     offers.push(Offer {
       person_id,
       holder: access.holder_of(person_id, person),
       name: person.name,
       guests: saved.offer_of(account_id) else continue,
-      is_mine: account_id == viewer.account_id,
+      is_mine: viewer.is_me(person),
       may_cancel: viewer.may_cancel_offer(person),
     })
   }
@@ -45,7 +45,7 @@ export query of_party(user: User, db: State, id: Text) -> Cooking {
     guests: saved.guests,
     left: saved.left(),
     offers,
-    may_set_guests: viewer.role == :organizer,
+    may_set_guests: viewer.may_set_guests(),
   }
 }
 
@@ -65,7 +65,7 @@ export mutation set_guests(
   }
 
   viewer = access.organizer(db, user, id)
-  saved = viewer.plan(db)
+  saved = db.plan(viewer.reader)
   guests = change.over(saved.guests)
   changed = saved.with_guests(guests) else {
     limit = if guests is none { "be cleared" } else { "go below {saved.offered().with_commas()}" }
@@ -94,7 +94,7 @@ export mutation offer(
   }
 
   viewer = access.viewer(db, user, id)
-  saved = viewer.plan(db)
+  saved = db.plan(viewer.reader)
   own: OfferSize? = saved.offer_of(user.id)
   guests = change.over(own) else {
     db.end_offer(viewer.reader, user.id)
@@ -125,7 +125,7 @@ export mutation cancel_offer(
 
   viewer = access.viewer(db, user, id)
   account_id = viewer.cook_to_cancel(db, seen_holder) else return
-  guests = viewer.plan(db).offer_of(account_id) else return
+  guests = db.plan(viewer.reader).offer_of(account_id) else return
   seen_guests.check_unchanged(guests)
   db.end_offer(viewer.reader, account_id)
 }

@@ -30,7 +30,12 @@ pub fn seen_by(db: State, viewer: Viewer) -> Drift {
   claim succeeds == (db.recipe_row(viewer.recipe_id()) is not none)
   claim if db.is_valid() and succeeds { is_survey_of_saved(result, db, viewer.recipe_id()) }
 
-  survey(viewer.recipe(db), sources_in(db, viewer), viewer.lineage(db), my_id: viewer.person_id)
+  survey(
+    viewer.recipe(db),
+    sources_in(db, viewer),
+    db.lineage(viewer.reader),
+    my_id: viewer.person_id,
+  )
 }
 
 fn sources_in(db: State, viewer: Viewer) -> List<Source> {
@@ -41,7 +46,7 @@ fn sources_in(db: State, viewer: Viewer) -> List<Source> {
   // So the test at the top of `survey` can't fail.
   claim if db.is_valid() and db.recipe_row(id) is some(recipe) { can_compare(result, recipe) }
 
-  viewer.people(db).map((person_id, person) => Source {
+  db.people_in(viewer.reader).map((person_id, person) => Source {
     id: person_id,
     name: person.name,
     version: viewer.version_of(db, person),

@@ -29,13 +29,13 @@ pub data Family { grandma: Text, relatives: List<Relative> }
 
 export query list(user: User, db: State, id: Text) -> Family {
   viewer = access.viewer(db, user, id)
-  lineage = viewer.lineage(db)
-  relatives = viewer.people(db).map((person_id, person) => Relative {
+  lineage = db.lineage(viewer.reader)
+  relatives = db.people_in(viewer.reader).map((person_id, person) => Relative {
     id: person_id,
     holder: access.holder_of(person_id, person),
     entry: Entry { name: person.name, teacher_id: lineage.teacher_of(person_id) },
     role: viewer.role_of(db, person),
-    is_me: person.account_id == viewer.account_id,
+    is_me: viewer.is_me(person),
     has_version: viewer.version_of(db, person) is not none,
     may_set_role: viewer.may_set_role(person),
     may_correct: viewer.correction_refusal(person) is none,
@@ -67,9 +67,15 @@ export mutation correct(
 ) -> Entry {
   viewer = access.viewer(db, user, id)
   person = viewer.person_to_correct(db, person_id)
-  entry =
-    change.over(Entry { name: person.name, teacher_id: viewer.lineage(db).teacher_of(person_id) })
-  if entry.name != person.name { check_new_name(viewer.people(db), person_id, entry.name) }
+  entry = change.over(Entry {
+    name: person.name,
+    teacher_id: db.lineage(viewer.reader).teacher_of(person_id),
+  })
+
+  if entry.name != person.name {
+    check_new_name(db.people_in(viewer.reader), person_id, entry.name)
+  }
+
   set_teacher(edit db, viewer, person_id, entry.teacher_id)
   db.put_person(viewer.reader, person_id, Person { ..person, name: entry.name })
   entry
@@ -90,7 +96,7 @@ export mutation erase(
     fail calls.invalid("{isolated(person.name)} has joined, so they stay in the tree.")
   }
 
-  if viewer.lineage(db).has_students(person_id) {
+  if db.lineage(viewer.reader).has_students(person_id) {
     fail calls.invalid("Someone learned from {isolated(person.name)}, so they stay in the tree.")
   }
 
@@ -103,7 +109,7 @@ pub fn add_person(edit db: State, viewer: Viewer, person_id: Str, take person: P
     fail calls.invalid("This tree is full. It has room for {max_relatives} relatives.")
   }
 
-  check_new_name(viewer.people(db), person_id, person.name)
+  check_new_name(db.people_in(viewer.reader), person_id, person.name)
   db.insert_person(viewer.reader, person_id, person)
 }
 
@@ -131,7 +137,7 @@ pub fn set_teacher(edit db: State, viewer: Viewer, student_id: Str, teacher_id: 
     )
   }
 
-  changed = viewer.lineage(db).with_teacher(student_id, teacher_id)
+  changed = db.lineage(viewer.reader).with_teacher(student_id, teacher_id)
     else fail calls.invalid(own_teacher, field: "teacher_id")
   db.put_lineage(viewer.reader, changed)
 }

@@ -19,7 +19,7 @@ pub data Ingredient {
 
 export query list(user: User, db: State, id: Text) -> List<Ingredient> {
   viewer = access.organizer(db, user, id)
-  (recipe, versions) = (viewer.recipe(db), viewer.versions(db))
+  (recipe, versions) = (viewer.recipe(db), db.versions_in(viewer.reader))
   recipe.ingredients.map(name => {
     users = versions.count(version => tenths(version.amounts, name) > 0)
     is_main = name == recipe.main
@@ -37,8 +37,9 @@ export query list(user: User, db: State, id: Text) -> List<Ingredient> {
 export mutation add(user: User, edit db: State, id: Text, name: IngredientName) {
   viewer = access.organizer(db, user, id)
   recipe = viewer.recipe(db)
-  viewer.save_recipe(edit db, with_added(recipe, name))
-  if viewer.requests(db).first_where(it => is_same_name(it.ingredient, name)) is some(request) {
+  db.put_recipe(viewer.reader, with_added(recipe, name))
+  if db.requests_in(viewer.reader).first_where(it => is_same_name(it.ingredient, name))
+      is some(request) {
     db.remove_request(viewer.reader, request.ingredient)
   }
 }
@@ -68,11 +69,11 @@ export mutation remove(user: User, edit db: State, id: Text, name: Text) {
     fail calls.invalid("{isolated(name)} is the main ingredient, so it has to stay.")
   }
 
-  if viewer.versions(db).any(version => version.amounts.has(name)) {
+  if db.versions_in(viewer.reader).any(version => version.amounts.has(name)) {
     fail calls.invalid("Someone's version has {isolated(name)} in it, so it has to stay.")
   }
 
-  viewer.save_recipe(edit db, without(recipe, name))
+  db.put_recipe(viewer.reader, without(recipe, name))
 }
 
 fn without(recipe: Recipe, name: Str) -> Recipe {
@@ -93,19 +94,19 @@ export mutation make_main(user: User, edit db: State, id: Text, name: Text) {
   viewer = access.organizer(db, user, id)
   recipe = viewer.open_recipe(db)
   main = listed_as(recipe, name)
-  if viewer.versions(db).any(version => tenths(version.amounts, name) == 0) {
+  if db.versions_in(viewer.reader).any(version => tenths(version.amounts, name) == 0) {
     fail calls.invalid(
       "Someone's version has no {isolated(name)}, so it couldn't be scaled by that."
     )
   }
 
-  viewer.save_recipe(edit db, Recipe { ..recipe, main })
+  db.put_recipe(viewer.reader, Recipe { ..recipe, main })
 }
 
 // Puts an ingredient just before another, or else last.
 export mutation move(user: User, edit db: State, id: Text, name: Text, before: Text?) {
   viewer = access.organizer(db, user, id)
-  viewer.save_recipe(edit db, with_moved(viewer.recipe(db), name, before))
+  db.put_recipe(viewer.reader, with_moved(viewer.recipe(db), name, before))
 }
 
 fn with_moved(recipe: Recipe, name: Str, before: Str?) -> Recipe {

@@ -21,7 +21,7 @@ export query code(user: User, db: State, id: Text) -> Text? {
   }
 
   viewer = access.viewer(db, user, id)
-  if viewer.role == :organizer { viewer.recipe(db).invitation_code } else { none }
+  if viewer.may_see_link() { viewer.recipe(db).invitation_code } else { none }
 }
 
 // The old link stops working. Those who have joined by it stay.
@@ -33,7 +33,7 @@ pub fn set_code(edit db: State, viewer: access.Viewer, invitation_code: Str) {
   claim if (old db).is_valid() { db.is_valid() }
   claim if succeeds { db.differs_only_in_access(old db, viewer.recipe_id()) }
 
-  viewer.save_recipe(edit db, Recipe { ..viewer.recipe(db), invitation_code })
+  db.put_recipe(viewer.reader, Recipe { ..viewer.recipe(db), invitation_code })
 }
 
 export query open(user: User?, db: State, id: Text, code: Text) -> Invitation by anyone {

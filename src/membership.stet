@@ -2,7 +2,7 @@
 import calls { Seen }
 import server/backend { Tx, User }
 import ./access
-import ./access { Holder }
+import ./access { Holder, Joined, Viewer }
 import ./invitations
 import ./state { Member, Person, State }
 
@@ -28,29 +28,21 @@ export mutation set_role(
   }
 
   viewer = access.organizer(db, user, id)
-  (account_id, member) = viewer.other_member(db, seen_holder)
-  seen_role.check_unchanged(member.role)
-  db.put_member(viewer.reader, account_id, Member { ..member, role })
+  other = viewer.other_member(db, seen_holder)
+  seen_role.check_unchanged(other.role)
+  db.put_member(viewer.reader, other.account_id, Member { role, person_id: other.person_id })
 
   if role == :removed {
-    db.end_offer(viewer.reader, account_id)
+    db.end_offer(viewer.reader, other.account_id)
 
     // Otherwise they could come back by the old link, with a new account.
     invitations.set_code(edit db, viewer, tx.new_id())
   }
 }
 
-// Their name stays in the tree, since others may have learned from them.
 export mutation leave(user: User, edit db: State, id: Text) {
   viewer = access.viewer(db, user, id)
-  viewer.check_may_leave()
-  if viewer.own_version(db) is not none {
-    fail calls.invalid("Withdraw your version first. Once you've left, nobody could change it.")
-  }
-
-  person = viewer.person_to_correct(db, viewer.person_id)
-  db.put_person(viewer.reader, viewer.person_id, Person { ..person, account_id: none })
-  db.remove_member(viewer.reader, user.id)
+  give_up_place(edit db, viewer, viewer.member_to_leave(db))
   db.end_offer(viewer.reader, user.id)
 }
 
@@ -79,8 +71,13 @@ export mutation free_name(
   claim if (old db).is_valid() { db.holds_recipe_still(old db, id) }
 
   viewer = access.organizer(db, user, id)
-  (account_id, person) = viewer.person_to_free(db, seen_holder)
-  seen_name.check_unchanged(person.name)
-  db.put_person(viewer.reader, seen_holder.value.person_id, Person { ..person, account_id: none })
-  db.remove_member(viewer.reader, account_id)
+  removed = viewer.member_to_free(db, seen_holder)
+  seen_name.check_unchanged(removed.person.name)
+  give_up_place(edit db, viewer, removed)  // Any offer of theirs ended when they were removed.
+}
+
+// Their name stays in the tree with no account, since others may have learned from them.
+fn give_up_place(edit db: State, viewer: Viewer, joined: Joined) {
+  db.put_person(viewer.reader, joined.person_id, Person { ..joined.person, account_id: none })
+  db.remove_member(viewer.reader, joined.account_id)
 }

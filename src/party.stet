@@ -41,5 +41,5 @@ fn set_closed(edit db: State, viewer: Viewer, is_closed: Bool) {
   claim if succeeds { db.differs_only_in_access(old db, viewer.recipe_id()) }
 
   recipe = viewer.recipe(db)
-  if recipe.is_closed != is_closed { viewer.save_recipe(edit db, Recipe { ..recipe, is_closed }) }
+  if recipe.is_closed != is_closed { db.put_recipe(viewer.reader, Recipe { ..recipe, is_closed }) }
 }

@@ -37,9 +37,9 @@ fn summarize(db: State, viewer: Viewer) -> Summary {
     id: viewer.recipe_id(),
     details: recipe.details,
     is_closed: recipe.is_closed,
-    is_organizer: viewer.role == :organizer,
-    may_delete: viewer.role == :organizer and not recipe.is_closed and viewer.is_alone(db),
-    version_count: viewer.version_count(db),
+    is_organizer: viewer.is_organizer(),
+    may_delete: viewer.may_delete(db, recipe),
+    version_count: db.version_count(viewer.reader),
     has_my_version: viewer.own_version(db) is not none,
   }
 }
@@ -107,7 +107,7 @@ export mutation change_details(
     check_not_blank(details.grandma, :person, field: "grandma")
   }
 
-  viewer.save_recipe(edit db, Recipe { ..recipe, details })
+  db.put_recipe(viewer.reader, Recipe { ..recipe, details })
   details
 }
 

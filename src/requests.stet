@@ -11,8 +11,8 @@ pub data Request { key ingredient: IngredientName, asked_by: Text }
 
 export query list(user: User, db: State, id: Text) -> List<Request> {
   viewer = access.viewer(db, user, id)
-  people = viewer.people(db)
-  viewer.requests(db).map(request => Request {
+  people = db.people_in(viewer.reader)
+  db.requests_in(viewer.reader).map(request => Request {
     ingredient: request.ingredient,
     asked_by: people.get(request.person_id)?.name else "Someone",
   })
@@ -22,7 +22,7 @@ export query list(user: User, db: State, id: Text) -> List<Request> {
 export mutation ask(user: User, edit db: State, id: Text, name: IngredientName) {
   viewer = access.viewer(db, user, id)
   ingredients.check_can_list(viewer.recipe(db), name)
-  waiting = viewer.requests(db)
+  waiting = db.requests_in(viewer.reader)
   if waiting.any(request => is_same_name(request.ingredient, name)) { return }
   if waiting.size >= max_ingredients {
     fail calls.invalid("Too many ingredients are waiting. Ask an organizer to go through them.")

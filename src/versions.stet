@@ -47,7 +47,7 @@ export query mine(user: User, db: State, id: Text) -> MyVersion {
     is_reported: viewer.own_version(db) is not none,
     withdrawal_id: db.own_withdrawal(viewer.reader, user)?.id,
     is_closed: recipe.is_closed,
-    is_organizer: viewer.role == :organizer,
+    is_organizer: viewer.is_organizer(),
     person_id: viewer.person_id,
     main: recipe.main,
     batch: recipe.details.batch,
@@ -57,7 +57,7 @@ export query mine(user: User, db: State, id: Text) -> MyVersion {
 fn saved_report(db: State, viewer: Viewer) -> Report {
   version = viewer.own_version(db)
   Report {
-    teacher_id: viewer.lineage(db).teacher_of(viewer.person_id),
+    teacher_id: db.lineage(viewer.reader).teacher_of(viewer.person_id),
     amounts: viewer.recipe(db).ingredients
       .map(name => Line { ingredient: name, grams: version?.amounts.get(name) }),
     story: version?.story else "",
