@@ -6,8 +6,8 @@ import sha256
 import server/backend { User }
 import server/private_rows { Reader }
 import ../share/details { Details }
+import ../share/direction { isolated }
 import ../share/limits { max_recipes }
-import ../share/names { isolated }
 import ./state { Member, Person, Recipe, Role, State, Version }
 
 // A member of one recipe's family. Only this module can make one, so an export can't skip the

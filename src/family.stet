@@ -3,8 +3,9 @@
 import calls { Edit, Seen }
 import unicode
 import server/backend { Tx, User }
+import ../share/direction { isolated }
 import ../share/limits { max_relatives }
-import ../share/names { PersonName, check_not_blank, is_same_name, isolated }
+import ../share/names { PersonName, check_not_blank, is_same_name }
 import ../share/people { grandma_id }
 import ./access
 import ./access { Holder, Viewer }

@@ -2,9 +2,10 @@
 // be taken off the list or renamed, which would change what that cook reported.
 import calls
 import server/backend { User }
+import ../share/direction { isolated }
 import ../share/grams { Amounts, tenths }
 import ../share/limits { max_ingredients }
-import ../share/names { IngredientName, check_not_blank, is_same_name, isolated }
+import ../share/names { IngredientName, check_not_blank, is_same_name }
 import ./access
 import ./state { Recipe, State }
 

@@ -2,10 +2,9 @@
 import calls { Edit }
 import server/backend { Tx, User }
 import ../share/details { Details }
+import ../share/direction { isolated }
 import ../share/limits { max_ingredients }
-import ../share/names {
-  IngredientName, PersonName, check_not_blank, is_same_name, isolated, looks_blank,
-}
+import ../share/names { IngredientName, PersonName, check_not_blank, is_same_name, looks_blank }
 import ./access
 import ./access { Viewer }
 import ./account

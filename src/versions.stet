@@ -1,8 +1,8 @@
 // A cook's own version. No export here takes a cook's id, so each can reach only the caller's.
 import calls { Edit, Seen }
 import server/backend { Tx, User }
+import ../share/direction { isolated }
 import ../share/grams { Amount, Amounts, Batch, tenths }
-import ../share/names { isolated }
 import ../share/servings { Headcount }
 import ./access
 import ./access { Viewer }

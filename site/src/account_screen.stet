@@ -1,5 +1,5 @@
 // A user's own account.
-import ../../share/names { isolated }
+import ../../share/direction { isolated }
 import ../../src/account
 import ./layout { Field, Layout }
 

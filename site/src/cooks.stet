@@ -1,8 +1,8 @@
 // Questions that the screens ask of a recipe's Drift.
 import locale
+import ../../share/direction { isolated }
 import ../../share/grams
 import ../../share/grams { Grams }
-import ../../share/names { isolated }
 import ../../share/people { grandma_id }
 import ../../share/survey { Cook, Drift, Portion, ScaledVersion }
 import ./weights { some_weight, weight }

@@ -3,8 +3,8 @@ import avatar { Avatar }
 import fields
 import icons { Icon }
 import extra/data_table
+import ../../share/direction { isolated }
 import ../../share/limits { max_relatives }
-import ../../share/names { isolated }
 import ../../share/people { grandma_id }
 import ../../src/family { Family, Relative }
 import ../../src/invitations

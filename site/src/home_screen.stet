@@ -1,6 +1,6 @@
 // The recipes that someone belongs to.
 import icons { Icon }
-import ../../share/names { isolated }
+import ../../share/direction { isolated }
 import ../../src/recipes { Summary }
 import ./layout { Layout }
 import ./party_date { PartyDate }

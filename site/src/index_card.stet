@@ -1,8 +1,8 @@
 // The chosen recipe as a card to print and cook from.
 import ../../share/choice { Choice }
+import ../../share/direction { isolated }
 import ../../share/grams
 import ../../share/grams { Batch, Grams }
-import ../../share/names { isolated }
 import ../../share/servings
 import ../../share/servings { Headcount, Helping }
 import ../../share/survey { Drift }

@@ -1,7 +1,7 @@
 // Where an organizer changes the list of ingredients.
 import icons { Icon }
 import extra/sortable { Sortable }
-import ../../share/names { isolated }
+import ../../share/direction { isolated }
 import ../../src/ingredients { Ingredient }
 
 pub view IngredientEditor(id: Text, ingredients: List<Ingredient>) {

@@ -1,7 +1,7 @@
 // Asking for an ingredient that isn't on the list, and answering those who have asked.
 import locale
 import widgets/dialog
-import ../../share/names { isolated }
+import ../../share/direction { isolated }
 import ../../src/ingredients
 import ../../src/requests { Request }
 import ./layout { Field }

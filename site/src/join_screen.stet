@@ -1,7 +1,7 @@
 // What an invitation link opens.
 import calls
 import router
-import ../../share/names { isolated }
+import ../../share/direction { isolated }
 import ../../src/invitations { Unclaimed }
 import ./layout { Field, Layout }
 import ./plate { Plate }

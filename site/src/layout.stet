@@ -6,7 +6,7 @@ import widgets/dialog
 import widgets/menus
 import widgets/toasts
 import widgets/tooltips
-import ../../share/names { isolated }
+import ../../share/direction { isolated }
 import ../../src/account
 import ./sign_in { SignInAgain }
 

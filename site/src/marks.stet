@@ -1,7 +1,7 @@
 // The small marks that the tree, the comparison and a version's sheet share.
 import icons { Icon }
+import ../../share/direction { isolated }
 import ../../share/grams { Grams }
-import ../../share/names { isolated }
 import ../../share/survey { Change }
 import ./weights { some_weight, weight }
 

@@ -5,10 +5,10 @@ import editing { Draft }
 import router
 import widgets/dialog
 import widgets/toasts
+import ../../share/direction { isolated }
 import ../../share/grams
 import ../../share/grams { Amount, Grams }
 import ../../share/limits { max_step_length, max_steps }
-import ../../share/names { isolated }
 import ../../src/family { Family }
 import ../../src/requests { Request }
 import ../../src/versions { Line, MyVersion }

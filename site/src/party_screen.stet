@@ -5,8 +5,8 @@ import icons { Icon }
 import locale
 import widgets/tabs
 import ../../share/choice { Choice, choice_in }
+import ../../share/direction { isolated }
 import ../../share/grams { Batch, Grams }
-import ../../share/names { isolated }
 import ../../share/survey { Drift }
 import ../../src/cooking { Cooking }
 import ../../src/drift

@@ -1,9 +1,9 @@
 // A table of the scaled versions, from the family's center outward.
 import fields
 import extra/data_table
+import ../../share/direction { isolated }
 import ../../share/grams { Grams }
 import ../../share/limits { max_relatives }
-import ../../share/names { isolated }
 import ../../share/survey { Drift }
 import ./cooks
 import ./marks { Bar, CenterBadge }

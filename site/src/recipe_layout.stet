@@ -1,7 +1,7 @@
 // The heading and the links that go above each of a recipe's screens.
 import icons { Icon }
 import router
-import ../../share/names { isolated }
+import ../../share/direction { isolated }
 import ../../src/recipes
 import ../../src/requests
 import ./layout { Layout }

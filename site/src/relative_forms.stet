@@ -2,7 +2,7 @@
 import editing { Draft }
 import locale
 import widgets/dialog
-import ../../share/names { isolated }
+import ../../share/direction { isolated }
 import ../../share/people { grandma_id }
 import ../../src/family { Entry, Family, Relative }
 import ./layout { Field }

@@ -4,7 +4,7 @@ import icons { Icon }
 import router
 import widgets/dialog
 import widgets/menus { Menu, MenuItem }
-import ../../share/names { isolated }
+import ../../share/direction { isolated }
 import ../../src/family { Relative }
 import ../../src/membership { Role }
 

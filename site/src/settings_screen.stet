@@ -4,7 +4,7 @@ import editing { Draft }
 import router
 import widgets/dialog
 import widgets/toasts
-import ../../share/names { isolated }
+import ../../share/direction { isolated }
 import ../../src/ingredients
 import ../../src/recipes { Summary }
 import ../../src/requests

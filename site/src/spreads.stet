@@ -1,7 +1,7 @@
 // For each ingredient, a line with a dot for each cook's scaled amount.
 import locale
+import ../../share/direction { isolated }
 import ../../share/grams { Grams }
-import ../../share/names { isolated }
 import ../../share/survey { Drift, Portion }
 import ./cooks
 import ./marks { percent }

@@ -3,7 +3,8 @@ import drafts
 import editing { Draft }
 import router
 import widgets/combobox
-import ../../share/names { IngredientName, isolated, looks_blank }
+import ../../share/direction { isolated }
+import ../../share/names { IngredientName, looks_blank }
 import ../../src/account
 import ../../src/recipes { NewRecipe }
 import ./layout { Field, Layout }

@@ -1,7 +1,7 @@
 // The tree of who taught whom. It's nested lists, whose branches tree.css draws.
 import avatar { Avatar }
 import icons { Icon }
-import ../../share/names { isolated }
+import ../../share/direction { isolated }
 import ../../share/people { grandma_id }
 import ../../share/survey { Cook, Drift, ScaledVersion }
 import ./cooks

@@ -1,6 +1,6 @@
 // Says whose version is at the family's center, and why.
 import icons { Icon }
-import ../../share/names { isolated }
+import ../../share/direction { isolated }
 import ../../share/survey { Drift }
 import ./cooks
 import ./weights { weight }

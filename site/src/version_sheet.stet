@@ -4,9 +4,9 @@ import icons { Icon }
 import locale
 import extra/data_table
 import widgets/dialog
+import ../../share/direction { isolated }
 import ../../share/grams { Grams }
 import ../../share/limits { max_ingredients }
-import ../../share/names { isolated }
 import ../../share/survey { Cook, Drift, Portion, ScaledVersion }
 import ./cooks
 import ./marks { Bar, CenterBadge, ChangeList }

@@ -4,7 +4,7 @@ import drafts
 import editing { Draft }
 import icons { Icon }
 import widgets/toasts
-import ../../share/names { isolated }
+import ../../share/direction { isolated }
 import ../../share/servings { Headcount, left_text }
 import ../../src/cooking { Cooking, Offer, OfferSize }
 import ./cooks { guests_text }
