@@ -1,31 +1,44 @@
-// What things may be called. A form shows the message that follows each `where`.
+// What things may be called, and which names count as blank or as the same.
 import calls
+import json { Json }
 import unicode
 
+// A form shows the message that follows each `where`. Stet takes only a plain string there, so each
+// has to spell out its limit.
 pub type PersonName = Text where is_name(it, 60), "Enter a name of up to 60 characters."
 pub type DishName = Text where is_name(it, 80), "Name the dish, in up to 80 characters."
 pub type IngredientName = Text where is_name(it, 40), "Name the ingredient, in up to 40 characters."
 
-// Those types take a name of invisible characters, so that one which is already saved still opens.
-// A new one is refused in the same words.
-pub table Named | refusal: Str {
-  person        | "Enter a name of up to 60 characters."
-  dish          | "Name the dish, in up to 80 characters."
-  ingredient    | "Name the ingredient, in up to 40 characters."
+fn is_name(text: Str, max_length: Int) -> Bool {
+  not unicode.trim(text).is_empty() and text.char_count() <= max_length
 }
 
+// ## Blank names
+
+// Whether it has only spaces, and the invisible characters that don't tell names apart.
+pub fn looks_blank(text: Str) -> Bool { name_key(text).is_empty() }
+
+// The types have to take a name of invisible characters, since earlier releases saved some. So this
+// refuses a new one, just as its type refuses an empty one.
 pub fn check_not_blank(name: Str, named: Named, field: Str = "name") {
   claim fails == looks_blank(name)
 
   if looks_blank(name) { fail calls.invalid(named.refusal, field) }
 }
 
-fn is_name(text: Str, max_length: Int) -> Bool {
-  not unicode.trim(text).is_empty() and text.char_count() <= max_length
+pub table Named | refusal: Text {
+  person        | refusal_of<PersonName>()
+  dish          | refusal_of<DishName>()
+  ingredient    | refusal_of<IngredientName>()
 }
 
-// Whether it has only spaces, and the invisible characters that don't tell names apart.
-pub fn looks_blank(text: Str) -> Bool { name_key(text).is_empty() }
+// The message after a type's `where`, which only a failed read gives. This runs at build time.
+fn refusal_of<Name: Json + Owned>() -> Text {
+  _ = json.decode<Name>(`""`) catch refusal { return "{refusal.reason}" }
+  panic("no name is empty")
+}
+
+// ## The same name
 
 // Whether a reader would take these for the same name, as with "Rosa" and " rosa".
 pub fn is_same_name(a: Str, b: Str) -> Bool {

@@ -73,6 +73,8 @@ export mutation correct(
     teacher_id: db.lineage(viewer.reader).teacher_of(person_id),
   })
 
+  // An earlier release may have saved a blank name, or one that reads like another's, and that
+  // mustn't stop a change of teacher. So a name that stays as it was isn't checked.
   if entry.name != person.name {
     check_new_name(db.people_in(viewer.reader), person_id, entry.name)
   }

@@ -56,8 +56,7 @@ pub data NewRecipe {
 export mutation start(user: User, edit db: State, edit tx: Tx, new_recipe: NewRecipe) -> Text {
   NewRecipe { details, ingredients, main, .. } = new_recipe
   access.check_has_room_for_recipe(db, user)
-  check_not_blank(details.dish, :dish, field: "details.dish")
-  check_not_blank(details.grandma, :person, field: "details.grandma")
+  check_new_names(details, none, field_prefix: "details.")
   check_list(ingredients)
   main_ingredient = ingredients.first_where(name => name == main)
     else fail calls.invalid("Pick the main ingredient from your list.", field: "main")
@@ -74,6 +73,18 @@ export mutation start(user: User, edit db: State, edit tx: Tx, new_recipe: NewRe
   })
 
   id
+}
+
+// A name that stays as it was isn't checked. An earlier release may have saved a blank one, and
+// that mustn't stop a change to the other details.
+fn check_new_names(now: Details, was: Details?, field_prefix: Str = "") {
+  if now.dish != was?.dish {
+    check_not_blank(now.dish, :dish, field: "{field_prefix}dish")
+  }
+
+  if now.grandma != was?.grandma {
+    check_not_blank(now.grandma, :person, field: "{field_prefix}grandma")
+  }
 }
 
 fn check_list(ingredients: [IngredientName]) {
@@ -101,11 +112,7 @@ export mutation change_details(
   viewer = access.organizer(db, user, id)
   recipe = viewer.recipe(db)
   details = change.over(recipe.details)
-  if details.dish != recipe.details.dish { check_not_blank(details.dish, :dish, field: "dish") }
-  if details.grandma != recipe.details.grandma {
-    check_not_blank(details.grandma, :person, field: "grandma")
-  }
-
+  check_new_names(details, recipe.details)
   db.put_recipe(viewer.reader, Recipe { ..recipe, details })
   details
 }
