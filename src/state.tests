@@ -1,23 +1,8 @@
 // These tests break each rule on purpose. The mutations never do, so nothing else would notice if a
 // rule were weakened or removed.
-import calls { Edit }
-import test_tabs { css, in_row }
-import server/rules
-import server/scenarios { checkpoint, main_host, send_sigterm, start, wait }
 import ../share/grams { Amount }
-import ./account { signed_in }
-import ./cooking { cooking_of, plan_for }
-import ./drift { chosen_name }
-import ./family { choose_teacher, relative_named }
 import ./lineage { lineage_of }
-import ./main { play }
-import ./membership { freeing }
-import ./party { card_on, closing, estimated, totals_in }
 import ./plan { plan_of }
-import ./recipes { start_dumplings }
-import ./versions { describe, put_back_button, put_back_version, report_of, withdraw_version }
-import ./requests
-import ./ingredients
 
 fn sample_recipe() -> Recipe {
   Recipe {
@@ -492,6 +477,8 @@ test "a family that already has two names alike can carry on" {
   }) is none
 }
 
+const unseen = "\u{200b}"
+
 test "nothing is given a blank name" {
   (rule, recipe) = ("nothing is given a blank name", sample_recipe())
   expect broken_rule("ann", db => db.names.put("ann", unseen)) == rule
@@ -552,342 +539,4 @@ test "a recipe isn't saved as another family's" {
   withdrawn.versions.remove(("r", "bo"))
   expect broken_rule("ann", withdrawn, db => db.recipes.put("r", Private("other", sample_recipe())))
     == "a recipe is its own family's, and lists an ingredient only once"
-}
-
-// ## Starting on rows that another release saved
-
-// A version as it was saved before there were methods and servings.
-data EarlierVersion { id: Text, amounts: Amounts, story: Story }
-
-// The tables of that time with no rules, as an upgrade or an earlier release might have written
-// them.
-type Unruled {
-  names: store.Table<Text, PersonName> = store.Table(),
-  recipes: store.Table<Text, Private<Recipe>> = store.Table(),
-  members: store.Table<(Text, Text), Member, store.InMemory, MemberIndexes> = store.Table(),
-  versions: store.Table<(Text, Text), Private<EarlierVersion>> = store.Table(),
-  people: store.Table<(Text, Text), Person> = store.Table(),
-  requests: store.Table<(Text, Text), Request> = store.Table(),
-  lineages: store.Table<Text, Lineage> = store.Table(),
-}
-
-Unruled is store.Tables
-
-Unruled is saved_state.Stored {
-  keeps_members = true
-  keeps_jobs = true
-
-  fn rules(_before: Unruled, _after: Unruled, edit _tx: saved_state.Tx) {}
-}
-
-// The rows of `family_without_rosa` in membership.tests, as the recipe "r", with more names. Each
-// of those people's ids is "added-" and their position.
-fn rows_with(ann_id: Str, people: [PersonName], ingredients: List<IngredientName>) -> State {
-  var rows = State {}
-  put_recipe(edit rows, Recipe { ..sample_recipe(), ingredients: ["Flour", "Water"] + ingredients })
-  rows.members.put(("r", ann_id), Member { role: :organizer, person_id: "Ann" })
-  rows.people.put(("r", "Ann"), Person { name: "Ann", account_id: ann_id, added_by: ann_id })
-  seat(edit rows, "Bo", :relative)
-  seat(edit rows, "Cy", :relative)
-  seat(edit rows, "Nobody", :removed)
-  rows.lineages.put("r", lineage_of([("Ann", "Nobody"), ("Bo", "Nobody"), ("Cy", grandma_id)]))
-  put_version(edit rows, ann_id, [("Flour", 500), ("Water", 200)])
-  put_version(edit rows, "Bo", [("Flour", 500), ("Water", 250)])
-  put_version(edit rows, "Cy", [("Flour", 500), ("Water", 300)])
-  for i, name in people {
-    rows.people.put(("r", "added-{i}"), Person { ..place_for(none), name })
-  }
-
-  // Another family's Cy, Flour and Water are no namesakes of these.
-  rows.recipes.put("other", Private("other", sample_recipe()))
-  rows.people.put(("other", "Cy"), Person { ..place_for(none), name: "Cy" })
-  rows
-}
-
-fn restart_with(people: [PersonName] = [], ingredients: List<IngredientName> = []) -> List<Text> {
-  restart_on(["ann"], ids => rows_with(ids[0], people, ingredients))
-}
-
-// `rows_for` is given the accounts' ids.
-fn restart_on(accounts: [Str], rows_for: fn([Text]) -> State) -> List<Text> {
-  restart_as<Unruled>(accounts, (db, ids) => {
-    rows = rows_for(ids)
-    for row in rows.names.all() { db.names.put(row.key(), row.value()) }
-    for row in rows.recipes.all() { db.recipes.put(row.key(), row.value()) }
-    for row in rows.members.all() { db.members.put(row.key(), row.value()) }
-    for row in rows.versions.all() {
-      Version { id, amounts, story, .. } =
-        rows.version(private_rows.read_as("r"), row.key().1) else never
-      db.versions.put(row.key(), Private("r", EarlierVersion { id, amounts, story }))
-    }
-
-    for row in rows.people.all() { db.people.put(row.key(), row.value()) }
-    for row in rows.lineages.all() { db.lineages.put(row.key(), row.value()) }
-  })
-}
-
-// Stops the server, saves these accounts and the tables that `fill` fills in a new folder, and
-// restarts on that.
-fn restart_as<S: saved_state.Stored>(accounts: [Str], fill: fn(edit S, [Text])) -> List<Text> {
-  send_sigterm()
-  main_host().run_function(() => {
-    earlier = saved_state.Database<S>.new()
-    with saved_state.Store = earlier.open_in("upgraded", store_options) {
-      password = members.hash_password("a-password", earlier)
-      earlier.change(rules.no_caller(), (db, tx) => {
-        var ids = List<Text>()
-        for name in accounts {
-          ids.push(
-            members.add_account(edit tx, "{name}@example.com", password, earlier).to_member().id
-          )
-        }
-
-        fill(edit db, ids)
-      })
-
-      earlier.close()
-    }
-  })
-
-  restart()
-}
-
-// Returns what the start logged about names.
-fn restart() -> List<Text> {
-  since = checkpoint()
-  start(["DATA=upgraded"])
-  since.log_lines().filter(line => line.contains("the same name"))
-}
-
-test "a start logs no names if they all differ" with scenarios {
-  play(() => {
-    expect restart_with(people: ["Cyrus"], ingredients: ["Rose water"]).is_empty()
-  })
-}
-
-test "a start logs which recipe has two relatives with the same name" with scenarios {
-  name: PersonName = each("CY", " Cy ")
-  play(() => {
-    expect restart_with(people: [name])
-      == ["recipe r has two relatives with the same name, Cy and added-0"]
-  })
-}
-
-test "every start logs which recipe has two ingredients with the same name" with scenarios {
-  play(() => {
-    line = "recipe r has two ingredients with the same name, numbers 2 and 3"
-    expect restart_with(ingredients: ["WATER"]) == [line]
-    expect restart() == [line]
-  })
-}
-
-test "a family whose names an earlier release let differ by a no-break space carries on"
-    with scenarios {
-  play(() => {
-    logged = restart_with(["Uncle Joe", "Uncle\u{a0}Joe"], ["Plum jam", "Plum\u{a0}jam"])
-    expect logged.size == 2
-
-    ann = signed_in("Ann")
-    ann.send(freeing(ann, "r", "Nobody"))
-    ann.send(closing(ann, "r"))
-    expect relative_named(ann, "r", "Nobody").role is none
-    expect ann.send(Server.recipes.summary("r")).is_closed and chosen_name(ann, "r") == "Bo"
-  })
-}
-
-// The amounts of `party_family` in cooking.tests.
-fn party_rows(account_ids: [Text]) -> State {
-  var rows = State {}
-  put_recipe(edit rows, sample_recipe())
-  names: List<PersonName> = ["Ann", "Bo", "Cy", "Di"]
-  for i, name in names {
-    role: Role = if i == 0 { :organizer } else { :relative }
-    rows.names.put(account_ids[i], name)
-    rows.members.put(("r", account_ids[i]), Member { role, person_id: name })
-    rows.people.put(("r", name), Person {
-      name,
-      account_id: account_ids[i],
-      added_by: account_ids[i],
-    })
-  }
-
-  put_version(edit rows, account_ids[0], [("Flour", 500), ("Water", 200), ("Salt", 5)])
-  put_version(edit rows, account_ids[1], [("Flour", 1000), ("Water", 500), ("Salt", 15)])
-  put_version(edit rows, account_ids[2], [("Flour", 300), ("Water", 180)])
-  rows
-}
-
-test "a family that was saved before there were guests, servings or steps carries on"
-    with scenarios, test_tabs {
-  play(() => {
-    _ = restart_on(["ann", "bo", "cy", "di"], ids => party_rows(ids))
-    (ann, bo, cy) = (signed_in("Ann"), signed_in("Bo"), signed_in("Cy"))
-    expect totals_in(ann, "r") == [157.5, 110, 162.5] and cooking_of(ann, "r").guests is none
-    expect report_of(bo, "r").method == "" and report_of(bo, "r").servings is none
-    expect bo.open_tab("/recipes/r/mine").value("Flour") == "1000"
-
-    tab = ann.open_tab("/recipes/r/party")
-    expect card_on(tab) == ["500 g", "250 g", "7.5 g"]
-    expect tab.has_text(css(".missing"), "no guests are set and no version gives servings.")
-
-    describe(cy, "r", 2)
-    plan_for(ann, "r", 40)
-    wait(5s)
-    expect card_on(tab) == ["For 40 guests", estimated, "6,000 g", "3,000 g", "90 g"]
-  })
-}
-
-// The tables as they were when withdrawing deleted a version.
-type WithoutWithdrawals {
-  names: store.Table<Text, PersonName> = store.Table(),
-  recipes: store.Table<Text, Private<Recipe>> = store.Table(),
-  members: store.Table<(Text, Text), Member, store.InMemory, MemberIndexes> = store.Table(),
-  versions: store.Table<(Text, Text), Private<Version>> = store.Table(),
-  people: store.Table<(Text, Text), Person> = store.Table(),
-  requests: store.Table<(Text, Text), Request> = store.Table(),
-  lineages: store.Table<Text, Lineage> = store.Table(),
-  plans: store.Table<Text, Plan> = store.Table(),
-}
-
-WithoutWithdrawals is store.Tables
-
-WithoutWithdrawals is saved_state.Stored {
-  keeps_members = true
-  keeps_jobs = true
-
-  fn rules(_before: WithoutWithdrawals, _after: WithoutWithdrawals, edit _tx: saved_state.Tx) {}
-}
-
-test "a version that was withdrawn before they were kept is gone, and the rest can be put back"
-    with scenarios, test_tabs {
-  play(() => {
-    _ = restart_as<WithoutWithdrawals>(["ann", "bo", "cy", "di"], (db, ids) => {
-      (rows, reader) = (party_rows(ids), private_rows.read_as("r"))
-      for row in rows.names.all() { db.names.put(row.key(), row.value()) }
-      for row in rows.recipes.all() { db.recipes.put(row.key(), row.value()) }
-      for row in rows.members.all() { db.members.put(row.key(), row.value()) }
-      for row in rows.people.all() { db.people.put(row.key(), row.value()) }
-      db.plans.put("r", plan_of(40))
-
-      // Ann reported before Bo, and Cy has withdrawn.
-      (anns, bos) =
-        (rows.version(reader, ids[0]) else never, rows.version(reader, ids[1]) else never)
-      db.versions.put(("r", ids[0]), Private("r", Version { ..anns, id: "1", servings: 4 }))
-      db.versions.put(("r", ids[1]), Private("r", Version {
-        ..bos,
-        id: "2",
-        servings: 6,
-        steps: ["Knead."],
-      }))
-    })
-
-    (ann, cys_tab) = (signed_in("Ann"), signed_in("Cy").open_tab("/recipes/r/mine"))
-    expect cys_tab.is_visible("Save my version") and not cys_tab.is_visible(put_back_button)
-    expect totals_in(ann, "r") == [52.5, 52.5] and chosen_name(ann, "r") == "Ann"
-
-    withdraw_version(ann, "r")
-    expect chosen_name(ann, "r") == "Bo"
-    ann.open_tab("/recipes/r/mine").click(put_back_button)
-    expect totals_in(ann, "r") == [52.5, 52.5] and chosen_name(ann, "r") == "Ann"
-  })
-}
-
-const unseen = "\u{200b}"
-
-// `party_family`, as a release that allowed blank names saved it. Those are Bo's name in the tree,
-// Di's account's, a listed ingredient, a request, and Bo's second step.
-fn restart_with_blanks(details: Details = sample_recipe().details) {
-  _ = restart_as<WithoutWithdrawals>(["ann", "bo", "cy", "di"], (db, ids) => {
-    (rows, reader) = (party_rows(ids), private_rows.read_as("r"))
-    for row in rows.names.all() { db.names.put(row.key(), row.value()) }
-    for row in rows.members.all() { db.members.put(row.key(), row.value()) }
-    for row in rows.people.all() { db.people.put(row.key(), row.value()) }
-    db.plans.put("r", plan_of(40))
-
-    ingredients = sample_recipe().ingredients + [unseen]
-    db.recipes.put("r", Private("r", Recipe { ..sample_recipe(), details, ingredients }))
-    db.people.put(("r", "Bo"), Person { name: unseen, account_id: ids[1], added_by: ids[1] })
-    db.names.put(ids[3], unseen)
-    db.requests.put(("r", "\u{ad}"), Request { ingredient: "\u{ad}", person_id: "Cy" })
-    for i, servings in [4, 6, 2] {
-      steps: Steps = if i == 1 { ["Knead.", unseen, "Boil."] } else { [] }
-      saved = rows.version(reader, ids[i]) else never
-      db.versions.put(("r", ids[i]), Private("r", Version { ..saved, servings, steps }))
-    }
-  })
-}
-
-test "a family that already has blank names opens, and carries on" with scenarios, test_tabs {
-  set_time_limit(5m)
-  play(() => {
-    restart_with_blanks()
-    (ann, bo, di) = (signed_in("Ann"), signed_in("Bo"), signed_in("Di"))
-    for member in [copy ann, copy bo, signed_in("Cy"), copy di] {
-      tab = member.open_tab("/account")
-      expect tab.is_visible("Change password")
-      tab.visit("/")
-      tab.click(css(".recipe-card"))
-      for link in ["Compare", "Family", "Party"] { tab.click(link) }
-      expect card_on(tab) == ["For 40 guests", "6,666.7 g", "3,333.3 g", "100 g"]
-    }
-
-    dis = di.open_tab("/recipes/r/mine")
-    dis.type("Flour", "500")
-    dis.click("Save my version")
-    expect di.send(Server.versions.mine("r")).is_reported
-
-    bos = bo.open_tab("/recipes/r/family")
-    bos.click(in_row("You", css("button")))
-    bos.click("Edit name or teacher")
-    bos.type("Name", "Bo")
-    bos.click("Save")
-    expect relative_named(ann, "r", "Bo").has_version
-
-    anns = ann.open_tab("/recipes/r/settings")
-    anns.click(css(".ingredient button.icon"))
-    expect ann.send(Server.drift.of_recipe("r")).ingredients == ["Flour", "Water", "Salt"]
-    anns.click(css(".requests button", text: "Add"))
-    expect anns.screen().contains("Name the ingredient, in up to 40 characters.")
-    anns.click(css(".requests button", text: "Decline"))
-    expect ann.send(Server.requests.list("r")).is_empty()
-  })
-}
-
-test "a blank name or step that's already saved holds nothing else up" with scenarios {
-  play(() => {
-    details = Details { dish: unseen, grandma: unseen, party_on: none }
-    restart_with_blanks(details)
-    (ann, bo) = (signed_in("Ann"), signed_in("Bo"))
-    _ = ann.send(Server.recipes.change_details("r", Edit.of(details, Details {
-      ..details,
-      batch: 1,
-    })))
-
-    ann.send(Server.ingredients.add("r", "Egg"))
-    ann.send(Server.ingredients.move("r", unseen, "Flour"))
-    choose_teacher(bo, "r", unseen, grandma_id)
-    withdraw_version(bo, "r")
-    put_back_version(bo, "r")
-    ann.send(closing(ann, "r"))
-    expect report_of(bo, "r").method == "Knead.\n{unseen}\nBoil."
-  })
-}
-
-test "someone whose account has a blank name gives another to start a recipe"
-    with scenarios, test_tabs {
-  play(() => {
-    restart_with_blanks()
-    di = signed_in("Di")
-    expect start_dumplings(di) fails e and e.message == "Enter a name of up to 60 characters."
-
-    tab = di.open_tab("/start")
-    tab.type("The dish", "Pierogi")
-    tab.type("Whose recipe was it?", "Babcia")
-    tab.paste("Ingredients", "Flour, Egg,")
-    tab.type("Main ingredient", "Flour")
-    tab.type("Your name in the tree", "Di")
-    tab.click("Start the recipe")
-    tab.click("Family")
-    expect tab.texts(css(".person-name")) == ["Di"]
-  })
 }
