@@ -5,18 +5,21 @@ import server/scenarios { anonymous }
 import server/two_worlds
 import ../share/details { Details }
 import ../share/people { grandma_id }
-import ./account { joined }
-import ./cooking { cancelling, offer_to_cook, plan_for }
-import ./family { Entry, add_elder, choose_teacher }
-import ./invitations { Unclaimed, code_of, invited }
-import ./main { play }
-import ./membership { Role, freeing, giving_role }
-import ./party { closing }
-import ./recipes { NewRecipe, start_dumplings }
-import ./versions { describe, put_back_version, report, report_of, reporting, withdraw_version }
-import ./requests
 import ./drift
+import ./family { Entry }
+import ./helpers/accounts { joined }
+import ./helpers/actions {
+  add_elder, cancelling, choose_teacher, closing, code_of, describe, freeing, giving_role, invited,
+  offer_to_cook, plan_for, put_back_version, report, report_of, reporting, start_dumplings,
+  withdraw_version,
+}
 import ./ingredients
+import ./invitations { Unclaimed }
+import ./main { play }
+import ./party
+import ./recipes { NewRecipe }
+import ./requests
+import ./versions
 
 // This fails if one family can see or change what's another's. It finds each export by itself.
 test "each route keeps families apart" with scenarios {

@@ -1,74 +1,22 @@
 import tasks
 import test_tabs { BrowserTab, css }
 import server/scenarios { TestClient, wait }
-import ./account { joined }
-import ./drift { Kitchen }
-import ./family { relative_named }
-import ./invitations { Unclaimed, code_of, invited }
+import ./helpers/accounts { joined }
+import ./helpers/actions {
+  cancelling, code_of, cooking_of, giving_role, invited, offer_to_cook, offering, plan_for,
+  planning, relative_named, start_dumplings,
+}
+import ./helpers/families { Kitchen, ed_in_place_of_di, family_with_offers, party_family }
+import ./helpers/screens { name_has_passed }
+import ./invitations { Unclaimed }
 import ./main { play }
-import ./membership { ed_in_place_of_di, giving_role, name_has_passed }
-import ./recipes { dumplings, start_dumplings, starting }
-import ./versions { describe, report }
+import ./membership
+import ./recipes
 
 with scenarios
 
-pub fn cooking_of(member: TestClient, id: Str) -> Cooking {
-  member.send(Server.cooking.of_party(id))
-}
-
-pub fn planning(member: TestClient, id: Str, guests: Headcount?) -> calls.ExportCall<Headcount?> {
-  Server.cooking.set_guests(id, Edit.of(cooking_of(member, id).guests, guests))
-}
-
-pub fn plan_for(member: TestClient, id: Str, guests: Headcount?) {
-  _ = member.send(planning(member, id, guests))
-}
-
-pub fn offering(cook: TestClient, id: Str, guests: OfferSize?) -> calls.ExportCall<OfferSize?> {
-  was: OfferSize? = cooking_of(cook, id).offers.first_where(it => it.is_mine)?.guests
-  Server.cooking.offer(id, Edit.of(was, guests))
-}
-
-pub fn offer_to_cook(cook: TestClient, id: Str, guests: OfferSize?) {
-  _ = cook.send(offering(cook, id, guests))
-}
-
-pub fn cancelling(member: TestClient, id: Str, name: Str) -> calls.ExportCall<()> {
-  shown = cooking_of(member, id).offers.first_where(it => it.name == name)?.guests else 1
-  Server.cooking.cancel_offer(id, Seen.of(relative_named(member, id, name).holder), Seen.of(shown))
-}
-
 fn offers_in(member: TestClient, id: Str) -> List<Text> {
   cooking_of(member, id).offers.map(it => "{it.name} {it.guests}")
-}
-
-// Ann is the organizer, and has set 40 guests. Di has no version. Only Bo gave any steps, and his
-// version is chosen.
-//
-//          Flour  Water  Salt  Serves  Total
-//     Ann    500    200     5       4  157.5
-//     Bo   1,000    500    15       6  110
-//     Cy     300    180     -       2  162.5
-pub fn party_family() -> Kitchen {
-  ann = joined("Ann")
-  id = ann.send(starting(dumplings(), ["Flour", "Water", "Salt"], "Flour"))
-  (bo, cy, di) = (invited(ann, id, "Bo"), invited(ann, id, "Cy"), invited(ann, id, "Di"))
-  report(ann, id, [500, 200, 5])
-  report(bo, id, [1000, 500, 15])
-  report(cy, id, [300, 180])
-  describe(ann, id, 4)
-  describe(bo, id, 6, steps: "Knead.\nRest for an hour.\nBoil until they float.")
-  describe(cy, id, 2)
-  plan_for(ann, id, 40)
-  Kitchen { id, ann, bo, cy, di }
-}
-
-// Bo has also offered to cook for 25 and Di for 10, which leaves 5.
-pub fn family_with_offers() -> Kitchen {
-  kitchen = party_family()
-  offer_to_cook(kitchen.bo, kitchen.id, 25)
-  offer_to_cook(kitchen.di, kitchen.id, 10)
-  kitchen
 }
 
 test "an offer for more than are left is refused, and says how many are" {

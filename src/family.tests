@@ -1,36 +1,16 @@
 import test_tabs { BrowserTab, css, open_tab }
-import server/scenarios { TestClient }
-import ./account { joined }
-import ./cooking { party_family }
-import ./drift { Kitchen, dumpling_family }
+import server/scenarios
+import ./drift
+import ./helpers/accounts { joined }
+import ./helpers/actions {
+  add_elder, choose_teacher, code_of, relative_named, start_dumplings, starting, withdraw_version,
+}
+import ./helpers/families { Kitchen, dumpling_family, party_family }
 import ./ingredients
-import ./invitations { code_of }
 import ./main { play }
-import ./recipes { start_dumplings, starting }
-import ./versions { withdraw_version }
+import ./recipes
 
 with scenarios
-
-pub fn relative_named(member: TestClient, id: Str, name: Str) -> Relative {
-  family = member.send(Server.family.list(id))
-  family.relatives.first_where(it => it.entry.name == name) else panic("they aren't in the tree")
-}
-
-pub fn add_elder(member: TestClient, id: Str, name: PersonName, teacher_id: Text?) -> Text {
-  member.send(Server.family.add(id, Entry { name, teacher_id }))
-}
-
-pub fn choose_teacher(member: TestClient, id: Str, name: Str, teacher_id: Text?) {
-  was = relative_named(member, id, name)
-  change = Edit.of(was.entry, Entry { ..was.entry, teacher_id })
-  _ = member.send(Server.family.correct(id, was.id, change))
-}
-
-pub fn rename(member: TestClient, id: Str, name: Str, new_name: PersonName) {
-  was = relative_named(member, id, name)
-  change = Edit.of(was.entry, Entry { ..was.entry, name: new_name })
-  _ = member.send(Server.family.correct(id, was.id, change))
-}
 
 test "someone who has no account is added, corrected and erased" with test_tabs {
   play(() => {

@@ -1,13 +1,10 @@
 import test_tabs { css }
 import server/scenarios { TestClient, wait }
-import ./account { joined }
-import ./cooking { party_family }
-import ./drift { Kitchen, chosen_name, dumpling_family }
-import ./invitations { invited }
+import ./drift
+import ./helpers/accounts { joined }
+import ./helpers/actions { chosen_name, closing, invited, report_of, start_dumplings }
+import ./helpers/families { Kitchen, dumpling_family, party_family }
 import ./main { play }
-import ./party { closing }
-import ./recipes { start_dumplings }
-import ./versions { report_of }
 
 with scenarios
 

@@ -1,28 +1,17 @@
 import calls { Edit }
 import tasks
 import test_tabs { css, open_tab }
-import server/scenarios { TestClient, anonymous }
+import server/scenarios { anonymous }
 import ../share/people { grandma_id }
-import ./account { join_by_form, joined }
-import ./cooking { party_family }
-import ./drift { Kitchen, dumpling_family }
-import ./family { add_elder, relative_named }
+import ./helpers/accounts { join_by_form, joined }
+import ./helpers/actions {
+  add_elder, code_of, giving_role, invited, relative_named, start_dumplings,
+}
+import ./helpers/families { Kitchen, dumpling_family, party_family }
 import ./main { play }
-import ./membership { giving_role }
-import ./recipes { start_dumplings }
+import ./recipes
 
 with scenarios
-
-pub fn code_of(organizer: TestClient, id: Str) -> Text {
-  organizer.send(Server.invitations.code(id)) else panic("they aren't an organizer")
-}
-
-// Has someone make an account and join the recipe.
-pub fn invited(organizer: TestClient, id: Str, name: PersonName) -> TestClient {
-  relative = joined(name)
-  relative.send(Server.invitations.accept(id, code_of(organizer, id), name))
-  relative
-}
 
 test "a relative follows the organizer's link, makes an account and joins" with test_tabs {
   play(() => {

@@ -3,18 +3,18 @@ import calls { Seen }
 import tasks
 import test_tabs { BrowserTab, css }
 import server/scenarios
-import server/scenarios { TestClient, becomes_true, kill, start, wait }
+import server/scenarios { TestClient, kill, start, wait }
 import ../share/details { Details }
 import ../share/people { grandma_id }
-import ./account { joined, sign_in_by_form }
-import ./cooking { cooking_of, plan_for }
-import ./drift { Kitchen, chosen_name, dumpling_family }
-import ./family { relative_named }
-import ./invitations { invited }
-import ./party { closing }
-import ./recipes { dumplings, start_dumplings, starting }
-import ./versions { has_withdrawal, putting_back, report, report_of, reporting, withdraw_version }
+import ./drift
+import ./helpers/accounts { joined, sign_in_by_form }
+import ./helpers/actions {
+  chosen_name, closing, cooking_of, dumplings, has_withdrawal, invited, plan_for, putting_back,
+  relative_named, report, report_of, reporting, start_dumplings, starting, withdraw_version,
+}
+import ./helpers/families { Kitchen, dumpling_family }
 import ./ingredients
+import ./recipes
 
 // Starts the server and runs a scene.
 pub fn play(scene: fn()) {

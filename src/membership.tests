@@ -4,22 +4,22 @@ import test_tabs { BrowserTab, css }
 import server/scenarios { Reply, TestClient, becomes_true, wait }
 import ../share/names { PersonName }
 import ../share/people { grandma_id }
-import ./account { joined }
-import ./cooking { Cooking, cancelling, cooking_of, offer_to_cook, party_family, plan_for }
-import ./drift { Kitchen, chosen_name, dumpling_family }
-import ./family { Entry, Family, add_elder, relative_named, rename }
-import ./invitations { Unclaimed, code_of, invited }
+import ./cooking { Cooking }
+import ./drift
+import ./family { Entry, Family }
+import ./helpers/accounts { joined }
+import ./helpers/actions {
+  add_elder, cancelling, chosen_name, closing, code_of, cooking_of, dumplings, freeing, giving_role,
+  invited, offer_to_cook, plan_for, relative_named, rename, report, reporting, starting, take_name,
+  withdraw_version,
+}
+import ./helpers/families { Kitchen, dumpling_family, ed_in_place_of_di, party_family }
+import ./helpers/screens { name_has_passed }
+import ./invitations { Unclaimed }
 import ./main { play }
-import ./party { closing }
-import ./versions { report, reporting, withdraw_version }
-import ./recipes { dumplings, starting }
+import ./recipes
 
 with scenarios
-
-pub fn giving_role(member: TestClient, id: Str, name: Str, role: Role) -> calls.ExportCall<()> {
-  relative = relative_named(member, id, name)
-  Server.membership.set_role(id, Seen.of(relative.holder), Seen.of(relative.role), role)
-}
 
 test "an organizer shares the job, and removes someone and lets them back" with test_tabs {
   play(() => {
@@ -136,14 +136,6 @@ test "an organizer who has been removed can no longer give roles or report" {
 }
 
 // ## Freeing a name
-
-pub fn freeing(member: TestClient, id: Str, name: Str) -> calls.ExportCall<()> {
-  Server.membership.free_name(
-    id,
-    Seen.of(relative_named(member, id, name).holder),
-    Seen.of(Text(name)),
-  )
-}
 
 // Ann is the organizer. She and Bo learned from Rosa, who had no account. Di has joined as Rosa,
 // and hasn't yet changed anything.
@@ -391,22 +383,6 @@ test "a name is freed while reporting is closed, and the party's card holds" wit
 }
 
 // ## A name that passes to someone else
-
-pub const name_has_passed =
-  "Someone else has taken that name since it was shown, so nothing was changed."
-
-pub fn take_name(newcomer: TestClient, organizer: TestClient, id: Str, name: Str) {
-  place = Unclaimed { id: relative_named(organizer, id, name).id, name }
-  newcomer.send(Server.invitations.accept_as(id, code_of(organizer, id), Seen.of(place)))
-}
-
-// Di leaves, and Ed joins under her name. Returns Ed.
-pub fn ed_in_place_of_di(kitchen: Kitchen) -> TestClient {
-  ed = joined("Ed")
-  kitchen.di.send(Server.membership.leave(kitchen.id))
-  take_name(ed, kitchen.ann, kitchen.id, "Di")
-  ed
-}
 
 test "what was chosen for Di while offline isn't done to Ed, who has taken her name"
     with test_tabs {

@@ -3,25 +3,20 @@ import test_tabs { BrowserTab, css }
 import server/scenarios { TestClient, kill, start, wait }
 import ../share/details { Details }
 import ../share/grams { Grams }
-import ./account { joined }
-import ./cooking {
-  cooking_of, family_with_offers, offer_to_cook, offering, party_family, plan_for, planning,
+import ./helpers/accounts { joined }
+import ./helpers/actions {
+  chosen_name, closing, cooking_of, describe, dumplings, giving_role, invited, offer_to_cook,
+  offering, plan_for, planning, rename, report, report_of, start_dumplings, starting, tell_story,
+  totals_in, withdraw_version,
 }
-import ./drift { Kitchen, chosen_name, dumpling_family }
-import ./family { rename }
-import ./invitations { invited }
-import ./main { play }
-import ./membership { giving_role }
+import ./helpers/families { Kitchen, dumpling_family, family_with_offers, party_family }
+import ./helpers/screens { card_on, estimated }
 import ./ingredients
-import ./recipes { dumplings, start_dumplings, starting }
-import ./versions { Report, describe, report, report_of, tell_story, withdraw_version }
+import ./main { play }
+import ./recipes
+import ./versions { Report }
 
 with scenarios
-
-pub fn closing(member: TestClient, id: Str) -> calls.ExportCall<()> {
-  choice = choice_in(member.send(Server.drift.of_recipe(id))) else panic("nobody has reported")
-  Server.party.close(id, Seen.of(choice))
-}
 
 test "the party's recipe is the chosen version, for any size of batch" with test_tabs {
   play(() => {
@@ -145,19 +140,9 @@ test "a cook's story is on their version's sheet, and on the card if they're cho
 // ## The card for the guests
 
 const bo_steps: List<Text> = ["Knead.", "Rest for an hour.", "Boil until they float."]
-pub const estimated = "This is an estimate, from how many the other versions serve."
 const may_change = "Reporting is still open, so this recipe may still change."
 
-// The card's amounts, after whom it's for if it says.
-pub fn card_on(tab: BrowserTab) -> List<Text> {
-  tab.texts(css(".guests, .estimate, .index-card dd"))
-}
-
 fn steps_on(tab: BrowserTab) -> List<Text> { tab.texts(css(".index-card ol > li")) }
-
-pub fn totals_in(member: TestClient, id: Str) -> List<Grams> {
-  member.send(Server.drift.of_recipe(id)).cooks.filter_map(cook => cook.version?.total)
-}
 
 test "the card is scaled for the guests, unless a viewer types an amount" with test_tabs {
   play(() => {

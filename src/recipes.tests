@@ -1,35 +1,18 @@
 import calls { Seen }
 import test_tabs { css }
 import time
-import server/scenarios { TestClient }
-import ./account { joined }
-import ./cooking { party_family }
-import ./drift { Kitchen, dumpling_family }
-import ./family { add_elder }
-import ./invitations { Unclaimed, code_of, invited }
+import server/scenarios
+import ./drift
+import ./helpers/accounts { joined }
+import ./helpers/actions {
+  add_elder, closing, code_of, dumplings, freeing, giving_role, invited, report, start_dumplings,
+  starting, withdraw_version,
+}
+import ./helpers/families { Kitchen, dumpling_family, party_family }
+import ./invitations { Unclaimed }
 import ./main { play }
-import ./membership { freeing, giving_role }
-import ./party { closing }
-import ./versions { report, withdraw_version }
 
 with scenarios
-
-pub fn dumplings() -> Details {
-  Details { dish: "Dumplings", grandma: "Oma", party_on: none }
-}
-
-pub fn starting(
-  details: Details,
-  ingredients: List<IngredientName>,
-  main: Str,
-) -> calls.ExportCall<Text> {
-  Server.recipes.start(NewRecipe { details, ingredients, main })
-}
-
-// Returns the id of a recipe whose main ingredient is flour, which is scaled to 500 g.
-pub fn start_dumplings(organizer: TestClient) -> Text {
-  organizer.send(starting(dumplings(), ["Flour", "Water", "Butter", "Salt"], "Flour"))
-}
 
 test "someone starts a recipe, which only they then see" with test_tabs {
   play(() => {

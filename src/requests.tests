@@ -1,10 +1,9 @@
 import test_tabs { css }
 import server/scenarios { becomes_true, wait }
-import ./account { joined }
-import ./cooking { party_family }
-import ./drift { Kitchen, dumpling_family }
 import ./family
-import ./invitations { code_of }
+import ./helpers/accounts { joined }
+import ./helpers/actions { code_of }
+import ./helpers/families { Kitchen, dumpling_family, party_family }
 import ./main { play }
 import ./membership
 

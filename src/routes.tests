@@ -7,17 +7,16 @@ import ../share/grams { Amount, Grams }
 import ../share/names { IngredientName }
 import ../share/people { grandma_id }
 import ../share/survey { Drift }
-import ./account { joined }
-import ./cooking { cancelling, cooking_of, offer_to_cook, plan_for }
-import ./drift
-import ./invitations { Unclaimed, code_of, invited }
-import ./main { play }
-import ./membership { Role, freeing, giving_role }
-import ./party { closing }
-import ./recipes { dumplings, starting }
-import ./versions {
-  Line, Report, describe, has_withdrawal, put_back_version, report_of, withdraw_version,
+import ./helpers/accounts { joined }
+import ./helpers/actions {
+  cancelling, closing, code_of, cooking_of, describe, dumplings, freeing, giving_role,
+  has_withdrawal, invited, offer_to_cook, plan_for, put_back_version, report_of, starting,
+  withdraw_version,
 }
+import ./invitations { Unclaimed }
+import ./main { play }
+import ./membership { Role }
+import ./versions { Line, Report }
 
 type Cook = ann | bo | cy | di
 type Food = flour | water | salt | rum

@@ -6,21 +6,22 @@ import ../share/details { Details }
 import ../share/grams { Amount }
 import ../share/names { IngredientName, PersonName }
 import ../share/people { grandma_id }
-import ./account { signed_in }
-import ./cooking { cooking_of, plan_for }
-import ./drift { chosen_name }
-import ./family { choose_teacher, relative_named }
+import ./drift
+import ./helpers/accounts { signed_in }
+import ./helpers/actions {
+  choose_teacher, chosen_name, closing, cooking_of, describe, dumplings, freeing, plan_for,
+  put_back_version, relative_named, report_of, start_dumplings, totals_in, withdraw_version,
+}
+import ./helpers/releases { Release, Rows, save_as, start_on_saved }
+import ./helpers/screens { card_on, estimated, put_back_button }
 import ./ingredients
 import ./lineage { lineage_of }
 import ./main { play }
-import ./membership { freeing }
-import ./party { card_on, closing, estimated, totals_in }
 import ./plan { plan_of }
-import ./recipes { dumplings, start_dumplings }
-import ./releases { Release, Rows, save_as, start_on_saved }
+import ./recipes
 import ./requests
 import ./state { Member, Person, Recipe, Request, Role, Version, Withdrawal }
-import ./versions { describe, put_back_button, put_back_version, report_of, withdraw_version }
+import ./versions
 
 with scenarios
 
@@ -108,9 +109,9 @@ test "a family whose names an earlier release let differ by a no-break space car
 
 // ## Older shapes of the data
 
-const accounts: [Str] = ["ann", "bo", "cy", "di"]
+const mailboxes: [Str] = ["ann", "bo", "cy", "di"]
 
-// `party_family`, but with no steps. `ids` are those of `accounts`.
+// `party_family`, but with no steps. `ids` are the accounts of `mailboxes`.
 fn party_rows(ids: [Text]) -> Rows {
   var rows = Rows {}
   rows.recipes["r"] = recipe_of(["Flour", "Water", "Salt"])
@@ -131,7 +132,7 @@ fn party_rows(ids: [Text]) -> Rows {
 test "a family that was saved before there were guests, servings or steps carries on"
     with test_tabs {
   play(() => {
-    save_as(:before_planning, accounts, ids => party_rows(ids))
+    save_as(:before_planning, mailboxes, ids => party_rows(ids))
     _ = start_on_saved()
     (ann, bo, cy) = (signed_in("Ann"), signed_in("Bo"), signed_in("Cy"))
     expect totals_in(ann, "r") == [157.5, 110, 162.5] and cooking_of(ann, "r").guests is none
@@ -152,7 +153,7 @@ test "a family that was saved before there were guests, servings or steps carrie
 test "a version that was withdrawn before they were kept is gone, and the rest can be put back"
     with test_tabs {
   play(() => {
-    save_as(:before_withdrawals, accounts, ids => {
+    save_as(:before_withdrawals, mailboxes, ids => {
       // Ann reported before Bo, and Cy has withdrawn.
       var rows = party_rows(ids)
       rows.versions[("r", ids[0])].id = "1"
@@ -193,7 +194,7 @@ fn rows_with_blanks(ids: [Text]) -> Rows {
 test "a family that already has blank names opens, and carries on" with test_tabs {
   set_time_limit(5m)
   play(() => {
-    save_as(:before_blank_rule, accounts, ids => rows_with_blanks(ids))
+    save_as(:before_blank_rule, mailboxes, ids => rows_with_blanks(ids))
     _ = start_on_saved()
     (ann, bo, di) = (signed_in("Ann"), signed_in("Bo"), signed_in("Di"))
     for member in [copy ann, copy bo, signed_in("Cy"), copy di] {
@@ -231,7 +232,7 @@ test "a blank name or step that's already saved holds nothing else up" {
   release = each(Release.before_withdrawals, Release.before_blank_rule)
   play(() => {
     details = Details { dish: unseen, grandma: unseen, party_on: none }
-    save_as(release, accounts, ids => {
+    save_as(release, mailboxes, ids => {
       var rows = rows_with_blanks(ids)
       rows.recipes["r"].details = details
       rows
@@ -256,7 +257,7 @@ test "a blank name or step that's already saved holds nothing else up" {
 
 test "a withdrawn version that an earlier release kept is put back, even with a blank step" {
   play(() => {
-    save_as(:before_blank_rule, accounts, ids => {
+    save_as(:before_blank_rule, mailboxes, ids => {
       var rows = rows_with_blanks(ids)
       version = rows.versions.swap_remove(("r", ids[1])) else never
       rows.withdrawals[("r", ids[1])] = Withdrawal { id: "w", version }
@@ -274,7 +275,7 @@ test "a withdrawn version that an earlier release kept is put back, even with a 
 
 test "someone whose account has a blank name gives another to start a recipe" with test_tabs {
   play(() => {
-    save_as(:before_blank_rule, accounts, ids => rows_with_blanks(ids))
+    save_as(:before_blank_rule, mailboxes, ids => rows_with_blanks(ids))
     _ = start_on_saved()
     di = signed_in("Di")
     expect start_dumplings(di) fails e and e.message == "Enter a name of up to 60 characters."

@@ -1,63 +1,24 @@
 import test_tabs { css }
 import server/scenarios { TestClient, kill, start, wait }
 import ../share/people { grandma_id }
-import ./account { joined, signed_in }
-import ./cooking { party_family }
-import ./drift { Kitchen, chosen_name, dumpling_family }
-import ./family { choose_teacher, relative_named }
-import ./invitations { Unclaimed, code_of, invited }
-import ./main { play }
-import ./membership { freeing, giving_role }
-import ./party { card_on, closing, totals_in }
-import ./recipes { start_dumplings }
+import ./cooking
+import ./drift
+import ./helpers/accounts { joined, signed_in }
+import ./helpers/actions {
+  choose_teacher, chosen_name, closing, code_of, describe, freeing, giving_role, has_withdrawal,
+  invited, put_back_version, putting_back, relative_named, report, report_of, start_dumplings,
+  totals_in, withdraw_version,
+}
+import ./helpers/families { Kitchen, dumpling_family, family_with_story, party_family }
+import ./helpers/screens { card_on, put_back_button }
 import ./ingredients
+import ./invitations { Unclaimed }
+import ./main { play }
+import ./membership
+import ./party
+import ./recipes
 
 with scenarios
-
-pub fn report_of(cook: TestClient, id: Str) -> Report { cook.send(Server.versions.mine(id)).report }
-
-// The amounts are in the order of the recipe's list.
-pub fn reporting(
-  cook: TestClient,
-  id: Str,
-  amounts: [Amount],
-  teacher_id: Text? = none,
-) -> calls.ExportCall<Report> {
-  was = report_of(cook, id)
-  var now = Report { ..was, teacher_id }
-  for i, amount in amounts { now.amounts[i].grams = amount }
-  Server.versions.save(id, Edit.of(was, now))
-}
-
-pub fn report(cook: TestClient, id: Str, amounts: [Amount], teacher_id: Text? = none) {
-  _ = cook.send(reporting(cook, id, amounts, teacher_id))
-}
-
-// Changes the servings, the method or both, and leaves the rest of the version.
-pub fn describe(cook: TestClient, id: Str, servings: Headcount?, steps: Text? = none) {
-  was = report_of(cook, id)
-  now = Report { ..was, servings, method: steps else was.method }
-  _ = cook.send(Server.versions.save(id, Edit.of(was, now)))
-}
-
-pub fn tell_story(cook: TestClient, id: Str, story: Story) {
-  was = report_of(cook, id)
-  _ = cook.send(Server.versions.save(id, Edit.of(was, Report { ..was, story })))
-}
-
-pub fn withdraw_version(cook: TestClient, id: Str) {
-  cook.send(Server.versions.withdraw(id, Seen.of(report_of(cook, id))))
-}
-
-pub fn has_withdrawal(cook: TestClient, id: Str) -> Bool {
-  cook.send(Server.versions.mine(id)).withdrawal_id is not none
-}
-
-pub fn putting_back(cook: TestClient, id: Str) -> calls.ExportCall<()> {
-  Server.versions.put_back(id, cook.send(Server.versions.mine(id)).withdrawal_id else "made-up")
-}
-
-pub fn put_back_version(cook: TestClient, id: Str) { cook.send(putting_back(cook, id)) }
 
 fn amounts_of(cook: TestClient, id: Str) -> List<Amount?> {
   report_of(cook, id).amounts.map(line => line.grams)
@@ -306,17 +267,7 @@ test "a method and servings are held by closing, and go when their version is wi
 
 // ## Putting back a version
 
-pub const put_back_button = "Put back my version"
 const nothing_kept = "You have no withdrawn version to put back."
-
-// `party_family`, where Bo's version also has a story.
-pub fn family_with_story() -> Kitchen {
-  kitchen = party_family()
-  was = report_of(kitchen.bo, kitchen.id)
-  with_story = Edit.of(was, Report { ..was, story: "Sundays." })
-  _ = kitchen.bo.send(Server.versions.save(kitchen.id, with_story))
-  kitchen
-}
 
 fn join_as_bo(newcomer: TestClient, organizer: TestClient, id: Str) {
   place = Seen.of(Unclaimed { id: relative_named(organizer, id, "Bo").id, name: "Bo" })

@@ -6,11 +6,11 @@ import server/rules
 import server/saved_state
 import server/scenarios { checkpoint, main_host, send_sigterm, start }
 import server/store { Table }
-import ../share/grams { Amounts }
-import ../share/names { PersonName }
-import ./lineage { Lineage }
-import ./plan { Plan }
-import ./state { Member, MemberIndexes, Person, Recipe, Request, Story, Version, Withdrawal }
+import ../../share/grams { Amounts }
+import ../../share/names { PersonName }
+import ../lineage { Lineage }
+import ../plan { Plan }
+import ../state { Member, MemberIndexes, Person, Recipe, Request, Story, Version, Withdrawal }
 
 // Each is named for what it didn't have yet. The last has today's tables.
 pub type Release = before_planning | before_withdrawals | before_blank_rule
