@@ -261,6 +261,9 @@ pub fn Viewer.member_to_leave(self, db: State) -> Joined {
   }
 
   person = db.person(@reader, @person_id) else fail no_such_person()
+
+  // A member's place is always their own, but the rule on places is proved without assuming that.
+  if not @is_me(person) { fail no_such_person() }
   Joined { account_id: @account_id, role: @role, person_id: @person_id, person }
 }
 
