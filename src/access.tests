@@ -9,17 +9,17 @@ import ./drift
 import ./family { Entry }
 import ./helpers/accounts { joined }
 import ./helpers/actions {
-  add_elder, cancelling, choose_teacher, closing, code_of, describe, freeing, giving_role, invited,
+  add_elder, cancelling, choose_teacher, closing, describe, freeing, giving_role, invited,
   offer_to_cook, plan_for, put_back_version, report, report_of, reporting, start_dumplings,
-  withdraw_version,
+  take_name, withdraw_version,
 }
 import ./ingredients
-import ./invitations { Unclaimed }
 import ./main { play }
 import ./party
 import ./recipes { NewRecipe }
 import ./requests
 import ./versions
+import ./invitations
 
 // This fails if one family can see or change what's another's. It finds each export by itself.
 test "each route keeps families apart" with scenarios {
@@ -184,9 +184,9 @@ fn set_up_family(name: Str) -> Customer {
   _ = add_elder(organizer, id, "Aunt of {name}", none)
   choose_teacher(organizer, id, "Aunt of {name}", grandma_id)
   relative = invited(organizer, id, "cousin-{name}")
-  place = Unclaimed { id: add_elder(organizer, id, "niece-{name}", none), name: "niece-{name}" }
+  _ = add_elder(organizer, id, "niece-{name}", none)
   niece = joined("niece-{name}")
-  niece.send(Server.invitations.accept_as(id, code_of(organizer, id), Seen.of(place)))
+  take_name(niece, organizer, id, "niece-{name}")
   relative.send(Server.requests.ask(id, "Secret of {name}"))
   leaver = invited(organizer, id, "left-{name}")
   organizer.send(giving_role(organizer, id, "left-{name}", :organizer))

@@ -3,12 +3,11 @@ import test_tabs { BrowserTab, css }
 import server/scenarios { TestClient, wait }
 import ./helpers/accounts { joined }
 import ./helpers/actions {
-  cancelling, code_of, cooking_of, giving_role, invited, offer_to_cook, offering, plan_for,
-  planning, relative_named, start_dumplings,
+  cancelling, cooking_of, giving_role, invited, offer_to_cook, offering, plan_for, planning,
+  relative_named, start_dumplings, take_name,
 }
 import ./helpers/families { Kitchen, ed_in_place_of_di, family_with_offers, party_family }
-import ./helpers/screens { name_has_passed }
-import ./invitations { Unclaimed }
+import ./helpers/screens { guests_field, name_has_passed, offer_field }
 import ./main { play }
 import ./membership
 import ./recipes
@@ -121,8 +120,7 @@ test "an offer ends when its person is removed or leaves, and nobody gets it bac
     offer_to_cook(di, id, 10)
     di.send(Server.membership.leave(id))
     successor = if each(true, false) { joined("Ed") } else { copy di }
-    place = Unclaimed { id: relative_named(ann, id, "Di").id, name: "Di" }
-    successor.send(Server.invitations.accept_as(id, code_of(ann, id), Seen.of(place)))
+    take_name(successor, ann, id, "Di")
     expect cooking_of(successor, id).left == 15 and offers_in(successor, id) == ["Bo 25"]
   })
 }
@@ -139,9 +137,6 @@ test "a recipe that has guests and its organizer's offer can be deleted" {
 }
 
 // ## On the Party screen
-
-const guests_field = "Number of guests"
-const offer_field = "How many guests can you cook for?"
 
 fn who_cooks(tab: BrowserTab) -> List<Text> { tab.texts(css(".tally, .offers li > div")) }
 

@@ -257,9 +257,10 @@ fn says_zero_grams(tab: BrowserTab) -> Bool {
   before_each[..before_each.size - 1].any(text => text.bytes.last()?.is_digit() != true)
 }
 
-// How far back each relative's teacher was added. Most of these mean the latest, for long lines.
-type Steps = Int where 0 <= it <= 4
-type Shape = List<Steps> where it.size <= 14
+// How long before each relative their teacher was added. Most of these mean the latest, for long
+// lines.
+type HowFarBack = Int where 0 <= it <= 4
+type Shape = List<HowFarBack> where it.size <= 14
 
 test "everyone is drawn once, whatever the shape of the tree" (shape: Shape) with test_tabs {
   set_time_limit(2m)
@@ -267,8 +268,8 @@ test "everyone is drawn once, whatever the shape of the tree" (shape: Shape) wit
     ann = joined("Ann")
     id = start_dumplings(ann)
     var teachers: List<Text?> = [none, some(grandma_id)], names: List<Text> = ["Ann"]
-    for number, steps in shape {
-      teacher_id = teachers[max(teachers.size - max(steps - 1, 1), 0)]
+    for number, back in shape {
+      teacher_id = teachers[max(teachers.size - max(back - 1, 1), 0)]
       teachers.push(add_elder(ann, id, "Elder {number}", teacher_id))
       names.push("Elder {number}")
     }

@@ -6,6 +6,7 @@ import ./helpers/actions {
   add_elder, choose_teacher, code_of, relative_named, start_dumplings, starting, withdraw_version,
 }
 import ./helpers/families { Kitchen, dumpling_family, party_family }
+import ./helpers/screens { fill_in_start_form }
 import ./ingredients
 import ./main { play }
 import ./recipes
@@ -171,12 +172,7 @@ fn open_form(naming: Naming, kitchen: Kitchen) -> BrowserTab {
     }
     :relative => tab.click("Add someone")
     :request => tab.click("An ingredient is missing")
-    :new_dish | :new_grandma | :new_ingredient => {
-      tab.type("The dish", "Pierogi")
-      tab.type("Whose recipe was it?", "Babcia")
-      tab.paste("Ingredients", "Flour, Egg,")
-      tab.type("Main ingredient", "Flour")
-    }
+    :new_dish | :new_grandma | :new_ingredient => fill_in_start_form(tab)
     else => {}
   }
 

@@ -5,7 +5,7 @@ import server/scenarios { anonymous }
 import ../share/people { grandma_id }
 import ./helpers/accounts { join_by_form, joined }
 import ./helpers/actions {
-  add_elder, code_of, giving_role, invited, relative_named, start_dumplings,
+  add_elder, code_of, giving_role, invited, relative_named, start_dumplings, taking_name,
 }
 import ./helpers/families { Kitchen, dumpling_family, party_family }
 import ./main { play }
@@ -52,8 +52,8 @@ test "of three people who claim one name at once, just one gets it" {
     simulate(only: [], () => {
       ann = joined("Ann")
       id = start_dumplings(ann)
-      place = Unclaimed { id: add_elder(ann, id, "Rosa", none), name: "Rosa" }
-      claiming = Server.invitations.accept_as(id, code_of(ann, id), Seen.of(place))
+      _ = add_elder(ann, id, "Rosa", none)
+      claiming = taking_name(ann, id, "Rosa")
       rivals = ["Bo", "Cy", "Di"].map(name => joined(name))
       replies = tasks.map_index(rivals.size, i => rivals[i].post_call(claiming))
       expect replies.count(reply => reply.contains("Someone has already joined as Rosa.")) == 2

@@ -13,6 +13,9 @@ import ./helpers/actions {
   relative_named, report, report_of, reporting, start_dumplings, starting, withdraw_version,
 }
 import ./helpers/families { Kitchen, dumpling_family }
+import ./helpers/screens {
+  fill_in_start_form, guests_field, method_field, offer_field, servings_field, story_field,
+}
 import ./ingredients
 import ./recipes
 
@@ -141,10 +144,7 @@ test "a recipe is started once, whatever the network does" with scenarios, test_
   play(() => {
     ann = joined("Ann")
     tab = ann.open_tab("/start")
-    tab.type("The dish", "Pierogi")
-    tab.type("Whose recipe was it?", "Babcia")
-    tab.paste("Ingredients", "Flour, Egg,")
-    tab.type("Main ingredient", "Flour")
+    fill_in_start_form(tab)
     tab.set_network(each(:lost_request(1), :lost_reply(1), :repeat(5s)))
     tab.click("Start the recipe")
     wait(45s)
@@ -249,7 +249,7 @@ test "nothing that was half done is left after withdrawing or signing out"
     id = start_dumplings(ann)
     report(ann, id, [500, 200])
     tab = ann.open_tab("/recipes/{id}/mine")
-    tab.type("The story behind it (optional)", "Cold hands.")
+    tab.type(story_field, "Cold hands.")
     if each(true, false) {
       tab.click("Withdraw my version")
       tab.click("Withdraw")
@@ -261,7 +261,7 @@ test "nothing that was half done is left after withdrawing or signing out"
 
     tab.visit("/recipes/{id}/mine")
     wait(2s)
-    expect tab.value("The story behind it (optional)") == ""
+    expect tab.value(story_field) == ""
     expect not tab.screen().contains("Cold hands.")
   })
 }
@@ -280,20 +280,15 @@ fn go_to(form: Form, tab: BrowserTab) {
 
 fn fill_in(form: Form, tab: BrowserTab) {
   match form {
-    :new_recipe => {
-      tab.type("The dish", "Pierogi")
-      tab.type("Whose recipe was it?", "Babcia")
-      tab.paste("Ingredients", "Egg, Flour, Quark,")
-      tab.type("Main ingredient", "Flour")
-    }
+    :new_recipe => fill_in_start_form(tab, ingredients: "Egg, Flour, Quark,")
     :first_version | :changed_version => {
       tab.type("Flour", "300")
       tab.type("Water", "")
       tab.type("Butter", "20")
       tab.type("Salt", "1.5")
-      tab.type("The story behind it (optional)", "Cold hands.")
-      tab.type("How many people does your batch serve? (optional)", "6")
-      tab.type("The method (optional)", "Knead.\nBoil.")
+      tab.type(story_field, "Cold hands.")
+      tab.type(servings_field, "6")
+      tab.type(method_field, "Knead.\nBoil.")
       tab.click("My teacher isn't listed")
       tab.type("Name", "Rosa")
       tab.click("Add to the tree")
@@ -302,8 +297,8 @@ fn fill_in(form: Form, tab: BrowserTab) {
       tab.type("The dish", "Pierogi")
       tab.type("Whose recipe was it?", "Babcia")
     }
-    :guests => tab.type("Number of guests", "60")
-    :offer => tab.type("How many guests can you cook for?", "25")
+    :guests => tab.type(guests_field, "60")
+    :offer => tab.type(offer_field, "25")
   }
 }
 

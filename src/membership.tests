@@ -15,7 +15,6 @@ import ./helpers/actions {
 }
 import ./helpers/families { Kitchen, dumpling_family, ed_in_place_of_di, party_family }
 import ./helpers/screens { name_has_passed }
-import ./invitations { Unclaimed }
 import ./main { play }
 import ./recipes
 
@@ -69,8 +68,7 @@ test "someone who was removed can't get back in, but their version still counts"
     expect cy.send(Server.membership.leave(id)) fails e and e.kind is :not_found
     expect cy.send(Server.invitations.accept(id, code_of(ann, id), "Cyrus")) fails e
       and e.message == "Only an organizer can let you back in."
-    rosa = Seen.of(Unclaimed { id: relative_named(ann, id, "Rosa").id, name: "Rosa" })
-    expect cy.send(Server.invitations.accept_as(id, code_of(ann, id), rosa)) fails e
+    expect take_name(cy, ann, id, "Rosa") fails e
       and e.message == "Only an organizer can let you back in."
     expect cy.send(Server.invitations.open(id, old_code)) fails e and e.kind is :not_found
     expect joined("Cy2").send(Server.invitations.accept(id, old_code, "Cyrus")) fails e
@@ -148,11 +146,11 @@ fn family_with_impostor() -> Kitchen {
   ann = joined("Ann")
   id = ann.send(starting(dumplings(), ["Flour", "Water"], "Flour"))
   (bo, cy, di) = (invited(ann, id, "Bo"), invited(ann, id, "Cy"), joined("Di"))
-  rosa = Unclaimed { id: add_elder(ann, id, "Rosa", grandma_id), name: "Rosa" }
-  report(ann, id, [500, 200], rosa.id)
-  report(bo, id, [500, 250], rosa.id)
+  rosa_id = add_elder(ann, id, "Rosa", grandma_id)
+  report(ann, id, [500, 200], rosa_id)
+  report(bo, id, [500, 250], rosa_id)
   report(cy, id, [500, 300], grandma_id)
-  di.send(Server.invitations.accept_as(id, code_of(ann, id), Seen.of(rosa)))
+  take_name(di, ann, id, "Rosa")
   Kitchen { id, ann, bo, cy, di }
 }
 

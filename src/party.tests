@@ -5,12 +5,12 @@ import ../share/details { Details }
 import ../share/grams { Grams }
 import ./helpers/accounts { joined }
 import ./helpers/actions {
-  chosen_name, closing, cooking_of, describe, dumplings, giving_role, invited, offer_to_cook,
-  offering, plan_for, planning, rename, report, report_of, start_dumplings, starting, tell_story,
-  totals_in, withdraw_version,
+  change_details, chosen_name, closing, cooking_of, describe, dumplings, giving_role, invited,
+  offer_to_cook, offering, plan_for, planning, rename, report, report_of, start_dumplings, starting,
+  tell_story, totals_in, withdraw_version,
 }
 import ./helpers/families { Kitchen, dumpling_family, family_with_offers, party_family }
-import ./helpers/screens { card_on, estimated }
+import ./helpers/screens { card_on, estimated, offer_field, story_field }
 import ./ingredients
 import ./main { play }
 import ./recipes
@@ -129,7 +129,7 @@ test "a cook's story is on their version's sheet, and on the card if they're cho
     Kitchen { id, ann, cy, .. } = dumpling_family()
     story = "The dough should feel like an <earlobe>."
     form = cy.open_tab("/recipes/{id}/mine")
-    form.type("The story behind it (optional)", story)
+    form.type(story_field, story)
     form.click("Save my version")
     form.click("Cy's version")
     expect form.texts(css(".story")) == [story]
@@ -270,7 +270,7 @@ test "an offer that was left half done isn't printed under the card" with test_t
   play(() => {
     Kitchen { id, ann, di, .. } = party_family()
     tab = di.open_tab("/recipes/{id}/party")
-    tab.type("How many guests can you cook for?", "9")
+    tab.type(offer_field, "9")
     wait(2s)
     plan_for(ann, id, none)
     tab.reload()
@@ -445,10 +445,6 @@ test "a new name for the dish doesn't stop the closing" with test_tabs {
     expect is_closed(ann, id) and tab.is_visible("in Bo's version")
     expect tab.texts(css(".index-card h2")) == ["Pierogi"]
   })
-}
-
-fn change_details(organizer: TestClient, id: Str, details: Details) {
-  _ = organizer.send(Server.recipes.change_details(id, Edit.of(dumplings(), details)))
 }
 
 type Cook = ann | bo | cy

@@ -1,4 +1,3 @@
-import calls { Seen }
 import test_tabs { css }
 import time
 import server/scenarios
@@ -6,11 +5,12 @@ import ./drift
 import ./helpers/accounts { joined }
 import ./helpers/actions {
   add_elder, closing, code_of, dumplings, freeing, giving_role, invited, report, start_dumplings,
-  starting, withdraw_version,
+  starting, take_name, withdraw_version,
 }
 import ./helpers/families { Kitchen, dumpling_family, party_family }
-import ./invitations { Unclaimed }
+import ./helpers/screens { fill_in_start_form }
 import ./main { play }
+import ./invitations
 
 with scenarios
 
@@ -18,10 +18,12 @@ test "someone starts a recipe, which only they then see" with test_tabs {
   play(() => {
     tab = joined("Ann").open_tab("/")
     tab.click("Start a recipe")
-    tab.type("The dish", "Plum dumplings")
-    tab.type("Whose recipe was it?", "Oma Resi")
-    tab.paste("Ingredients", "Plums, Flour, Butter,")
-    tab.type("Main ingredient", "Flour")
+    fill_in_start_form(
+      tab,
+      dish: "Plum dumplings",
+      grandma: "Oma Resi",
+      ingredients: "Plums, Flour, Butter,",
+    )
     tab.click("Start the recipe")
 
     tab.visit("/")
@@ -34,11 +36,14 @@ test "names that are shown from right to left are saved just as they were typed"
   play(() => {
     ann = joined("Ann")
     tab = ann.open_tab("/start")
-    tab.type("The dish", "כיסונים")
-    tab.type("Whose recipe was it?", "جدتي")
-    tab.paste("Ingredients", "קמח, מים,")
+    fill_in_start_form(
+      tab,
+      dish: "כיסונים",
+      grandma: "جدتي",
+      ingredients: "קמח, מים,",
+      main: isolated("קמח"),
+    )
     tab.paste("Ingredients", "מים, Salt,")
-    tab.type("Main ingredient", isolated("קמח"))
     tab.click("Start the recipe")
     tab.click("Report my version")
     tab.type(isolated("קמח"), "500")
@@ -156,11 +161,10 @@ test "an account has room for 200 recipes, whether it starts them or joins them"
 
     // Otherwise several accounts could take turns to start recipes, and hand them all to one.
     id = start_dumplings(bo)
-    rosa = Seen.of(Unclaimed { id: add_elder(bo, id, "Rosa", none), name: "Rosa" })
+    _ = add_elder(bo, id, "Rosa", none)
     joining = Server.invitations.accept(id, code_of(bo, id), "Ann")
     expect ann.send(joining) fails e and e.message == full
-    expect ann.send(Server.invitations.accept_as(id, code_of(bo, id), rosa)) fails e
-      and e.message == full
+    expect take_name(ann, bo, id, "Rosa") fails e and e.message == full
 
     ann.send(Server.recipes.delete(ids[0]))
     ann.send(joining)

@@ -1,6 +1,6 @@
 // The server against a plain model of NOTES.md. A server that refused everything would keep every
 // saved rule, so this also expects each fair request to be accepted, and to do what it says.
-import calls { Edit, Seen }
+import calls { Edit }
 import server/scenarios { TestClient, kill, start }
 import ../share/details { Details }
 import ../share/grams { Amount, Grams }
@@ -9,11 +9,10 @@ import ../share/people { grandma_id }
 import ../share/survey { Drift }
 import ./helpers/accounts { joined }
 import ./helpers/actions {
-  cancelling, closing, code_of, cooking_of, describe, dumplings, freeing, giving_role,
-  has_withdrawal, invited, offer_to_cook, plan_for, put_back_version, report_of, starting,
+  cancelling, closing, cooking_of, describe, dumplings, freeing, giving_role, has_withdrawal,
+  invited, offer_to_cook, plan_for, put_back_version, report_of, starting, take_name,
   withdraw_version,
 }
-import ./invitations { Unclaimed }
 import ./main { play }
 import ./membership { Role }
 import ./versions { Line, Report }
@@ -48,7 +47,7 @@ type Action =
   | offer(Few?)
   | cancel_offer(Cook)
 
-type Steps = List<(Cook, Action)> where it.size <= 16
+type Turns = List<(Cook, Action)> where it.size <= 16
 
 // ## The model
 
@@ -195,10 +194,7 @@ fn Family.send(self, cook: Cook, action: Action, organizer: TestClient) {
     :set_role(other, role) => client.send(giving_role(organizer, id, other.name, role))
     :leave => client.send(Server.membership.leave(id))
     :free_name(other) => client.send(freeing(organizer, id, other.name))
-    :come_back => {
-      place = Seen.of(Unclaimed { id: @places[Int(cook)], name: cook.name })
-      client.send(Server.invitations.accept_as(id, code_of(organizer, id), place))
-    }
+    :come_back => take_name(client, organizer, id, cook.name)
     :describe(servings) => describe(client, id, servings, steps: "Stir, says {cook.name}.")
     :set_guests(guests) => plan_for(client, id, guests)
     :offer(guests) => offer_to_cook(client, id, guests)
@@ -232,11 +228,11 @@ fn Family.organizer(self, model: Model) -> TestClient {
   @clients[model.roles.find_where(role => role == :organizer) else panic("there's no organizer")]
 }
 
-fn play_against_model(steps: [(Cook, Action)]) {
+fn play_against_model(turns: [(Cook, Action)]) {
   play(() => {
     family = gather()
     var model = Model {}
-    for (cook, action) in steps {
+    for (cook, action) in turns {
       if action is :close and model.versions.size == 0 { continue }  // There's no choice to send.
       (is_fair, closed_on) =
         (model.allows(cook, action), if model.is_closed { model.chosen() } else { none })
@@ -266,9 +262,9 @@ const reports: List<(Cook, Action)> = [
   (:bo, :report(Mix { flour: 1, water: 2, salt: 0 }, :cook(:ann))),
 ]
 
-test "the server agrees with a plain model" (has_reports: Bool, steps: Steps) with scenarios {
+test "the server agrees with a plain model" (has_reports: Bool, turns: Turns) with scenarios {
   set_time_limit(5m)
-  play_against_model(if has_reports { reports + steps } else { steps })
+  play_against_model(if has_reports { reports + turns } else { turns })
 }
 
 const offers: List<(Cook, Action)> = [
@@ -278,10 +274,10 @@ const offers: List<(Cook, Action)> = [
   (:di, :offer(2)),
 ]
 
-test "the server agrees with the model once there are offers to cook" (steps: Steps)
+test "the server agrees with the model once there are offers to cook" (turns: Turns)
     with scenarios {
   set_time_limit(5m)
-  play_against_model(reports + offers + steps)
+  play_against_model(reports + offers + turns)
 }
 
 // Di ties with Ann, and only Bo's version has salt.
@@ -295,10 +291,10 @@ const withdrawals: List<(Cook, Action)> = [
 ]
 
 test "the server agrees with the model on what can be put back, whatever has happened since" (
-  steps: Steps,
+  turns: Turns,
 ) with scenarios {
   set_time_limit(5m)
-  play_against_model(reports + withdrawals + steps + Cook.all.map(cook => (cook, Action.put_back)))
+  play_against_model(reports + withdrawals + turns + Cook.all.map(cook => (cook, Action.put_back)))
 }
 
 test "a closed choice outlasts all that a family may still do" with scenarios {
@@ -323,15 +319,15 @@ test "a closed choice outlasts all that a family may still do" with scenarios {
   )
 }
 
-// Generated steps seldom remove someone and then try to free that same person's name.
+// Generated turns seldom remove someone and then try to free that same person's name.
 test "a name is freed just when the model says, whoever asks and whoever's it is" with scenarios {
   set_time_limit(2m)
-  (target, closing_steps) = (each(Cook.bo, Cook.cy, Cook.di), each(0, 1))
-  var steps = reports + [(:bo, :withdraw)] + List.filled(closing_steps, (Cook.ann, Action.close))
+  (target, closings) = (each(Cook.bo, Cook.cy, Cook.di), each(0, 1))
+  var turns = reports + [(:bo, :withdraw)] + List.filled(closings, (Cook.ann, Action.close))
   for role in [Role.relative, Role.organizer, Role.removed] {
-    steps.push((:ann, :set_role(target, role)))
-    for asker in reverse Cook.all { steps.push((asker, :free_name(target))) }
+    turns.push((:ann, :set_role(target, role)))
+    for asker in reverse Cook.all { turns.push((asker, :free_name(target))) }
   }
 
-  play_against_model(steps + [(:ann, :set_role(target, :relative)), (target, :come_back)])
+  play_against_model(turns + [(:ann, :set_role(target, :relative)), (target, :come_back)])
 }

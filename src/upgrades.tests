@@ -1,5 +1,4 @@
 // Today's server, started on rows that an earlier release saved.
-import calls { Edit }
 import test_tabs { css, in_row }
 import server/scenarios { wait }
 import ../share/details { Details }
@@ -9,11 +8,12 @@ import ../share/people { grandma_id }
 import ./drift
 import ./helpers/accounts { signed_in }
 import ./helpers/actions {
-  choose_teacher, chosen_name, closing, cooking_of, describe, dumplings, freeing, plan_for,
-  put_back_version, relative_named, report_of, start_dumplings, totals_in, withdraw_version,
+  change_details, choose_teacher, chosen_name, closing, cooking_of, describe, dumplings, freeing,
+  plan_for, put_back_version, relative_named, report_of, start_dumplings, totals_in,
+  withdraw_version,
 }
 import ./helpers/releases { Release, Rows, save_as, start_on_saved }
-import ./helpers/screens { card_on, estimated, put_back_button }
+import ./helpers/screens { card_on, estimated, fill_in_start_form, put_back_button }
 import ./ingredients
 import ./lineage { lineage_of }
 import ./main { play }
@@ -240,11 +240,7 @@ test "a blank name or step that's already saved holds nothing else up" {
 
     _ = start_on_saved()
     (ann, bo) = (signed_in("Ann"), signed_in("Bo"))
-    _ = ann.send(Server.recipes.change_details("r", Edit.of(details, Details {
-      ..details,
-      batch: 1,
-    })))
-
+    change_details(ann, "r", Details { ..details, batch: 1 })
     ann.send(Server.ingredients.add("r", "Egg"))
     ann.send(Server.ingredients.move("r", unseen, "Flour"))
     choose_teacher(bo, "r", unseen, grandma_id)
@@ -281,10 +277,7 @@ test "someone whose account has a blank name gives another to start a recipe" wi
     expect start_dumplings(di) fails e and e.message == "Enter a name of up to 60 characters."
 
     tab = di.open_tab("/start")
-    tab.type("The dish", "Pierogi")
-    tab.type("Whose recipe was it?", "Babcia")
-    tab.paste("Ingredients", "Flour, Egg,")
-    tab.type("Main ingredient", "Flour")
+    fill_in_start_form(tab)
     tab.type("Your name in the tree", "Di")
     tab.click("Start the recipe")
     tab.click("Family")

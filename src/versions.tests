@@ -7,16 +7,16 @@ import ./helpers/accounts { joined, signed_in }
 import ./helpers/actions {
   choose_teacher, chosen_name, closing, code_of, describe, freeing, giving_role, has_withdrawal,
   invited, put_back_version, putting_back, relative_named, report, report_of, start_dumplings,
-  totals_in, withdraw_version,
+  take_name, totals_in, withdraw_version,
 }
 import ./helpers/families { Kitchen, dumpling_family, family_with_story, party_family }
-import ./helpers/screens { card_on, put_back_button }
+import ./helpers/screens { card_on, method_field, put_back_button, servings_field, story_field }
 import ./ingredients
-import ./invitations { Unclaimed }
 import ./main { play }
 import ./membership
 import ./party
 import ./recipes
+import ./invitations
 
 with scenarios
 
@@ -165,22 +165,19 @@ test "a cook adds a teacher who isn't listed, without losing what they've typed"
 test "a story has up to 2,000 characters, and a longer one stays in its field" with test_tabs {
   play(() => {
     Kitchen { id, bo, .. } = party_family()
-    (tab, field) = (bo.open_tab("/recipes/{id}/mine"), "The story behind it (optional)")
-    tab.paste(field, "é".repeat(2_001))
+    tab = bo.open_tab("/recipes/{id}/mine")
+    tab.paste(story_field, "é".repeat(2_001))
     tab.click("Save my version")
     expect tab.texts(css(".field-error")) == ["Keep the story to 2,000 characters."]
-    expect tab.value(field) == "é".repeat(2_001) and report_of(bo, id).story == ""
+    expect tab.value(story_field) == "é".repeat(2_001) and report_of(bo, id).story == ""
 
-    tab.type(field, "é".repeat(2_000))
+    tab.type(story_field, "é".repeat(2_000))
     tab.click("Save my version")
     expect report_of(bo, id).story == "é".repeat(2_000)
   })
 }
 
 // ## The method and the servings
-
-const servings_field = "How many people does your batch serve? (optional)"
-const method_field = "The method (optional)"
 
 test "the family sees a method and servings with their version, until they're cleared"
     with test_tabs {
@@ -268,11 +265,6 @@ test "a method and servings are held by closing, and go when their version is wi
 // ## Putting back a version
 
 const nothing_kept = "You have no withdrawn version to put back."
-
-fn join_as_bo(newcomer: TestClient, organizer: TestClient, id: Str) {
-  place = Seen.of(Unclaimed { id: relative_named(organizer, id, "Bo").id, name: "Bo" })
-  newcomer.send(Server.invitations.accept_as(id, code_of(organizer, id), place))
-}
 
 test "a withdrawn version counts for nothing, until one press on any device brings it all back"
     with test_tabs {
@@ -451,7 +443,7 @@ test "a withdrawn version outlasts its cook's removal, but not the freeing of th
     last_press = putting_back(bo, id)
     ann.send(giving_role(ann, id, "Bo", :removed))
     ann.send(freeing(ann, id, "Bo"))
-    join_as_bo(bo, ann, id)
+    take_name(bo, ann, id, "Bo")
     expect not has_withdrawal(bo, id)
     expect bo.send(last_press) fails e and e.message == nothing_kept
   })
@@ -464,7 +456,7 @@ test "a cook who leaves takes nothing with them, and leaves nothing for whoever 
     withdraw_version(bo, id)
     press = putting_back(bo, id)
     bo.send(Server.membership.leave(id))
-    join_as_bo(ed, ann, id)
+    take_name(ed, ann, id, "Bo")
     bo.send(Server.invitations.accept(id, code_of(ann, id), "Robert"))
     for cook in [copy ed, copy bo] {
       expect not has_withdrawal(cook, id)

@@ -39,6 +39,11 @@ pub fn start_dumplings(organizer: TestClient) -> Text {
   organizer.send(starting(dumplings(), ["Flour", "Water", "Butter", "Salt"], "Flour"))
 }
 
+pub fn change_details(organizer: TestClient, id: Str, details: Details) {
+  was = organizer.send(Server.recipes.summary(id)).details
+  _ = organizer.send(Server.recipes.change_details(id, Edit.of(was, details)))
+}
+
 // ## Joining and roles
 
 pub fn code_of(organizer: TestClient, id: Str) -> Text {
@@ -52,9 +57,14 @@ pub fn invited(organizer: TestClient, id: Str, name: PersonName) -> TestClient {
   relative
 }
 
-pub fn take_name(newcomer: TestClient, organizer: TestClient, id: Str, name: Str) {
+// Joins under a name that's in the tree and has no account.
+pub fn taking_name(organizer: TestClient, id: Str, name: Str) -> calls.ExportCall<()> {
   place = Unclaimed { id: relative_named(organizer, id, name).id, name }
-  newcomer.send(Server.invitations.accept_as(id, code_of(organizer, id), Seen.of(place)))
+  Server.invitations.accept_as(id, code_of(organizer, id), Seen.of(place))
+}
+
+pub fn take_name(newcomer: TestClient, organizer: TestClient, id: Str, name: Str) {
+  newcomer.send(taking_name(organizer, id, name))
 }
 
 pub fn giving_role(member: TestClient, id: Str, name: Str, role: Role) -> calls.ExportCall<()> {

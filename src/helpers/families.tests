@@ -1,13 +1,11 @@
 // The families that scenes start from. Their figures were worked out by hand.
-import calls { Edit }
 import server/scenarios { TestClient }
 import ../../share/people { grandma_id }
 import ../membership
-import ../versions { Report }
 import ./accounts { joined }
 import ./actions {
   add_elder, describe, dumplings, invited, offer_to_cook, plan_for, relative_named, report,
-  report_of, start_dumplings, starting, take_name,
+  start_dumplings, starting, take_name, tell_story,
 }
 
 pub type Kitchen {
@@ -72,9 +70,7 @@ pub fn family_with_offers() -> Kitchen {
 // `party_family`, where Bo's version also has a story.
 pub fn family_with_story() -> Kitchen {
   kitchen = party_family()
-  was = report_of(kitchen.bo, kitchen.id)
-  with_story = Edit.of(was, Report { ..was, story: "Sundays." })
-  _ = kitchen.bo.send(Server.versions.save(kitchen.id, with_story))
+  tell_story(kitchen.bo, kitchen.id, "Sundays.")
   kitchen
 }
 
