@@ -451,6 +451,36 @@ test "a yes to a question about Di isn't taken for Ed, though the screen has cau
   })
 }
 
+test "a yes doesn't erase or free a name that was changed while the question was open"
+    with test_tabs {
+  is_freeing = each(false, true)
+  play(() => {
+    Kitchen { id, ann, di, .. } = party_family()
+    if is_freeing {
+      ann.send(giving_role(ann, id, "Di", :removed))
+    } else {
+      di.send(Server.membership.leave(id))
+    }
+
+    tab = ann.open_tab("/recipes/{id}/family")
+    tab.click("Change Di")
+    tab.click(if is_freeing { "Free this name" } else { "Erase from the tree" })
+    if is_freeing {
+      ann.send(giving_role(ann, id, "Di", :relative))
+      rename(di, id, "Di", "Dina")
+      ann.send(giving_role(ann, id, "Dina", :removed))
+    } else {
+      rename(ann, id, "Di", "Dina")
+    }
+
+    wait(5s)
+    before = relative_named(ann, id, "Dina")
+    tab.click(if is_freeing { "Free the name" } else { "Erase" })
+    expect tab.screen().contains("this has changed since you")
+    expect relative_named(ann, id, "Dina") == before
+  })
+}
+
 // All that an organizer can do to one person. Add each new one here.
 type Act = promote | demote | remove | let_back_in | free_name | cancel_offer | correct | erase
 

@@ -1,47 +1,55 @@
 // What can be done to one row of the family's list.
-import calls
+import calls { Seen }
 import icons { Icon }
 import router
 import widgets/dialog
 import widgets/menus { Menu, MenuItem }
 import ../../share/direction { isolated }
+import ../../src/access { Holder }
 import ../../src/family { Relative }
 import ../../src/membership { Role }
+
+// The row as it was when an item was chosen. Each action is given this, so that a yes is about what
+// the question showed, even if the row changes behind it. An action sends only the parts that it
+// depends on, and is refused if one of those has changed.
+data Shown { name: Seen<Text>, holder: Seen<Holder>, role: Seen<Role?> }
 
 pub view RelativeMenu(id: Text, relative: Relative, on.edit) {
   live name: Text = relative.entry.name
   live name_decision = calls.deciding_on(@name)
   live holder_decision = calls.deciding_on(relative.holder)
   live role_decision = calls.deciding_on(relative.role)
-
-  action erase() {
-    skip if running
-
-    if await dialog.confirm(
-      "Erase {isolated(@name)} from the tree?",
-      accept: "Erase",
-      is_destructive: true,
-    ) {
-      await Server.family.erase(id, relative.id, @name_decision.seen)
-    }
+  live shown = Shown {
+    name: @name_decision.seen,
+    holder: @holder_decision.seen,
+    role: @role_decision.seen,
   }
 
-  action give(role: Role) {
+  // Someone who has no account is known only by their name.
+  action erase(row: Shown) {
     skip if running
 
-    holder = @holder_decision.seen  // The name may pass to someone else while the question is open.
-    if role == :removed and not await confirm_removal(@name) { return }
-    await Server.membership.set_role(id, holder, @role_decision.seen, role)
+    if not await confirm_erasing(row.name.value) { return }
+    await Server.family.erase(id, relative.id, row.name)
   }
 
-  action free_name() {
+  // This leaves out the name, since someone who renames themselves is still the same person.
+  action give(row: Shown, role: Role) {
     skip if running
 
-    (holder, asked_about) = (@holder_decision.seen, copy @name)
-    if await confirm_freeing(asked_about) {
-      // allow(unchecked-edit): The question showed this name, so an earlier renaming needn't stop them.
-      await Server.membership.free_name(id, holder, calls.Seen.of(asked_about))
-    }
+    if role == :removed and not await confirm_removal(row.name.value) { return }
+    await Server.membership.set_role(id, row.holder, row.role, role)
+  }
+
+  // This leaves out the role, since the server says why if they've been let back in. A name is often
+  // freed because someone changed it, so only a change since the question was asked stops this.
+  action free_name(row: Shown) {
+    skip if running
+
+    if not await confirm_freeing(row.name.value) { return }
+
+    // allow(unchecked-edit): Unlike `row.name`, this isn't stopped by a renaming that they watched.
+    await Server.membership.free_name(id, row.holder, Seen.of(row.name.value))
   }
 
   action leave() {
@@ -60,7 +68,7 @@ pub view RelativeMenu(id: Text, relative: Relative, on.edit) {
     if relative.may_correct {
       <MenuItem on.click={on.edit()}>"Edit name or teacher"</MenuItem>
       if relative.role is none {
-        <MenuItem on.click={erase()}>"Erase from the tree"</MenuItem>
+        <MenuItem on.click={erase(@shown)}>"Erase from the tree"</MenuItem>
       }
       if relative.role == :relative {
         <MenuItem on.click={leave()}>"Leave this recipe"</MenuItem>
@@ -68,18 +76,26 @@ pub view RelativeMenu(id: Text, relative: Relative, on.edit) {
     }
     if relative.may_set_role and relative.role is some(role) {
       match role {
-        :organizer => <MenuItem on.click={give(:relative)}>"Make a relative"</MenuItem>
-        :relative => <MenuItem on.click={give(:organizer)}>"Make an organizer"</MenuItem>
-        :removed => <MenuItem on.click={give(:relative)}>"Let back in"</MenuItem>
+        :organizer => <MenuItem on.click={give(@shown, :relative)}>"Make a relative"</MenuItem>
+        :relative => <MenuItem on.click={give(@shown, :organizer)}>"Make an organizer"</MenuItem>
+        :removed => <MenuItem on.click={give(@shown, :relative)}>"Let back in"</MenuItem>
       }
       // This is offered even if they have a version, since the refusal says what to do about that.
       if role == :removed {
-        <MenuItem on.click={free_name()}>"Free this name"</MenuItem>
+        <MenuItem on.click={free_name(@shown)}>"Free this name"</MenuItem>
       } else {
-        <MenuItem on.click={give(:removed)}>"Remove from the recipe"</MenuItem>
+        <MenuItem on.click={give(@shown, :removed)}>"Remove from the recipe"</MenuItem>
       }
     }
   </Menu>
+}
+
+fn confirm_erasing(name: Str) -> Bool {
+  await dialog.confirm(
+    "Erase {isolated(name)} from the tree?",
+    accept: "Erase",
+    is_destructive: true,
+  )
 }
 
 fn confirm_removal(name: Str) -> Bool {
