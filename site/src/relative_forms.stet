@@ -25,19 +25,7 @@ pub view AddRelativeDialog(id: Text, family: Family, on.add: Text, on.close) {
       <p class="muted">
         "This is for a relative who has passed away, or who hasn't joined. If they join later, they can take this place."
       </p>
-      <Field
-        label="Name"
-        dir="auto"
-        value={edit @draft.name}
-        required
-        autofocus
-        autocomplete="off"
-      />
-      <TeacherField label="Learned from" family={family} teacher_id={edit @draft.teacher_id}/>
-      <footer>
-        <button type="button" on.click={on.close()}>"Cancel"</button>
-        <button class="primary">"Add to the tree"</button>
-      </footer>
+      <EntryFields family={family} entry={edit @draft} save_label="Add to the tree" on.cancel={on.close()}/>
     </form>
   </dialog.Dialog>
 }
@@ -55,26 +43,24 @@ pub view CorrectRelativeDialog(id: Text, family: Family, relative: Relative, on.
       }
     >
       <h2>"Edit {isolated(relative.entry.name)}"</h2>
-      <Field
-        label="Name"
-        dir="auto"
-        value={edit @draft.name}
-        required
-        autofocus
-        autocomplete="off"
-      />
-      <TeacherField
-        label="Learned from"
-        family={family}
-        student_id={relative.id}
-        teacher_id={edit @draft.teacher_id}
-      />
-      <footer>
-        <button type="button" on.click={on.close()}>"Cancel"</button>
-        <button class="primary">"Save"</button>
-      </footer>
+      <EntryFields family={family} student_id={relative.id} entry={edit @draft} save_label="Save" on.cancel={on.close()}/>
     </form>
   </dialog.Dialog>
+}
+
+// What both forms ask. `student_id` is empty for someone who isn't in the tree yet.
+view EntryFields(family: Family, student_id: Str = "", edit entry: Draft<Entry>, save_label: Str, on.cancel) {
+  <Field label="Name" dir="auto" value={edit @entry.name} required autofocus autocomplete="off"/>
+  <TeacherField
+    label="Learned from"
+    family={family}
+    student_id={student_id}
+    teacher_id={edit @entry.teacher_id}
+  />
+  <footer>
+    <button type="button" on.click={on.cancel()}>"Cancel"</button>
+    <button class="primary">{save_label}</button>
+  </footer>
 }
 
 // The student's own students are listed but can't be picked, so that nobody hunts for their names.
