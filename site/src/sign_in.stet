@@ -34,16 +34,25 @@ pub view SignInForm(is_new: Bool = false) {
   </div>
 }
 
+// The last code that was mailed. `field_key` is new each time, which empties the field for it.
+data SentCode {
+  address: Text,
+  is_replacement: Bool,
+  field_key: Int,
+  is_address_corrected: Bool = false,
+}
+
 // The server first answers by mailing a code. The form is then sent again with that.
 view JoinForm() {
-  var codes_asked_for = 0
-  var mailed_to = ""
-  var typed_email = ""
+  var sent: SentCode? = none
 
   fn ask_for_code(name: PersonName, email: Text, password: Text) {
     await Server.account.join(name, email, password, none)
-    @codes_asked_for += 1
-    (@mailed_to, @typed_email) = (email, email)
+    @sent = SentCode {
+      address: email,
+      is_replacement: @sent is not none,
+      field_key: (@sent?.field_key else 0) + 1,
+    }
   }
 
   action join(name: PersonName, email: Text, password: Text, code: Text?) {
@@ -67,37 +76,35 @@ view JoinForm() {
       required
       autocomplete="username"
       autofocus
-      on.input={@typed_email = value}
+      on.input={if edit @sent is some(code) { code.is_address_corrected = value != code.address }}
     />
     <Field label="Name" name="name" dir="auto" required autocomplete="name"/>
     <Field label="Password" name="password" type="password" required autocomplete="new-password"/>
     <fieldset name="code">
-      if @codes_asked_for > 0 {
-        <p role="status">
-          if @codes_asked_for == 1 {
-            "We've emailed you a code."
-          } else {
-            "We've emailed you a new code."
-          }
-        </p>
-
-        // Once the address is corrected, sending the form with no code asks for one.
-        <Field
-          key={@codes_asked_for}
-          label="Code"
-          hint="It went to {@mailed_to}, and lasts an hour. If it doesn't come, check your address above and ask for a new one. After five, we send one every 12 minutes at most."
-          name="code"
-          required={@typed_email == @mailed_to}
-          autocomplete="one-time-code"
-          autofocus
-        />
-      }
+      if @sent is some(code) { <CodeField sent={code}/> }
     </fieldset>
     <button class="primary">"Create my account"</button>
-    if @codes_asked_for > 0 {
+    if @sent is not none {
       <button type="button" on.click={await ask_for_code(form)}>"Send a new code"</button>
     }
   </form>
+}
+
+view CodeField(sent: SentCode) {
+  <p role="status">
+    if sent.is_replacement { "We've emailed you a new code." } else { "We've emailed you a code." }
+  </p>
+
+  // Once the address is corrected, sending the form with no code asks for one.
+  <Field
+    key={sent.field_key}
+    label="Code"
+    hint="It went to {sent.address}, and lasts an hour. If it doesn't come, check your address above and ask for a new one. After five, we send one every 12 minutes at most."
+    name="code"
+    required={not sent.is_address_corrected}
+    autocomplete="one-time-code"
+    autofocus
+  />
 }
 
 // For a session that ends while a screen is open. The same member signs in with no reload.
