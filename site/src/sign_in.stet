@@ -81,30 +81,28 @@ view JoinForm() {
     <Field label="Name" name="name" dir="auto" required autocomplete="name"/>
     <Field label="Password" name="password" type="password" required autocomplete="new-password"/>
     <fieldset name="code">
-      if @sent is some(code) { <CodeField sent={code}/> }
+      if @sent is some(code) {
+        <p role="status">
+          if code.is_replacement { "We've emailed you a new code." } else { "We've emailed you a code." }
+        </p>
+
+        // Once the address is corrected, sending the form with no code asks for one.
+        <Field
+          key={code.field_key}
+          label="Code"
+          hint="It went to {code.address}, and lasts an hour. If it doesn't come, check your address above and ask for a new one. After five, we send one every 12 minutes at most."
+          name="code"
+          required={not code.is_address_corrected}
+          autocomplete="one-time-code"
+          autofocus
+        />
+      }
     </fieldset>
     <button class="primary">"Create my account"</button>
     if @sent is not none {
       <button type="button" on.click={await ask_for_code(form)}>"Send a new code"</button>
     }
   </form>
-}
-
-view CodeField(sent: SentCode) {
-  <p role="status">
-    if sent.is_replacement { "We've emailed you a new code." } else { "We've emailed you a code." }
-  </p>
-
-  // Once the address is corrected, sending the form with no code asks for one.
-  <Field
-    key={sent.field_key}
-    label="Code"
-    hint="It went to {sent.address}, and lasts an hour. If it doesn't come, check your address above and ask for a new one. After five, we send one every 12 minutes at most."
-    name="code"
-    required={not sent.is_address_corrected}
-    autocomplete="one-time-code"
-    autofocus
-  />
 }
 
 // For a session that ends while a screen is open. The same member signs in with no reload.
