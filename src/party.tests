@@ -6,8 +6,8 @@ import ../share/grams { Grams }
 import ./helpers/accounts { joined }
 import ./helpers/actions {
   change_details, chosen_name, closing, cooking_of, describe, dumplings, giving_role, invited,
-  offer_to_cook, offering, plan_for, planning, rename, report, report_of, start_dumplings, starting,
-  tell_story, totals_in, withdraw_version,
+  offer_to_cook, offering, plan_for, planning, relative_named, rename, report, report_of,
+  start_dumplings, starting, tell_story, totals_in, withdraw_version,
 }
 import ./helpers/families { Kitchen, dumpling_family, family_with_offers, party_family }
 import ./helpers/screens { card_on, estimated, offer_field, story_field }
@@ -15,6 +15,8 @@ import ./ingredients
 import ./main { play }
 import ./recipes
 import ./versions { Report }
+import ./membership
+import ./family
 
 with scenarios
 
@@ -327,6 +329,27 @@ test "when the choice moves, the offers stay and the cards follow it" with test_
     tab.click("The whole party's card")
     expect card_on(tab) == ["For 40 guests", "5,000 g", "2,600 g", "50 g"]
     expect steps_on(tab).is_empty()
+  })
+}
+
+test "the card follows the choice even if its cook has gone from the tree, or nobody is left"
+    with test_tabs {
+  play(() => {
+    Kitchen { id, ann, bo, cy, di } = party_family()
+    tab = di.open_tab("/recipes/{id}/party")
+    tab.set_network(:offline)
+    withdraw_version(bo, id)
+    bo.send(Server.membership.leave(id))
+    ann.send(Server.family.erase(id, relative_named(ann, id, "Bo").id, Seen.of("Bo")))
+    tab.set_network(:ok)
+    wait(1m)
+    expect tab.is_visible("in Ann's version")
+    expect card_on(tab) == ["For 40 guests", "5,000 g", "2,000 g", "50 g"]
+
+    for cook in [copy cy, copy ann] { withdraw_version(cook, id) }
+    wait(5s)
+    expect card_on(tab).is_empty() and not tab.is_visible("Print the card")
+    expect tab.is_visible("The party's recipe will be here once someone reports a version.")
   })
 }
 
