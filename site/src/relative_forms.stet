@@ -25,7 +25,12 @@ pub view AddRelativeDialog(id: Text, family: Family, on.add: Text, on.close) {
       <p class="muted">
         "This is for a relative who has passed away, or who hasn't joined. If they join later, they can take this place."
       </p>
-      <EntryFields family={family} entry={edit @draft} save_label="Add to the tree" on.cancel={on.close()}/>
+      <EntryFields
+        family={family}
+        entry={edit @draft}
+        save_label="Add to the tree"
+        on.cancel={on.close()}
+      />
     </form>
   </dialog.Dialog>
 }
@@ -43,13 +48,25 @@ pub view CorrectRelativeDialog(id: Text, family: Family, relative: Relative, on.
       }
     >
       <h2>"Edit {isolated(relative.entry.name)}"</h2>
-      <EntryFields family={family} student_id={relative.id} entry={edit @draft} save_label="Save" on.cancel={on.close()}/>
+      <EntryFields
+        family={family}
+        student_id={relative.id}
+        entry={edit @draft}
+        save_label="Save"
+        on.cancel={on.close()}
+      />
     </form>
   </dialog.Dialog>
 }
 
 // What both forms ask. `student_id` is empty for someone who isn't in the tree yet.
-view EntryFields(family: Family, student_id: Str = "", edit entry: Draft<Entry>, save_label: Str, on.cancel) {
+view EntryFields(
+  family: Family,
+  student_id: Str = "",
+  edit entry: Draft<Entry>,
+  save_label: Str,
+  on.cancel,
+) {
   <Field label="Name" dir="auto" value={edit @entry.name} required autofocus autocomplete="off"/>
   <TeacherField
     label="Learned from"

@@ -41,8 +41,9 @@ pub view RelativeMenu(id: Text, relative: Relative, on.edit) {
     await Server.membership.set_role(id, row.holder, row.role, role)
   }
 
-  // This leaves out the role, since the server says why if they've been let back in. A name is often
-  // freed because someone changed it, so only a change since the question was asked stops this.
+  // This leaves out the role, since the server says why if they've been let back in. A name is
+  // often freed because someone changed it, so only a change since the question was asked stops
+  // this.
   action free_name(row: Shown) {
     skip if running
 

@@ -83,7 +83,11 @@ view JoinForm() {
     <fieldset name="code">
       if @sent is some(code) {
         <p role="status">
-          if code.is_replacement { "We've emailed you a new code." } else { "We've emailed you a code." }
+          if code.is_replacement {
+            "We've emailed you a new code."
+          } else {
+            "We've emailed you a code."
+          }
         </p>
 
         // Once the address is corrected, sending the form with no code asks for one.
